@@ -1,0 +1,168 @@
+// The layout of a tree's pages. Numbers are little-endian.
+//
+//   node: kind u16, count u16, cells' size u16, link u32, a u16 slot for each cell, a gap, cells
+//   cell: key's size u16, payload's size u16, key, payload
+//
+// The slots are in key order, and give the cells' offsets. If the top bit of a payload's size is
+// set, the payload begins with a page's number. A branch's link is its first child, and each of its
+// cells has a child and the lowest key that may be under it. Zeros are an empty leaf.
+
+import ./space { Page }
+
+pub type Kind = leaf | branch
+
+const kind_at = 0
+const count_at = 2
+const cells_size_at = 4
+const link_at = 6
+const header_size = 10
+const slot_size = 2
+const cell_header_size = 4
+const pointer_flag = 0x8000
+
+// Where a key is in a node, or else where it would go.
+pub data Position { index: Size, is_found: Bool }
+
+// Cells
+
+pub fn write_cell(edit out: List<u8>, key: [u8], payload: [u8], has_pointer: Bool) {
+  out.clear()
+  out.put_le16(u16(key.size))
+  out.put_le16(u16(payload.size + if has_pointer { pointer_flag } else { 0 }))
+  out.extend(key)
+  out.extend(payload)
+}
+
+pub fn branch_cell(key: [u8], child: Page) -> List<u8> {
+  var cell = List<u8>()
+  write_cell(edit cell, key, child.le_bytes(), true)
+  cell
+}
+
+inline fn payload_start(cell: [u8]) -> Int { cell_header_size + Int(cell.load_le16(0)) }
+
+pub inline fn key_of(cell: [u8]) -> [u8] { cell[cell_header_size..payload_start(cell)] }
+
+pub inline fn payload_of(cell: [u8]) -> [u8] { cell[payload_start(cell)..] }
+
+pub inline fn pointer_of(cell: [u8]) -> Page? {
+  if cell.load_le16(2) >= pointer_flag { cell.load_le32(payload_start(cell)) } else { none }
+}
+
+// How much of a node these cells take up.
+pub fn size_of(cells: [[u8]]) -> Int { cells.sum(cell => cell.size + slot_size) }
+
+// How much a node of this size can hold.
+pub fn capacity(body_size: Size) -> Int { body_size - header_size }
+
+// The most that a cell's key and payload can add up to. Four such cells fit in a node, so both
+// halves of a split always fit, and neither is empty.
+pub fn max_cell_content(body_size: Size) -> Int {
+  capacity(body_size) / 4 - slot_size - cell_header_size
+}
+
+// Reading a node
+
+pub inline fn kind(body: [u8]) -> Kind { Kind.all[body.load_le16(kind_at)] }
+
+pub inline fn count(body: [u8]) -> Size { body.load_le16(count_at) }
+
+pub inline fn link(body: [u8]) -> Page { body.load_le32(link_at) }
+
+inline fn cells_size(body: [u8]) -> Size { body.load_le16(cells_size_at) }
+
+inline fn slot_at(index: Int) -> Int { header_size + index * slot_size }
+
+inline fn offset(body: [u8], index: Int) -> Size { body.load_le16(slot_at(index)) }
+
+inline fn key_at(body: [u8], index: Int) -> [u8] { key_of(body[offset(body, index)..]) }
+
+pub fn used_size(body: [u8]) -> Int { count(body) * slot_size + cells_size(body) }
+
+pub inline fn cell(body: [u8], index: Int) -> [u8] {
+  rest = body[offset(body, index)..]
+  rest[..payload_start(rest) + rest.load_le16(2) % pointer_flag]
+}
+
+pub fn cells(body: [u8]) -> List<[u8]> { List.filled_by(count(body), index => cell(body, index)) }
+
+pub fn search(body: [u8], key: [u8]) -> Position {
+  var low = 0, high = count(body)
+  while low < high {
+    middle = (low + high) / 2
+    if key_at(body, middle).less(key) { low = middle + 1 } else { high = middle }
+  }
+
+  Position { index: low, is_found: low < count(body) and key_at(body, low) == key }
+}
+
+// A branch has one child more than it has cells.
+pub inline fn child(body: [u8], index: Int) -> Page { body.load_le32(child_at(body, index)) }
+
+inline fn child_at(body: [u8], index: Int) -> Int {
+  if index == 0 { return link_at }
+  start = offset(body, index - 1)
+  start + payload_start(body[start..])
+}
+
+// Returns which of a branch's children the key belongs under.
+pub fn child_index(body: [u8], key: [u8]) -> Size {
+  position = search(body, key)
+  position.index + Int(position.is_found)
+}
+
+// The places in a page that may hold a pointer are numbered from 0 to its count of cells.
+pub inline fn pointer(body: [u8], place: Int) -> Page? {
+  if place > 0 { return pointer_of(body[offset(body, place - 1)..]) }
+  if link(body) == 0 { none } else { link(body) }
+}
+
+// Changing a node
+
+pub fn build(edit body: [u8], node_kind: Kind, first_child: Page, new_cells: [[u8]]) {
+  require size_of(new_cells) <= capacity(body.size)
+
+  body.fill(0)
+  body.store_le16(kind_at, u16(Int(node_kind)))
+  body.store_le32(link_at, first_child)
+  for index, new_cell in new_cells { insert(edit body, index, new_cell) }
+}
+
+pub fn set_child(edit body: [u8], index: Int, page: Page) {
+  body.store_le32(child_at(body, index), page)
+}
+
+pub fn has_room(body: [u8], new_cell: [u8]) -> Bool {
+  used_size(body) + slot_size + new_cell.size <= capacity(body.size)
+}
+
+pub fn insert(edit body: [u8], index: Size, new_cell: [u8]) {
+  require index <= count(body), has_room(body, new_cell)
+
+  old_count = count(body)
+  start = body.size - cells_size(body) - new_cell.size
+  body[start..start + new_cell.size].copy_from(new_cell)
+  body.copy_items(slot_at(index), slot_at(index + 1), (old_count - index) * slot_size)
+  body.store_le16(slot_at(index), u16(start))
+  body.store_le16(count_at, u16(old_count + 1))
+  body.store_le16(cells_size_at, u16(body.size - start))
+}
+
+// Closes the hole at once, so that all of a node's spare room is in its gap.
+pub fn remove(edit body: [u8], index: Size) {
+  require index < count(body)
+
+  new_count = count(body) - 1
+  hole = offset(body, index)
+  hole_size = cell(body, index).size
+  start = body.size - cells_size(body)
+  body.copy_items(start, start + hole_size, hole - start)
+  body.copy_items(slot_at(index + 1), slot_at(index), (new_count - index) * slot_size)
+  for other in 0..new_count {
+    at = offset(body, other)
+    body.store_le16(slot_at(other), u16(at + Int(at < hole) * hole_size))
+  }
+
+  body.store_le16(count_at, u16(new_count))
+  body.store_le16(cells_size_at, u16(body.size - start - hole_size))
+}

@@ -1,0 +1,53 @@
+type Letter = u8 where it <= 2
+type Key = List<Letter> where it.size <= 8
+type Step = insert(Key, u8) | remove(Key)
+
+test "a node holds what a sorted list does" (steps: List<Step>, sought: Key) {
+  var body = [u8(0); 508], model = List<(List<u8>, List<u8>)>(), new_cell = List<u8>()
+  for step in steps {
+    key = match step {
+      :insert(letters, _) | :remove(letters) => letters.map(letter => u8(letter))
+    }
+
+    index = model.count(entry => entry.0 < key)
+    is_found = model.any(entry => entry.0 == key)
+    expect search(body, key) == Position { index, is_found }
+    if is_found {
+      remove(edit body, index)
+      model.remove(index)
+    }
+
+    :insert(_, byte) = step else continue
+    value = List.filled(byte % 100, byte)
+    write_cell(edit new_cell, key, value, false)
+    if has_room(body, new_cell) {
+      insert(edit body, index, new_cell)
+      model.insert(index, (key, value))
+    }
+  }
+
+  expect cells(body).map(each => (copy key_of(each), copy payload_of(each))) == model
+  expect used_size(body) == size_of(cells(body))
+  key = sought.map(letter => u8(letter))
+  expect search(body, key).index == model.count(entry => entry.0 < key)
+}
+
+test "a key belongs under the last child whose lowest key isn't above it" {
+  var body = [u8(0); 508]
+  build(edit body, :branch, 7, [branch_cell("g", 8), branch_cell("p", 9)])
+  expect ["", "f", "g", "gg", "p", "z"].map(key => child(body, child_index(body, key)))
+    == [7, 7, 8, 8, 9, 9]
+
+  set_child(edit body, 0, 17)
+  set_child(edit body, 2, 19)
+  expect [0, 1, 2].map(place => pointer(body, place)) == [17, 8, 19]
+}
+
+test "four of the largest cells fit in a node, and none of them is a pointer" {
+  body_size = each(508, 4092, 32_764)
+  var body = List.filled(body_size, u8(0)), new_cell = List<u8>()
+  write_cell(edit new_cell, "k", List.filled(max_cell_content(body_size) - 1, 0xff), false)
+  for index in 0..4 { insert(edit body, index, new_cell) }
+  expect cell(body, 3) == new_cell and not has_room(body, new_cell)
+  expect pointer(body, each(0..5)) is none
+}
