@@ -23,6 +23,9 @@ const pointer_flag = 0x8000
 // Where a key is in a node, or else where it would go.
 pub data Position { index: Size, is_found: Bool }
 
+// In a branch, returns which child the key belongs under.
+pub fn Position.child_index(self) -> Size { @index + Int(@is_found) }
+
 // Cells
 
 pub fn write_cell(edit out: List<u8>, key: [u8], payload: [u8], has_pointer: Bool) {
@@ -103,12 +106,6 @@ inline fn child_at(body: [u8], index: Int) -> Int {
   if index == 0 { return link_at }
   start = offset(body, index - 1)
   start + payload_start(body[start..])
-}
-
-// Returns which of a branch's children the key belongs under.
-pub fn child_index(body: [u8], key: [u8]) -> Size {
-  position = search(body, key)
-  position.index + Int(position.is_found)
 }
 
 // The places in a page that may hold a pointer are numbered from 0 to its count of cells.

@@ -35,7 +35,7 @@ test "a node holds what a sorted list does" (steps: List<Step>, sought: Key) {
 test "a key belongs under the last child whose lowest key isn't above it" {
   var body = [u8(0); 508]
   build(edit body, :branch, 7, [branch_cell("g", 8), branch_cell("p", 9)])
-  expect ["", "f", "g", "gg", "p", "z"].map(key => child(body, child_index(body, key)))
+  expect ["", "f", "g", "gg", "p", "z"].map(key => child(body, search(body, key).child_index()))
     == [7, 7, 8, 8, 9, 9]
 
   set_child(edit body, 0, 17)

@@ -1,0 +1,157 @@
+// A B+ tree that's changed by shadowing: the path to a key is made private from the root down, and
+// only then changed. Leaves aren't linked to their neighbors, as a copy would spread along the
+// links.
+
+import ../disk { PageDisk }
+import ./errors { Error }
+import ./node { Kind }
+import ./pool { Pool }
+import ./space { Page }
+
+// A branch has at least two children, and a disk has fewer than 2^32 pages.
+pub const max_height = 32
+
+pub data Tree { root: Page, size: Size }
+
+// The index is of a child in a branch, and of a cell in a leaf.
+type Step { page: Page, index: u16 }
+
+// The way from a tree's root to a key, or to where it would go. It's good until the tree changes.
+pub type Path {
+  steps: [Step; max_height],
+  pub readonly height: Size,
+  pub readonly is_found: Bool,
+  is_past_last_key: Bool,
+}
+
+pub fn Tree.new<D: PageDisk>(edit pool: Pool<D>) -> Tree fails Error {
+  Tree { root: pool.allocate(), size: 0 }
+}
+
+pub fn Tree.clone<D: PageDisk>(self, edit pool: Pool<D>) -> Tree {
+  pool.space.add_reference(@root)
+  self
+}
+
+pub fn Tree.find<D: PageDisk>(self, edit pool: Pool<D>, key: [u8]) -> Path fails Error {
+  var steps = [Step { page: 0, index: 0 }; max_height], page = @root, is_past_last_key = true
+  for depth in 0..max_height {
+    body = pool.read(page)
+    position = node.search(body, key)
+    is_past_last_key = is_past_last_key and position.index == node.count(body)
+    if node.kind(body) is :leaf {
+      steps[depth] = Step { page, index: u16(position.index) }
+      return Path { steps, height: depth + 1, is_found: position.is_found, is_past_last_key }
+    }
+
+    index = position.child_index()
+    steps[depth] = Step { page, index: u16(index) }
+    page = node.child(body, index)
+  }
+
+  fail Error.damaged(page)
+}
+
+pub fn Path.value<D: PageDisk>(self, edit pool: Pool<D>) -> List<u8>? fails Error {
+  if not @is_found { return none }
+  leaf = @steps[@height - 1]
+  copy node.payload_of(node.cell(pool.read(leaf.page), leaf.index))
+}
+
+// Sets the value of the key that the path was found for.
+pub fn Tree.put<D: PageDisk>(edit self, edit pool: Pool<D>, edit path: Path, key: [u8], value: [u8])
+    fails Error {
+  var cell = List<u8>()
+  node.write_cell(edit cell, key, value, false)
+  @shadow(edit pool, edit path)
+  leaf = path.steps[path.height - 1]
+  if path.is_found { node.remove(edit pool.change(leaf.page), leaf.index) } else { @size += 1 }
+  @insert(edit pool, path, path.height - 1, leaf.index, cell)
+}
+
+// Makes each page on the path private.
+fn Tree.shadow<D: PageDisk>(edit self, edit pool: Pool<D>, edit path: Path) fails Error {
+  @root = pool.make_private(@root)
+  path.steps[0].page = @root
+  for depth in 1..path.height {
+    parent = path.steps[depth - 1]
+    path.steps[depth].page =
+      shadow_child(edit pool, parent.page, parent.index, path.steps[depth].page)
+  }
+}
+
+fn shadow_child<D: PageDisk>(edit pool: Pool<D>, parent: Page, index: Size, child: Page) -> Page
+    fails Error {
+  shadow = pool.make_private(child)
+  if shadow != child { node.set_child(edit pool.change(parent), index, shadow) }
+  shadow
+}
+
+// Adds a cell to a node on a private path, and splits nodes from there up as far as it has to.
+fn Tree.insert<D: PageDisk>(
+  edit self,
+  edit pool: Pool<D>,
+  path: Path,
+  first_depth: Size,
+  first_index: Size,
+  take first_cell: List<u8>,
+) fails Error {
+  var cell = first_cell
+  for depth in reverse 0..first_depth + 1 {
+    page = path.steps[depth].page
+    index = if depth == first_depth { first_index } else { path.steps[depth].index }
+    edit body = pool.change(page)
+    if node.has_room(body, cell) { return node.insert(edit body, index, cell) }
+
+    full = copy body
+    var cells = node.cells(full)
+    cells.insert(index, cell)
+
+    // Keys that arrive in order would leave each node half empty, if it were cut in the middle.
+    cut = if path.is_past_last_key { cells.size - 2 } else { middle(cells) }
+    right = pool.allocate()
+    separator = divide(edit pool, node.kind(full), node.link(full), cells, cut, page, right)
+    cell = separator
+  }
+
+  new_root = pool.allocate()
+  node.build(edit pool.change(new_root), :branch, @root, [cell[..]])
+  @root = new_root
+}
+
+// Returns the most cells, from the first on, that take up no more than half of the total.
+fn middle(cells: [[u8]]) -> Size {
+  var room = node.size_of(cells) / 2
+  for index in 0..cells.size {
+    room -= node.size_of(cells[index..index + 1])
+    if room < 0 { return index }
+  }
+
+  panic("the cells are more than half of themselves")
+}
+
+// Fills two private pages with the cells before the cut and the rest, and returns the cell that
+// their parent needs for the right one.
+fn divide<D: PageDisk>(
+  edit pool: Pool<D>,
+  kind: Kind,
+  first_child: Page,
+  cells: [[u8]],
+  cut: Size,
+  left: Page,
+  right: Page,
+) -> List<u8> fails Error {
+  require 1 <= cut <= cells.size - 2
+
+  node.build(edit pool.change(left), kind, first_child, cells[..cut])
+  key = node.key_of(cells[cut])
+  if kind is :branch {
+    child = node.pointer_of(cells[cut]) else panic("a branch's cell has a child")
+    node.build(edit pool.change(right), kind, child, cells[cut + 1..])
+    return node.branch_cell(key, right)
+  }
+
+  // The parent needs just enough of the key to tell the two leaves apart.
+  node.build(edit pool.change(right), kind, 0, cells[cut..])
+  node.branch_cell(key[..key.common_prefix(node.key_of(cells[cut - 1])).size + 1], right)
+}

@@ -1,0 +1,87 @@
+import bitset { BitSet }
+import ../disk { SimulatedDisk }
+import ./cache { Cache }
+import ./space { Space }
+
+type TestPool = Pool<SimulatedDisk>
+
+// Small pages make a tall tree out of few keys.
+fn small_pool() -> TestPool {
+  Pool { cache: Cache(SimulatedDisk(9999, 512), 16), space: Space(9999, 127, [0], BitSet.of([0])) }
+}
+
+// The long prefix keeps the branches narrow.
+fn key(number: Int) -> Text { "{"assets/".repeat(10)}{number.zero_pad(4)}" }
+
+fn Tree.set(edit self, edit pool: TestPool, number: Int, value: Str) {
+  var path = @find(edit pool, key(number))
+  @put(edit pool, edit path, key(number), value)
+}
+
+fn Tree.get(self, edit pool: TestPool, number: Int) -> Text? {
+  (try @find(edit pool, key(number)).value(edit pool)).utf8_lossy()
+}
+
+fn Tree.height(self, edit pool: TestPool) -> Size { @find(edit pool, "").height }
+
+// Puts the numbers from 0 to 499, in the order that the stride gives.
+fn filled_tree(edit pool: TestPool, stride: Int = 1) -> Tree {
+  var tree = Tree(edit pool)
+  for step in 0..500 {
+    tree.set(edit pool, step * stride % 500, "v{step * stride % 500}")
+  }
+
+  tree
+}
+
+test "a tree finds each key, whatever order they came in" {
+  var pool = small_pool()
+  tree = filled_tree(edit pool, each(1, 137, 499))
+  expect tree.size == 500 and tree.height(edit pool) >= 4
+  for number in 0..500 { expect tree.get(edit pool, number) == "v{number}" }
+  expect tree.get(edit pool, 500) is none
+}
+
+test "keys that come in order fill their pages" {
+  var rising = small_pool(), scattered = small_pool()
+  _ = filled_tree(edit rising, 1)
+  _ = filled_tree(edit scattered, 137)
+  expect rising.space.held_pages < scattered.space.held_pages
+}
+
+test "a clone takes no pages, and its first write copies just one path" {
+  var pool = small_pool()
+  base = filled_tree(edit pool)
+  pages = pool.space.held_pages
+  var twin = base.clone(edit pool)
+  expect pool.space.held_pages == pages
+
+  twin.set(edit pool, 250, "mine")
+  twin.set(edit pool, 250, "MINE")
+  expect pool.space.held_pages == pages + base.height(edit pool)
+  expect twin.get(edit pool, 250) == "MINE" and base.get(edit pool, 250) == "v250"
+  expect twin.size == 500
+}
+
+test "counts are pushed down only as far as a copy needs" {
+  var pool = small_pool()
+  base = filled_tree(edit pool)
+  var twin = base.clone(edit pool)
+  path = base.find(edit pool, key(0))
+  expect path.steps[..4].map(step => pool.space.count(step.page)) == [2, 1, 1, 1]
+
+  twin.set(edit pool, 499, "mine")
+  expect path.steps[..4].map(step => pool.space.count(step.page)) == [1, 2, 1, 1]
+}
+
+test "a committed page is moved, and not changed where it is" {
+  var pool = small_pool()
+  var tree = filled_tree(edit pool)
+  committed = copy tree
+  pool.cache.flush()
+  pool.space.finish_commit()
+  tree.set(edit pool, 250, "new")
+  pool.cache.flush()
+  expect pool.space.retired_pages() == tree.height(edit pool)
+  expect committed.get(edit pool, 250) == "v250" and tree.get(edit pool, 250) == "new"
+}
