@@ -82,6 +82,8 @@ inline fn key_at(body: [u8], index: Int) -> [u8] { key_of(body[offset(body, inde
 
 pub fn used_size(body: [u8]) -> Int { count(body) * slot_size + cells_size(body) }
 
+pub fn is_sparse(body: [u8]) -> Bool { used_size(body) < capacity(body.size) / 4 }
+
 pub inline fn cell(body: [u8], index: Int) -> [u8] {
   rest = body[offset(body, index)..]
   rest[..payload_start(rest) + rest.load_le16(2) % pointer_flag]

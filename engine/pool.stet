@@ -46,3 +46,11 @@ pub fn Pool.make_private(edit self, page: Page) -> Page fails Error {
   @space.drop_reference(page)
   shadow
 }
+
+// Frees a page whose one reference is going. Its own pointers have to be gone or moved by now.
+pub fn Pool.free(edit self, page: Page) {
+  require @space.count(page) == 1
+
+  @space.drop_reference(page)
+  @cache.forget(page)
+}

@@ -69,19 +69,72 @@ pub fn Tree.put<D: PageDisk>(edit self, edit pool: Pool<D>, edit path: Path, key
   @insert(edit pool, path, path.height - 1, leaf.index, cell)
 }
 
+// Removes the key that the path was found for.
+pub fn Tree.remove<D: PageDisk>(edit self, edit pool: Pool<D>, edit path: Path) fails Error {
+  require path.is_found
+
+  @shadow(edit pool, edit path)
+  leaf = path.steps[path.height - 1]
+  node.remove(edit pool.change(leaf.page), leaf.index)
+  @size -= 1
+  for depth in reverse 1..path.height {
+    if not node.is_sparse(pool.read(path.steps[depth].page)) { return }
+    if not @rebalance(edit pool, path, depth) { return }
+  }
+
+  root = pool.read(@root)
+  if node.kind(root) is :branch and node.count(root) == 0 {
+    only_child = node.link(root)
+    pool.free(replace(edit @root, only_child))
+  }
+}
+
+// Calls visit with each entry from the path's place on, in order, until it returns false.
+pub fn Path.scan<D: PageDisk, E>(
+  edit self,
+  edit pool: Pool<D>,
+  visit: fn([u8], [u8]) -> Bool fails E,
+) fails Error | E {
+  loop {
+    leaf = @steps[@height - 1]
+    body = pool.read(leaf.page)
+    for index in leaf.index..node.count(body) {
+      cell = node.cell(body, index)
+      if not visit(node.key_of(cell), node.payload_of(cell)) { return }
+    }
+
+    if not @advance(edit pool) { return }
+  }
+}
+
+// Moves to the start of the next leaf, and returns false if there is none.
+fn Path.advance<D: PageDisk>(edit self, edit pool: Pool<D>) -> Bool fails Error {
+  for turn in reverse 0..@height - 1 {
+    if @steps[turn].index == node.count(pool.read(@steps[turn].page)) { continue }
+    @steps[turn].index += 1
+    for depth in turn + 1..@height {
+      parent = @steps[depth - 1]
+      @steps[depth] = Step { page: node.child(pool.read(parent.page), parent.index), index: 0 }
+    }
+
+    return true
+  }
+
+  false
+}
+
 // Makes each page on the path private.
 fn Tree.shadow<D: PageDisk>(edit self, edit pool: Pool<D>, edit path: Path) fails Error {
   @root = pool.make_private(@root)
   path.steps[0].page = @root
   for depth in 1..path.height {
     parent = path.steps[depth - 1]
-    path.steps[depth].page =
-      shadow_child(edit pool, parent.page, parent.index, path.steps[depth].page)
+    path.steps[depth].page = shadow_child(edit pool, parent.page, parent.index)
   }
 }
 
-fn shadow_child<D: PageDisk>(edit pool: Pool<D>, parent: Page, index: Size, child: Page) -> Page
-    fails Error {
+fn shadow_child<D: PageDisk>(edit pool: Pool<D>, parent: Page, index: Size) -> Page fails Error {
+  child = node.child(pool.read(parent), index)
   shadow = pool.make_private(child)
   if shadow != child { node.set_child(edit pool.change(parent), index, shadow) }
   shadow
@@ -117,6 +170,38 @@ fn Tree.insert<D: PageDisk>(
   new_root = pool.allocate()
   node.build(edit pool.change(new_root), :branch, @root, [cell[..]])
   @root = new_root
+}
+
+// Merges a node on a private path with a neighbor and returns true, or, if that would be too much
+// for one page, shares out their cells evenly.
+fn Tree.rebalance<D: PageDisk>(edit self, edit pool: Pool<D>, path: Path, depth: Size) -> Bool
+    fails Error {
+  parent = path.steps[depth - 1].page
+  left_index = max(Int(path.steps[depth - 1].index) - 1, 0)
+  left = shadow_child(edit pool, parent, left_index)
+  right = shadow_child(edit pool, parent, left_index + 1)
+  left_body = copy pool.read(left)
+  right_body = copy pool.read(right)
+  kind = node.kind(left_body)
+
+  // Between two branches, the parent's key comes down to stand for the right one's first child.
+  bridge =
+    node.branch_cell(node.key_of(node.cell(pool.read(parent), left_index)), node.link(right_body))
+  var cells = node.cells(left_body)
+  if kind is :branch { cells.push(bridge) }
+  cells.append(node.cells(right_body))
+  node.remove(edit pool.change(parent), left_index)
+
+  if node.size_of(cells) <= node.capacity(left_body.size) {
+    node.build(edit pool.change(left), kind, node.link(left_body), cells)
+    pool.free(right)
+    return true
+  }
+
+  // The new key may be longer than the old one, so even a removal can split the parent.
+  separator = divide(edit pool, kind, node.link(left_body), cells, middle(cells), left, right)
+  @insert(edit pool, path, depth - 1, left_index, separator)
+  false
 }
 
 // Returns the most cells, from the first on, that take up no more than half of the total.

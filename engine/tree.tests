@@ -22,6 +22,21 @@ fn Tree.get(self, edit pool: TestPool, number: Int) -> Text? {
   (try @find(edit pool, key(number)).value(edit pool)).utf8_lossy()
 }
 
+fn Tree.unset(edit self, edit pool: TestPool, number: Int) {
+  var path = @find(edit pool, key(number))
+  @remove(edit pool, edit path)
+}
+
+fn Tree.values(self, edit pool: TestPool, first: Int = 0, limit: Size = 999) -> List<Text> {
+  var path = @find(edit pool, key(first)), values = List<Text>()
+  path.scan(edit pool, (_, value) => {
+    values.push(value.utf8_lossy())
+    values.size < limit
+  })
+
+  values
+}
+
 fn Tree.height(self, edit pool: TestPool) -> Size { @find(edit pool, "").height }
 
 // Puts the numbers from 0 to 499, in the order that the stride gives.
@@ -84,4 +99,40 @@ test "a committed page is moved, and not changed where it is" {
   pool.cache.flush()
   expect pool.space.retired_pages() == tree.height(edit pool)
   expect committed.get(edit pool, 250) == "v250" and tree.get(edit pool, 250) == "new"
+}
+
+test "a scan starts at any key, and stops when it's told to" {
+  var pool = small_pool()
+  tree = filled_tree(edit pool, 137)
+  expect tree.values(edit pool) == List.filled_by(500, number => "v{number}")
+  for first in 0..=500 {
+    expect tree.values(edit pool, first, 7)
+      == List.filled_by(min(7, 500 - first), n => "v{first + n}")
+  }
+}
+
+test "removing every key, in any order, shrinks a tree to one page" {
+  var pool = small_pool()
+  var tree = filled_tree(edit pool, each(1, 137)), left = List.filled_by(500, number => number)
+  stride = each(1, 211, 499)
+  for step in 0..500 {
+    tree.unset(edit pool, step * stride % 500)
+    left.retain(number => number != step * stride % 500)
+    if step % 50 == 0 {
+      expect tree.values(edit pool) == left.map(number => "v{number}")
+    }
+  }
+
+  expect tree.size == 0 and tree.values(edit pool).is_empty() and pool.space.held_pages == 1
+}
+
+test "emptying a clone leaves its source whole, and the only holder of its pages" {
+  var pool = small_pool()
+  base = filled_tree(edit pool)
+  pages = pool.space.held_pages
+  var twin = base.clone(edit pool)
+  for step in 0..500 { twin.unset(edit pool, step * 211 % 500) }
+  expect base.values(edit pool) == List.filled_by(500, number => "v{number}")
+  expect pool.space.held_pages == pages + 1
+  expect List.filled_by(9999, page => pool.space.count(u32(page))).max() == 1
 }
