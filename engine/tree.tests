@@ -1,6 +1,7 @@
 import bitset { BitSet }
 import ../disk { SimulatedDisk }
 import ./cache { Cache }
+import ./release { Release, release_now }
 import ./space { Space }
 
 type TestPool = Pool<SimulatedDisk>
@@ -135,4 +136,24 @@ test "emptying a clone leaves its source whole, and the only holder of its pages
   expect base.values(edit pool) == List.filled_by(500, number => "v{number}")
   expect pool.space.held_pages == pages + 1
   expect List.filled_by(9999, page => pool.space.count(u32(page))).max() == 1
+}
+
+test "releasing a tree frees the pages that its clone doesn't need, one at a time" {
+  var pool = small_pool(), release = Release {}
+  base = filled_tree(edit pool)
+  pages = pool.space.held_pages
+  var twin = base.clone(edit pool)
+  for number in 0..500 by 50 { twin.set(edit pool, number, "x") }
+  expected = twin.values(edit pool)
+
+  release.add(edit pool, base.root)
+  while not release.is_done() {
+    before = pool.space.held_pages
+    release.step(edit pool)
+    expect before - 1 <= pool.space.held_pages and release.remnants.size <= twin.height(edit pool)
+  }
+
+  expect pool.space.held_pages == pages and twin.values(edit pool) == expected
+  release_now(edit pool, twin.root)
+  expect pool.space.held_pages == 0
 }

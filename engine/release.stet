@@ -1,0 +1,59 @@
+// Gives up a reference to a page, and frees all that only it kept alive, a step at a time.
+//
+// The walk never enters a shared page, since lowering that page's count is all there is to do. It
+// changes no page and allocates none, so it works on a full disk.
+
+import ../disk { PageDisk }
+import ./errors { Error }
+import ./node
+import ./pool { Pool }
+import ./space { Page }
+
+// A page that's being taken apart. The walk holds its only reference, and its pointers before
+// next_place have already been given up.
+pub data Remnant { page: Page, next_place: u16 }
+
+// All that's needed to resume the walk. There is at most one remnant for each level of the tree.
+pub data Release { remnants: List<Remnant> = [] }
+
+pub fn Release.is_done(self) -> Bool { @remnants.is_empty() }
+
+// Takes over one reference to a page.
+pub fn Release.add<D: PageDisk>(edit self, edit pool: Pool<D>, page: Page) {
+  if pool.space.count(page) == 1 {
+    @remnants.push(Remnant { page, next_place: 0 })
+  } else {
+    pool.space.drop_reference(page)
+  }
+}
+
+// Reads at most one page, frees at most one, and gives up at most one of its pointers. If it
+// fails, it has changed nothing.
+pub fn Release.step<D: PageDisk>(edit self, edit pool: Pool<D>) fails Error {
+  require not @is_done()
+
+  top = @remnants.size - 1
+  page = @remnants[top].page
+  body = pool.read(page)
+  last_place = node.count(body)
+  var place = Int(@remnants[top].next_place)
+  while place < last_place and node.pointer(body, place) is none { place += 1 }
+  child = node.pointer(body, place)
+
+  // A page goes with its last pointer, so a long chain doesn't pile up remnants.
+  if place == last_place {
+    @remnants.pop()
+    pool.free(page)
+  } else {
+    @remnants[top].next_place = u16(place + 1)
+  }
+
+  if child is some(next) { @add(edit pool, next) }
+}
+
+// Does the whole walk at once.
+pub fn release_now<D: PageDisk>(edit pool: Pool<D>, page: Page) fails Error {
+  var release = Release {}
+  release.add(edit pool, page)
+  while not release.is_done() { release.step(edit pool) }
+}
