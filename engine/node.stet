@@ -6,10 +6,13 @@
 // The slots are in key order, and give the cells' offsets. If the top bit of a payload's size is
 // set, the payload begins with a page's number. A branch's link is its first child, and each of its
 // cells has a child and the lowest key that may be under it. Zeros are an empty leaf.
+//
+// An overflow page has a node's header, no cells, and then a piece of a large value. Its link is
+// the page with the next piece.
 
 import ./space { Page }
 
-pub type Kind = leaf | branch
+pub type Kind = leaf | branch | overflow
 
 const kind_at = 0
 const count_at = 2
@@ -28,19 +31,13 @@ pub fn Position.child_index(self) -> Size { @index + Int(@is_found) }
 
 // Cells
 
-pub fn write_cell(edit out: List<u8>, key: [u8], payload: [u8], has_pointer: Bool) {
-  out.clear()
-  out.put_le16(u16(key.size))
-  out.put_le16(u16(payload.size + if has_pointer { pointer_flag } else { 0 }))
-  out.extend(key)
-  out.extend(payload)
+pub fn new_cell(key: [u8], payload: [u8], has_pointer: Bool) -> List<u8> {
+  key_size = u16(key.size)
+  payload_size = u16(payload.size + if has_pointer { pointer_flag } else { 0 })
+  concat([key_size.le_bytes(), payload_size.le_bytes(), key, payload])
 }
 
-pub fn branch_cell(key: [u8], child: Page) -> List<u8> {
-  var cell = List<u8>()
-  write_cell(edit cell, key, child.le_bytes(), true)
-  cell
-}
+pub fn branch_cell(key: [u8], child: Page) -> List<u8> { new_cell(key, child.le_bytes(), true) }
 
 inline fn payload_start(cell: [u8]) -> Int { cell_header_size + Int(cell.load_le16(0)) }
 
@@ -116,31 +113,40 @@ pub inline fn pointer(body: [u8], place: Int) -> Page? {
   if link(body) == 0 { none } else { link(body) }
 }
 
+pub fn overflow_piece(body: [u8]) -> [u8] { body[header_size..] }
+
 // Changing a node
 
-pub fn build(edit body: [u8], node_kind: Kind, first_child: Page, new_cells: [[u8]]) {
-  require size_of(new_cells) <= capacity(body.size)
+pub fn build(edit body: [u8], node_kind: Kind, first_child: Page, members: [[u8]]) {
+  require size_of(members) <= capacity(body.size)
 
   body.fill(0)
   body.store_le16(kind_at, u16(Int(node_kind)))
   body.store_le32(link_at, first_child)
-  for index, new_cell in new_cells { insert(edit body, index, new_cell) }
+  for index, added in members { insert(edit body, index, added) }
+}
+
+// The page has to be blank.
+pub fn build_overflow(edit body: [u8], piece: [u8], next: Page) {
+  body.store_le16(kind_at, u16(Int(Kind.overflow)))
+  body.store_le32(link_at, next)
+  body[header_size..header_size + piece.size].copy_from(piece)
 }
 
 pub fn set_child(edit body: [u8], index: Int, page: Page) {
   body.store_le32(child_at(body, index), page)
 }
 
-pub fn has_room(body: [u8], new_cell: [u8]) -> Bool {
-  used_size(body) + slot_size + new_cell.size <= capacity(body.size)
+pub fn has_room(body: [u8], added: [u8]) -> Bool {
+  used_size(body) + slot_size + added.size <= capacity(body.size)
 }
 
-pub fn insert(edit body: [u8], index: Size, new_cell: [u8]) {
-  require index <= count(body), has_room(body, new_cell)
+pub fn insert(edit body: [u8], index: Size, added: [u8]) {
+  require index <= count(body), has_room(body, added)
 
   old_count = count(body)
-  start = body.size - cells_size(body) - new_cell.size
-  body[start..start + new_cell.size].copy_from(new_cell)
+  start = body.size - cells_size(body) - added.size
+  body[start..start + added.size].copy_from(added)
   body.copy_items(slot_at(index), slot_at(index + 1), (old_count - index) * slot_size)
   body.store_le16(slot_at(index), u16(start))
   body.store_le16(count_at, u16(old_count + 1))

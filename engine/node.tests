@@ -3,7 +3,7 @@ type Key = List<Letter> where it.size <= 8
 type Step = insert(Key, u8) | remove(Key)
 
 test "a node holds what a sorted list does" (steps: List<Step>, sought: Key) {
-  var body = [u8(0); 508], model = List<(List<u8>, List<u8>)>(), new_cell = List<u8>()
+  var body = [u8(0); 508], model = List<(List<u8>, List<u8>)>()
   for step in steps {
     key = match step {
       :insert(letters, _) | :remove(letters) => letters.map(letter => u8(letter))
@@ -19,9 +19,9 @@ test "a node holds what a sorted list does" (steps: List<Step>, sought: Key) {
 
     :insert(_, byte) = step else continue
     value = List.filled(byte % 100, byte)
-    write_cell(edit new_cell, key, value, false)
-    if has_room(body, new_cell) {
-      insert(edit body, index, new_cell)
+    added = new_cell(key, value, false)
+    if has_room(body, added) {
+      insert(edit body, index, added)
       model.insert(index, (key, value))
     }
   }
@@ -45,9 +45,9 @@ test "a key belongs under the last child whose lowest key isn't above it" {
 
 test "four of the largest cells fit in a node, and none of them is a pointer" {
   body_size = each(508, 4092, 32_764)
-  var body = List.filled(body_size, u8(0)), new_cell = List<u8>()
-  write_cell(edit new_cell, "k", List.filled(max_cell_content(body_size) - 1, 0xff), false)
-  for index in 0..4 { insert(edit body, index, new_cell) }
-  expect cell(body, 3) == new_cell and not has_room(body, new_cell)
+  var body = List.filled(body_size, u8(0))
+  added = new_cell("k", List.filled(max_cell_content(body_size) - 1, 0xff), false)
+  for index in 0..4 { insert(edit body, index, added) }
+  expect cell(body, 3) == added and not has_room(body, added)
   expect pointer(body, each(0..5)) is none
 }

@@ -13,7 +13,8 @@ import ./space { Page }
 // next_place have already been given up.
 pub data Remnant { page: Page, next_place: u16 }
 
-// All that's needed to resume the walk. There is at most one remnant for each level of the tree.
+// All that's needed to resume the walk. There is at most one remnant for each level of the tree,
+// and one for a large value.
 pub data Release { remnants: List<Remnant> = [] }
 
 pub fn Release.is_done(self) -> Bool { @remnants.is_empty() }

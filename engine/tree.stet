@@ -6,7 +6,9 @@ import ../disk { PageDisk }
 import ./errors { Error }
 import ./node { Kind }
 import ./pool { Pool }
+import ./release { release_now }
 import ./space { Page }
+import ./values
 
 // A branch has at least two children, and a disk has fewer than 2^32 pages.
 pub const max_height = 32
@@ -55,17 +57,18 @@ pub fn Tree.find<D: PageDisk>(self, edit pool: Pool<D>, key: [u8]) -> Path fails
 pub fn Path.value<D: PageDisk>(self, edit pool: Pool<D>) -> List<u8>? fails Error {
   if not @is_found { return none }
   leaf = @steps[@height - 1]
-  copy node.payload_of(node.cell(pool.read(leaf.page), leaf.index))
+  cell = node.cell(pool.read(leaf.page), leaf.index)
+  if node.pointer_of(cell) is none { return copy node.payload_of(cell) }
+  values.load(edit pool, copy cell)
 }
 
 // Sets the value of the key that the path was found for.
 pub fn Tree.put<D: PageDisk>(edit self, edit pool: Pool<D>, edit path: Path, key: [u8], value: [u8])
     fails Error {
-  var cell = List<u8>()
-  node.write_cell(edit cell, key, value, false)
+  cell = values.store(edit pool, key, value)
   @shadow(edit pool, edit path)
   leaf = path.steps[path.height - 1]
-  if path.is_found { node.remove(edit pool.change(leaf.page), leaf.index) } else { @size += 1 }
+  if path.is_found { remove_entry(edit pool, leaf) } else { @size += 1 }
   @insert(edit pool, path, path.height - 1, leaf.index, cell)
 }
 
@@ -75,7 +78,7 @@ pub fn Tree.remove<D: PageDisk>(edit self, edit pool: Pool<D>, edit path: Path) 
 
   @shadow(edit pool, edit path)
   leaf = path.steps[path.height - 1]
-  node.remove(edit pool.change(leaf.page), leaf.index)
+  remove_entry(edit pool, leaf)
   @size -= 1
   for depth in reverse 1..path.height {
     if not node.is_sparse(pool.read(path.steps[depth].page)) { return }
@@ -97,10 +100,18 @@ pub fn Path.scan<D: PageDisk, E>(
 ) fails Error | E {
   loop {
     leaf = @steps[@height - 1]
-    body = pool.read(leaf.page)
+
+    // Reading a large value could push the leaf out of the cache.
+    body = copy pool.read(leaf.page)
     for index in leaf.index..node.count(body) {
       cell = node.cell(body, index)
-      if not visit(node.key_of(cell), node.payload_of(cell)) { return }
+      wants_more = if node.pointer_of(cell) is none {
+        visit(node.key_of(cell), node.payload_of(cell))
+      } else {
+        visit(node.key_of(cell), values.load(edit pool, cell))
+      }
+
+      if not wants_more { return }
     }
 
     if not @advance(edit pool) { return }
@@ -138,6 +149,14 @@ fn shadow_child<D: PageDisk>(edit pool: Pool<D>, parent: Page, index: Size) -> P
   shadow = pool.make_private(child)
   if shadow != child { node.set_child(edit pool.change(parent), index, shadow) }
   shadow
+}
+
+// The leaf has to be private, so that the reference to a large value is its own to give up.
+fn remove_entry<D: PageDisk>(edit pool: Pool<D>, leaf: Step) fails Error {
+  edit body = pool.change(leaf.page)
+  chain = node.pointer_of(node.cell(body, leaf.index))
+  node.remove(edit body, leaf.index)
+  if chain is some(first) { release_now(edit pool, first) }
 }
 
 // Adds a cell to a node on a private path, and splits nodes from there up as far as it has to.

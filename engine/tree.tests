@@ -29,13 +29,13 @@ fn Tree.unset(edit self, edit pool: TestPool, number: Int) {
 }
 
 fn Tree.values(self, edit pool: TestPool, first: Int = 0, limit: Size = 999) -> List<Text> {
-  var path = @find(edit pool, key(first)), values = List<Text>()
+  var path = @find(edit pool, key(first)), seen = List<Text>()
   path.scan(edit pool, (_, value) => {
-    values.push(value.utf8_lossy())
-    values.size < limit
+    seen.push(value.utf8_lossy())
+    seen.size < limit
   })
 
-  values
+  seen
 }
 
 fn Tree.height(self, edit pool: TestPool) -> Size { @find(edit pool, "").height }
@@ -156,4 +156,40 @@ test "releasing a tree frees the pages that its clone doesn't need, one at a tim
   expect pool.space.held_pages == pages and twin.values(edit pool) == expected
   release_now(edit pool, twin.root)
   expect pool.space.held_pages == 0
+}
+
+fn long_text(size: Size) -> Text { "0123456".repeat(size)[..size] }
+
+test "a value of any size reads back, and its pages go when it does" {
+  var pool = small_pool()
+  var tree = Tree(edit pool)
+  for size in 0..1100 {
+    tree.set(edit pool, 1, long_text(size))
+    expect tree.get(edit pool, 1) == long_text(size) and tree.values(edit pool) == [long_text(size)]
+    expect pool.space.held_pages == 1 + values.overflow_pages(508, key(1), long_text(size))
+  }
+
+  tree.unset(edit pool, 1)
+  expect pool.space.held_pages == 1
+}
+
+test "a large value is shared, and outlives the tree that wrote it" {
+  var pool = small_pool()
+  var base = Tree(edit pool)
+  base.set(edit pool, 1, long_text(50_000))
+  pages = pool.space.held_pages
+  var twin = base.clone(edit pool)
+  twin.set(edit pool, 2, "small")
+  expect pool.space.held_pages == pages + 1
+
+  base.unset(edit pool, 1)
+  expect twin.get(edit pool, 1) == long_text(50_000)
+  var release = Release {}
+  release.add(edit pool, twin.root)
+  while not release.is_done() {
+    release.step(edit pool)
+    expect release.remnants.size <= 2
+  }
+
+  expect pool.space.held_pages == 1
 }

@@ -1,0 +1,54 @@
+// How a leaf holds a value. A small one is its cell's payload. A large one is in a chain of
+// overflow pages, and the payload is the first page's number (u32) and the value's size (u64).
+//
+// A chain is never changed, so clones share it by its first page's count, like any subtree.
+
+import ../disk { PageDisk }
+import ./errors { Error }
+import ./node
+import ./pool { Pool }
+
+const chain_payload_size = 12
+
+pub fn max_key_size(body_size: Size) -> Int {
+  node.max_cell_content(body_size) - chain_payload_size
+}
+
+pub fn overflow_pages(body_size: Size, key: [u8], value: [u8]) -> Int {
+  if key.size + value.size <= node.max_cell_content(body_size) { return 0 }
+  value.size.ceil_div(node.capacity(body_size))
+}
+
+// Returns the cell for an entry, after writing its overflow pages if it needs any.
+pub fn store<D: PageDisk>(edit pool: Pool<D>, key: [u8], value: [u8]) -> List<u8> fails Error {
+  require key.size <= max_key_size(pool.cache.body_size)
+
+  body_size = pool.cache.body_size
+  if overflow_pages(body_size, key, value) == 0 { return node.new_cell(key, value, false) }
+
+  first = pool.allocate()
+  var page = first, rest = value
+  while not rest.is_empty() {
+    piece = rest.first_items(node.capacity(body_size))
+    rest = rest[piece.size..]
+    next = if rest.is_empty() { 0 } else { pool.allocate() }
+    node.build_overflow(edit pool.change(page), piece, next)
+    page = next
+  }
+
+  node.new_cell(key, concat([first.le_bytes(), u64(value.size).le_bytes()]), true)
+}
+
+// Reads the value of a cell that points to a chain.
+pub fn load<D: PageDisk>(edit pool: Pool<D>, cell: [u8]) -> List<u8> fails Error {
+  var page = node.pointer_of(cell) else panic("a small value has no chain")
+  size = Int(node.payload_of(cell).load_le64(4))
+  var value = List<u8>()
+  while value.size < size {
+    body = pool.read(page)
+    value.extend(node.overflow_piece(body).first_items(size - value.size))
+    page = node.link(body)
+  }
+
+  value
+}
