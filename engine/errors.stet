@@ -1,14 +1,26 @@
 // Why a call on a store can fail.
 
 pub type Error =
+  | no_such_table(Text)
+  | name_taken(Text)
+  | name_too_long(Int)  // With the limit, in bytes.
+  | key_too_long(Int)   // With the limit, in bytes.
+  | disk_full
   | disk_failed(Text)
   | damaged(u32)  // With the page's number.
+  | must_reopen
 
 Error is Shown {
   fn text(self) -> Text {
     match self {
+      :no_such_table(name) => "there is no table named {name}"
+      :name_taken(name) => "there is already a table named {name}"
+      :name_too_long(limit) => "a table's name can have at most {limit} bytes"
+      :key_too_long(limit) => "with this page size, a key can have at most {limit} bytes"
+      :disk_full => "the disk is full"
       :disk_failed(reason) => "the disk failed: {reason}"
       :damaged(page) => "page {page} is damaged"
+      :must_reopen => "an earlier change stopped partway, so the store has to be opened again"
     }
   }
 }

@@ -54,6 +54,10 @@ pub fn Tree.find<D: PageDisk>(self, edit pool: Pool<D>, key: [u8]) -> Path fails
   fail Error.damaged(page)
 }
 
+// The most pages that changing one cell can allocate. Each level needs a copy, and then either a
+// split or a copy of a neighbor, and there may be a new root.
+pub fn Path.max_new_pages(self) -> Int { 2 * @height + 1 }
+
 pub fn Path.value<D: PageDisk>(self, edit pool: Pool<D>) -> List<u8>? fails Error {
   if not @is_found { return none }
   leaf = @steps[@height - 1]

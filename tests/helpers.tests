@@ -1,0 +1,28 @@
+import ../clones { SimulatedDisk, Store }
+
+pub type TestStore = Store<SimulatedDisk>
+
+// Small pages make tall trees out of few keys, and a small cache keeps the disk busy.
+pub fn small_store(page_count: u32 = 20_000, cache_pages: Int = 8) -> TestStore {
+  Store.format(SimulatedDisk(page_count, 512), cache_pages)
+}
+
+// The long prefix keeps the branches narrow.
+pub fn asset(number: Int) -> Text { "{"textures/".repeat(6)}{number.zero_pad(6)}" }
+
+pub fn add_catalog(edit store: TestStore, size: Int) {
+  store.create("catalog")
+  for number in 0..size { store.put("catalog", asset(number), "v{number}") }
+}
+
+pub type Entries = List<(List<u8>, List<u8>)>
+
+pub fn entries(edit store: TestStore, name: Str, first: [u8] = []) -> Entries {
+  var found: Entries = []
+  store.scan(name, first, (key, value) => {
+    found.push((copy key, copy value))
+    true
+  })
+
+  found
+}
