@@ -25,6 +25,7 @@ pub type Cache<D: PageDisk> {
   memory: List<u8> = [],             // The frames' bytes, end to end.
   frame_of: List<u32?> = [],         // By page.
   unwritten: BitSet = BitSet.new(),  // The frames that are newer than the disk.
+  vacant: List<Size> = [],           // Frames whose pages were forgotten.
   clock_hand: Size = 0,
 }
 
@@ -59,14 +60,16 @@ pub fn Cache.blank(edit self, page: Page) -> edit [u8] fails Error {
 pub fn Cache.move(edit self, from: Page, to: Page) fails Error {
   @forget(to)
   frame = @load(from)
-  @forget(from)
+  @empty(frame)
   @assign(frame, to)
   @unwritten.add(frame)
 }
 
 // Drops a page, along with any change to it that hasn't been written.
 pub fn Cache.forget(edit self, page: Page) {
-  if @find(page) is some(frame) { @empty(frame) }
+  frame = @find(page) else return
+  @empty(frame)
+  @vacant.push(frame)
 }
 
 // Writes each changed page, in the disk's order, and waits until they're all durable.
@@ -110,6 +113,7 @@ fn checksum(page: Page, body: [u8]) -> u32 { crc.crc32c(page, body) }
 // Returns an empty frame. A full cache gives up a page that hasn't been used since the clock's hand
 // last passed it.
 fn Cache.spare_frame(edit self) -> Size fails Error {
+  if @vacant.pop() is some(frame) { return frame }
   if @frames.size < @max_frames {
     @frames.push(Frame { page: none, is_recent: false })
     @memory.grow_by(@page_size, 0)

@@ -58,3 +58,13 @@ test "a page that's torn, misplaced or never written is damaged" {
   page = u32(each(0..4))
   expect cache.read(page) fails :damaged(page)
 }
+
+test "a forgotten page's memory is used again" {
+  var cache = small_cache(4)
+  for page in 0..6 {
+    cache.blank(u32(page)).fill(1)
+    cache.forget(u32(page))
+  }
+
+  expect cache.memory.size == 512
+}

@@ -1,0 +1,42 @@
+import bitset { BitSet }
+import ../disk { SimulatedDisk }
+
+type TestPool = Pool<SimulatedDisk>
+
+fn small_pool() -> TestPool {
+  Pool { cache: Cache(SimulatedDisk(99, 512), 2), space: Space(99, 127, [0], BitSet.of([0])) }
+}
+
+// Fills each of these blocks with one byte, and returns the number of pages written.
+fn Shelf.commit(edit self, edit pool: TestPool, changed: [Size], byte: u8) -> ignorable Int {
+  before = pool.cache.disk.writes
+  @save(edit pool, changed, (_, _, edit body) => body.fill(byte))
+  pool.cache.flush()
+  pool.space.finish_commit()
+  pool.cache.disk.writes - before
+}
+
+fn saved_bytes(pool: TestPool, directories: [Page]) -> List<(Size, u8)> {
+  var reader = Cache(pool.cache.disk, 1), found = List<(Size, u8)>()
+  _ = Shelf.load(edit reader, directories, (block, _, body) => found.push((block, body[0])))
+  found
+}
+
+test "a shelf reads back, even with gaps between its blocks and its directories" {
+  var pool = small_pool(), shelf = Shelf()
+  shelf.commit(edit pool, [0, 126, 127, 600], 1)
+  shelf.commit(edit pool, [5, 127], 2)
+  expect saved_bytes(pool, shelf.directories) == [(0, 1), (5, 2), (126, 1), (127, 2), (600, 1)]
+  expect shelf.page_count == 8 and shelf.pages().size == 8 and pool.space.available() == 98 - 8
+
+  loaded = Shelf.load(edit pool.cache, shelf.directories, (_, _, _) => {})
+  expect loaded == shelf
+}
+
+test "changing a block writes two pages, and leaves the old version readable" {
+  var pool = small_pool(), shelf = Shelf()
+  expect shelf.commit(edit pool, [0, 1, 300], 1) == 5
+  earlier = copy shelf.directories
+  expect shelf.commit(edit pool, [1], 2) == 2
+  expect saved_bytes(pool, earlier) == [(0, 1), (1, 1), (300, 1)]
+}
