@@ -8,6 +8,7 @@ pub type Error =
   | disk_full
   | disk_failed(Text)
   | damaged(u32)  // With the page's number.
+  | not_a_store
   | must_reopen
 
 Error is Shown {
@@ -20,6 +21,7 @@ Error is Shown {
       :disk_full => "the disk is full"
       :disk_failed(reason) => "the disk failed: {reason}"
       :damaged(page) => "page {page} is damaged"
+      :not_a_store => "the disk has no store's header, in this format and page size"
       :must_reopen => "an earlier change stopped partway, so the store has to be opened again"
     }
   }

@@ -1,0 +1,81 @@
+// The page that says where the last commit is. Replacing it is what makes a commit happen.
+//
+// It's kept twice, on pages 0 and 1, which are written in that order with a sync after each. So at
+// most one is ever torn, page 0 is never the older, and either can repair the other.
+//
+//   magic, the disk's page count u32, the counts' directories, the roots' directories
+//
+// A list is its size (u16) and then its items.
+
+import cursor { Cursor }
+import ../disk { PageDisk }
+import ./cache { Cache }
+import ./errors { Error }
+import ./space { Page }
+
+pub const header_pages: [Page; 2] = [0, 1]
+
+const magic = "clones01"
+const fixed_size = magic.size + 4 + 2 * 2
+
+pub data Header { page_count: u32, count_directories: List<Page>, root_directories: List<Page> }
+
+// How many directories each of the two lists has room for.
+pub fn max_directories(body_size: Size) -> Int { (body_size - fixed_size) / 8 }
+
+// All that the header refers to has to be durable already.
+pub fn Header.write<D: PageDisk>(self, edit cache: Cache<D>) fails Error {
+  bytes = @encode()
+  for page in header_pages { write_copy(edit cache, page, bytes) }
+}
+
+// Reads the newest good copy, and makes the other agree with it. Otherwise a later torn write could
+// fall back on an old commit, whose pages had been reused.
+pub fn Header.recover<D: PageDisk>(edit cache: Cache<D>) -> Header fails Error {
+  // After a failed sync, the disk may be showing a header that isn't durable yet.
+  cache.flush()
+
+  copies = header_pages.map(page => read_copy(edit cache, page))
+  newest = copies[0] else copies[1] else fail Error.not_a_store
+  header = decode(newest) catch _ { fail Error.not_a_store }
+  for index, page in header_pages {
+    if copies[index] != newest { write_copy(edit cache, page, newest) }
+  }
+
+  header
+}
+
+fn read_copy<D: PageDisk>(edit cache: Cache<D>, page: Page) -> List<u8>? fails Error {
+  (copy cache.read(page)) catch :damaged(_) { return none }
+}
+
+fn write_copy<D: PageDisk>(edit cache: Cache<D>, page: Page, bytes: [u8]) fails Error {
+  cache.blank(page)[..bytes.size].copy_from(bytes)
+  cache.flush()
+}
+
+fn Header.encode(self) -> List<u8> {
+  var out = copy magic.bytes
+  out.put_le32(@page_count)
+  put_pages(edit out, @count_directories)
+  put_pages(edit out, @root_directories)
+  out
+}
+
+fn put_pages(edit out: List<u8>, pages: [Page]) {
+  out.put_le16(u16(pages.size))
+  out.put_le32s(pages, page => page)
+}
+
+fn decode(body: [u8]) -> Header {
+  var input = cursor.new(body.strip_prefix(magic) else fail Error.not_a_store)
+  page_count = input.le32()
+  count_directories = read_pages(edit input)
+  root_directories = read_pages(edit input)
+  Header { page_count, count_directories, root_directories }
+}
+
+fn read_pages(edit input: Cursor) -> List<Page> {
+  size = input.le16()
+  List.filled_by(size, _ => input.le32())
+}
