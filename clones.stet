@@ -5,13 +5,12 @@
 
 pub module
 
-import bitset { BitSet }
 import ./disk { PageDisk }
 import ./engine/cache { Cache }
 import ./engine/errors
+import ./engine/ledger { Ledger, Loaded }
 import ./engine/pool { Pool }
 import ./engine/roots { Roots, Slot }
-import ./engine/space { Space }
 import ./engine/tree { Tree }
 import ./engine/values
 
@@ -22,17 +21,44 @@ pub type CacheSize = cache.CacheSize
 pub const max_name_size = roots.max_name_size
 pub const default_cache_pages = 16_384
 
-// All the tables on one disk.
+// All the tables on one disk. Changes can be read at once, but only a commit makes them durable.
 //
-// A call that's refused changes nothing. But if the disk fails in the middle of a change, later
-// calls fail with :must_reopen.
-pub unique type Store<D: PageDisk> { pool: Pool<D>, roots: Roots, is_mid_change: Bool = false }
+// A call that's refused changes nothing. But if the disk fails in the middle of a change or a
+// commit, later calls fail with :must_reopen.
+pub unique type Store<D: PageDisk> {
+  pool: Pool<D>,
+  roots: Roots,
+  ledger: Ledger,
+  is_mid_change: Bool = false,
+}
 
 // Makes an empty store, in place of whatever was on the disk.
-pub fn Store.format(take device: D, cache_pages: CacheSize = default_cache_pages) -> Store<D> {
-  pages = Space(device.page_count(), 1, [0], BitSet.of([0]))
-  Store { pool: Pool { cache: Cache(device, cache_pages), space: pages }, roots: Roots() }
+pub fn Store.format(take device: D, cache_pages: CacheSize = default_cache_pages) -> Store<D>
+    fails Error {
+  Store.from(ledger.format(Cache(device, cache_pages)))
 }
+
+// Opens the store as of its last commit. This is all the recovery that a power failure needs.
+pub fn Store.open(take device: D, cache_pages: CacheSize = default_cache_pages) -> Store<D>
+    fails Error {
+  Store.from(ledger.load(Cache(device, cache_pages)))
+}
+
+fn Store.from(take loaded: Loaded<D>) -> Store<D> {
+  Store { pool: take loaded.pool, roots: take loaded.roots, ledger: take loaded.ledger }
+}
+
+// Makes all the changes to all the tables durable, as one. There is always room for it. If the disk
+// fails, opening the store again shows either all of them or none.
+pub fn Store.commit(edit self) fails Error {
+  @check_whole()
+  @is_mid_change = true
+  @ledger.commit(edit @pool, edit @roots)
+  @is_mid_change = false
+}
+
+// Gives the disk back, and drops whatever wasn't committed.
+pub fn Store.close(take self) -> D { take @pool.cache.disk }
 
 // Returns the disk itself, for its counters or to cut its power. Don't write to it.
 pub fn Store.disk(self) -> edit D { @pool.cache.disk }
@@ -89,7 +115,8 @@ pub fn Store.put(edit self, name: Str, key: [u8], value: [u8]) fails Error {
   if key.size > @max_key_size() { fail :key_too_long(@max_key_size()) }
   var changed = @roots.tree(slot)
   var path = changed.find(edit @pool, key)
-  @check_room(path.max_new_pages() + values.overflow_pages(@pool.cache.body_size, key, value))
+  overflow_pages = values.overflow_pages(@pool.cache.body_size, key, value)
+  @check_room(path.max_new_pages() + overflow_pages + @removal_reserve())
 
   @is_mid_change = true
   changed.put(edit @pool, edit path, key, value)
@@ -127,9 +154,13 @@ fn Store.check_new_table(self, name: Str, new_pages: Int) fails Error {
   @check_whole()
   if name.size > max_name_size { fail :name_too_long(max_name_size) }
   if @roots.find(name) is not none { fail :name_taken(name) }
-  @check_room(new_pages)
+  if @roots.block_count(1) > ledger.max_blocks(@pool.cache.body_size) { fail :too_many_tables }
+  @check_room(new_pages + @removal_reserve(), new_tables: 1)
 }
 
-fn Store.check_room(self, pages: Int) fails Error {
-  if pages > @pool.space.available() { fail :disk_full }
+fn Store.check_room(self, pages: Int, new_tables: Size = 0) fails Error {
+  if pages > @ledger.room(@pool, @roots.block_count(new_tables)) { fail :disk_full }
 }
+
+// Even a removal needs new pages, so additions leave enough for one.
+fn Store.removal_reserve(self) -> Int { tree.max_new_pages_on_disk(@pool.space.capacity) }

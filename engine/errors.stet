@@ -5,6 +5,8 @@ pub type Error =
   | name_taken(Text)
   | name_too_long(Int)  // With the limit, in bytes.
   | key_too_long(Int)   // With the limit, in bytes.
+  | too_many_tables
+  | disk_too_large(Int)  // With the limit, in pages.
   | disk_full
   | disk_failed(Text)
   | damaged(u32)  // With the page's number.
@@ -18,6 +20,8 @@ Error is Shown {
       :name_taken(name) => "there is already a table named {name}"
       :name_too_long(limit) => "a table's name can have at most {limit} bytes"
       :key_too_long(limit) => "with this page size, a key can have at most {limit} bytes"
+      :too_many_tables => "the list of roots is as long as this page size allows"
+      :disk_too_large(limit) => "with this page size, a disk can have at most {limit} pages"
       :disk_full => "the disk is full"
       :disk_failed(reason) => "the disk failed: {reason}"
       :damaged(page) => "page {page} is damaged"

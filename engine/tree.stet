@@ -58,6 +58,9 @@ pub fn Tree.find<D: PageDisk>(self, edit pool: Pool<D>, key: [u8]) -> Path fails
 // split or a copy of a neighbor, and there may be a new root.
 pub fn Path.max_new_pages(self) -> Int { 2 * @height + 1 }
 
+// The same, for the tallest tree that a disk could hold.
+pub fn max_new_pages_on_disk(page_count: u32) -> Int { 2 * Int(page_count.bit_width()) + 1 }
+
 pub fn Path.value<D: PageDisk>(self, edit pool: Pool<D>) -> List<u8>? fails Error {
   if not @is_found { return none }
   leaf = @steps[@height - 1]

@@ -7,6 +7,13 @@ pub fn small_store(page_count: u32 = 20_000, cache_pages: Int = 8) -> TestStore 
   Store.format(SimulatedDisk(page_count, 512), cache_pages)
 }
 
+// Cuts the power, and opens the store again.
+pub fn restarted(take store: TestStore, seed: u64 = 0) -> TestStore {
+  var disk = store.close()
+  disk.restart(seed)
+  Store.open(disk, 8)
+}
+
 // The long prefix keeps the branches narrow.
 pub fn asset(number: Int) -> Text { "{"textures/".repeat(6)}{number.zero_pad(6)}" }
 

@@ -1,0 +1,105 @@
+// Saves the reference counts and the list of roots together, and loads them again.
+//
+// A commit writes only to pages that the last one doesn't use, and then replaces the header. So a
+// power failure leaves one whole commit or the other, and the counts always match the roots.
+
+import bitset { BitSet }
+import ../disk { PageDisk }
+import ./cache { Cache }
+import ./errors { Error }
+import ./header { Header, header_pages, max_directories }
+import ./pool { Pool }
+import ./roots { Roots }
+import ./shelf { Shelf, blocks_per_directory, pages_for }
+import ./space { Space }
+
+pub type Ledger { count_shelf: Shelf, root_shelf: Shelf }
+
+// What a store has in memory.
+pub data Loaded<D: PageDisk> { pool: Pool<D>, roots: Roots, ledger: Ledger }
+
+fn counts_per_block(body_size: Size) -> Int { body_size / 4 }
+
+// The most blocks that a shelf can have, which is all that the header can point to.
+pub fn max_blocks(body_size: Size) -> Int {
+  max_directories(body_size) * blocks_per_directory(body_size)
+}
+
+// Commits an empty store.
+pub fn format<D: PageDisk>(take cache: Cache<D>) -> Loaded<D> fails Error {
+  page_count = cache.disk.page_count()
+  limit = max_blocks(cache.body_size) * counts_per_block(cache.body_size)
+  if page_count > limit { fail Error.disk_too_large(limit) }
+  if page_count < header_pages.size + reserve(page_count, 0, cache.body_size) {
+    fail Error.disk_full
+  }
+
+  Header { page_count, count_directories: [], root_directories: [] }.write(edit cache)
+  load(cache)
+}
+
+pub fn load<D: PageDisk>(take cache: Cache<D>) -> Loaded<D> fails Error {
+  saved = Header.recover(edit cache)
+  if cache.disk.page_count() < saved.page_count { fail Error.damaged(cache.disk.page_count()) }
+
+  block_size = counts_per_block(cache.body_size)
+  var counts = List<u32>(), list = Roots(cache.body_size)
+  count_shelf = Shelf.load(edit cache, saved.count_directories, (block, _, body) => {
+    counts.grow_to(block * block_size, 0)
+    for index in 0..block_size { counts.push(body.load_le32(4 * index)) }
+  })
+
+  root_shelf = Shelf.load(edit cache, saved.root_directories, (_, page, body) => {
+    list.read_block(page, body)
+  })
+
+  var own_pages = BitSet.new()
+  for page in count_shelf.pages() + root_shelf.pages() + header_pages.list() {
+    own_pages.add(page)
+    counts.grow_to(Int(page) + 1, 0)
+  }
+
+  counts.truncate(saved.page_count)
+  pool = Pool { space: Space(saved.page_count, block_size, counts, own_pages), cache }
+  Loaded { pool, roots: list, ledger: Ledger { count_shelf, root_shelf } }
+}
+
+pub fn Ledger.commit<D: PageDisk>(edit self, edit pool: Pool<D>, edit list: Roots) fails Error {
+  @count_shelf.save(edit pool, pool.space.changed_blocks.list(), write_counts)
+  @root_shelf.save(edit pool, list.changed_blocks.list(), (_, block, edit body) => {
+    list.write_block(block, edit body)
+  })
+
+  pool.cache.flush()
+  next = Header {
+    page_count: pool.space.capacity,
+    count_directories: @count_shelf.directories,
+    root_directories: @root_shelf.directories,
+  }
+
+  next.write(edit pool.cache)
+  pool.space.finish_commit()
+  list.finish_commit()
+}
+
+fn write_counts(pages: Space, block: Size, edit body: [u8]) {
+  for index in 0..pages.block_size {
+    body.store_le32(4 * index, pages.count(u32(block * pages.block_size + index)))
+  }
+}
+
+pub fn Ledger.page_count(self) -> Int {
+  header_pages.size + @count_shelf.page_count + @root_shelf.page_count
+}
+
+// The number of pages that trees can take, while leaving enough for any commit.
+pub fn Ledger.room<D: PageDisk>(self, pool: Pool<D>, root_blocks: Int) -> Int {
+  kept = header_pages.size + reserve(pool.space.capacity, root_blocks, pool.cache.body_size)
+  pool.space.available() + @page_count() - kept
+}
+
+// During a commit, both shelves may be on the disk twice.
+fn reserve(page_count: u32, root_blocks: Int, body_size: Size) -> Int {
+  count_blocks = Int(page_count).ceil_div(counts_per_block(body_size))
+  2 * (pages_for(count_blocks, body_size) + pages_for(root_blocks, body_size))
+}

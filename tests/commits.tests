@@ -1,0 +1,81 @@
+import ../clones { SimulatedDisk, Store }
+import ./helpers { add_catalog, asset, entries, restarted, small_store }
+
+test "a restart keeps what was committed, and nothing since" {
+  var store = small_store()
+  add_catalog(edit store, 300)
+  store.clone("catalog", "run")
+  store.put("run", asset(1), [5; 3000])
+  store.commit()
+  committed = [entries(edit store, "catalog"), entries(edit store, "run")]
+
+  for number in 0..300 { store.remove("catalog", asset(number)) }
+  for number in 0..300 { store.put("run", asset(number), "later") }
+  store.create("later")
+  store = restarted(store)
+  expect store.tables() == ["catalog", "run"] and store.size("catalog") == 300
+  expect [entries(edit store, "catalog"), entries(edit store, "run")] == committed
+}
+
+test "making a clone writes six pages and reads none, whatever the catalog's size" {
+  var store = small_store(cache_pages: 10_000)
+  add_catalog(edit store, each(0, 1, 100, 3000))
+  store.commit()
+
+  // This takes the counts past their first directory, and puts the root's count in the next.
+  if each(false, true) { store.put("catalog", "film", List.filled(8_500_000, 1)) }
+  store.commit()
+  store = restarted(store)
+
+  // The list of roots grows into a second directory too.
+  for run in 0..300 {
+    before = (store.disk().reads, store.disk().writes + 6)
+    store.clone("catalog", "run {run}")
+    store.commit()
+    expect (store.disk().reads, store.disk().writes) == before
+  }
+
+  expect restarted(store).tables().size == 301
+}
+
+test "formatting erases the store that was there" {
+  var store = small_store()
+  add_catalog(edit store, 10)
+  store.commit()
+  expect restarted(Store.format(store.close())).tables().is_empty()
+}
+
+test "a disk has to have a store on it, and a size that the format can use" {
+  expect Store.open(SimulatedDisk(100)) fails :not_a_store
+  expect Store.format(SimulatedDisk(5)) fails :disk_full
+  expect Store.format(SimulatedDisk(983_870, 512)) fails :disk_too_large(983_869)
+  expect Store.format(SimulatedDisk(983_869, 512)) succeeds
+}
+
+test "the list of roots holds as many tables as the header can point to" {
+  var store = small_store(40_000)
+  store.create("0")
+  for number in 1..15_494 { store.clone("0", "{number}") }
+  expect store.clone("0", "one more") fails :too_many_tables
+  store.commit()
+  expect restarted(store).tables().size == 15_494
+}
+
+test "a full disk refuses a write, but can still commit it all and be emptied" {
+  var store = small_store(u32(each(60, 128, 500))), size = 0
+  store.create("t")
+  loop {
+    store.put("t", asset(size), "v".repeat(size % 7 * 90)) catch :disk_full { break }
+    size += 1
+  }
+
+  expect size > 0 and store.size("t") == size and store.get("t", asset(size)) is none
+  store.commit()
+  store = restarted(store)
+  for number in 0..size {
+    expect store.remove("t", asset(number))
+    store.commit()
+  }
+
+  expect store.put("t", "again", "v") succeeds
+}
