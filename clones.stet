@@ -10,11 +10,14 @@ import ./engine/cache { Cache }
 import ./engine/errors
 import ./engine/ledger { Ledger, Loaded }
 import ./engine/pool { Pool }
+import ./engine/report
 import ./engine/roots { Roots, Slot }
 import ./engine/tree { Tree }
 import ./engine/values
 
 pub type Error = errors.Error
+pub type Holding = report.Holding
+pub type Report = report.Report
 pub type SimulatedDisk = disk.SimulatedDisk
 pub type CacheSize = cache.CacheSize
 
@@ -137,6 +140,23 @@ pub fn Store.remove(edit self, name: Str, key: [u8]) -> ignorable Bool fails Err
   @roots.set_tree(slot, changed)
   @is_mid_change = false
   true
+}
+
+// Who holds which pages
+
+// Returns the pages that no other table can reach, in ascending order. It reads just those.
+pub fn Store.own_pages(edit self, name: Str) -> List<u32> fails Error {
+  report.own_pages(edit @pool, @roots.tree(@slot(name)).root)
+}
+
+pub fn Store.report(edit self) -> Report fails Error {
+  holdings = @tables().map(name => Holding { name, own_pages: @own_pages(name) })
+  Report {
+    shared_pages: @pool.space.held_pages - holdings.sum(holding => holding.own_pages.size),
+    ledger_pages: @ledger.page_count(),
+    free_pages: @pool.space.available() + @pool.space.retired_pages(),
+    tables: holdings,
+  }
 }
 
 // Checks

@@ -113,6 +113,12 @@ pub inline fn pointer(body: [u8], place: Int) -> Page? {
   if link(body) == 0 { none } else { link(body) }
 }
 
+pub fn add_pointers(body: [u8], first_place: Int, edit out: List<Page>) {
+  for place in first_place..=count(body) {
+    if pointer(body, place) is some(page) { out.push(page) }
+  }
+}
+
 pub fn overflow_piece(body: [u8]) -> [u8] { body[header_size..] }
 
 // Changing a node
