@@ -88,6 +88,23 @@ pub fn Store.clone(edit self, source: Str, name: Str) fails Error {
   @roots.add(name, original.clone(edit @pool))
 }
 
+// Removes a table at once, which frees its name. Its pages are left for reclaim.
+pub fn Store.delete(edit self, name: Str) fails Error { @roots.delete(@slot(name)) }
+
+// Works on freeing the pages of deleted tables, and returns true when there's nothing left to do.
+//
+// A step reads at most one page, frees at most one, and needs no room on the disk. Any other call
+// can come between two of these. A commit saves the progress, so a restart carries on from there.
+pub fn Store.reclaim(edit self, max_steps: Size) -> ignorable Bool fails Error {
+  @check_whole()
+  for _ in 0..max_steps {
+    if not @roots.has_deleted() { break }
+    @roots.release_step(edit @pool)
+  }
+
+  not @roots.has_deleted()
+}
+
 // Entries
 
 // The longest key that fits in this disk's pages. A value can have any size.
@@ -151,13 +168,26 @@ pub fn Store.own_pages(edit self, name: Str) -> List<u32> fails Error {
 
 pub fn Store.report(edit self) -> Report fails Error {
   holdings = @tables().map(name => Holding { name, own_pages: @own_pages(name) })
+  deleted = @roots.deleted_roots().map(root => {
+    own_pages = if root.status is :releasing {
+      report.pages_left(edit @pool, @roots.release)
+    } else {
+      report.own_pages(edit @pool, root.tree.root)
+    }
+
+    Holding { name: root.name, own_pages }
+  })
+
   Report {
-    shared_pages: @pool.space.held_pages - holdings.sum(holding => holding.own_pages.size),
+    shared_pages: @pool.space.held_pages - pages_in(holdings) - pages_in(deleted),
     ledger_pages: @ledger.page_count(),
     free_pages: @pool.space.available() + @pool.space.retired_pages(),
     tables: holdings,
+    deleted,
   }
 }
+
+fn pages_in(holdings: [Holding]) -> Int { holdings.sum(holding => holding.own_pages.size) }
 
 // Checks
 

@@ -3,7 +3,8 @@
 // It's kept twice, on pages 0 and 1, which are written in that order with a sync after each. So at
 // most one is ever torn, page 0 is never the older, and either can repair the other.
 //
-//   magic, the disk's page count u32, the counts' directories, the roots' directories
+//   magic, the disk's page count u32, the counts' directories, the roots' directories,
+//   the remnants of the deletion that's under way (page u32, next place u16)
 //
 // A list is its size (u16) and then its items.
 
@@ -11,14 +12,21 @@ import cursor { Cursor }
 import ../disk { PageDisk }
 import ./cache { Cache }
 import ./errors { Error }
+import ./release { Release, Remnant }
 import ./space { Page }
+import ./tree { max_height }
 
 pub const header_pages: [Page; 2] = [0, 1]
 
 const magic = "clones01"
-const fixed_size = magic.size + 4 + 2 * 2
+const fixed_size = magic.size + 4 + 3 * 2 + (max_height + 1) * 6
 
-pub data Header { page_count: u32, count_directories: List<Page>, root_directories: List<Page> }
+pub data Header {
+  page_count: u32,
+  count_directories: List<Page>,
+  root_directories: List<Page>,
+  release: Release,
+}
 
 // How many directories each of the two lists has room for.
 pub fn max_directories(body_size: Size) -> Int { (body_size - fixed_size) / 8 }
@@ -59,6 +67,12 @@ fn Header.encode(self) -> List<u8> {
   out.put_le32(@page_count)
   put_pages(edit out, @count_directories)
   put_pages(edit out, @root_directories)
+  out.put_le16(u16(@release.remnants.size))
+  for remnant in @release.remnants {
+    out.put_le32(remnant.page)
+    out.put_le16(remnant.next_place)
+  }
+
   out
 }
 
@@ -72,7 +86,9 @@ fn decode(body: [u8]) -> Header {
   page_count = input.le32()
   count_directories = read_pages(edit input)
   root_directories = read_pages(edit input)
-  Header { page_count, count_directories, root_directories }
+  depth = input.le16()
+  remnants = List.filled_by(depth, _ => Remnant { page: input.le32(), next_place: input.le16() })
+  Header { page_count, count_directories, root_directories, release: Release { remnants } }
 }
 
 fn read_pages(edit input: Cursor) -> List<Page> {

@@ -6,6 +6,7 @@ fn sample(number: u32) -> Header {
     page_count: number,
     count_directories: List.filled(size, number + 1),
     root_directories: List.filled(size, number + 2),
+    release: Release { remnants: List.filled(33, Remnant { page: number + 3, next_place: 4 }) },
   }
 }
 

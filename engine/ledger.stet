@@ -9,6 +9,7 @@ import ./cache { Cache }
 import ./errors { Error }
 import ./header { Header, header_pages, max_directories }
 import ./pool { Pool }
+import ./release { Release }
 import ./roots { Roots }
 import ./shelf { Shelf, blocks_per_directory, pages_for }
 import ./space { Space }
@@ -34,7 +35,8 @@ pub fn format<D: PageDisk>(take cache: Cache<D>) -> Loaded<D> fails Error {
     fail Error.disk_full
   }
 
-  Header { page_count, count_directories: [], root_directories: [] }.write(edit cache)
+  empty = Header { page_count, count_directories: [], root_directories: [], release: Release {} }
+  empty.write(edit cache)
   load(cache)
 }
 
@@ -43,7 +45,7 @@ pub fn load<D: PageDisk>(take cache: Cache<D>) -> Loaded<D> fails Error {
   if cache.disk.page_count() < saved.page_count { fail Error.damaged(cache.disk.page_count()) }
 
   block_size = counts_per_block(cache.body_size)
-  var counts = List<u32>(), list = Roots(cache.body_size)
+  var counts = List<u32>(), list = Roots(cache.body_size, saved.release)
   count_shelf = Shelf.load(edit cache, saved.count_directories, (block, _, body) => {
     counts.grow_to(block * block_size, 0)
     for index in 0..block_size { counts.push(body.load_le32(4 * index)) }
@@ -75,6 +77,7 @@ pub fn Ledger.commit<D: PageDisk>(edit self, edit pool: Pool<D>, edit list: Root
     page_count: pool.space.capacity,
     count_directories: @count_shelf.directories,
     root_directories: @root_shelf.directories,
+    release: list.release,
   }
 
   next.write(edit pool.cache)

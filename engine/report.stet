@@ -5,6 +5,7 @@ import ../disk { PageDisk }
 import ./errors { Error }
 import ./node
 import ./pool { Pool }
+import ./release { Release }
 import ./space { Page }
 
 pub data Holding {
@@ -14,7 +15,8 @@ pub data Holding {
 
 // Each of the disk's pages is in just one of these.
 pub data Report {
-  tables: List<Holding>,  // Sorted by name.
+  tables: List<Holding>,   // Sorted by name.
+  deleted: List<Holding>,  // Those that haven't been fully reclaimed, the next in line first.
   shared_pages: Int,
   ledger_pages: Int,  // The header, the counts and the list of roots.
   free_pages: Int,    // With those that were freed since the last commit.
@@ -27,6 +29,10 @@ Report is Shown {
       rows.push(["{holding.name} alone", holding.own_pages.size.with_commas()])
     }
 
+    for holding in @deleted {
+      rows.push(["{holding.name} alone (deleted)", holding.own_pages.size.with_commas()])
+    }
+
     rows.push(["several tables", @shared_pages.with_commas()])
     rows.push(["the store itself", @ledger_pages.with_commas()])
     rows.push(["nothing (free)", @free_pages.with_commas()])
@@ -34,15 +40,30 @@ Report is Shown {
   }
 }
 
+pub fn own_pages<D: PageDisk>(edit pool: Pool<D>, root: Page) -> List<Page> fails Error {
+  unshared_pages(edit pool, [root]).sorted()
+}
+
+// The pages that a release has still to free.
+pub fn pages_left<D: PageDisk>(edit pool: Pool<D>, release: Release) -> List<Page> fails Error {
+  var pointers = List<Page>()
+  for remnant in release.remnants {
+    node.add_pointers(pool.read(remnant.page), remnant.next_place, edit pointers)
+  }
+
+  (release.remnants.map(remnant => remnant.page) + unshared_pages(edit pool, pointers)).sorted()
+}
+
 // A count of 1 doesn't make a page a tree's own, since counts are lazy and a page above it may be
 // shared. It has to be 1 all the way from the root. So this reads only the pages that it returns.
-pub fn own_pages<D: PageDisk>(edit pool: Pool<D>, root: Page) -> List<Page> fails Error {
-  var pointers: List<Page> = [root], owned = List<Page>()
+fn unshared_pages<D: PageDisk>(edit pool: Pool<D>, take pointers: List<Page>) -> List<Page>
+    fails Error {
+  var owned = List<Page>()
   while pointers.pop() is some(page) {
     if pool.space.count(page) > 1 { continue }
     owned.push(page)
     node.add_pointers(pool.read(page), 0, edit pointers)
   }
 
-  owned.sorted()
+  owned
 }

@@ -48,17 +48,17 @@ test "formatting erases the store that was there" {
 test "a disk has to have a store on it, and a size that the format can use" {
   expect Store.open(SimulatedDisk(100)) fails :not_a_store
   expect Store.format(SimulatedDisk(5)) fails :disk_full
-  expect Store.format(SimulatedDisk(983_870, 512)) fails :disk_too_large(983_869)
-  expect Store.format(SimulatedDisk(983_869, 512)) succeeds
+  expect Store.format(SimulatedDisk(580_645, 512)) fails :disk_too_large(580_644)
+  expect Store.format(SimulatedDisk(580_644, 512)) succeeds
 }
 
 test "the list of roots holds as many tables as the header can point to" {
   var store = small_store(40_000)
   store.create("0")
-  for number in 1..15_494 { store.clone("0", "{number}") }
+  for number in 1..9144 { store.clone("0", "{number}") }
   expect store.clone("0", "one more") fails :too_many_tables
   store.commit()
-  expect restarted(store).tables().size == 15_494
+  expect restarted(store).tables().size == 9144
 }
 
 test "a full disk refuses a write, but can still commit it all and be emptied" {
