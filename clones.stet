@@ -26,8 +26,8 @@ pub const default_cache_pages = 16_384
 
 // All the tables on one disk. Changes can be read at once, but only a commit makes them durable.
 //
-// A call that's refused changes nothing. But if the disk fails in the middle of a change or a
-// commit, later calls fail with :must_reopen.
+// A call that's refused changes nothing. But once the disk has failed, or a change has run into a
+// damaged page partway, later calls fail with :must_reopen.
 pub unique type Store<D: PageDisk> {
   pool: Pool<D>,
   roots: Roots,
@@ -63,8 +63,13 @@ pub fn Store.commit(edit self) fails Error {
 // Gives the disk back, and drops whatever wasn't committed.
 pub fn Store.close(take self) -> D { take @pool.cache.disk }
 
-// Returns the disk itself, for its counters or to cut its power. Don't write to it.
-pub fn Store.disk(self) -> edit D { @pool.cache.disk }
+pub fn Store.disk(self) -> read D { @pool.cache.disk }
+
+// Lets this many more reads, writes and syncs succeed. To recover, close the store, restart the
+// disk and open it again.
+pub fn cut_power_after(edit store: Store<SimulatedDisk>, operations: Size) {
+  store.pool.cache.disk.cut_power_after(operations)
+}
 
 // Tables
 
@@ -192,7 +197,7 @@ fn pages_in(holdings: [Holding]) -> Int { holdings.sum(holding => holding.own_pa
 // Checks
 
 fn Store.check_whole(self) fails Error {
-  if @is_mid_change { fail :must_reopen }
+  if @is_mid_change or @pool.cache.has_failed { fail :must_reopen }
 }
 
 fn Store.slot(self, name: Str) -> Slot fails Error {

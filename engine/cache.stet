@@ -5,7 +5,7 @@
 
 import bitset { BitSet }
 import crc
-import ../disk { PageDisk }
+import ../disk { DiskError, PageDisk }
 import ./errors { Error }
 import ./space { Page }
 
@@ -27,6 +27,9 @@ pub type Cache<D: PageDisk> {
   unwritten: BitSet = BitSet.new(),  // The frames that are newer than the disk.
   vacant: List<Size> = [],           // Frames whose pages were forgotten.
   clock_hand: Size = 0,
+
+  // A disk that has failed may have lost pages that were written out earlier and not synced.
+  pub readonly has_failed: Bool = false,
 }
 
 pub fn Cache.new(take disk: D, max_frames: CacheSize) -> Cache<D> {
@@ -75,7 +78,7 @@ pub fn Cache.forget(edit self, page: Page) {
 // Writes each changed page, in the disk's order, and waits until they're all durable.
 pub fn Cache.flush(edit self) fails Error {
   for frame in @unwritten.list().sorted_by(frame => @page_in(frame)) { @write_out(frame) }
-  @disk.sync() catch e { fail Error.disk_failed(e.reason) }
+  @disk.sync() catch e { fail @note_failure(e) }
 }
 
 inline fn Cache.find(self, page: Page) -> Size? { try try @frame_of.get(page) }
@@ -93,7 +96,7 @@ inline fn Cache.load(edit self, page: Page) -> Size fails Error {
 fn Cache.read_in(edit self, page: Page) -> Size fails Error {
   frame = @spare_frame()
   edit bytes = @memory[frame * @page_size..(frame + 1) * @page_size]
-  @disk.read(page, edit bytes) catch e { fail Error.disk_failed(e.reason) }
+  @disk.read(page, edit bytes) catch e { fail @note_failure(e) }
   if bytes.load_le32(@body_size) != checksum(page, bytes[..@body_size]) { fail Error.damaged(page) }
   @assign(frame, page)
   frame
@@ -103,8 +106,13 @@ fn Cache.write_out(edit self, frame: Size) fails Error {
   page = @page_in(frame)
   edit bytes = @memory[frame * @page_size..(frame + 1) * @page_size]
   bytes.store_le32(@body_size, checksum(page, bytes[..@body_size]))
-  @disk.write(page, bytes) catch e { fail Error.disk_failed(e.reason) }
+  @disk.write(page, bytes) catch e { fail @note_failure(e) }
   @unwritten.remove(frame)
+}
+
+fn Cache.note_failure(edit self, error: DiskError) -> Error {
+  @has_failed = true
+  :disk_failed(error.reason)
 }
 
 // The page's number is mixed in, to catch a page that was written to the wrong place.

@@ -26,7 +26,7 @@ Error is Shown {
       :disk_failed(reason) => "the disk failed: {reason}"
       :damaged(page) => "page {page} is damaged"
       :not_a_store => "the disk has no store's header, in this format and page size"
-      :must_reopen => "an earlier change stopped partway, so the store has to be opened again"
+      :must_reopen => "an earlier call stopped partway, so the store has to be opened again"
     }
   }
 }

@@ -1,4 +1,4 @@
-import ../clones { SimulatedDisk, Store }
+import ../clones { SimulatedDisk, Store, cut_power_after }
 import ./helpers { add_catalog, asset, entries, small_store }
 
 test "writing to a clone changes neither its source nor its siblings" {
@@ -72,10 +72,20 @@ test "a scan passes on its closure's failure" {
 test "a change that the disk interrupts stops all further use" {
   var store = small_store()
   add_catalog(edit store, 3)
-  store.disk().cut_power_after(0)
+  cut_power_after(edit store, 0)
   expect store.put("catalog", "big", [7; 9000]) fails :disk_failed("the power is off")
-  store.disk().restart()
+  cut_power_after(edit store, 99)
   expect store.get("catalog", "big") fails :must_reopen
   expect store.create("other") fails :must_reopen
   expect store.tables() fails :must_reopen
+}
+
+test "so does a read that fails, since the disk may have lost earlier writes" {
+  var store = small_store()
+  add_catalog(edit store, 300)
+  cut_power_after(edit store, 0)
+  expect store.get("catalog", asset(0)) fails :disk_failed("the power is off")
+  cut_power_after(edit store, 999)
+  expect store.commit() fails :must_reopen
+  expect store.reclaim(1) fails :must_reopen
 }
