@@ -1,0 +1,171 @@
+// Reads the last commit straight off a disk, and recounts every reference in it. It's written from
+// the descriptions of the format, and uses none of the engine's code.
+
+import ../disk { PageDisk, SimulatedDisk }
+import ./helpers { Entries }
+
+pub data Audit {
+  tables: Map<Text, Entries> = Map(),
+
+  // For each table, the pages that it reaches and no other does. Deleted ones go by their slots.
+  own_pages: Map<Text, List<u32>> = Map(),
+  deleted_own_pages: List<List<u32>> = [],
+  tree_pages: Int = 0,
+  ledger_pages: Int = 0,
+}
+
+type Image { disk: SimulatedDisk, bodies: Map<u32, List<u8>> = Map(), ledger: Set<u32> = Set() }
+
+fn Image.body(edit self, page: u32) -> List<u8> {
+  @bodies.get_or_insert_by(page, () => {
+    var bytes = List.filled(@disk.page_size(), u8(0))
+    @disk.read(page, edit bytes)
+    copy bytes[..bytes.size - 4]
+  })
+}
+
+fn numbers(bytes: [u8]) -> List<u32> { bytes.load_le32s(number => number) }
+
+// Returns a shelf's blocks, with their numbers.
+fn Image.shelf(edit self, directories: [u32]) -> List<(Int, List<u8>)> {
+  var blocks = List<(Int, List<u8>)>()
+  for directory_number, directory in directories {
+    if directory == 0 { continue }
+    expect @ledger.add(directory)
+    pages = numbers(@body(directory))
+    for index, page in pages {
+      if page == 0 { continue }
+      expect @ledger.add(page)
+      blocks.push((directory_number * pages.size + index, @body(page)))
+    }
+  }
+
+  blocks
+}
+
+data Cell { key: List<u8>, payload: List<u8>, pointer: u32 }
+
+fn cells(body: [u8]) -> List<Cell> {
+  List.filled_by(body.load_le16(2), index => {
+    rest = body[body.load_le16(10 + 2 * index)..]
+    key = rest[4..][..rest.load_le16(0)]
+    payload = rest[4 + key.size..][..rest.load_le16(2) & 0x7fff]
+    Cell { key, payload, pointer: if rest[3] >= 0x80 { payload.load_le32(0) } else { 0 } }
+  })
+}
+
+// Adds the entries under a page, checks that their keys are in low..high, and returns its height.
+fn Image.collect(edit self, page: u32, low: [u8], high: [u8], edit out: Entries) -> Int {
+  body = @body(page)
+  members = cells(body)
+  for index, cell in members {
+    expect low <= cell.key < high
+    if index > 0 { expect members[index - 1].key < cell.key }
+  }
+
+  if body[0] == 0 {
+    for cell in members { out.push((cell.key, @value(cell))) }
+    return 1
+  }
+
+  expect body[0] == 1 and not members.is_empty()
+  height = @collect(body.load_le32(6), low, members[0].key, edit out)
+  for index, cell in members {
+    end = if index + 1 < members.size { members[index + 1].key[..] } else { high }
+    expect @collect(cell.pointer, cell.key, end, edit out) == height
+  }
+
+  height + 1
+}
+
+fn Image.value(edit self, cell: Cell) -> List<u8> {
+  if cell.pointer == 0 { return cell.payload }
+  var bytes = List<u8>(), page = cell.pointer
+  while page != 0 {
+    body = @body(page)
+    expect body[0] == 2
+    bytes.extend(body[10..])
+    page = body.load_le32(6)
+  }
+
+  copy bytes[..Int(cell.payload.load_le64(4))]
+}
+
+// A page that's being taken apart has given up its first few pointers.
+fn Image.pointers(edit self, page: u32, given_up: Map<u32, Int>) -> List<u32> {
+  body = @body(page)
+  places = [body.load_le32(6)].list() + cells(body).map(cell => cell.pointer)
+  places[(given_up.get(page) else 0)..].filter(pointer => pointer != 0)
+}
+
+// Takes a disk that a store has just been opened on, or has just committed to.
+pub fn audit(disk: SimulatedDisk) -> Audit {
+  var image = Image { disk }, found = Audit {}
+  header = image.body(0)
+  expect header.starts_with("clones01") and image.body(1) == header
+
+  var rest = header[12..], lists = List<[u8]>()
+  for item_size in [4, 4, 6] {
+    lists.push(rest[2..][..item_size * rest.load_le16(0)])
+    rest = rest[2 + item_size * rest.load_le16(0)..]
+  }
+
+  var saved_counts = Map<u32, Int>(), given_up = Map<u32, Int>()
+  for (block, body) in image.shelf(numbers(lists[0])) {
+    for index, count in numbers(body) {
+      if count > 0 { saved_counts[u32(block * body.size / 4 + index)] = count }
+    }
+  }
+
+  for remnant in lists[2].chunks(6) { given_up[remnant.load_le32(0)] = remnant.load_le16(4) }
+
+  // Each table's name, if it's live, and the references that it holds.
+  var holders = List<(Text?, List<u32>)>()
+  for (_, body) in image.shelf(numbers(lists[1])) {
+    for slot in body.chunks(254) {
+      if slot.size < 254 or slot[0] == 0 { continue }
+      root = slot.load_le32(2)
+      if slot[0] > 1 {
+        holders.push((none, if slot[0] == 2 { [root] } else { given_up.keys() }))
+        continue
+      }
+
+      name = slot[14..][..slot[1]].utf8_lossy()
+      var contents: Entries = []
+      _ = image.collect(root, [], [0xff; 9000], edit contents)
+      expect contents.size == Int(slot.load_le64(6)) and not found.tables.has(name)
+      found.tables[name] = contents
+      holders.push((name, [root]))
+    }
+  }
+
+  // Unlike the engine, this walks the whole of every table.
+  var counts = Map<u32, Int>(), reached_by = Map<u32, Int>(), reaches = List<List<u32>>()
+  for (_, roots) in holders {
+    for root in roots { counts.increment(root) }
+    var pending = copy roots, reached = List<u32>()
+    while pending.pop() is some(page) {
+      expect page > 1 and not image.ledger.has(page)
+      children = image.pointers(page, given_up)
+      if not reached_by.has(page) {
+        for child in children { counts.increment(child) }
+      }
+
+      reached_by.increment(page)
+      reached.push(page)
+      pending.extend(children)
+    }
+
+    reaches.push(reached)
+  }
+
+  // So a page is free exactly when nothing refers to it.
+  expect saved_counts == counts
+
+  for index, (name, _) in holders {
+    own = reaches[index].filter(page => reached_by.get(page) == 1).sorted()
+    if name is some(live) { found.own_pages[live] = own } else { found.deleted_own_pages.push(own) }
+  }
+
+  Audit { ..found, tree_pages: counts.size, ledger_pages: image.ledger.size + 2 }
+}

@@ -1,0 +1,98 @@
+// A plain version of a store, in which a clone is a full copy, and ways to compare the two.
+
+import ./audit { audit }
+import ./helpers { Entries, TestStore, entries }
+
+pub type Model = Map<Text, Map<List<u8>, List<u8>>>
+
+pub type Name = ash | birch | cedar | elm
+
+// A run is of neighboring keys, so that a few steps can split and merge pages at every level.
+pub data Run { first: u8, size: u8 }
+
+pub type Step =
+  | create(Name)
+  | clone(Name, Name)
+  | put(Name, Run, u8)
+  | remove(Name, Run)
+  | delete(Name)
+  | reclaim(u8)
+
+// The keys' sizes vary, and so do the prefixes that neighbors share.
+fn Run.keys(self) -> List<List<u8>> {
+  List.filled_by(@size, step => {
+    number = Int(@first) + step
+    concat([
+      [u8(number / 16)],
+      List.filled(number / 4 * 37 % 104, u8(number / 4)),
+      [u8(number % 4)],
+    ])
+  })
+}
+
+// Most values fit in a leaf, and some take a few pages.
+fn value_for(key: [u8], mark: u8) -> List<u8> {
+  mix = Int(mark) + key.size * 7 + key[key.size - 1]
+  List.filled_by(
+    if mix % 11 == 0 { mix % 5 * 300 } else { mix % 23 },
+    index => u8.wrap(index + mix),
+  )
+}
+
+// A call changes the model only once the store has accepted it.
+pub fn take_step(edit store: TestStore, edit model: Model, step: Step) {
+  match step {
+    :create(name) => if not model.has(name.name) {
+      store.create(name.name)
+      model[name.name] = Map()
+    }
+    :clone(source, name) => if not model.has(name.name) and model.get(source.name) is some(rows) {
+      store.clone(source.name, name.name)
+      model[name.name] = rows
+    }
+    :put(name, run, mark) => if edit model.get(name.name) is some(rows) {
+      for key in run.keys() {
+        store.put(name.name, key, value_for(key, mark))
+        rows[key] = value_for(key, mark)
+      }
+    }
+    :remove(name, run) => if edit model.get(name.name) is some(rows) {
+      for key in run.keys() {
+        value = store.get(name.name, key)
+        expect value == rows.get(key)
+        was_there = store.remove(name.name, key)
+        expect was_there == (rows.swap_remove(key) is not none)
+      }
+    }
+    :delete(name) => if model.has(name.name) {
+      store.delete(name.name)
+      _ = model.swap_remove(name.name)
+    }
+    :reclaim(steps) => store.reclaim(steps)
+  }
+}
+
+pub fn contents(model: Model) -> Map<Text, Entries> {
+  Map.of_pairs(model.map((name, rows) => (name, rows.map((key, value) => (key, value)).sorted())))
+}
+
+// The store mustn't have changed since it was committed or opened.
+pub fn expect_sound(edit store: TestStore, model: Model) {
+  found = audit(store.disk())
+  expect found.tables == contents(model)
+  expect Map.of(store.tables(), name => (name, entries(edit store, name))) == found.tables
+
+  report = store.report()
+  expect Map.of(report.tables, holding => (holding.name, holding.own_pages)) == found.own_pages
+  expect report.deleted.map(each => each.own_pages).sorted() == found.deleted_own_pages.sorted()
+  expect report.ledger_pages == found.ledger_pages
+  expect report.free_pages == store.disk().page_count() - found.tree_pages - found.ledger_pages
+}
+
+pub fn expect_no_leak(edit store: TestStore) {
+  for name in store.tables() { store.delete(name) }
+  expect store.reclaim(1_000_000)
+  store.commit()
+  expect_sound(edit store, Map())
+  expect audit(store.disk()).tree_pages == 0
+}
