@@ -58,6 +58,8 @@ fn read_copy<D: PageDisk>(edit cache: Cache<D>, page: Page) -> List<u8>? fails E
 }
 
 fn write_copy<D: PageDisk>(edit cache: Cache<D>, page: Page, bytes: [u8]) fails Error {
+  require bytes.size <= cache.body_size
+
   cache.blank(page)[..bytes.size].copy_from(bytes)
   cache.flush()
 }

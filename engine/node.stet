@@ -12,7 +12,7 @@
 
 import ./space { Page }
 
-pub type Kind = leaf | branch | overflow
+internal type Kind = leaf | branch | overflow
 
 const kind_at = 0
 const count_at = 2
@@ -24,50 +24,52 @@ const cell_header_size = 4
 const pointer_flag = 0x8000
 
 // Where a key is in a node, or else where it would go.
-pub data Position { index: Size, is_found: Bool }
+internal data Position { index: Size, is_found: Bool }
 
 // In a branch, returns which child the key belongs under.
-pub fn Position.child_index(self) -> Size { @index + Int(@is_found) }
+internal fn Position.child_index(self) -> Size { @index + Int(@is_found) }
 
 // Cells
 
-pub fn new_cell(key: [u8], payload: [u8], has_pointer: Bool) -> List<u8> {
+internal fn new_cell(key: [u8], payload: [u8], has_pointer: Bool) -> List<u8> {
   key_size = u16(key.size)
   payload_size = u16(payload.size + if has_pointer { pointer_flag } else { 0 })
   concat([key_size.le_bytes(), payload_size.le_bytes(), key, payload])
 }
 
-pub fn branch_cell(key: [u8], child: Page) -> List<u8> { new_cell(key, child.le_bytes(), true) }
+internal fn branch_cell(key: [u8], child: Page) -> List<u8> {
+  new_cell(key, child.le_bytes(), true)
+}
 
 inline fn payload_start(cell: [u8]) -> Int { cell_header_size + Int(cell.load_le16(0)) }
 
-pub inline fn key_of(cell: [u8]) -> [u8] { cell[cell_header_size..payload_start(cell)] }
+internal inline fn key_of(cell: [u8]) -> [u8] { cell[cell_header_size..payload_start(cell)] }
 
-pub inline fn payload_of(cell: [u8]) -> [u8] { cell[payload_start(cell)..] }
+internal inline fn payload_of(cell: [u8]) -> [u8] { cell[payload_start(cell)..] }
 
-pub inline fn pointer_of(cell: [u8]) -> Page? {
+internal inline fn pointer_of(cell: [u8]) -> Page? {
   if cell.load_le16(2) >= pointer_flag { cell.load_le32(payload_start(cell)) } else { none }
 }
 
 // How much of a node these cells take up.
-pub fn size_of(cells: [[u8]]) -> Int { cells.sum(cell => cell.size + slot_size) }
+internal fn size_of(cells: [[u8]]) -> Int { cells.sum(cell => cell.size + slot_size) }
 
 // How much a node of this size can hold.
-pub fn capacity(body_size: Size) -> Int { body_size - header_size }
+internal fn capacity(body_size: Size) -> Int { body_size - header_size }
 
 // The most that a cell's key and payload can add up to. Four such cells fit in a node, so both
 // halves of a split always fit, and neither is empty.
-pub fn max_cell_content(body_size: Size) -> Int {
+internal fn max_cell_content(body_size: Size) -> Int {
   capacity(body_size) / 4 - slot_size - cell_header_size
 }
 
 // Reading a node
 
-pub inline fn kind(body: [u8]) -> Kind { Kind.all[body.load_le16(kind_at)] }
+internal inline fn kind(body: [u8]) -> Kind { Kind.all[body.load_le16(kind_at)] }
 
-pub inline fn count(body: [u8]) -> Size { body.load_le16(count_at) }
+internal inline fn count(body: [u8]) -> Size { body.load_le16(count_at) }
 
-pub inline fn link(body: [u8]) -> Page { body.load_le32(link_at) }
+internal inline fn link(body: [u8]) -> Page { body.load_le32(link_at) }
 
 inline fn cells_size(body: [u8]) -> Size { body.load_le16(cells_size_at) }
 
@@ -77,18 +79,20 @@ inline fn offset(body: [u8], index: Int) -> Size { body.load_le16(slot_at(index)
 
 inline fn key_at(body: [u8], index: Int) -> [u8] { key_of(body[offset(body, index)..]) }
 
-pub fn used_size(body: [u8]) -> Int { count(body) * slot_size + cells_size(body) }
+internal fn used_size(body: [u8]) -> Int { count(body) * slot_size + cells_size(body) }
 
-pub fn is_sparse(body: [u8]) -> Bool { used_size(body) < capacity(body.size) / 4 }
+internal fn is_sparse(body: [u8]) -> Bool { used_size(body) < capacity(body.size) / 4 }
 
-pub inline fn cell(body: [u8], index: Int) -> [u8] {
+internal inline fn cell(body: [u8], index: Int) -> [u8] {
   rest = body[offset(body, index)..]
   rest[..payload_start(rest) + rest.load_le16(2) % pointer_flag]
 }
 
-pub fn cells(body: [u8]) -> List<[u8]> { List.filled_by(count(body), index => cell(body, index)) }
+internal fn cells(body: [u8]) -> List<[u8]> {
+  List.filled_by(count(body), index => cell(body, index))
+}
 
-pub fn search(body: [u8], key: [u8]) -> Position {
+internal fn search(body: [u8], key: [u8]) -> Position {
   var low = 0, high = count(body)
   while low < high {
     middle = (low + high) / 2
@@ -99,7 +103,7 @@ pub fn search(body: [u8], key: [u8]) -> Position {
 }
 
 // A branch has one child more than it has cells.
-pub inline fn child(body: [u8], index: Int) -> Page { body.load_le32(child_at(body, index)) }
+internal inline fn child(body: [u8], index: Int) -> Page { body.load_le32(child_at(body, index)) }
 
 inline fn child_at(body: [u8], index: Int) -> Int {
   if index == 0 { return link_at }
@@ -108,22 +112,22 @@ inline fn child_at(body: [u8], index: Int) -> Int {
 }
 
 // The places in a page that may hold a pointer are numbered from 0 to its count of cells.
-pub inline fn pointer(body: [u8], place: Int) -> Page? {
+internal inline fn pointer(body: [u8], place: Int) -> Page? {
   if place > 0 { return pointer_of(body[offset(body, place - 1)..]) }
   if link(body) == 0 { none } else { link(body) }
 }
 
-pub fn add_pointers(body: [u8], first_place: Int, edit out: List<Page>) {
+internal fn add_pointers(body: [u8], first_place: Int, edit out: List<Page>) {
   for place in first_place..=count(body) {
     if pointer(body, place) is some(page) { out.push(page) }
   }
 }
 
-pub fn overflow_piece(body: [u8]) -> [u8] { body[header_size..] }
+internal fn overflow_piece(body: [u8]) -> [u8] { body[header_size..] }
 
 // Changing a node
 
-pub fn build(edit body: [u8], node_kind: Kind, first_child: Page, members: [[u8]]) {
+internal fn build(edit body: [u8], node_kind: Kind, first_child: Page, members: [[u8]]) {
   require size_of(members) <= capacity(body.size)
 
   body.fill(0)
@@ -133,21 +137,21 @@ pub fn build(edit body: [u8], node_kind: Kind, first_child: Page, members: [[u8]
 }
 
 // The page has to be blank.
-pub fn build_overflow(edit body: [u8], piece: [u8], next: Page) {
+internal fn build_overflow(edit body: [u8], piece: [u8], next: Page) {
   body.store_le16(kind_at, u16(Int(Kind.overflow)))
   body.store_le32(link_at, next)
   body[header_size..header_size + piece.size].copy_from(piece)
 }
 
-pub fn set_child(edit body: [u8], index: Int, page: Page) {
+internal fn set_child(edit body: [u8], index: Int, page: Page) {
   body.store_le32(child_at(body, index), page)
 }
 
-pub fn has_room(body: [u8], added: [u8]) -> Bool {
+internal fn has_room(body: [u8], added: [u8]) -> Bool {
   used_size(body) + slot_size + added.size <= capacity(body.size)
 }
 
-pub fn insert(edit body: [u8], index: Size, added: [u8]) {
+internal fn insert(edit body: [u8], index: Size, added: [u8]) {
   require index <= count(body), has_room(body, added)
 
   old_count = count(body)
@@ -160,7 +164,7 @@ pub fn insert(edit body: [u8], index: Size, added: [u8]) {
 }
 
 // Closes the hole at once, so that all of a node's spare room is in its gap.
-pub fn remove(edit body: [u8], index: Size) {
+internal fn remove(edit body: [u8], index: Size) {
   require index < count(body)
 
   new_count = count(body) - 1

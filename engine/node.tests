@@ -32,22 +32,28 @@ test "a node holds what a sorted list does" (steps: List<Step>, sought: Key) {
   expect search(body, key).index == model.count(entry => entry.0 < key)
 }
 
-test "a key belongs under the last child whose lowest key isn't above it" {
+test "a key belongs under the last child whose lowest key isn't above it" (sought: List<u8>) {
   var body = [u8(0); 508]
   build(edit body, :branch, 7, [branch_cell("g", 8), branch_cell("p", 9)])
   expect ["", "f", "g", "gg", "p", "z"].map(key => child(body, search(body, key).child_index()))
     == [7, 7, 8, 8, 9, 9]
+
+  expected = if sought.less("g") { 7 } else if sought.less("p") { 8 } else { 9 }
+  expect child(body, search(body, sought).child_index()) == expected
 
   set_child(edit body, 0, 17)
   set_child(edit body, 2, 19)
   expect [0, 1, 2].map(place => pointer(body, place)) == [17, 8, 19]
 }
 
-test "four of the largest cells fit in a node, and none of them is a pointer" {
-  body_size = each(508, 4092, 32_764)
-  var body = List.filled(body_size, u8(0))
-  added = new_cell("k", List.filled(max_cell_content(body_size) - 1, 0xff), false)
-  for index in 0..4 { insert(edit body, index, added) }
-  expect cell(body, 3) == added and not has_room(body, added)
-  expect pointer(body, each(0..5)) is none
+type BodySize = Int where 508 <= it <= 32_764
+
+test "four of the largest cells fit in a node, and none of them is a pointer" (any_size: BodySize) {
+  for body_size in [508, 4092, 32_764, any_size] {
+    var body = List.filled(body_size, u8(0))
+    added = new_cell("k", List.filled(max_cell_content(body_size) - 1, 0xff), false)
+    for index in 0..4 { insert(edit body, index, added) }
+    expect cell(body, 3) == added and not has_room(body, added)
+    for place in 0..5 { expect pointer(body, place) is none }
+  }
 }

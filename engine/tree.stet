@@ -72,6 +72,8 @@ pub fn Path.value<D: PageDisk>(self, edit pool: Pool<D>) -> List<u8>? fails Erro
 // Sets the value of the key that the path was found for.
 pub fn Tree.put<D: PageDisk>(edit self, edit pool: Pool<D>, edit path: Path, key: [u8], value: [u8])
     fails Error {
+  require key.size <= values.max_key_size(pool.cache.body_size)
+
   cell = values.store(edit pool, key, value)
   @shadow(edit pool, edit path)
   leaf = path.steps[path.height - 1]

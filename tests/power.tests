@@ -1,0 +1,124 @@
+// Cuts the power at every read, write and sync of some work, and checks what's left.
+
+import ../clones { SimulatedDisk, Store, cut_power_after }
+import ../disk { Fate, PageDisk }
+import ./audit { audit }
+import ./helpers { Entries, TestStore, entries, small_store }
+import ./model { Model, Run, Step, contents, expect_no_leak, expect_sound, take_step }
+
+const setup: List<Step> = [
+  :create(:ash),
+  :put(:ash, Run { first: 0, size: 120 }, 0),
+  :clone(:ash, :birch),
+  :put(:birch, Run { first: 10, size: 70 }, 1),
+  :clone(:birch, :cedar),
+  :remove(:cedar, Run { first: 30, size: 20 }),
+]
+
+// Each batch ends with a commit.
+const writing: List<List<Step>> = [
+  [:clone(:ash, :elm)],
+  [:put(:elm, Run { first: 100, size: 40 }, 2), :remove(:ash, Run { first: 0, size: 15 })],
+  [:put(:birch, Run { first: 20, size: 30 }, 3)],
+]
+
+// The writes among these reuse the pages that the deletions have freed.
+const deleting: List<List<Step>> = [
+  [:delete(:ash), :reclaim(15)],
+  [:reclaim(20), :delete(:birch)],
+  [:reclaim(20), :put(:cedar, Run { first: 0, size: 12 }, 4)],
+  [:reclaim(255), :put(:cedar, Run { first: 100, size: 8 }, 5)],
+]
+
+fn committed_setup() -> (SimulatedDisk, Model) {
+  var store = small_store(400), model: Model = Map()
+  for step in setup { take_step(edit store, edit model, step) }
+  store.commit()
+  (store.close(), model)
+}
+
+// Returns the states that a restart may show, or none if the work ended before the power did.
+fn work_until_cut(edit store: TestStore, take model: Model, batches: [List<Step>]) -> List<Model>? {
+  for batch in batches {
+    committed = copy model
+    for step in batch {
+      take_step(edit store, edit model, step) catch :disk_failed(_) { return [committed] }
+    }
+
+    store.commit() catch :disk_failed(_) { return [committed, model] }
+  }
+
+  none
+}
+
+type Outage = all_kept | all_lost | all_torn | only_headers_kept | mixed
+
+fn restart(edit disk: SimulatedDisk, outage: Outage, seed: Int) {
+  match outage {
+    :all_kept => disk.restart_with(_ => :kept)
+    :all_lost => disk.restart_with(_ => :lost)
+    :all_torn => disk.restart_with(_ => :torn(24))
+    :only_headers_kept => disk.restart_with(page => if page < 2 { Fate.kept } else { :lost })
+    :mixed => disk.restart(u64(seed))
+  }
+}
+
+test "after a power failure at any moment, one whole commit is left, and no page is leaked" {
+  set_time_limit(120s)
+  batches = each(writing, deleting)
+  outage = each(Outage.all)
+  (start, model) = committed_setup()
+  var operations = 0
+  loop {
+    var store = Store.open(start, 4)
+    cut_power_after(edit store, operations)
+    allowed = work_until_cut(edit store, model, batches) else break
+    var disk = store.close()
+    restart(edit disk, outage, operations)
+
+    store = Store.open(disk, 4)
+    found = audit(store.disk()).tables
+    survivor = allowed.first_where(each => contents(each) == found) else panic("a mixture is left")
+    expect_sound(edit store, survivor)
+    expect_no_leak(edit store)
+    operations += 1
+  }
+
+  expect operations > 100
+}
+
+test "the batches above do commit a deletion that's partly done" {
+  (start, model) = committed_setup()
+  var store = Store.open(start)
+  before = store.own_pages("ash").size
+  expect work_until_cut(edit store, model, deleting[..1]) is none
+  store = Store.open(store.close())
+  expect 0 < store.report().deleted[0].own_pages.size < before
+}
+
+test "a damaged page is reported, and never gives a wrong answer" {
+  set_time_limit(120s)
+  (start, model) = committed_setup()
+  var refusals = 0
+  for page in 0..400 {
+    var disk = copy start, bytes = [u8(0); 512]
+    disk.read(u32(page), edit bytes)
+    bytes[page * 7 % 512] ^= 0x10
+    disk.write(u32(page), bytes)
+    found = all_contents(disk) catch :damaged(reported) {
+      expect reported == page and page > 1
+      refusals += 1
+      continue
+    }
+
+    expect found == contents(model)
+  }
+
+  whole = audit(start)
+  expect refusals == whole.tree_pages + whole.ledger_pages - 2
+}
+
+fn all_contents(take disk: SimulatedDisk) -> Map<Text, Entries> {
+  var store = Store.open(disk)
+  Map.of(store.tables(), name => (name, entries(edit store, name)))
+}
