@@ -1,11 +1,15 @@
 // The layout of a tree's pages. Numbers are little-endian.
 //
-//   node: kind u16, count u16, cells' size u16, link u32, a u16 slot for each cell, a gap, cells
+//   node: kind u16, count u16, cells' size u16, link u32, prefix's size u16, slots, a gap, cells
+//   slot: cell's offset u16, key's head u32
 //   cell: key's size u16, payload's size u16, key, payload
 //
-// The slots are in key order, and give the cells' offsets. If the top bit of a payload's size is
+// The slots are in key order. If the top bit of a payload's size is
 // set, the payload begins with a page's number. A branch's link is its first child, and each of its
 // cells has a child and the lowest key that may be under it. Zeros are an empty leaf.
+//
+// All of a node's keys begin with the same prefix, and a key's head is the four bytes after that,
+// as a number that sorts as they do. So a search can stay in the slots, and touch few of the cells.
 //
 // An overflow page has a node's header, no cells, and then a piece of a large value. Its link is
 // the page with the next piece.
@@ -18,8 +22,9 @@ const kind_at = 0
 const count_at = 2
 const cells_size_at = 4
 const link_at = 6
-const header_size = 10
-const slot_size = 2
+const prefix_size_at = 10
+const header_size = 12
+const slot_size = 6
 const cell_header_size = 4
 const pointer_flag = 0x8000
 
@@ -73,9 +78,21 @@ internal inline fn link(body: [u8]) -> Page { body.load_le32(link_at) }
 
 inline fn cells_size(body: [u8]) -> Size { body.load_le16(cells_size_at) }
 
+inline fn prefix_size(body: [u8]) -> Size { body.load_le16(prefix_size_at) }
+
 inline fn slot_at(index: Int) -> Int { header_size + index * slot_size }
 
 inline fn offset(body: [u8], index: Int) -> Size { body.load_le16(slot_at(index)) }
+
+inline fn head_at(body: [u8], index: Int) -> u32 { body.load_le32(slot_at(index) + 2) }
+
+// A key that ends sooner is padded with zeros.
+inline fn head_of(key: [u8], prefix: Size) -> u32 {
+  if prefix + 4 <= key.size { return key.load_be32(prefix) }
+  var head: u32 = 0
+  for at in prefix..key.size { head |= u32(key[at]) << (24 - 8 * (at - prefix)) }
+  head
+}
 
 inline fn key_at(body: [u8], index: Int) -> [u8] { key_of(body[offset(body, index)..]) }
 
@@ -93,13 +110,40 @@ internal fn cells(body: [u8]) -> List<[u8]> {
 }
 
 internal fn search(body: [u8], key: [u8]) -> Position {
-  var low = 0, high = count(body)
-  while low < high {
-    middle = (low + high) / 2
-    if key_at(body, middle).less(key) { low = middle + 1 } else { high = middle }
+  size = count(body)
+  if size == 0 { return Position { index: 0, is_found: false } }
+  for at in 64..slot_at(size) by 64 { body.prefetch(at) }
+
+  prefix = prefix_size(body)
+  head = head_of(key, prefix)
+  var low = heads_below(body, head), high = heads_below(body, Int(head) + 1)
+
+  // That supposed that the key has the prefix. Any cell can tell, and this one is needed anyway.
+  shared = key_at(body, min(low, size - 1))[..prefix]
+  if not key.starts_with(shared) {
+    return Position { index: if key.less(shared) { 0 } else { size }, is_found: false }
   }
 
-  Position { index: low, is_found: low < count(body) and key_at(body, low) == key }
+  rest = key[prefix..]
+  end = high
+  while low < high {
+    middle = (low + high) / 2
+    if key_at(body, middle)[prefix..].less(rest) { low = middle + 1 } else { high = middle }
+  }
+
+  Position { index: low, is_found: low < end and key_at(body, low)[prefix..] == rest }
+}
+
+// A binary search without branches, as they'd be impossible to predict. The node can't be empty.
+inline fn heads_below(body: [u8], limit: Int) -> Int {
+  var base = 0, span = Int(count(body))
+  while span > 1 {
+    half = span / 2
+    base += half * Int(head_at(body, base + half - 1) < limit)
+    span -= half
+  }
+
+  base + Int(head_at(body, base) < limit)
 }
 
 // A branch has one child more than it has cells.
@@ -155,12 +199,26 @@ internal fn insert(edit body: [u8], index: Size, added: [u8]) {
   require index <= count(body), has_room(body, added)
 
   old_count = count(body)
+  if index == 0 or index == old_count { fit_prefix(edit body, key_of(added)) }
   start = body.size - cells_size(body) - added.size
   body[start..start + added.size].copy_from(added)
   body.copy_items(slot_at(index), slot_at(index + 1), (old_count - index) * slot_size)
   body.store_le16(slot_at(index), u16(start))
+  body.store_le32(slot_at(index) + 2, head_of(key_of(added), prefix_size(body)))
   body.store_le16(count_at, u16(old_count + 1))
   body.store_le16(cells_size_at, u16(body.size - start))
+}
+
+// Shortens the prefix to suit a new first or last key. One that goes between others already has it.
+fn fit_prefix(edit body: [u8], key: [u8]) {
+  if count(body) == 0 { return body.store_le16(prefix_size_at, u16(key.size)) }
+  prefix = key.common_prefix(key_at(body, 0)[..prefix_size(body)]).size
+  if prefix == prefix_size(body) { return }
+
+  body.store_le16(prefix_size_at, u16(prefix))
+  for index in 0..count(body) {
+    body.store_le32(slot_at(index) + 2, head_of(key_at(body, index), prefix))
+  }
 }
 
 // Closes the hole at once, so that all of a node's spare room is in its gap.

@@ -57,3 +57,19 @@ test "four of the largest cells fit in a node, and none of them is a pointer" (a
     for place in 0..5 { expect pointer(body, place) is none }
   }
 }
+
+test "keys whose heads tie, or that lack the prefix, are still placed in order" (drawn: Text) {
+  keys = ["ab", "ab\0", "ab\0\0\0\0", "ab\0\0\0\0\0", "abcdef", "abcdef1", "abcdef2", "abz"]
+  absent = ["", "a", "aa", "ab\0\0", "abcde", "abcdef11", "ac", "b", drawn[..]]
+  for first in 0..keys.size {
+    for end in first..=keys.size {
+      stored = keys[first..end]
+      var body = [u8(0); 508]
+      for key in reverse stored { insert(edit body, 0, new_cell(key, "", false)) }
+      for key in keys.list() + absent.list() {
+        index = stored.count(other => other < key)
+        expect search(body, key) == Position { index, is_found: stored.has(key) }
+      }
+    }
+  }
+}

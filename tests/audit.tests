@@ -47,7 +47,7 @@ data Cell { key: List<u8>, payload: List<u8>, pointer: u32 }
 
 fn cells(body: [u8]) -> List<Cell> {
   List.filled_by(body.load_le16(2), index => {
-    rest = body[body.load_le16(10 + 2 * index)..]
+    rest = body[body.load_le16(12 + 6 * index)..]
     key = rest[4..][..rest.load_le16(0)]
     payload = rest[4 + key.size..][..rest.load_le16(2) & 0x7fff]
     Cell { key, payload, pointer: if rest[3] >= 0x80 { payload.load_le32(0) } else { 0 } }
@@ -84,7 +84,7 @@ fn Image.value(edit self, cell: Cell) -> List<u8> {
   while page != 0 {
     body = @body(page)
     expect body[0] == 2
-    bytes.extend(body[10..])
+    bytes.extend(body[12..])
     page = body.load_le32(6)
   }
 

@@ -24,7 +24,7 @@ fn Run.keys(self) -> List<List<u8>> {
     number = Int(@first) + step
     concat([
       [u8(number / 16)],
-      List.filled(number / 4 * 37 % 104, u8(number / 4)),
+      List.filled(number / 4 * 37 % 101, u8(number / 4)),
       [u8(number % 4)],
     ])
   })

@@ -33,15 +33,15 @@ test "a report accounts for the whole disk, and reads only the pages that it lis
   store = restarted(store)
   reads = store.disk().reads
 
-  // The catalog has 17 leaves, 3 branches and a root. The value takes 3 pages, and its path 3 more.
+  // The catalog has 20 leaves, 4 branches and a root. The value takes 3 pages, and its path 3 more.
   expect "{store.report()}" == """
     held by            pages
     busy alone             6
     catalog alone          0
     idle alone             0
-    several tables        21
+    several tables        25
     the store itself       7
-    nothing (free)    19,966
+    nothing (free)    19,962
 
     """
 

@@ -40,7 +40,7 @@ test "a name has to be known, or else new and short enough" {
 }
 
 test "a key can be empty, or as long as the page size allows" {
-  (page_size, limit) = each((512, 106), (4096, 1002), (32_768, 8170))
+  (page_size, limit) = each((512, 102), (4096, 998), (32_768, 8166))
   var store = Store.format(SimulatedDisk(1000, page_size))
   store.create("t")
   expect store.max_key_size() == limit
