@@ -32,16 +32,38 @@ pub type Space {
   round: Int = 1,
   pub readonly changed_blocks: BitSet = BitSet.new(),
 }
+  claim @states.size <= @capacity
+  claim lists_each_once(@free, @states, :free)
+  claim lists_each_once(@retired, @states, :retired)
+  claim @held_pages == @states.count(state => state is :held(_, _))
+  claim every state in @states {
+    if state is :held(_, round) { round <= @round }
+  }
 
 // Starts from what a commit recorded. The pages past the end of `counts` are free.
 pub fn Space.new(capacity: u32, block_size: BlockSize, counts: [u32], ledger: BitSet) -> Space {
   require counts.size <= capacity
+  claim every page in 0..counts.size {
+    result.is_committed(u32(page)) == (counts[page] > 0 or ledger.has(page))
+      and (ledger.has(page) or result.count(u32(page)) == counts[page])
+  }
 
   states = List.filled_by(counts.size, page => saved_state(counts[page], ledger.has(page)))
 
   // The lowest page goes last, so that it's used first.
   var free = List<Page>()
   for page in reverse 0..states.size {
+    invariant every listed in free { page <= listed < states.size and states[listed] is :free }
+    invariant every i in 0..free.size {
+      every j in 0..i { free[i] < free[j] }
+    }
+
+    invariant every other in page..states.size {
+      if states[other] is :free {
+        any listed in free { listed == other }
+      }
+    }
+
     if states[page] is :free { free.push(u32(page)) }
   }
 
@@ -69,6 +91,8 @@ pub fn Space.count(self, page: Page) -> u32 {
 // Whether a page can be changed in place, since neither another pointer nor the last commit would
 // see the change. Its parent has to be private too.
 pub fn Space.is_private(self, page: Page) -> Bool {
+  claim result == (@count(page) == 1 and not @is_committed(page))
+
   @state(page) is :held(count, round) and count == 1 and round == @round
 }
 
@@ -81,14 +105,20 @@ pub fn Space.retired_pages(self) -> Size { @retired.size }
 // Returns a private page, with one reference.
 pub fn Space.allocate(edit self) -> Page {
   require @available() > 0
+  claim result < @capacity and (old self).count(result) == 0 and not (old self).is_committed(result)
+  claim @count(result) == 1 and @is_private(result) and @available() == (old self).available() - 1
+  claim @changed_only(old self, result)
 
-  page = @take_free(:held(1, @round))
+  page = take_free(edit @states, edit @free, :held(1, @round))
   @held_pages += 1
   @changed_blocks.add(Int(page) / @block_size)
   page
 }
 
 pub fn Space.add_reference(edit self, page: Page) {
+  claim @count(page) == (old self).count(page) + 1 and not @is_private(page)
+  claim @changed_only(old self, page)
+
   :held(count, round) = @state(page) else panic("a free page can't gain a reference")
   @states[page] = :held(count + 1, round)
   @changed_blocks.add(Int(page) / @block_size)
@@ -96,6 +126,10 @@ pub fn Space.add_reference(edit self, page: Page) {
 
 // Frees the page if this was its last reference. The caller answers for the pointers in it.
 pub fn Space.drop_reference(edit self, page: Page) {
+  claim @count(page) == (old self).count(page) - 1
+  claim @is_reusable(page) == (@count(page) == 0 and not (old self).is_committed(page))
+  claim @changed_only(old self, page)
+
   :held(count, round) = @state(page) else panic("a free page has no reference to drop")
   @changed_blocks.add(Int(page) / @block_size)
   if count > 1 {
@@ -116,12 +150,15 @@ pub fn Space.drop_reference(edit self, page: Page) {
 // A ledger page has no count, so saving the counts doesn't change them.
 pub fn Space.allocate_for_ledger(edit self) -> Page {
   require @available() > 0
+  claim result < @capacity and (old self).count(result) == 0 and not (old self).is_committed(result)
+  claim @is_committed(result) and @keeps_counts_and_commit(old self)
 
-  @take_free(:ledger)
+  take_free(edit @states, edit @free, :ledger)
 }
 
 pub fn Space.retire_from_ledger(edit self, page: Page) {
   require @state(page) is :ledger
+  claim @keeps_counts_and_commit(old self)
 
   @states[page] = :retired
   @retired.push(page)
@@ -130,19 +167,88 @@ pub fn Space.retire_from_ledger(edit self, page: Page) {
 // Starts a new round. Call it only when the commit is durable, since the pages that the one before
 // it used may then be overwritten.
 pub fn Space.finish_commit(edit self) {
-  for page in @retired { @states[page] = :free }
+  claim every page: Page {
+    @count(page) == (old self).count(page) and not @is_private(page)
+  }
+
+  claim every page: Page {
+    if @count(page) > 0 { @is_committed(page) }
+  }
+
+  claim every page in 0..@capacity {
+    @is_reusable(u32(page))
+      == (@count(u32(page)) == 0 and (old self).state(u32(page)) is not :ledger)
+  }
+
+  for done, page in @retired {
+    invariant @states.size == old @states.size
+    invariant @states.count(state => state is :held(_, _)) == @held_pages
+    invariant every at in 0..done { @states[@retired[at]] is :free }
+    invariant every other, state in old @states {
+      @states[other] == state or (state is :retired and @states[other] is :free)
+    }
+
+    @states[page] = :free
+  }
+
   @free.extend(@retired)
   @retired.clear()
   @changed_blocks.clear()
   @round += 1
 }
 
-fn Space.take_free(edit self, state: State) -> Page {
-  if @free.pop() is some(page) {
-    @states[page] = state
+fn take_free(edit states: List<State>, edit free: List<Page>, state: State) -> Page {
+  if free.pop() is some(page) {
+    states[page] = state
     return page
   }
 
-  @states.push(state)
-  u32(@states.size - 1)
+  states.push(state)
+  u32(states.size - 1)
+}
+
+// The terms of the claims above.
+
+// Whether overwriting a page could harm the last commit, or the ledger of the next.
+spec fn Space.is_committed(self, page: Page) -> Bool {
+  match @state(page) {
+    :free => false
+    :held(_, round) => round < @round
+    :retired | :ledger => true
+  }
+}
+
+// Whether a page is one of those that allocate chooses from.
+spec fn Space.is_reusable(self, page: Page) -> Bool {
+  @free.has(page) or @states.size <= page < @capacity
+}
+
+spec fn lists_each_once(pages: [Page], states: [State], state: State) -> Bool {
+  (every page in pages { page < states.size and states[page] == state })
+    and (every i in 0..pages.size {
+      every j in 0..i { pages[i] != pages[j] }
+    })
+    and every page in 0..states.size {
+      if states[page] == state {
+        any listed in pages { listed == page }
+      }
+    }
+}
+
+// No other count changed, the next commit will save this one, and the last commit is still safe.
+spec fn Space.changed_only(self, before: Space, page: Page) -> Bool {
+  (every other: Page { other == page or @count(other) == before.count(other) })
+    and (every other: Page { @is_committed(other) == before.is_committed(other) })
+    and @changed_blocks.has(Int(page) / @block_size)
+    and every block: Size {
+      if before.changed_blocks.has(block) { @changed_blocks.has(block) }
+    }
+}
+
+spec fn Space.keeps_counts_and_commit(self, before: Space) -> Bool {
+  (every page: Page { @count(page) == before.count(page) })
+    and (every page: Page {
+      if before.is_committed(page) { @is_committed(page) }
+    })
+    and identical(@changed_blocks, before.changed_blocks)
 }
