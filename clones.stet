@@ -88,6 +88,21 @@ pub fn Store.create(edit self, name: Str) fails Error {
 
 // Makes a new table that has what the source has now. It reads and copies no pages.
 pub fn Store.clone(edit self, source: Str, name: Str) fails Error {
+  // It leaves the disk and the cache alone, and changes one count.
+  claim identical(@pool.cache, old @pool.cache)
+  claim if succeeds {
+    (old @roots).find(source) is some(slot)
+      and @roots.find(name) is some(new_slot)
+      and @roots.tree(new_slot) == (old @roots).tree(slot)
+  }
+
+  claim if succeeds {
+    (old @roots).find(source) is some(slot) and every page: u32 {
+      is_root = page == (old @roots).tree(slot).root
+      @pool.space.count(page) == (old @pool.space).count(page) + Int(is_root)
+    }
+  }
+
   original = @roots.tree(@slot(source))
   @check_new_table(name, new_pages: 0)
   @roots.add(name, original.clone(edit @pool))

@@ -32,6 +32,9 @@ pub fn Release.add<D: PageDisk>(edit self, edit pool: Pool<D>, page: Page) {
 // fails, it has changed nothing.
 pub fn Release.step<D: PageDisk>(edit self, edit pool: Pool<D>) fails Error {
   require not @is_done()
+  claim old pool.space.held_pages - 1 <= pool.space.held_pages <= old pool.space.held_pages
+  claim pool.space.available() >= (old pool.space).available()
+  claim if fails { self == old self and identical(pool.space, old pool.space) }
 
   top = @remnants.size - 1
   page = @remnants[top].page

@@ -127,6 +127,8 @@ pub fn Space.add_reference(edit self, page: Page) {
 // Frees the page if this was its last reference. The caller answers for the pointers in it.
 pub fn Space.drop_reference(edit self, page: Page) {
   claim @count(page) == (old self).count(page) - 1
+  claim @held_pages == old @held_pages - Int(@count(page) == 0)
+  claim @available() >= (old self).available()
   claim @is_reusable(page) == (@count(page) == 0 and not (old self).is_committed(page))
   claim @changed_only(old self, page)
 
