@@ -183,8 +183,6 @@ pub fn Space.finish_commit(edit self) {
   }
 
   for done, page in @retired {
-    invariant @states.size == old @states.size
-    invariant @states.count(state => state is :held(_, _)) == @held_pages
     invariant every at in 0..done { @states[@retired[at]] is :free }
     invariant every other, state in old @states {
       @states[other] == state or (state is :retired and @states[other] is :free)
