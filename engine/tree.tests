@@ -193,3 +193,17 @@ test "a large value is shared, and outlives the tree that wrote it" {
 
   expect pool.space.held_pages == 1
 }
+
+test "a change never takes more pages than its path allows for, and can take that many" {
+  var pool = small_pool(), least_spare = 99
+  var tree = Tree(edit pool)
+  for step in 0..1000 {
+    pool.space.finish_commit()
+    number = step * 137 % 500
+    floor = pool.space.available() - tree.find(edit pool, key(number)).max_new_pages()
+    if step < 500 { tree.set(edit pool, number, "v") } else { tree.unset(edit pool, number) }
+    least_spare = min(least_spare, pool.space.available() - floor)
+  }
+
+  expect least_spare == 0
+}

@@ -1,4 +1,5 @@
 import ../clones { SimulatedDisk, Store }
+import ../disk { PageDisk }
 import ./helpers { add_catalog, asset, entries, restarted, small_store }
 
 test "a restart keeps what was committed, and nothing since" {
@@ -78,4 +79,50 @@ test "a full disk refuses a write, but can still commit it all and be emptied" {
   }
 
   expect store.put("t", "again", "v") succeeds
+}
+
+test "a full disk refuses a new table, and can still commit the others" {
+  var store = small_store(200), count = 0
+  add_catalog(edit store, 100)
+  loop {
+    store.clone("catalog", "{count}") catch :disk_full { break }
+    count += 1
+  }
+
+  expect count > 100
+  expect store.create("empty") fails :disk_full
+  store.commit()
+  expect restarted(store).tables().size == count + 1
+}
+
+test "a removal that has no room to copy its path is refused, and changes nothing" {
+  var store = small_store(130), number = 0
+  add_catalog(edit store, 300)
+  store.clone("catalog", "run")
+  loop {
+    _ = store.remove("run", asset(number)) catch :disk_full { break }
+    number += 5
+    expect number < 300
+  }
+
+  store.commit()
+  store = restarted(store)
+  expect store.get("run", asset(number)) is not none and store.size("run") == 300 - number / 5
+}
+
+test "pages that are freed before a commit are never written" {
+  var store = small_store(cache_pages: 1000)
+  writes = store.disk().writes
+  add_catalog(edit store, 300)
+  store.delete("catalog")
+  expect store.reclaim(1000)
+  store.commit()
+  expect store.disk().writes == writes + 6
+}
+
+test "a store that was copied to a smaller disk is refused" {
+  var original = small_store(100).close(), smaller = SimulatedDisk(99, 512), bytes = [u8(0); 512]
+  original.read(0, edit bytes)
+  smaller.write(0, bytes)
+  expect Store.open(smaller) fails :damaged(99)
 }
