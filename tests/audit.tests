@@ -24,7 +24,9 @@ fn Image.body(edit self, page: u32) -> List<u8> {
   })
 }
 
-fn numbers(bytes: [u8]) -> List<u32> { bytes.load_le32s(number => number) }
+fn numbers(bytes: [u8]) -> List<u32> {
+  List.filled_by(bytes.size / 4, index => bytes.load_le32(4 * index))
+}
 
 // Returns a shelf's blocks, with their numbers.
 fn Image.shelf(edit self, directories: [u32]) -> List<(Int, List<u8>)> {
@@ -113,7 +115,7 @@ pub fn audit(disk: SimulatedDisk) -> Audit {
   var saved_counts = Map<u32, Int>(), given_up = Map<u32, Int>()
   for (block, body) in image.shelf(numbers(lists[0])) {
     for index, count in numbers(body) {
-      if count > 0 { saved_counts[u32(block * body.size / 4 + index)] = count }
+      if count > 0 { saved_counts[u32(block * (body.size / 4) + index)] = count }
     }
   }
 

@@ -1,16 +1,18 @@
 import random
-import ./helpers { restarted, small_store }
+import ../clones { SimulatedDisk, Store }
+import ../disk { PageDisk }
+import ./helpers { TestStore, restarted, small_store }
 import ./model { Model, Name, Run, Step, expect_no_leak, expect_sound, take_step }
 
-type Action = step(Step) | commit | restart(u8)
-type Actions = List<Action> where it.size <= 24
+type Action<Id> = step(Step<Id>) | commit | restart(u8)
+type Actions = List<Action<Name>> where it.size <= 24
 
-fn follow(actions: [Action], page_count: u32, cache_pages: Int) {
-  var store = small_store(page_count, cache_pages), model: Model = Map(), committed: Model = Map()
+fn follow<Id: Shown>(take store: TestStore, actions: [Action<Id>], stretch: Int = 1) {
+  var model: Model = Map(), committed: Model = Map()
   for action in actions {
     match action {
-      :step(step) => take_step(edit store, edit model, step) catch :disk_full {
-        expect page_count < 1000
+      :step(step) => take_step(edit store, edit model, step, stretch) catch :disk_full {
+        expect store.disk().page_count() < 1000
       }
       :commit => {
         store.commit()
@@ -30,7 +32,7 @@ fn follow(actions: [Action], page_count: u32, cache_pages: Int) {
   expect_no_leak(edit store)
 }
 
-const opening: List<Action> = [
+const opening: List<Action<Name>> = [
   :step(:create(:ash)),
   :step(:put(:ash, Run { first: 0, size: 150 }, 0)),
   :step(:clone(:ash, :birch)),
@@ -39,15 +41,20 @@ const opening: List<Action> = [
 
 test "a store agrees with the model after any steps" (actions: Actions, is_cramped: Bool) {
   set_time_limit(120s)
-  follow(opening + actions, if is_cramped { 150 } else { 20_000 }, 8)
+  follow(small_store(if is_cramped { 150 } else { 20_000 }), opening + actions)
 }
 
-fn random_step(edit rng: random.Rng) -> Step {
-  name = Name.all[rng.below(4)]
+test "so does one with the default size of page" (actions: Actions, is_tall: Bool) {
+  set_time_limit(120s)
+  follow(Store.format(SimulatedDisk(20_000), 8), opening + actions, if is_tall { 9 } else { 1 })
+}
+
+fn random_step<Id: Plain>(edit rng: random.Rng, names: [Id]) -> Step<Id> {
+  name = names[rng.below(names.size)]
   run = Run { first: u8(rng.below(256)), size: u8(rng.below(1 << (1 + rng.below(8)))) }
   match rng.below(16) {
     0 => :create(name)
-    1..=3 => :clone(Name.all[rng.below(4)], name)
+    1..=3 => :clone(names[rng.below(names.size)], name)
     4..=8 => :put(name, run, u8(rng.below(256)))
     9..=11 => :remove(name, run)
     12 => :delete(name)
@@ -55,15 +62,54 @@ fn random_step(edit rng: random.Rng) -> Step {
   }
 }
 
+// About one action in `period` is a restart, and two are commits.
+fn random_actions<Id: Plain>(
+  edit rng: random.Rng,
+  names: [Id],
+  size: Size,
+  period: Int,
+) -> List<Action<Id>> {
+  List.filled_by(size, _ => match rng.below(period) {
+    0 => Action<Id>.restart(u8(rng.below(256)))
+    1 | 2 => :commit
+    else => :step(random_step(edit rng, names))
+  })
+}
+
 test "a store agrees with the model over a long history" {
   set_time_limit(120s)
   (page_count, cache_pages) = each((20_000, 1), (20_000, 1000), (250, 8))
   var rng = random.new(page_count + cache_pages + each(0..3))
-  actions = List.filled_by(400, _ => match rng.below(20) {
-    0 => Action.restart(u8(rng.below(256)))
-    1 | 2 => :commit
-    else => :step(random_step(edit rng))
-  })
+  actions = random_actions(edit rng, Name.all, 400, 20)
+  follow(small_store(u32(page_count), cache_pages), opening + actions)
+}
 
-  follow(opening + actions, u32(page_count), cache_pages)
+test "so does one with large pages, in trees that are wide or tall" {
+  set_time_limit(120s)
+  (page_size, stretch) = each((4096, 1), (4096, 9), (5001, 3), (32_768, 1), (32_768, 81))
+  var rng = random.new(page_size + stretch)
+  actions = random_actions(edit rng, Name.all, 200, 20)
+  follow(Store.format(SimulatedDisk(20_000, page_size), 8), opening + actions, stretch)
+}
+
+test "so does one with hundreds of clones" {
+  set_time_limit(120s)
+  (page_size, stretch) = each((4096, 1), (4096, 9), (16_384, 1))
+  var rng = random.new(page_size + stretch)
+  var actions: List<Action<Int>> = [
+    :step(:create(0)),
+    :step(:put(0, Run { first: 0, size: 150 }, 0)),
+  ]
+
+  // First one root has 400 references. Then most clones copy it, which passes those to its
+  // children.
+  for run in 1..400 { actions.push(:step(:clone(0, run))) }
+  actions.extend([:commit, :restart(0)])
+  for run in 1..300 {
+    actions.push(:step(:put(run, Run { first: u8(run % 50), size: 1 }, 1)))
+  }
+
+  actions.extend([:commit, :restart(0)])
+  actions.append(random_actions(edit rng, List.filled_by(450, run => run), 600, 300))
+  follow(Store.format(SimulatedDisk(20_000, page_size), 64), actions, stretch)
 }

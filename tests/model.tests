@@ -1,5 +1,6 @@
 // A plain version of a store, in which a clone is a full copy, and ways to compare the two.
 
+import ../disk { PageDisk }
 import ./audit { audit }
 import ./helpers { Entries, TestStore, entries }
 
@@ -10,63 +11,71 @@ pub type Name = ash | birch | cedar | elm
 // A run is of neighboring keys, so that a few steps can split and merge pages at every level.
 pub data Run { first: u8, size: u8 }
 
-pub type Step =
-  | create(Name)
-  | clone(Name, Name)
-  | put(Name, Run, u8)
-  | remove(Name, Run)
-  | delete(Name)
+// A table goes by one of the few names above, so that steps often meet, or else by a number.
+pub type Step<Id> =
+  | create(Id)
+  | clone(Id, Id)
+  | put(Id, Run, u8)
+  | remove(Id, Run)
+  | delete(Id)
   | reclaim(u8)
 
 // The keys' sizes vary, and so do the prefixes that neighbors share.
-fn Run.keys(self) -> List<List<u8>> {
+fn Run.keys(self, stretch: Int) -> List<List<u8>> {
   List.filled_by(@size, step => {
     number = Int(@first) + step
     concat([
       [u8(number / 16)],
-      List.filled(number / 4 * 37 % 101, u8(number / 4)),
+      List.filled(number / 4 * 37 % 101 * stretch, u8(number / 4)),
       [u8(number % 4)],
     ])
   })
 }
 
 // Most values fit in a leaf, and some take a few pages.
-fn value_for(key: [u8], mark: u8) -> List<u8> {
+fn value_for(key: [u8], mark: u8, page_size: Int) -> List<u8> {
   mix = Int(mark) + key.size * 7 + key[key.size - 1]
   List.filled_by(
-    if mix % 11 == 0 { mix % 5 * 300 } else { mix % 23 },
+    if mix % 11 == 0 { mix % 5 * 300 * page_size / 512 } else { mix % 23 },
     index => u8.wrap(index + mix),
   )
 }
 
-// A call changes the model only once the store has accepted it.
-pub fn take_step(edit store: TestStore, edit model: Model, step: Step) {
+// A call changes the model only once the store has accepted it. Large pages make a wide tree, or a
+// tall one if the keys are stretched to suit them.
+pub fn take_step<Id: Shown>(
+  edit store: TestStore,
+  edit model: Model,
+  step: Step<Id>,
+  stretch: Int = 1,
+) {
   match step {
-    :create(name) => if not model.has(name.name) {
-      store.create(name.name)
-      model[name.name] = Map()
+    :create(name) => if not model.has("{name}") {
+      store.create("{name}")
+      model["{name}"] = Map()
     }
-    :clone(source, name) => if not model.has(name.name) and model.get(source.name) is some(rows) {
-      store.clone(source.name, name.name)
-      model[name.name] = rows
+    :clone(source, name) => if not model.has("{name}") and model.get("{source}") is some(rows) {
+      store.clone("{source}", "{name}")
+      model["{name}"] = rows
     }
-    :put(name, run, mark) => if edit model.get(name.name) is some(rows) {
-      for key in run.keys() {
-        store.put(name.name, key, value_for(key, mark))
-        rows[key] = value_for(key, mark)
+    :put(name, run, mark) => if edit model.get("{name}") is some(rows) {
+      for key in run.keys(stretch) {
+        value = value_for(key, mark, store.disk().page_size())
+        store.put("{name}", key, value)
+        rows[key] = value
       }
     }
-    :remove(name, run) => if edit model.get(name.name) is some(rows) {
-      for key in run.keys() {
-        value = store.get(name.name, key)
+    :remove(name, run) => if edit model.get("{name}") is some(rows) {
+      for key in run.keys(stretch) {
+        value = store.get("{name}", key)
         expect value == rows.get(key)
-        was_there = store.remove(name.name, key)
+        was_there = store.remove("{name}", key)
         expect was_there == (rows.swap_remove(key) is not none)
       }
     }
-    :delete(name) => if model.has(name.name) {
-      store.delete(name.name)
-      _ = model.swap_remove(name.name)
+    :delete(name) => if model.has("{name}") {
+      store.delete("{name}")
+      _ = model.swap_remove("{name}")
     }
     :reclaim(steps) => store.reclaim(steps)
   }

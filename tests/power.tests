@@ -1,12 +1,12 @@
 // Cuts the power at every read, write and sync of some work, and checks what's left.
 
 import ../clones { SimulatedDisk, Store, cut_power_after }
-import ../disk { Fate, PageDisk }
+import ../disk { Fate, PageDisk, PageSize }
 import ./audit { audit }
 import ./helpers { Entries, TestStore, entries, small_store }
-import ./model { Model, Run, Step, contents, expect_no_leak, expect_sound, take_step }
+import ./model { Model, Name, Run, Step, contents, expect_no_leak, expect_sound, take_step }
 
-const setup: List<Step> = [
+const setup: List<Step<Name>> = [
   :create(:ash),
   :put(:ash, Run { first: 0, size: 120 }, 0),
   :clone(:ash, :birch),
@@ -16,33 +16,38 @@ const setup: List<Step> = [
 ]
 
 // Each batch ends with a commit.
-const writing: List<List<Step>> = [
+const writing: List<List<Step<Name>>> = [
   [:clone(:ash, :elm)],
   [:put(:elm, Run { first: 100, size: 40 }, 2), :remove(:ash, Run { first: 0, size: 15 })],
   [:put(:birch, Run { first: 20, size: 30 }, 3)],
 ]
 
 // The writes among these reuse the pages that the deletions have freed.
-const deleting: List<List<Step>> = [
+const deleting: List<List<Step<Name>>> = [
   [:delete(:ash), :reclaim(15)],
   [:reclaim(20), :delete(:birch)],
   [:reclaim(20), :put(:cedar, Run { first: 0, size: 12 }, 4)],
   [:reclaim(255), :put(:cedar, Run { first: 100, size: 8 }, 5)],
 ]
 
-fn committed_setup() -> (SimulatedDisk, Model) {
-  var store = small_store(400), model: Model = Map()
-  for step in setup { take_step(edit store, edit model, step) }
+fn committed_setup(page_size: PageSize = 512, stretch: Int = 1) -> (SimulatedDisk, Model) {
+  var store = Store.format(SimulatedDisk(400, page_size), 8), model: Model = Map()
+  for step in setup { take_step(edit store, edit model, step, stretch) }
   store.commit()
   (store.close(), model)
 }
 
 // Returns the states that a restart may show, or none if the work ended before the power did.
-fn work_until_cut(edit store: TestStore, take model: Model, batches: [List<Step>]) -> List<Model>? {
+fn work_until_cut<Id: Shown>(
+  edit store: TestStore,
+  take model: Model,
+  batches: [List<Step<Id>>],
+  stretch: Int = 1,
+) -> List<Model>? {
   for batch in batches {
     committed = copy model
     for step in batch {
-      take_step(edit store, edit model, step) catch :disk_failed(_) { return [committed] }
+      take_step(edit store, edit model, step, stretch) catch :disk_failed(_) { return [committed] }
     }
 
     store.commit() catch :disk_failed(_) { return [committed, model] }
@@ -63,16 +68,19 @@ fn restart(edit disk: SimulatedDisk, outage: Outage, seed: Int) {
   }
 }
 
-test "after a power failure at any moment, one whole commit is left, and no page is leaked" {
-  set_time_limit(120s)
-  batches = each(writing, deleting)
-  outage = each(Outage.all)
-  (start, model) = committed_setup()
+// Returns the number of operations that the work takes, each of which it has cut the power at.
+fn cut_at_each_operation<Id: Shown>(
+  start: SimulatedDisk,
+  model: Model,
+  batches: [List<Step<Id>>],
+  outage: Outage,
+  stretch: Int = 1,
+) -> Int {
   var operations = 0
   loop {
     var store = Store.open(start, 4)
     cut_power_after(edit store, operations)
-    allowed = work_until_cut(edit store, model, batches) else break
+    allowed = work_until_cut(edit store, model, batches, stretch) else return operations
     var disk = store.close()
     restart(edit disk, outage, operations)
 
@@ -83,8 +91,37 @@ test "after a power failure at any moment, one whole commit is left, and no page
     expect_no_leak(edit store)
     operations += 1
   }
+}
 
-  expect operations > 100
+test "after a power failure at any moment, one whole commit is left, and no page is leaked" {
+  set_time_limit(120s)
+  batches = each(writing, deleting)
+  outage = each(Outage.all)
+  (page_size, stretch, fewest_cuts) = each((512, 1, 100), (4096, 9, 90))
+  (start, model) = committed_setup(page_size, stretch)
+  expect cut_at_each_operation(start, model, batches, outage, stretch) > fewest_cuts
+}
+
+// Table 0 is a root and a few leaves. Of its 300 clones, 280 have copied the root and one leaf.
+fn committed_crowd() -> (SimulatedDisk, Model) {
+  var store = Store.format(SimulatedDisk(2000)), model: Model = Map()
+  var steps: List<Step<Int>> = [:create(0), :put(0, Run { first: 0, size: 24 }, 0)]
+  for run in 1..=300 { steps.push(:clone(0, run)) }
+  for run in 1..=280 { steps.push(:put(run, Run { first: 0, size: 1 }, 1)) }
+  for step in steps { take_step(edit store, edit model, step, 9) }
+  store.commit()
+  (store.close(), model)
+}
+
+const crowd_work: List<List<Step<Int>>> = [
+  [:clone(300, 301), :put(299, Run { first: 20, size: 2 }, 2), :delete(7), :delete(0), :reclaim(2)],
+  [:delete(290), :reclaim(255), :put(200, Run { first: 23, size: 1 }, 3)],
+]
+
+test "the same holds among hundreds of clones" {
+  set_time_limit(120s)
+  (start, model) = committed_crowd()
+  expect cut_at_each_operation(start, model, crowd_work, each(Outage.all_torn, :mixed), 9) > 30
 }
 
 test "the batches above do commit a deletion that's partly done" {
