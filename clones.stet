@@ -35,7 +35,8 @@ pub unique type Store<D: PageDisk> {
   is_mid_change: Bool = false,
 }
 
-// Makes an empty store, in place of whatever was on the disk.
+// Makes an empty store, in place of whatever was on the disk. If that was a store, a power failure
+// leaves either all of it or the empty one.
 pub fn Store.format(take device: D, cache_pages: CacheSize = default_cache_pages) -> Store<D>
     fails Error {
   Store.from(ledger.format(Cache(device, cache_pages)))

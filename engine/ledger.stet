@@ -35,6 +35,9 @@ pub fn format<D: PageDisk>(take cache: Cache<D>) -> Loaded<D> fails Error {
     fail Error.disk_full
   }
 
+  // An old store may have just one good copy of its header, which a power failure could now tear.
+  _ = Header.recover(edit cache) catch :not_a_store {}
+
   empty = Header { page_count, count_directories: [], root_directories: [], release: Release {} }
   empty.write(edit cache)
   load(cache)

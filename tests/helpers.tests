@@ -1,4 +1,5 @@
 import ../clones { SimulatedDisk, Store }
+import ../disk { Fate }
 
 pub type TestStore = Store<SimulatedDisk>
 
@@ -12,6 +13,18 @@ pub fn restarted(take store: TestStore, seed: u64 = 0) -> TestStore {
   var disk = store.close()
   disk.restart(seed)
   Store.open(disk, 8)
+}
+
+pub type Outage = all_kept | all_lost | all_torn | only_headers_kept | mixed
+
+pub fn restart(edit disk: SimulatedDisk, outage: Outage, seed: Int) {
+  match outage {
+    :all_kept => disk.restart_with(_ => :kept)
+    :all_lost => disk.restart_with(_ => :lost)
+    :all_torn => disk.restart_with(_ => :torn(24))
+    :only_headers_kept => disk.restart_with(page => if page < 2 { Fate.kept } else { :lost })
+    :mixed => disk.restart(u64(seed))
+  }
 }
 
 // The long prefix keeps the branches narrow.

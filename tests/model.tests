@@ -1,5 +1,6 @@
 // A plain version of a store, in which a clone is a full copy, and ways to compare the two.
 
+import ../clones { SimulatedDisk, Store }
 import ../disk { PageDisk }
 import ./audit { audit }
 import ./helpers { Entries, TestStore, entries }
@@ -104,4 +105,15 @@ pub fn expect_no_leak(edit store: TestStore) {
   store.commit()
   expect_sound(edit store, Map())
   expect audit(store.disk()).tree_pages == 0
+}
+
+// Opens a disk, checks that it has the whole of one of these states and leaks nothing, and returns
+// that state.
+pub fn expect_one_of(take disk: SimulatedDisk, allowed: [Model]) -> ignorable Model {
+  var store = Store.open(disk, 4)
+  found = audit(store.disk()).tables
+  survivor = allowed.first_where(each => contents(each) == found) else panic("a mixture is left")
+  expect_sound(edit store, survivor)
+  expect_no_leak(edit store)
+  survivor
 }

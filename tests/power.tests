@@ -1,10 +1,10 @@
 // Cuts the power at every read, write and sync of some work, and checks what's left.
 
 import ../clones { SimulatedDisk, Store, cut_power_after }
-import ../disk { Fate, PageDisk, PageSize }
+import ../disk { PageDisk, PageSize }
 import ./audit { audit }
-import ./helpers { Entries, TestStore, entries, small_store }
-import ./model { Model, Name, Run, Step, contents, expect_no_leak, expect_sound, take_step }
+import ./helpers { Entries, Outage, TestStore, entries, restart, small_store }
+import ./model { Model, Name, Run, Step, contents, expect_one_of, take_step }
 
 const setup: List<Step<Name>> = [
   :create(:ash),
@@ -56,18 +56,6 @@ fn work_until_cut<Id: Shown>(
   none
 }
 
-type Outage = all_kept | all_lost | all_torn | only_headers_kept | mixed
-
-fn restart(edit disk: SimulatedDisk, outage: Outage, seed: Int) {
-  match outage {
-    :all_kept => disk.restart_with(_ => :kept)
-    :all_lost => disk.restart_with(_ => :lost)
-    :all_torn => disk.restart_with(_ => :torn(24))
-    :only_headers_kept => disk.restart_with(page => if page < 2 { Fate.kept } else { :lost })
-    :mixed => disk.restart(u64(seed))
-  }
-}
-
 // Returns the number of operations that the work takes, each of which it has cut the power at.
 fn cut_at_each_operation<Id: Shown>(
   start: SimulatedDisk,
@@ -83,12 +71,7 @@ fn cut_at_each_operation<Id: Shown>(
     allowed = work_until_cut(edit store, model, batches, stretch) else return operations
     var disk = store.close()
     restart(edit disk, outage, operations)
-
-    store = Store.open(disk, 4)
-    found = audit(store.disk()).tables
-    survivor = allowed.first_where(each => contents(each) == found) else panic("a mixture is left")
-    expect_sound(edit store, survivor)
-    expect_no_leak(edit store)
+    expect_one_of(disk, allowed)
     operations += 1
   }
 }
