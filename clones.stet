@@ -6,7 +6,8 @@
 pub module
 
 import ./disk { PageDisk }
-import ./engine/cache { Cache }
+import ./engine/cache
+import ./engine/device { Device }
 import ./engine/errors
 import ./engine/ledger { Ledger, Loaded }
 import ./engine/pool { Pool }
@@ -39,13 +40,13 @@ pub unique type Store<D: PageDisk> {
 // leaves either all of it or the empty one.
 pub fn Store.format(take device: D, cache_pages: CacheSize = default_cache_pages) -> Store<D>
     fails Error {
-  Store.from(ledger.format(Cache(device, cache_pages)))
+  Store.from(ledger.format(Device(device), cache_pages))
 }
 
 // Opens the store as of its last commit. This is all the recovery that a power failure needs.
 pub fn Store.open(take device: D, cache_pages: CacheSize = default_cache_pages) -> Store<D>
     fails Error {
-  Store.from(ledger.load(Cache(device, cache_pages)))
+  Store.from(ledger.load(Device(device), cache_pages))
 }
 
 fn Store.from(take loaded: Loaded<D>) -> Store<D> {
@@ -62,14 +63,14 @@ pub fn Store.commit(edit self) fails Error {
 }
 
 // Gives the disk back, and drops whatever wasn't committed.
-pub fn Store.close(take self) -> D { take @pool.cache.disk }
+pub fn Store.close(take self) -> D { (take @pool).close() }
 
-pub fn Store.disk(self) -> read D { @pool.cache.disk }
+pub fn Store.disk(self) -> read D { @pool.device.disk }
 
 // Lets this many more reads, writes and syncs succeed. To recover, close the store, restart the
 // disk and open it again.
 pub fn cut_power_after(edit store: Store<SimulatedDisk>, operations: Size) {
-  store.pool.cache.disk.cut_power_after(operations)
+  pool.cut_power_after(edit store.pool, operations)
 }
 
 // Tables
@@ -90,7 +91,7 @@ pub fn Store.create(edit self, name: Str) fails Error {
 // Makes a new table that has what the source has now. It reads and copies no pages.
 pub fn Store.clone(edit self, source: Str, name: Str) fails Error {
   // It leaves the disk and the cache alone, and changes one count.
-  claim identical(@pool.cache, old @pool.cache)
+  claim identical(@pool.device, old @pool.device) and identical(@pool.cache, old @pool.cache)
   claim if succeeds {
     (old @roots).find(source) is some(slot)
       and @roots.find(name) is some(new_slot)
@@ -129,7 +130,7 @@ pub fn Store.reclaim(edit self, max_steps: Size) -> ignorable Bool fails Error {
 // Entries
 
 // The longest key that fits in this disk's pages. A value can have any size.
-pub fn Store.max_key_size(self) -> Int { values.max_key_size(@pool.cache.body_size) }
+pub fn Store.max_key_size(self) -> Int { values.max_key_size(@pool.device.body_size) }
 
 // Returns the number of entries in a table.
 pub fn Store.size(self, name: Str) -> Size fails Error { @roots.tree(@slot(name)).size }
@@ -156,7 +157,7 @@ pub fn Store.put(edit self, name: Str, key: [u8], value: [u8]) fails Error {
   if key.size > @max_key_size() { fail :key_too_long(@max_key_size()) }
   var changed = @roots.tree(slot)
   var path = changed.find(edit @pool, key)
-  overflow_pages = values.overflow_pages(@pool.cache.body_size, key, value)
+  overflow_pages = values.overflow_pages(@pool.device.body_size, key, value)
   @check_room(path.max_new_pages() + overflow_pages + @removal_reserve())
 
   @is_mid_change = true
@@ -213,7 +214,7 @@ fn pages_in(holdings: [Holding]) -> Int { holdings.sum(holding => holding.own_pa
 // Checks
 
 fn Store.check_whole(self) fails Error {
-  if @is_mid_change or @pool.cache.has_failed { fail :must_reopen }
+  if @is_mid_change or @pool.device.has_failed { fail :must_reopen }
 }
 
 fn Store.slot(self, name: Str) -> Slot fails Error {
@@ -225,7 +226,7 @@ fn Store.check_new_table(self, name: Str, new_pages: Int) fails Error {
   @check_whole()
   if name.size > max_name_size { fail :name_too_long(max_name_size) }
   if @roots.find(name) is not none { fail :name_taken(name) }
-  if @roots.block_count(1) > ledger.max_blocks(@pool.cache.body_size) { fail :too_many_tables }
+  if @roots.block_count(1) > ledger.max_blocks(@pool.device.body_size) { fail :too_many_tables }
   @check_room(new_pages + @removal_reserve(), new_tables: 1)
 }
 

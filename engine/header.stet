@@ -10,7 +10,7 @@
 
 import cursor { Cursor }
 import ../disk { PageDisk }
-import ./cache { Cache }
+import ./device { Device }
 import ./errors { Error }
 import ./release { Release, Remnant }
 import ./space { Page }
@@ -23,45 +23,47 @@ const fixed_size = magic.size + 4 + 3 * 2 + (max_height + 1) * 6
 
 pub data Header {
   page_count: u32,
-  count_directories: List<Page>,
-  root_directories: List<Page>,
-  release: Release,
+  count_directories: List<Page> = [],
+  root_directories: List<Page> = [],
+  release: Release = Release {},
 }
 
 // How many directories each of the two lists has room for.
 pub fn max_directories(body_size: Size) -> Int { (body_size - fixed_size) / 8 }
 
 // All that the header refers to has to be durable already.
-pub fn Header.write<D: PageDisk>(self, edit cache: Cache<D>) fails Error {
+pub fn Header.write<D: PageDisk>(self, edit device: Device<D>) fails Error {
   bytes = @encode()
-  for page in header_pages { write_copy(edit cache, page, bytes) }
+  for page in header_pages { write_copy(edit device, page, bytes) }
 }
 
 // Reads the newest good copy, and makes the other agree with it. Otherwise a later torn write could
 // fall back on an old commit, whose pages had been reused.
-pub fn Header.recover<D: PageDisk>(edit cache: Cache<D>) -> Header fails Error {
+pub fn Header.recover<D: PageDisk>(edit device: Device<D>) -> Header fails Error {
   // After a failed sync, the disk may be showing a header that isn't durable yet.
-  cache.flush()
+  device.sync()
 
-  copies = header_pages.map(page => read_copy(edit cache, page))
+  copies = header_pages.map(page => read_copy(edit device, page))
   newest = copies[0] else copies[1] else fail Error.not_a_store
   header = decode(newest) catch _ { fail Error.not_a_store }
   for index, page in header_pages {
-    if copies[index] != newest { write_copy(edit cache, page, newest) }
+    if copies[index] != newest { write_copy(edit device, page, newest) }
   }
 
   header
 }
 
-fn read_copy<D: PageDisk>(edit cache: Cache<D>, page: Page) -> List<u8>? fails Error {
-  (copy cache.read(page)) catch :damaged(_) { return none }
+fn read_copy<D: PageDisk>(edit device: Device<D>, page: Page) -> List<u8>? fails Error {
+  device.read(page) catch :damaged(_) { return none }
 }
 
-fn write_copy<D: PageDisk>(edit cache: Cache<D>, page: Page, bytes: [u8]) fails Error {
-  require bytes.size <= cache.body_size
+fn write_copy<D: PageDisk>(edit device: Device<D>, page: Page, bytes: [u8]) fails Error {
+  require bytes.size <= device.body_size
 
-  cache.blank(page)[..bytes.size].copy_from(bytes)
-  cache.flush()
+  var body = List.filled(device.body_size, u8(0))
+  body[..bytes.size].copy_from(bytes)
+  device.write(page, body)
+  device.sync()
 }
 
 fn Header.encode(self) -> List<u8> {

@@ -5,11 +5,11 @@
 
 import bitset { BitSet }
 import ../disk { PageDisk }
-import ./cache { Cache }
+import ./cache { CacheSize }
+import ./device { Device }
 import ./errors { Error }
 import ./header { Header, header_pages, max_directories }
 import ./pool { Pool }
-import ./release { Release }
 import ./roots { Roots }
 import ./shelf { Shelf, blocks_per_directory, pages_for }
 import ./space { Space }
@@ -27,34 +27,34 @@ pub fn max_blocks(body_size: Size) -> Int {
 }
 
 // Commits an empty store.
-pub fn format<D: PageDisk>(take cache: Cache<D>) -> Loaded<D> fails Error {
-  page_count = cache.disk.page_count()
-  limit = max_blocks(cache.body_size) * counts_per_block(cache.body_size)
+pub fn format<D: PageDisk>(take device: Device<D>, cache_pages: CacheSize) -> Loaded<D>
+    fails Error {
+  page_count = device.disk.page_count()
+  limit = max_blocks(device.body_size) * counts_per_block(device.body_size)
   if page_count > limit { fail Error.disk_too_large(limit) }
-  if page_count < header_pages.size + reserve(page_count, 0, cache.body_size) {
+  if page_count < header_pages.size + reserve(page_count, 0, device.body_size) {
     fail Error.disk_full
   }
 
   // An old store may have just one good copy of its header, which a power failure could now tear.
-  _ = Header.recover(edit cache) catch :not_a_store {}
+  _ = Header.recover(edit device) catch :not_a_store {}
 
-  empty = Header { page_count, count_directories: [], root_directories: [], release: Release {} }
-  empty.write(edit cache)
-  load(cache)
+  Header { page_count }.write(edit device)
+  load(device, cache_pages)
 }
 
-pub fn load<D: PageDisk>(take cache: Cache<D>) -> Loaded<D> fails Error {
-  saved = Header.recover(edit cache)
-  if cache.disk.page_count() < saved.page_count { fail Error.damaged(cache.disk.page_count()) }
+pub fn load<D: PageDisk>(take device: Device<D>, cache_pages: CacheSize) -> Loaded<D> fails Error {
+  saved = Header.recover(edit device)
+  if device.disk.page_count() < saved.page_count { fail Error.damaged(device.disk.page_count()) }
 
-  block_size = counts_per_block(cache.body_size)
-  var counts = List<u32>(), list = Roots(cache.body_size, saved.release)
-  count_shelf = Shelf.load(edit cache, saved.count_directories, (block, _, body) => {
+  block_size = counts_per_block(device.body_size)
+  var counts = List<u32>(), list = Roots(device.body_size, saved.release)
+  count_shelf = Shelf.load(edit device, saved.count_directories, (block, _, body) => {
     counts.grow_to(block * block_size, 0)
     for index in 0..block_size { counts.push(body.load_le32(4 * index)) }
   })
 
-  root_shelf = Shelf.load(edit cache, saved.root_directories, (_, page, body) => {
+  root_shelf = Shelf.load(edit device, saved.root_directories, (_, page, body) => {
     list.read_block(page, body)
   })
 
@@ -65,7 +65,7 @@ pub fn load<D: PageDisk>(take cache: Cache<D>) -> Loaded<D> fails Error {
   }
 
   counts.truncate(saved.page_count)
-  pool = Pool { space: Space(saved.page_count, block_size, counts, own_pages), cache }
+  pool = Pool(device, Space(saved.page_count, block_size, counts, own_pages), cache_pages)
   Loaded { pool, roots: list, ledger: Ledger { count_shelf, root_shelf } }
 }
 
@@ -75,7 +75,6 @@ pub fn Ledger.commit<D: PageDisk>(edit self, edit pool: Pool<D>, edit list: Root
     list.write_block(block, edit body)
   })
 
-  pool.cache.flush()
   next = Header {
     page_count: pool.space.capacity,
     count_directories: @count_shelf.directories,
@@ -83,8 +82,7 @@ pub fn Ledger.commit<D: PageDisk>(edit self, edit pool: Pool<D>, edit list: Root
     release: list.release,
   }
 
-  next.write(edit pool.cache)
-  pool.space.finish_commit()
+  pool.commit(next)
   list.finish_commit()
 }
 
@@ -100,7 +98,7 @@ pub fn Ledger.page_count(self) -> Int {
 
 // The number of pages that trees can take, while leaving enough for any commit.
 pub fn Ledger.room<D: PageDisk>(self, pool: Pool<D>, root_blocks: Int) -> Int {
-  kept = header_pages.size + reserve(pool.space.capacity, root_blocks, pool.cache.body_size)
+  kept = header_pages.size + reserve(pool.space.capacity, root_blocks, pool.device.body_size)
   pool.space.available() + @page_count() - kept
 }
 

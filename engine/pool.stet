@@ -1,26 +1,48 @@
 // The pages that all of a store's trees share, and the copying that keeps the trees apart.
+//
+// Once a store is open, only this module can change its disk, its cache or its counts.
 
-import ../disk { PageDisk }
-import ./cache { Cache }
+import ../disk { PageDisk, SimulatedDisk }
+import ./cache { Cache, CacheSize }
+import ./device { Device }
 import ./errors { Error }
+import ./header { Header }
 import ./node
 import ./space { Page, Space }
 
-pub type Pool<D: PageDisk> { pub cache: Cache<D>, pub space: Space }
+pub type Pool<D: PageDisk> {
+  pub readonly device: Device<D>,
+  pub readonly cache: Cache,
+  pub readonly space: Space,
+}
 
-pub inline fn Pool.read(edit self, page: Page) -> edit [u8] fails Error { @cache.read(page) }
+pub fn Pool.new(take device: Device<D>, take space: Space, cache_pages: CacheSize) -> Pool<D> {
+  Pool { cache: Cache(device.body_size, cache_pages), device, space }
+}
+
+pub fn Pool.close(take self) -> D { take @device.disk }
+
+pub fn cut_power_after(edit pool: Pool<SimulatedDisk>, operations: Size) {
+  pool.device.disk.cut_power_after(operations)
+}
+
+// The trees' pages
+
+pub inline fn Pool.read(edit self, page: Page) -> edit [u8] fails Error {
+  @cache.read(edit @device, page)
+}
 
 // Every change to a tree goes through here, so none can reach a page that's shared or committed.
 pub fn Pool.change(edit self, page: Page) -> edit [u8] fails Error {
   require @space.is_private(page)
 
-  @cache.change(page)
+  @cache.change(edit @device, page)
 }
 
 // Returns a private page that's an empty leaf.
 pub fn Pool.allocate(edit self) -> Page fails Error {
   page = @space.allocate()
-  _ = @cache.blank(page)
+  @cache.replace(edit @device, page).fill(0)
   page
 }
 
@@ -34,17 +56,27 @@ pub fn Pool.make_private(edit self, page: Page) -> Page fails Error {
   shadow = @space.allocate()
   if @space.count(page) == 1 {
     // Only the last commit needs the original, and it has that on the disk.
-    @cache.move(page, shadow)
+    @cache.move(edit @device, page, shadow)
   } else {
-    body = copy @cache.read(page)
-    @cache.blank(shadow).copy_from(body)
+    body = copy @read(page)
     for place in 0..=node.count(body) {
       if node.pointer(body, place) is some(child) { @space.add_reference(child) }
     }
+
+    @cache.replace(edit @device, shadow).copy_from(body)
   }
 
   @space.drop_reference(page)
   shadow
+}
+
+pub fn Pool.add_reference(edit self, page: Page) { @space.add_reference(page) }
+
+// Gives up one of several references to a page.
+pub fn Pool.drop_reference(edit self, page: Page) {
+  require @space.count(page) > 1
+
+  @space.drop_reference(page)
 }
 
 // Frees a page whose one reference is going. Its own pointers have to be gone or moved by now.
@@ -53,4 +85,23 @@ pub fn Pool.free(edit self, page: Page) {
 
   @space.drop_reference(page)
   @cache.forget(page)
+}
+
+// The store's own records, which are written once and so aren't cached
+
+// Writes a new page for the next commit's ledger.
+pub fn Pool.add_to_ledger(edit self, body: [u8]) -> Page fails Error {
+  page = @space.allocate_for_ledger()
+  @device.write(page, body)
+  page
+}
+
+pub fn Pool.retire_from_ledger(edit self, page: Page) { @space.retire_from_ledger(page) }
+
+// Makes all that has changed durable, and only then the header that points to it.
+pub fn Pool.commit(edit self, next: Header) fails Error {
+  @cache.flush(edit @device)
+  @device.sync()
+  next.write(edit @device)
+  @space.finish_commit()
 }

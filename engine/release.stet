@@ -24,7 +24,7 @@ pub fn Release.add<D: PageDisk>(edit self, edit pool: Pool<D>, page: Page) {
   if pool.space.count(page) == 1 {
     @remnants.push(Remnant { page, next_place: 0 })
   } else {
-    pool.space.drop_reference(page)
+    pool.drop_reference(page)
   }
 }
 

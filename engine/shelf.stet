@@ -5,7 +5,7 @@
 // so changing a block costs two writes however large the array is.
 
 import ../disk { PageDisk }
-import ./cache { Cache }
+import ./device { Device }
 import ./errors { Error }
 import ./pool { Pool }
 import ./space { Page, Space }
@@ -30,25 +30,22 @@ pub fn pages_for(block_count: Int, body_size: Size) -> Int {
 
 // Reads a shelf, and calls visit with the number, page and contents of each block, in order.
 pub fn Shelf.load<D: PageDisk>(
-  edit cache: Cache<D>,
+  edit device: Device<D>,
   directories: [Page],
   visit: fn(Size, Page, [u8]) fails Error,
 ) -> Shelf fails Error {
   var blocks = List<Page>()
   for directory in directories {
     if directory == no_page {
-      blocks.grow_by(blocks_per_directory(cache.body_size), no_page)
+      blocks.grow_by(blocks_per_directory(device.body_size), no_page)
     } else {
-      body = cache.read(directory)
+      body = device.read(directory)
       for index in 0..blocks_per_directory(body.size) { blocks.push(body.load_le32(4 * index)) }
-      cache.forget(directory)
     }
   }
 
   for block, page in blocks {
-    if page == no_page { continue }
-    visit(block, page, cache.read(page))
-    cache.forget(page)
+    if page != no_page { visit(block, page, device.read(page)) }
   }
 
   page_count = directories.count(page => page != no_page) + blocks.count(page => page != no_page)
@@ -65,29 +62,26 @@ pub fn Shelf.save<D: PageDisk>(
   changed: [Size],
   fill: fn(Space, Size, edit [u8]),
 ) fails Error {
-  span = blocks_per_directory(pool.cache.body_size)
+  span = blocks_per_directory(pool.device.body_size)
+  var body = List.filled(pool.device.body_size, u8(0))
   for group in changed.chunks_by(block => block / span) {
     directory = group[0] / span
     @directories.grow_to(directory + 1, no_page)
     @blocks.grow_to((directory + 1) * span, no_page)
     for block in group {
-      @blocks[block] = @replacement(edit pool, @blocks[block])
-      fill(pool.space, block, edit pool.cache.blank(@blocks[block]))
+      body.fill(0)
+      fill(pool.space, block, edit body)
+      @blocks[block] = @replacement(edit pool, @blocks[block], body)
     }
 
-    @directories[directory] = @replacement(edit pool, @directories[directory])
-    edit body = pool.cache.blank(@directories[directory])
+    body.fill(0)
     for index, page in @blocks.chunk(directory, span) { body.store_le32(4 * index, page) }
+    @directories[directory] = @replacement(edit pool, @directories[directory], body)
   }
 }
 
-fn Shelf.replacement<D: PageDisk>(edit self, edit pool: Pool<D>, page: Page) -> Page {
-  if page == no_page {
-    @page_count += 1
-  } else {
-    pool.space.retire_from_ledger(page)
-    pool.cache.forget(page)
-  }
-
-  pool.space.allocate_for_ledger()
+fn Shelf.replacement<D: PageDisk>(edit self, edit pool: Pool<D>, page: Page, body: [u8]) -> Page
+    fails Error {
+  if page == no_page { @page_count += 1 } else { pool.retire_from_ledger(page) }
+  pool.add_to_ledger(body)
 }

@@ -1,23 +1,24 @@
 import bitset { BitSet }
 import ../disk { SimulatedDisk }
+import ./header { Header }
 
 type TestPool = Pool<SimulatedDisk>
 
 fn small_pool() -> TestPool {
-  Pool { cache: Cache(SimulatedDisk(99, 512), 2), space: Space(99, 127, [0], BitSet.of([0])) }
+  Pool(Device(SimulatedDisk(100, 512)), Space(100, 127, [0, 0], BitSet.of([0, 1])), 2)
 }
 
 // Fills each of these blocks with one byte, and returns the number of pages written.
 fn Shelf.commit(edit self, edit pool: TestPool, changed: [Size], byte: u8) -> ignorable Int {
-  before = pool.cache.disk.writes
+  before = pool.device.disk.writes
   @save(edit pool, changed, (_, _, edit body) => body.fill(byte))
-  pool.cache.flush()
-  pool.space.finish_commit()
-  pool.cache.disk.writes - before
+  written = pool.device.disk.writes - before
+  pool.commit(Header { page_count: 100 })
+  written
 }
 
 fn saved_bytes(pool: TestPool, directories: [Page]) -> List<(Size, u8)> {
-  var reader = Cache(pool.cache.disk, 1), found = List<(Size, u8)>()
+  var reader = copy pool.device, found = List<(Size, u8)>()
   _ = Shelf.load(edit reader, directories, (block, _, body) => found.push((block, body[0])))
   found
 }
@@ -29,7 +30,8 @@ test "a shelf reads back, even with gaps between its blocks and its directories"
   expect saved_bytes(pool, shelf.directories) == [(0, 1), (5, 2), (126, 1), (127, 2), (600, 1)]
   expect shelf.page_count == 8 and shelf.pages().size == 8 and pool.space.available() == 98 - 8
 
-  loaded = Shelf.load(edit pool.cache, shelf.directories, (_, _, _) => {})
+  var reader = copy pool.device
+  loaded = Shelf.load(edit reader, shelf.directories, (_, _, _) => {})
   expect loaded == shelf
 }
 

@@ -31,7 +31,7 @@ pub fn Tree.new<D: PageDisk>(edit pool: Pool<D>) -> Tree fails Error {
 }
 
 pub fn Tree.clone<D: PageDisk>(self, edit pool: Pool<D>) -> Tree {
-  pool.space.add_reference(@root)
+  pool.add_reference(@root)
   self
 }
 
@@ -72,7 +72,7 @@ pub fn Path.value<D: PageDisk>(self, edit pool: Pool<D>) -> List<u8>? fails Erro
 // Sets the value of the key that the path was found for.
 pub fn Tree.put<D: PageDisk>(edit self, edit pool: Pool<D>, edit path: Path, key: [u8], value: [u8])
     fails Error {
-  require key.size <= values.max_key_size(pool.cache.body_size)
+  require key.size <= values.max_key_size(pool.device.body_size)
 
   cell = values.store(edit pool, key, value)
   @shadow(edit pool, edit path)

@@ -1,6 +1,7 @@
 import bitset { BitSet }
 import ../disk { SimulatedDisk }
-import ./cache { Cache }
+import ./device { Device }
+import ./header { Header }
 import ./release { Release, release_now }
 import ./space { Space }
 
@@ -8,8 +9,10 @@ type TestPool = Pool<SimulatedDisk>
 
 // Small pages make a tall tree out of few keys.
 fn small_pool() -> TestPool {
-  Pool { cache: Cache(SimulatedDisk(9999, 512), 16), space: Space(9999, 127, [0], BitSet.of([0])) }
+  Pool(Device(SimulatedDisk(9999, 512)), Space(9999, 127, [0, 0], BitSet.of([0, 1])), 16)
 }
+
+fn commit(edit pool: TestPool) { pool.commit(Header { page_count: 9999 }) }
 
 // The long prefix keeps the branches narrow.
 fn key(number: Int) -> Text { "{"assets/".repeat(10)}{number.zero_pad(4)}" }
@@ -94,12 +97,15 @@ test "a committed page is moved, and not changed where it is" {
   var pool = small_pool()
   var tree = filled_tree(edit pool)
   committed = copy tree
-  pool.cache.flush()
-  pool.space.finish_commit()
+  commit(edit pool)
+  committed_space = copy pool.space
   tree.set(edit pool, 250, "new")
-  pool.cache.flush()
   expect pool.space.retired_pages() == tree.height(edit pool)
-  expect committed.get(edit pool, 250) == "v250" and tree.get(edit pool, 250) == "new"
+
+  // Even once the new pages have been written out, the old ones are as they were.
+  commit(edit pool)
+  var earlier = Pool(pool.device, committed_space, 16)
+  expect committed.get(edit earlier, 250) == "v250" and tree.get(edit pool, 250) == "new"
 }
 
 test "a scan starts at any key, and stops when it's told to" {
@@ -198,7 +204,7 @@ test "a change never takes more pages than its path allows for, and can take tha
   var pool = small_pool(), least_spare = 99
   var tree = Tree(edit pool)
   for step in 0..1000 {
-    pool.space.finish_commit()
+    commit(edit pool)
     number = step * 137 % 500
     floor = pool.space.available() - tree.find(edit pool, key(number)).max_new_pages()
     if step < 500 { tree.set(edit pool, number, "v") } else { tree.unset(edit pool, number) }

@@ -21,9 +21,9 @@ pub fn overflow_pages(body_size: Size, key: [u8], value: [u8]) -> Int {
 
 // Returns the cell for an entry, after writing its overflow pages if it needs any.
 pub fn store<D: PageDisk>(edit pool: Pool<D>, key: [u8], value: [u8]) -> List<u8> fails Error {
-  require key.size <= max_key_size(pool.cache.body_size)
+  require key.size <= max_key_size(pool.device.body_size)
 
-  body_size = pool.cache.body_size
+  body_size = pool.device.body_size
   if overflow_pages(body_size, key, value) == 0 { return node.new_cell(key, value, false) }
 
   first = pool.allocate()

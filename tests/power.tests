@@ -27,7 +27,7 @@ const deleting: List<List<Step<Name>>> = [
   [:delete(:ash), :reclaim(15)],
   [:reclaim(20), :delete(:birch)],
   [:reclaim(20), :put(:cedar, Run { first: 0, size: 12 }, 4)],
-  [:reclaim(255), :put(:cedar, Run { first: 100, size: 8 }, 5)],
+  [:reclaim(255), :put(:cedar, Run { first: 100, size: 30 }, 5)],
 ]
 
 fn committed_setup(page_size: PageSize = 512, stretch: Int = 1) -> (SimulatedDisk, Model) {
@@ -80,9 +80,9 @@ test "after a power failure at any moment, one whole commit is left, and no page
   set_time_limit(120s)
   batches = each(writing, deleting)
   outage = each(Outage.all)
-  (page_size, stretch, fewest_cuts) = each((512, 1, 100), (4096, 9, 90))
+  (page_size, stretch) = each((512, 1), (4096, 9))
   (start, model) = committed_setup(page_size, stretch)
-  expect cut_at_each_operation(start, model, batches, outage, stretch) > fewest_cuts
+  expect cut_at_each_operation(start, model, batches, outage, stretch) > 100
 }
 
 // Table 0 is a root and a few leaves. Of its 300 clones, 280 have copied the root and one leaf.
