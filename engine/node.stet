@@ -70,21 +70,33 @@ internal fn max_cell_content(body_size: Size) -> Int {
 
 // Reading a node
 
-internal inline fn kind(body: [u8]) -> Kind { Kind.all[body.load_le16(kind_at)] }
+// A page's body, for reading only.
+pub type Node { pub readonly body: [u8] }
 
-internal inline fn count(body: [u8]) -> Size { body.load_le16(count_at) }
+internal inline fn Node.new(body: [u8]) -> Node { Node { body } }
 
-internal inline fn link(body: [u8]) -> Page { body.load_le32(link_at) }
+// A copy of a node, which stays as it is when other pages are read or changed.
+pub type Snapshot { body: List<u8> }
 
-inline fn cells_size(body: [u8]) -> Size { body.load_le16(cells_size_at) }
+internal fn Node.snapshot(self) -> Snapshot { Snapshot { body: @body } }
 
-inline fn prefix_size(body: [u8]) -> Size { body.load_le16(prefix_size_at) }
+internal inline fn Snapshot.node(self) -> Node { Node(@body) }
+
+internal inline fn Node.kind(self) -> Kind { Kind.all[@body.load_le16(kind_at)] }
+
+internal inline fn Node.count(self) -> Size { @body.load_le16(count_at) }
+
+internal inline fn Node.link(self) -> Page { @body.load_le32(link_at) }
+
+inline fn Node.cells_size(self) -> Size { @body.load_le16(cells_size_at) }
+
+inline fn Node.prefix_size(self) -> Size { @body.load_le16(prefix_size_at) }
 
 inline fn slot_at(index: Int) -> Int { header_size + index * slot_size }
 
-inline fn offset(body: [u8], index: Int) -> Size { body.load_le16(slot_at(index)) }
+inline fn Node.offset(self, index: Int) -> Size { @body.load_le16(slot_at(index)) }
 
-inline fn head_at(body: [u8], index: Int) -> u32 { body.load_le32(slot_at(index) + 2) }
+inline fn Node.head_at(self, index: Int) -> u32 { @body.load_le32(slot_at(index) + 2) }
 
 // A key that ends sooner is padded with zeros.
 inline fn head_of(key: [u8], prefix: Size) -> u32 {
@@ -94,32 +106,30 @@ inline fn head_of(key: [u8], prefix: Size) -> u32 {
   head
 }
 
-inline fn key_at(body: [u8], index: Int) -> [u8] { key_of(body[offset(body, index)..]) }
+inline fn Node.key_at(self, index: Int) -> [u8] { key_of(@body[@offset(index)..]) }
 
-internal fn used_size(body: [u8]) -> Int { count(body) * slot_size + cells_size(body) }
+internal fn Node.used_size(self) -> Int { @count() * slot_size + @cells_size() }
 
-internal fn is_sparse(body: [u8]) -> Bool { used_size(body) < capacity(body.size) / 4 }
+internal fn Node.is_sparse(self) -> Bool { @used_size() < capacity(@body.size) / 4 }
 
-internal inline fn cell(body: [u8], index: Int) -> [u8] {
-  rest = body[offset(body, index)..]
+internal inline fn Node.cell(self, index: Int) -> [u8] {
+  rest = @body[@offset(index)..]
   rest[..payload_start(rest) + rest.load_le16(2) % pointer_flag]
 }
 
-internal fn cells(body: [u8]) -> List<[u8]> {
-  List.filled_by(count(body), index => cell(body, index))
-}
+internal fn Node.cells(self) -> List<[u8]> { List.filled_by(@count(), index => @cell(index)) }
 
-internal fn search(body: [u8], key: [u8]) -> Position {
-  size = count(body)
+internal fn Node.search(self, key: [u8]) -> Position {
+  size = @count()
   if size == 0 { return Position { index: 0, is_found: false } }
-  for at in 64..slot_at(size) by 64 { body.prefetch(at) }
+  for at in 64..slot_at(size) by 64 { @body.prefetch(at) }
 
-  prefix = prefix_size(body)
+  prefix = @prefix_size()
   head = head_of(key, prefix)
-  var low = heads_below(body, head), high = heads_below(body, Int(head) + 1)
+  var low = @heads_below(head), high = @heads_below(Int(head) + 1)
 
   // That supposed that the key has the prefix. Any cell can tell, and this one is needed anyway.
-  shared = key_at(body, min(low, size - 1))[..prefix]
+  shared = @key_at(min(low, size - 1))[..prefix]
   if not key.starts_with(shared) {
     return Position { index: if key.less(shared) { 0 } else { size }, is_found: false }
   }
@@ -128,46 +138,50 @@ internal fn search(body: [u8], key: [u8]) -> Position {
   end = high
   while low < high {
     middle = (low + high) / 2
-    if key_at(body, middle)[prefix..].less(rest) { low = middle + 1 } else { high = middle }
+    if @key_at(middle)[prefix..].less(rest) { low = middle + 1 } else { high = middle }
   }
 
-  Position { index: low, is_found: low < end and key_at(body, low)[prefix..] == rest }
+  Position { index: low, is_found: low < end and @key_at(low)[prefix..] == rest }
 }
 
 // A binary search without branches, as they'd be impossible to predict. The node can't be empty.
-inline fn heads_below(body: [u8], limit: Int) -> Int {
-  var base = 0, span = Int(count(body))
+inline fn Node.heads_below(self, limit: Int) -> Int {
+  var base = 0, span = Int(@count())
   while span > 1 {
     half = span / 2
-    base += half * Int(head_at(body, base + half - 1) < limit)
+    base += half * Int(@head_at(base + half - 1) < limit)
     span -= half
   }
 
-  base + Int(head_at(body, base) < limit)
+  base + Int(@head_at(base) < limit)
 }
 
 // A branch has one child more than it has cells.
-internal inline fn child(body: [u8], index: Int) -> Page { body.load_le32(child_at(body, index)) }
+internal inline fn Node.child(self, index: Int) -> Page { @body.load_le32(@child_at(index)) }
 
-inline fn child_at(body: [u8], index: Int) -> Int {
+inline fn Node.child_at(self, index: Int) -> Int {
   if index == 0 { return link_at }
-  start = offset(body, index - 1)
-  start + payload_start(body[start..])
+  start = @offset(index - 1)
+  start + payload_start(@body[start..])
 }
 
 // The places in a page that may hold a pointer are numbered from 0 to its count of cells.
-internal inline fn pointer(body: [u8], place: Int) -> Page? {
-  if place > 0 { return pointer_of(body[offset(body, place - 1)..]) }
-  if link(body) == 0 { none } else { link(body) }
+internal inline fn Node.pointer(self, place: Int) -> Page? {
+  if place > 0 { return pointer_of(@body[@offset(place - 1)..]) }
+  if @link() == 0 { none } else { @link() }
 }
 
-internal fn add_pointers(body: [u8], first_place: Int, edit out: List<Page>) {
-  for place in first_place..=count(body) {
-    if pointer(body, place) is some(page) { out.push(page) }
+internal fn Node.add_pointers(self, first_place: Int, edit out: List<Page>) {
+  for place in first_place..=@count() {
+    if @pointer(place) is some(page) { out.push(page) }
   }
 }
 
-internal fn overflow_piece(body: [u8]) -> [u8] { body[header_size..] }
+internal fn Node.overflow_piece(self) -> [u8] { @body[header_size..] }
+
+internal fn Node.has_room(self, added: [u8]) -> Bool {
+  @used_size() + slot_size + added.size <= capacity(@body.size)
+}
 
 // Changing a node
 
@@ -188,51 +202,47 @@ internal fn build_overflow(edit body: [u8], piece: [u8], next: Page) {
 }
 
 internal fn set_child(edit body: [u8], index: Int, page: Page) {
-  body.store_le32(child_at(body, index), page)
-}
-
-internal fn has_room(body: [u8], added: [u8]) -> Bool {
-  used_size(body) + slot_size + added.size <= capacity(body.size)
+  body.store_le32(Node(body).child_at(index), page)
 }
 
 internal fn insert(edit body: [u8], index: Size, added: [u8]) {
-  require index <= count(body), has_room(body, added)
+  require index <= Node(body).count(), Node(body).has_room(added)
 
-  old_count = count(body)
+  old_count = Node(body).count()
   if index == 0 or index == old_count { fit_prefix(edit body, key_of(added)) }
-  start = body.size - cells_size(body) - added.size
+  start = body.size - Node(body).cells_size() - added.size
   body[start..start + added.size].copy_from(added)
   body.copy_items(slot_at(index), slot_at(index + 1), (old_count - index) * slot_size)
   body.store_le16(slot_at(index), u16(start))
-  body.store_le32(slot_at(index) + 2, head_of(key_of(added), prefix_size(body)))
+  body.store_le32(slot_at(index) + 2, head_of(key_of(added), Node(body).prefix_size()))
   body.store_le16(count_at, u16(old_count + 1))
   body.store_le16(cells_size_at, u16(body.size - start))
 }
 
 // Shortens the prefix to suit a new first or last key. One that goes between others already has it.
 fn fit_prefix(edit body: [u8], key: [u8]) {
-  if count(body) == 0 { return body.store_le16(prefix_size_at, u16(key.size)) }
-  prefix = key.common_prefix(key_at(body, 0)[..prefix_size(body)]).size
-  if prefix == prefix_size(body) { return }
+  if Node(body).count() == 0 { return body.store_le16(prefix_size_at, u16(key.size)) }
+  prefix = key.common_prefix(Node(body).key_at(0)[..Node(body).prefix_size()]).size
+  if prefix == Node(body).prefix_size() { return }
 
   body.store_le16(prefix_size_at, u16(prefix))
-  for index in 0..count(body) {
-    body.store_le32(slot_at(index) + 2, head_of(key_at(body, index), prefix))
+  for index in 0..Node(body).count() {
+    body.store_le32(slot_at(index) + 2, head_of(Node(body).key_at(index), prefix))
   }
 }
 
 // Closes the hole at once, so that all of a node's spare room is in its gap.
 internal fn remove(edit body: [u8], index: Size) {
-  require index < count(body)
+  require index < Node(body).count()
 
-  new_count = count(body) - 1
-  hole = offset(body, index)
-  hole_size = cell(body, index).size
-  start = body.size - cells_size(body)
+  new_count = Node(body).count() - 1
+  hole = Node(body).offset(index)
+  hole_size = Node(body).cell(index).size
+  start = body.size - Node(body).cells_size()
   body.copy_items(start, start + hole_size, hole - start)
   body.copy_items(slot_at(index + 1), slot_at(index), (new_count - index) * slot_size)
   for other in 0..new_count {
-    at = offset(body, other)
+    at = Node(body).offset(other)
     body.store_le16(slot_at(other), u16(at + Int(at < hole) * hole_size))
   }
 

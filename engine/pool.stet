@@ -7,7 +7,7 @@ import ./cache { Cache, CacheSize }
 import ./device { Device }
 import ./errors { Error }
 import ./header { Header }
-import ./node
+import ./node { Node, Snapshot }
 import ./space { Page, Space }
 
 pub type Pool<D: PageDisk> {
@@ -28,8 +28,17 @@ pub fn cut_power_after(edit pool: Pool<SimulatedDisk>, operations: Size) {
 
 // The trees' pages
 
-pub inline fn Pool.read(edit self, page: Page) -> edit [u8] fails Error {
-  @cache.read(edit @device, page)
+// Shows a page to a closure. A function that returned the page would let its caller change it.
+pub inline fn Pool.read<D: PageDisk, R: Owned, E>(
+  edit self,
+  page: Page,
+  look: fn(Node) -> R fails E,
+) -> R fails Error | E {
+  look(Node(@cache.read(edit @device, page)))
+}
+
+pub fn Pool.snapshot(edit self, page: Page) -> Snapshot fails Error {
+  @read(page, found => found.snapshot())
 }
 
 // Every change to a tree goes through here, so none can reach a page that's shared or committed.
@@ -58,12 +67,13 @@ pub fn Pool.make_private(edit self, page: Page) -> Page fails Error {
     // Only the last commit needs the original, and it has that on the disk.
     @cache.move(edit @device, page, shadow)
   } else {
-    body = copy @read(page)
-    for place in 0..=node.count(body) {
-      if node.pointer(body, place) is some(child) { @space.add_reference(child) }
+    snapshot = @snapshot(page)
+    original = snapshot.node()
+    for place in 0..=original.count() {
+      if original.pointer(place) is some(child) { @space.add_reference(child) }
     }
 
-    @cache.replace(edit @device, shadow).copy_from(body)
+    @cache.replace(edit @device, shadow).copy_from(original.body)
   }
 
   @space.drop_reference(page)

@@ -5,7 +5,7 @@
 
 import ../disk { PageDisk }
 import ./errors { Error }
-import ./node
+import ./node { Node }
 import ./pool { Pool }
 import ./space { Page }
 
@@ -38,21 +38,26 @@ pub fn Release.step<D: PageDisk>(edit self, edit pool: Pool<D>) fails Error {
 
   top = @remnants.size - 1
   page = @remnants[top].page
-  body = pool.read(page)
-  last_place = node.count(body)
-  var place = Int(@remnants[top].next_place)
-  while place < last_place and node.pointer(body, place) is none { place += 1 }
-  child = node.pointer(body, place)
+  next = pool.read(page, found => next_pointer(found, @remnants[top].next_place))
 
   // A page goes with its last pointer, so a long chain doesn't pile up remnants.
-  if place == last_place {
+  if next.is_last {
     @remnants.pop()
     pool.free(page)
   } else {
-    @remnants[top].next_place = u16(place + 1)
+    @remnants[top].next_place = u16(next.place + 1)
   }
 
-  if child is some(next) { @add(edit pool, next) }
+  if next.child is some(child) { @add(edit pool, child) }
+}
+
+data Pointer { place: Size, is_last: Bool, child: Page? }
+
+// Finds the first place from this one on that has a pointer, or else the last place.
+fn next_pointer(found: Node, first_place: Size) -> Pointer {
+  var place = first_place
+  while place < found.count() and found.pointer(place) is none { place += 1 }
+  Pointer { place, is_last: place == found.count(), child: found.pointer(place) }
 }
 
 // Does the whole walk at once.

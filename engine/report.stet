@@ -3,7 +3,6 @@
 import unicode
 import ../disk { PageDisk }
 import ./errors { Error }
-import ./node
 import ./pool { Pool }
 import ./release { Release }
 import ./space { Page }
@@ -48,7 +47,7 @@ pub fn own_pages<D: PageDisk>(edit pool: Pool<D>, root: Page) -> List<Page> fail
 pub fn pages_left<D: PageDisk>(edit pool: Pool<D>, release: Release) -> List<Page> fails Error {
   var pointers = List<Page>()
   for remnant in release.remnants {
-    node.add_pointers(pool.read(remnant.page), remnant.next_place, edit pointers)
+    pool.read(remnant.page, found => found.add_pointers(remnant.next_place, edit pointers))
   }
 
   (release.remnants.map(remnant => remnant.page) + unshared_pages(edit pool, pointers)).sorted()
@@ -62,7 +61,7 @@ fn unshared_pages<D: PageDisk>(edit pool: Pool<D>, take pointers: List<Page>) ->
   while pointers.pop() is some(page) {
     if pool.space.count(page) > 1 { continue }
     owned.push(page)
-    node.add_pointers(pool.read(page), 0, edit pointers)
+    pool.read(page, found => found.add_pointers(0, edit pointers))
   }
 
   owned

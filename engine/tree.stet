@@ -4,7 +4,7 @@
 
 import ../disk { PageDisk }
 import ./errors { Error }
-import ./node { Kind }
+import ./node { Kind, Node }
 import ./pool { Pool }
 import ./release { release_now }
 import ./space { Page }
@@ -38,17 +38,22 @@ pub fn Tree.clone<D: PageDisk>(self, edit pool: Pool<D>) -> Tree {
 pub fn Tree.find<D: PageDisk>(self, edit pool: Pool<D>, key: [u8]) -> Path fails Error {
   var steps = [Step { page: 0, index: 0 }; max_height], page = @root, is_past_last_key = true
   for depth in 0..max_height {
-    body = pool.read(page)
-    position = node.search(body, key)
-    is_past_last_key = is_past_last_key and position.index == node.count(body)
-    if node.kind(body) is :leaf {
+    (position, child) = pool.read(page, found => {
+      position = found.search(key)
+      is_past_last_key = is_past_last_key and position.index == found.count()
+      (
+        position,
+        if found.kind() is :leaf { none } else { some(found.child(position.child_index())) },
+      )
+    })
+
+    next = child else {
       steps[depth] = Step { page, index: u16(position.index) }
       return Path { steps, height: depth + 1, is_found: position.is_found, is_past_last_key }
     }
 
-    index = position.child_index()
-    steps[depth] = Step { page, index: u16(index) }
-    page = node.child(body, index)
+    steps[depth] = Step { page, index: u16(position.child_index()) }
+    page = next
   }
 
   fail Error.damaged(page)
@@ -64,9 +69,12 @@ pub fn max_new_pages_on_disk(page_count: u32) -> Int { 2 * Int(page_count.bit_wi
 pub fn Path.value<D: PageDisk>(self, edit pool: Pool<D>) -> List<u8>? fails Error {
   if not @is_found { return none }
   leaf = @steps[@height - 1]
-  cell = node.cell(pool.read(leaf.page), leaf.index)
-  if node.pointer_of(cell) is none { return copy node.payload_of(cell) }
-  values.load(edit pool, copy cell)
+  (payload, is_large) = pool.read(leaf.page, found => {
+    cell = found.cell(leaf.index)
+    (copy node.payload_of(cell), node.pointer_of(cell) is not none)
+  })
+
+  if is_large { values.load(edit pool, payload) } else { payload }
 }
 
 // Sets the value of the key that the path was found for.
@@ -90,15 +98,15 @@ pub fn Tree.remove<D: PageDisk>(edit self, edit pool: Pool<D>, edit path: Path) 
   remove_entry(edit pool, leaf)
   @size -= 1
   for depth in reverse 1..path.height {
-    if not node.is_sparse(pool.read(path.steps[depth].page)) { return }
+    if not pool.read(path.steps[depth].page, found => found.is_sparse()) { return }
     if not @rebalance(edit pool, path, depth) { return }
   }
 
-  root = pool.read(@root)
-  if node.kind(root) is :branch and node.count(root) == 0 {
-    only_child = node.link(root)
-    pool.free(replace(edit @root, only_child))
-  }
+  if pool.read(@root, only_child) is some(child) { pool.free(replace(edit @root, child)) }
+}
+
+fn only_child(found: Node) -> Page? {
+  if found.kind() is :branch and found.count() == 0 { found.link() } else { none }
 }
 
 // Calls visit with each entry from the path's place on, in order, until it returns false.
@@ -111,13 +119,13 @@ pub fn Path.scan<D: PageDisk, E>(
     leaf = @steps[@height - 1]
 
     // Reading a large value could push the leaf out of the cache.
-    body = copy pool.read(leaf.page)
-    for index in leaf.index..node.count(body) {
-      cell = node.cell(body, index)
+    snapshot = pool.snapshot(leaf.page)
+    for index in leaf.index..snapshot.node().count() {
+      cell = snapshot.node().cell(index)
       wants_more = if node.pointer_of(cell) is none {
         visit(node.key_of(cell), node.payload_of(cell))
       } else {
-        visit(node.key_of(cell), values.load(edit pool, cell))
+        visit(node.key_of(cell), values.load(edit pool, node.payload_of(cell)))
       }
 
       if not wants_more { return }
@@ -130,17 +138,21 @@ pub fn Path.scan<D: PageDisk, E>(
 // Moves to the start of the next leaf, and returns false if there is none.
 fn Path.advance<D: PageDisk>(edit self, edit pool: Pool<D>) -> Bool fails Error {
   for turn in reverse 0..@height - 1 {
-    if @steps[turn].index == node.count(pool.read(@steps[turn].page)) { continue }
+    if @steps[turn].index == pool.read(@steps[turn].page, found => found.count()) { continue }
     @steps[turn].index += 1
     for depth in turn + 1..@height {
       parent = @steps[depth - 1]
-      @steps[depth] = Step { page: node.child(pool.read(parent.page), parent.index), index: 0 }
+      @steps[depth] = Step { page: child_of(edit pool, parent.page, parent.index), index: 0 }
     }
 
     return true
   }
 
   false
+}
+
+fn child_of<D: PageDisk>(edit pool: Pool<D>, parent: Page, index: Size) -> Page fails Error {
+  pool.read(parent, found => found.child(index))
 }
 
 // Makes each page on the path private.
@@ -154,7 +166,7 @@ fn Tree.shadow<D: PageDisk>(edit self, edit pool: Pool<D>, edit path: Path) fail
 }
 
 fn shadow_child<D: PageDisk>(edit pool: Pool<D>, parent: Page, index: Size) -> Page fails Error {
-  child = node.child(pool.read(parent), index)
+  child = child_of(edit pool, parent, index)
   shadow = pool.make_private(child)
   if shadow != child { node.set_child(edit pool.change(parent), index, shadow) }
   shadow
@@ -163,7 +175,7 @@ fn shadow_child<D: PageDisk>(edit pool: Pool<D>, parent: Page, index: Size) -> P
 // The leaf has to be private, so that the reference to a large value is its own to give up.
 fn remove_entry<D: PageDisk>(edit pool: Pool<D>, leaf: Step) fails Error {
   edit body = pool.change(leaf.page)
-  chain = node.pointer_of(node.cell(body, leaf.index))
+  chain = node.pointer_of(Node(body).cell(leaf.index))
   node.remove(edit body, leaf.index)
   if chain is some(first) { release_now(edit pool, first) }
 }
@@ -182,16 +194,17 @@ fn Tree.insert<D: PageDisk>(
     page = path.steps[depth].page
     index = if depth == first_depth { first_index } else { path.steps[depth].index }
     edit body = pool.change(page)
-    if node.has_room(body, cell) { return node.insert(edit body, index, cell) }
+    if Node(body).has_room(cell) { return node.insert(edit body, index, cell) }
 
-    full = copy body
-    var cells = node.cells(full)
+    snapshot = Node(body).snapshot()
+    full = snapshot.node()
+    var cells = full.cells()
     cells.insert(index, cell)
 
     // Keys that arrive in order would leave each node half empty, if it were cut in the middle.
     cut = if path.is_past_last_key { cells.size - 2 } else { middle(cells) }
     right = pool.allocate()
-    separator = divide(edit pool, node.kind(full), node.link(full), cells, cut, page, right)
+    separator = divide(edit pool, full.kind(), full.link(), cells, cut, page, right)
     cell = separator
   }
 
@@ -208,26 +221,28 @@ fn Tree.rebalance<D: PageDisk>(edit self, edit pool: Pool<D>, path: Path, depth:
   left_index = max(Int(path.steps[depth - 1].index) - 1, 0)
   left = shadow_child(edit pool, parent, left_index)
   right = shadow_child(edit pool, parent, left_index + 1)
-  left_body = copy pool.read(left)
-  right_body = copy pool.read(right)
-  kind = node.kind(left_body)
+  snapshots = (pool.snapshot(left), pool.snapshot(right))
+  (left_node, right_node) = (snapshots.0.node(), snapshots.1.node())
+  kind = left_node.kind()
 
   // Between two branches, the parent's key comes down to stand for the right one's first child.
-  bridge =
-    node.branch_cell(node.key_of(node.cell(pool.read(parent), left_index)), node.link(right_body))
-  var cells = node.cells(left_body)
+  bridge = pool.read(
+    parent,
+    found => node.branch_cell(node.key_of(found.cell(left_index)), right_node.link()),
+  )
+  var cells = left_node.cells()
   if kind is :branch { cells.push(bridge) }
-  cells.append(node.cells(right_body))
+  cells.append(right_node.cells())
   node.remove(edit pool.change(parent), left_index)
 
-  if node.size_of(cells) <= node.capacity(left_body.size) {
-    node.build(edit pool.change(left), kind, node.link(left_body), cells)
+  if node.size_of(cells) <= node.capacity(pool.device.body_size) {
+    node.build(edit pool.change(left), kind, left_node.link(), cells)
     pool.free(right)
     return true
   }
 
   // The new key may be longer than the old one, so even a removal can split the parent.
-  separator = divide(edit pool, kind, node.link(left_body), cells, middle(cells), left, right)
+  separator = divide(edit pool, kind, left_node.link(), cells, middle(cells), left, right)
   @insert(edit pool, path, depth - 1, left_index, separator)
   false
 }

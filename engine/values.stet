@@ -39,15 +39,16 @@ pub fn store<D: PageDisk>(edit pool: Pool<D>, key: [u8], value: [u8]) -> List<u8
   node.new_cell(key, concat([first.le_bytes(), u64(value.size).le_bytes()]), true)
 }
 
-// Reads the value of a cell that points to a chain.
-pub fn load<D: PageDisk>(edit pool: Pool<D>, cell: [u8]) -> List<u8> fails Error {
-  var page = node.pointer_of(cell) else panic("a small value has no chain")
-  size = Int(node.payload_of(cell).load_le64(4))
+// Reads a large value, given its cell's payload.
+pub fn load<D: PageDisk>(edit pool: Pool<D>, payload: [u8]) -> List<u8> fails Error {
+  var page = payload.load_le32(0)
+  size = Int(payload.load_le64(4))
   var value = List<u8>()
   while value.size < size {
-    body = pool.read(page)
-    value.extend(node.overflow_piece(body).first_items(size - value.size))
-    page = node.link(body)
+    page = pool.read(page, found => {
+      value.extend(found.overflow_piece().first_items(size - value.size))
+      found.link()
+    })
   }
 
   value
