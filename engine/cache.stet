@@ -30,21 +30,32 @@ pub fn Cache.new(body_size: Size, max_frames: CacheSize) -> Cache {
   Cache { body_size, page_size: body_size + checksum_size, max_frames }
 }
 
-pub fn Cache.read<D: PageDisk>(edit self, edit device: Device<D>, page: Page) -> edit [u8]
-    fails Error {
-  frame = @load(edit device, page)
-  @body(frame)
+// Returns whether a page is in the cache, and if so, notes that it's in use.
+pub inline fn Cache.touch(edit self, page: Page) -> Bool {
+  frame = @find(page) else return false
+  @frames[frame].is_recent = true
+  true
 }
 
+// Reads in a page that isn't in the cache.
+pub fn Cache.fetch<D: PageDisk>(edit self, edit device: Device<D>, page: Page) fails Error {
+  require @find(page) is none
+
+  @make_room(edit device)
+  device.read_into(page, edit @memory.chunk(@vacant[@vacant.size - 1], @page_size))
+  _ = @assign(page)
+}
+
+pub inline fn Cache.read(self, page: Page) -> [u8] { @body(@frame_with(page)) }
+
 // Like read, but whatever the caller does to the body will reach the disk.
-pub fn Cache.change<D: PageDisk>(edit self, edit device: Device<D>, page: Page) -> edit [u8]
-    fails Error {
-  frame = @load(edit device, page)
+pub fn Cache.change(edit self, page: Page) -> edit [u8] {
+  frame = @frame_with(page)
   @unwritten.add(frame)
   @body(frame)
 }
 
-// Like change, but the disk isn't read, so the caller has to fill in the whole body.
+// Like change, but the page needn't be in the cache, and the caller has to fill in its whole body.
 pub fn Cache.replace<D: PageDisk>(edit self, edit device: Device<D>, page: Page) -> edit [u8]
     fails Error {
   @forget(page)
@@ -54,11 +65,10 @@ pub fn Cache.replace<D: PageDisk>(edit self, edit device: Device<D>, page: Page)
   @body(frame)
 }
 
-// Gives a page's contents to another page, without copying them.
-pub fn Cache.move<D: PageDisk>(edit self, edit device: Device<D>, from: Page, to: Page)
-    fails Error {
+// Gives the contents of a page that's in the cache to another page, without copying them.
+pub fn Cache.move(edit self, from: Page, to: Page) {
   @forget(to)
-  @empty(@load(edit device, from))
+  @empty(@frame_with(from))
   @unwritten.add(@assign(to))
 }
 
@@ -76,23 +86,14 @@ pub fn Cache.flush<D: PageDisk>(edit self, edit device: Device<D>) fails Error {
 
 inline fn Cache.find(self, page: Page) -> Size? { try try @frame_of.get(page) }
 
+inline fn Cache.frame_with(self, page: Page) -> Size {
+  @find(page) else panic("the page isn't in the cache")
+}
+
 fn Cache.page_in(self, frame: Size) -> Page { @frames[frame].page else panic("the frame is empty") }
 
 inline fn Cache.body(self, frame: Size) -> edit [u8] {
   @memory.chunk(frame, @page_size)[..@body_size]
-}
-
-inline fn Cache.load<D: PageDisk>(edit self, edit device: Device<D>, page: Page) -> Size
-    fails Error {
-  frame = @find(page) else return @read_in(edit device, page)
-  @frames[frame].is_recent = true
-  frame
-}
-
-fn Cache.read_in<D: PageDisk>(edit self, edit device: Device<D>, page: Page) -> Size fails Error {
-  @make_room(edit device)
-  device.read_into(page, edit @memory.chunk(@vacant[@vacant.size - 1], @page_size))
-  @assign(page)
 }
 
 fn Cache.write_out<D: PageDisk>(edit self, edit device: Device<D>, frame: Size) fails Error {

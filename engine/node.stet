@@ -27,6 +27,10 @@ const header_size = 12
 const slot_size = 6
 const cell_header_size = 4
 const pointer_flag = 0x8000
+const max_body_size = 32_764
+
+// The payload of a leaf's cell that points to a large value.
+internal const chain_payload_size = 12
 
 // Where a key is in a node, or else where it would go.
 internal data Position { index: Size, is_found: Bool }
@@ -56,6 +60,11 @@ internal inline fn pointer_of(cell: [u8]) -> Page? {
   if cell.load_le16(2) >= pointer_flag { cell.load_le32(payload_start(cell)) } else { none }
 }
 
+fn is_cell(bytes: [u8]) -> Bool {
+  bytes.size >= cell_header_size
+    and bytes.size == payload_start(bytes) + bytes.load_le16(2) % pointer_flag
+}
+
 // How much of a node these cells take up.
 internal fn size_of(cells: [[u8]]) -> Int { cells.sum(cell => cell.size + slot_size) }
 
@@ -68,12 +77,68 @@ internal fn max_cell_content(body_size: Size) -> Int {
   capacity(body_size) / 4 - slot_size - cell_header_size
 }
 
+internal fn max_key_size(body_size: Size) -> Int {
+  max_cell_content(body_size) - chain_payload_size
+}
+
 // Reading a node
 
 // A page's body, for reading only.
 pub type Node { pub readonly body: [u8] }
 
+// This is for a body that has passed Node.of, and since then has only been changed by this module.
 internal inline fn Node.new(body: [u8]) -> Node { Node { body } }
+
+// Returns none unless the body is laid out well enough for every function here. Its keys may still
+// be out of order, which gives wrong answers, and its pointers may lead anywhere.
+internal fn Node.of(body: [u8]) -> Node? {
+  claim never panics
+
+  if body.size < header_size or body.size > max_body_size { return none }
+  found = Node(body)
+  has_right_link = match try Kind.all.get(body.load_le16(kind_at)) {
+    :leaf => found.link() == 0
+    :branch => found.link() != 0
+    :overflow => found.count() == 0
+  }
+
+  if has_right_link and found.has_whole_cells() { found } else { none }
+}
+
+// Whether each cell suits this kind of node, and they fill their space with no gap or overlap.
+fn Node.has_whole_cells(self) -> Bool {
+  require header_size <= @body.size <= max_body_size
+
+  if @used_size() > capacity(@body.size) { return false }
+  is_branch = @body.load_le16(kind_at) == Int(Kind.branch)
+  pointer_payload = pointer_flag + if is_branch { 4 } else { chain_payload_size }
+  first = @body.size - @cells_size()
+
+  // If every edge is met an even number of times, each byte is in an odd number of cells. The total
+  // of their sizes then shows that it's in just one.
+  var edges = [u64(0); max_body_size / 64 + 1], total = 0
+  flip(edit edges, first)
+  flip(edit edges, @body.size)
+  for index in 0..@count() {
+    start = @offset(index)
+    if start > @body.size - cell_header_size { return false }
+    key_size = Int(@body.load_le16(start))
+    payload = Int(@body.load_le16(start + 2))
+    if (is_branch or payload >= pointer_flag) and payload != pointer_payload { return false }
+    if key_size < @prefix_size() or key_size > max_key_size(@body.size) { return false }
+
+    content_size = key_size + payload % pointer_flag
+    end = start + cell_header_size + content_size
+    if content_size > max_cell_content(@body.size) or end > @body.size { return false }
+    flip(edit edges, start)
+    flip(edit edges, end)
+    total += end - start
+  }
+
+  total == @cells_size() and edges[..@body.size / 64 + 1].all(word => word == 0)
+}
+
+inline fn flip(edit bits: [u64], at: Int) { bits[at / 64] ^= 1 << (at % 64) }
 
 // A copy of a node, which stays as it is when other pages are read or changed.
 pub type Snapshot { body: List<u8> }
@@ -206,10 +271,13 @@ internal fn set_child(edit body: [u8], index: Int, page: Page) {
 }
 
 internal fn insert(edit body: [u8], index: Size, added: [u8]) {
-  require index <= Node(body).count(), Node(body).has_room(added)
+  require index <= Node(body).count(), Node(body).has_room(added), is_cell(added)
 
   old_count = Node(body).count()
-  if index == 0 or index == old_count { fit_prefix(edit body, key_of(added)) }
+  if index == 0 or index == old_count or key_of(added).size < Node(body).prefix_size() {
+    fit_prefix(edit body, key_of(added))
+  }
+
   start = body.size - Node(body).cells_size() - added.size
   body[start..start + added.size].copy_from(added)
   body.copy_items(slot_at(index), slot_at(index + 1), (old_count - index) * slot_size)
@@ -219,7 +287,8 @@ internal fn insert(edit body: [u8], index: Size, added: [u8]) {
   body.store_le16(cells_size_at, u16(body.size - start))
 }
 
-// Shortens the prefix to suit a new first or last key. One that goes between others already has it.
+// Shortens the prefix to suit a new first or last key. One that goes between others already has it,
+// unless a forged page has put it out of order.
 fn fit_prefix(edit body: [u8], key: [u8]) {
   if Node(body).count() == 0 { return body.store_le16(prefix_size_at, u16(key.size)) }
   prefix = key.common_prefix(Node(body).key_at(0)[..Node(body).prefix_size()]).size

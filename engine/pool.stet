@@ -34,7 +34,21 @@ pub inline fn Pool.read<D: PageDisk, R: Owned, E>(
   page: Page,
   look: fn(Node) -> R fails E,
 ) -> R fails Error | E {
-  look(Node(@cache.read(edit @device, page)))
+  @load(page)
+  look(Node(@cache.read(page)))
+}
+
+inline fn Pool.load(edit self, page: Page) fails Error {
+  if not @cache.touch(page) { @fetch(page) }
+}
+
+// A checksum only catches accidents, so a page's layout is checked too.
+fn Pool.fetch(edit self, page: Page) fails Error {
+  @cache.fetch(edit @device, page)
+  if Node.of(@cache.read(page)) is none {
+    @cache.forget(page)
+    fail Error.damaged(page)
+  }
 }
 
 pub fn Pool.snapshot(edit self, page: Page) -> Snapshot fails Error {
@@ -45,7 +59,8 @@ pub fn Pool.snapshot(edit self, page: Page) -> Snapshot fails Error {
 pub fn Pool.change(edit self, page: Page) -> edit [u8] fails Error {
   require @space.is_private(page)
 
-  @cache.change(edit @device, page)
+  @load(page)
+  @cache.change(page)
 }
 
 // Returns a private page that's an empty leaf.
@@ -65,7 +80,8 @@ pub fn Pool.make_private(edit self, page: Page) -> Page fails Error {
   shadow = @space.allocate()
   if @space.count(page) == 1 {
     // Only the last commit needs the original, and it has that on the disk.
-    @cache.move(edit @device, page, shadow)
+    @load(page)
+    @cache.move(page, shadow)
   } else {
     snapshot = @snapshot(page)
     original = snapshot.node()

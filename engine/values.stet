@@ -8,11 +8,7 @@ import ./errors { Error }
 import ./node
 import ./pool { Pool }
 
-const chain_payload_size = 12
-
-pub fn max_key_size(body_size: Size) -> Int {
-  node.max_cell_content(body_size) - chain_payload_size
-}
+pub fn max_key_size(body_size: Size) -> Int { node.max_key_size(body_size) }
 
 pub fn overflow_pages(body_size: Size, key: [u8], value: [u8]) -> Int {
   if key.size + value.size <= node.max_cell_content(body_size) { return 0 }
