@@ -12,14 +12,13 @@ import cursor { Cursor }
 import ../disk { PageDisk }
 import ./device { Device }
 import ./errors { Error }
-import ./release { Release, Remnant }
+import ./release { Release, Remnant, max_remnants }
 import ./space { Page }
-import ./tree { max_height }
 
 pub const header_pages: [Page; 2] = [0, 1]
 
 const magic = "clones01"
-const fixed_size = magic.size + 4 + 3 * 2 + (max_height + 1) * 6
+const fixed_size = magic.size + 4 + 3 * 2 + max_remnants * 6
 
 pub data Header {
   page_count: u32,

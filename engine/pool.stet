@@ -1,6 +1,8 @@
 // The pages that all of a store's trees share, and the copying that keeps the trees apart.
 //
-// Once a store is open, only this module can change its disk, its cache or its counts.
+// Once a store is open, only this module can change its disk, its cache or its counts. A page
+// number may come from a forged page, so one whose count doesn't suit the call is reported as
+// damaged.
 
 import ../disk { PageDisk, SimulatedDisk }
 import ./cache { Cache, CacheSize }
@@ -44,6 +46,7 @@ inline fn Pool.load(edit self, page: Page) fails Error {
 
 // A checksum only catches accidents, so a page's layout is checked too.
 fn Pool.fetch(edit self, page: Page) fails Error {
+  if @space.count(page) == 0 { fail Error.damaged(page) }
   @cache.fetch(edit @device, page)
   if Node.of(@cache.read(page)) is none {
     @cache.forget(page)
@@ -57,8 +60,7 @@ pub fn Pool.snapshot(edit self, page: Page) -> Snapshot fails Error {
 
 // Every change to a tree goes through here, so none can reach a page that's shared or committed.
 pub fn Pool.change(edit self, page: Page) -> edit [u8] fails Error {
-  require @space.is_private(page)
-
+  if not @space.is_private(page) { fail Error.damaged(page) }
   @load(page)
   @cache.change(page)
 }
@@ -77,38 +79,45 @@ pub fn Pool.allocate(edit self) -> Page fails Error {
 pub fn Pool.make_private(edit self, page: Page) -> Page fails Error {
   if @space.is_private(page) { return page }
 
+  if @space.count(page) == 1 { @move_out_of_commit(page) } else { @copy_shared(page) }
+}
+
+// Only the last commit needs the original, and it has that on the disk.
+fn Pool.move_out_of_commit(edit self, page: Page) -> Page fails Error {
+  @load(page)
   shadow = @space.allocate()
-  if @space.count(page) == 1 {
-    // Only the last commit needs the original, and it has that on the disk.
-    @load(page)
-    @cache.move(page, shadow)
-  } else {
-    snapshot = @snapshot(page)
-    original = snapshot.node()
-    for place in 0..=original.count() {
-      if original.pointer(place) is some(child) { @space.add_reference(child) }
-    }
-
-    @cache.replace(edit @device, shadow).copy_from(original.body)
-  }
-
+  @cache.move(page, shadow)
   @space.drop_reference(page)
   shadow
 }
 
-pub fn Pool.add_reference(edit self, page: Page) { @space.add_reference(page) }
+fn Pool.copy_shared(edit self, page: Page) -> Page fails Error {
+  snapshot = @snapshot(page)
+  original = snapshot.node()
+  for place in 0..=original.count() {
+    if original.pointer(place) is some(child) { @add_reference(child) }
+  }
+
+  shadow = @space.allocate()
+  @cache.replace(edit @device, shadow).copy_from(original.body)
+  @space.drop_reference(page)
+  shadow
+}
+
+pub fn Pool.add_reference(edit self, page: Page) fails Error {
+  if @space.count(page) == 0 or @space.count(page) == u32.max_value() { fail Error.damaged(page) }
+  @space.add_reference(page)
+}
 
 // Gives up one of several references to a page.
-pub fn Pool.drop_reference(edit self, page: Page) {
-  require @space.count(page) > 1
-
+pub fn Pool.drop_reference(edit self, page: Page) fails Error {
+  if @space.count(page) < 2 { fail Error.damaged(page) }
   @space.drop_reference(page)
 }
 
 // Frees a page whose one reference is going. Its own pointers have to be gone or moved by now.
-pub fn Pool.free(edit self, page: Page) {
-  require @space.count(page) == 1
-
+pub fn Pool.free(edit self, page: Page) fails Error {
+  if @space.count(page) != 1 { fail Error.damaged(page) }
   @space.drop_reference(page)
   @cache.forget(page)
 }

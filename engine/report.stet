@@ -60,6 +60,9 @@ fn unshared_pages<D: PageDisk>(edit pool: Pool<D>, take pointers: List<Page>) ->
   var owned = List<Page>()
   while pointers.pop() is some(page) {
     if pool.space.count(page) > 1 { continue }
+
+    // Forged pointers could go around in a circle.
+    if owned.size >= pool.space.held_pages { fail Error.damaged(page) }
     owned.push(page)
     pool.read(page, found => found.add_pointers(0, edit pointers))
   }

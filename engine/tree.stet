@@ -6,7 +6,6 @@ import ../disk { PageDisk }
 import ./errors { Error }
 import ./node { Kind, Node }
 import ./pool { Pool }
-import ./release { release_now }
 import ./space { Page }
 import ./values
 
@@ -30,7 +29,7 @@ pub fn Tree.new<D: PageDisk>(edit pool: Pool<D>) -> Tree fails Error {
   Tree { root: pool.allocate(), size: 0 }
 }
 
-pub fn Tree.clone<D: PageDisk>(self, edit pool: Pool<D>) -> Tree {
+pub fn Tree.clone<D: PageDisk>(self, edit pool: Pool<D>) -> Tree fails Error {
   pool.add_reference(@root)
   self
 }
@@ -39,6 +38,7 @@ pub fn Tree.find<D: PageDisk>(self, edit pool: Pool<D>, key: [u8]) -> Path fails
   var steps = [Step { page: 0, index: 0 }; max_height], page = @root, is_past_last_key = true
   for depth in 0..max_height {
     (position, child) = pool.read(page, found => {
+      if found.kind() is :overflow { fail Error.damaged(page) }
       position = found.search(key)
       is_past_last_key = is_past_last_key and position.index == found.count()
       (
@@ -93,6 +93,7 @@ pub fn Tree.put<D: PageDisk>(edit self, edit pool: Pool<D>, edit path: Path, key
 pub fn Tree.remove<D: PageDisk>(edit self, edit pool: Pool<D>, edit path: Path) fails Error {
   require path.is_found
 
+  if @size == 0 { fail Error.damaged(@root) }
   @shadow(edit pool, edit path)
   leaf = path.steps[path.height - 1]
   remove_entry(edit pool, leaf)
@@ -115,11 +116,13 @@ pub fn Path.scan<D: PageDisk, E>(
   edit pool: Pool<D>,
   visit: fn([u8], [u8]) -> Bool fails E,
 ) fails Error | E {
-  loop {
+  // Only forged pointers could lead to more leaves than there are pages.
+  for _ in 0..pool.space.held_pages {
     leaf = @steps[@height - 1]
 
     // Reading a large value could push the leaf out of the cache.
     snapshot = pool.snapshot(leaf.page)
+    if snapshot.node().kind() is not :leaf { fail Error.damaged(leaf.page) }
     for index in leaf.index..snapshot.node().count() {
       cell = snapshot.node().cell(index)
       wants_more = if node.pointer_of(cell) is none {
@@ -133,6 +136,8 @@ pub fn Path.scan<D: PageDisk, E>(
 
     if not @advance(edit pool) { return }
   }
+
+  fail Error.damaged(@steps[0].page)
 }
 
 // Moves to the start of the next leaf, and returns false if there is none.
@@ -152,7 +157,10 @@ fn Path.advance<D: PageDisk>(edit self, edit pool: Pool<D>) -> Bool fails Error 
 }
 
 fn child_of<D: PageDisk>(edit pool: Pool<D>, parent: Page, index: Size) -> Page fails Error {
-  pool.read(parent, found => found.child(index))
+  pool.read(parent, found => {
+    if found.kind() is not :branch or index > found.count() { fail Error.damaged(parent) }
+    found.child(index)
+  })
 }
 
 // Makes each page on the path private.
@@ -177,7 +185,7 @@ fn remove_entry<D: PageDisk>(edit pool: Pool<D>, leaf: Step) fails Error {
   edit body = pool.change(leaf.page)
   chain = node.pointer_of(Node(body).cell(leaf.index))
   node.remove(edit body, leaf.index)
-  if chain is some(first) { release_now(edit pool, first) }
+  if chain is some(first) { values.release(edit pool, first) }
 }
 
 // Adds a cell to a node on a private path, and splits nodes from there up as far as it has to.
@@ -218,12 +226,17 @@ fn Tree.insert<D: PageDisk>(
 fn Tree.rebalance<D: PageDisk>(edit self, edit pool: Pool<D>, path: Path, depth: Size) -> Bool
     fails Error {
   parent = path.steps[depth - 1].page
-  left_index = max(Int(path.steps[depth - 1].index) - 1, 0)
-  left = shadow_child(edit pool, parent, left_index)
-  right = shadow_child(edit pool, parent, left_index + 1)
+  index = Int(path.steps[depth - 1].index)
+  left_index = max(index - 1, 0)
+  page = path.steps[depth].page
+  neighbor = shadow_child(edit pool, parent, if index == 0 { 1 } else { left_index })
+  (left, right) = if index == 0 { (page, neighbor) } else { (neighbor, page) }
   snapshots = (pool.snapshot(left), pool.snapshot(right))
   (left_node, right_node) = (snapshots.0.node(), snapshots.1.node())
   kind = left_node.kind()
+  if right_node.kind() != kind or path.steps[..depth + 1].any(step => step.page == neighbor) {
+    fail Error.damaged(parent)
+  }
 
   // Between two branches, the parent's key comes down to stand for the right one's first child.
   bridge = pool.read(
@@ -281,5 +294,6 @@ fn divide<D: PageDisk>(
 
   // The parent needs just enough of the key to tell the two leaves apart.
   node.build(edit pool.change(right), kind, 0, cells[cut..])
-  node.branch_cell(key[..key.common_prefix(node.key_of(cells[cut - 1])).size + 1], right)
+  shared = key.common_prefix(node.key_of(cells[cut - 1])).size
+  node.branch_cell(key.slice(0, shared + 1) else fail Error.damaged(left), right)
 }

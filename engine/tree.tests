@@ -2,7 +2,7 @@ import bitset { BitSet }
 import ../disk { SimulatedDisk }
 import ./device { Device }
 import ./header { Header }
-import ./release { Release, release_now }
+import ./release { Release }
 import ./space { Space }
 
 type TestPool = Pool<SimulatedDisk>
@@ -160,7 +160,8 @@ test "releasing a tree frees the pages that its clone doesn't need, one at a tim
   }
 
   expect pool.space.held_pages == pages and twin.values(edit pool) == expected
-  release_now(edit pool, twin.root)
+  release.add(edit pool, twin.root)
+  while not release.is_done() { release.step(edit pool) }
   expect pool.space.held_pages == 0
 }
 

@@ -7,6 +7,8 @@ import ../disk { PageDisk }
 import ./errors { Error }
 import ./node
 import ./pool { Pool }
+import ./release { Release }
+import ./space { Page }
 
 pub fn max_key_size(body_size: Size) -> Int { node.max_key_size(body_size) }
 
@@ -38,14 +40,30 @@ pub fn store<D: PageDisk>(edit pool: Pool<D>, key: [u8], value: [u8]) -> List<u8
 // Reads a large value, given its cell's payload.
 pub fn load<D: PageDisk>(edit pool: Pool<D>, payload: [u8]) -> List<u8> fails Error {
   var page = payload.load_le32(0)
-  size = Int(payload.load_le64(4))
+  size = Size.of(payload.load_le64(4)) else fail Error.damaged(page)
+  if size > pool.space.held_pages * node.capacity(pool.device.body_size) {
+    fail Error.damaged(page)
+  }
+
   var value = List<u8>()
   while value.size < size {
     page = pool.read(page, found => {
+      if found.kind() is not :overflow { fail Error.damaged(page) }
       value.extend(found.overflow_piece().first_items(size - value.size))
       found.link()
     })
   }
 
   value
+}
+
+// Gives up a reference to a chain, and frees all of it at once if that was the last.
+pub fn release<D: PageDisk>(edit pool: Pool<D>, first: Page) fails Error {
+  var walk = Release {}
+  walk.add(edit pool, first)
+  while walk.remnants.last()?.page is some(page) {
+    // Otherwise a forged chain could free a node that's in the middle of being changed.
+    if pool.read(page, found => found.kind()) is not :overflow { fail Error.damaged(page) }
+    walk.step(edit pool)
+  }
 }

@@ -1,0 +1,136 @@
+// Changes pages and gives them good checksums. Nothing can stop such a page from giving a wrong
+// answer, but it mustn't make a call panic or hang.
+
+import random
+import ../clones { SimulatedDisk, Store }
+import ../engine/device { Device }
+import ./helpers { TestStore, asset, entries, small_store }
+
+// It has three levels, shared and unshared pages, large values, and a deletion that's under way.
+fn genuine_disk() -> SimulatedDisk {
+  var store = small_store(200)
+  store.create("a")
+  for number in 0..40 { store.put("a", asset(number), value_for(number)) }
+  for name in ["b", "c", "d"] {
+    store.clone("a", name)
+    store.put(name, asset(name.bytes[0] % 3 * 13), [7; 600])
+  }
+
+  store.delete("c")
+  store.delete("d")
+  expect not store.reclaim(3)
+  store.commit()
+  store.close()
+}
+
+fn value_for(number: Int) -> List<u8> {
+  List.filled(if number % 13 == 1 { 600 } else { 40 }, 1)
+}
+
+fn body_of(disk: SimulatedDisk, page: u32) -> List<u8> {
+  var device = Device(disk)
+  device.read(page) catch :damaged(_) { List.filled(508, 0) }
+}
+
+fn forged(disk: SimulatedDisk, page: u32, at: Size, bytes: [u8]) -> SimulatedDisk {
+  var body = body_of(disk, page), device = Device(disk)
+  body[at..at + bytes.size].copy_from(bytes)
+  device.write(page, body)
+  device.sync()
+  device.disk
+}
+
+// The pages that trees use.
+fn tree_pages(disk: SimulatedDisk) -> List<u32> {
+  var store = Store.open(disk)
+  store.delete("b")
+  pages = store.report().deleted.flat_map(holding => holding.own_pages)
+  store.reclaim(1000)
+  Set.of(pages + store.own_pages("a")).keys().sorted()
+}
+
+// Where a node has its pointers.
+fn pointer_offsets(body: [u8]) -> List<Size> {
+  var offsets: List<Size> = if body[0] == 0 { [] } else { [6] }
+  for index in 0..Int(body.load_le16(2)) {
+    cell = Int(body.load_le16(12 + 6 * index))
+    if body[cell + 3] >= 0x80 { offsets.push(cell + 4 + body.load_le16(cell)) }
+  }
+
+  offsets
+}
+
+type Job = read_all | report | rewrite | add | empty_forward | empty_backward | clone | reclaim
+
+fn do_job(edit store: TestStore, job: Job, name: Str) {
+  match job {
+    :read_all => {
+      for number in 0..40 by 3 { _ = store.get(name, asset(number + 1)) }
+      _ = entries(edit store, name)
+    }
+    :report => _ = store.report()
+    :rewrite => for number in 0..14 { store.put(name, asset(number * 3 + 1), value_for(number)) }
+    :add => for number in 0..40 { store.put(name, "{asset(number)}+", [2; 40]) }
+    :empty_forward => for number in 0..40 { store.remove(name, asset(number)) }
+    :empty_backward => for number in reverse 0..40 { store.remove(name, asset(number)) }
+    :clone => store.clone(name, "copy of {name}")
+    :reclaim => {
+      store.delete(name)
+      is_done = store.reclaim(100_000)
+      expect is_done
+    }
+  }
+
+  store.commit()
+}
+
+// Does some jobs in an order that the seed picks, and returns whether damage was reported.
+fn is_noticed(take disk: SimulatedDisk, seed: Int) -> Bool {
+  var rng = random.new(seed), has_damage = false
+  var store = Store.open(disk, 8) catch :damaged(_) | :not_a_store { return true }
+  for _ in 0..6 {
+    do_job(edit store, Job.all[rng.below(Job.all.size)], ["a", "b"][rng.below(2)]) catch e {
+      expect e is :damaged(_) | :no_such_table(_) | :name_taken(_) | :disk_full
+      has_damage = has_damage or e is :damaged(_)
+      store = Store.open(store.close(), 8) catch :damaged(_) { return true }
+    }
+  }
+
+  has_damage
+}
+
+test "a genuine disk is never taken for a damaged one" {
+  disk = genuine_disk()
+  for seed in 0..100 { expect not is_noticed(disk, seed) }
+}
+
+test "a pointer that's forged to lead anywhere causes no panic" {
+  set_time_limit(120s)
+  disk = genuine_disk()
+  pages = tree_pages(disk)
+  var seed = 0, noticed = 0
+  for page in pages {
+    for at in pointer_offsets(body_of(disk, page)) {
+      for target in List.filled_by(pages[pages.size - 1] + 12, number => u32(number))
+          + [u32.max_value()] {
+        seed += 1
+        noticed += Int(is_noticed(forged(disk, page, at, target.le_bytes()), seed))
+      }
+    }
+  }
+
+  expect seed > 1500 and noticed > seed / 2
+}
+
+test "nor does any other forged byte of a tree's page" {
+  set_time_limit(120s)
+  disk = genuine_disk()
+  for page in tree_pages(disk) {
+    body = body_of(disk, page)
+    for at in 0..508 {
+      // Most bytes of a key or a value are like their neighbors.
+      if at >= 48 and (at + page) % 5 != 0 { continue }
+      _ = is_noticed(forged(disk, page, at, [body[at] ^ [u8(1), 2, 0x80][(at + page) % 3]]), at)
+    }
+  }
+}
