@@ -30,6 +30,12 @@ pub data Header {
 // How many directories each of the two lists has room for.
 pub fn max_directories(body_size: Size) -> Int { (body_size - fixed_size) / 8 }
 
+// Whether its lists are within their limits, so that the headers after it will fit in a page too.
+pub fn Header.fits(self, body_size: Size) -> Bool {
+  max(@count_directories.size, @root_directories.size) <= max_directories(body_size)
+    and @release.remnants.size <= max_remnants
+}
+
 // All that the header refers to has to be durable already.
 pub fn Header.write<D: PageDisk>(self, edit device: Device<D>) fails Error {
   bytes = @encode()

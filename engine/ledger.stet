@@ -26,11 +26,13 @@ pub fn max_blocks(body_size: Size) -> Int {
   max_directories(body_size) * blocks_per_directory(body_size)
 }
 
+fn max_page_count(body_size: Size) -> Int { max_blocks(body_size) * counts_per_block(body_size) }
+
 // Commits an empty store.
 pub fn format<D: PageDisk>(take device: Device<D>, cache_pages: CacheSize) -> Loaded<D>
     fails Error {
   page_count = device.disk.page_count()
-  limit = max_blocks(device.body_size) * counts_per_block(device.body_size)
+  limit = max_page_count(device.body_size)
   if page_count > limit { fail Error.disk_too_large(limit) }
   if page_count < header_pages.size + reserve(page_count, 0, device.body_size) {
     fail Error.disk_full
@@ -46,27 +48,42 @@ pub fn format<D: PageDisk>(take device: Device<D>, cache_pages: CacheSize) -> Lo
 pub fn load<D: PageDisk>(take device: Device<D>, cache_pages: CacheSize) -> Loaded<D> fails Error {
   saved = Header.recover(edit device)
   if device.disk.page_count() < saved.page_count { fail Error.damaged(device.disk.page_count()) }
+  if not saved.fits(device.body_size) or saved.page_count > max_page_count(device.body_size) {
+    fail Error.damaged(0)
+  }
 
   block_size = counts_per_block(device.body_size)
   var counts = List<u32>(), list = Roots(device.body_size, saved.release)
-  count_shelf = Shelf.load(edit device, saved.count_directories, (block, _, body) => {
-    counts.grow_to(block * block_size, 0)
-    for index in 0..block_size { counts.push(body.load_le32(4 * index)) }
-  })
+  var own_pages = BitSet.of(header_pages.map(page => Size(page)))
+  count_shelf = Shelf.load(
+    edit device,
+    saved.count_directories,
+    saved.page_count,
+    edit own_pages,
+    (block, page, body) => {
+      if block * block_size >= saved.page_count { fail Error.damaged(page) }
+      counts.grow_to(block * block_size, 0)
+      for index in 0..block_size { counts.push(body.load_le32(4 * index)) }
+    },
+  )
 
-  root_shelf = Shelf.load(edit device, saved.root_directories, (_, page, body) => {
-    list.read_block(page, body)
-  })
+  root_shelf = Shelf.load(
+    edit device,
+    saved.root_directories,
+    saved.page_count,
+    edit own_pages,
+    (block, page, body) => { list.read_block(block, page, body) },
+  )
 
-  var own_pages = BitSet.new()
-  for page in count_shelf.pages() + root_shelf.pages() + header_pages.list() {
-    own_pages.add(page)
-    counts.grow_to(Int(page) + 1, 0)
-  }
-
+  for page in own_pages.iter() { counts.grow_to(page + 1, 0) }
   counts.truncate(saved.page_count)
   pool = Pool(device, Space(saved.page_count, block_size, counts, own_pages), cache_pages)
-  Loaded { pool, roots: list, ledger: Ledger { count_shelf, root_shelf } }
+  ledger = Ledger { count_shelf, root_shelf }
+  if not list.agrees_with_release() or ledger.room(pool, list.block_count(0)) < 0 {
+    fail Error.damaged(0)
+  }
+
+  Loaded { pool, roots: list, ledger }
 }
 
 pub fn Ledger.commit<D: PageDisk>(edit self, edit pool: Pool<D>, edit list: Roots) fails Error {

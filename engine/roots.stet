@@ -13,6 +13,9 @@ import ./tree { Tree }
 
 pub const max_name_size = 240
 
+// No disk has room for this many entries.
+const max_table_size = 1 << 48
+
 const name_at = 14
 const slot_size = name_at + max_name_size
 
@@ -120,7 +123,8 @@ pub fn Roots.write_block(self, block: Size, edit body: [u8]) {
 }
 
 // Adds the next block's slots.
-pub fn Roots.read_block(edit self, page: Page, body: [u8]) fails Error {
+pub fn Roots.read_block(edit self, block: Size, page: Page, body: [u8]) fails Error {
+  if block * @slots_per_block != @slots.size { fail Error.damaged(page) }
   for index in 0..@slots_per_block {
     bytes = body.chunk(index, slot_size)
     slot = @slots.size
@@ -132,7 +136,7 @@ pub fn Roots.read_block(edit self, page: Page, body: [u8]) fails Error {
 
     root = decode(bytes) else fail Error.damaged(page)
     match root.status {
-      :live => @by_name[root.name] = slot
+      :live => if @by_name.put(root.name, slot) is not none { fail Error.damaged(page) }
       :waiting => @deleted.push_back(slot)
       :releasing => @deleted.push_front(slot)
     }
@@ -141,9 +145,15 @@ pub fn Roots.read_block(edit self, page: Page, body: [u8]) fails Error {
   }
 }
 
+// Whether one table is being released if there's a release under way, and otherwise none.
+pub fn Roots.agrees_with_release(self) -> Bool {
+  @deleted.count(slot => @root(slot).status is :releasing) == Int(not @release.is_done())
+}
+
 fn decode(bytes: [u8]) -> Root? {
   status = try Status.all.first_where(each => each.code == bytes[0])
   name = try (try bytes.slice(name_at, name_at + Int(bytes[1]))).utf8()
   size = try Size.of(bytes.load_le64(6))
+  if size > max_table_size { return none }
   Root { name, tree: Tree { root: bytes.load_le32(2), size }, status }
 }

@@ -4,6 +4,7 @@
 // The store's header points to directory pages, and those point to the blocks. The depth is fixed,
 // so changing a block costs two writes however large the array is.
 
+import bitset { BitSet }
 import ../disk { PageDisk }
 import ./device { Device }
 import ./errors { Error }
@@ -28,31 +29,47 @@ pub fn pages_for(block_count: Int, body_size: Size) -> Int {
   block_count + block_count.ceil_div(blocks_per_directory(body_size))
 }
 
-// Reads a shelf, and calls visit with the number, page and contents of each block, in order.
+// Reads a shelf, and calls visit with the number, page and contents of each block, in order. Its
+// pages are added to `taken`, and mustn't be there already.
 pub fn Shelf.load<D: PageDisk>(
   edit device: Device<D>,
   directories: [Page],
+  disk_pages: u32,
+  edit taken: BitSet,
   visit: fn(Size, Page, [u8]) fails Error,
 ) -> Shelf fails Error {
+  span = blocks_per_directory(device.body_size)
   var blocks = List<Page>()
   for directory in directories {
     if directory == no_page {
-      blocks.grow_by(blocks_per_directory(device.body_size), no_page)
+      blocks.grow_by(span, no_page)
     } else {
-      body = device.read(directory)
-      for index in 0..blocks_per_directory(body.size) { blocks.push(body.load_le32(4 * index)) }
+      listed = read_once(edit device, directory, disk_pages, edit taken)[..4 * span]
+        .load_le32s(page => page)
+      if listed.all(page => page == no_page) { fail Error.damaged(directory) }
+      blocks.extend(listed)
     }
   }
 
   for block, page in blocks {
-    if page != no_page { visit(block, page, device.read(page)) }
+    if page != no_page {
+      visit(block, page, read_once(edit device, page, disk_pages, edit taken))
+    }
   }
 
   page_count = directories.count(page => page != no_page) + blocks.count(page => page != no_page)
   Shelf { directories, blocks, page_count }
 }
 
-pub fn Shelf.pages(self) -> List<Page> { (@directories + @blocks).filter(page => page != no_page) }
+fn read_once<D: PageDisk>(
+  edit device: Device<D>,
+  page: Page,
+  disk_pages: u32,
+  edit taken: BitSet,
+) -> List<u8> fails Error {
+  if page >= disk_pages or not taken.add(page) { fail Error.damaged(page) }
+  device.read(page)
+}
 
 // Writes the changed blocks and their directories to new pages. fill is given a block's number and
 // a blank page to put it in.

@@ -134,3 +134,94 @@ test "nor does any other forged byte of a tree's page" {
     }
   }
 }
+
+// The header's first copy, and then the directories and blocks of the counts and the roots.
+fn ledger_pages(disk: SimulatedDisk) -> List<u32> {
+  header = body_of(disk, 0)
+  directories = [header.load_le32(14), header.load_le32(20)].list()
+  blocks = directories.flat_map(page => body_of(disk, page).load_le32s(block => block))
+  [u32(0)].list() + directories + blocks.filter(block => block != 0)
+}
+
+test "nor does a forged byte of the header, the counts or the list of roots" {
+  set_time_limit(120s)
+  disk = genuine_disk()
+  pages = ledger_pages(disk)
+  expect pages.size == 6
+  page = each(pages)
+  body = body_of(disk, page)
+  for at in 0..300 {
+    if 40 <= at < 254 and body[at / 4 * 4] == 0 { continue }
+    for byte in [0, 1, 2, 3, body[at] -% 1, body[at] +% 1, 0xff] {
+      _ = is_noticed(forged(disk, page, at, [byte]), at + byte)
+    }
+  }
+}
+
+// Several forgeries can hide each other, as when a stray pointer is matched by a higher count.
+test "nor do several forged pointers and counts together" (seed: u16) {
+  set_time_limit(120s)
+  genuine = genuine_disk()
+  (pages, ledger) = (tree_pages(genuine), ledger_pages(genuine))
+  var pointers =
+    pages.flat_map(page => pointer_offsets(body_of(genuine, page)).map(at => (page, at)))
+  pointers.extend([(ledger[4], 2), (ledger[4], 256), (ledger[5], 256), (0, 26)])
+  var rng = random.new(seed)
+  for _ in 0..30 {
+    var disk = copy genuine
+    for _ in 0..2 + rng.below(3) {
+      (page, at) = pointers[rng.below(pointers.size)]
+      target = pages[rng.below(pages.size)]
+      disk = forged(disk, page, at, target.le_bytes())
+      if rng.below(3) > 0 {
+        disk = forged(disk, ledger[3], 4 * Int(target), [u8(1 + rng.below(3))])
+      }
+    }
+
+    _ = is_noticed(disk, rng.below(1_000_000))
+  }
+}
+
+test "a page whose count is 0, or can't go higher, can't be shared" {
+  disk = genuine_disk()
+  pages = ledger_pages(disk)
+  root = body_of(disk, pages[4]).load_le32(2)
+  var store = Store.open(forged(disk, pages[3], 4 * Int(root), each(0, u32.max_value()).le_bytes()))
+  expect store.clone("a", "e") fails :damaged(root)
+  expect store.tables() == ["a", "b"] and store.commit() succeeds
+}
+
+test "a table that has more entries than it says can't go below none" {
+  disk = genuine_disk()
+  var store = Store.open(forged(disk, ledger_pages(disk)[4], 6, [0]))
+  expect store.remove("a", asset(0)) fails :damaged(_)
+}
+
+test "a header that leaves no room for a commit, or whose lists are too long, is refused" {
+  disk = genuine_disk()
+  pages = ledger_pages(disk)
+  last_page = (pages + tree_pages(disk)).max() else never
+  expect Store.open(forged(disk, 0, 8, (last_page + 1).le_bytes())) fails :damaged(0)
+  expect Store.open(forged(disk, 0, 24, [34])) fails :damaged(0)
+}
+
+test "a scan ends, even if each branch leads to the next by all of its pointers" {
+  var store = small_store()
+  store.create("t")
+  for number in 0..1000 { store.put("t", asset(number), "") }
+  store.commit()
+  pages = store.own_pages("t")
+  var disk = store.close()
+  root = body_of(disk, body_of(disk, body_of(disk, 0).load_le32(20)).load_le32(0)).load_le32(2)
+  branches = pages.filter(page => page != root and body_of(disk, page)[0] == 1)
+  leaf = pages.first_where(page => body_of(disk, page)[0] == 0) else never
+  chain = [root].list() + branches[..25] + [leaf]
+  for level in 0..26 {
+    for at in pointer_offsets(body_of(disk, chain[level])) {
+      disk = forged(disk, chain[level], at, chain[level + 1].le_bytes())
+    }
+  }
+
+  store = Store.open(disk)
+  expect entries(edit store, "t") fails :damaged(root)
+}
