@@ -8,14 +8,15 @@ fn Cache.load(edit self, edit device: Device<SimulatedDisk>, page: Page) {
 
 type SmallPage = u32 where it < 6
 type FewFrames = Int where 1 <= it <= 4
-type Step = replace(SmallPage, u8) | change(SmallPage, u8) | move(SmallPage, SmallPage) | reopen
+type Step = put(SmallPage, u8) | change(SmallPage, u8) | move(SmallPage, SmallPage) | reopen
 
 test "a cache of any size holds what a map does" (frames: FewFrames, steps: List<Step>) {
   var device = small_device(), cache = Cache(508, frames), model = Map<u32, u8>()
   for step in steps {
     match step {
-      :replace(page, byte) => {
-        cache.replace(edit device, page).fill(byte)
+      :put(page, byte) => {
+        cache.forget(page)
+        cache.put(edit device, page, [byte; 508])
         model[page] = byte
       }
       :change(page, byte) => if model.has(page) {
@@ -25,6 +26,7 @@ test "a cache of any size holds what a map does" (frames: FewFrames, steps: List
       }
       :move(from, to) => if from != to and model.swap_remove(from) is some(byte) {
         cache.load(edit device, from)
+        cache.forget(to)
         cache.move(from, to)
         model[to] = byte
       }
@@ -47,19 +49,21 @@ test "a cache of any size holds what a map does" (frames: FewFrames, steps: List
 
 test "a page is written once, however often it changes, and not at all if it's forgotten" {
   var device = small_device(), cache = Cache(508, 4)
-  cache.replace(edit device, 1).fill(1)
+  cache.put(edit device, 1, [1; 508])
   cache.change(1).fill(2)
-  cache.replace(edit device, 2).fill(3)
+  cache.put(edit device, 2, [3; 508])
   cache.forget(2)
   cache.flush(edit device)
   cache.flush(edit device)
   expect (device.disk.reads, device.disk.writes) == (0, 1)
 }
 
-test "a forgotten page's memory is used again" {
+test "a forgotten page's memory is used again, and none of its bytes are left" {
   var device = small_device(), cache = Cache(508, 4)
   for page in 0..6 {
-    cache.replace(edit device, u32(page)).fill(1)
+    cache.put(edit device, u32(page), [])
+    expect cache.read(u32(page)) == [0; 508]
+    cache.change(u32(page)).fill(1)
     cache.forget(u32(page))
   }
 

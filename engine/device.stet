@@ -8,6 +8,8 @@ import ./space { Page }
 
 pub const checksum_size = 4
 
+pub type Operation = write(Page) | sync
+
 pub type Device<D: PageDisk> {
   pub disk: D,
   pub readonly body_size: Size,
@@ -15,6 +17,16 @@ pub type Device<D: PageDisk> {
 
   // A disk that has failed may have lost pages that were written earlier and not synced.
   pub readonly has_failed: Bool = false,
+
+  // A proof can't look inside a disk, so the claims are about this record of the calls made to it.
+  // The log has each write that was tried, and each sync that succeeded.
+  pub readonly log: ProofOnly<List<Operation>> = proof_only([]),
+
+  // Each page's body, as it was last read or written.
+  pub readonly bodies: ProofOnly<SpecMap<Page, List<u8>>> = proof_only(SpecMap<Page, List<u8>>()),
+
+  // Whether each read so far has agreed with that, as PageDisk says it must.
+  pub readonly is_faithful: ProofOnly<Bool> = proof_only(true),
 }
 
 pub fn Device.new(take disk: D) -> Device<D> {
@@ -36,11 +48,17 @@ pub fn Device.read_into(edit self, page: Page, edit bytes: [u8]) fails Error {
 
   @disk.read(page, edit bytes) catch e { fail @note_failure(e) }
   if bytes.load_le32(@body_size) != checksum(page, bytes[..@body_size]) { fail Error.damaged(page) }
+
+  spec body = bytes[..@body_size]
+  @is_faithful = proof_only(@is_faithful and (not @bodies.has(page) or @bodies.get(page) == body))
+  @bodies = proof_only(@bodies.with_entry(page, body))
 }
 
 pub fn Device.write(edit self, page: Page, body: [u8]) fails Error {
   require body.size == @body_size
 
+  @log = proof_only(@log + [:write(page)])
+  @bodies = proof_only(@bodies.with_entry(page, body))
   @buffer[..@body_size].copy_from(body)
   @buffer.store_le32(@body_size, checksum(page, body))
   @disk.write(page, @buffer) catch e { fail @note_failure(e) }
@@ -49,6 +67,7 @@ pub fn Device.write(edit self, page: Page, body: [u8]) fails Error {
 // Waits until all that has been written is durable.
 pub fn Device.sync(edit self) fails Error {
   @disk.sync() catch e { fail @note_failure(e) }
+  @log = proof_only(@log + [:sync])
 }
 
 fn Device.note_failure(edit self, error: DiskError) -> Error {

@@ -68,7 +68,7 @@ pub fn Pool.change(edit self, page: Page) -> edit [u8] fails Error {
 // Returns a private page that's an empty leaf.
 pub fn Pool.allocate(edit self) -> Page fails Error {
   page = @space.allocate()
-  @cache.replace(edit @device, page).fill(0)
+  @cache.put(edit @device, page, [])
   page
 }
 
@@ -99,7 +99,7 @@ fn Pool.copy_shared(edit self, page: Page) -> Page fails Error {
   }
 
   shadow = @space.allocate()
-  @cache.replace(edit @device, shadow).copy_from(original.body)
+  @cache.put(edit @device, shadow, original.body)
   @space.drop_reference(page)
   shadow
 }
