@@ -56,6 +56,11 @@ fn Store.from(take loaded: Loaded<D>) -> Store<D> {
 // Makes all the changes to all the tables durable, as one. There is always room for it. If the disk
 // fails, opening the store again shows either all of them or none.
 pub fn Store.commit(edit self) fails Error {
+  // It keeps the order that recovery relies on, even if it fails, and changes no page or count.
+  claim @pool.is_commit_from(old @pool, succeeds)
+  claim @pool.keeps_pages_in_use(old @pool)
+  claim every page: u32 { @pool.space.count(page) == (old @pool.space).count(page) }
+
   @check_whole()
   @is_mid_change = true
   @ledger.commit(edit @pool, edit @roots)

@@ -10,7 +10,7 @@
 
 import cursor { Cursor }
 import ../disk { PageDisk }
-import ./device { Device }
+import ./device { Device, Operation }
 import ./errors { Error }
 import ./release { Release, Remnant, max_remnants }
 import ./space { Page }
@@ -38,9 +38,20 @@ pub fn Header.fits(self, body_size: Size) -> Bool {
 
 // All that the header refers to has to be durable already.
 pub fn Header.write<D: PageDisk>(self, edit device: Device<D>) fails Error {
+  claim (old device.log).is_prefix_of(device.log)
+    and device.log.is_prefix_of(old device.log + write_steps())
+  claim if succeeds { device.log == old device.log + write_steps() }
+  claim device.is_faithful == old device.is_faithful
+  claim every page: Page {
+    page <= 1 or device.bodies.get(page) == (old device).bodies.get(page)
+  }
+
   bytes = @encode()
-  for page in header_pages { write_copy(edit device, page, bytes) }
+  write_copy(edit device, 0, bytes)
+  write_copy(edit device, 1, bytes)
 }
+
+pub spec fn write_steps() -> [Operation] { [:write(0), :sync, :write(1), :sync] }
 
 // Reads the newest good copy, and makes the other agree with it. Otherwise a later torn write could
 // fall back on an old commit, whose pages had been reused.

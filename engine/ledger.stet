@@ -87,6 +87,10 @@ pub fn load<D: PageDisk>(take device: Device<D>, cache_pages: CacheSize) -> Load
 }
 
 pub fn Ledger.commit<D: PageDisk>(edit self, edit pool: Pool<D>, edit list: Roots) fails Error {
+  claim pool.is_commit_from(old pool, succeeds)
+  claim pool.keeps_pages_in_use(old pool)
+  claim every page: u32 { pool.space.count(page) == (old pool.space).count(page) }
+
   @count_shelf.save(edit pool, pool.space.changed_blocks.list(), write_counts)
   @root_shelf.save(edit pool, list.changed_blocks.list(), (_, block, edit body) => {
     list.write_block(block, edit body)

@@ -141,7 +141,7 @@ fn Node.has_whole_cells(self) -> Bool {
 inline fn flip(edit bits: [u64], at: Int) { bits[at / 64] ^= 1 << (at % 64) }
 
 // A copy of a node, which stays as it is when other pages are read or changed.
-pub type Snapshot { body: List<u8> }
+pub type Snapshot { pub readonly body: List<u8> }
 
 internal fn Node.snapshot(self) -> Snapshot { Snapshot { body: @body } }
 
@@ -232,6 +232,8 @@ inline fn Node.child_at(self, index: Int) -> Int {
 
 // The places in a page that may hold a pointer are numbered from 0 to its count of cells.
 internal inline fn Node.pointer(self, place: Int) -> Page? {
+  claim result == pointer_at(@body, place)
+
   if place > 0 { return pointer_of(@body[@offset(place - 1)..]) }
   if @link() == 0 { none } else { @link() }
 }
@@ -317,4 +319,31 @@ internal fn remove(edit body: [u8], index: Size) {
 
   body.store_le16(count_at, u16(new_count))
   body.store_le16(cells_size_at, u16(body.size - start - hole_size))
+}
+
+// The terms of claims about pointers. They're written from the layout above, and not from the code.
+
+spec fn number_at(body: [u8], at: Int, size: Int) -> Int {
+  if 0 <= at and 0 <= size and at + size <= body.size {
+    little_endian(body[at..at + size])
+  } else {
+    0
+  }
+}
+
+pub spec fn place_count(body: [u8]) -> Int { number_at(body, 2, 2) + 1 }
+
+pub spec fn pointer_at(body: [u8], place: Int) -> Int? {
+  if place <= 0 {
+    return if number_at(body, 6, 4) == 0 { none } else { number_at(body, 6, 4) }
+  }
+
+  cell = number_at(body, 12 + 6 * (place - 1), 2)
+  if number_at(body, cell + 2, 2) < 0x8000 { return none }
+  number_at(body, cell + 4 + number_at(body, cell, 2), 4)
+}
+
+// The number of places in first..end that point to a page.
+pub spec fn pointers_to(page: Int, body: [u8], first: Int, end: Int) -> Int {
+  range_list(first, end).count(place => pointer_at(body, place) == page)
 }

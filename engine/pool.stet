@@ -8,8 +8,8 @@ import ../disk { PageDisk, SimulatedDisk }
 import ./cache { Cache, CacheSize }
 import ./device { Device }
 import ./errors { Error }
-import ./header { Header }
-import ./node { Node, Snapshot }
+import ./header { Header, header_pages, write_steps }
+import ./node { Node, Snapshot, place_count, pointers_to }
 import ./space { Page, Space }
 
 pub type Pool<D: PageDisk> {
@@ -17,8 +17,24 @@ pub type Pool<D: PageDisk> {
   pub readonly cache: Cache,
   pub readonly space: Space,
 }
+  claim @cache.body_size == @device.body_size
+  claim @space.is_in_ledger(0) and @space.is_in_ledger(1)
+  claim every page: Page {
+    @cache.agrees(@device, page) and if @cache.entry(page) is not none { @space.count(page) > 0 }
+  }
+  claim every page: Page {
+    if @cache.is_unwritten(page) { not @space.is_committed(page) }
+  }
+
+  // Only a commit overwrites anything that the last commit uses.
+  claim every method except [commit, change] { @spares_commit(old self) }
+
+  // Only `change` alters the bytes of a page that's in use. The law in proved.stet covers that.
+  claim every method except [change] { @keeps_pages_in_use(old self) }
 
 pub fn Pool.new(take device: Device<D>, take space: Space, cache_pages: CacheSize) -> Pool<D> {
+  require space.is_in_ledger(0), space.is_in_ledger(1)
+
   Pool { cache: Cache(device.body_size, cache_pages), device, space }
 }
 
@@ -41,6 +57,9 @@ pub inline fn Pool.read<D: PageDisk, R: Owned, E>(
 }
 
 inline fn Pool.load(edit self, page: Page) fails Error {
+  claim identical(@space, old @space)
+  claim if succeeds { @cache.entry(page) is not none }
+
   if not @cache.touch(page) { @fetch(page) }
 }
 
@@ -55,6 +74,9 @@ fn Pool.fetch(edit self, page: Page) fails Error {
 }
 
 pub fn Pool.snapshot(edit self, page: Page) -> Snapshot fails Error {
+  claim identical(@space, old @space)
+  claim if succeeds { @space.count(page) > 0 and @contents(page) == result.body }
+
   @read(page, found => found.snapshot())
 }
 
@@ -77,6 +99,12 @@ pub fn Pool.allocate(edit self) -> Page fails Error {
 // This is where counts are pushed down. Copying a shared page gives each of its children a second
 // parent, so their counts go up now, and those further down wait until they're needed.
 pub fn Pool.make_private(edit self, page: Page) -> Page fails Error {
+  claim if (old @space).is_private(page) {
+    succeeds and result == page and identical(self, old self)
+  }
+
+  claim if succeeds and not (old @space).is_private(page) { @is_shadow(result, page, old self) }
+
   if @space.is_private(page) { return page }
 
   if @space.count(page) == 1 { @move_out_of_commit(page) } else { @copy_shared(page) }
@@ -84,6 +112,9 @@ pub fn Pool.make_private(edit self, page: Page) -> Page fails Error {
 
 // Only the last commit needs the original, and it has that on the disk.
 fn Pool.move_out_of_commit(edit self, page: Page) -> Page fails Error {
+  proved require @space.count(page) == 1 and @space.is_committed(page)
+  claim if succeeds { @is_shadow(result, page, old self) }
+
   @load(page)
   shadow = @space.allocate()
   @cache.move(page, shadow)
@@ -92,16 +123,47 @@ fn Pool.move_out_of_commit(edit self, page: Page) -> Page fails Error {
 }
 
 fn Pool.copy_shared(edit self, page: Page) -> Page fails Error {
+  proved require @space.count(page) != 1
+  claim if succeeds { @is_shadow(result, page, old self) }
+
   snapshot = @snapshot(page)
   original = snapshot.node()
-  for place in 0..=original.count() {
-    if original.pointer(place) is some(child) { @add_reference(child) }
-  }
-
+  @share_children(original)
   shadow = @space.allocate()
   @cache.put(edit @device, shadow, original.body)
   @space.drop_reference(page)
   shadow
+}
+
+fn Pool.share_children(edit self, parent: Node) fails Error {
+  claim identical(@cache, old @cache) and identical(@device, old @device)
+  claim every page: Page {
+    @space.count(page) >= (old @space).count(page)
+      and (@space.count(page) == 0) == ((old @space).count(page) == 0)
+      and @space.is_committed(page) == (old @space).is_committed(page)
+  }
+
+  claim if succeeds {
+    every page: Page {
+      @space.count(page)
+        == (old @space).count(page) + pointers_to(page, parent.body, 0, place_count(parent.body))
+    }
+  }
+
+  for place in 0..parent.count() + 1 {
+    invariant identical(@cache, old @cache) and identical(@device, old @device)
+    invariant every page: Page {
+      @space.count(page) >= (old @space).count(page)
+        and (@space.count(page) == 0) == ((old @space).count(page) == 0)
+        and @space.is_committed(page) == (old @space).is_committed(page)
+    }
+
+    invariant every page: Page {
+      @space.count(page) == (old @space).count(page) + pointers_to(page, parent.body, 0, place)
+    }
+
+    if parent.pointer(place) is some(child) { @add_reference(child) }
+  }
 }
 
 pub fn Pool.add_reference(edit self, page: Page) fails Error {
@@ -131,12 +193,97 @@ pub fn Pool.add_to_ledger(edit self, body: [u8]) -> Page fails Error {
   page
 }
 
-pub fn Pool.retire_from_ledger(edit self, page: Page) { @space.retire_from_ledger(page) }
+pub fn Pool.retire_from_ledger(edit self, page: Page) {
+  require page >= header_pages.size
+
+  @space.retire_from_ledger(page)
+}
 
 // Makes all that has changed durable, and only then the header that points to it.
 pub fn Pool.commit(edit self, next: Header) fails Error {
+  claim @is_commit_from(old self, succeeds)
+
   @cache.flush(edit @device)
   @device.sync()
   next.write(edit @device)
   @space.finish_commit()
+}
+
+// The terms of the claims above.
+
+pub spec fn Pool.contents(self, page: Page) -> List<u8>? { @cache.contents(@device, page) }
+
+// A page has the bytes that it had, unless the disk has given back others than it was given.
+pub spec fn Pool.keeps(self, before: Pool<D>, page: Page) -> Bool {
+  if @device.is_faithful {
+    before.device.is_faithful and if before.contents(page) is some(body) { @contents(page) == body }
+  }
+}
+
+pub spec fn Pool.keeps_pages_in_use(self, before: Pool<D>) -> Bool {
+  every page: Page {
+    if before.space.count(page) > 0 and @space.count(page) > 0 { @keeps(before, page) }
+  }
+}
+
+// The shadow was free, and is now a private copy of the original, which has one reference fewer. If
+// that was shared, each of its pointers has given a child one more. No other count has changed.
+spec fn Pool.is_shadow(self, shadow: Page, original: Page, before: Pool<D>) -> Bool {
+  body = @contents(shadow) else return false
+  before.space.count(shadow) == 0
+    and not before.space.is_committed(shadow)
+    and @space.is_private(shadow)
+    and @contents(original) == body
+    and @keeps(before, original)
+    and every page: Page {
+      gained = if before.space.count(original) > 1 {
+        pointers_to(page, body, 0, place_count(body))
+      } else {
+        0
+      }
+
+      @space.count(page)
+        == before.space.count(page) + gained + Int(page == shadow) - Int(page == original)
+    }
+}
+
+// A commit begins by writing pages that the last one doesn't use. Once no change is left unwritten,
+// it syncs, and then writes and syncs each copy of the header. One that fails stops where it is.
+pub spec fn Pool.is_commit_from(self, before: Pool<D>, is_finished: Bool) -> Bool {
+  (log, start) = (@device.log, before.device.log.size)
+  before.device.log.is_prefix_of(log)
+    and (every at in start..log.size {
+      if every earlier in start..at { log[earlier] is :write(_) } {
+        match log[at] {
+          :write(page) => not before.space.is_committed(page)
+          :sync => @is_all_written() and log[at + 1..].is_prefix_of(write_steps())
+        }
+      }
+    })
+    and if is_finished {
+      log.size >= start + 5 and log[log.size - 5..] == [:sync] + write_steps() and @is_all_written()
+    }
+}
+
+pub spec fn Pool.is_all_written(self) -> Bool {
+  every page: Page { not @cache.is_unwritten(page) }
+}
+
+// All that was protected still is, and the disk has only had writes to other pages.
+pub spec fn Pool.spares_commit(self, before: Pool<D>) -> Bool {
+  (every page: Page {
+    if before.space.is_committed(page) { @space.is_committed(page) }
+  })
+    and before.device.log.is_prefix_of(@device.log)
+    and every at in before.device.log.size..@device.log.size {
+      @device.log[at] is :write(page) and not before.space.is_committed(page)
+    }
+}
+
+// Nothing has happened but writes to pages that were free.
+pub spec fn Pool.only_saved_records(self, before: Pool<D>) -> Bool {
+  @spares_commit(before)
+    and @keeps_pages_in_use(before)
+    and identical(@cache, before.cache)
+    and every page: Page { @space.count(page) == before.space.count(page) }
 }

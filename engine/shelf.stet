@@ -79,13 +79,19 @@ pub fn Shelf.save<D: PageDisk>(
   changed: [Size],
   fill: fn(Space, Size, edit [u8]),
 ) fails Error {
+  claim pool.only_saved_records(old pool)
+
   span = blocks_per_directory(pool.device.body_size)
   var body = List.filled(pool.device.body_size, u8(0))
   for group in changed.chunks_by(block => block / span) {
+    invariant pool.only_saved_records(old pool)
+
     directory = group[0] / span
     @directories.grow_to(directory + 1, no_page)
     @blocks.grow_to((directory + 1) * span, no_page)
     for block in group {
+      invariant pool.only_saved_records(old pool)
+
       body.fill(0)
       fill(pool.space, block, edit body)
       @blocks[block] = @replacement(edit pool, @blocks[block], body)
@@ -99,6 +105,8 @@ pub fn Shelf.save<D: PageDisk>(
 
 fn Shelf.replacement<D: PageDisk>(edit self, edit pool: Pool<D>, page: Page, body: [u8]) -> Page
     fails Error {
+  claim pool.only_saved_records(old pool)
+
   if page == no_page { @page_count += 1 } else { pool.retire_from_ledger(page) }
   pool.add_to_ledger(body)
 }

@@ -96,6 +96,8 @@ pub fn Space.is_private(self, page: Page) -> Bool {
   @state(page) is :held(count, round) and count == 1 and round == @round
 }
 
+pub fn Space.is_in_ledger(self, page: Page) -> Bool { @state(page) is :ledger }
+
 // The number of pages that can be allocated before the next commit.
 pub fn Space.available(self) -> Int { @free.size + @capacity - @states.size }
 
@@ -182,6 +184,8 @@ pub fn Space.finish_commit(edit self) {
       == (@count(u32(page)) == 0 and (old self).state(u32(page)) is not :ledger)
   }
 
+  claim every page: Page { @is_in_ledger(page) == (old self).is_in_ledger(page) }
+
   for done, page in @retired {
     invariant every at in 0..done { @states[@retired[at]] is :free }
     invariant every other, state in old @states {
@@ -210,7 +214,7 @@ fn take_free(edit states: List<State>, edit free: List<Page>, state: State) -> P
 // The terms of the claims above.
 
 // Whether overwriting a page could harm the last commit, or the ledger of the next.
-spec fn Space.is_committed(self, page: Page) -> Bool {
+pub spec fn Space.is_committed(self, page: Page) -> Bool {
   match @state(page) {
     :free => false
     :held(_, round) => round < @round
