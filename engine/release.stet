@@ -5,9 +5,9 @@
 
 import ../disk { PageDisk }
 import ./errors { Error }
-import ./node { Node }
+import ./node { Node, place_count, pointer_at }
 import ./pool { Pool }
-import ./space { Page }
+import ./space { Page, Space }
 import ./tree { max_height }
 
 // There is at most one for each level of the tree, and one for a large value.
@@ -24,6 +24,14 @@ pub fn Release.is_done(self) -> Bool { @remnants.is_empty() }
 
 // Takes over one reference to a page.
 pub fn Release.add<D: PageDisk>(edit self, edit pool: Pool<D>, page: Page) fails Error {
+  spec count = (old pool.space).count(page)
+  claim fails == (count == 0)
+  claim @remnants
+    == if count == 1 { old @remnants + [Remnant { page, next_place: 0 }] } else { old @remnants }
+  claim every other: Page {
+    pool.space.count(other) == (old pool.space).count(other) - Int(other == page and count > 1)
+  }
+
   if pool.space.count(page) == 1 {
     @remnants.push(Remnant { page, next_place: 0 })
   } else {
@@ -38,6 +46,14 @@ pub fn Release.step<D: PageDisk>(edit self, edit pool: Pool<D>) fails Error {
   claim old pool.space.held_pages - 1 <= pool.space.held_pages <= old pool.space.held_pages
   claim pool.space.available() >= (old pool.space).available()
   claim if fails { self == old self and identical(pool.space, old pool.space) }
+  claim pool.keeps_pages_in_use(old pool) and pool.spares_commit(old pool)
+
+  // The page's bytes are those that it was known to have, or else those that were just read.
+  claim if succeeds and pool.device.is_faithful {
+    page = (old @remnants)[old @remnants.size - 1].page
+    bytes = (old pool).contents(page) else pool.device.bodies.get(page)
+    bytes is some(body) and @is_one_step_after(old self, body, pool.space, old pool.space)
+  }
 
   top = @remnants.size - 1
   page = @remnants[top].page
@@ -63,8 +79,54 @@ data Pointer { place: Size, is_last: Bool, child: Page? }
 
 // Finds the first place from this one on that has a pointer, or else the last place.
 fn next_pointer(found: Node, first_place: Size) -> Pointer? {
+  claim (result is none) == (first_place >= place_count(found.body))
+  claim if result is some(next) {
+    first_place <= next.place < place_count(found.body)
+      and next.is_last == (next.place + 1 == place_count(found.body))
+      and next.child == pointer_at(found.body, next.place)
+      and every place in first_place..next.place { pointer_at(found.body, place) is none }
+  }
+
   if first_place > found.count() { return none }
   var place = first_place
   while place < found.count() and found.pointer(place) is none { place += 1 }
   Pointer { place, is_last: place == found.count(), child: found.pointer(place) }
+}
+
+// The terms of the claims above.
+
+// The walk has moved on in its last page, whose bytes are `body`, and has freed it if that reached
+// its end. It has passed at most one pointer, and has dropped or taken over just that reference.
+spec fn Release.is_one_step_after(
+  self,
+  before: Release,
+  body: [u8],
+  counts: Space,
+  earlier: Space,
+) -> Bool {
+  top = before.remnants.size - 1
+  last = before.remnants.get(top) else return false
+  is_freed = counts.count(last.page) == 0
+  if not is_freed and @remnants.size <= top { return false }
+  end = if is_freed { place_count(body) } else { Int(@remnants[top].next_place) }
+  child = pointer_at(body, end - 1)
+  kept = top + Int(not is_freed)
+  is_entered = @remnants.size > kept
+
+  last.next_place < end
+    and (is_freed or (end < place_count(body) and @remnants[top].page == last.page))
+    and (if is_freed { earlier.count(last.page) == 1 })
+    and (every place in last.next_place..end - 1 { pointer_at(body, place) is none })
+    and @remnants.size == kept + Int(is_entered)
+    and @remnants[..top] == before.remnants[..top]
+    and (if is_entered {
+      entered = @remnants[kept]
+      child == entered.page and earlier.count(entered.page) == 1 and entered.next_place == 0
+    })
+    and every page: Page {
+      is_dropped = child == page and not is_entered
+      counts.count(page)
+          == earlier.count(page) - Int(is_dropped) - Int(is_freed and page == last.page)
+        and if is_dropped { counts.count(page) > 0 }
+    }
 }
