@@ -7,7 +7,7 @@ pub module
 
 import ./disk { PageDisk }
 import ./engine/cache
-import ./engine/device { Device }
+import ./engine/device { Device, Operation }
 import ./engine/errors
 import ./engine/ledger { Ledger, Loaded }
 import ./engine/pool { Pool }
@@ -60,6 +60,10 @@ pub fn Store.commit(edit self) fails Error {
   claim @pool.is_commit_from(old @pool, succeeds)
   claim @pool.keeps_pages_in_use(old @pool)
   claim every page: u32 { @pool.space.count(page) == (old @pool.space).count(page) }
+  claim if succeeds { @is_saved() }
+  claim if succeeds and ledger.is_nearly_saved(old @pool, old @roots) {
+    @log().size == (old self).log().size + 9
+  }
 
   @check_whole()
   @is_mid_change = true
@@ -109,6 +113,8 @@ pub fn Store.clone(edit self, source: Str, name: Str) fails Error {
       @pool.space.count(page) == (old @pool.space).count(page) + Int(is_root)
     }
   }
+
+  claim if succeeds and (old self).is_saved() { ledger.is_nearly_saved(@pool, @roots) }
 
   original = @roots.tree(@slot(source))
   @check_new_table(name, new_pages: 0)
@@ -241,3 +247,10 @@ fn Store.check_room(self, pages: Int, new_tables: Size = 0) fails Error {
 
 // Even a removal needs new pages, so additions leave enough for one.
 fn Store.removal_reserve(self) -> Int { tree.max_new_pages_on_disk(@pool.space.capacity) }
+
+// The terms of the claims above, and of those in proved.stet.
+
+internal spec fn Store.is_saved(self) -> Bool { ledger.is_saved(@pool, @roots) }
+
+// The writes and syncs that the store has asked of its disk.
+internal spec fn Store.log(self) -> [Operation] { @pool.device.log }

@@ -90,9 +90,13 @@ pub fn Ledger.commit<D: PageDisk>(edit self, edit pool: Pool<D>, edit list: Root
   claim pool.is_commit_from(old pool, succeeds)
   claim pool.keeps_pages_in_use(old pool)
   claim every page: u32 { pool.space.count(page) == (old pool.space).count(page) }
+  claim if succeeds { is_saved(pool, list) }
+  claim if succeeds and is_nearly_saved(old pool, old list) {
+    pool.device.log.size == old pool.device.log.size + 9
+  }
 
-  @count_shelf.save(edit pool, pool.space.changed_blocks.list(), write_counts)
-  @root_shelf.save(edit pool, list.changed_blocks.list(), (_, block, edit body) => {
+  @count_shelf.save(edit pool, in_order(pool.space.changed_blocks), write_counts)
+  @root_shelf.save(edit pool, in_order(list.changed_blocks), (_, block, edit body) => {
     list.write_block(block, edit body)
   })
 
@@ -105,6 +109,12 @@ pub fn Ledger.commit<D: PageDisk>(edit self, edit pool: Pool<D>, edit list: Root
 
   pool.commit(next)
   list.finish_commit()
+}
+
+fn in_order(blocks: BitSet) -> List<Size> {
+  claim if has_just_one(blocks) { result.size == 1 }
+
+  blocks.list()
 }
 
 fn write_counts(pages: Space, block: Size, edit body: [u8]) {
@@ -127,4 +137,28 @@ pub fn Ledger.room<D: PageDisk>(self, pool: Pool<D>, root_blocks: Int) -> Int {
 fn reserve(page_count: u32, root_blocks: Int, body_size: Size) -> Int {
   count_blocks = Int(page_count).ceil_div(counts_per_block(body_size))
   2 * (pages_for(count_blocks, body_size) + pages_for(root_blocks, body_size))
+}
+
+// The terms of the claims above.
+
+// No page is waiting for a commit to write it.
+pub spec fn is_saved<D: PageDisk>(pool: Pool<D>, list: Roots) -> Bool {
+  pool.is_all_written() and every block: Size {
+    not pool.space.changed_blocks.has(block) and not list.changed_blocks.has(block)
+  }
+}
+
+// Only one block of counts and one of roots are waiting.
+pub spec fn is_nearly_saved<D: PageDisk>(pool: Pool<D>, list: Roots) -> Bool {
+  pool.is_all_written()
+    and has_just_one(pool.space.changed_blocks)
+    and has_just_one(list.changed_blocks)
+}
+
+spec fn has_just_one(blocks: BitSet) -> Bool {
+  any only: Size {
+    blocks.has(only) and every block: Size {
+      if blocks.has(block) { block == only }
+    }
+  }
 }

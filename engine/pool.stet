@@ -202,6 +202,10 @@ pub fn Pool.retire_from_ledger(edit self, page: Page) {
 // Makes all that has changed durable, and only then the header that points to it.
 pub fn Pool.commit(edit self, next: Header) fails Error {
   claim @is_commit_from(old self, succeeds)
+  claim if succeeds and (old self).is_all_written() { @device.log.size == old @device.log.size + 5 }
+  claim if succeeds {
+    every block: Size { not @space.changed_blocks.has(block) }
+  }
 
   @cache.flush(edit @device)
   @device.sync()

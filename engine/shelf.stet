@@ -80,17 +80,24 @@ pub fn Shelf.save<D: PageDisk>(
   fill: fn(Space, Size, edit [u8]),
 ) fails Error {
   claim pool.only_saved_records(old pool)
+  claim if succeeds and changed.size == 1 { pool.device.log.size == old pool.device.log.size + 2 }
 
   span = blocks_per_directory(pool.device.body_size)
   var body = List.filled(pool.device.body_size, u8(0))
-  for group in changed.chunks_by(block => block / span) {
+  groups = changed.chunks_by(block => block / span)
+  prove if changed.size == 1 { groups.size == 1 and groups[0].size == 1 }
+  for groups_done, group in groups {
     invariant pool.only_saved_records(old pool)
+    invariant if changed.size == 1 {
+      pool.device.log.size == old pool.device.log.size + 2 * groups_done
+    }
 
     directory = group[0] / span
     @directories.grow_to(directory + 1, no_page)
     @blocks.grow_to((directory + 1) * span, no_page)
-    for block in group {
+    for done, block in group {
       invariant pool.only_saved_records(old pool)
+      invariant if changed.size == 1 { pool.device.log.size == old pool.device.log.size + done }
 
       body.fill(0)
       fill(pool.space, block, edit body)
@@ -106,6 +113,7 @@ pub fn Shelf.save<D: PageDisk>(
 fn Shelf.replacement<D: PageDisk>(edit self, edit pool: Pool<D>, page: Page, body: [u8]) -> Page
     fails Error {
   claim pool.only_saved_records(old pool)
+  claim if succeeds { pool.device.log.size == old pool.device.log.size + 1 }
 
   if page == no_page { @page_count += 1 } else { pool.retire_from_ledger(page) }
   pool.add_to_ledger(body)

@@ -185,6 +185,7 @@ pub fn Space.finish_commit(edit self) {
   }
 
   claim every page: Page { @is_in_ledger(page) == (old self).is_in_ledger(page) }
+  claim every block: Size { not @changed_blocks.has(block) }
 
   for done, page in @retired {
     invariant every at in 0..done { @states[@retired[at]] is :free }
