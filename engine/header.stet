@@ -83,35 +83,133 @@ fn write_copy<D: PageDisk>(edit device: Device<D>, page: Page, bytes: [u8]) fail
 }
 
 fn Header.encode(self) -> List<u8> {
+  claim result == header_bytes(self)
+
   var out = copy magic.bytes
   out.put_le32(@page_count)
   put_pages(edit out, @count_directories)
   put_pages(edit out, @root_directories)
-  out.put_le16(u16(@release.remnants.size))
-  for remnant in @release.remnants {
-    out.put_le32(remnant.page)
-    out.put_le16(remnant.next_place)
-  }
-
+  put_remnants(edit out, @release.remnants)
   out
 }
 
 fn put_pages(edit out: List<u8>, pages: [Page]) {
+  claim out == old out + pages_bytes(pages)
+
   out.put_le16(u16(pages.size))
-  out.put_le32s(pages, page => page)
+  for done, page in pages {
+    invariant out == old out + size_bytes(pages.size) + pages[..done].flat_map(page_bytes)
+
+    out.put_le32(page)
+  }
+}
+
+fn put_remnants(edit out: List<u8>, remnants: [Remnant]) {
+  claim out == old out + remnants_bytes(remnants)
+
+  out.put_le16(u16(remnants.size))
+  for done, remnant in remnants {
+    invariant out == old out + size_bytes(remnants.size) + remnants[..done].flat_map(remnant_bytes)
+
+    out.put_le32(remnant.page)
+    out.put_le16(remnant.next_place)
+  }
 }
 
 fn decode(body: [u8]) -> Header {
+  claim every header: Header {
+    if is_countable(header) and body.starts_with(header_bytes(header)) {
+      succeeds and result == header
+    }
+  }
+
   var input = cursor.new(body.strip_prefix(magic) else fail Error.not_a_store)
   page_count = input.le32()
   count_directories = read_pages(edit input)
   root_directories = read_pages(edit input)
-  depth = input.le16()
-  remnants = List.filled_by(depth, _ => Remnant { page: input.le32(), next_place: input.le16() })
+  remnants = read_remnants(edit input)
   Header { page_count, count_directories, root_directories, release: Release { remnants } }
 }
 
 fn read_pages(edit input: Cursor) -> List<Page> {
-  size = input.le16()
-  List.filled_by(size, _ => input.le32())
+  claim every pages: List<Page> {
+    if pages.size < 1 << 16 and (old input.rest).starts_with(pages_bytes(pages)) {
+      succeeds and result == pages and old input.rest == pages_bytes(pages) + input.rest
+    }
+  }
+
+  size = Int(input.le16())
+  var found = List<Page>()
+  for done in 0..size {
+    invariant every pages: List<Page> {
+      if pages.size < 1 << 16 and (old input.rest).starts_with(pages_bytes(pages)) {
+        size == pages.size
+          and found == pages[..done]
+          and old input.rest == size_bytes(size) + pages[..done].flat_map(page_bytes) + input.rest
+      }
+    }
+
+    found.push(input.le32())
+  }
+
+  found
+}
+
+fn read_remnants(edit input: Cursor) -> List<Remnant> {
+  claim every remnants: List<Remnant> {
+    if remnants.size < 1 << 16 and (old input.rest).starts_with(remnants_bytes(remnants)) {
+      succeeds and result == remnants
+    }
+  }
+
+  size = Int(input.le16())
+  var found = List<Remnant>()
+  for done in 0..size {
+    invariant every remnants: List<Remnant> {
+      if remnants.size < 1 << 16 and (old input.rest).starts_with(remnants_bytes(remnants)) {
+        size == remnants.size
+          and found == remnants[..done]
+          and old input.rest
+            == size_bytes(size) + remnants[..done].flat_map(remnant_bytes) + input.rest
+      }
+    }
+
+    found.push(Remnant { page: input.le32(), next_place: input.le16() })
+  }
+
+  found
+}
+
+// The terms of the claims above.
+
+spec fn header_bytes(header: Header) -> List<u8> {
+  magic.bytes
+    + header.page_count.le_bytes()
+    + pages_bytes(header.count_directories)
+    + pages_bytes(header.root_directories)
+    + remnants_bytes(header.release.remnants)
+}
+
+spec fn is_countable(header: Header) -> Bool {
+  header.count_directories.size < 1 << 16
+    and header.root_directories.size < 1 << 16
+    and header.release.remnants.size < 1 << 16
+}
+
+spec fn size_bytes(size: Int) -> List<u8> {
+  [u8(size.floor_mod(256)), u8(size.floor_div(256).floor_mod(256))]
+}
+
+spec fn page_bytes(page: Page) -> List<u8> { page.le_bytes() }
+
+spec fn pages_bytes(pages: [Page]) -> List<u8> {
+  size_bytes(pages.size) + pages.flat_map(page_bytes)
+}
+
+spec fn remnant_bytes(remnant: Remnant) -> List<u8> {
+  page_bytes(remnant.page) + remnant.next_place.le_bytes()
+}
+
+spec fn remnants_bytes(remnants: [Remnant]) -> List<u8> {
+  size_bytes(remnants.size) + remnants.flat_map(remnant_bytes)
 }

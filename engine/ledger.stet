@@ -62,8 +62,7 @@ pub fn load<D: PageDisk>(take device: Device<D>, cache_pages: CacheSize) -> Load
     edit own_pages,
     (block, page, body) => {
       if block * block_size >= saved.page_count { fail Error.damaged(page) }
-      counts.grow_to(block * block_size, 0)
-      for index in 0..block_size { counts.push(body.load_le32(4 * index)) }
+      read_counts(edit counts, block, body)
     },
   )
 
@@ -118,9 +117,27 @@ fn in_order(blocks: BitSet) -> List<Size> {
 }
 
 fn write_counts(pages: Space, block: Size, edit body: [u8]) {
+  claim every index in 0..pages.block_size {
+    page = block * pages.block_size + index
+    page <= u32.max_value() and body.load_le32(4 * index) == pages.count(u32(page))
+  }
+
   for index in 0..pages.block_size {
     body.store_le32(4 * index, pages.count(u32(block * pages.block_size + index)))
   }
+}
+
+// Blocks come in order, and one that's missing is all zeros.
+fn read_counts(edit counts: List<u32>, block: Size, body: [u8]) {
+  require counts.size <= block * counts_per_block(body.size)
+  spec first = block * (body.size / 4)
+  claim counts.size == first + body.size / 4 and (old counts).is_prefix_of(counts)
+  claim every page in old counts.size..first { counts[page] == 0 }
+  claim every index in 0..body.size / 4 { counts[first + index] == body.load_le32(4 * index) }
+
+  block_size = counts_per_block(body.size)
+  counts.grow_to(block * block_size, 0)
+  for index in 0..block_size { counts.push(body.load_le32(4 * index)) }
 }
 
 pub fn Ledger.page_count(self) -> Int {

@@ -112,13 +112,7 @@ pub fn Roots.finish_commit(edit self) { @changed_blocks.clear() }
 // The body has to be blank.
 pub fn Roots.write_block(self, block: Size, edit body: [u8]) {
   for index, contents in @slots.chunk_up_to(block, @slots_per_block) {
-    root = contents else continue
-    edit bytes = body.chunk(index, slot_size)
-    bytes[0] = root.status.code
-    bytes[1] = u8(root.name.size)
-    bytes.store_le32(2, root.tree.root)
-    bytes.store_le64(6, u64(root.tree.size))
-    bytes[name_at..name_at + root.name.size].copy_from(root.name)
+    if contents is some(root) { encode(root, edit body.chunk(index, slot_size)) }
   }
 }
 
@@ -150,7 +144,22 @@ pub fn Roots.agrees_with_release(self) -> Bool {
   @deleted.count(slot => @root(slot).status is :releasing) == Int(not @release.is_done())
 }
 
+fn encode(root: Root, edit bytes: [u8]) {
+  require bytes.size == slot_size
+  claim bytes[0] != 0
+  claim if root.tree.size <= max_table_size { decode(bytes) == root }
+
+  bytes[0] = root.status.code
+  bytes[1] = u8(root.name.size)
+  bytes.store_le32(2, root.tree.root)
+  bytes.store_le64(6, u64(root.tree.size))
+  bytes[name_at..name_at + root.name.size].copy_from(root.name)
+}
+
 fn decode(bytes: [u8]) -> Root? {
+  require bytes.size == slot_size
+  claim never panics
+
   status = try Status.all.first_where(each => each.code == bytes[0])
   name = try (try bytes.slice(name_at, name_at + Int(bytes[1]))).utf8()
   size = try Size.of(bytes.load_le64(6))
