@@ -108,6 +108,13 @@ test "a committed page is moved, and not changed where it is" {
   expect committed.get(edit earlier, 250) == "v250" and tree.get(edit pool, 250) == "new"
 }
 
+test "a page that's shared or committed can't be changed where it is" {
+  var pool = small_pool()
+  tree = Tree(edit pool)
+  if each(true, false) { _ = tree.clone(edit pool) } else { commit(edit pool) }
+  expect pool.change(tree.root) fails :damaged(tree.root)
+}
+
 test "a scan starts at any key, and stops when it's told to" {
   var pool = small_pool()
   tree = filled_tree(edit pool, 137)

@@ -95,6 +95,36 @@ test "a full disk refuses a new table, and can still commit the others" {
   expect restarted(store).tables().size == count + 1
 }
 
+test "a full disk can commit a change to every one of its tables" {
+  var store = small_store(200), count = 0
+  add_catalog(edit store, 10)
+  loop {
+    store.clone("catalog", "{count}") catch :disk_full { break }
+    count += 1
+  }
+
+  store.commit()
+  for name in store.tables() { store.delete(name) }
+  store.commit()
+  store = restarted(store)
+  expect store.report().deleted.size == count + 1 and store.reclaim(1000)
+}
+
+test "a large value is either refused or leaves room for a removal and a commit" {
+  var accepted = 0
+  for pages in 150..220 {
+    var store = small_store(200)
+    store.create("t")
+    store.commit()
+    store.put("t", "film", List.filled(pages * 496, 1)) catch :disk_full { continue }
+    accepted += 1
+    store.commit()
+    expect store.remove("t", "film") and store.commit() succeeds
+  }
+
+  expect accepted > 0
+}
+
 test "a removal that has no room to copy its path is refused, and changes nothing" {
   var store = small_store(130), number = 0
   add_catalog(edit store, 300)

@@ -95,6 +95,19 @@ test "a full disk can be reclaimed, and then holds as much again" {
   expect sizes == [sizes[0]; 3]
 }
 
+test "a new table takes a reclaimed one's slot, even after a restart" {
+  var store = small_store()
+  for number in 0..6 { store.create("{number}") }
+  for number in 0..6 { store.delete("{number}") }
+  expect store.reclaim(100)
+  store.commit()
+  store = restarted(store)
+  ledger_pages = store.report().ledger_pages
+  for number in 0..6 { store.create("{number}") }
+  store.commit()
+  expect store.report().ledger_pages == ledger_pages
+}
+
 test "a steady turnover of clones needs no more of the disk" {
   var store = small_store(200)
   add_catalog(edit store, 100)

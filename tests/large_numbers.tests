@@ -3,6 +3,7 @@
 import ../clones { SimulatedDisk, Store }
 import ./audit { audit }
 import ./helpers { add_catalog, entries, restarted }
+import ./model { Model, expect_no_leak, expect_sound }
 
 test "a page with hundreds or thousands of references keeps them all through a restart" {
   clones = each(300, 66_000)
@@ -38,9 +39,40 @@ test "a deletion resumes at the right place in a page with hundreds of pointers"
 
   store = restarted(store)
   expect audit(store.disk()).own_pages.get("catalog")?.size == 1 + steps
+  expect store.report().deleted[0].own_pages.size == 1
   expect not store.reclaim(300 - steps) and store.reclaim(1)
   store.commit()
   expect audit(store.disk()).tree_pages == 301 and store.own_pages("catalog").size == 301
+}
+
+test "a branch with hundreds of children is searched, copied and released at each of them" {
+  var store = Store.format(SimulatedDisk(2000, 8192)), rows = Map<List<u8>, List<u8>>()
+  store.create("catalog")
+  for number in 0..1200 {
+    rows[u16(number).be_bytes()] = List.filled(2000, u8.wrap(number))
+    store.put("catalog", u16(number).be_bytes(), [u8.wrap(number); 2000])
+  }
+
+  // That's a root and 400 leaves. The run copies all of them but the first.
+  expect store.own_pages("catalog").size == 401
+  var model: Model = Map.of_pairs([("catalog", rows)])
+  store.clone("catalog", "run")
+  for number in 3..1200 {
+    rows[u16(number).be_bytes()] = []
+    store.put("run", u16(number).be_bytes(), [])
+  }
+
+  model["run"] = rows
+  store.commit()
+  expect_sound(edit store, model)
+
+  store.delete("catalog")
+  _ = model.swap_remove("catalog")
+  expect not store.reclaim(700)
+  store.commit()
+  store = restarted(store)
+  expect_sound(edit store, model)
+  expect_no_leak(edit store)
 }
 
 test "a table's size outlasts a restart" {

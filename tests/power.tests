@@ -166,6 +166,12 @@ test "a change that runs into damage partway can't be committed" {
   expect Store.open(store.close()).size("t") == 1
 }
 
+test "nor can a replacement that does" {
+  var (store, page) = store_with_damaged_value()
+  expect store.put("t", "big", "v") fails :damaged(page)
+  expect store.commit() fails :must_reopen
+}
+
 test "a deletion stops at a damaged page, and the store stays usable" {
   var (store, page) = store_with_damaged_value()
   store.delete("t")
