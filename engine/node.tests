@@ -133,6 +133,13 @@ test "a node whose layout is wrong is refused" {
   expect Node.of(body) is none
 }
 
+test "so is one that has a cell three times over" {
+  var body = small_leaf()
+  body.store_le16(count_at, 5)
+  for index in 3..5 { body.store_le16(slot_at(index), 478) }
+  expect Node.of(body) is none
+}
+
 test "a cell that's too large to be sure of a split is refused" {
   var body = [u8(0); 508]
   (key_size, value_size) = each((max_key_size(508) + 1, 0), (1, max_cell_content(508)))

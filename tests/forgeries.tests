@@ -205,6 +205,80 @@ test "a header that leaves no room for a commit, or whose lists are too long, is
   expect Store.open(forged(disk, 0, 24, [34])) fails :damaged(0)
 }
 
+test "so are records that contradict each other" {
+  disk = genuine_disk()
+  [_, count_directory, root_directory, counts, roots, _] = ledger_pages(disk) else never
+  (page, at, number, blamed) = each(
+    (count_directory, 0, 0, count_directory),  // A directory has no blocks.
+    (count_directory, 4, counts, counts),      // Two blocks have one page.
+    (roots, 10, 65_537, roots),                // A table's size is beyond any disk.
+    (roots, 254 + 14, u32('a'), roots),        // Two tables have one name.
+  )
+
+  expect Store.open(forged(disk, page, at, u32(number).le_bytes())) fails :damaged(blamed)
+
+  // A block is moved beyond the disk's last page, or leaves a gap in the list of roots.
+  for (directory, block) in [(count_directory, counts), (root_directory, roots)] {
+    moved = forged(forged(disk, directory, 0, [0; 8]), directory, 8, block.le_bytes())
+    expect Store.open(moved) fails :damaged(block)
+  }
+}
+
+test "so is a header with more pages than it could list the counts of" {
+  disk = Store.format(SimulatedDisk(580_644, 512)).close()
+  var larger = Device(SimulatedDisk(600_000, 512))
+  larger.write(0, body_of(forged(disk, 0, 8, u32(600_000).le_bytes()), 0))
+  expect Store.open(larger.disk) fails :damaged(0)
+}
+
+// Returns a disk whose table has a root, a few leaves and one large value, and that root.
+fn disk_with_value() -> (SimulatedDisk, u32) {
+  var store = small_store(200)
+  store.create("t")
+  store.put("t", "", [1; 600])
+  for number in 0..12 { store.put("t", asset(number), value_for(0)) }
+  store.commit()
+  disk = store.close()
+  (disk, body_of(disk, ledger_pages(disk)[4]).load_le32(2))
+}
+
+test "a large value can't go around in a circle for longer than the disk is" {
+  (genuine, root) = disk_with_value()
+  leaf = body_of(genuine, root).load_le32(6)
+  at = pointer_offsets(body_of(genuine, leaf))[0]
+  first = body_of(genuine, leaf).load_le32(at)
+  disk = forged(genuine, first, 6, first.le_bytes())
+  var store = Store.open(forged(disk, leaf, at + 4, u64(each(1 << 36, 1 << 62)).le_bytes()))
+  expect store.get("t", "") fails :damaged(first)
+}
+
+test "removing a large value can't free a node in its place" {
+  (genuine, root) = disk_with_value()
+  leaf = body_of(genuine, root).load_le32(6)
+  other_leaf = body_of(genuine, root).load_le32(pointer_offsets(body_of(genuine, root))[1])
+  at = pointer_offsets(body_of(genuine, leaf))[0]
+  var store = Store.open(forged(genuine, leaf, at, other_leaf.le_bytes()))
+  expect store.remove("t", "") fails :damaged(other_leaf)
+}
+
+test "a leaf isn't merged with itself" {
+  var store = small_store(200)
+  store.create("t")
+  for number in 0..8 { store.put("t", asset(number), value_for(0)) }
+  store.commit()
+  genuine = store.close()
+  root = body_of(genuine, ledger_pages(genuine)[4]).load_le32(2)
+
+  // The root's second child is a free page, which is where the first one will be copied to.
+  store = Store.open(genuine)
+  store.put("t", asset(0), "")
+  shadow = store.own_pages("t").max() else never
+  store =
+    Store.open(forged(genuine, root, pointer_offsets(body_of(genuine, root))[1], shadow.le_bytes()))
+  expect store.remove("t", asset(0))
+  expect store.remove("t", asset(1)) fails :damaged(_)
+}
+
 test "a scan ends, even if each branch leads to the next by all of its pointers" {
   var store = small_store()
   store.create("t")
