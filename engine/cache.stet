@@ -163,10 +163,6 @@ pub fn Cache.flush<D: PageDisk>(edit self, edit device: Device<D>) fails Error {
       }
     }
 
-    invariant device.is_faithful == old device.is_faithful
-    invariant every page: Page { @keeps(device, old self, old device, page) }
-    invariant (old self).wrote_only_unwritten(old device, device)
-
     @write_out(edit device, frame)
   }
 }

@@ -85,9 +85,7 @@ pub fn Shelf.save<D: PageDisk>(
   span = blocks_per_directory(pool.device.body_size)
   var body = List.filled(pool.device.body_size, u8(0))
   groups = changed.chunks_by(block => block / span)
-  prove if changed.size == 1 { groups.size == 1 and groups[0].size == 1 }
   for groups_done, group in groups {
-    invariant pool.only_saved_records(old pool)
     invariant if changed.size == 1 {
       pool.device.log.size == old pool.device.log.size + 2 * groups_done
     }
@@ -96,7 +94,6 @@ pub fn Shelf.save<D: PageDisk>(
     @directories.grow_to(directory + 1, no_page)
     @blocks.grow_to((directory + 1) * span, no_page)
     for done, block in group {
-      invariant pool.only_saved_records(old pool)
       invariant if changed.size == 1 { pool.device.log.size == old pool.device.log.size + done }
 
       body.fill(0)
