@@ -59,6 +59,13 @@ pub fn Release.step<D: PageDisk>(edit self, edit pool: Pool<D>) fails Error {
   page = @remnants[top].page
   next = pool.read(page, found => next_pointer(found, @remnants[top].next_place))
     else fail Error.damaged(page)
+
+  // Freeing the page may drop it from the cache, so its bytes are pinned down first.
+  spec body = pool.contents(page) else []
+  prove if pool.device.is_faithful {
+    ((old pool).contents(page) else pool.device.bodies.get(page)) == body
+  }
+
   if next.child is some(child) {
     is_too_deep = @remnants.size >= max_remnants and not next.is_last
     if child == page or pool.space.count(child) == 0 or is_too_deep { fail Error.damaged(page) }
