@@ -4,14 +4,16 @@
 - **What is a table?** The spec doesn't say. Here it's one page tree: a sorted map from byte keys to byte values, with a name. A clone is a table like any other, so it can be cloned, and can outlive its source.
 - **When does a change reach the disk?** Only `commit` makes changes durable, and it does so for all the tables at once. That goes for making a clone and for the steps of a deletion too.
 - **What should a deletion do at a damaged page?** The spec covers only power failures. Going on would leak the pages below it, so `reclaim` fails with `:damaged` each time, and later deletions wait behind it. There is no repair tool.
+- **Should a failed `open` or `format` give the disk back?** Today it's dropped. That loses a simulated disk, so a caller who wants to try again has to keep a copy.
 
 ## Rules that must always hold
 1. Writing to one clone never changes another.
 2. A page is freed exactly when its last reference is gone: never sooner, and none is leaked, even if the power fails partway through a deletion.
 3. Making a clone writes the same few pages, whatever the catalog's size.
-4. After a power failure, I get back all of my last commit, or all of the one that was under way, and never a mixture.
+4. After a power failure, I get back all of my last commit, or all of the one that was under way, and never a mixture. That goes for one during `open` too, and `format` counts as a commit.
 5. A deletion's steps are small, and it can be finished even after a restart or on a full disk.
 6. The pages that the report lists for a clone are just the ones that deleting it would free.
+7. No bytes on the disk make a call panic or hang, even if their checksums are good.
 
 ## Other rules
 - A freed page that the last commit uses can't be used again until the next commit, so a commit may cure `:disk_full`. The report counts such a page as free.
@@ -20,6 +22,7 @@
 - Deleted tables are reclaimed one at a time, oldest first. After a restart, the one that was under way goes on, and the others may be in another order.
 - Replacing or removing a large value frees its pages in that call, and not in steps.
 - Putting the value that a key already has still copies its path. Removing a key that isn't there copies nothing.
-- `open` syncs the disk, and rewrites a copy of the header that's stale or damaged.
+- `open` syncs the disk, and rewrites a copy of the header that's stale or damaged. So does `format`, to the store that it's about to replace.
+- A page with a good checksum is reported as `:damaged` if its layout or its pointers can't be right. The page that's named is where that showed, and may not be the one at fault. It's page 0 if the store's own records disagree with each other.
 - A store keeps the number of pages that its disk had when it was formatted. On a smaller disk, `open` fails with `:damaged`.
 - The list of roots never shrinks. A new table reuses a reclaimed one's slot.

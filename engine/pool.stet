@@ -26,7 +26,7 @@ pub type Pool<D: PageDisk> {
     if @cache.is_unwritten(page) { not @space.is_committed(page) }
   }
 
-  // Only a commit overwrites anything that the last commit uses.
+  // Only a commit overwrites anything that the last commit uses, and then just the header.
   claim every method except [commit, change] { @spares_commit(old self) }
 
   // Only `change` alters the bytes of a page that's in use. The law in proved.stet covers that.
