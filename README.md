@@ -59,7 +59,7 @@ test/large_catalog.stet times a catalog of a million assets, or as many as its a
 | 10 million | 3 µs | 0.4 µs | 1.3 µs | 11 µs | 3 µs |
 
 ## What's proved, and what isn't
-The proofs are about single calls that return. They don't show that a call succeeds, which is tested. They see the disk through a record of its reads, writes and syncs, which engine/device.stet keeps. That the record matches the real calls is only tested. What's said below about a page's bytes supposes that the disk gives back what it was given.
+The proofs are about calls that return, on a store that uses `SimulatedDisk`. They don't show that a call succeeds, which is tested. They see the disk through a record of its reads, writes and syncs, which engine/device.stet keeps. That the record matches the real calls is only tested. What's said below about a page's bytes supposes that the disk gives back what it was given.
 
 **Proved:**
 - **Pages.** The allocator hands out only pages that, by its own records, have no references and aren't in the last commit. Adding or dropping a reference changes that page's count by one, changes no other, and marks it to be saved. A page becomes reusable when its count reaches 0, or, if the last commit uses it, when the next commit finishes. No free page is lost or listed twice.
