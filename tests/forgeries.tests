@@ -205,6 +205,11 @@ test "a header that leaves no room for a commit, or whose lists are too long, is
   expect Store.open(forged(disk, 0, 24, [34])) fails :damaged(0)
 }
 
+test "so is an empty store's header that leaves no room for its own two copies" {
+  disk = forged(small_store(200).close(), 0, 8, u32(each(0, 1)).le_bytes())
+  expect Store.open(disk) fails :damaged(0)
+}
+
 test "so are records that contradict each other" {
   disk = genuine_disk()
   [_, count_directory, root_directory, counts, roots, _] = ledger_pages(disk) else never
