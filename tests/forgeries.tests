@@ -182,6 +182,52 @@ test "nor do several forged pointers and counts together" (seed: u16) {
   }
 }
 
+// It may be empty, or have tables that are empty, filled, cloned or reclaimed.
+fn drawn_disk(edit rng: random.Rng) -> SimulatedDisk {
+  var store = small_store(200)
+  for name in ["a", "b"][..rng.below(3)] {
+    store.create(name)
+    for _ in 0..rng.below(5) {
+      do_job(edit store, Job.all[rng.below(Job.all.size)], name) catch e {
+        expect e is :no_such_table(_) | :name_taken(_)
+      }
+    }
+  }
+
+  store.commit()
+  store.close()
+}
+
+// Takes one of a page's numbers to an edge, or fills the page from another.
+fn forged_at_random(disk: SimulatedDisk, pages: [u32], edit rng: random.Rng) -> SimulatedDisk {
+  page = pages[rng.below(pages.size)]
+  if rng.below(5) == 0 {
+    return forged(disk, page, 0, body_of(disk, pages[rng.below(pages.size)]))
+  }
+
+  body = body_of(disk, page)
+  places = List.filled_by(507, at => at).filter(at => body[at] != 0 and body[at + 1] == 0)
+  at = if places.is_empty() or rng.below(4) == 0 {
+    rng.below(40)
+  } else {
+    places[rng.below(places.size)]
+  }
+
+  forged(disk, page, at, [[0, 1, 2, body[at] -% 1, body[at] +% 1, 0xff][rng.below(6)]])
+}
+
+test "nor do forgeries of any pages, in a store at any stage of its life" (seed: u16) {
+  set_time_limit(120s)
+  var rng = random.new(seed)
+  genuine = drawn_disk(edit rng)
+  pages = List.filled_by(200, page => u32(page)).filter(page => body_of(genuine, page) != [0; 508])
+  for _ in 0..40 {
+    var disk = copy genuine
+    for _ in 0..1 + rng.below(4) { disk = forged_at_random(disk, pages, edit rng) }
+    _ = is_noticed(disk, rng.below(1_000_000))
+  }
+}
+
 test "a page whose count is 0, or can't go higher, can't be shared" {
   disk = genuine_disk()
   pages = ledger_pages(disk)
