@@ -48,9 +48,8 @@ pub fn format<D: PageDisk>(take device: Device<D>, cache_pages: CacheSize) -> Lo
 pub fn load<D: PageDisk>(take device: Device<D>, cache_pages: CacheSize) -> Loaded<D> fails Error {
   saved = Header.recover(edit device)
   if device.disk.page_count() < saved.page_count { fail Error.damaged(device.disk.page_count()) }
-  if not saved.fits(device.body_size) or saved.page_count > max_page_count(device.body_size) {
-    fail Error.damaged(0)
-  }
+  is_possible = header_pages.size <= saved.page_count <= max_page_count(device.body_size)
+  if not is_possible or not saved.fits(device.body_size) { fail Error.damaged(0) }
 
   block_size = counts_per_block(device.body_size)
   var counts = List<u32>(), list = Roots(device.body_size, saved.release)
@@ -74,7 +73,8 @@ pub fn load<D: PageDisk>(take device: Device<D>, cache_pages: CacheSize) -> Load
     (block, page, body) => { list.read_block(block, page, body) },
   )
 
-  for page in own_pages.iter() { counts.grow_to(page + 1, 0) }
+  last_own_page = own_pages.list().max() else panic("the headers are among them")
+  counts.grow_to(last_own_page + 1, 0)
   counts.truncate(saved.page_count)
   pool = Pool(device, Space(saved.page_count, block_size, counts, own_pages), cache_pages)
   ledger = Ledger { count_shelf, root_shelf }

@@ -33,7 +33,6 @@ pub type Pool<D: PageDisk> {
   claim every method except [change] { @keeps_pages_in_use(old self) }
 
 pub fn Pool.new(take device: Device<D>, take space: Space, cache_pages: CacheSize) -> Pool<D> {
-  require space.is_in_ledger(0), space.is_in_ledger(1)
   proved require space.is_in_ledger(0) and space.is_in_ledger(1)
 
   Pool { cache: Cache(device.body_size, cache_pages), device, space }

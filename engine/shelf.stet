@@ -38,6 +38,10 @@ pub fn Shelf.load<D: PageDisk>(
   edit taken: BitSet,
   visit: fn(Size, Page, [u8]) fails Error,
 ) -> Shelf fails Error {
+  claim every page: Size {
+    if (old taken).has(page) { taken.has(page) }
+  }
+
   span = blocks_per_directory(device.body_size)
   var blocks = List<Page>()
   for directory in directories {

@@ -45,6 +45,7 @@ pub fn Space.new(capacity: u32, block_size: BlockSize, counts: [u32], ledger: Bi
   require counts.size <= capacity
   claim every page in 0..counts.size {
     result.is_committed(u32(page)) == (counts[page] > 0 or ledger.has(page))
+      and result.is_in_ledger(u32(page)) == ledger.has(page)
       and (ledger.has(page) or result.count(u32(page)) == counts[page])
   }
 
