@@ -156,3 +156,7 @@ test "a store that was copied to a smaller disk is refused" {
   smaller.write(0, bytes)
   expect Store.open(smaller) fails :damaged(99)
 }
+
+test "a disk that's too small for the header has no store on it" {
+  expect Store.open(SimulatedDisk(each(0, 1))) fails :not_a_store
+}
