@@ -160,3 +160,31 @@ test "a store that was copied to a smaller disk is refused" {
 test "a disk that's too small for the header has no store on it" {
   expect Store.open(SimulatedDisk(each(0, 1))) fails :not_a_store
 }
+
+// A simulated disk fails if it's asked for a page beyond its end.
+test "a disk of any size, blank or with the start of a store, is only asked for pages that it has" {
+  var store = small_store(40), bytes = [u8(0); 512]
+  add_catalog(edit store, 20)
+  store.commit()
+  var original = store.close()
+  size = u32(each(0..40))
+  var disk = SimulatedDisk(size, 512)
+  expect Store.open(disk) fails :not_a_store
+  for page in 0..size {
+    original.read(u32(page), edit bytes)
+    disk.write(u32(page), bytes)
+  }
+
+  if size < 2 {
+    expect Store.open(disk) fails :not_a_store
+  } else {
+    expect Store.open(disk) fails :damaged(size)
+  }
+
+  // The headers take two pages, and a commit needs room for two blocks and two directories.
+  if size < 6 {
+    expect Store.format(disk) fails :disk_full
+  } else {
+    expect restarted(Store.format(disk)).tables().is_empty()
+  }
+}
