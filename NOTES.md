@@ -24,5 +24,5 @@
 - Putting the value that a key already has still copies its path. Removing a key that isn't there copies nothing.
 - `open` syncs the disk, and rewrites a copy of the header that's stale or damaged. So does `format`, to the store that it's about to replace.
 - A page with a good checksum is reported as `:damaged` if its layout or its pointers can't be right. The page that's named is where that showed, and may not be the one at fault. It's page 0 if the store's own records disagree with each other.
-- A store keeps the number of pages that its disk had when it was formatted. On a smaller disk, `open` fails with `:damaged`.
+- A store keeps the number of pages that its disk had when it was formatted. On a smaller disk, `open` fails with `:damaged`, or with `:not_a_store` if it has fewer than two pages.
 - The list of roots never shrinks. A new table reuses a reclaimed one's slot.

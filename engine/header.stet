@@ -56,6 +56,8 @@ pub spec fn write_steps() -> [Operation] { [:write(0), :sync, :write(1), :sync] 
 // Reads the newest good copy, and makes the other agree with it. Otherwise a later torn write could
 // fall back on an old commit, whose pages had been reused.
 pub fn Header.recover<D: PageDisk>(edit device: Device<D>) -> Header fails Error {
+  if device.disk.page_count() < header_pages.size { fail Error.not_a_store }
+
   // After a failed sync, the disk may be showing a header that isn't durable yet.
   device.sync()
 
