@@ -350,3 +350,27 @@ test "a scan ends, even if each branch leads to the next by all of its pointers"
   store = Store.open(disk)
   expect entries(edit store, "t") fails :damaged(root)
 }
+
+test "a report doesn't list a table's pages again for each clone, if their root's count is too low" {
+  (genuine, root) = disk_with_value()
+  var store = Store.open(genuine)
+  for run in 0..20 { store.clone("t", "{run}") }
+  store.commit()
+  disk = store.close()
+  store = Store.open(forged(disk, ledger_pages(disk)[3], 4 * Int(root), [1]))
+  expect store.report() fails :damaged(root)
+}
+
+test "a scan doesn't read a large value again for each cell that leads to it" {
+  var store = small_store(200)
+  store.create("t")
+  for number in 0..10 { store.put("t", "{number}", [1; 5000]) }
+  store.commit()
+  var disk = store.close()
+  leaf = body_of(disk, ledger_pages(disk)[4]).load_le32(2)
+  offsets = pointer_offsets(body_of(disk, leaf))
+  first = body_of(disk, leaf).load_le32(offsets[0])
+  for at in offsets { disk = forged(disk, leaf, at, first.le_bytes()) }
+  store = Store.open(disk)
+  expect entries(edit store, "t") fails :damaged(first)
+}
