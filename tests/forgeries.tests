@@ -68,7 +68,11 @@ fn do_job(edit store: TestStore, job: Job, name: Str) {
       for number in 0..40 by 3 { _ = store.get(name, asset(number + 1)) }
       _ = entries(edit store, name)
     }
-    :report => _ = store.report()
+    :report => {
+      report = store.report()
+      listed = (report.tables + report.deleted).flat_map(holding => holding.own_pages)
+      expect Set.of(listed).size == listed.size and report.shared_pages >= 0
+    }
     :rewrite => for number in 0..14 { store.put(name, asset(number * 3 + 1), value_for(number)) }
     :add => for number in 0..40 { store.put(name, "{asset(number)}+", [2; 40]) }
     :empty_forward => for number in 0..40 { store.remove(name, asset(number)) }
@@ -373,4 +377,26 @@ test "a scan doesn't read a large value again for each cell that leads to it" {
   for at in offsets { disk = forged(disk, leaf, at, first.le_bytes()) }
   store = Store.open(disk)
   expect entries(edit store, "t") fails :damaged(first)
+}
+
+test "a scan is refused if any pointer in its table is a copy of another" {
+  var store = small_store(200)
+  store.create("t")
+  for number in 0..40 { store.put("t", asset(number), value_for(number)) }
+  store.commit()
+  pages = store.own_pages("t")
+  genuine = store.close()
+  pointers = pages
+    .flat_map(page => pointer_offsets(body_of(genuine, page)).map(at => (page, at)))
+    .map(((page, at)) => (page, at, body_of(genuine, page).load_le32(at)))
+    .filter(((_, _, target)) => target != 0)
+  expect pointers.size == pages.size - 1
+
+  for (page, at, own_target) in pointers {
+    for (_, _, target) in pointers {
+      if target == own_target { continue }
+      store = Store.open(forged(genuine, page, at, target.le_bytes()))
+      expect entries(edit store, "t") fails :damaged(_)
+    }
+  }
 }
