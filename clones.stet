@@ -15,6 +15,7 @@ import ./engine/report
 import ./engine/roots { Roots, Slot }
 import ./engine/tree { Tree }
 import ./engine/values
+import ./engine/visits { Visits }
 
 pub type Error = errors.Error
 pub type Holding = report.Holding
@@ -196,31 +197,35 @@ pub fn Store.remove(edit self, name: Str, key: [u8]) -> ignorable Bool fails Err
 
 // Returns the pages that no other table can reach, in ascending order. It reads just those.
 pub fn Store.own_pages(edit self, name: Str) -> List<u32> fails Error {
-  report.own_pages(edit @pool, @roots.tree(@slot(name)).root)
+  var seen = Visits()
+  report.own_pages(edit @pool, edit seen, @roots.tree(@slot(name)).root)
 }
 
 pub fn Store.report(edit self) -> Report fails Error {
-  holdings = @tables().map(name => Holding { name, own_pages: @own_pages(name) })
+  var seen = Visits()
+  holdings = @tables().map(name => {
+    root = @roots.tree(@slot(name)).root
+    Holding { name, own_pages: report.own_pages(edit @pool, edit seen, root) }
+  })
+
   deleted = @roots.deleted_roots().map(root => {
     own_pages = if root.status is :releasing {
-      report.pages_left(edit @pool, @roots.release)
+      report.pages_left(edit @pool, edit seen, @roots.release)
     } else {
-      report.own_pages(edit @pool, root.tree.root)
+      report.own_pages(edit @pool, edit seen, root.tree.root)
     }
 
     Holding { name: root.name, own_pages }
   })
 
   Report {
-    shared_pages: @pool.space.held_pages - pages_in(holdings) - pages_in(deleted),
+    shared_pages: @pool.space.held_pages - seen.pages.size,
     ledger_pages: @ledger.page_count(),
     free_pages: @pool.space.available() + @pool.space.retired_pages(),
     tables: holdings,
     deleted,
   }
 }
-
-fn pages_in(holdings: [Holding]) -> Int { holdings.sum(holding => holding.own_pages.size) }
 
 // Checks
 

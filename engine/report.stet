@@ -6,6 +6,7 @@ import ./errors { Error }
 import ./pool { Pool }
 import ./release { Release }
 import ./space { Page }
+import ./visits { Visits }
 
 pub data Holding {
   name: Text,
@@ -39,30 +40,39 @@ Report is Shown {
   }
 }
 
-pub fn own_pages<D: PageDisk>(edit pool: Pool<D>, root: Page) -> List<Page> fails Error {
-  unshared_pages(edit pool, [root]).sorted()
+pub fn own_pages<D: PageDisk>(edit pool: Pool<D>, edit seen: Visits, root: Page) -> List<Page>
+    fails Error {
+  unshared_pages(edit pool, edit seen, [root]).sorted()
 }
 
 // The pages that a release has still to free.
-pub fn pages_left<D: PageDisk>(edit pool: Pool<D>, release: Release) -> List<Page> fails Error {
+pub fn pages_left<D: PageDisk>(
+  edit pool: Pool<D>,
+  edit seen: Visits,
+  release: Release,
+) -> List<Page> fails Error {
   var pointers = List<Page>()
   for remnant in release.remnants {
+    seen.add(remnant.page)
     pool.read(remnant.page, found => found.add_pointers(remnant.next_place, edit pointers))
   }
 
-  (release.remnants.map(remnant => remnant.page) + unshared_pages(edit pool, pointers)).sorted()
+  (
+    release.remnants.map(remnant => remnant.page) + unshared_pages(edit pool, edit seen, pointers)
+  ).sorted()
 }
 
 // A count of 1 doesn't make a page a tree's own, since counts are lazy and a page above it may be
 // shared. It has to be 1 all the way from the root. So this reads only the pages that it returns.
-fn unshared_pages<D: PageDisk>(edit pool: Pool<D>, take pointers: List<Page>) -> List<Page>
-    fails Error {
+fn unshared_pages<D: PageDisk>(
+  edit pool: Pool<D>,
+  edit seen: Visits,
+  take pointers: List<Page>,
+) -> List<Page> fails Error {
   var owned = List<Page>()
   while pointers.pop() is some(page) {
     if pool.space.count(page) > 1 { continue }
-
-    // Forged pointers could go around in a circle.
-    if owned.size >= pool.space.held_pages { fail Error.damaged(page) }
+    seen.add(page)
     owned.push(page)
     pool.read(page, found => found.add_pointers(0, edit pointers))
   }

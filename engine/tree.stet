@@ -8,6 +8,7 @@ import ./node { Kind, Node }
 import ./pool { Pool }
 import ./space { Page }
 import ./values
+import ./visits { Visits }
 
 // A branch has at least two children, and a disk has fewer than 2^32 pages.
 pub const max_height = 32
@@ -74,7 +75,9 @@ pub fn Path.value<D: PageDisk>(self, edit pool: Pool<D>) -> List<u8>? fails Erro
     (copy node.payload_of(cell), node.pointer_of(cell) is not none)
   })
 
-  if is_large { values.load(edit pool, payload) } else { payload }
+  if not is_large { return payload }
+  var seen = Visits()
+  values.load(edit pool, edit seen, payload)
 }
 
 // Sets the value of the key that the path was found for.
@@ -116,9 +119,10 @@ pub fn Path.scan<D: PageDisk, E>(
   edit pool: Pool<D>,
   visit: fn([u8], [u8]) -> Bool fails E,
 ) fails Error | E {
-  // Only forged pointers could lead to more leaves than there are pages.
-  for _ in 0..pool.space.held_pages {
+  var seen = Visits()
+  loop {
     leaf = @steps[@height - 1]
+    seen.add(leaf.page)
 
     // Reading a large value could push the leaf out of the cache.
     snapshot = pool.snapshot(leaf.page)
@@ -128,7 +132,7 @@ pub fn Path.scan<D: PageDisk, E>(
       wants_more = if node.pointer_of(cell) is none {
         visit(node.key_of(cell), node.payload_of(cell))
       } else {
-        visit(node.key_of(cell), values.load(edit pool, node.payload_of(cell)))
+        visit(node.key_of(cell), values.load(edit pool, edit seen, node.payload_of(cell)))
       }
 
       if not wants_more { return }
@@ -136,8 +140,6 @@ pub fn Path.scan<D: PageDisk, E>(
 
     if not @advance(edit pool) { return }
   }
-
-  fail Error.damaged(@steps[0].page)
 }
 
 // Moves to the start of the next leaf, and returns false if there is none.

@@ -9,6 +9,7 @@ import ./node
 import ./pool { Pool }
 import ./release { Release }
 import ./space { Page }
+import ./visits { Visits }
 
 pub fn max_key_size(body_size: Size) -> Int { node.max_key_size(body_size) }
 
@@ -38,15 +39,13 @@ pub fn store<D: PageDisk>(edit pool: Pool<D>, key: [u8], value: [u8]) -> List<u8
 }
 
 // Reads a large value, given its cell's payload.
-pub fn load<D: PageDisk>(edit pool: Pool<D>, payload: [u8]) -> List<u8> fails Error {
+pub fn load<D: PageDisk>(edit pool: Pool<D>, edit seen: Visits, payload: [u8]) -> List<u8>
+    fails Error {
   var page = payload.load_le32(0)
   size = Size.of(payload.load_le64(4)) else fail Error.damaged(page)
-  if size > pool.space.held_pages * node.capacity(pool.device.body_size) {
-    fail Error.damaged(page)
-  }
-
   var value = List<u8>()
   while value.size < size {
+    seen.add(page)
     page = pool.read(page, found => {
       if found.kind() is not :overflow { fail Error.damaged(page) }
       value.extend(found.overflow_piece().first_items(size - value.size))

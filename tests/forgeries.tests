@@ -297,7 +297,7 @@ fn disk_with_value() -> (SimulatedDisk, u32) {
   (disk, body_of(disk, ledger_pages(disk)[4]).load_le32(2))
 }
 
-test "a large value can't go around in a circle for longer than the disk is" {
+test "a large value can't go around in a circle" {
   (genuine, root) = disk_with_value()
   leaf = body_of(genuine, root).load_le32(6)
   at = pointer_offsets(body_of(genuine, leaf))[0]
@@ -352,7 +352,7 @@ test "a scan ends, even if each branch leads to the next by all of its pointers"
   }
 
   store = Store.open(disk)
-  expect entries(edit store, "t") fails :damaged(root)
+  expect entries(edit store, "t") fails :damaged(leaf)
 }
 
 test "a report doesn't list a table's pages again for each clone, if their root's count is too low" {
