@@ -286,6 +286,16 @@ test "so is a header with more pages than it could list the counts of" {
   expect Store.open(larger.disk) fails :damaged(0)
 }
 
+test "so is a block of counts that's far beyond all that the store has used" {
+  var store = small_store(580_644)
+  store.create("t")
+  store.commit()
+  disk = store.close()
+  [_, count_directory, _, counts, _] = ledger_pages(disk) else never
+  moved = forged(forged(disk, count_directory, 0, [0; 4]), count_directory, 400, counts.le_bytes())
+  expect Store.open(moved) fails :damaged(0)
+}
+
 // Returns a disk whose table has a root, a few leaves and one large value, and that root.
 fn disk_with_value() -> (SimulatedDisk, u32) {
   var store = small_store(200)
