@@ -46,6 +46,12 @@ pub fn format<D: PageDisk>(take device: Device<D>, cache_pages: CacheSize) -> Lo
 }
 
 pub fn load<D: PageDisk>(take device: Device<D>, cache_pages: CacheSize) -> Loaded<D> fails Error {
+  // Whatever the records say, the memory for the pages' counts is in proportion to their own size.
+  claim if succeeds {
+    result.pool.space.tracked_pages()
+      <= result.ledger.page_count() * (result.pool.space.block_size + 2)
+  }
+
   saved = Header.recover(edit device)
   if device.disk.page_count() < saved.page_count { fail Error.damaged(device.disk.page_count()) }
   is_possible = header_pages.size <= saved.page_count <= max_page_count(device.body_size)

@@ -43,6 +43,7 @@ pub type Space {
 // Starts from what a commit recorded. The pages past the end of `counts` are free.
 pub fn Space.new(capacity: u32, block_size: BlockSize, counts: [u32], ledger: BitSet) -> Space {
   require counts.size <= capacity
+  claim result.tracked_pages() == counts.size and result.block_size == block_size
   claim every page in 0..counts.size {
     result.is_committed(u32(page)) == (counts[page] > 0 or ledger.has(page))
       and result.is_in_ledger(u32(page)) == ledger.has(page)
@@ -223,6 +224,9 @@ pub spec fn Space.is_committed(self, page: Page) -> Bool {
     :retired | :ledger => true
   }
 }
+
+// The number of pages that take up memory.
+pub spec fn Space.tracked_pages(self) -> Int { @states.size }
 
 // Whether a page is one of those that allocate chooses from.
 spec fn Space.is_reusable(self, page: Page) -> Bool {
