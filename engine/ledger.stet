@@ -12,7 +12,8 @@ import ./header { Header, header_pages, max_directories }
 import ./pool { Pool }
 import ./roots { Roots }
 import ./shelf { Shelf, blocks_per_directory, pages_for }
-import ./space { Space }
+import ./space { BlockSize, Page, Space }
+import ./visits { Visits }
 
 pub type Ledger { count_shelf: Shelf, root_shelf: Shelf }
 
@@ -58,16 +59,18 @@ pub fn load<D: PageDisk>(take device: Device<D>, cache_pages: CacheSize) -> Load
   if not is_possible or not saved.fits(device.body_size) { fail Error.damaged(0) }
 
   block_size = counts_per_block(device.body_size)
-  var counts = List<u32>(), list = Roots(device.body_size, saved.release)
-  var own_pages = BitSet.of(header_pages.map(page => Size(page)))
+  var count_blocks = List<(Size, List<u8>)>(), list = Roots(device.body_size, saved.release)
+  var seen = Visits()
+  seen.add(0)
+  seen.add(1)
   count_shelf = Shelf.load(
     edit device,
     saved.count_directories,
     saved.page_count,
-    edit own_pages,
+    edit seen,
     (block, page, body) => {
       if block * block_size >= saved.page_count { fail Error.damaged(page) }
-      read_counts(edit counts, block, body)
+      count_blocks.push((block, copy body))
     },
   )
 
@@ -75,20 +78,48 @@ pub fn load<D: PageDisk>(take device: Device<D>, cache_pages: CacheSize) -> Load
     edit device,
     saved.root_directories,
     saved.page_count,
-    edit own_pages,
+    edit seen,
     (block, page, body) => { list.read_block(block, page, body) },
   )
 
-  last_own_page = own_pages.list().max() else panic("the headers are among them")
-  counts.grow_to(last_own_page + 1, 0)
-  counts.truncate(saved.page_count)
-  pool = Pool(device, Space(saved.page_count, block_size, counts, own_pages), cache_pages)
   ledger = Ledger { count_shelf, root_shelf }
+  pages = saved_space(saved.page_count, block_size, count_blocks, seen.pages.keys(), ledger)
+  pool = Pool(device, pages, cache_pages)
   if not list.agrees_with_release() or ledger.room(pool, list.block_count(0)) < 0 {
     fail Error.damaged(0)
   }
 
   Loaded { pool, roots: list, ledger }
+}
+
+fn saved_space(
+  capacity: u32,
+  block_size: BlockSize,
+  take count_blocks: List<(Size, List<u8>)>,
+  own_pages: [Page],
+  ledger: Ledger,
+) -> Space fails Error {
+  proved require capacity >= 2 and own_pages.has(0) and own_pages.has(1)
+  claim if succeeds {
+    result.is_in_ledger(0)
+      and result.is_in_ledger(1)
+      and result.block_size == block_size
+      and result.tracked_pages() <= ledger.page_count() * (block_size + 2)
+  }
+
+  last_own_page = own_pages.max() else panic("the headers are among them")
+  counted_pages = if count_blocks.last() is some((last, _)) { (last + 1) * block_size } else { 0 }
+  used_pages = min(max(Int(last_own_page) + 1, counted_pages), capacity)
+
+  // A store goes further up its disk only when no lower page is free. So each page that it has used
+  // is in a saved block of counts, or was one of the ledger's two copies during some commit.
+  if used_pages > ledger.page_count() * (block_size + 2) { fail Error.damaged(0) }
+
+  var counts = List<u32>()
+  for (block, body) in take count_blocks { read_counts(edit counts, block, body) }
+  counts.grow_to(used_pages, 0)
+  counts.truncate(used_pages)
+  Space(capacity, block_size, counts, BitSet.of(own_pages.map(page => Size(page))))
 }
 
 pub fn Ledger.commit<D: PageDisk>(edit self, edit pool: Pool<D>, edit list: Roots) fails Error {

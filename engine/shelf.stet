@@ -4,12 +4,12 @@
 // The store's header points to directory pages, and those point to the blocks. The depth is fixed,
 // so changing a block costs two writes however large the array is.
 
-import bitset { BitSet }
 import ../disk { PageDisk }
 import ./device { Device }
 import ./errors { Error }
 import ./pool { Pool }
 import ./space { Page, Space }
+import ./visits { Visits }
 
 // Stands for a block or a directory that has never been written, and so is all zeros.
 const no_page: Page = 0
@@ -30,16 +30,16 @@ pub fn pages_for(block_count: Int, body_size: Size) -> Int {
 }
 
 // Reads a shelf, and calls visit with the number, page and contents of each block, in order. Its
-// pages are added to `taken`, and mustn't be there already.
+// pages are added to `seen`, and mustn't be there already.
 pub fn Shelf.load<D: PageDisk>(
   edit device: Device<D>,
   directories: [Page],
   disk_pages: u32,
-  edit taken: BitSet,
+  edit seen: Visits,
   visit: fn(Size, Page, [u8]) fails Error,
 ) -> Shelf fails Error {
-  claim every page: Size {
-    if (old taken).has(page) { taken.has(page) }
+  claim every page: Page {
+    if (old seen).pages.has(page) { seen.pages.has(page) }
   }
 
   span = blocks_per_directory(device.body_size)
@@ -48,7 +48,7 @@ pub fn Shelf.load<D: PageDisk>(
     if directory == no_page {
       blocks.grow_by(span, no_page)
     } else {
-      listed = read_once(edit device, directory, disk_pages, edit taken)[..4 * span]
+      listed = read_once(edit device, directory, disk_pages, edit seen)[..4 * span]
         .load_le32s(page => page)
       if listed.all(page => page == no_page) { fail Error.damaged(directory) }
       blocks.extend(listed)
@@ -57,7 +57,7 @@ pub fn Shelf.load<D: PageDisk>(
 
   for block, page in blocks {
     if page != no_page {
-      visit(block, page, read_once(edit device, page, disk_pages, edit taken))
+      visit(block, page, read_once(edit device, page, disk_pages, edit seen))
     }
   }
 
@@ -69,9 +69,10 @@ fn read_once<D: PageDisk>(
   edit device: Device<D>,
   page: Page,
   disk_pages: u32,
-  edit taken: BitSet,
+  edit seen: Visits,
 ) -> List<u8> fails Error {
-  if page >= disk_pages or not taken.add(page) { fail Error.damaged(page) }
+  if page >= disk_pages { fail Error.damaged(page) }
+  seen.add(page)
   device.read(page)
 }
 

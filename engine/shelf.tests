@@ -19,12 +19,12 @@ fn Shelf.commit(edit self, edit pool: TestPool, changed: [Size], byte: u8) -> ig
 
 fn saved_bytes(pool: TestPool, directories: [Page]) -> List<(Size, u8)> {
   var reader = copy pool.device, found = List<(Size, u8)>()
-  var taken = BitSet()
+  var seen = Visits()
   _ = Shelf.load(
     edit reader,
     directories,
     100,
-    edit taken,
+    edit seen,
     (block, _, body) => found.push((block, body[0])),
   )
   found
@@ -37,9 +37,9 @@ test "a shelf reads back, even with gaps between its blocks and its directories"
   expect saved_bytes(pool, shelf.directories) == [(0, 1), (5, 2), (126, 1), (127, 2), (600, 1)]
   expect shelf.page_count == 8 and pool.space.available() == 98 - 8
 
-  var reader = copy pool.device, taken = BitSet()
-  loaded = Shelf.load(edit reader, shelf.directories, 100, edit taken, (_, _, _) => {})
-  expect loaded == shelf and taken.count() == 8
+  var reader = copy pool.device, seen = Visits()
+  loaded = Shelf.load(edit reader, shelf.directories, 100, edit seen, (_, _, _) => {})
+  expect loaded == shelf and seen.pages.size == 8
 }
 
 test "changing a block writes two pages, and leaves the old version readable" {
