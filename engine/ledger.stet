@@ -154,6 +154,8 @@ fn in_order(blocks: BitSet) -> List<Size> {
 }
 
 fn write_counts(pages: Space, block: Size, edit body: [u8]) {
+  require 4 * pages.block_size <= body.size, block <= pages.capacity
+  claim never panics
   claim every index in 0..pages.block_size {
     page = block * pages.block_size + index
     page <= u32.max_value() and body.load_le32(4 * index) == pages.count(u32(page))
