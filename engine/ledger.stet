@@ -158,11 +158,13 @@ fn write_counts(pages: Space, block: Size, edit body: [u8]) {
   claim never panics
   claim every index in 0..pages.block_size {
     page = block * pages.block_size + index
-    page <= u32.max_value() and body.load_le32(4 * index) == pages.count(u32(page))
+    body.load_le32(4 * index) == if page <= u32.max_value() { pages.count(u32(page)) } else { 0 }
   }
 
+  // The last block of the largest disk runs past the highest page number.
   for index in 0..pages.block_size {
-    body.store_le32(4 * index, pages.count(u32(block * pages.block_size + index)))
+    page = Page.of(block * pages.block_size + index)
+    body.store_le32(4 * index, page.map(number => pages.count(number)) else 0)
   }
 }
 
