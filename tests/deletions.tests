@@ -76,6 +76,19 @@ test "a deleted table's name is free at once, and the report still shows its pag
   expect "{report}".contains("run alone (deleted)")
 }
 
+test "deleted tables are reclaimed oldest first" {
+  var store = small_store()
+  for name in ["a", "b", "c"] { store.create(name) }
+  order: List<Text> = ["b", "c", "a"]
+  for name in order { store.delete(name) }
+  for done in 0..3 {
+    expect store.report().deleted.map(holding => holding.name) == order[done..]
+    store.reclaim(2)
+  }
+
+  expect store.reclaim(0)
+}
+
 test "a full disk can be reclaimed, and then holds as much again" {
   var store = small_store(300), sizes = List<Int>()
   for _ in 0..3 {
