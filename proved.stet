@@ -1,7 +1,8 @@
 // Laws about several calls in a row, which are made here so that they can be proved.
 
 import ./clones { Store }
-import ./disk { PageDisk }
+import ./disk { PageDisk, SimulatedDisk }
+import ./engine/device { Device }
 import ./engine/errors { Error }
 import ./engine/pool { Pool }
 
@@ -29,4 +30,34 @@ pub fn change_a_page<D: PageDisk>(edit pool: Pool<D>, page: u32, bytes: [u8]) fa
   claim identical(pool.space, old pool.space) and pool.spares_commit(old pool)
 
   pool.change(page).copy_from(bytes)
+}
+
+// The other claims see the disk through a device's record. These three tie that to the real calls.
+
+pub fn write_a_page(edit device: Device<SimulatedDisk>, page: u32, body: [u8]) fails Error {
+  claim before SimulatedDisk.write(_, written, bytes) {
+    written == page and bytes.starts_with(body)
+  }
+
+  claim SimulatedDisk.write.calls.size == 1 and succeeds == SimulatedDisk.write returned _
+  claim device.log == old device.log + [:write(page)] and device.bodies.get(page) == body
+
+  device.write(page, body)
+}
+
+pub fn sync_the_disk(edit device: Device<SimulatedDisk>) fails Error {
+  claim SimulatedDisk.write never called and succeeds == SimulatedDisk.sync returned _
+  claim device.log == if succeeds { old device.log + [:sync] } else { old device.log }
+
+  device.sync()
+}
+
+pub fn read_a_page(edit device: Device<SimulatedDisk>, page: u32, edit bytes: [u8]) fails Error {
+  claim before SimulatedDisk.read(_, wanted, _) { wanted == page }
+  claim SimulatedDisk.write never called and device.log == old device.log
+  claim if succeeds {
+    SimulatedDisk.read returned _ and device.bodies.get(page) == bytes[..device.body_size]
+  }
+
+  device.read_into(page, edit bytes)
 }

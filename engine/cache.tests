@@ -33,7 +33,9 @@ test "a cache of any size holds what a map does" (frames: FewFrames, steps: List
       :reopen => {
         cache.flush(edit device)
         device.sync()
-        device.disk.restart_with(_ => :lost)
+        var closed = device.close()
+        closed.restart_with(_ => :lost)
+        device = Device(closed)
         cache = Cache(508, frames)
       }
     }

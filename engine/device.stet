@@ -2,7 +2,7 @@
 // each page that's written and checked on each that's read.
 
 import crc
-import ../disk { DiskError, PageDisk }
+import ../disk { DiskError, PageDisk, SimulatedDisk }
 import ./errors { Error }
 import ./space { Page }
 
@@ -11,7 +11,7 @@ pub const checksum_size = 4
 pub type Operation = write(Page) | sync
 
 pub type Device<D: PageDisk> {
-  pub disk: D,
+  pub readonly disk: D,
   pub readonly body_size: Size,
   buffer: List<u8>,  // For the page that's being written.
 
@@ -19,7 +19,7 @@ pub type Device<D: PageDisk> {
   pub readonly has_failed: Bool = false,
 
   // A proof can't look inside a disk, so the claims are about this record of the calls made to it.
-  // The log has each write that was tried, and each sync that succeeded.
+  // The log has each write that was tried, and each sync that succeeded (see proved.stet).
   pub readonly log: ProofOnly<List<Operation>> = proof_only([]),
 
   // Each page's body, as it was last read or written.
@@ -32,6 +32,12 @@ pub type Device<D: PageDisk> {
 pub fn Device.new(take disk: D) -> Device<D> {
   page_size = disk.page_size()
   Device { disk, body_size: page_size - checksum_size, buffer: List.filled(page_size, 0) }
+}
+
+pub fn Device.close(take self) -> D { take @disk }
+
+pub fn cut_power_after(edit device: Device<SimulatedDisk>, operations: Size) {
+  device.disk.cut_power_after(operations)
 }
 
 // Returns a page's body.

@@ -1,4 +1,5 @@
 import ../disk { Fate, SimulatedDisk }
+import ./device { cut_power_after }
 
 fn sample(number: u32) -> Header {
   size = max_directories(508)
@@ -16,31 +17,39 @@ fn device_with(header: Header) -> Device<SimulatedDisk> {
   written
 }
 
+fn restarted(take device: Device<SimulatedDisk>, fate: Fate) -> Device<SimulatedDisk> {
+  var closed = device.close()
+  closed.restart_with(_ => fate)
+  Device(closed)
+}
+
 test "a write that's cut short leaves the old header or the new one, in both copies" {
   var device = device_with(sample(10))
   operations = each(0..4)
   fate = each(Fate.kept, :lost, :torn(20))
-  device.disk.cut_power_after(operations)
+  cut_power_after(edit device, operations)
   expect sample(20).write(edit device) fails :disk_failed(_)
-  device.disk.restart_with(_ => fate)
+  device = restarted(device, fate)
 
   expected = sample(if operations >= 2 or (operations == 1 and fate is :kept) { 20 } else { 10 })
   expect Header.recover(edit device) == expected
 
   // Either copy is now enough.
-  device.disk.write(u32(each(0, 1)), [0xff; 512])
+  var damaged = device.close()
+  damaged.write(u32(each(0, 1)), [0xff; 512])
+  device = Device(damaged)
   expect Header.recover(edit device) == expected
 }
 
 test "a header that has been read can't then be lost" {
   var device = device_with(sample(10))
-  device.disk.cut_power_after(3)
+  cut_power_after(edit device, 3)
   expect sample(20).write(edit device) fails :disk_failed(_)
 
   // The disk recovers by itself, and still shows the write that it didn't sync.
-  device.disk.cut_power_after(99)
+  cut_power_after(edit device, 99)
   expect Header.recover(edit device) == sample(20)
-  device.disk.restart_with(_ => :lost)
+  device = restarted(device, :lost)
   expect decode(device.read(1)) == sample(20)
 }
 

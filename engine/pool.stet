@@ -6,7 +6,7 @@
 
 import ../disk { PageDisk, SimulatedDisk }
 import ./cache { Cache, CacheSize }
-import ./device { Device }
+import ./device as devices { Device }
 import ./errors { Error }
 import ./header { Header, header_pages, write_steps }
 import ./node { Node, Snapshot, place_count, pointers_to }
@@ -38,10 +38,10 @@ pub fn Pool.new(take device: Device<D>, take space: Space, cache_pages: CacheSiz
   Pool { cache: Cache(device.body_size, cache_pages), device, space }
 }
 
-pub fn Pool.close(take self) -> D { take @device.disk }
+pub fn Pool.close(take self) -> D { (take @device).close() }
 
 pub fn cut_power_after(edit pool: Pool<SimulatedDisk>, operations: Size) {
-  pool.device.disk.cut_power_after(operations)
+  devices.cut_power_after(edit pool.device, operations)
 }
 
 // The trees' pages

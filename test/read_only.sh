@@ -1,5 +1,6 @@
 #!/bin/sh
-# Checks that the compiler refuses each way around the check that a changed page is private.
+# Checks that the compiler refuses each way around the check that a changed page is private, and
+# around the device's record of its writes.
 set -eu
 mkdir -p tmp
 file=tmp/misuse_$$.stet
@@ -8,9 +9,10 @@ trap 'rm -f "$file"' EXIT
 check() {
   cat > "$file" <<END
 import ../disk { SimulatedDisk }
+import ../engine/device { Device }
 import ../engine/pool { Pool }
 
-pub fn poke(edit pool: Pool<SimulatedDisk>) { $1 }
+pub fn poke(edit pool: Pool<SimulatedDisk>, edit device: Device<SimulatedDisk>) { $1 }
 END
   stet check "$file" 2>&1
 }
@@ -22,8 +24,9 @@ refuse() {
   fi
 }
 
-check 'pool.change(2).fill(0)'
+check 'pool.change(2).fill(0); device.write(2, [0; 508])'
 refuse 'pool.read(2, found => found.body.fill(0))'
 refuse 'pool.cache.forget(2)'
 refuse 'pool.device.write(2, [0; 508])'
 refuse 'pool.space.drop_reference(2)'
+refuse 'device.disk.write(2, [0; 512])'
