@@ -157,7 +157,10 @@ pub fn Space.drop_reference(edit self, page: Page) {
 pub fn Space.allocate_for_ledger(edit self) -> Page {
   require @available() > 0
   claim result < @capacity and (old self).count(result) == 0 and not (old self).is_committed(result)
-  claim @is_committed(result) and @keeps_counts_and_commit(old self)
+  claim @keeps_counts_and_commit(old self)
+  claim every page: Page {
+    @is_in_ledger(page) == (page == result or (old self).is_in_ledger(page))
+  }
 
   take_free(edit @states, edit @free, :ledger)
 }
@@ -165,6 +168,9 @@ pub fn Space.allocate_for_ledger(edit self) -> Page {
 pub fn Space.retire_from_ledger(edit self, page: Page) {
   require @state(page) is :ledger
   claim @keeps_counts_and_commit(old self)
+  claim every other: Page {
+    @is_in_ledger(other) == (other != page and (old self).is_in_ledger(other))
+  }
 
   @states[page] = :retired
   @retired.push(page)
@@ -249,6 +255,7 @@ spec fn lists_each_once(pages: [Page], states: [State], state: State) -> Bool {
 spec fn Space.changed_only(self, before: Space, page: Page) -> Bool {
   (every other: Page { other == page or @count(other) == before.count(other) })
     and (every other: Page { @is_committed(other) == before.is_committed(other) })
+    and (every other: Page { @is_in_ledger(other) == before.is_in_ledger(other) })
     and @changed_blocks.has(Int(page) / @block_size)
     and every block: Size {
       if before.changed_blocks.has(block) { @changed_blocks.has(block) }
