@@ -26,6 +26,9 @@ pub type CacheSize = cache.CacheSize
 pub const max_name_size = roots.max_name_size
 pub const default_cache_pages = 16_384
 
+// The pool's other methods are proved to spare the last commit, so no other call can harm it.
+claim never uses Pool.commit except [Store.commit]
+
 // All the tables on one disk. Changes can be read at once, but only a commit makes them durable.
 //
 // A call that's refused changes nothing. But once the disk has failed, or a change has run into a
