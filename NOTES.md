@@ -3,8 +3,9 @@
 ## Open questions about the spec
 - **What is a table?** The spec doesn't say. Here it's one page tree: a sorted map from byte keys to byte values, with a name. A clone is a table like any other, so it can be cloned, and can outlive its source.
 - **When does a change reach the disk?** Only `commit` makes changes durable, and it does so for all the tables at once. That goes for making a clone and for the steps of a deletion too.
-- **What should a deletion do at a damaged page?** The spec covers only power failures. Going on would leak the pages below it, so `reclaim` fails with `:damaged` each time, and later deletions wait behind it. There is no repair tool.
-- **Should a failed `open` or `format` give the disk back?** Today it's dropped. That loses a simulated disk, so a caller who wants to try again has to keep a copy.
+- **What should a deletion do at a damaged page?** The spec covers only power failures. Going on would leak the pages below it, so `reclaim` fails with `:damaged` each time, and later deletions wait behind it for good, even after a restart. `report` fails too, and there is no repair tool. The alternative is to skip the page, leak what's below it and report that.
+- **Should a failed `open` or `format` give the disk back?** Today it's dropped. That loses a simulated disk, so a caller who wants to try again has to keep a copy of all of it. The alternative is a failure that holds the disk, which changes both calls' types.
+- **Should `open` recount the references?** Today it reads only the store's own records. So a pointer or a count that was forged with a good checksum can go unnoticed, and let one table change another. The alternative is to read every page in use.
 
 ## Rules that must always hold
 1. Writing to one clone never changes another.
@@ -23,6 +24,6 @@
 - Replacing or removing a large value frees its pages in that call, and not in steps.
 - Putting the value that a key already has still copies its path. Removing a key that isn't there copies nothing.
 - `open` syncs the disk, and rewrites a copy of the header that's stale or damaged. So does `format`, to the store that it's about to replace.
-- A page with a good checksum is reported as `:damaged` if its layout or its pointers can't be right. The page that's named is where that showed, and may not be the one at fault. It's page 0 if the store's own records disagree with each other.
+- A page with a good checksum is reported as `:damaged` if its layout or its pointers can't be right. That includes a page that one `get`, `scan`, `own_pages` or `report` reaches twice. The page that's named is where that showed, and may not be the one at fault. It's page 0 if the store's own records disagree with each other.
 - A store keeps the number of pages that its disk had when it was formatted. On a smaller disk, `open` fails with `:damaged`, or with `:not_a_store` if it has fewer than two pages.
-- The list of roots never shrinks. A new table reuses a reclaimed one's slot.
+- The list of roots never shrinks. A new table reuses a reclaimed one's slot, so a deleted table counts toward `:too_many_tables` until it's reclaimed.

@@ -59,23 +59,27 @@ test/large_catalog.stet times a catalog of a million assets, or as many as its a
 | 10 million | 3 µs | 0.4 µs | 1.3 µs | 11 µs | 3 µs |
 
 ## What's proved, and what isn't
-The proofs are about calls that return, on a store that uses `SimulatedDisk`. They don't show that a call succeeds, which is tested. They see the disk through a record of its reads, writes and syncs, which engine/device.stet keeps. That the record matches the real calls is only tested. What's said below about a page's bytes supposes that the disk gives back what it was given.
+The proofs are about calls that return, on a store that uses `SimulatedDisk`. They don't show that a call succeeds, which is tested. What's said below about a page's bytes supposes that the disk gives back what it was given. Which pages "the last commit uses" is judged by the allocator's own records.
 
 **Proved:**
-- **Pages.** The allocator hands out only pages that, by its own records, have no references and aren't in the last commit. Adding or dropping a reference changes that page's count by one, changes no other, and marks it to be saved. A page becomes reusable when its count reaches 0, or, if the last commit uses it, when the next commit finishes. No free page is lost or listed twice.
+- **Pages.** The allocator hands out only pages that have no references and aren't in the last commit. Adding or dropping a reference changes that page's count by one, changes no other, and marks it to be saved. A page becomes reusable when its count reaches 0, or, if the last commit uses it, when the next commit finishes. No free page is lost or listed twice.
 - **Changing a page.** A tree can change a page only if its count is 1 and the last commit doesn't use it, and that changes no other page's bytes. Nothing else alters a page while it's in use, and that includes its leaving the cache.
 - **Copying a shared page** gives a private page with the same bytes. Each of its pointers raises that child's count by one, the original's falls by one, and no other count changes.
 - **A step of a deletion's walk** passes at most one pointer and skips none. It drops just that reference, or takes it over if it's the child's last. It frees the page that it's in when it reaches that page's end, and frees no other. If it fails, no count has changed.
 - **`clone`** doesn't touch the disk or the cache. If it succeeds, the new table has its source's root, whose count is one higher, and no other count has changed. If there was nothing else to commit, it and its commit write exactly six pages (proved.stet).
 - **A commit's order.** It first writes only pages that the last commit doesn't use. When no changed tree page is left, it syncs, writes the first header, syncs, writes the second and syncs. One that fails has done some of that, in the same order. Between commits, an open store writes nothing that the last commit uses.
+- **The disk's calls.** The proofs above count writes and syncs in a record that engine/device.stet keeps. Each write there is one real write, of those bytes to that page, and each sync there is a real one that succeeded (proved.stet).
 - **What's saved.** A header and a table's slot each decode to what was encoded, and a block of counts is written and read in full.
+- **An opened store** has set its headers' pages aside, and keeps track of a number of pages that's in proportion to the size of its records, whatever they say.
 - **The check of a node's layout** never panics, whatever its bytes.
 
-**Checked at run time:** that a page is private, on each change to it. Each page that's read is checked against its checksum, and a tree's page also for its layout and for having a reference. Outside engine/pool.stet, the compiler refuses other ways to change a page or a count, and test/read_only.sh tries some.
+**Checked at run time:** that a page is private, on each change to it. Each page that's read is checked against its checksum, and a tree's page also for its layout and for having a reference. The compiler lets a tree change a page or a count only through engine/pool.stet, and lets only engine/device.stet write to the disk. test/read_only.sh tries some other ways.
 
 **Only tested:**
 - That the trees put those steps together correctly. They have to copy a path from the root down, and keep each pointer through a split or a merge. So it's only tested that every count equals the number of pointers, and with that, that clones stay apart and no page is leaked or freed early.
-- That a commit saves each block that changed and a header that points to them, and all of `open` and `format`, which is to say recovery.
+- The list of roots: that a call leaves the other tables' entries in it alone, and that `reclaim` starts its walk at a deleted table's root and carries it to the end.
+- That a commit saves each block that changed and a header that points to them, and gives up just the old blocks that those replace. So it's only tested that the allocator's records match the last commit on the disk.
+- The rest of `open`, and all of `format`, which is to say recovery.
 - The report, the tables' contents and order, and that a full disk keeps enough room for a commit.
 - That a page which was forged with a good checksum, before the store was opened, makes no call panic or hang. It fails with `:damaged` or goes unnoticed, and then it can give wrong answers, even in other tables.
 
