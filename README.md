@@ -70,7 +70,7 @@ The proofs are about calls that return, on a store that uses `SimulatedDisk`. Th
 - **A commit's order.** It first writes only pages that the last commit doesn't use. When no changed tree page is left, it syncs, writes the first header, syncs, writes the second and syncs. One that fails has done some of that, in the same order. Between commits, an open store writes nothing that the last commit uses.
 - **The disk's calls.** The proofs above count writes and syncs in a record that engine/device.stet keeps. Each write there is one real write, of those bytes to that page, and each sync there is a real one that succeeded (proved.stet).
 - **What's saved.** A header and a table's slot each decode to what was encoded, and a block of counts is written and read in full.
-- **An opened store** has set its headers' pages aside, and keeps track of a number of pages that's in proportion to the size of its records, whatever they say.
+- **`open`** succeeds only if the headers' pages are set aside, and the number of pages that it has to keep track of is in proportion to the size of the store's records. It checks both on every call. That it accepts every genuine store is only tested.
 - **The check of a node's layout** never panics, whatever its bytes.
 
 **Checked at run time:** that a page is private, on each change to it. Each page that's read is checked against its checksum, and a tree's page also for its layout and for having a reference. The compiler lets a tree change a page or a count only through engine/pool.stet, and lets only engine/device.stet write to the disk. test/read_only.sh tries some other ways.
