@@ -1,11 +1,8 @@
 # Notes
 
 ## Open questions about the spec
-- **What is a table?** The spec doesn't say. Here it's one page tree: a sorted map from byte keys to byte values, with a name. A clone is a table like any other, so it can be cloned, and can outlive its source.
-- **When does a change reach the disk?** Only `commit` makes changes durable, and it does so for all the tables at once. That goes for making a clone and for the steps of a deletion too.
 - **What should a deletion do at a damaged page?** The spec covers only power failures. Going on would leak the pages below it, so `reclaim` fails with `:damaged` each time, and later deletions wait behind it for good, even after a restart. `report` fails too, and there is no repair tool. The alternative is to skip the page, leak what's below it and report that.
 - **Should a failed `open` or `format` give the disk back?** Today it's dropped. That loses a simulated disk, so a caller who wants to try again has to keep a copy of all of it. The alternative is a failure that holds the disk, which changes both calls' types.
-- **Should `open` recount the references?** Today it reads only the store's own records. So a pointer or a count that was forged with a good checksum can go unnoticed, and let one table change another. The alternative is to read every page in use.
 
 ## Rules that must always hold
 1. Writing to one clone never changes another.
@@ -17,6 +14,9 @@
 7. No bytes on the disk make a call panic or hang, even if their checksums are good.
 
 ## Other rules
+- A clone is a table like any other, so it can be cloned, and can outlive its source.
+- Making a clone and the steps of a deletion are durable only after a `commit`, like any other change.
+- `open` has to stay quick, so it reads only the store's own records, and doesn't recount the references.
 - A freed page that the last commit uses can't be used again until the next commit, so a commit may cure `:disk_full`. The report counts such a page as free.
 - `:disk_full` comes while a few pages are still free. They're kept for the next commit, and for the copies that one removal needs.
 - A deleted table holds its pages until `reclaim` reaches them. A page that it shares with one live table isn't that table's own till then.
