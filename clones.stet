@@ -223,6 +223,7 @@ pub fn Store.report(edit self) -> Report fails Error {
 
   Report {
     shared_pages: @pool.space.held_pages - seen.pages.size,
+    damaged_pages: @pool.space.kept_back_pages,
     ledger_pages: @ledger.page_count(),
     free_pages: @pool.space.available() + @pool.space.retired_pages(),
     tables: holdings,

@@ -158,13 +158,14 @@ fn write_counts(pages: Space, block: Size, edit body: [u8]) {
   claim never panics
   claim every index in 0..pages.block_size {
     page = block * pages.block_size + index
-    body.load_le32(4 * index) == if page <= u32.max_value() { pages.count(u32(page)) } else { 0 }
+    number = body.load_le32(4 * index)
+    if page <= u32.max_value() { pages.is_saved_as(u32(page), number) } else { number == 0 }
   }
 
   // The last block of the largest disk runs past the highest page number.
   for index in 0..pages.block_size {
     page = Page.of(block * pages.block_size + index)
-    body.store_le32(4 * index, page.map(number => pages.count(number)) else 0)
+    body.store_le32(4 * index, page.map(number => pages.saved_count(number)) else 0)
   }
 }
 

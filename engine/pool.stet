@@ -10,7 +10,7 @@ import ./device as devices { Device }
 import ./errors { Error }
 import ./header { Header, header_pages, write_steps }
 import ./node { Node, Snapshot, place_count, pointers_to }
-import ./space { Page, Space }
+import ./space { Page, Space, max_count }
 
 pub type Pool<D: PageDisk> {
   pub readonly device: Device<D>,
@@ -167,7 +167,7 @@ fn Pool.share_children(edit self, parent: Node) fails Error {
 }
 
 pub fn Pool.add_reference(edit self, page: Page) fails Error {
-  if @space.count(page) == 0 or @space.count(page) == u32.max_value() { fail Error.damaged(page) }
+  if @space.count(page) == 0 or @space.count(page) == max_count { fail Error.damaged(page) }
   @space.add_reference(page)
 }
 

@@ -18,8 +18,9 @@ pub data Report {
   tables: List<Holding>,   // Sorted by name.
   deleted: List<Holding>,  // Those that haven't been fully reclaimed, the next in line first.
   shared_pages: Int,
-  ledger_pages: Int,  // The header, the counts and the list of roots.
-  free_pages: Int,    // With those that were freed since the last commit.
+  damaged_pages: Int,  // Those that have been kept back, and will never be used again.
+  ledger_pages: Int,   // The header, the counts and the list of roots.
+  free_pages: Int,     // With those that were freed since the last commit.
 }
 
 Report is Shown {
@@ -34,6 +35,7 @@ Report is Shown {
     }
 
     rows.push(["several tables", @shared_pages.with_commas()])
+    if @damaged_pages > 0 { rows.push(["damaged", @damaged_pages.with_commas()]) }
     rows.push(["the store itself", @ledger_pages.with_commas()])
     rows.push(["nothing (free)", @free_pages.with_commas()])
     unicode.format_table(rows, [:left, :right])

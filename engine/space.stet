@@ -10,13 +10,21 @@ pub type Page = u32
 // The counts are saved in blocks, each of which fills a page.
 pub type BlockSize = Int where 1 <= it <= 8192
 
-type Count = u32 where it >= 1
+// A page that's kept back is saved with this in place of a count. So the mark is committed together
+// with the reference that it replaces, and no page can have it twice.
+const kept_back_mark: u32 = 0xffff_ffff
+
+// No store has room for this many tables.
+pub const max_count: u32 = kept_back_mark - 1
+
+type Count = u32 where 1 <= it <= max_count
 
 type State =
   | free
   | held(Count, Int)  // With the round in which it was allocated.
   | retired           // Nothing refers to it now, but the last commit does.
   | ledger            // It's part of the store's own records, which aren't counted.
+  | kept_back         // It was damaged when its last reference went, so it's never used again.
 
 pub type Space {
   pub readonly capacity: u32,
@@ -27,6 +35,7 @@ pub type Space {
   free: List<Page>,
   retired: List<Page> = [],
   pub readonly held_pages: Size,
+  pub readonly kept_back_pages: Size,
 
   // A round lasts from one commit to the next.
   round: Int = 1,
@@ -36,8 +45,14 @@ pub type Space {
   claim lists_each_once(@free, @states, :free)
   claim lists_each_once(@retired, @states, :retired)
   claim @held_pages == @states.count(state => state is :held(_, _))
+  claim @kept_back_pages == @states.count(state => state is :kept_back)
   claim every state in @states {
     if state is :held(_, round) { round <= @round }
+  }
+
+  // A page that's kept back stays so, and no other call makes it so.
+  claim every method except [keep_back] {
+    every page: Page { @is_kept_back(page) == (old self).is_kept_back(page) }
   }
 
 // Starts from what a commit recorded. The pages past the end of `counts` are free.
@@ -47,7 +62,7 @@ pub fn Space.new(capacity: u32, block_size: BlockSize, counts: [u32], ledger: Bi
   claim every page in 0..counts.size {
     result.is_committed(u32(page)) == (counts[page] > 0 or ledger.has(page))
       and result.is_in_ledger(u32(page)) == ledger.has(page)
-      and (ledger.has(page) or result.count(u32(page)) == counts[page])
+      and (ledger.has(page) or result.is_saved_as(u32(page), counts[page]))
   }
 
   states = List.filled_by(counts.size, page => saved_state(counts[page], ledger.has(page)))
@@ -73,13 +88,15 @@ pub fn Space.new(capacity: u32, block_size: BlockSize, counts: [u32], ledger: Bi
     capacity,
     block_size,
     held_pages: states.count(state => state is :held(_, _)),
+    kept_back_pages: states.count(state => state is :kept_back),
     states,
     free,
   }
 }
 
 fn saved_state(count: u32, is_ledger: Bool) -> State {
-  if is_ledger { :ledger } else if count == 0 { :free } else { :held(count, 0) }
+  if is_ledger { return :ledger }
+  if count == kept_back_mark { :kept_back } else if count == 0 { :free } else { :held(count, 0) }
 }
 
 fn Space.state(self, page: Page) -> State {
@@ -88,6 +105,11 @@ fn Space.state(self, page: Page) -> State {
 
 pub fn Space.count(self, page: Page) -> u32 {
   if @state(page) is :held(count, _) { count } else { 0 }
+}
+
+// What a commit records for a page.
+pub fn Space.saved_count(self, page: Page) -> u32 {
+  if @state(page) is :kept_back { kept_back_mark } else { @count(page) }
 }
 
 // Whether a page can be changed in place, since neither another pointer nor the last commit would
@@ -153,6 +175,21 @@ pub fn Space.drop_reference(edit self, page: Page) {
   }
 }
 
+// Drops a page's last reference without freeing it.
+pub fn Space.keep_back(edit self, page: Page) {
+  require @count(page) == 1
+  claim @kept_back_pages == old @kept_back_pages + 1 and @held_pages == old @held_pages - 1
+  claim @available() == (old self).available() and @changed_blocks.has(Int(page) / @block_size)
+  claim every other: Page {
+    @state(other) == if other == page { :kept_back } else { (old self).state(other) }
+  }
+
+  @states[page] = :kept_back
+  @held_pages -= 1
+  @kept_back_pages += 1
+  @changed_blocks.add(Int(page) / @block_size)
+}
+
 // A ledger page has no count, so saving the counts doesn't change them.
 pub fn Space.allocate_for_ledger(edit self) -> Page {
   require @available() > 0
@@ -189,7 +226,7 @@ pub fn Space.finish_commit(edit self) {
 
   claim every page in 0..@capacity {
     @is_reusable(u32(page))
-      == (@count(u32(page)) == 0 and (old self).state(u32(page)) is not :ledger)
+      == (@count(u32(page)) == 0 and (old self).state(u32(page)) is not :ledger | :kept_back)
   }
 
   claim every page: Page { @is_in_ledger(page) == (old self).is_in_ledger(page) }
@@ -222,12 +259,24 @@ fn take_free(edit states: List<State>, edit free: List<Page>, state: State) -> P
 
 // The terms of the claims above.
 
-// Whether overwriting a page could harm the last commit, or the ledger of the next.
+// Whether a page mustn't be overwritten, as the last commit or the ledger of the next uses it, or
+// as it's kept back.
 pub spec fn Space.is_committed(self, page: Page) -> Bool {
   match @state(page) {
     :free => false
     :held(_, round) => round < @round
-    :retired | :ledger => true
+    :retired | :ledger | :kept_back => true
+  }
+}
+
+pub spec fn Space.is_kept_back(self, page: Page) -> Bool { @state(page) is :kept_back }
+
+// Whether this number in a block of counts stands for the page as it is.
+pub spec fn Space.is_saved_as(self, page: Page, number: u32) -> Bool {
+  if number == 0xffff_ffff {
+    @is_kept_back(page)
+  } else {
+    @count(page) == number and not @is_kept_back(page)
   }
 }
 

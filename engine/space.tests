@@ -49,3 +49,16 @@ test "only a changed count marks its block" {
   space.finish_commit()
   expect space.changed_blocks.is_empty()
 }
+
+test "a page that's kept back is saved as such, and is never handed out again" {
+  var space = saved_space()
+  space.keep_back(1)
+  expect space.changed_blocks.list() == [0]
+  space.finish_commit()
+  if each(false, true) {
+    space = Space(6, 2, List.filled_by(4, page => space.saved_count(u32(page))), BitSet.of([0]))
+  }
+
+  expect space.kept_back_pages == 1 and space.held_pages == 1 and space.available() == 3
+  expect [space.allocate(), space.allocate(), space.allocate()] == [2, 4, 5]
+}

@@ -1,3 +1,4 @@
+import codec
 import ../clones { SimulatedDisk, Store }
 import ../disk { PageDisk }
 import ./helpers { add_catalog, asset, entries, restarted, small_store }
@@ -187,4 +188,39 @@ test "a disk of any size, blank or with the start of a store, is only asked for 
   } else {
     expect restarted(Store.format(disk)).tables().is_empty()
   }
+}
+
+// These are the page, offset and bytes of all but the zeros on a disk that an earlier version
+// wrote. Table b has one entry, and the deletion of a has just begun.
+const earlier_store: List<(u32, Size, Text)> = [
+  (0, 0, "636c6f6e6573303164000000010005000000010007000000010002"),
+  (0, 508, "aa2cba7c"),
+  (1, 0, "636c6f6e6573303164000000010005000000010007000000010002"),
+  (1, 508, "e2ed3c95"),
+  (2, 508, "a25db63a"),
+  (3, 2, "01000600000000000100f601"),
+  (3, 502, "010001006b76ed343ac9"),
+  (4, 8, "0100000001"),
+  (4, 508, "e73b897f"),
+  (5, 0, "04"),
+  (5, 508, "8b68d105"),
+  (6, 0, "030102000000000000000000000061"),
+  (6, 254, "010103000000010000000000000062"),
+  (6, 508, "7926d738"),
+  (7, 0, "06"),
+  (7, 508, "8b68d105"),
+]
+
+test "a store from before pages could be kept back opens, and has none" {
+  var disk = SimulatedDisk(100, 512), bytes = [u8(0); 512]
+  for (page, at, digits) in earlier_store {
+    piece = try codec.from_hex(digits)
+    disk.read(page, edit bytes)
+    bytes[at..at + piece.size].copy_from(piece)
+    disk.write(page, bytes)
+  }
+
+  var store = Store.open(disk)
+  expect store.get("b", "k") == "v".bytes and store.report().deleted[0].own_pages == [2]
+  expect store.reclaim(1) and store.report().damaged_pages == 0 and store.report().free_pages == 93
 }

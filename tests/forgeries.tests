@@ -232,11 +232,12 @@ test "nor do forgeries of any pages, in a store at any stage of its life" (seed:
   }
 }
 
-test "a page whose count is 0, or can't go higher, can't be shared" {
+test "a page whose count is 0, can't go higher or marks it as kept back can't be shared" {
   disk = genuine_disk()
   pages = ledger_pages(disk)
   root = body_of(disk, pages[4]).load_le32(2)
-  var store = Store.open(forged(disk, pages[3], 4 * Int(root), each(0, u32.max_value()).le_bytes()))
+  count = each(0, u32.max_value() - 1, u32.max_value())
+  var store = Store.open(forged(disk, pages[3], 4 * Int(root), count.le_bytes()))
   expect store.clone("a", "e") fails :damaged(root)
   expect store.tables() == ["a", "b"] and store.commit() succeeds
 }

@@ -1,3 +1,4 @@
+import ../clones { Report }
 import ./helpers { add_catalog, asset, restarted, small_store }
 
 test "a new clone holds nothing alone, and then just the path that it wrote to" {
@@ -46,4 +47,16 @@ test "a report accounts for the whole disk, and reads only the pages that it lis
     """
 
   expect store.disk().reads == reads + 6
+}
+
+test "a printed report has a row for the damaged pages, if there are any" {
+  report = Report { ..small_store(100).report(), damaged_pages: 3, free_pages: 95 }
+  expect "{report}" == """
+    held by           pages
+    several tables        0
+    damaged               3
+    the store itself      2
+    nothing (free)       95
+
+    """
 }
