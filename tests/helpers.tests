@@ -1,5 +1,5 @@
 import ../clones { SimulatedDisk, Store }
-import ../disk { Fate }
+import ../disk { Fate, PageDisk }
 
 pub type TestStore = Store<SimulatedDisk>
 
@@ -12,6 +12,21 @@ pub fn small_store(page_count: u32 = 20_000, cache_pages: Int = 8) -> TestStore 
 pub fn restarted(take store: TestStore, seed: u64 = 0) -> TestStore {
   var disk = store.close()
   disk.restart(seed)
+  Store.open(disk, 8)
+}
+
+// Commits, and opens the store again with one bit flipped in each of these pages.
+pub fn damaged(take store: TestStore, pages: [u32], at: Size = 100) -> TestStore {
+  store.commit()
+  var disk = store.close()
+  var bytes = List.filled(disk.page_size(), u8(0))
+  for page in pages {
+    disk.read(page, edit bytes)
+    bytes[at] ^= 1
+    disk.write(page, bytes)
+  }
+
+  disk.sync()
   Store.open(disk, 8)
 }
 
