@@ -133,6 +133,9 @@ pub fn Store.delete(edit self, name: Str) fails Error { @roots.delete(@slot(name
 // A step reads at most one page, frees at most one, and needs no room on the disk. Any other call
 // can come between two of these. A commit saves the progress, so a restart carries on from there.
 pub fn Store.reclaim(edit self, max_steps: Size) -> ignorable Bool fails Error {
+  // Nothing that's on the disk can stop it, and nor can a lack of room.
+  claim if fails { @pool.device.has_failed or old @is_mid_change }
+
   @check_whole()
   for _ in 0..max_steps {
     if not @roots.has_deleted() { break }

@@ -4,14 +4,24 @@
 import ../disk { PageDisk, SimulatedDisk }
 import ./helpers { Entries }
 
+// The pages whose checksums a test has spoiled, which leaves their bodies for the audit to read.
+// With each is the number of its places that a deletion had already passed.
+pub type Damage = Map<u32, Int>
+
 pub data Audit {
   tables: Map<Text, Entries> = Map(),
 
-  // For each table, the pages that it reaches and no other does. Deleted ones go by their slots.
+  // For each table, the pages that it reaches and no other does. Deleted ones go by their slots,
+  // and leave out the damaged pages and those below them.
   own_pages: Map<Text, List<u32>> = Map(),
   deleted_own_pages: List<List<u32>> = [],
   tree_pages: Int = 0,
   ledger_pages: Int = 0,
+  kept_back: List<u32> = [],
+  stranded_pages: Int = 0,  // The tree pages that are damaged, or below a page that is.
+
+  // The pages that deleted tables reach and no live one does, as a Damage would list them.
+  doomed: List<(u32, Int)> = [],
 }
 
 type Image { disk: SimulatedDisk, bodies: Map<u32, List<u8>> = Map(), ledger: Set<u32> = Set() }
@@ -100,8 +110,19 @@ fn Image.pointers(edit self, page: u32, given_up: Map<u32, Int>) -> List<u32> {
   places[(given_up.get(page) else 0)..].filter(pointer => pointer != 0)
 }
 
+fn Image.reach(edit self, take pending: List<u32>, given_up: Map<u32, Int>) -> List<u32> {
+  var reached = List<u32>()
+  while pending.pop() is some(page) {
+    expect page > 1 and not @ledger.has(page)
+    reached.push(page)
+    pending.extend(@pointers(page, given_up))
+  }
+
+  reached
+}
+
 // Takes a disk that a store has just been opened on, or has just committed to.
-pub fn audit(disk: SimulatedDisk) -> Audit {
+pub fn audit(disk: SimulatedDisk, damage: Damage = Map()) -> Audit {
   var image = Image { disk }, found = Audit {}
   header = image.body(0)
   expect header.starts_with("clones01") and image.body(1) == header
@@ -115,7 +136,12 @@ pub fn audit(disk: SimulatedDisk) -> Audit {
   var saved_counts = Map<u32, Int>(), given_up = Map<u32, Int>()
   for (block, body) in image.shelf(numbers(lists[0])) {
     for index, count in numbers(body) {
-      if count > 0 { saved_counts[u32(block * (body.size / 4) + index)] = count }
+      page = u32(block * (body.size / 4) + index)
+      if count == 0xffff_ffff {
+        found.kept_back.push(page)
+      } else if count > 0 {
+        saved_counts[page] = count
+      }
     }
   }
 
@@ -141,33 +167,45 @@ pub fn audit(disk: SimulatedDisk) -> Audit {
     }
   }
 
+  // A page that's kept back has no references, but still holds its own.
+  var counts = Map<u32, Int>()
+  for page in found.kept_back {
+    given_up[page] = damage.get(page) else panic("a sound page was kept back")
+    for child in image.pointers(page, given_up) { counts.increment(child) }
+  }
+
   // Unlike the engine, this walks the whole of every table.
-  var counts = Map<u32, Int>(), reached_by = Map<u32, Int>(), reaches = List<List<u32>>()
-  for (_, roots) in holders {
+  var reached_by = Map<u32, Int>(), reaches = List<List<u32>>(), live = Set<u32>()
+  for page in image.reach(counts.keys(), given_up) { reached_by.increment(page) }
+  for (name, roots) in holders {
     for root in roots { counts.increment(root) }
-    var pending = copy roots, reached = List<u32>()
-    while pending.pop() is some(page) {
-      expect page > 1 and not image.ledger.has(page)
-      children = image.pointers(page, given_up)
-      if not reached_by.has(page) {
-        for child in children { counts.increment(child) }
-      }
-
-      reached_by.increment(page)
-      reached.push(page)
-      pending.extend(children)
-    }
-
+    reached = image.reach(roots, given_up)
+    for page in reached { reached_by.increment(page) }
+    if name is not none { live.extend(reached) }
     reaches.push(reached)
   }
 
-  // So a page is free exactly when nothing refers to it.
-  expect saved_counts == counts
-
-  for index, (name, _) in holders {
-    own = reaches[index].filter(page => reached_by.get(page) == 1).sorted()
-    if name is some(live) { found.own_pages[live] = own } else { found.deleted_own_pages.push(own) }
+  for page, _ in reached_by {
+    for child in image.pointers(page, given_up) { counts.increment(child) }
   }
 
+  // So a page is free exactly when nothing refers to it, and a damaged one never is.
+  expect saved_counts == counts
+  for page, _ in damage { expect counts.has(page) != found.kept_back.has(page) }
+
+  lost = Set.of(image.reach(damage.keys(), given_up))
+  for index, (name, _) in holders {
+    own = reaches[index].filter(page => reached_by.get(page) == 1).sorted()
+    if name is some(table_name) {
+      found.own_pages[table_name] = own
+    } else {
+      found.deleted_own_pages.push(own.filter(page => not lost.has(page)))
+      for page in reaches[index] {
+        if not live.has(page) { found.doomed.push((page, given_up.get(page) else 0)) }
+      }
+    }
+  }
+
+  found.stranded_pages = lost.size - found.kept_back.size
   Audit { ..found, tree_pages: counts.size, ledger_pages: image.ledger.size + 2 }
 }

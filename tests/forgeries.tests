@@ -80,8 +80,7 @@ fn do_job(edit store: TestStore, job: Job, name: Str) {
     :clone => store.clone(name, "copy of {name}")
     :reclaim => {
       store.delete(name)
-      is_done = store.reclaim(100_000)
-      expect is_done
+      expect store.reclaim(100_000)  // No forged page stops it.
     }
   }
 

@@ -1,7 +1,8 @@
 import random
 import ../clones { SimulatedDisk, Store }
 import ../disk { PageDisk }
-import ./helpers { TestStore, restarted, small_store }
+import ./audit { Damage, audit }
+import ./helpers { TestStore, damaged, restarted, small_store }
 import ./model { Model, Name, Run, Step, expect_no_leak, expect_sound, take_step }
 
 type Action<Id> = step(Step<Id>) | commit | restart(u8)
@@ -112,4 +113,39 @@ test "so does one with hundreds of clones" {
   actions.extend([:commit, :restart(0)])
   actions.append(random_actions(edit rng, List.filled_by(450, run => run), 600, 300))
   follow(Store.format(SimulatedDisk(20_000, page_size), 64), actions, stretch)
+}
+
+test "so does one whose deleted tables are damaged, at any page and any stage" (
+  seed: u16,
+  is_cramped: Bool,
+) {
+  set_time_limit(120s)
+  var rng = random.new(seed), store = small_store(if is_cramped { 200 } else { 20_000 })
+  var model: Model = Map(), damage: Damage = Map()
+  for round in 0..12 {
+    name = Name.all[round % 4]
+    var steps: List<Step<Name>> = [
+      :clone(Name.all[rng.below(4)], name),
+      :create(name),
+      :put(name, Run { first: u8(rng.below(200)), size: 60 }, u8(round)),
+      random_step(edit rng, Name.all),
+      :delete(Name.all[rng.below(4)]),
+      :reclaim(u8(rng.below(40))),
+    ]
+
+    for step in steps {
+      take_step(edit store, edit model, step) catch :disk_full { expect is_cramped }
+    }
+
+    store.commit()
+    for (page, passed) in audit(store.disk(), damage).doomed {
+      if damage.has(page) or rng.below(if passed > 0 { 3 } else { 12 }) > 0 { continue }
+      damage[page] = passed
+      store = damaged(store, [page], at: 511)
+    }
+
+    expect_sound(edit store, model, damage)
+  }
+
+  expect_no_leak(edit store, damage)
 }

@@ -2,7 +2,7 @@
 
 import ../clones { SimulatedDisk, Store }
 import ../disk { PageDisk }
-import ./audit { audit }
+import ./audit { Damage, audit }
 import ./helpers { Entries, TestStore, entries }
 
 pub type Model = Map<Text, Map<List<u8>, List<u8>>>
@@ -87,33 +87,41 @@ pub fn contents(model: Model) -> Map<Text, Entries> {
 }
 
 // The store mustn't have changed since it was committed or opened.
-pub fn expect_sound(edit store: TestStore, model: Model) {
-  found = audit(store.disk())
+pub fn expect_sound(edit store: TestStore, model: Model, damage: Damage = Map()) {
+  found = audit(store.disk(), damage)
   expect found.tables == contents(model)
   expect Map.of(store.tables(), name => (name, entries(edit store, name))) == found.tables
 
   report = store.report()
   expect Map.of(report.tables, holding => (holding.name, holding.own_pages)) == found.own_pages
   expect report.deleted.map(each => each.own_pages).sorted() == found.deleted_own_pages.sorted()
-  expect report.ledger_pages == found.ledger_pages
-  expect report.free_pages == store.disk().page_count() - found.tree_pages - found.ledger_pages
+  listed = (report.tables + report.deleted).sum(holding => holding.own_pages.size)
+  expect report.shared_pages == found.tree_pages - listed
+  expect report.damaged_pages == found.kept_back.size and report.ledger_pages == found.ledger_pages
+  used = found.tree_pages + found.kept_back.size + found.ledger_pages
+  expect report.free_pages == store.disk().page_count() - used
 }
 
-pub fn expect_no_leak(edit store: TestStore) {
+pub fn expect_no_leak(edit store: TestStore, damage: Damage = Map()) {
   for name in store.tables() { store.delete(name) }
   expect store.reclaim(1_000_000)
   store.commit()
-  expect_sound(edit store, Map())
-  expect audit(store.disk()).tree_pages == 0
+  expect_sound(edit store, Map(), damage)
+  found = audit(store.disk(), damage)
+  expect found.tree_pages == found.stranded_pages
 }
 
 // Opens a disk, checks that it has the whole of one of these states and leaks nothing, and returns
 // that state.
-pub fn expect_one_of(take disk: SimulatedDisk, allowed: [Model]) -> ignorable Model {
+pub fn expect_one_of(
+  take disk: SimulatedDisk,
+  allowed: [Model],
+  damage: Damage = Map(),
+) -> ignorable Model {
   var store = Store.open(disk, 4)
-  found = audit(store.disk()).tables
+  found = audit(store.disk(), damage).tables
   survivor = allowed.first_where(each => contents(each) == found) else panic("a mixture is left")
-  expect_sound(edit store, survivor)
-  expect_no_leak(edit store)
+  expect_sound(edit store, survivor, damage)
+  expect_no_leak(edit store, damage)
   survivor
 }

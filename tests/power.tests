@@ -2,8 +2,8 @@
 
 import ../clones { SimulatedDisk, Store, cut_power_after }
 import ../disk { PageDisk, PageSize }
-import ./audit { audit }
-import ./helpers { Entries, Outage, TestStore, entries, restart, small_store }
+import ./audit { Damage, audit }
+import ./helpers { Entries, Outage, TestStore, damaged, entries, restart, small_store }
 import ./model { Model, Name, Run, Step, contents, expect_one_of, take_step }
 
 const setup: List<Step<Name>> = [
@@ -63,6 +63,7 @@ fn cut_at_each_operation<Id: Shown>(
   batches: [List<Step<Id>>],
   outage: Outage,
   stretch: Int = 1,
+  damage: Damage = Map(),
 ) -> Int {
   var operations = 0
   loop {
@@ -71,7 +72,7 @@ fn cut_at_each_operation<Id: Shown>(
     allowed = work_until_cut(edit store, model, batches, stretch) else return operations
     var disk = store.close()
     restart(edit disk, outage, operations)
-    expect_one_of(disk, allowed)
+    expect_one_of(disk, allowed, damage)
     operations += 1
   }
 }
@@ -83,6 +84,22 @@ test "after a power failure at any moment, one whole commit is left, and no page
   (page_size, stretch) = each((512, 1), (4096, 9))
   (start, model) = committed_setup(page_size, stretch)
   expect cut_at_each_operation(start, model, batches, outage, stretch) > 100
+}
+
+test "the same holds if the deletions pass damaged pages, each of which is counted once" {
+  set_time_limit(120s)
+  var (start, model) = committed_setup()
+  var store = Store.open(start)
+  expect work_until_cut(edit store, model, deleting[..1]) is none
+  _ = model.swap_remove("ash")
+
+  // Between them, the choices damage each page that only the deleted table has left.
+  (doomed, first) = (audit(store.disk()).doomed, each(0..4))
+  var damage: Damage = Map()
+  for at in first..doomed.size by 4 { damage[doomed[at].0] = doomed[at].1 }
+  start = damaged(store, damage.keys(), at: 511).close()
+  expect not damage.is_empty()
+  expect cut_at_each_operation(start, model, deleting[1..], each(Outage.all), 1, damage) > 100
 }
 
 // Table 0 is a root and a few leaves. Of its 300 clones, 280 have copied the root and one leaf.
