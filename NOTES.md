@@ -1,17 +1,18 @@
 # Notes
 
 ## Open questions about the spec
-- **What should a deletion do at a damaged page?** The spec covers only power failures. Going on would leak the pages below it, so `reclaim` fails with `:damaged` each time, and later deletions wait behind it for good, even after a restart. `report` fails too, and there is no repair tool. The alternative is to skip the page, leak what's below it and report that.
 - **Should a failed `open` or `format` give the disk back?** Today it's dropped. That loses a simulated disk, so a caller who wants to try again has to keep a copy of all of it. The alternative is a failure that holds the disk, which changes both calls' types.
 
 ## Rules that must always hold
 1. Writing to one clone never changes another.
-2. A page is freed exactly when its last reference is gone: never sooner, and none is leaked, even if the power fails partway through a deletion.
+2. A page is freed exactly when its last reference is gone: never sooner, and none is leaked, even if the power fails partway through a deletion. The one exception is a damaged page, which is kept back then. It's never freed or used again, and it keeps the references that it still held.
 3. Making a clone writes the same few pages, whatever the catalog's size.
 4. After a power failure, I get back all of my last commit, or all of the one that was under way, and never a mixture. That goes for one during `open` too, and `format` counts as a commit.
 5. A deletion's steps are small, and it can be finished even after a restart or on a full disk.
 6. The pages that the report lists for a clone are just the ones that deleting it would free.
 7. No bytes on the disk make a call panic or hang, even if their checksums are good.
+8. A damaged page never stops a deletion, and passing it never frees a page that another table uses, even on a full disk or if the power fails.
+9. After any power failure, each page that was kept back is counted exactly once.
 
 ## Other rules
 - A clone is a table like any other, so it can be cloned, and can outlive its source.
@@ -25,5 +26,7 @@
 - Putting the value that a key already has still copies its path. Removing a key that isn't there copies nothing.
 - `open` syncs the disk, and rewrites a copy of the header that's stale or damaged. So does `format`, to the store that it's about to replace.
 - A page with a good checksum is reported as `:damaged` if its layout or its pointers can't be right. That includes a page that one `get`, `scan`, `own_pages` or `report` reaches twice. The page that's named is where that showed, and may not be the one at fault. It's page 0 if the store's own records disagree with each other.
+- A deletion keeps back a page whose layout or pointers can't be right, as it does one with a bad checksum. It finds damage only by reading, so a page that's still in the cache is freed as usual.
+- `format` forgets which pages were kept back.
 - A store keeps the number of pages that its disk had when it was formatted. On a smaller disk, `open` fails with `:damaged`, or with `:not_a_store` if it has fewer than two pages.
 - The list of roots never shrinks. A new table reuses a reclaimed one's slot, so a deleted table counts toward `:too_many_tables` until it's reclaimed.

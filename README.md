@@ -45,10 +45,17 @@ Calls fail with a `clones.Error`. After `:disk_failed` or `:must_reopen`, close 
 
 A value can have any size, and a table's name up to 240 bytes. The other limits come from the page size, which can be from 512 to 32,768 bytes. With the default of 4,096, a key can have 998 bytes, a disk about 2 TB, and a store nearly 8 million tables. Besides its cache, an open store takes about 24 bytes of memory for each page that has been used.
 
+## Damaged pages
+A call that needs a live table's damaged page fails with `:damaged` and the page's number, and so does `report` if that table alone holds the page.
+
+When the last reference to a damaged page is given up, the page is **kept back**, and the call goes on. It's never freed or used again, and the report counts it in `damaged_pages`. The next commit makes that durable. For a deleted table, the report lists just the pages that `reclaim` will free, and counts a damaged one as shared until it's kept back.
+
+A damaged page's pointers can't be read, so it keeps the references that it held. **The pages below it stay in use for good,** and the report counts them as shared, even when no table is left that reaches them. If a table's root is damaged, that's all of its pages.
+
 ## How it works
 - **Counts are lazy.** A page's count is the number of pointers straight to it. Cloning raises only the root's. A write copies each shared page on its path, and only then raises the counts of that page's children (engine/pool.stet).
 - **A commit overwrites nothing that the last one uses.** The counts and the list of roots are shadowed too, at a fixed depth, and one header points to both (engine/ledger.stet). So a clone's six writes are a block of counts, a block of roots, a directory for each, and the header's two copies.
-- **A deletion is a walk whose place is in the header.** It frees the pages that it holds the last reference to, and never enters a shared one (engine/release.stet).
+- **A deletion is a walk whose place is in the header.** It frees the pages that it holds the last reference to, and never enters a shared one (engine/release.stet). A page that it keeps back is saved with a mark in place of its count (engine/space.stet).
 
 ## Speed
 test/large_catalog.stet times a catalog of a million assets, or as many as its argument says. These times are from one core, and include copying and checksumming the simulated disk's pages.
@@ -62,14 +69,15 @@ test/large_catalog.stet times a catalog of a million assets, or as many as its a
 The proofs are about calls that return, on a store that uses `SimulatedDisk`. They don't show that a call succeeds, which is tested. What's said below about a page's bytes supposes that the disk gives back what it was given. Which pages "the last commit uses" is judged by the allocator's own records.
 
 **Proved:**
-- **Pages.** The allocator hands out only pages that have no references and aren't in the last commit. Adding or dropping a reference changes that page's count by one, changes no other, and marks it to be saved. A page becomes reusable when its count reaches 0, or, if the last commit uses it, when the next commit finishes. No free page is lost or listed twice.
+- **Pages.** The allocator hands out only pages that have no references and aren't in the last commit. Adding or dropping a reference changes that page's count by one, changes no other, and marks it to be saved. A page that's freed becomes reusable at once, or, if the last commit uses it, when the next commit finishes. No free page is lost or listed twice. It never frees or hands out a page that's kept back, and its total of those counts each one once.
 - **Changing a page.** A tree can change a page only if its count is 1 and the last commit doesn't use it, and that changes no other page's bytes. Nothing else alters a page while it's in use, and that includes its leaving the cache.
 - **Copying a shared page** gives a private page with the same bytes. Each of its pointers raises that child's count by one, the original's falls by one, and no other count changes.
-- **A step of a deletion's walk** passes at most one pointer and skips none. It drops just that reference, or takes it over if it's the child's last. It frees the page that it's in when it reaches that page's end, and frees no other. If it fails, no count has changed.
+- **A step of a deletion's walk** passes at most one pointer and skips none. It drops just that reference, or takes it over if it's the child's last. It frees the page that it's in when it reaches that page's end, and frees no other. Or else it leaves that page, keeps it back if it held the only reference, frees nothing and changes no other count. If it fails, no count has changed and nothing is kept back.
+- **`reclaim`** fails only if the disk has failed, or an earlier change stopped partway. Neither damage nor a full disk makes it fail.
 - **`clone`** doesn't touch the disk or the cache. If it succeeds, the new table has its source's root, whose count is one higher, and no other count has changed. If there was nothing else to commit, it and its commit write exactly six pages (proved.stet).
 - **A commit's order.** It first writes only pages that the last commit doesn't use. When no changed tree page is left, it syncs, writes the first header, syncs, writes the second and syncs. One that fails has done some of that, in the same order. Between commits, an open store writes nothing that the last commit uses.
 - **The disk's calls.** The proofs above count writes and syncs in a record that engine/device.stet keeps. Each write there is one real write, of those bytes to that page, and each sync there is a real one that succeeded (proved.stet).
-- **What's saved.** A header and a table's slot each decode to what was encoded, and a block of counts is written and read in full.
+- **What's saved.** A header and a table's slot each decode to what was encoded, and a block of counts is written and read in full, with the marks of the pages that are kept back.
 - **`open`** succeeds only if the headers' pages are set aside, and the number of pages that it has to keep track of is in proportion to the size of the store's records. It checks both on every call. That it accepts every genuine store is only tested.
 - **The check of a node's layout** never panics, whatever its bytes.
 
@@ -78,9 +86,10 @@ The proofs are about calls that return, on a store that uses `SimulatedDisk`. Th
 **Only tested:**
 - That the trees put those steps together correctly. They have to copy a path from the root down, and keep each pointer through a split or a merge. So it's only tested that every count equals the number of pointers, and with that, that clones stay apart and no page is leaked or freed early.
 - The list of roots: that a call leaves the other tables' entries in it alone, and that `reclaim` starts its walk at a deleted table's root and carries it to the end.
+- That just the damaged pages are kept back, and that each is still counted once after a power failure.
 - That a commit saves each block that changed and a header that points to them, and gives up just the old blocks that those replace. So it's only tested that the allocator's records match the last commit on the disk.
 - The rest of `open`, and all of `format`, which is to say recovery.
 - The report, the tables' contents and order, and that a full disk keeps enough room for a commit.
 - That a page which was forged with a good checksum, before the store was opened, makes no call panic or hang. It fails with `:damaged` or goes unnoticed, and then it can give wrong answers, even in other tables.
 
-Generated histories are compared with a model in which a clone is a full copy, and a separate reader recounts every reference from the disk's bytes. They use pages of 512 to 32,768 bytes, and up to 400 clones. The same checks run after a power failure at each read, write and sync of some writes and deletions, and of `open` and `format`, with unsynced pages kept, lost or torn.
+Generated histories are compared with a model in which a clone is a full copy, and a separate reader recounts every reference from the disk's bytes. They use pages of 512 to 32,768 bytes, and up to 400 clones. The same checks run after a power failure at each read, write and sync of some writes and deletions, and of `open` and `format`, with unsynced pages kept, lost or torn. They also run with deleted tables' pages damaged, at any stage of a deletion.

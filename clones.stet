@@ -132,6 +132,8 @@ pub fn Store.delete(edit self, name: Str) fails Error { @roots.delete(@slot(name
 //
 // A step reads at most one page, frees at most one, and needs no room on the disk. Any other call
 // can come between two of these. A commit saves the progress, so a restart carries on from there.
+//
+// A damaged page is kept back and never used again, and the pages below it stay in use.
 pub fn Store.reclaim(edit self, max_steps: Size) -> ignorable Bool fails Error {
   // Nothing that's on the disk can stop it, and nor can a lack of room.
   claim if fails { @pool.device.has_failed or old @is_mid_change }
@@ -204,28 +206,30 @@ pub fn Store.remove(edit self, name: Str, key: [u8]) -> ignorable Bool fails Err
 // Returns the pages that no other table can reach, in ascending order. It reads just those.
 pub fn Store.own_pages(edit self, name: Str) -> List<u32> fails Error {
   var seen = Visits()
-  report.own_pages(edit @pool, edit seen, @roots.tree(@slot(name)).root)
+  report.own_pages(edit @pool, edit seen, @roots.tree(@slot(name)).root, is_deleted: false)
 }
 
 pub fn Store.report(edit self) -> Report fails Error {
   var seen = Visits()
   holdings = @tables().map(name => {
     root = @roots.tree(@slot(name)).root
-    Holding { name, own_pages: report.own_pages(edit @pool, edit seen, root) }
+    Holding { name, own_pages: report.own_pages(edit @pool, edit seen, root, is_deleted: false) }
   })
 
   deleted = @roots.deleted_roots().map(root => {
     own_pages = if root.status is :releasing {
       report.pages_left(edit @pool, edit seen, @roots.release)
     } else {
-      report.own_pages(edit @pool, edit seen, root.tree.root)
+      report.own_pages(edit @pool, edit seen, root.tree.root, is_deleted: true)
     }
 
     Holding { name: root.name, own_pages }
   })
 
+  listed_pages =
+    holdings.sum(each => each.own_pages.size) + deleted.sum(each => each.own_pages.size)
   Report {
-    shared_pages: @pool.space.held_pages - seen.pages.size,
+    shared_pages: @pool.space.held_pages - listed_pages,
     damaged_pages: @pool.space.kept_back_pages,
     ledger_pages: @ledger.page_count(),
     free_pages: @pool.space.available() + @pool.space.retired_pages(),

@@ -55,6 +55,7 @@ pub fn sync_the_disk(edit device: Device<SimulatedDisk>) fails Error {
 pub fn read_a_page(edit device: Device<SimulatedDisk>, page: u32, edit bytes: [u8]) fails Error {
   claim before SimulatedDisk.read(_, wanted, _) { wanted == page }
   claim SimulatedDisk.write never called and device.log == old device.log
+  claim device.has_failed == (old device.has_failed or not SimulatedDisk.read returned _)
   claim if succeeds {
     SimulatedDisk.read returned _ and device.bodies.get(page) == bytes[..device.body_size]
   }

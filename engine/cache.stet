@@ -71,6 +71,7 @@ pub fn Cache.fetch<D: PageDisk>(edit self, edit device: Device<D>, page: Page) f
 
   claim every other: Page { other == page or @keeps(device, old self, old device, other) }
   claim (old self).wrote_only_unwritten(old device, device)
+  claim device.has_failed == (old device.has_failed or (fails and not fails :damaged(_)))
 
   @make_room(edit device)
   @read_into_vacant(edit device, page)
@@ -81,6 +82,7 @@ fn Cache.read_into_vacant<D: PageDisk>(edit self, edit device: Device<D>, page: 
   require not @vacant.is_empty(), device.body_size == @body_size
   claim every other: Page { @entry(other) == (old self).entry(other) }
   claim if succeeds { device.bodies.get(page) == @body(@vacant[@vacant.size - 1]) }
+  claim device.has_failed == (old device.has_failed or (fails and not fails :damaged(_)))
 
   device.read_into(page, edit @memory.chunk(@vacant[@vacant.size - 1], @page_size))
 }
@@ -188,6 +190,7 @@ fn Cache.write_out<D: PageDisk>(edit self, edit device: Device<D>, frame: Size) 
   claim device.is_faithful == old device.is_faithful
   claim every page: Page { @keeps(device, old self, old device, page) }
   claim (old self).wrote_only_unwritten(old device, device)
+  claim device.has_failed == (old device.has_failed or fails) and not fails :damaged(_)
 
   if not @unwritten.has(frame) { return }
   device.write(@page_in(frame), @body(frame))
@@ -199,6 +202,7 @@ fn Cache.make_room<D: PageDisk>(edit self, edit device: Device<D>) fails Error {
   claim device.is_faithful == old device.is_faithful
   claim every page: Page { @keeps(device, old self, old device, page) }
   claim (old self).wrote_only_unwritten(old device, device)
+  claim device.has_failed == (old device.has_failed or fails) and not fails :damaged(_)
 
   if not @vacant.is_empty() { return }
   if @frames.size < @max_frames { return @add_frame() }

@@ -59,6 +59,7 @@ pub inline fn Pool.read<D: PageDisk, R: Owned, E>(
 inline fn Pool.load(edit self, page: Page) fails Error {
   claim identical(@space, old @space)
   claim if succeeds { @cache.entry(page) is not none }
+  claim @device.has_failed == (old @device.has_failed or (fails and not fails :damaged(_)))
 
   if not @cache.touch(page) { @fetch(page) }
 }
@@ -181,6 +182,15 @@ pub fn Pool.drop_reference(edit self, page: Page) fails Error {
 pub fn Pool.free(edit self, page: Page) fails Error {
   if @space.count(page) != 1 { fail Error.damaged(page) }
   @space.drop_reference(page)
+  @cache.forget(page)
+}
+
+// Gives up the one reference to a damaged page. Its pointers can't be trusted, so they stay
+// counted.
+pub fn Pool.keep_back(edit self, page: Page) {
+  require @space.count(page) == 1
+
+  @space.keep_back(page)
   @cache.forget(page)
 }
 

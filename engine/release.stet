@@ -1,7 +1,8 @@
 // Gives up a reference to a page, and frees all that only it kept alive, a step at a time.
 //
 // The walk never enters a shared page, since lowering that page's count is all there is to do. It
-// changes no page and allocates none, so it works on a full disk.
+// changes no page and allocates none, so it works on a full disk. A damaged page is kept back, with
+// the references that it still holds, and the walk goes on without it.
 
 import ../disk { PageDisk }
 import ./errors { Error }
@@ -39,21 +40,43 @@ pub fn Release.add<D: PageDisk>(edit self, edit pool: Pool<D>, page: Page) fails
   }
 }
 
-// Reads at most one page, frees at most one, and gives up at most one of its pointers. If it
-// fails, it has changed nothing.
+// Moves on in the walk's last page, or keeps that page back if it's damaged.
 pub fn Release.step<D: PageDisk>(edit self, edit pool: Pool<D>) fails Error {
   require not @is_done()
   claim old pool.space.held_pages - 1 <= pool.space.held_pages <= old pool.space.held_pages
   claim pool.space.available() >= (old pool.space).available()
-  claim if fails { self == old self and identical(pool.space, old pool.space) }
   claim pool.keeps_pages_in_use(old pool) and pool.spares_commit(old pool)
-
-  // The page's bytes are those that it was known to have, or else those that were just read.
   claim if succeeds and pool.device.is_faithful {
-    page = (old @remnants)[old @remnants.size - 1].page
-    bytes = (old pool).contents(page) else pool.device.bodies.get(page)
-    bytes is some(body) and @is_one_step_after(old self, body, pool.space, old pool.space)
+    @has_moved_on(old self, pool, old pool) or @has_left_page(old self, pool.space, old pool.space)
   }
+
+  // Only a failure of the disk stops it, and that keeps nothing back.
+  claim pool.device.has_failed == (old pool.device.has_failed or fails)
+  claim if fails { self == old self and identical(pool.space, old pool.space) }
+
+  @pass_pointer(edit pool) catch :damaged(_) { @keep_back(edit pool) }
+}
+
+// Leaves the walk's last page, which is damaged, without following any more of its pointers.
+pub fn Release.keep_back<D: PageDisk>(edit self, edit pool: Pool<D>) {
+  require not @is_done()
+  claim @has_left_page(old self, pool.space, old pool.space)
+
+  // With any other count, a forged record led the walk here, and the page isn't its to give up.
+  last = @remnants.pop() else panic("the walk isn't done")
+  if pool.space.count(last.page) == 1 { pool.keep_back(last.page) }
+}
+
+// Reads at most one page, frees at most one, and gives up at most one of its pointers. If it
+// fails, it has changed nothing.
+fn Release.pass_pointer<D: PageDisk>(edit self, edit pool: Pool<D>) fails Error {
+  require not @is_done()
+  claim old pool.space.held_pages - 1 <= pool.space.held_pages <= old pool.space.held_pages
+  claim pool.space.available() >= (old pool.space).available()
+  claim if fails { self == old self and identical(pool.space, old pool.space) }
+  claim pool.device.has_failed == (old pool.device.has_failed or (fails and not fails :damaged(_)))
+  claim pool.keeps_pages_in_use(old pool) and pool.spares_commit(old pool)
+  claim if succeeds and pool.device.is_faithful { @has_moved_on(old self, pool, old pool) }
 
   top = @remnants.size - 1
   page = @remnants[top].page
@@ -101,6 +124,35 @@ fn next_pointer(found: Node, first_place: Size) -> Pointer? {
 }
 
 // The terms of the claims above.
+
+// The walk has left its last page, and has kept it back if it held the only reference. It has freed
+// nothing, and has taken no reference from any other page.
+spec fn Release.has_left_page(self, before: Release, counts: Space, earlier: Space) -> Bool {
+  last = before.remnants.last() else return false
+  is_kept = earlier.count(last.page) == 1
+  @remnants == before.remnants[..before.remnants.size - 1]
+    and counts.available() == earlier.available()
+    and counts.kept_back_pages == earlier.kept_back_pages + Int(is_kept)
+    and every page: Page {
+      if is_kept and page == last.page {
+        counts.is_kept_back(page)
+      } else {
+        counts.count(page) == earlier.count(page)
+      }
+    }
+}
+
+// The page's bytes are those that it was known to have, or else those that were just read.
+spec fn Release.has_moved_on<D: PageDisk>(
+  self,
+  before: Release,
+  pool: Pool<D>,
+  earlier: Pool<D>,
+) -> Bool {
+  last = before.remnants.last() else return false
+  bytes = earlier.contents(last.page) else pool.device.bodies.get(last.page)
+  bytes is some(body) and @is_one_step_after(before, body, pool.space, earlier.space)
+}
 
 // The walk has moved on in its last page, whose bytes are `body`, and has freed it if that reached
 // its end. It has passed at most one pointer, and has dropped or taken over just that reference.

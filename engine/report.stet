@@ -17,6 +17,8 @@ pub data Holding {
 pub data Report {
   tables: List<Holding>,   // Sorted by name.
   deleted: List<Holding>,  // Those that haven't been fully reclaimed, the next in line first.
+
+  // With a deleted table's damaged page until it's kept back, and the pages below it for good.
   shared_pages: Int,
   damaged_pages: Int,  // Those that have been kept back, and will never be used again.
   ledger_pages: Int,   // The header, the counts and the list of roots.
@@ -42,9 +44,15 @@ Report is Shown {
   }
 }
 
-pub fn own_pages<D: PageDisk>(edit pool: Pool<D>, edit seen: Visits, root: Page) -> List<Page>
-    fails Error {
-  unshared_pages(edit pool, edit seen, [root]).sorted()
+// Nothing needs a deleted table's damaged page, so that doesn't fail a report. It's left out, along
+// with the pages below it, as reclaim won't free those.
+pub fn own_pages<D: PageDisk>(
+  edit pool: Pool<D>,
+  edit seen: Visits,
+  root: Page,
+  is_deleted: Bool,
+) -> List<Page> fails Error {
+  unshared_pages(edit pool, edit seen, [root], is_deleted).sorted()
 }
 
 // The pages that a release has still to free.
@@ -53,31 +61,50 @@ pub fn pages_left<D: PageDisk>(
   edit seen: Visits,
   release: Release,
 ) -> List<Page> fails Error {
-  var pointers = List<Page>()
+  var left = List<Page>(), pointers = List<Page>()
   for remnant in release.remnants {
     seen.add(remnant.page)
-    pool.read(remnant.page, found => found.add_pointers(remnant.next_place, edit pointers))
+    if follow(edit pool, remnant.page, remnant.next_place, edit pointers, is_deleted: true) {
+      left.push(remnant.page)
+    }
   }
 
-  (
-    release.remnants.map(remnant => remnant.page) + unshared_pages(edit pool, edit seen, pointers)
-  ).sorted()
+  (left + unshared_pages(edit pool, edit seen, pointers, is_deleted: true)).sorted()
 }
 
 // A count of 1 doesn't make a page a tree's own, since counts are lazy and a page above it may be
-// shared. It has to be 1 all the way from the root. So this reads only the pages that it returns.
+// shared. It has to be 1 all the way from the root. So this reads no shared page.
 fn unshared_pages<D: PageDisk>(
   edit pool: Pool<D>,
   edit seen: Visits,
   take pointers: List<Page>,
+  is_deleted: Bool,
 ) -> List<Page> fails Error {
   var owned = List<Page>()
   while pointers.pop() is some(page) {
     if pool.space.count(page) > 1 { continue }
     seen.add(page)
-    owned.push(page)
-    pool.read(page, found => found.add_pointers(0, edit pointers))
+    if follow(edit pool, page, 0, edit pointers, is_deleted) { owned.push(page) }
   }
 
   owned
+}
+
+// Adds a page's pointers from this place on, or returns false if it's a deleted table's damaged
+// page.
+fn follow<D: PageDisk>(
+  edit pool: Pool<D>,
+  page: Page,
+  first_place: Size,
+  edit pointers: List<Page>,
+  is_deleted: Bool,
+) -> Bool fails Error {
+  pool.read(page, found => found.add_pointers(first_place, edit pointers)) catch :damaged(_) {
+    // If it has no references, the fault is in the forged page that led here, which is already
+    // listed.
+    if is_deleted and pool.space.count(page) > 0 { return false }
+    fail Error.damaged(page)
+  }
+
+  true
 }

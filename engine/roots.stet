@@ -90,7 +90,8 @@ pub fn Roots.release_step<D: PageDisk>(edit self, edit pool: Pool<D>) fails Erro
 
   slot = @deleted[0]
   if @root(slot).status is :waiting {
-    @release.add(edit pool, @tree(slot).root)
+    // A forged slot may name a page that has no references, and then there's none to give up.
+    @release.add(edit pool, @tree(slot).root) catch :damaged(_) {}
     @root(slot).status = :releasing
     @mark_changed(slot)
   } else {

@@ -99,7 +99,8 @@ fn is_noticed(take disk: SimulatedDisk, seed: Int) -> Bool {
     }
   }
 
-  has_damage
+  // A deletion reports damage by keeping a page back.
+  has_damage or (store.report().damaged_pages catch :damaged(_) { 0 }) > 0
 }
 
 test "a genuine disk is never taken for a damaged one" {

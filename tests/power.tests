@@ -188,14 +188,3 @@ test "nor can a replacement that does" {
   expect store.put("t", "big", "v") fails :damaged(page)
   expect store.commit() fails :must_reopen
 }
-
-test "a deletion stops at a damaged page, and the store stays usable" {
-  var (store, page) = store_with_damaged_value()
-  store.delete("t")
-  expect store.reclaim(9) fails :damaged(page)
-  store.create("other")
-  store.commit()
-  store = Store.open(store.close())
-  expect store.reclaim(9) fails :damaged(page)
-  expect store.tables() == ["other"]
-}
