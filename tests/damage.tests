@@ -1,7 +1,8 @@
 // Flips a bit in some pages, and then gives up the references to them.
 
-import ../clones { SimulatedDisk, Store }
-import ./helpers { TestStore, damaged, restarted }
+import ../clones { SimulatedDisk, Store, cut_power_after }
+import ../disk { PageDisk }
+import ./helpers { Outage, TestStore, damaged, entries, restart, restarted }
 
 fn new_store() -> TestStore { Store.format(SimulatedDisk(200)) }
 
@@ -28,4 +29,173 @@ test "a damaged page stops neither its own table's deletion nor the next" {
   store = restarted(store)
   expect store.tables().is_empty() and store.report().deleted.is_empty()
   expect shared_and_damaged(edit store) == (0, 1)
+}
+
+// The table has a root and its leaves.
+fn store_with_table() -> TestStore {
+  var store = new_store()
+  store.create("t")
+  for number in 0..1000 { store.put("t", number.zero_pad(4), [1; 100]) }
+  store.commit()
+  store
+}
+
+// Returns the table's root, and the leaves that it alone holds. The store has to be committed.
+fn root_and_leaves(edit store: TestStore, name: Str) -> (u32, List<u32>) {
+  var disk = copy store.disk(), bytes = [u8(0); 4096]
+  pages = store.own_pages(name)
+  [root] = pages.filter(page => {
+    disk.read(page, edit bytes)
+    bytes[0] == 1
+  }) else panic("the table has one branch")
+
+  (root, pages.filter(page => page != root))
+}
+
+// Deletes the table if it's still there, with a commit after each step.
+fn finish_deletion(edit store: TestStore, name: Str) {
+  if store.tables().has(name) {
+    store.delete(name)
+    store.commit()
+  }
+
+  loop {
+    is_done = store.reclaim(1)
+    store.commit()
+    if is_done { return }
+  }
+}
+
+// The store's own records may grow or shrink by a commit, so their pages are counted as free.
+fn unused_pages(edit store: TestStore) -> Int {
+  report = store.report()
+  report.free_pages + report.ledger_pages
+}
+
+test "a deletion frees all of a table but a damaged leaf" {
+  var store = store_with_table()
+  (_, leaves) = root_and_leaves(edit store, "t")
+  unused = unused_pages(edit store)
+  store = damaged(store, [each(leaves)])
+  finish_deletion(edit store, "t")
+  expect unused_pages(edit store) == unused + leaves.size
+  expect shared_and_damaged(edit store) == (0, 1)
+}
+
+test "the pages below a damaged root stay in use, and count as shared" {
+  var store = store_with_table()
+  (root, leaves) = root_and_leaves(edit store, "t")
+  unused = unused_pages(edit store)
+  store = damaged(store, [root])
+  finish_deletion(edit store, "t")
+  expect unused_pages(edit store) == unused and shared_and_damaged(edit store) == (leaves.size, 1)
+}
+
+test "passing a clone's damaged root leaves its source whole" {
+  var store = store_with_table()
+  original = entries(edit store, "t")
+  store.clone("t", "run")
+  store.put("run", "0500", [2; 100])
+  store.commit()
+  root = root_and_leaves(edit store, "run").0
+  store = damaged(store, [root])
+  finish_deletion(edit store, "run")
+  expect original.size == 1000 and entries(edit store, "t") == original
+  expect store.own_pages("t").size == 2
+
+  unused = unused_pages(edit store)
+  finish_deletion(edit store, "t")
+  expect unused_pages(edit store) == unused + 2 and store.report().damaged_pages == 1
+}
+
+fn store_with_damaged_leaf() -> TestStore {
+  var store = store_with_table()
+  leaves = root_and_leaves(edit store, "t").1
+  damaged(store, [leaves[leaves.size / 2]])
+}
+
+test "a damaged leaf is counted once, wherever the power fails in its table's deletion" {
+  set_time_limit(120s)
+  start = store_with_damaged_leaf().close()
+  outage = each(Outage.all)
+  var operations = 0
+  loop {
+    var store = Store.open(start)
+    cut_power_after(edit store, operations)
+    var was_cut = false
+    finish_deletion(edit store, "t") catch :disk_failed(_) { was_cut = true }
+    if not was_cut { break }
+
+    var disk = store.close()
+    restart(edit disk, outage, operations)
+    store = Store.open(disk)
+    finish_deletion(edit store, "t")
+    expect unused_pages(edit store) == 199 and shared_and_damaged(edit store) == (0, 1)
+    operations += 1
+  }
+
+  expect operations > 200
+}
+
+fn fill(edit store: TestStore, name: Str) {
+  store.create(name)
+  loop {
+    store.put(name, store.size(name).zero_pad(4), [3; 900]) catch :disk_full { return }
+  }
+}
+
+test "a full disk gets past a damaged page, and doesn't use it again when it's refilled" {
+  var store = store_with_damaged_leaf()
+  fill(edit store, "first")
+  first = entries(edit store, "first")
+  finish_deletion(edit store, "t")
+  expect shared_and_damaged(edit store) == (0, 1) and entries(edit store, "first") == first
+
+  if each(false, true) { store = restarted(store) }
+  fill(edit store, "second")
+  store.commit()
+  for name in store.tables() { finish_deletion(edit store, name) }
+  expect unused_pages(edit store) == 199 and shared_and_damaged(edit store) == (0, 1)
+}
+
+// The table's only page is damaged.
+fn store_with_damaged_table() -> (TestStore, u32) {
+  var store = new_store()
+  store.create("t")
+  page = store.own_pages("t")[0]
+  (damaged(store, [page]), page)
+}
+
+test "a live table's damaged page still fails the calls that need it" {
+  var (store, page) = store_with_damaged_table()
+  expect store.get("t", "key") fails :damaged(page)
+  expect store.put("t", "key", "value") fails :damaged(page)
+  expect store.own_pages("t") fails :damaged(page)
+  expect store.report() fails :damaged(page)
+  store.delete("t")
+  expect shared_and_damaged(edit store) == (1, 0)
+}
+
+test "keeping a page back is durable only once it's committed" {
+  var store = store_with_damaged_table().0
+  store.delete("t")
+  store.commit()
+  expect store.reclaim(2) and shared_and_damaged(edit store) == (0, 1)
+  store = restarted(store)
+  expect shared_and_damaged(edit store) == (1, 0)
+}
+
+test "a failed disk isn't taken for damage by a report or a deletion" {
+  var store = restarted(store_with_table())
+  store.delete("t")
+  store.commit()
+  cut_power_after(edit store, each(0..3))
+  if each(false, true) {
+    expect store.report() fails :disk_failed(_)
+  } else {
+    expect store.reclaim(100) fails :disk_failed(_)
+  }
+
+  store = restarted(store)
+  expect store.reclaim(100) and shared_and_damaged(edit store) == (0, 0)
 }
