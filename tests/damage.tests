@@ -199,3 +199,30 @@ test "a failed disk isn't taken for damage by a report or a deletion" {
   store = restarted(store)
   expect store.reclaim(100) and shared_and_damaged(edit store) == (0, 0)
 }
+
+// Returns a committed store, and the pages of its one value in order. A new store hands them out
+// so.
+fn store_with_value(size: Size) -> (TestStore, List<u32>) {
+  var store = new_store()
+  store.create("t")
+  leaf = store.own_pages("t")[0]
+  store.put("t", "film", List.filled(size, 1))
+  store.commit()
+  pages = store.own_pages("t").filter(page => page != leaf)
+  (store, pages)
+}
+
+test "a damaged value can be replaced or removed" {
+  var (store, pages) = store_with_value(10_000)
+  unused = unused_pages(edit store)
+  store = damaged(store, [pages[1]])
+  expect pages.size == 3 and store.get("t", "film") fails :damaged(page) and page == pages[1]
+  if each(false, true) {
+    expect store.put("t", "film", "v") succeeds and store.get("t", "film") == "v".bytes
+  } else {
+    expect store.remove("t", "film") and store.get("t", "film") is none
+  }
+
+  expect unused_pages(edit store) == unused + 1 and shared_and_damaged(edit store) == (1, 1)
+  expect store.commit() succeeds
+}
