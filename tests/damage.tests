@@ -2,7 +2,9 @@
 
 import ../clones { SimulatedDisk, Store, cut_power_after }
 import ../disk { PageDisk }
+import ./audit { Damage, audit }
 import ./helpers { Outage, TestStore, damaged, entries, restart, restarted }
+import ./model { Model, expect_sound }
 
 fn new_store() -> TestStore { Store.format(SimulatedDisk(200)) }
 
@@ -225,4 +227,74 @@ test "a damaged value can be replaced or removed" {
 
   expect unused_pages(edit store) == unused + 1 and shared_and_damaged(edit store) == (1, 1)
   expect store.commit() succeeds
+}
+
+type Sharing = not_shared | by_its_leaf | by_two_leaves
+
+// Each way for a table to give up its reference to a value.
+type Ending = replace(Size) | remove | delete
+
+fn end_value(edit store: TestStore, name: Str, ending: Ending) {
+  match ending {
+    :replace(size) => store.put(name, "film", List.filled(size, 2))
+    :remove => store.remove(name, "film")
+    :delete => finish_deletion(edit store, name)
+  }
+
+  store.commit()
+}
+
+fn model_after(names: [Text], ending: Ending) -> Model {
+  var rows = Map<List<u8>, List<u8>>()
+  if ending is :delete { return Map() }
+  if ending is :replace(size) { rows["film".bytes] = List.filled(size, 2) }
+  Map.of(names, name => (name, rows))
+}
+
+test "however a damaged value's last reference goes, just its first damaged page is kept back" {
+  set_time_limit(120s)
+  var (store, pages) = store_with_value(each(4000, 8000, 12_000))
+  sharing = each(Sharing.all)
+  if sharing is not :not_shared { store.clone("t", "run") }
+  if sharing is :by_two_leaves {
+    store.put("run", "note", "")
+    store.remove("run", "note")
+  }
+
+  var damage: Damage = Map()
+  first = each(0..pages.size)
+  for page in pages[first..] {
+    if page == pages[first] or each(false, true) { damage[page] = 0 }
+  }
+
+  ending = each(Ending.replace(1), :replace(9000), :remove, :delete)
+  model = model_after(store.tables(), ending)
+  start = damaged(store, damage.keys(), at: 4095).close()
+
+  // While another table has the value, nothing is kept back.
+  if sharing is not :not_shared {
+    store = Store.open(start)
+    end_value(edit store, "t", ending)
+    expect audit(store.disk(), damage).kept_back.is_empty()
+  }
+
+  var operations = 0, was_cut = true
+  while was_cut {
+    store = Store.open(start, 2)
+    cut_power_after(edit store, operations)
+    was_cut = false
+    for name in store.tables() {
+      end_value(edit store, name, ending) catch :disk_failed(_) {
+        was_cut = true
+        break
+      }
+    }
+
+    store = restarted(store, u64(operations))
+    for name in store.tables() { end_value(edit store, name, ending) }
+    expect store.reclaim(100) and store.commit() succeeds
+    expect_sound(edit store, model, damage)
+    expect shared_and_damaged(edit store) == (pages.size - first - 1, 1)
+    operations += 1
+  }
 }
