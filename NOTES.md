@@ -27,6 +27,7 @@
 - `open` syncs the disk, and rewrites a copy of the header that's stale or damaged. So does `format`, to the store that it's about to replace.
 - A page with a good checksum is reported as `:damaged` if its layout or its pointers can't be right. That includes a page that one `get`, `scan`, `own_pages` or `report` reaches twice. The page that's named is where that showed, and may not be the one at fault. It's page 0 if the store's own records disagree with each other.
 - A deletion keeps back a page whose layout or pointers can't be right, as it does one with a bad checksum. It finds damage only by reading, so a page that's still in the cache is freed as usual.
+- If a large value's pointer was forged to lead to a sound leaf or branch, `put` and `remove` of its key fail with `:damaged`, and the store must be reopened. That page may be a table's, so it isn't kept back.
 - `format` forgets which pages were kept back.
 - A store keeps the number of pages that its disk had when it was formatted. On a smaller disk, `open` fails with `:damaged`, or with `:not_a_store` if it has fewer than two pages.
 - The list of roots never shrinks. A new table reuses a reclaimed one's slot, so a deleted table counts toward `:too_many_tables` until it's reclaimed.

@@ -48,7 +48,7 @@ A value can have any size, and a table's name up to 240 bytes. The other limits 
 ## Damaged pages
 A call that needs a live table's damaged page fails with `:damaged` and the page's number, and so does `report` if that table alone holds the page.
 
-When the last reference to a damaged page is given up, the page is **kept back**, and the call goes on. It's never freed or used again, and the report counts it in `damaged_pages`. The next commit makes that durable. For a deleted table, the report lists just the pages that `reclaim` will free, and counts a damaged one as shared until it's kept back.
+When the last reference to a damaged page is given up, the page is **kept back**, and the call goes on. So `reclaim` gets past it, and `put` or `remove` repairs a key whose large value is damaged. The page is never freed or used again, and the report counts it in `damaged_pages`. The next commit makes that durable. For a deleted table, the report lists just the pages that `reclaim` will free, and counts a damaged one as shared until it's kept back.
 
 A damaged page's pointers can't be read, so it keeps the references that it held. **The pages below it stay in use for good,** and the report counts them as shared, even when no table is left that reaches them. If a table's root is damaged, that's all of its pages.
 
@@ -86,7 +86,7 @@ The proofs are about calls that return, on a store that uses `SimulatedDisk`. Th
 **Only tested:**
 - That the trees put those steps together correctly. They have to copy a path from the root down, and keep each pointer through a split or a merge. So it's only tested that every count equals the number of pointers, and with that, that clones stay apart and no page is leaked or freed early.
 - The list of roots: that a call leaves the other tables' entries in it alone, and that `reclaim` starts its walk at a deleted table's root and carries it to the end.
-- That just the damaged pages are kept back, and that each is still counted once after a power failure.
+- That just the damaged pages are kept back, that each is still counted once after a power failure, and that a damaged value can be replaced or removed.
 - That a commit saves each block that changed and a header that points to them, and gives up just the old blocks that those replace. So it's only tested that the allocator's records match the last commit on the disk.
 - The rest of `open`, and all of `format`, which is to say recovery.
 - The report, the tables' contents and order, and that a full disk keeps enough room for a commit.

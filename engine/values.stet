@@ -56,13 +56,19 @@ pub fn load<D: PageDisk>(edit pool: Pool<D>, edit seen: Visits, payload: [u8]) -
   value
 }
 
-// Gives up a reference to a chain, and frees all of it at once if that was the last.
+// Gives up a reference to a chain, and frees all of it at once if that was the last, or as much
+// as comes before a damaged page.
 pub fn release<D: PageDisk>(edit pool: Pool<D>, first: Page) fails Error {
   var walk = Release {}
   walk.add(edit pool, first)
   while walk.remnants.last()?.page is some(page) {
+    kind = pool.read(page, found => found.kind()) catch :damaged(_) {
+      walk.keep_back(edit pool)
+      continue
+    }
+
     // Otherwise a forged chain could free a node that's in the middle of being changed.
-    if pool.read(page, found => found.kind()) is not :overflow { fail Error.damaged(page) }
+    if kind is not :overflow { fail Error.damaged(page) }
     walk.step(edit pool)
   }
 }

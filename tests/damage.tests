@@ -298,3 +298,17 @@ test "however a damaged value's last reference goes, just its first damaged page
     operations += 1
   }
 }
+
+test "a removal that needs a damaged neighbor stops partway, and can't be committed" {
+  var store = store_with_table()
+  second = root_and_leaves(edit store, "t").1[1]
+  store = damaged(store, [second])
+  expect store.put("t", "small", "v") succeeds
+  expect remove_in_order(edit store) fails :damaged(second)
+  expect store.commit() fails :must_reopen
+  expect Store.open(store.close()).size("t") == 1000
+}
+
+fn remove_in_order(edit store: TestStore) {
+  for number in 0..1000 { store.remove("t", number.zero_pad(4)) }
+}

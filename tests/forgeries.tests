@@ -318,13 +318,19 @@ test "a large value can't go around in a circle" {
   expect store.get("t", "") fails :damaged(first)
 }
 
-test "removing a large value can't free a node in its place" {
+test "removing or replacing a large value can't free a node in its place, or be committed halfway" {
   (genuine, root) = disk_with_value()
   leaf = body_of(genuine, root).load_le32(6)
   other_leaf = body_of(genuine, root).load_le32(pointer_offsets(body_of(genuine, root))[1])
   at = pointer_offsets(body_of(genuine, leaf))[0]
   var store = Store.open(forged(genuine, leaf, at, other_leaf.le_bytes()))
-  expect store.remove("t", "") fails :damaged(other_leaf)
+  if each(false, true) {
+    expect store.put("t", "", "v") fails :damaged(other_leaf)
+  } else {
+    expect store.remove("t", "") fails :damaged(other_leaf)
+  }
+
+  expect store.commit() fails :must_reopen
 }
 
 test "a leaf isn't merged with itself" {

@@ -159,32 +159,3 @@ fn all_contents(take disk: SimulatedDisk) -> Map<Text, Entries> {
   var store = Store.open(disk)
   Map.of(store.tables(), name => (name, entries(edit store, name)))
 }
-
-// The table has a leaf, and one overflow page that's damaged.
-fn store_with_damaged_value() -> (TestStore, u32) {
-  var store = small_store()
-  store.create("t")
-  leaf = store.own_pages("t")[0]
-  store.put("t", "big", [1; 400])
-  store.commit()
-  page = store.own_pages("t").first_where(each => each != leaf) else panic("the value has a page")
-  var disk = store.close()
-  disk.write(page, [0xff; 512])
-  disk.sync()
-  (Store.open(disk), page)
-}
-
-test "a change that runs into damage partway can't be committed" {
-  var (store, page) = store_with_damaged_value()
-  expect store.get("t", "big") fails :damaged(page)
-  expect store.put("t", "small", "v") succeeds
-  expect store.remove("t", "big") fails :damaged(page)
-  expect store.commit() fails :must_reopen
-  expect Store.open(store.close()).size("t") == 1
-}
-
-test "nor can a replacement that does" {
-  var (store, page) = store_with_damaged_value()
-  expect store.put("t", "big", "v") fails :damaged(page)
-  expect store.commit() fails :must_reopen
-}
