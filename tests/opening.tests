@@ -119,3 +119,25 @@ test "opening and formatting report a power failure at any of their operations" 
     expect Store.format(disk) fails :disk_failed(_)
   }
 }
+
+// A caller's own disk, which can't be copied.
+unique type OwnDisk { inner: SimulatedDisk }
+
+OwnDisk is PageDisk {
+  fn page_size(self) -> PageSize { @inner.page_size() }
+  fn page_count(self) -> u32 { @inner.page_count() }
+  fn read(edit self, page: u32, edit bytes: [u8]) fails DiskError { @inner.read(page, edit bytes) }
+  fn write(edit self, page: u32, bytes: [u8]) fails DiskError { @inner.write(page, bytes) }
+  fn sync(edit self) fails DiskError { @inner.sync() }
+}
+
+test "a disk that holds no store comes back from open, and can be formatted" {
+  var store = Store.open(OwnDisk { inner: SimulatedDisk(100) }) catch failure {
+    expect failure.error is :not_a_store
+    Store.format(failure.disk)
+  }
+
+  store.create("t")
+  store.commit()
+  expect Store.open(store.close()).tables() == ["t"]
+}
