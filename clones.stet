@@ -26,6 +26,14 @@ pub type CacheSize = cache.CacheSize
 pub const max_name_size = roots.max_name_size
 pub const default_cache_pages = 16_384
 
+// How open and format fail. They can neither copy a disk nor make one, so this is the one that they
+// were given. After :disk_failed, it may need a restart.
+pub data OpenError<D: PageDisk> { error: Error, disk: D }
+
+OpenError<D: PageDisk> is Shown {
+  fn text(self) -> Text { "{@error}" }
+}
+
 // The pool's other methods are proved to spare the last commit, so no other call can harm it.
 claim never uses Pool.commit except [Store.commit]
 
@@ -43,13 +51,13 @@ pub unique type Store<D: PageDisk> {
 // Makes an empty store, in place of whatever was on the disk. If that was a store, a power failure
 // leaves either all of it or the empty one.
 pub fn Store.format(take device: D, cache_pages: CacheSize = default_cache_pages) -> Store<D>
-    fails Error {
+    fails OpenError<D> {
   Store.from(ledger.format(Device(device), cache_pages))
 }
 
 // Opens the store as of its last commit. This is all the recovery that a power failure needs.
 pub fn Store.open(take device: D, cache_pages: CacheSize = default_cache_pages) -> Store<D>
-    fails Error {
+    fails OpenError<D> {
   Store.from(ledger.load(Device(device), cache_pages))
 }
 
