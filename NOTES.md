@@ -1,7 +1,7 @@
 # Notes
 
 ## Open questions about the spec
-- **Should a failed `open` or `format` give the disk back?** Today it's dropped. That loses a simulated disk, so a caller who wants to try again has to keep a copy of all of it. The alternative is a failure that holds the disk, which changes both calls' types.
+None.
 
 ## Rules that must always hold
 1. Writing to one clone never changes another.
@@ -13,6 +13,7 @@
 7. No bytes on the disk make a call panic or hang, even if their checksums are good.
 8. A damaged page never stops a deletion, and passing it never frees a page that another table uses, even on a full disk or if the power fails.
 9. After any power failure, each page that was kept back is counted exactly once.
+10. I always get my disk back from a failed `open` or `format`.
 
 ## Other rules
 - A clone is a table like any other, so it can be cloned, and can outlive its source.

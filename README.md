@@ -41,7 +41,20 @@ demo/main.stet goes further, and cuts the power in the middle of a deletion. Bui
 | `own_pages(name)`, `report()` | List the pages that one table, or each, alone holds. |
 | `clones.cut_power_after(edit store, n)` | Makes a simulated disk fail after n more operations. |
 
-Calls fail with a `clones.Error`. After `:disk_failed` or `:must_reopen`, close the store and open it again. A store has one owner, and does no locking. To use a disk of your own, implement `PageDisk`, from `studio/clones/disk`.
+Calls fail with a `clones.Error`, apart from `open` and `format`. After `:disk_failed` or `:must_reopen`, close the store and open it again. A store has one owner, and does no locking. To use a disk of your own, implement `PageDisk`, from `studio/clones/disk`.
+
+`open` and `format` fail with a `clones.OpenError`, which has that `error` and gives the `disk` back, even one that can't be copied. It prints as its error does, and a caller who doesn't want the disk can just let it pass. This opens a disk, or formats it if it holds no store:
+
+```stet
+import studio/clones { OpenError, Store }
+import studio/clones/disk { PageDisk }
+
+fn open_or_format<D: PageDisk>(take device: D) -> Store<D> {
+  Store.open(device) catch OpenError { error: :not_a_store, disk: blank } { Store.format(blank) }
+}
+```
+
+`:not_a_store` is also the answer for a store with another page size, or with both copies of its header damaged, so this would erase those.
 
 A value can have any size, and a table's name up to 240 bytes. The other limits come from the page size, which can be from 512 to 32,768 bytes. With the default of 4,096, a key can have 998 bytes, a disk about 2 TB, and a store nearly 8 million tables. Besides its cache, an open store takes about 24 bytes of memory for each page that has been used.
 
@@ -81,7 +94,7 @@ The proofs are about calls that return, on a store that uses `SimulatedDisk`. Th
 - **`open`** succeeds only if the headers' pages are set aside, and the number of pages that it has to keep track of is in proportion to the size of the store's records. It checks both on every call. That it accepts every genuine store is only tested.
 - **The check of a node's layout** never panics, whatever its bytes.
 
-**Checked at run time:** that a page is private, on each change to it. Each page that's read is checked against its checksum, and a tree's page also for its layout and for having a reference. The compiler lets a tree change a page or a count only through engine/pool.stet, and lets only engine/device.stet write to the disk. test/read_only.sh tries some other ways.
+**Checked at run time:** that a page is private, on each change to it. Each page that's read is checked against its checksum, and a tree's page also for its layout and for having a reference. The compiler lets a tree change a page or a count only through engine/pool.stet, and lets only engine/device.stet write to the disk. test/read_only.sh tries some other ways. The types of `open` and `format` let them fail only with the disk that they were given.
 
 **Only tested:**
 - That the trees put those steps together correctly. They have to copy a path from the root down, and keep each pointer through a split or a merge. So it's only tested that every count equals the number of pointers, and with that, that clones stay apart and no page is leaked or freed early.

@@ -52,17 +52,26 @@ pub unique type Store<D: PageDisk> {
 // leaves either all of it or the empty one.
 pub fn Store.format(take device: D, cache_pages: CacheSize = default_cache_pages) -> Store<D>
     fails OpenError<D> {
-  Store.from(ledger.format(Device(device), cache_pages))
+  Store.start(Device(device), cache_pages, ledger.format)
 }
 
 // Opens the store as of its last commit. This is all the recovery that a power failure needs.
 pub fn Store.open(take device: D, cache_pages: CacheSize = default_cache_pages) -> Store<D>
     fails OpenError<D> {
-  Store.from(ledger.load(Device(device), cache_pages))
+  Store.start(Device(device), cache_pages, ledger.load)
 }
 
-fn Store.from(take loaded: Loaded<D>) -> Store<D> {
-  Store { pool: take loaded.pool, roots: take loaded.roots, ledger: take loaded.ledger }
+fn Store.start(
+  take device: Device<D>,
+  cache_pages: CacheSize,
+  load: fn(edit Device<D>) -> Loaded fails Error,
+) -> Store<D> fails OpenError<D> {
+  loaded = load(edit device) catch error { fail OpenError { error, disk: device.close() } }
+  Store {
+    pool: Pool(device, take loaded.space, cache_pages),
+    roots: take loaded.roots,
+    ledger: take loaded.ledger,
+  }
 }
 
 // Makes all the changes to all the tables durable, as one. There is always room for it. If the disk
@@ -266,7 +275,9 @@ fn Store.check_new_table(self, name: Str, new_pages: Int) fails Error {
 }
 
 fn Store.check_room(self, pages: Int, new_tables: Size = 0) fails Error {
-  if pages > @ledger.room(@pool, @roots.block_count(new_tables)) { fail :disk_full }
+  if pages > @ledger.room(@pool.space, @pool.device.body_size, @roots.block_count(new_tables)) {
+    fail :disk_full
+  }
 }
 
 // Even a removal needs new pages, so additions leave enough for one.

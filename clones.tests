@@ -3,7 +3,9 @@
 import ./tests/helpers { TestStore, add_catalog, asset, restarted, small_store }
 
 // What's left for the trees, once a commit's needs are set aside.
-fn room(store: TestStore) -> Int { store.ledger.room(store.pool, store.roots.block_count(0)) }
+fn room(store: TestStore) -> Int {
+  store.ledger.room(store.pool.space, store.pool.device.body_size, store.roots.block_count(0))
+}
 
 // Removing the last key of a catalog this size copies a neighbor, as well as the key's own path.
 const catalog_size = 102

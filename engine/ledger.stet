@@ -5,7 +5,6 @@
 
 import bitset { BitSet }
 import ../disk { PageDisk }
-import ./cache { CacheSize }
 import ./device { Device }
 import ./errors { Error }
 import ./header { Header, header_pages, max_directories }
@@ -17,8 +16,8 @@ import ./visits { Visits }
 
 pub type Ledger { count_shelf: Shelf, root_shelf: Shelf }
 
-// What a store has in memory.
-pub data Loaded<D: PageDisk> { pool: Pool<D>, roots: Roots, ledger: Ledger }
+// What the last commit recorded.
+pub data Loaded { space: Space, roots: Roots, ledger: Ledger }
 
 fn counts_per_block(body_size: Size) -> Int { body_size / 4 }
 
@@ -30,8 +29,11 @@ pub fn max_blocks(body_size: Size) -> Int {
 fn max_page_count(body_size: Size) -> Int { max_blocks(body_size) * counts_per_block(body_size) }
 
 // Commits an empty store.
-pub fn format<D: PageDisk>(take device: Device<D>, cache_pages: CacheSize) -> Loaded<D>
-    fails Error {
+pub fn format<D: PageDisk>(edit device: Device<D>) -> Loaded fails Error {
+  claim if succeeds {
+    result.space.is_in_ledger(0) and result.space.is_in_ledger(1)
+  }
+
   page_count = device.disk.page_count()
   limit = max_page_count(device.body_size)
   if page_count > limit { fail Error.disk_too_large(limit) }
@@ -43,14 +45,17 @@ pub fn format<D: PageDisk>(take device: Device<D>, cache_pages: CacheSize) -> Lo
   _ = Header.recover(edit device) catch :not_a_store {}
 
   Header { page_count }.write(edit device)
-  load(device, cache_pages)
+  load(edit device)
 }
 
-pub fn load<D: PageDisk>(take device: Device<D>, cache_pages: CacheSize) -> Loaded<D> fails Error {
+pub fn load<D: PageDisk>(edit device: Device<D>) -> Loaded fails Error {
+  claim if succeeds {
+    result.space.is_in_ledger(0) and result.space.is_in_ledger(1)
+  }
+
   // Whatever the records say, the memory for the pages' counts is in proportion to their own size.
   claim if succeeds {
-    result.pool.space.tracked_pages()
-      <= result.ledger.page_count() * (result.pool.space.block_size + 2)
+    result.space.tracked_pages() <= result.ledger.page_count() * (result.space.block_size + 2)
   }
 
   saved = Header.recover(edit device)
@@ -84,12 +89,12 @@ pub fn load<D: PageDisk>(take device: Device<D>, cache_pages: CacheSize) -> Load
 
   ledger = Ledger { count_shelf, root_shelf }
   pages = saved_space(saved.page_count, block_size, count_blocks, seen.pages.keys(), ledger)
-  pool = Pool(device, pages, cache_pages)
-  if not list.agrees_with_release() or ledger.room(pool, list.block_count(0)) < 0 {
+  if not list.agrees_with_release()
+      or ledger.room(pages, device.body_size, list.block_count(0)) < 0 {
     fail Error.damaged(0)
   }
 
-  Loaded { pool, roots: list, ledger }
+  Loaded { space: pages, roots: list, ledger }
 }
 
 fn saved_space(
@@ -187,9 +192,9 @@ pub fn Ledger.page_count(self) -> Int {
 }
 
 // The number of pages that trees can take, while leaving enough for any commit.
-pub fn Ledger.room<D: PageDisk>(self, pool: Pool<D>, root_blocks: Int) -> Int {
-  kept = header_pages.size + reserve(pool.space.capacity, root_blocks, pool.device.body_size)
-  pool.space.available() + @page_count() - kept
+pub fn Ledger.room(self, pages: Space, body_size: Size, root_blocks: Int) -> Int {
+  kept = header_pages.size + reserve(pages.capacity, root_blocks, body_size)
+  pages.available() + @page_count() - kept
 }
 
 // During a commit, both shelves may be on the disk twice.

@@ -1,5 +1,5 @@
 import codec
-import ../clones { SimulatedDisk, Store }
+import ../clones { OpenError, SimulatedDisk, Store }
 import ../disk { PageDisk }
 import ./helpers { add_catalog, asset, entries, restarted, small_store }
 
@@ -48,9 +48,13 @@ test "formatting erases the store that was there" {
 }
 
 test "a disk has to have a store on it, and a size that the format can use" {
-  expect Store.open(SimulatedDisk(100)) fails :not_a_store
-  expect Store.format(SimulatedDisk(5)) fails :disk_full
-  expect Store.format(SimulatedDisk(580_645, 512)) fails :disk_too_large(580_644)
+  expect Store.open(SimulatedDisk(100)) fails OpenError { error: :not_a_store, .. }
+  expect Store.format(SimulatedDisk(5)) fails OpenError { error: :disk_full, .. }
+  expect Store.format(SimulatedDisk(580_645, 512)) fails OpenError {
+    error: :disk_too_large(580_644),
+    ..,
+  }
+
   expect Store.format(SimulatedDisk(580_644, 512)) succeeds
 }
 
@@ -155,11 +159,11 @@ test "a store that was copied to a smaller disk is refused" {
   var original = small_store(100).close(), smaller = SimulatedDisk(99, 512), bytes = [u8(0); 512]
   original.read(0, edit bytes)
   smaller.write(0, bytes)
-  expect Store.open(smaller) fails :damaged(99)
+  expect Store.open(smaller) fails OpenError { error: :damaged(99), .. }
 }
 
 test "a disk that's too small for the header has no store on it" {
-  expect Store.open(SimulatedDisk(each(0, 1))) fails :not_a_store
+  expect Store.open(SimulatedDisk(each(0, 1))) fails OpenError { error: :not_a_store, .. }
 }
 
 // A simulated disk fails if it's asked for a page beyond its end.
@@ -170,21 +174,21 @@ test "a disk of any size, blank or with the start of a store, is only asked for 
   var original = store.close()
   size = u32(each(0..40))
   var disk = SimulatedDisk(size, 512)
-  expect Store.open(disk) fails :not_a_store
+  expect Store.open(disk) fails OpenError { error: :not_a_store, .. }
   for page in 0..size {
     original.read(u32(page), edit bytes)
     disk.write(u32(page), bytes)
   }
 
   if size < 2 {
-    expect Store.open(disk) fails :not_a_store
+    expect Store.open(disk) fails OpenError { error: :not_a_store, .. }
   } else {
-    expect Store.open(disk) fails :damaged(size)
+    expect Store.open(disk) fails OpenError { error: :damaged(size), .. }
   }
 
   // The headers take two pages, and a commit needs room for two blocks and two directories.
   if size < 6 {
-    expect Store.format(disk) fails :disk_full
+    expect Store.format(disk) fails OpenError { error: :disk_full, .. }
   } else {
     expect restarted(Store.format(disk)).tables().is_empty()
   }

@@ -2,7 +2,7 @@
 // answer, but it mustn't make a call panic or hang.
 
 import random
-import ../clones { SimulatedDisk, Store }
+import ../clones { OpenError, SimulatedDisk, Store }
 import ../engine/device { Device }
 import ./helpers { TestStore, asset, entries, small_store }
 
@@ -90,12 +90,17 @@ fn do_job(edit store: TestStore, job: Job, name: Str) {
 // Does some jobs in an order that the seed picks, and returns whether damage was reported.
 fn is_noticed(take disk: SimulatedDisk, seed: Int) -> Bool {
   var rng = random.new(seed), has_damage = false
-  var store = Store.open(disk, 8) catch :damaged(_) | :not_a_store { return true }
+  var store = Store.open(disk, 8) catch OpenError { error: :damaged(_) | :not_a_store, .. } {
+    return true
+  }
+
   for _ in 0..6 {
     do_job(edit store, Job.all[rng.below(Job.all.size)], ["a", "b"][rng.below(2)]) catch e {
       expect e is :damaged(_) | :no_such_table(_) | :name_taken(_) | :disk_full
       has_damage = has_damage or e is :damaged(_)
-      store = Store.open(store.close(), 8) catch :damaged(_) { return true }
+      store = Store.open(store.close(), 8) catch OpenError { error: :damaged(_), .. } {
+        return true
+      }
     }
   }
 
@@ -252,13 +257,17 @@ test "a header that leaves no room for a commit, or whose lists are too long, is
   disk = genuine_disk()
   pages = ledger_pages(disk)
   last_page = (pages + tree_pages(disk)).max() else never
-  expect Store.open(forged(disk, 0, 8, (last_page + 1).le_bytes())) fails :damaged(0)
-  expect Store.open(forged(disk, 0, 24, [34])) fails :damaged(0)
+  expect Store.open(forged(disk, 0, 8, (last_page + 1).le_bytes())) fails OpenError {
+    error: :damaged(0),
+    ..,
+  }
+
+  expect Store.open(forged(disk, 0, 24, [34])) fails OpenError { error: :damaged(0), .. }
 }
 
 test "so is an empty store's header that leaves no room for its own two copies" {
   disk = forged(small_store(200).close(), 0, 8, u32(each(0, 1)).le_bytes())
-  expect Store.open(disk) fails :damaged(0)
+  expect Store.open(disk) fails OpenError { error: :damaged(0), .. }
 }
 
 test "so are records that contradict each other" {
@@ -271,12 +280,15 @@ test "so are records that contradict each other" {
     (roots, 254 + 14, u32('a'), roots),        // Two tables have one name.
   )
 
-  expect Store.open(forged(disk, page, at, u32(number).le_bytes())) fails :damaged(blamed)
+  expect Store.open(forged(disk, page, at, u32(number).le_bytes())) fails OpenError {
+    error: :damaged(blamed),
+    ..,
+  }
 
   // A block is moved beyond the disk's last page, or leaves a gap in the list of roots.
   for (directory, block) in [(count_directory, counts), (root_directory, roots)] {
     moved = forged(forged(disk, directory, 0, [0; 8]), directory, 8, block.le_bytes())
-    expect Store.open(moved) fails :damaged(block)
+    expect Store.open(moved) fails OpenError { error: :damaged(block), .. }
   }
 }
 
@@ -284,7 +296,7 @@ test "so is a header with more pages than it could list the counts of" {
   disk = Store.format(SimulatedDisk(580_644, 512)).close()
   var larger = Device(SimulatedDisk(600_000, 512))
   larger.write(0, body_of(forged(disk, 0, 8, u32(600_000).le_bytes()), 0))
-  expect Store.open(larger.disk) fails :damaged(0)
+  expect Store.open(larger.disk) fails OpenError { error: :damaged(0), .. }
 }
 
 test "so is a block of counts that's far beyond all that the store has used" {
@@ -294,7 +306,7 @@ test "so is a block of counts that's far beyond all that the store has used" {
   disk = store.close()
   [_, count_directory, _, counts, _] = ledger_pages(disk) else never
   moved = forged(forged(disk, count_directory, 0, [0; 4]), count_directory, 400, counts.le_bytes())
-  expect Store.open(moved) fails :damaged(0)
+  expect Store.open(moved) fails OpenError { error: :damaged(0), .. }
 }
 
 // Returns a disk whose table has a root, a few leaves and one large value, and that root.

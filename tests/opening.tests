@@ -1,11 +1,11 @@
 // Cuts the power while a store is being opened or formatted.
 
-import ../clones { SimulatedDisk, Store, cut_power_after }
+import ../clones { OpenError, SimulatedDisk, Store, cut_power_after }
 import ../disk { DiskError, PageDisk, PageSize }
 import ./helpers { Outage, restart, small_store }
 import ./model { Model, Name, Run, Step, expect_one_of, take_step }
 
-// A call that fails doesn't give its disk back. So this one never fails, and keeps a copy of what a
+// This disk never fails, and keeps a copy of what a
 // power failure would have found after each operation.
 type FilmedDisk { disk: SimulatedDisk, moments: List<SimulatedDisk> }
 
@@ -99,7 +99,9 @@ test "on a blank disk, it leaves no store or an empty one" {
   film = Store.format(FilmedDisk(SimulatedDisk(100, 512))).close()
   outage = each(Outage.all)
   for operations, moment in film.moments {
-    expect_one_of(recovered(moment, outage, operations), [Map()]) catch :not_a_store {
+    expect_one_of(recovered(moment, outage, operations), [
+      Map(),
+    ]) catch OpenError { error: :not_a_store, .. } {
       expect moment.writes < 2
     }
   }
@@ -110,13 +112,13 @@ test "opening and formatting report a power failure at any of their operations" 
   for operations in 0..Store.open(FilmedDisk(start)).close().moments.size - 1 {
     var disk = copy start
     disk.cut_power_after(operations)
-    expect Store.open(disk) fails :disk_failed(_)
+    expect Store.open(disk) fails OpenError { error: :disk_failed(_), .. }
   }
 
   for operations in 0..Store.format(FilmedDisk(start)).close().moments.size - 1 {
     var disk = copy start
     disk.cut_power_after(operations)
-    expect Store.format(disk) fails :disk_failed(_)
+    expect Store.format(disk) fails OpenError { error: :disk_failed(_), .. }
   }
 }
 

@@ -1,6 +1,6 @@
 // Cuts the power at every read, write and sync of some work, and checks what's left.
 
-import ../clones { SimulatedDisk, Store, cut_power_after }
+import ../clones { OpenError, SimulatedDisk, Store, cut_power_after }
 import ../disk { PageDisk, PageSize }
 import ./audit { Damage, audit }
 import ./helpers { Entries, Outage, TestStore, damaged, entries, restart, small_store }
@@ -156,6 +156,6 @@ test "a damaged page is reported, and never gives a wrong answer" {
 }
 
 fn all_contents(take disk: SimulatedDisk) -> Map<Text, Entries> {
-  var store = Store.open(disk)
+  var store = Store.open(disk) catch OpenError { error, .. } { fail error }
   Map.of(store.tables(), name => (name, entries(edit store, name)))
 }
