@@ -1,34 +1,51 @@
 // Cuts the power while a store is being opened or formatted.
 
-import ../clones { OpenError, SimulatedDisk, Store, cut_power_after }
+import ../clones { Error, OpenError, SimulatedDisk, Store, cut_power_after }
 import ../disk { DiskError, PageDisk, PageSize }
 import ./helpers { Outage, restart, small_store }
 import ./model { Model, Name, Run, Step, expect_one_of, take_step }
 
-// This disk never fails, and keeps a copy of what a
-// power failure would have found after each operation.
-type FilmedDisk { disk: SimulatedDisk, moments: List<SimulatedDisk> }
+// A caller's own disk, which can't be copied.
+unique type OwnDisk { inner: SimulatedDisk }
 
-fn FilmedDisk.new(disk: SimulatedDisk) -> FilmedDisk { FilmedDisk { disk, moments: [disk] } }
+OwnDisk is PageDisk {
+  fn page_size(self) -> PageSize { @inner.page_size() }
+  fn page_count(self) -> u32 { @inner.page_count() }
+  fn read(edit self, page: u32, edit bytes: [u8]) fails DiskError { @inner.read(page, edit bytes) }
+  fn write(edit self, page: u32, bytes: [u8]) fails DiskError { @inner.write(page, bytes) }
+  fn sync(edit self) fails DiskError { @inner.sync() }
+}
 
-FilmedDisk is PageDisk {
-  fn page_size(self) -> PageSize { @disk.page_size() }
-  fn page_count(self) -> u32 { @disk.page_count() }
+type Call = open | format
 
-  fn read(edit self, page: u32, edit bytes: [u8]) fails DiskError {
-    @disk.read(page, edit bytes)
-    @moments.push(@disk)
+fn start(call: Call, take disk: SimulatedDisk) -> Store<OwnDisk> {
+  match call {
+    :open => Store.open(OwnDisk { inner: disk })
+    :format => Store.format(OwnDisk { inner: disk })
   }
+}
 
-  fn write(edit self, page: u32, bytes: [u8]) fails DiskError {
-    @disk.write(page, bytes)
-    @moments.push(@disk)
-  }
+fn operations_on(disk: SimulatedDisk) -> Int { disk.reads + disk.writes + disk.syncs }
 
-  fn sync(edit self) fails DiskError {
-    @disk.sync()
-    @moments.push(@disk)
-  }
+// Has the disk that a call gives back after a power failure at each of its operations, and then
+// `last`, which is the one that it leaves when it succeeds.
+data Film { moments: List<SimulatedDisk>, last: SimulatedDisk }
+
+fn film_of(call: Call, disk: SimulatedDisk) -> Film {
+  last = start(call, disk).close().inner
+  moments = List.filled_by(operations_on(last) - operations_on(disk), operations => {
+    var failing = copy disk
+    failing.cut_power_after(operations)
+    _ = start(call, failing) catch failure {
+      expect failure.error is :disk_failed(_)
+      expect operations_on(failure.disk.inner) == operations_on(disk) + operations
+      return failure.disk.inner
+    }
+
+    panic("the power failure wasn't reported")
+  })
+
+  Film { moments: moments + [last], last }
 }
 
 // Returns the disk, and the models of the commit before and of the one that was cut short. That one
@@ -62,16 +79,16 @@ fn outages_or_none() -> List<Outage?> {
 
 test "a power failure while a store opens and repairs its header leaves one whole commit" {
   (cut_short, allowed) = interrupted_commit(each(4..9))
-  film = Store.open(FilmedDisk(recovered(cut_short, each(outages_or_none()), 0))).close()
+  film = film_of(:open, recovered(cut_short, each(outages_or_none()), 0))
   outage = each(Outage.all)
   for operations, moment in film.moments {
     expect_one_of(recovered(moment, outage, operations), allowed)
   }
 
   // What it has shown is then safe, even if either copy of the header is lost.
-  shown = expect_one_of(film.disk, allowed)
+  shown = expect_one_of(film.last, allowed)
   for page in 0..2 {
-    var disk = recovered(film.disk, outage, page)
+    var disk = recovered(film.last, outage, page)
     disk.write(u32(page), [0xff; 512])
     expect_one_of(disk, [shown])
   }
@@ -86,17 +103,17 @@ test "some of those opens do repair each copy of the header" {
 
 test "a power failure while a store is formatted leaves the old store whole, or an empty one" {
   (cut_short, allowed) = interrupted_commit(each(4..9))
-  film = Store.format(FilmedDisk(recovered(cut_short, each(outages_or_none()), 0))).close()
+  film = film_of(:format, recovered(cut_short, each(outages_or_none()), 0))
   outage = each(Outage.all)
   for operations, moment in film.moments {
     expect_one_of(recovered(moment, outage, operations), allowed + [Map()])
   }
 
-  expect_one_of(recovered(film.disk, outage, 0), [Map()])
+  expect_one_of(recovered(film.last, outage, 0), [Map()])
 }
 
 test "on a blank disk, it leaves no store or an empty one" {
-  film = Store.format(FilmedDisk(SimulatedDisk(100, 512))).close()
+  film = film_of(:format, SimulatedDisk(100, 512))
   outage = each(Outage.all)
   for operations, moment in film.moments {
     expect_one_of(recovered(moment, outage, operations), [
@@ -105,32 +122,6 @@ test "on a blank disk, it leaves no store or an empty one" {
       expect moment.writes < 2
     }
   }
-}
-
-test "opening and formatting report a power failure at any of their operations" {
-  start = recovered(interrupted_commit(8).0, :all_torn, 0)
-  for operations in 0..Store.open(FilmedDisk(start)).close().moments.size - 1 {
-    var disk = copy start
-    disk.cut_power_after(operations)
-    expect Store.open(disk) fails OpenError { error: :disk_failed(_), .. }
-  }
-
-  for operations in 0..Store.format(FilmedDisk(start)).close().moments.size - 1 {
-    var disk = copy start
-    disk.cut_power_after(operations)
-    expect Store.format(disk) fails OpenError { error: :disk_failed(_), .. }
-  }
-}
-
-// A caller's own disk, which can't be copied.
-unique type OwnDisk { inner: SimulatedDisk }
-
-OwnDisk is PageDisk {
-  fn page_size(self) -> PageSize { @inner.page_size() }
-  fn page_count(self) -> u32 { @inner.page_count() }
-  fn read(edit self, page: u32, edit bytes: [u8]) fails DiskError { @inner.read(page, edit bytes) }
-  fn write(edit self, page: u32, bytes: [u8]) fails DiskError { @inner.write(page, bytes) }
-  fn sync(edit self) fails DiskError { @inner.sync() }
 }
 
 test "a disk that holds no store comes back from open, and can be formatted" {
@@ -142,4 +133,38 @@ test "a disk that holds no store comes back from open, and can be formatted" {
   store.create("t")
   store.commit()
   expect Store.open(store.close()).tables() == ["t"]
+}
+
+// A disk with one page that nothing else would write, by which to know it.
+fn marked_disk(page_count: u32) -> SimulatedDisk {
+  var disk = SimulatedDisk(page_count, 512)
+  disk.write(2, [7; 512])
+  disk
+}
+
+// The header is that of a store of 100 pages.
+fn with_header(take disk: SimulatedDisk) -> SimulatedDisk {
+  var store_disk = small_store(100).close(), bytes = [u8(0); 512]
+  store_disk.read(0, edit bytes)
+  disk.write(0, bytes)
+  disk
+}
+
+test "each refusal gives back the caller's disk, and prints as its error" {
+  (call, disk, expected) = each(
+    (Call.open, marked_disk(100), Error.not_a_store),
+    (Call.open, with_header(marked_disk(99)), Error.damaged(99)),
+    (Call.format, marked_disk(5), Error.disk_full),
+    (Call.format, marked_disk(580_645), Error.disk_too_large(580_644)),
+  )
+
+  _ = start(call, disk) catch failure {
+    expect failure.error == expected and "{failure}" == "{expected}"
+    var returned = failure.disk, bytes = [u8(0); 512]
+    returned.read(2, edit bytes)
+    expect bytes == [7; 512]
+    return
+  }
+
+  panic("it wasn't refused")
 }
