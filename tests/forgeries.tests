@@ -345,6 +345,14 @@ test "removing or replacing a large value can't free a node in its place, or be 
   expect store.commit() fails :must_reopen
 }
 
+test "a deleted table's page that leads to a free one is kept back, and no report says it'll be freed" {
+  (genuine, root) = disk_with_value()
+  var store = Store.open(forged(genuine, root, 6, u32(199).le_bytes()))
+  store.delete("t")
+  expect store.report() fails :damaged(199)
+  expect store.reclaim(2) and store.report().damaged_pages == 1
+}
+
 test "a leaf isn't merged with itself" {
   var store = small_store(200)
   store.create("t")
