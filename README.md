@@ -63,7 +63,7 @@ A call that needs a live table's damaged page fails with `:damaged` and the page
 
 When the last reference to a damaged page is given up, the page is **kept back**, and the call goes on. So `reclaim` gets past it, and `put` or `remove` repairs a key whose large value is damaged. The page is never freed or used again, and the report counts it in `damaged_pages`. The next commit makes that durable. For a deleted table, the report lists just the pages that `reclaim` will free, and counts a damaged one as shared until it's kept back.
 
-A damaged page's pointers can't be read, so it keeps the references that it held. **The pages below it stay in use for good,** and the report counts them as shared, even when no table is left that reaches them. If a table's root is damaged, that's all of its pages.
+A damaged page's pointers can't be read, so it keeps the references that it held. **The pages below it stay in use for good,** and the report counts them as shared, even when no table is left that reaches them. If a table's root is damaged, that's all the rest of its pages, including those that it shared with other tables.
 
 ## How it works
 - **Counts are lazy.** A page's count is the number of pointers straight to it. Cloning raises only the root's. A write copies each shared page on its path, and only then raises the counts of that page's children (engine/pool.stet).
