@@ -14,6 +14,9 @@ None.
 8. A damaged page never stops a deletion, and passing it never frees a page that another table uses, even on a full disk or if the power fails.
 9. After any power failure, each page that was kept back is counted exactly once.
 10. I always get my disk back from a failed `open` or `format`.
+11. A merge happens entirely or not at all, even if the disk fills or the power fails, and changes no table but its target.
+12. I'm shown exactly the keys on which two tables differ, however their pages are laid out.
+13. A merge that fails for a missing table, a damaged page, conflicts or a full disk leaves the store usable, with my uncommitted work intact.
 
 ## Other rules
 - A clone is a table like any other, so it can be cloned, and can outlive its source.
@@ -26,9 +29,14 @@ None.
 - Replacing or removing a large value frees its pages in that call, and not in steps.
 - Putting the value that a key already has still copies its path. Removing a key that isn't there copies nothing.
 - `open` syncs the disk, and rewrites a copy of the header that's stale or damaged. So does `format`, to the store that it's about to replace.
-- A page with a good checksum is reported as `:damaged` if its layout or its pointers can't be right. That includes a page that one `get`, `scan`, `own_pages` or `report` reaches twice. The page that's named is where that showed, and may not be the one at fault. It's page 0 if the store's own records disagree with each other.
+- A page with a good checksum is reported as `:damaged` if its layout or its pointers can't be right. That includes a page that one `get`, `scan`, `own_pages` or `report` reaches twice, or that a `diff` or a `merge` reaches twice as it goes through one table. The page that's named is where that showed, and may not be the one at fault. It's page 0 if the store's own records disagree with each other.
 - A deletion keeps back a page whose layout or pointers can't be right, as it does one with a bad checksum. It finds damage only by reading, so a page that's still in the cache is freed as usual.
 - If a large value's pointer was forged to lead to a sound leaf or branch, `put` and `remove` of its key fail with `:damaged`, and the store must be reopened. That page may be a table's, so it isn't kept back.
 - `format` forgets which pages were kept back.
 - A store keeps the number of pages that its disk had when it was formatted. On a smaller disk, `open` fails with `:damaged`, or with `:not_a_store` if it has fewer than two pages.
 - The list of roots never shrinks. A new table reuses a reclaimed one's slot, so a deleted table counts toward `:too_many_tables` until it's reclaimed.
+- A merge keeps the target's old pages until it has made all its changes. So it needs room for a copy of each page that it changes, even one that's uncommitted, and can't use the pages that it's about to free.
+- A merge that only removes entries may use the pages that are kept for a removal, as `remove` may. Any other merge leaves them.
+- A merge reads a large value only to compare it with another of the same size that isn't shared with it, or to free it. So it can bring over a damaged value without noticing, and can replace or remove one.
+- A merge frees the target's old pages as a deletion does, so it doesn't notice a large value's pointer that was forged to lead to a sound leaf or branch.
+- If a merge needs a damaged page to find its conflicts, it fails with `:damaged`, and lists none of them.
