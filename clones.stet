@@ -8,6 +8,7 @@ pub module
 import ./disk { PageDisk }
 import ./engine/cache
 import ./engine/device { Device, Operation }
+import ./engine/diff
 import ./engine/errors
 import ./engine/ledger { Ledger, Loaded }
 import ./engine/pool { Pool }
@@ -18,6 +19,7 @@ import ./engine/values
 import ./engine/visits { Visits }
 
 pub type Error = errors.Error
+pub type Difference = diff.Difference
 pub type Holding = report.Holding
 pub type Report = report.Report
 pub type SimulatedDisk = disk.SimulatedDisk
@@ -216,6 +218,21 @@ pub fn Store.remove(edit self, name: Str, key: [u8]) -> ignorable Bool fails Err
   @roots.set_tree(slot, changed)
   @is_mid_change = false
   true
+}
+
+// Comparing tables
+
+// Calls visit with each key on which two tables differ, in order from the first key that isn't
+// below `first`, until it returns false. It reads no page that the two share.
+pub fn Store.diff<D: PageDisk, E>(
+  edit self,
+  old_name: Str,
+  new_name: Str,
+  first: [u8],
+  visit: fn([u8], Difference) -> Bool fails E,
+) fails Error | E {
+  (old_tree, new_tree) = (@roots.tree(@slot(old_name)), @roots.tree(@slot(new_name)))
+  diff.list(edit @pool, old_tree, new_tree, first, visit)
 }
 
 // Who holds which pages

@@ -1,4 +1,4 @@
-import ../clones { SimulatedDisk, Store }
+import ../clones { Difference, SimulatedDisk, Store }
 import ../disk { Fate, PageDisk }
 
 pub type TestStore = Store<SimulatedDisk>
@@ -56,6 +56,23 @@ pub fn entries(edit store: TestStore, name: Str, first: [u8] = []) -> Entries {
   var found: Entries = []
   store.scan(name, first, (key, value) => {
     found.push((copy key, copy value))
+    true
+  })
+
+  found
+}
+
+pub type Differences = List<(List<u8>, Difference)>
+
+pub fn differences(
+  edit store: TestStore,
+  old_name: Str,
+  new_name: Str,
+  first: [u8] = [],
+) -> Differences {
+  var found: Differences = []
+  store.diff(old_name, new_name, first, (key, difference) => {
+    found.push((copy key, difference))
     true
   })
 
