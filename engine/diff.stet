@@ -92,12 +92,13 @@ type Side {
   index: Size = 0,
   unread: List<Subtree>,  // The next is last. Each one's keys end where the following one's start.
   seen: Visits,
+  leaf_depth: Size? = none,  // All of a tree's leaves have the same, unless a pointer was forged.
 }
 
-type Subtree { page: Page, start: List<u8> }
+type Subtree { page: Page, depth: Size, start: List<u8> }
 
 fn Side.new(whole: Tree) -> Side {
-  Side { unread: [Subtree { page: whole.root, start: [] }], seen: Visits() }
+  Side { unread: [Subtree { page: whole.root, depth: 0, start: [] }], seen: Visits() }
 }
 
 fn Side.is_done(self) -> Bool { @leaf is none and @unread.is_empty() }
@@ -148,7 +149,7 @@ fn Side.take_cell(edit self) -> List<u8>? {
 
 // Reads the next page, and leaves out whatever in it is wholly below `first`.
 fn Side.enter<D: PageDisk>(edit self, edit pool: Pool<D>, first: [u8]) fails Error {
-  Subtree { page, start } = @unread.pop() else panic("the side has a page left")
+  Subtree { page, depth, start } = @unread.pop() else panic("the side has a page left")
   @seen.add(page)
   snapshot = pool.snapshot(page)
   found = snapshot.node()
@@ -156,9 +157,11 @@ fn Side.enter<D: PageDisk>(edit self, edit pool: Pool<D>, first: [u8]) fails Err
     :overflow => fail Error.damaged(page)
     :branch => for index in reverse found.search(first).child_index()..found.count() + 1 {
       child_start = if index == 0 { start[..] } else { node.key_of(found.cell(index - 1)) }
-      @unread.push(Subtree { page: found.child(index), start: child_start })
+      @unread.push(Subtree { page: found.child(index), depth: depth + 1, start: child_start })
     }
     :leaf => {
+      if @leaf_depth is some(expected) and depth != expected { fail Error.damaged(page) }
+      @leaf_depth = depth
       @index = found.search(first).index
       if @index < found.count() { @leaf = snapshot }
     }

@@ -1,7 +1,12 @@
 // Lists the keys on which two tables differ.
 
-import ../clones { Difference, SimulatedDisk, Store }
-import ./helpers { Differences, TestStore, add_catalog, asset, differences, small_store }
+import random
+import ../clones { Difference, SimulatedDisk, Store, cut_power_after }
+import ./audit { audit }
+import ./helpers {
+  Differences, TestStore, add_catalog, asset, damaged, differences, restarted, small_store,
+}
+import ./model { Model, Name, Run, Step, plain_diff, take_step }
 
 fn described(found: Differences) -> List<Text> {
   found.map(((key, difference)) => match difference {
@@ -82,4 +87,72 @@ test "a list fails for a missing table, and passes on its closure's failure" {
   store.delete("run")
   expect differences(edit store, "catalog", "run") fails :no_such_table("run")
   expect differences(edit store, "run", each("catalog", "run")) fails :no_such_table("run")
+}
+
+// The two tables start as clones, and each may then grow or shrink by several levels.
+fn drifted_pair(seed: u16) -> (TestStore, Model) {
+  var rng = random.new(seed), store = small_store(), model: Model = Map()
+  var steps: List<Step<Name>> = [
+    :create(:ash),
+    :put(:ash, Run { first: 100, size: u8(rng.below(256)) }, 0),
+    :clone(:ash, :birch),
+  ]
+
+  for _ in 0..rng.below(8) {
+    name = Name.all[rng.below(2)]
+    run = Run { first: u8(rng.below(256)), size: u8(rng.below(1 << (1 + rng.below(8)))) }
+    steps.push(
+      if rng.below(2) == 0 { :put(name, run, u8(rng.below(2))) } else { :remove(name, run) }
+    )
+  }
+
+  for step in steps { take_step(edit store, edit model, step) }
+  store.commit()
+  (store, model)
+}
+
+test "a list reads each page that the two don't share once, and no other, and changes nothing" (
+  seed: u16,
+) {
+  set_time_limit(120s)
+  var (store, model) = drifted_pair(seed)
+  store = Store.open(store.close(), cache_pages: 1)
+  (reads, writes) = (store.disk().reads, store.disk().writes)
+  expect differences(edit store, "ash", "birch")
+    == plain_diff(model.get("ash") else never, model.get("birch") else never)
+
+  unshared = audit(store.disk()).own_pages.values().sum(pages => pages.size)
+  expect store.disk().reads == reads + unshared
+
+  // A commit with nothing to save writes just the headers.
+  store.commit()
+  expect store.disk().writes == writes + 2
+}
+
+test "a list fails for just the damaged pages that the two don't share, and the store goes on" {
+  var store = small_store()
+  add_catalog(edit store, 40)
+  for number in [3, 4] { store.put("catalog", asset(number), [1; 1000]) }
+  shared = store.own_pages("catalog")
+  store.clone("catalog", "run")
+  for number in [3, 30] { store.put("run", asset(number), [2; 1000]) }
+  unshared = store.own_pages("catalog") + store.own_pages("run")
+  page = each(shared + store.own_pages("run"))
+  store = damaged(store, [page])
+  if unshared.has(page) {
+    expect differences(edit store, "catalog", "run") fails :damaged(named) and named == page
+  } else {
+    expect differences(edit store, "catalog", "run").size == 2
+  }
+
+  expect store.commit() succeeds
+}
+
+test "a list that the disk interrupts stops all further use" {
+  var store = store_with_run()
+  store.commit()
+  store = restarted(store)
+  cut_power_after(edit store, each(0, 1))
+  expect differences(edit store, "catalog", "run") fails :disk_failed(_)
+  expect differences(edit store, "run", "run") fails :must_reopen
 }

@@ -4,7 +4,7 @@
 import random
 import ../clones { OpenError, SimulatedDisk, Store }
 import ../engine/device { Device }
-import ./helpers { TestStore, asset, entries, small_store }
+import ./helpers { TestStore, asset, differences, entries, small_store }
 
 // It has three levels, shared and unshared pages, large values, and a deletion that's under way.
 fn genuine_disk() -> SimulatedDisk {
@@ -67,6 +67,7 @@ fn do_job(edit store: TestStore, job: Job, name: Str) {
     :read_all => {
       for number in 0..40 by 3 { _ = store.get(name, asset(number + 1)) }
       _ = entries(edit store, name)
+      if store.tables().has("a") { _ = differences(edit store, "a", name, asset(2)) }
     }
     :report => {
       report = store.report()
@@ -416,7 +417,7 @@ test "a scan doesn't read a large value again for each cell that leads to it" {
   expect entries(edit store, "t") fails :damaged(first)
 }
 
-test "a scan is refused if any pointer in its table is a copy of another" {
+test "a scan or a diff is refused if any pointer in its table is a copy of another" {
   var store = small_store(200)
   store.create("t")
   for number in 0..40 { store.put("t", asset(number), value_for(number)) }
@@ -434,6 +435,9 @@ test "a scan is refused if any pointer in its table is a copy of another" {
       if target == own_target { continue }
       store = Store.open(forged(genuine, page, at, target.le_bytes()))
       expect entries(edit store, "t") fails :damaged(_)
+      store.create("empty")
+      expect differences(edit store, "t", "empty") fails :damaged(_)
+      expect differences(edit store, "empty", "t") fails :damaged(_)
     }
   }
 }

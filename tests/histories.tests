@@ -53,12 +53,13 @@ test "so does one with the default size of page" (actions: Actions, is_tall: Boo
 fn random_step<Id: Plain>(edit rng: random.Rng, names: [Id]) -> Step<Id> {
   name = names[rng.below(names.size)]
   run = Run { first: u8(rng.below(256)), size: u8(rng.below(1 << (1 + rng.below(8)))) }
-  match rng.below(16) {
+  match rng.below(18) {
     0 => :create(name)
     1..=3 => :clone(names[rng.below(names.size)], name)
     4..=8 => :put(name, run, u8(rng.below(256)))
     9..=11 => :remove(name, run)
     12 => :delete(name)
+    13 | 14 => :diff(names[rng.below(names.size)], name, run)
     else => :reclaim(u8(rng.below(30)))
   }
 }

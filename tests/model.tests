@@ -1,11 +1,12 @@
 // A plain version of a store, in which a clone is a full copy, and ways to compare the two.
 
-import ../clones { SimulatedDisk, Store }
+import ../clones { Difference, SimulatedDisk, Store }
 import ../disk { PageDisk }
 import ./audit { Damage, audit }
-import ./helpers { Entries, TestStore, entries }
+import ./helpers { Differences, Entries, TestStore, differences, entries }
 
-pub type Model = Map<Text, Map<List<u8>, List<u8>>>
+pub type Rows = Map<List<u8>, List<u8>>
+pub type Model = Map<Text, Rows>
 
 pub type Name = ash | birch | cedar | elm
 
@@ -20,6 +21,7 @@ pub type Step<Id> =
   | remove(Id, Run)
   | delete(Id)
   | reclaim(u8)
+  | diff(Id, Id, Run)  // From the run's last key, or from the start if it has none.
 
 // The keys' sizes vary, and so do the prefixes that neighbors share.
 fn Run.keys(self, stretch: Int) -> List<List<u8>> {
@@ -79,7 +81,24 @@ pub fn take_step<Id: Shown>(
       _ = model.swap_remove("{name}")
     }
     :reclaim(steps) => store.reclaim(steps)
+    :diff(from, to, run) => {
+      (before, after) = (model.get("{from}") else return, model.get("{to}") else return)
+      first = run.keys(stretch).last() else []
+      expect differences(edit store, "{from}", "{to}", first)
+        == plain_diff(before, after).filter(((key, _)) => key >= first)
+    }
   }
+}
+
+pub fn plain_diff(before: Rows, after: Rows) -> Differences {
+  Set.of(before.keys() + after.keys()).keys().sorted().filter_map(key => {
+    match (before.get(key), after.get(key)) {
+      (some(from), some(to)) if from != to => some((key, Difference.changed(from, to)))
+      (some(from), none) => some((key, Difference.removed(from)))
+      (none, some(to)) => some((key, Difference.added(to)))
+      else => none
+    }
+  })
 }
 
 pub fn contents(model: Model) -> Map<Text, Entries> {
