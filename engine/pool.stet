@@ -194,6 +194,24 @@ pub fn Pool.keep_back(edit self, page: Page) {
   @cache.forget(page)
 }
 
+// Trials, which change a new clone of a tree and may then be undone
+
+pub fn Pool.start_trial(edit self) { @space.start_trial() }
+
+pub fn Pool.keep_trial(edit self) { _ = @space.end_trial() }
+
+// Takes back the references that the trial added, which frees its new pages. It reads nothing, so
+// it works wherever a change stopped, and whichever pages are damaged.
+pub fn Pool.undo_trial(edit self) fails Error {
+  for page, count in @space.end_trial() {
+    // A clone gives up only the references that it added, unless a page was forged.
+    if @space.count(page) < count { fail Error.damaged(page) }
+    while @space.count(page) > count {
+      if @space.count(page) == 1 { @free(page) } else { @drop_reference(page) }
+    }
+  }
+}
+
 // The store's own records, which are written once and so aren't cached
 
 // Writes a new page for the next commit's ledger.

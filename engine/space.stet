@@ -40,6 +40,9 @@ pub type Space {
   // A round lasts from one commit to the next.
   round: Int = 1,
   pub readonly changed_blocks: BitSet = BitSet.new(),
+
+  // During a trial, the count that each page had at its start, if that may have changed.
+  earlier_counts: Map<Page, u32>? = none,
 }
   claim @states.size <= @capacity
   claim lists_each_once(@free, @states, :free)
@@ -137,6 +140,7 @@ pub fn Space.allocate(edit self) -> Page {
 
   page = take_free(edit @states, edit @free, :held(1, @round))
   @held_pages += 1
+  note_count(edit @earlier_counts, page, 0)
   @changed_blocks.add(Int(page) / @block_size)
   page
 }
@@ -146,6 +150,7 @@ pub fn Space.add_reference(edit self, page: Page) {
   claim @changed_only(old self, page)
 
   :held(count, round) = @state(page) else panic("a free page can't gain a reference")
+  note_count(edit @earlier_counts, page, count)
   @states[page] = :held(count + 1, round)
   @changed_blocks.add(Int(page) / @block_size)
 }
@@ -159,6 +164,7 @@ pub fn Space.drop_reference(edit self, page: Page) {
   claim @changed_only(old self, page)
 
   :held(count, round) = @state(page) else panic("a free page has no reference to drop")
+  note_count(edit @earlier_counts, page, count)
   @changed_blocks.add(Int(page) / @block_size)
   if count > 1 {
     @states[page] = :held(count - 1, round)
@@ -184,10 +190,23 @@ pub fn Space.keep_back(edit self, page: Page) {
     @state(other) == if other == page { :kept_back } else { (old self).state(other) }
   }
 
+  note_count(edit @earlier_counts, page, 1)
   @states[page] = :kept_back
   @held_pages -= 1
   @kept_back_pages += 1
   @changed_blocks.add(Int(page) / @block_size)
+}
+
+// Starts to note the counts that change, so that they can be put back.
+pub fn Space.start_trial(edit self) { @earlier_counts = Map() }
+
+// Returns what was noted.
+pub fn Space.end_trial(edit self) -> Map<Page, u32> {
+  @earlier_counts.take() else panic("no trial was started")
+}
+
+inline fn note_count(edit earlier_counts: Map<Page, u32>?, page: Page, count: u32) {
+  if edit earlier_counts is some(noted) and not noted.has(page) { noted[page] = count }
 }
 
 // A ledger page has no count, so saving the counts doesn't change them.

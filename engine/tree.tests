@@ -221,3 +221,31 @@ test "a change never takes more pages than its path allows for, and can take tha
 
   expect least_spare == 0
 }
+
+fn counts(pool: TestPool) -> List<u32> { List.filled_by(9999, page => pool.space.count(u32(page))) }
+
+test "undoing a trial puts every count back, and leaves the original tree as it was" {
+  var pool = small_pool()
+  var base = filled_tree(edit pool)
+  base.set(edit pool, 7, "large".repeat(300))
+  if each(false, true) { commit(edit pool) }
+  (before, available, original) = (counts(pool), pool.space.available(), base.values(edit pool))
+
+  pool.start_trial()
+  var twin = base.clone(edit pool)
+  for number in 0..300 { twin.unset(edit pool, number) }
+  for number in 450..600 { twin.set(edit pool, number, "new".repeat(number % 200)) }
+  reads = pool.device.disk.reads
+  pool.undo_trial()
+  expect pool.device.disk.reads == reads
+  expect counts(pool) == before and pool.space.available() == available
+  expect base.values(edit pool) == original
+}
+
+test "a trial that gave up a reference from before it can't be undone" {
+  var pool = small_pool()
+  base = Tree(edit pool)
+  pool.start_trial()
+  pool.free(base.root)
+  expect pool.undo_trial() fails :damaged(_)
+}
