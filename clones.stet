@@ -11,7 +11,9 @@ import ./engine/device { Device, Operation }
 import ./engine/diff
 import ./engine/errors
 import ./engine/ledger { Ledger, Loaded }
+import ./engine/merge
 import ./engine/pool { Pool }
+import ./engine/release
 import ./engine/report
 import ./engine/roots { Roots, Slot }
 import ./engine/tree { Tree }
@@ -20,6 +22,9 @@ import ./engine/visits { Visits }
 
 pub type Error = errors.Error
 pub type Difference = diff.Difference
+pub type OnConflict = merge.OnConflict
+pub type Conflicts = merge.Conflicts
+pub type Merged = merge.Merged
 pub type Holding = report.Holding
 pub type Report = report.Report
 pub type SimulatedDisk = disk.SimulatedDisk
@@ -220,7 +225,7 @@ pub fn Store.remove(edit self, name: Str, key: [u8]) -> ignorable Bool fails Err
   true
 }
 
-// Comparing tables
+// Comparing and merging tables
 
 // Calls visit with each key on which two tables differ, in order from the first key that isn't
 // below `first`, until it returns false. It reads no page that the two share.
@@ -233,6 +238,40 @@ pub fn Store.diff<D: PageDisk, E>(
 ) fails Error | E {
   (old_tree, new_tree) = (@roots.tree(@slot(old_name)), @roots.tree(@slot(new_name)))
   diff.list(edit @pool, old_tree, new_tree, first, visit)
+}
+
+// Makes each change that leads from the base to the source in the target too. A key that the target
+// has changed in another way is a conflict. Any of the three may be the same table.
+//
+// If it fails for conflicts, a full disk or a damaged page, it has changed nothing.
+pub fn Store.merge(
+  edit self,
+  base: Str,
+  source: Str,
+  target: Str,
+  on_conflict: OnConflict = :refuse,
+) -> ignorable Merged fails Error | Conflicts {
+  (base_tree, source_tree) = (@roots.tree(@slot(base)), @roots.tree(@slot(source)))
+  slot = @slot(target)
+  original = @roots.tree(slot)
+  planned = merge.plan(edit @pool, base_tree, source_tree, original, on_conflict)
+  if planned.changes.is_empty() { return planned.outcome }
+  only_removes = planned.outcome.removed == planned.changes.size
+  room = @room() - if only_removes { 0 } else { @removal_reserve() }
+
+  @is_mid_change = true
+  @pool.start_trial()
+  changed = merge.changed_clone(edit @pool, original, planned.changes, room) catch error {
+    @pool.undo_trial()
+    @is_mid_change = false
+    fail error
+  }
+
+  @pool.keep_trial()
+  @roots.set_tree(slot, changed)
+  release.release_now(edit @pool, original.root)
+  @is_mid_change = false
+  planned.outcome
 }
 
 // Who holds which pages
@@ -292,9 +331,12 @@ fn Store.check_new_table(self, name: Str, new_pages: Int) fails Error {
 }
 
 fn Store.check_room(self, pages: Int, new_tables: Size = 0) fails Error {
-  if pages > @ledger.room(@pool.space, @pool.device.body_size, @roots.block_count(new_tables)) {
-    fail :disk_full
-  }
+  if pages > @room(new_tables) { fail :disk_full }
+}
+
+// What's left for the trees, once a commit's needs are set aside.
+fn Store.room(self, new_tables: Size = 0) -> Int {
+  @ledger.room(@pool.space, @pool.device.body_size, @roots.block_count(new_tables))
 }
 
 // Even a removal needs new pages, so additions leave enough for one.

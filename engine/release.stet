@@ -23,6 +23,13 @@ pub data Release { remnants: List<Remnant> = [] }
 
 pub fn Release.is_done(self) -> Bool { @remnants.is_empty() }
 
+// Gives up one reference to a page, and takes all the steps at once.
+pub fn release_now<D: PageDisk>(edit pool: Pool<D>, page: Page) fails Error {
+  var walk = Release {}
+  walk.add(edit pool, page)
+  while not walk.is_done() { walk.step(edit pool) }
+}
+
 // Takes over one reference to a page.
 pub fn Release.add<D: PageDisk>(edit self, edit pool: Pool<D>, page: Page) fails Error {
   spec count = (old pool.space).count(page)

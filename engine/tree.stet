@@ -80,12 +80,28 @@ pub fn Path.value<D: PageDisk>(self, edit pool: Pool<D>) -> List<u8>? fails Erro
   values.load(edit pool, edit seen, payload)
 }
 
+pub fn Path.cell<D: PageDisk>(self, edit pool: Pool<D>) -> List<u8>? fails Error {
+  if not @is_found { return none }
+  leaf = @steps[@height - 1]
+  pool.read(leaf.page, found => copy found.cell(leaf.index))
+}
+
 // Sets the value of the key that the path was found for.
 pub fn Tree.put<D: PageDisk>(edit self, edit pool: Pool<D>, edit path: Path, key: [u8], value: [u8])
     fails Error {
   require key.size <= values.max_key_size(pool.device.body_size)
 
   cell = values.store(edit pool, key, value)
+  @put_cell(edit pool, edit path, cell)
+}
+
+// The same, given a leaf's cell. If that points to a large value, the tree takes over a reference.
+pub fn Tree.put_cell<D: PageDisk>(
+  edit self,
+  edit pool: Pool<D>,
+  edit path: Path,
+  take cell: List<u8>,
+) fails Error {
   @shadow(edit pool, edit path)
   leaf = path.steps[path.height - 1]
   if path.is_found { remove_entry(edit pool, leaf) } else { @size += 1 }

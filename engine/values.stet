@@ -56,6 +56,42 @@ pub fn load<D: PageDisk>(edit pool: Pool<D>, edit seen: Visits, payload: [u8]) -
   value
 }
 
+// Whether two cells with the same key have the same value, or are both missing. It reads large
+// values only if they have the same size and aren't shared, and then only until they differ.
+pub fn are_equal<D: PageDisk>(edit pool: Pool<D>, edit seen: Visits, a: [u8]?, b: [u8]?) -> Bool
+    fails Error {
+  if a == b { return true }
+
+  // A key's value is small or large by its size alone, so one of each can't be equal.
+  (a_cell, b_cell) = (a else return false, b else return false)
+  var a_page = node.pointer_of(a_cell) else return false
+  var b_page = node.pointer_of(b_cell) else return false
+  size = node.payload_of(a_cell).load_le64(4)
+  if size != node.payload_of(b_cell).load_le64(4) { return false }
+
+  var left = Size.of(size) else fail Error.damaged(a_page)
+  while left > 0 {
+    seen.add(a_page)
+    piece = next_piece(edit pool, edit a_page, left)
+    if piece != next_piece(edit pool, edit b_page, left) { return false }
+    left -= piece.size
+  }
+
+  true
+}
+
+// Returns up to `limit` bytes from a chain's page, and moves on to the next page.
+fn next_piece<D: PageDisk>(edit pool: Pool<D>, edit page: Page, limit: Size) -> List<u8>
+    fails Error {
+  (piece, next) = pool.read(page, found => {
+    if found.kind() is not :overflow { fail Error.damaged(page) }
+    (copy found.overflow_piece().first_items(limit), found.link())
+  })
+
+  page = next
+  piece
+}
+
 // Gives up a reference to a chain, and frees all of it at once if that was the last, or as much
 // as comes before a damaged page.
 pub fn release<D: PageDisk>(edit pool: Pool<D>, first: Page) fails Error {

@@ -1,0 +1,107 @@
+// Brings the differences between a base and a source into a target, entirely or not at all.
+//
+// A merge first makes a plan, which only reads. It then changes a clone of the target, as a trial
+// that the pool can undo. Only when that has worked does the clone take the target's place.
+
+import ../disk { PageDisk }
+import ./diff { Walk }
+import ./errors { Error }
+import ./node
+import ./pool { Pool }
+import ./tree { Tree }
+import ./values
+import ./visits { Visits }
+
+// What to do with a key on which the base, the source and the target all differ.
+pub type OnConflict = refuse | keep_target | take_source
+
+// How a refused merge fails.
+pub data Conflicts { keys: List<List<u8>> }  // Sorted.
+
+Conflicts is Shown {
+  fn text(self) -> Text {
+    "the merge has {@keys.size.with_noun("conflict", "conflicts")}"
+  }
+}
+
+// What a merge did to its target's entries.
+pub data Merged {
+  added: Size = 0,
+  changed: Size = 0,
+  removed: Size = 0,
+  conflicts: List<List<u8>> = [],  // Their keys, sorted.
+}
+
+pub type Change =
+  | put(List<u8>)     // With the source's cell.
+  | remove(List<u8>)  // With the key.
+
+// The changes are in key order, and the outcome is what they'll add up to.
+pub data Plan { changes: List<Change> = [], outcome: Merged = Merged {} }
+
+pub fn plan<D: PageDisk>(
+  edit pool: Pool<D>,
+  base: Tree,
+  source: Tree,
+  target: Tree,
+  on_conflict: OnConflict,
+) -> Plan fails Error | Conflicts {
+  var walk = Walk(base, source, first: []), planned = Plan {}
+
+  // Each of the three comparisons may read a large value once.
+  var seen = (Visits(), Visits(), Visits())
+  while walk.next(edit pool) is some(found) {
+    if values.are_equal(edit pool, edit seen.0, found.old_cell, found.new_cell) { continue }
+    current = target.find(edit pool, found.key).cell(edit pool)
+    if values.are_equal(edit pool, edit seen.1, current, found.new_cell) { continue }
+    if not values.are_equal(edit pool, edit seen.2, current, found.old_cell) {
+      planned.outcome.conflicts.push(found.key)
+      if on_conflict is not :take_source { continue }
+    }
+
+    if found.new_cell is some(cell) {
+      if current is none { planned.outcome.added += 1 } else { planned.outcome.changed += 1 }
+      planned.changes.push(:put(cell))
+    } else {
+      planned.outcome.removed += 1
+      planned.changes.push(:remove(found.key))
+    }
+  }
+
+  if on_conflict is :refuse and not planned.outcome.conflicts.is_empty() {
+    fail Conflicts { keys: take planned.outcome.conflicts }
+  }
+
+  planned
+}
+
+// Returns a clone of the target with these changes, which can take up to `room` more pages. If it
+// fails, it leaves references behind, so it has to be called in a trial.
+pub fn changed_clone<D: PageDisk>(
+  edit pool: Pool<D>,
+  target: Tree,
+  changes: [Change],
+  room: Int,
+) -> Tree fails Error {
+  reserved = pool.space.available() - room
+  var changed = target.clone(edit pool)
+  for change in changes {
+    key = match change {
+      :put(cell) => node.key_of(cell)
+      :remove(removed) => removed[..]
+    }
+
+    var path = changed.find(edit pool, key)
+    if path.max_new_pages() > pool.space.available() - reserved { fail Error.disk_full }
+    if change is :put(cell) {
+      if node.pointer_of(cell) is some(chain) { pool.add_reference(chain) }
+      changed.put_cell(edit pool, edit path, cell)
+    } else {
+      // The plan found this key, so only a forged page can hide it.
+      if not path.is_found { fail Error.damaged(target.root) }
+      changed.remove(edit pool, edit path)
+    }
+  }
+
+  changed
+}

@@ -1,0 +1,87 @@
+// Merges a run's changes into a catalog that has moved on.
+
+import ../clones { Conflicts, Merged, OnConflict, SimulatedDisk, Store }
+import ./audit { audit }
+import ./helpers { TestStore, entries }
+
+fn listed(edit store: TestStore, name: Str) -> Text {
+  entries(edit store, name)
+    .map(((key, value)) => "{key.utf8_lossy()}={value.utf8_lossy()}")
+    .join(" ")
+}
+
+// Each letter is a key.
+fn keys(letters: Str) -> List<List<u8>> { letters.bytes.map(letter => [letter].list()) }
+
+fn put_all(edit store: TestStore, name: Str, letters: Str, value: Str) {
+  for key in keys(letters) { store.put(name, key, value) }
+}
+
+fn three_tables() -> TestStore {
+  var store = Store.format(SimulatedDisk(100))
+  store.create("base")
+  put_all(edit store, "base", "abcdef", "1")
+  for name in ["run", "catalog"] { store.clone("base", name) }
+  put_all(edit store, "run", "acdgh", "2")
+  for key in keys("be") { store.remove("run", key) }
+  put_all(edit store, "catalog", "c", "2")
+  put_all(edit store, "catalog", "defh", "3")
+  store
+}
+
+fn expect_tables(edit store: TestStore, catalog: Str) {
+  expect listed(edit store, "catalog") == catalog
+  expect listed(edit store, "base") == "a=1 b=1 c=1 d=1 e=1 f=1"
+  expect listed(edit store, "run") == "a=2 c=2 d=2 f=1 g=2 h=2"
+  expect store.tables() == ["base", "catalog", "run"] and store.report().deleted.is_empty()
+  store.commit()
+  expect audit(store.disk()).tree_pages == 3
+}
+
+test "by default, conflicts refuse a merge, which lists them all" {
+  var store = three_tables()
+  expect store.merge("base", "run", "catalog") fails Conflicts { keys: found }
+    and found == keys("deh")
+  expect_tables(edit store, "a=1 b=1 c=2 d=3 e=3 f=3 h=3")
+}
+
+expect "{Conflicts { keys: keys("deh") }}" == "the merge has 3 conflicts"
+
+test "a merge can keep the target's side of each conflict" {
+  var store = three_tables()
+  expect store.merge("base", "run", "catalog", :keep_target)
+    == Merged { added: 1, changed: 1, removed: 1, conflicts: keys("deh") }
+  expect_tables(edit store, "a=2 c=2 d=3 e=3 f=3 g=2 h=3")
+  expect store.merge("base", "run", "catalog", :keep_target) == Merged { conflicts: keys("deh") }
+  expect_tables(edit store, "a=2 c=2 d=3 e=3 f=3 g=2 h=3")
+}
+
+test "or take the source's" {
+  var store = three_tables()
+  expect store.merge("base", "run", "catalog", :take_source)
+    == Merged { added: 1, changed: 3, removed: 2, conflicts: keys("deh") }
+  expect_tables(edit store, "a=2 c=2 d=2 f=3 g=2 h=2")
+  expect store.merge("base", "run", "catalog", :take_source) == Merged {}
+  expect_tables(edit store, "a=2 c=2 d=2 f=3 g=2 h=2")
+}
+
+test "naming the target as the base makes it equal to the source" {
+  var store = three_tables()
+  expect store.merge("catalog", "run", "catalog") == Merged { added: 1, changed: 4, removed: 2 }
+  expect_tables(edit store, "a=2 c=2 d=2 f=1 g=2 h=2")
+}
+
+test "naming the source as the base or the target leaves nothing to do" {
+  var store = three_tables()
+  (base, source) = each(("run", "run"), ("base", "catalog"), ("catalog", "catalog"))
+  expect store.merge(base, source, "catalog", each(OnConflict.all)) == Merged {}
+  expect_tables(edit store, "a=1 b=1 c=2 d=3 e=3 f=3 h=3")
+}
+
+test "a merge needs all three of its tables" {
+  var store = three_tables()
+  (base, source, target) =
+    each(("x", "run", "catalog"), ("base", "x", "catalog"), ("run", "run", "x"))
+  expect store.merge(base, source, target, :take_source) fails :no_such_table("x")
+  expect_tables(edit store, "a=1 b=1 c=2 d=3 e=3 f=3 h=3")
+}
