@@ -1,12 +1,11 @@
 // Lists the keys on which two tables differ.
 
-import random
 import ../clones { Difference, SimulatedDisk, Store, cut_power_after }
 import ./audit { audit }
 import ./helpers {
   Differences, TestStore, add_catalog, asset, damaged, differences, restarted, small_store,
 }
-import ./model { Model, Name, Run, Step, plain_diff, take_step }
+import ./model { drifted_clones, plain_diff }
 
 fn described(found: Differences) -> List<Text> {
   found.map(((key, difference)) => match difference {
@@ -89,33 +88,13 @@ test "a list fails for a missing table, and passes on its closure's failure" {
   expect differences(edit store, "run", each("catalog", "run")) fails :no_such_table("run")
 }
 
-// The two tables start as clones, and each may then grow or shrink by several levels.
-fn drifted_pair(seed: u16) -> (TestStore, Model) {
-  var rng = random.new(seed), store = small_store(), model: Model = Map()
-  var steps: List<Step<Name>> = [
-    :create(:ash),
-    :put(:ash, Run { first: 100, size: u8(rng.below(256)) }, 0),
-    :clone(:ash, :birch),
-  ]
-
-  for _ in 0..rng.below(8) {
-    name = Name.all[rng.below(2)]
-    run = Run { first: u8(rng.below(256)), size: u8(rng.below(1 << (1 + rng.below(8)))) }
-    steps.push(
-      if rng.below(2) == 0 { :put(name, run, u8(rng.below(2))) } else { :remove(name, run) }
-    )
-  }
-
-  for step in steps { take_step(edit store, edit model, step) }
-  store.commit()
-  (store, model)
-}
-
 test "a list reads each page that the two don't share once, and no other, and changes nothing" (
   seed: u16,
 ) {
   set_time_limit(120s)
-  var (store, model) = drifted_pair(seed)
+  var store = small_store()
+  model = drifted_clones(edit store, [:ash, :birch], seed)
+  store.commit()
   store = Store.open(store.close(), cache_pages: 1)
   (reads, writes) = (store.disk().reads, store.disk().writes)
   expect differences(edit store, "ash", "birch")

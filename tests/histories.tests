@@ -1,5 +1,5 @@
 import random
-import ../clones { SimulatedDisk, Store }
+import ../clones { OnConflict, SimulatedDisk, Store }
 import ../disk { PageDisk }
 import ./audit { Damage, audit }
 import ./helpers { TestStore, damaged, restarted, small_store }
@@ -53,13 +53,17 @@ test "so does one with the default size of page" (actions: Actions, is_tall: Boo
 fn random_step<Id: Plain>(edit rng: random.Rng, names: [Id]) -> Step<Id> {
   name = names[rng.below(names.size)]
   run = Run { first: u8(rng.below(256)), size: u8(rng.below(1 << (1 + rng.below(8)))) }
-  match rng.below(18) {
+  match rng.below(21) {
     0 => :create(name)
     1..=3 => :clone(names[rng.below(names.size)], name)
     4..=8 => :put(name, run, u8(rng.below(256)))
     9..=11 => :remove(name, run)
     12 => :delete(name)
     13 | 14 => :diff(names[rng.below(names.size)], name, run)
+    15..=17 => {
+      (base, source) = (names[rng.below(names.size)], names[rng.below(names.size)])
+      :merge(base, source, name, OnConflict.all[rng.below(3)])
+    }
     else => :reclaim(u8(rng.below(30)))
   }
 }

@@ -2,7 +2,8 @@
 
 import ../clones { Conflicts, Merged, OnConflict, SimulatedDisk, Store }
 import ./audit { audit }
-import ./helpers { TestStore, entries }
+import ./helpers { TestStore, add_catalog, asset, entries, restarted, small_store }
+import ./model { Name, Run, Step, drifted_clones, expect_no_leak, expect_sound, take_step }
 
 fn listed(edit store: TestStore, name: Str) -> Text {
   entries(edit store, name)
@@ -84,4 +85,57 @@ test "a merge needs all three of its tables" {
     each(("x", "run", "catalog"), ("base", "x", "catalog"), ("run", "run", "x"))
   expect store.merge(base, source, target, :take_source) fails :no_such_table("x")
   expect_tables(edit store, "a=1 b=1 c=2 d=3 e=3 f=3 h=3")
+}
+
+test "a merge agrees with the model, however the three tables have drifted apart" (
+  seed: u16,
+  on_conflict: OnConflict,
+  is_committed: Bool,
+) {
+  set_time_limit(120s)
+  var store = small_store()
+  var model = drifted_clones(edit store, [:ash, :birch, :cedar], seed)
+  if is_committed { store.commit() }
+
+  // The later ones meet values that the first has shared between the tables.
+  steps: List<Step<Name>> = [
+    :merge(:ash, :birch, :cedar, on_conflict),
+    :diff(:birch, :cedar, Run { first: 0, size: 0 }),
+    :merge(:ash, :cedar, :birch, on_conflict),
+    :merge(:ash, :birch, :ash, on_conflict),
+  ]
+
+  for step in steps {
+    take_step(edit store, edit model, step)
+    store.commit()
+    expect_sound(edit store, model)
+  }
+
+  expect_no_leak(edit store)
+}
+
+// Each table gets the same large value separately, unless it's to differ in one byte.
+test "large values count by their bytes, wherever they're stored" {
+  var store = small_store(), film = List.filled(2000, u8(1))
+  for name in ["base", "run", "catalog"] { store.create(name) }
+  odd_one = each("base", "run", "catalog", "none of them")
+  for name in store.tables() { store.put(name, "film", film) }
+  film[each(0, 495, 496, 1999)] = 2
+  if store.tables().has(odd_one) { store.put(odd_one, "film", film) }
+  expect store.merge("base", "run", "catalog") == Merged { changed: Int(odd_one == "run") }
+  expect (store.get("catalog", "film") == film) == (odd_one is "run" | "catalog")
+}
+
+test "a large value isn't read just to be brought over, or to find that it's in conflict" {
+  var store = small_store()
+  add_catalog(edit store, 1)
+  for name in ["base", "run"] { store.clone("catalog", name) }
+  store.put("run", "film", [1; 50_000])
+  store.put("run", asset(0), "small")
+  store.put("catalog", asset(0), [2; 50_000])
+  store.commit()
+  store = restarted(store)
+  reads = store.disk().reads
+  expect store.merge("base", "run", "catalog", :keep_target).added == 1
+  expect store.disk().reads == reads + 3
 }

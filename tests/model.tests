@@ -1,6 +1,7 @@
 // A plain version of a store, in which a clone is a full copy, and ways to compare the two.
 
-import ../clones { Difference, SimulatedDisk, Store }
+import random
+import ../clones { Conflicts, Difference, Merged, OnConflict, SimulatedDisk, Store }
 import ../disk { PageDisk }
 import ./audit { Damage, audit }
 import ./helpers { Differences, Entries, TestStore, differences, entries }
@@ -22,6 +23,7 @@ pub type Step<Id> =
   | delete(Id)
   | reclaim(u8)
   | diff(Id, Id, Run)  // From the run's last key, or from the start if it has none.
+  | merge(Id, Id, Id, OnConflict)
 
 // The keys' sizes vary, and so do the prefixes that neighbors share.
 fn Run.keys(self, stretch: Int) -> List<List<u8>> {
@@ -87,6 +89,19 @@ pub fn take_step<Id: Shown>(
       expect differences(edit store, "{from}", "{to}", first)
         == plain_diff(before, after).filter(((key, _)) => key >= first)
     }
+    :merge(base, source, target, on_conflict) => {
+      [base_rows, source_rows, target_rows] =
+        ["{base}", "{source}", "{target}"].filter_map(name => model.get(name)) else return
+      (rows, expected) = plain_merge(base_rows, source_rows, target_rows, on_conflict)
+      is_refused = on_conflict is :refuse and not expected.conflicts.is_empty()
+      merged = store.merge("{base}", "{source}", "{target}", on_conflict) catch Conflicts { keys } {
+        expect is_refused and keys == expected.conflicts
+        return
+      }
+
+      expect not is_refused and merged == expected
+      model["{target}"] = rows
+    }
   }
 }
 
@@ -99,6 +114,27 @@ pub fn plain_diff(before: Rows, after: Rows) -> Differences {
       else => none
     }
   })
+}
+
+fn plain_merge(base: Rows, source: Rows, target: Rows, on_conflict: OnConflict) -> (Rows, Merged) {
+  var rows = copy target, conflicts = List<List<u8>>()
+  for (key, _) in plain_diff(base, source) {
+    if target.get(key) == source.get(key) { continue }
+    is_conflict = target.get(key) != base.get(key)
+    if is_conflict { conflicts.push(key) }
+    if is_conflict and on_conflict is :keep_target { continue }
+    if source.get(key) is some(value) { rows[key] = value } else { _ = rows.swap_remove(key) }
+  }
+
+  changes = plain_diff(target, rows).map(((_, difference)) => difference)
+  merged = Merged {
+    added: changes.count(change => change is :added(_)),
+    changed: changes.count(change => change is :changed(_, _)),
+    removed: changes.count(change => change is :removed(_)),
+    conflicts,
+  }
+
+  (rows, merged)
 }
 
 pub fn contents(model: Model) -> Map<Text, Entries> {
@@ -143,4 +179,26 @@ pub fn expect_one_of(
   expect_sound(edit store, survivor, damage)
   expect_no_leak(edit store, damage)
   survivor
+}
+
+// Makes these tables as clones of one another. Each may then grow or shrink by several levels, and
+// they often make the same change separately.
+pub fn drifted_clones(edit store: TestStore, names: [Name], seed: u16) -> Model {
+  var rng = random.new(seed), model: Model = Map()
+  var steps: List<Step<Name>> = [
+    :create(names[0]),
+    :put(names[0], Run { first: 100, size: u8(rng.below(256)) }, 0),
+  ]
+
+  for name in names[1..] { steps.push(:clone(names[0], name)) }
+  for _ in 0..rng.below(4 * names.size) {
+    name = names[rng.below(names.size)]
+    run = Run { first: u8(rng.below(256)), size: u8(rng.below(1 << (1 + rng.below(8)))) }
+    steps.push(
+      if rng.below(2) == 0 { :put(name, run, u8(rng.below(3))) } else { :remove(name, run) }
+    )
+  }
+
+  for step in steps { take_step(edit store, edit model, step) }
+  model
 }
