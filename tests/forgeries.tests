@@ -60,7 +60,16 @@ fn pointer_offsets(body: [u8]) -> List<Size> {
   offsets
 }
 
-type Job = read_all | report | rewrite | add | empty_forward | empty_backward | clone | reclaim
+type Job =
+  | read_all
+  | report
+  | rewrite
+  | add
+  | empty_forward
+  | empty_backward
+  | clone
+  | reclaim
+  | merge
 
 fn do_job(edit store: TestStore, job: Job, name: Str) {
   match job {
@@ -79,6 +88,14 @@ fn do_job(edit store: TestStore, job: Job, name: Str) {
     :empty_forward => for number in 0..40 { store.remove(name, asset(number)) }
     :empty_backward => for number in reverse 0..40 { store.remove(name, asset(number)) }
     :clone => store.clone(name, "copy of {name}")
+    :merge => {
+      if not store.tables().has("empty") { store.create("empty") }
+      for other in ["a", "b"] {
+        store.merge(name, other, "empty", :take_source)
+        store.merge("empty", other, name, :take_source)
+        store.merge(name, "empty", name, :take_source)
+      }
+    }
     :reclaim => {
       store.delete(name)
       expect store.reclaim(100_000)  // No forged page stops it.
@@ -440,4 +457,37 @@ test "a scan or a diff is refused if any pointer in its table is a copy of anoth
       expect differences(edit store, "empty", "t") fails :damaged(_)
     }
   }
+}
+
+test "a merge doesn't compare a large value again for each cell that leads to it" {
+  var store = small_store(200)
+  for name in ["t", "twin"] {
+    store.create(name)
+    for number in 0..10 { store.put(name, "{number}", [1; 1000]) }
+  }
+
+  store.create("empty")
+  store.commit()
+  var disk = store.close()
+  leaf = body_of(disk, ledger_pages(disk)[4]).load_le32(2)
+  offsets = pointer_offsets(body_of(disk, leaf))
+  first = body_of(disk, leaf).load_le32(offsets[0])
+  for at in offsets { disk = forged(disk, leaf, at, first.le_bytes()) }
+  store = Store.open(disk)
+  (base, source, target) =
+    each(("t", "twin", "empty"), ("empty", "twin", "t"), ("twin", "empty", "t"))
+  expect store.merge(base, source, target) fails :damaged(first)
+}
+
+test "a merge that a forged pointer stops in the middle of a copy puts the counts back" {
+  (genuine, root) = disk_with_value()
+  at = pointer_offsets(body_of(genuine, root)).last() else never
+  var store = Store.open(forged(genuine, root, at, u32(199).le_bytes()))
+  for name in ["base", "run"] { store.create(name) }
+  store.put("run", "a", "1")
+  store.commit()
+  counts = body_of(store.disk(), ledger_pages(store.disk())[3])
+  expect store.merge("base", "run", "t") fails :damaged(199)
+  store.commit()
+  expect body_of(store.disk(), ledger_pages(store.disk())[3]) == counts
 }
