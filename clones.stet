@@ -236,6 +236,8 @@ pub fn Store.diff<D: PageDisk, E>(
   first: [u8],
   visit: fn([u8], Difference) -> Bool fails E,
 ) fails Error | E {
+  claim identical(@roots, old @roots) and identical(@pool.space, old @pool.space)
+
   (old_tree, new_tree) = (@roots.tree(@slot(old_name)), @roots.tree(@slot(new_name)))
   diff.list(edit @pool, old_tree, new_tree, first, visit)
 }
@@ -251,6 +253,20 @@ pub fn Store.merge(
   target: Str,
   on_conflict: OnConflict = :refuse,
 ) -> ignorable Merged fails Error | Conflicts {
+  // If it fails and the store can still be used, no table's root or page's count has changed.
+  claim if fails and not @is_mid_change {
+    identical(@roots, old @roots)
+      and every page: u32 { @pool.space.count(page) == (old @pool.space).count(page) }
+  }
+
+  // One that's refused, or that changes no entry, takes no page and leaves the store usable.
+  claim if fails Conflicts or (succeeds and result.added + result.changed + result.removed == 0) {
+    identical(@roots, old @roots) and identical(@pool.space, old @pool.space) and not @is_mid_change
+  }
+
+  // It adds no table, and gives no table but the target another root.
+  claim @roots.differs_only_in(old @roots, target)
+
   (base_tree, source_tree) = (@roots.tree(@slot(base)), @roots.tree(@slot(source)))
   slot = @slot(target)
   original = @roots.tree(slot)

@@ -46,6 +46,11 @@ pub fn plan<D: PageDisk>(
   target: Tree,
   on_conflict: OnConflict,
 ) -> Plan fails Error | Conflicts {
+  claim identical(pool.space, old pool.space)
+  claim if succeeds {
+    result.changes.size == result.outcome.added + result.outcome.changed + result.outcome.removed
+  }
+
   var walk = Walk(base, source, first: []), planned = Plan {}
 
   // Each of the three comparisons may read a large value once.

@@ -203,12 +203,43 @@ pub fn Pool.keep_trial(edit self) { _ = @space.end_trial() }
 // Takes back the references that the trial added, which frees its new pages. It reads nothing, so
 // it works wherever a change stopped, and whichever pages are damaged.
 pub fn Pool.undo_trial(edit self) fails Error {
-  for page, count in @space.end_trial() {
-    // A clone gives up only the references that it added, unless a page was forged.
-    if @space.count(page) < count { fail Error.damaged(page) }
-    while @space.count(page) > count {
-      if @space.count(page) == 1 { @free(page) } else { @drop_reference(page) }
+  claim identical(@device, old @device)
+  claim if succeeds {
+    every page: Page { @space.count(page) == (old @space).count_before_trial(page) }
+  }
+
+  noted = @space.end_trial()
+  for page, count in noted {
+    invariant identical(@device, old @device) and @spares_commit(old self)
+    invariant @keeps_pages_in_use(old self)
+    invariant every other: Page {
+      @space.count(other) <= (old @space).count(other)
+        and (_rest.has(other) or @space.count(other) == (old @space).count_before_trial(other))
     }
+
+    @lower_count(page, count)
+  }
+}
+
+fn Pool.lower_count(edit self, page: Page, count: u32) fails Error {
+  claim identical(@device, old @device)
+  claim if succeeds { @space.count(page) == count }
+  claim @space.count(page) <= (old @space).count(page)
+  claim every other: Page {
+    other == page or @space.count(other) == (old @space).count(other)
+  }
+
+  // A clone gives up only the references that it added, unless a page was forged.
+  if @space.count(page) < count { fail Error.damaged(page) }
+  while @space.count(page) > count {
+    invariant identical(@device, old @device) and @spares_commit(old self)
+    invariant @keeps_pages_in_use(old self)
+    invariant count <= @space.count(page) <= (old @space).count(page)
+    invariant every other: Page {
+      other == page or @space.count(other) == (old @space).count(other)
+    }
+
+    if @space.count(page) == 1 { @free(page) } else { @drop_reference(page) }
   }
 }
 

@@ -167,3 +167,16 @@ fn decode(bytes: [u8]) -> Root? {
   if size > max_table_size { return none }
   Root { name, tree: Tree { root: bytes.load_le32(2), size }, status }
 }
+
+// The terms of claims about the list.
+
+// The same tables are live or deleted, and only this one may have another tree.
+pub spec fn Roots.differs_only_in(self, before: Roots, name: Str) -> Bool {
+  identical(@by_name, before.by_name)
+    and identical(@deleted, before.deleted)
+    and identical(@release, before.release)
+    and @slots.size == before.slots.size
+    and every slot in 0..@slots.size {
+      before.find(name) == slot or @slots[slot] == before.slots[slot]
+    }
+}

@@ -43,6 +43,7 @@ pub type Space {
 
   // During a trial, the count that each page had at its start, if that may have changed.
   earlier_counts: Map<Page, u32>? = none,
+  pub readonly trial_start: ProofOnly<List<State>> = proof_only([]),
 }
   claim @states.size <= @capacity
   claim lists_each_once(@free, @states, :free)
@@ -51,6 +52,13 @@ pub type Space {
   claim @kept_back_pages == @states.count(state => state is :kept_back)
   claim every state in @states {
     if state is :held(_, round) { round <= @round }
+  }
+
+  // No count changes in a trial without a note of what it was.
+  claim if @earlier_counts is some(noted) {
+    every page: Page {
+      (noted.get(page) else @count(page)) == @count_before_trial(page)
+    }
   }
 
   // A page that's kept back stays so, and no other call makes it so.
@@ -198,10 +206,19 @@ pub fn Space.keep_back(edit self, page: Page) {
 }
 
 // Starts to note the counts that change, so that they can be put back.
-pub fn Space.start_trial(edit self) { @earlier_counts = Map() }
+pub fn Space.start_trial(edit self) {
+  claim every page: Page { @count_before_trial(page) == @count(page) }
+
+  @earlier_counts = Map()
+  @trial_start = proof_only(@states)
+}
 
 // Returns what was noted.
 pub fn Space.end_trial(edit self) -> Map<Page, u32> {
+  claim every page: Page {
+    (result.get(page) else @count(page)) == @count_before_trial(page)
+  }
+
   @earlier_counts.take() else panic("no trial was started")
 }
 
@@ -289,6 +306,10 @@ pub spec fn Space.is_committed(self, page: Page) -> Bool {
 }
 
 pub spec fn Space.is_kept_back(self, page: Page) -> Bool { @state(page) is :kept_back }
+
+pub spec fn Space.count_before_trial(self, page: Page) -> Int {
+  if @trial_start.get(page) is some(:held(count, _)) { count } else { 0 }
+}
 
 // Whether this number in a block of counts stands for the page as it is.
 pub spec fn Space.is_saved_as(self, page: Page, number: u32) -> Bool {
