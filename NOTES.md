@@ -40,3 +40,4 @@ None.
 - A merge reads a large value only to compare it with another of the same size that isn't shared with it, or to free it. So it can bring over a damaged value without noticing, and can replace or remove one.
 - A merge frees the target's old pages as a deletion does, so it doesn't notice a large value's pointer that was forged to lead to a sound leaf or branch.
 - If a merge needs a damaged page to find its conflicts, it fails with `:damaged`, and lists none of them.
+- A merge that's stopped by a full disk or a damaged page may have written to free pages. The next commit saves their counts, which can add to the store's own pages.

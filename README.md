@@ -37,11 +37,13 @@ demo/main.stet goes further, and cuts the power in the middle of a deletion. Bui
 | `create(name)`, `clone(source, name)`, `tables()` | Make and list tables. A clone costs its commit six page writes. |
 | `get`, `put`, `remove`, `size` | Work on a table's entries, given its name. |
 | `scan(name, first, visit)` | Visits entries in order from `first`, until `visit` returns false. |
+| `diff(old, new, first, visit)` | Visits the keys on which two tables differ, in order from `first`, until `visit` returns false. |
+| `merge(base, source, target, on_conflict)` | Makes the changes that lead from the base to the source in the target too, entirely or not at all. |
 | `delete(name)`, `reclaim(max_steps)` | Remove a table at once, and then free its pages, at most one in each step. `reclaim` returns true when it's done. |
 | `own_pages(name)`, `report()` | List the pages that one table, or each, alone holds. |
 | `clones.cut_power_after(edit store, n)` | Makes a simulated disk fail after n more operations. |
 
-Calls fail with a `clones.Error`, apart from `open` and `format`. After `:disk_failed` or `:must_reopen`, close the store and open it again. A store has one owner, and does no locking. To use a disk of your own, implement `PageDisk`, from `studio/clones/disk`.
+Calls fail with a `clones.Error`, apart from `open`, `format` and a `merge` that's refused for conflicts. After `:disk_failed` or `:must_reopen`, close the store and open it again. A store has one owner, and does no locking. To use a disk of your own, implement `PageDisk`, from `studio/clones/disk`.
 
 `open` and `format` fail with a `clones.OpenError`, which has that `error` and gives the `disk` back, even one that can't be copied. It prints as its error does, and a caller who doesn't want the disk can just let it pass. This opens a disk, or formats it if it holds no store:
 
@@ -58,6 +60,61 @@ fn open_or_format<D: PageDisk>(take device: D) -> Store<D> {
 
 A value can have any size, and a table's name up to 240 bytes. The other limits come from the page size, which can be from 512 to 32,768 bytes. With the default of 4,096, a key can have 998 bytes, a disk about 2 TB, and a store nearly 8 million tables. Besides its cache, an open store takes about 24 bytes of memory for each page that has been used.
 
+## Seeing a run's changes, and merging them back
+Keep a clone from the start of the run, as its **base**. The store doesn't remember who was cloned from whom.
+
+```stet
+import studio/clones { Conflicts, SimulatedDisk, Store }
+
+fn main() {
+  var store = Store.format(SimulatedDisk(page_count: 100_000))
+  store.create("catalog")
+  store.put("catalog", "moss.png", "1024x1024")
+  store.clone("catalog", "base")
+  store.clone("base", "run")
+
+  // The run makes its changes, and the catalog moves on.
+  store.put("run", "fern.png", "512x512")
+  store.put("run", "moss.png", "2048x2048")
+  store.put("catalog", "moss.png", "4096x4096")
+
+  store.diff("base", "run", "", (key, difference) => {
+    name = key.utf8_lossy()
+    Console.print(match difference {
+      :added(value) => "{name} was added as {value.utf8_lossy()}"
+      :removed(value) => "{name} was removed, and had been {value.utf8_lossy()}"
+      :changed(from, to) => "{name} went from {from.utf8_lossy()} to {to.utf8_lossy()}"
+    })
+
+    true  // Go on.
+  })
+
+  merged = store.merge("base", "run", "catalog") catch Conflicts { keys } {
+    for key in keys { Console.print("The catalog has changed {key.utf8_lossy()} too, and keeps it.") }
+    store.merge("base", "run", "catalog", on_conflict: :keep_target)
+  }
+
+  Console.print("{merged.added} added, {merged.changed} changed, {merged.removed} removed")
+  for name in ["base", "run"] { store.delete(name) }
+  while not store.reclaim(max_steps: 100) { store.commit() }
+  store.commit()  // The merge isn't durable until a commit.
+}
+```
+
+`diff` compares any two live tables by their bytes, with their uncommitted changes. It reads only the pages that they don't share.
+
+`merge` looks at each key on which the base and the source differ, where a missing key counts as a value of its own. If the target agrees with the source, nothing is done. If it agrees with the base, it gets the source's value, or loses the key. Otherwise the key is a conflict:
+
+| `on_conflict` | What happens |
+|-|-|
+| `:refuse`, the default | The merge fails with `clones.Conflicts`, whose `keys` has them all, sorted, even on a full disk. |
+| `:keep_target` | The target keeps its side of each, and the rest is merged. |
+| `:take_source` | The target gets the source's side of each, and the rest is merged. |
+
+It returns how many of the target's entries were `added`, `changed` and `removed`, and the sorted keys of the `conflicts`. One table can be named more than once, so naming the target as the base makes it equal to the source. Large values are shared with the source, not copied.
+
+A merge that fails for conflicts, a full disk, a missing table or a damaged page has changed nothing, and the store can still be used. It needs room for a copy of each page that it changes, and holds the keys and small values that it brings over in memory till it ends.
+
 ## Damaged pages
 A call that needs a live table's damaged page fails with `:damaged` and the page's number, and so does `report` if that table alone holds the page.
 
@@ -69,6 +126,7 @@ A damaged page's pointers can't be read, so it keeps the references that it held
 - **Counts are lazy.** A page's count is the number of pointers straight to it. Cloning raises only the root's. A write copies each shared page on its path, and only then raises the counts of that page's children (engine/pool.stet).
 - **A commit overwrites nothing that the last one uses.** The counts and the list of roots are shadowed too, at a fixed depth, and one header points to both (engine/ledger.stet). So a clone's six writes are a block of counts, a block of roots, a directory for each, and the header's two copies.
 - **A deletion is a walk whose place is in the header.** It frees the pages that it holds the last reference to, and never enters a shared one (engine/release.stet). A page that it keeps back is saved with a mark in place of its count (engine/space.stet).
+- **A merge changes a clone of its target,** which takes the target's place at the end (engine/merge.stet). Meanwhile the allocator notes each count that changes, so a merge that fails can put them back without reading a page.
 
 ## Speed
 test/large_catalog.stet times a catalog of a million assets, or as many as its argument says. These times are from one core, and include copying and checksumming the simulated disk's pages.
@@ -77,6 +135,13 @@ test/large_catalog.stet times a catalog of a million assets, or as many as its a
 |-|-|-|-|-|-|
 | 1 million | 3 µs | 0.4 µs | 0.8 µs | 6 µs | 1.3 µs |
 | 10 million | 3 µs | 0.4 µs | 1.3 µs | 11 µs | 3 µs |
+
+test/large_merge.stet counts the pages that are read after a fresh `open`, with values of 100 bytes.
+
+| Assets | List 1 change | List 200 | Merge 200 | Merge all into an empty table |
+|-|-|-|-|-|
+| 1 million | 8 reads | 806 reads, 4 ms | 1,209 reads, 10 ms | 0.9 s |
+| 10 million | 8 reads | 836 reads, 3 ms | 1,254 reads, 7 ms | 7 s |
 
 ## What's proved, and what isn't
 The proofs are about calls that return, on a store that uses `SimulatedDisk`. They don't show that a call succeeds, which is tested. What's said below about a page's bytes supposes that the disk gives back what it was given. Which pages "the last commit uses" is judged by the allocator's own records.
@@ -88,6 +153,8 @@ The proofs are about calls that return, on a store that uses `SimulatedDisk`. Th
 - **A step of a deletion's walk** passes at most one pointer and skips none. It drops just that reference, or takes it over if it's the child's last. It frees the page that it's in when it reaches that page's end, and frees no other. Or else it leaves that page, keeps it back if it held the only reference, frees nothing and changes no other count. If it fails, no count has changed and nothing is kept back.
 - **`reclaim`** fails only if the disk has failed, or an earlier change stopped partway. Neither damage nor a full disk makes it fail.
 - **`clone`** doesn't touch the disk or the cache. If it succeeds, the new table has its source's root, whose count is one higher, and no other count has changed. If there was nothing else to commit, it and its commit write exactly six pages (proved.stet).
+- **`diff`** changes no table's root and no page's count.
+- **`merge`** adds and deletes no table, and gives no table but its target another root. If it fails and the store can still be used, every table's root and every page's count is as it was. One that's refused for conflicts, or that reports no entry added, changed or removed, takes no page and leaves the list of roots alone.
 - **A commit's order.** It first writes only pages that the last commit doesn't use. When no changed tree page is left, it syncs, writes the first header, syncs, writes the second and syncs. One that fails has done some of that, in the same order. Between commits, an open store writes nothing that the last commit uses.
 - **The disk's calls.** The proofs above count writes and syncs in a record that engine/device.stet keeps. Each write there is one real write, of those bytes to that page, and each sync there is a real one that succeeded (proved.stet).
 - **What's saved.** A header and a table's slot each decode to what was encoded, and a block of counts is written and read in full, with the marks of the pages that are kept back.
@@ -99,10 +166,12 @@ The proofs are about calls that return, on a store that uses `SimulatedDisk`. Th
 **Only tested:**
 - That the trees put those steps together correctly. They have to copy a path from the root down, and keep each pointer through a split or a merge. So it's only tested that every count equals the number of pointers, and with that, that clones stay apart and no page is leaked or freed early.
 - The list of roots: that a call leaves the other tables' entries in it alone, and that `reclaim` starts its walk at a deleted table's root and carries it to the end.
+- Which keys `diff` lists, what a merge does with each key, and how many pages they read.
+- That a merge changes no page that was there before it, that one which succeeds gives up just the target's old pages, and that the store can still be used after a full disk or a damaged page. So it's only tested that the tables' entries are as they were after a failed merge.
 - That just the damaged pages are kept back, that each is still counted once after a power failure, and that a damaged value can be replaced or removed.
 - That a commit saves each block that changed and a header that points to them, and gives up just the old blocks that those replace. So it's only tested that the allocator's records match the last commit on the disk.
 - The rest of `open`, and all of `format`, which is to say recovery.
 - The report, the tables' contents and order, and that a full disk keeps enough room for a commit.
 - That a page which was forged with a good checksum, before the store was opened, makes no call panic or hang. It fails with `:damaged` or goes unnoticed, and then it can give wrong answers, even in other tables.
 
-Generated histories are compared with a model in which a clone is a full copy, and a separate reader recounts every reference from the disk's bytes. They use pages of 512 to 32,768 bytes, and up to 400 clones. The same checks run after a power failure at each read, write and sync of some writes and deletions, and of `open` and `format`, with unsynced pages kept, lost or torn. They also run with deleted tables' pages damaged, at any stage of a deletion.
+Generated histories are compared with a model in which a clone is a full copy, and a separate reader recounts every reference from the disk's bytes. They use pages of 512 to 32,768 bytes, and up to 400 clones. The same checks run after a power failure at each read, write and sync of some writes, deletions and a merge, and of `open` and `format`, with unsynced pages kept, lost or torn. They also run with deleted tables' pages damaged, at any stage of a deletion. One merge is tried with the disk filling at each point, with each page damaged, and with each of its reads spoiled.
