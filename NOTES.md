@@ -31,13 +31,12 @@ None.
 - `open` syncs the disk, and rewrites a copy of the header that's stale or damaged. So does `format`, to the store that it's about to replace.
 - A page with a good checksum is reported as `:damaged` if its layout or its pointers can't be right. That includes a page that one `get`, `scan`, `own_pages` or `report` reaches twice, or that a `diff` or a `merge` reaches twice as it goes through one table. The page that's named is where that showed, and may not be the one at fault. It's page 0 if the store's own records disagree with each other.
 - A deletion keeps back a page whose layout or pointers can't be right, as it does one with a bad checksum. It finds damage only by reading, so a page that's still in the cache is freed as usual.
-- If a large value's pointer was forged to lead to a sound leaf or branch, `put` and `remove` of its key fail with `:damaged`, and the store must be reopened. That page may be a table's, so it isn't kept back.
+- If a large value's pointer was forged to lead to a sound leaf or branch, `put` and `remove` of its key fail with `:damaged`, as does a merge that would free the value, and the store must be reopened. That page may be a table's, so it isn't kept back.
 - `format` forgets which pages were kept back.
 - A store keeps the number of pages that its disk had when it was formatted. On a smaller disk, `open` fails with `:damaged`, or with `:not_a_store` if it has fewer than two pages.
 - The list of roots never shrinks. A new table reuses a reclaimed one's slot, so a deleted table counts toward `:too_many_tables` until it's reclaimed.
 - A merge keeps the target's old pages until it has made all its changes. So it needs room for a copy of each page that it changes, even one that's uncommitted, and can't use the pages that it's about to free.
 - A merge that only removes entries may use the pages that are kept for a removal, as `remove` may. Any other merge leaves them.
 - A merge reads a large value only to compare it with another of the same size that isn't shared with it, or to free it. So it can bring over a damaged value without noticing, and can replace or remove one.
-- A merge frees the target's old pages as a deletion does, so it doesn't notice a large value's pointer that was forged to lead to a sound leaf or branch.
 - If a merge needs a damaged page to find its conflicts, it fails with `:damaged`, and lists none of them.
 - A merge that's stopped by a full disk or a damaged page may have written to free pages. The next commit saves their counts, which can add to the store's own pages.

@@ -113,7 +113,7 @@ fn main() {
 
 It returns how many of the target's entries were `added`, `changed` and `removed`, and the sorted keys of the `conflicts`. One table can be named more than once, so naming the target as the base makes it equal to the source. Large values are shared with the source, not copied.
 
-A merge that fails for conflicts, a full disk, a missing table or a damaged page has changed nothing, and the store can still be used. It needs room for a copy of each page that it changes, and holds the keys and small values that it brings over in memory till it ends.
+A merge that fails for conflicts, a full disk, a missing table or a damaged page has changed nothing, and the store can still be used. Only a failed disk or a forged page can make you reopen it. A merge needs room for a copy of each page that it changes, and holds the keys and small values that it brings over in memory till it ends.
 
 ## Damaged pages
 A call that needs a live table's damaged page fails with `:damaged` and the page's number, and so does `report` if that table alone holds the page.
@@ -167,7 +167,7 @@ The proofs are about calls that return, on a store that uses `SimulatedDisk`. Th
 - That the trees put those steps together correctly. They have to copy a path from the root down, and keep each pointer through a split or a merge. So it's only tested that every count equals the number of pointers, and with that, that clones stay apart and no page is leaked or freed early.
 - The list of roots: that a call leaves the other tables' entries in it alone, and that `reclaim` starts its walk at a deleted table's root and carries it to the end.
 - Which keys `diff` lists, what a merge does with each key, and how many pages they read.
-- That a merge changes no page that was there before it, that one which succeeds gives up just the target's old pages, and that the store can still be used after a full disk or a damaged page. So it's only tested that the tables' entries are as they were after a failed merge.
+- That a merge overwrites no page that was in use before it, that one which succeeds gives up just the target's old pages, and that the store can still be used after a full disk or a damaged page. So it's only tested that the tables' entries are as they were after a failed merge.
 - That just the damaged pages are kept back, that each is still counted once after a power failure, and that a damaged value can be replaced or removed.
 - That a commit saves each block that changed and a header that points to them, and gives up just the old blocks that those replace. So it's only tested that the allocator's records match the last commit on the disk.
 - The rest of `open`, and all of `format`, which is to say recovery.

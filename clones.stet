@@ -285,7 +285,7 @@ pub fn Store.merge(
 
   @pool.keep_trial()
   @roots.set_tree(slot, changed)
-  release.release_now(edit @pool, original.root)
+  release.release_now(edit @pool, original.root, is_value: false)
   @is_mid_change = false
   planned.outcome
 }

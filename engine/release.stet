@@ -23,11 +23,26 @@ pub data Release { remnants: List<Remnant> = [] }
 
 pub fn Release.is_done(self) -> Bool { @remnants.is_empty() }
 
-// Gives up one reference to a page, and takes all the steps at once.
-pub fn release_now<D: PageDisk>(edit pool: Pool<D>, page: Page) fails Error {
-  var walk = Release {}
-  walk.add(edit pool, page)
-  while not walk.is_done() { walk.step(edit pool) }
+// Gives up one reference to a tree or to a large value, and takes all the steps at once.
+pub fn release_now<D: PageDisk>(edit pool: Pool<D>, first: Page, is_value: Bool) fails Error {
+  var walk = Release {}, leads_to_value = is_value
+  walk.add(edit pool, first)
+  while walk.remnants.last() is some(last) {
+    kind = pool.read(last.page, found => found.kind()) catch :damaged(_) {
+      walk.keep_back(edit pool)
+      continue
+    }
+
+    // Otherwise a forged chain could free a node that a table uses, or is in the middle of
+    // changing.
+    is_just_entered = last.next_place == 0
+    if is_just_entered and leads_to_value and kind is not :overflow {
+      fail Error.damaged(last.page)
+    }
+
+    leads_to_value = kind is not :branch
+    walk.step(edit pool)
+  }
 }
 
 // Takes over one reference to a page.

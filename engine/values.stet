@@ -7,7 +7,7 @@ import ../disk { PageDisk }
 import ./errors { Error }
 import ./node
 import ./pool { Pool }
-import ./release { Release }
+import ./release { release_now }
 import ./space { Page }
 import ./visits { Visits }
 
@@ -95,16 +95,5 @@ fn next_piece<D: PageDisk>(edit pool: Pool<D>, edit page: Page, limit: Size) -> 
 // Gives up a reference to a chain, and frees all of it at once if that was the last, or as much
 // as comes before a damaged page.
 pub fn release<D: PageDisk>(edit pool: Pool<D>, first: Page) fails Error {
-  var walk = Release {}
-  walk.add(edit pool, first)
-  while walk.remnants.last()?.page is some(page) {
-    kind = pool.read(page, found => found.kind()) catch :damaged(_) {
-      walk.keep_back(edit pool)
-      continue
-    }
-
-    // Otherwise a forged chain could free a node that's in the middle of being changed.
-    if kind is not :overflow { fail Error.damaged(page) }
-    walk.step(edit pool)
-  }
+  release_now(edit pool, first, is_value: true)
 }

@@ -363,6 +363,24 @@ test "removing or replacing a large value can't free a node in its place, or be 
   expect store.commit() fails :must_reopen
 }
 
+test "nor can a merge that gives the value up" {
+  (genuine, root) = disk_with_value()
+  leaf = body_of(genuine, root).load_le32(6)
+  at = pointer_offsets(body_of(genuine, leaf))[0]
+  var store = Store.open(genuine)
+  store.create("other")
+  other_root = store.own_pages("other")[0]
+  store.commit()
+
+  // The forged pointer is the leaf's, or the link in the value's first page.
+  (page, place) = each((leaf, at), (body_of(genuine, leaf).load_le32(at), 6))
+  store = Store.open(forged(store.close(), page, place, other_root.le_bytes()))
+  store.clone("t", "run")
+  store.remove("run", "")
+  expect store.merge("t", "run", "t") fails :damaged(named) and named == other_root
+  expect store.commit() fails :must_reopen
+}
+
 test "a deleted table's page that leads to a free one is kept back, and no report says it'll be freed" {
   (genuine, root) = disk_with_value()
   var store = Store.open(forged(genuine, root, 6, u32(199).le_bytes()))
