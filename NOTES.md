@@ -17,6 +17,8 @@ None.
 11. A merge happens entirely or not at all, even if the disk fills or the power fails, and changes no table but its target.
 12. I'm shown exactly the keys on which two tables differ, however their pages are laid out.
 13. A merge that fails for a missing table, a damaged page, conflicts or a full disk leaves the store usable, with my uncommitted work intact.
+14. A copied entry and its original are independent. Replacing or removing one never changes the other.
+15. A copy that's refused for a missing table, a long key or a full disk has changed nothing.
 
 ## Other rules
 - A clone is a table like any other, so it can be cloned, and can outlive its source.
@@ -26,12 +28,12 @@ None.
 - `:disk_full` comes while a few pages are still free. They're kept for the next commit, and for the copies that one removal needs.
 - A deleted table holds its pages until `reclaim` reaches them. A page that it shares with one live table isn't that table's own till then.
 - Deleted tables are reclaimed one at a time, oldest first. After a restart, the one that was under way goes on, and the others may be in another order.
-- Replacing or removing a large value frees its pages in that call, and not in steps.
+- Replacing or removing a large value frees its pages in that call, and not in steps, unless another entry shares it.
 - Putting the value that a key already has still copies its path. Removing a key that isn't there copies nothing.
 - `open` syncs the disk, and rewrites a copy of the header that's stale or damaged. So does `format`, to the store that it's about to replace.
-- A page with a good checksum is reported as `:damaged` if its layout or its pointers can't be right. That includes a page that one `get`, `scan`, `own_pages` or `report` reaches twice, or that a `diff` or a `merge` reaches twice as it goes through one table. The page that's named is where that showed, and may not be the one at fault. It's page 0 if the store's own records disagree with each other.
+- A page with a good checksum is reported as `:damaged` if its layout or its pointers can't be right. That includes a page that one `get`, `scan`, `own_pages` or `report` reaches twice, or that a `diff` or a `merge` reaches twice as it goes through one table. But copied entries share a large value, so a call may come to one as often as it has references. The page that's named is where that showed, and may not be the one at fault. It's page 0 if the store's own records disagree with each other.
 - A deletion keeps back a page whose layout or pointers can't be right, as it does one with a bad checksum. It finds damage only by reading, so a page that's still in the cache is freed as usual.
-- If a large value's pointer was forged to lead to a sound leaf or branch, `put` and `remove` of its key fail with `:damaged`, as does a merge that would free the value, and the store must be reopened. That page may be a table's, so it isn't kept back.
+- If a large value's pointer was forged to lead to a sound leaf or branch, `put` and `remove` of its key fail with `:damaged`, as does a merge or a copy that would free the value, and the store must be reopened. That page may be a table's, so it isn't kept back.
 - `format` forgets which pages were kept back.
 - A store keeps the number of pages that its disk had when it was formatted. On a smaller disk, `open` fails with `:damaged`, or with `:not_a_store` if it has fewer than two pages.
 - The list of roots never shrinks. A new table reuses a reclaimed one's slot, so a deleted table counts toward `:too_many_tables` until it's reclaimed.
@@ -40,3 +42,10 @@ None.
 - A merge reads a large value only to compare it with another of the same size that isn't shared with it, or to free it. So it can bring over a damaged value without noticing, and can replace or remove one.
 - If a merge needs a damaged page to find its conflicts, it fails with `:damaged`, and lists none of them.
 - A merge that's stopped by a full disk or a damaged page may have written to free pages. The next commit saves their counts, which can add to the store's own pages.
+- A copy checks the source table, the target table and the target key's length, in that order, before it looks for the source key. A source key that's too long is just missing.
+- A value is large if it doesn't fit in a leaf beside its key: with pages of 4,096 bytes, if the two have more than 1,010 bytes. A copy shares a value that's large under both keys. It reads any other and stores it as `put` would, in at most one page of its own.
+- A copy doesn't read a value that it shares, so it can copy a damaged one without noticing. Damage to a shared value shows in each entry that has it.
+- A copy needs the room that a `put` of a small value does, and one more page if the target key makes the value large. That holds even if the target key already has the value, unless it's the source entry itself.
+- A large value that only one table's entries share is that table's own, and the report lists its pages once.
+- `scan`, `diff` and `merge` take as long over a shared value as if each entry had its own.
+- A page can have 4,294,967,294 references. A call that would give a large value more fails with `:damaged`.
