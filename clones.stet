@@ -198,7 +198,7 @@ pub fn Store.scan<D: PageDisk, E>(
 // Adds an entry, or replaces its value.
 pub fn Store.put(edit self, name: Str, key: [u8], value: [u8]) fails Error {
   slot = @slot(name)
-  if key.size > @max_key_size() { fail :key_too_long(@max_key_size()) }
+  @check_key(key)
   var changed = @roots.tree(slot)
   var path = changed.find(edit @pool, key)
   overflow_pages = values.overflow_pages(@pool.device.body_size, key, value)
@@ -208,6 +208,24 @@ pub fn Store.put(edit self, name: Str, key: [u8], value: [u8]) fails Error {
   changed.put(edit @pool, edit path, key, value)
   @roots.set_tree(slot, changed)
   @is_mid_change = false
+}
+
+// Gives the target key the source key's value, as a put would, and returns true. If the source key
+// is missing, it changes nothing and returns false. The two tables may be the same.
+pub fn Store.copy_entry(
+  edit self,
+  source: Str,
+  source_key: [u8],
+  target: Str,
+  target_key: [u8],
+) -> ignorable Bool fails Error {
+  (source_slot, slot) = (@slot(source), @slot(target))
+  @check_key(target_key)
+  path = @roots.tree(source_slot).find(edit @pool, source_key)
+  if source_slot == slot and source_key == target_key { return path.is_found }
+  value = path.value(edit @pool) else return false
+  @put(target, target_key, value)
+  true
 }
 
 // Removes an entry, and returns whether there was one.
@@ -336,6 +354,10 @@ fn Store.check_whole(self) fails Error {
 fn Store.slot(self, name: Str) -> Slot fails Error {
   @check_whole()
   @roots.find(name) else fail :no_such_table(name)
+}
+
+fn Store.check_key(self, key: [u8]) fails Error {
+  if key.size > @max_key_size() { fail :key_too_long(@max_key_size()) }
 }
 
 fn Store.check_new_table(self, name: Str, new_pages: Int) fails Error {

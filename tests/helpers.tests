@@ -62,6 +62,12 @@ pub fn entries(edit store: TestStore, name: Str, first: [u8] = []) -> Entries {
   found
 }
 
+pub fn listed(edit store: TestStore, name: Str) -> Text {
+  entries(edit store, name)
+    .map(((key, value)) => "{key.utf8_lossy()}={value.utf8_lossy()}")
+    .join(" ")
+}
+
 pub type Differences = List<(List<u8>, Difference)>
 
 pub fn differences(

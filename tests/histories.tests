@@ -50,10 +50,14 @@ test "so does one with the default size of page" (actions: Actions, is_tall: Boo
   follow(Store.format(SimulatedDisk(20_000), 8), opening + actions, if is_tall { 9 } else { 1 })
 }
 
+fn random_run(edit rng: random.Rng) -> Run {
+  Run { first: u8(rng.below(256)), size: u8(rng.below(1 << (1 + rng.below(8)))) }
+}
+
 fn random_step<Id: Plain>(edit rng: random.Rng, names: [Id]) -> Step<Id> {
   name = names[rng.below(names.size)]
-  run = Run { first: u8(rng.below(256)), size: u8(rng.below(1 << (1 + rng.below(8)))) }
-  match rng.below(21) {
+  run = random_run(edit rng)
+  match rng.below(25) {
     0 => :create(name)
     1..=3 => :clone(names[rng.below(names.size)], name)
     4..=8 => :put(name, run, u8(rng.below(256)))
@@ -64,6 +68,8 @@ fn random_step<Id: Plain>(edit rng: random.Rng, names: [Id]) -> Step<Id> {
       (base, source) = (names[rng.below(names.size)], names[rng.below(names.size)])
       :merge(base, source, name, OnConflict.all[rng.below(3)])
     }
+    18 | 19 => :copy_entries(names[rng.below(names.size)], random_run(edit rng), name, run)
+    20 | 21 => :copy_entries(name, random_run(edit rng), name, run)
     else => :reclaim(u8(rng.below(30)))
   }
 }

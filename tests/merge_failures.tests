@@ -6,7 +6,7 @@ import ./audit { Damage, audit }
 import ./helpers {
   Outage, TestStore, add_catalog, asset, damaged, entries, restart, restarted, small_store,
 }
-import ./model { Model, expect_no_leak, expect_one_of, expect_sound }
+import ./model { expect_no_leak, expect_one_of, expect_sound, model_of }
 
 fn key(number: Int) -> Text { number.zero_pad(5) }
 
@@ -41,10 +41,6 @@ fn fill(edit store: TestStore, free_pages: Int = 0) {
       store.put("filler", key(store.size("filler")), [9; 100]) catch :disk_full { return }
     }
   }
-}
-
-fn model_of(edit store: TestStore) -> Model {
-  Map.of(store.tables(), name => (name, Map.of_pairs(entries(edit store, name))))
 }
 
 test "a large value is shared, so it can be merged with little room, and outlives its source" {

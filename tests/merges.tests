@@ -2,14 +2,8 @@
 
 import ../clones { Conflicts, Merged, OnConflict, SimulatedDisk, Store }
 import ./audit { audit }
-import ./helpers { TestStore, add_catalog, asset, entries, restarted, small_store }
+import ./helpers { TestStore, add_catalog, asset, listed, restarted, small_store }
 import ./model { Name, Run, Step, drifted_clones, expect_no_leak, expect_sound, take_step }
-
-fn listed(edit store: TestStore, name: Str) -> Text {
-  entries(edit store, name)
-    .map(((key, value)) => "{key.utf8_lossy()}={value.utf8_lossy()}")
-    .join(" ")
-}
 
 // Each letter is a key.
 fn keys(letters: Str) -> List<List<u8>> { letters.bytes.map(letter => [letter].list()) }

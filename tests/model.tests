@@ -19,6 +19,7 @@ pub type Step<Id> =
   | create(Id)
   | clone(Id, Id)
   | put(Id, Run, u8)
+  | copy_entries(Id, Run, Id, Run)  // The source's keys are used again if they run out.
   | remove(Id, Run)
   | delete(Id)
   | reclaim(u8)
@@ -68,6 +69,17 @@ pub fn take_step<Id: Shown>(
         value = value_for(key, mark, store.disk().page_size())
         store.put("{name}", key, value)
         rows[key] = value
+      }
+    }
+    :copy_entries(source, from, target, to) => {
+      source_keys = from.keys(stretch)
+      if source_keys.is_empty() or not model.has("{source}") or not model.has("{target}") { return }
+      for at, key in to.keys(stretch) {
+        source_key = source_keys[at % source_keys.size]
+        value = model["{source}"].get(source_key)
+        was_there = store.copy_entry("{source}", source_key, "{target}", key)
+        expect was_there == (value is not none)
+        if value is some(bytes) { model["{target}"][key] = bytes }
       }
     }
     :remove(name, run) => if edit model.get("{name}") is some(rows) {
@@ -135,6 +147,10 @@ fn plain_merge(base: Rows, source: Rows, target: Rows, on_conflict: OnConflict) 
   }
 
   (rows, merged)
+}
+
+pub fn model_of(edit store: TestStore) -> Model {
+  Map.of(store.tables(), name => (name, Map.of_pairs(entries(edit store, name))))
 }
 
 pub fn contents(model: Model) -> Map<Text, Entries> {
