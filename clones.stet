@@ -212,6 +212,8 @@ pub fn Store.put(edit self, name: Str, key: [u8], value: [u8]) fails Error {
 
 // Gives the target key the source key's value, as a put would, and returns true. If the source key
 // is missing, it changes nothing and returns false. The two tables may be the same.
+//
+// A large value is shared, and isn't read.
 pub fn Store.copy_entry(
   edit self,
   source: Str,
@@ -221,10 +223,26 @@ pub fn Store.copy_entry(
 ) -> ignorable Bool fails Error {
   (source_slot, slot) = (@slot(source), @slot(target))
   @check_key(target_key)
-  path = @roots.tree(source_slot).find(edit @pool, source_key)
-  if source_slot == slot and source_key == target_key { return path.is_found }
-  value = path.value(edit @pool) else return false
-  @put(target, target_key, value)
+  original =
+    @roots.tree(source_slot).find(edit @pool, source_key).cell(edit @pool) else return false
+  if source_slot == slot and source_key == target_key { return true }
+
+  // The two keys may differ in size, so the value may be large beside just one of them.
+  (cell, chain) = values.shared_cell(@pool.device.body_size, original, target_key) else {
+    var seen = Visits()
+    @put(target, target_key, values.value_of(edit @pool, edit seen, original))
+    return true
+  }
+
+  var changed = @roots.tree(slot)
+  var path = changed.find(edit @pool, target_key)
+  @check_room(path.max_new_pages() + @removal_reserve())
+  @pool.add_reference(chain)
+
+  @is_mid_change = true
+  changed.put_cell(edit @pool, edit path, cell)
+  @roots.set_tree(slot, changed)
+  @is_mid_change = false
   true
 }
 

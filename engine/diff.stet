@@ -47,12 +47,7 @@ pub fn list<D: PageDisk, E>(
 
 fn value_of<D: PageDisk>(edit pool: Pool<D>, edit seen: Visits, cell: [u8]?) -> List<u8>?
     fails Error {
-  payload = node.payload_of(try cell)
-  if node.pointer_of(try cell) is none {
-    payload
-  } else {
-    values.load(edit pool, edit seen, payload)
-  }
+  values.value_of(edit pool, edit seen, try cell)
 }
 
 // It's good until either tree changes.

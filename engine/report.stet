@@ -5,7 +5,7 @@ import ../disk { PageDisk }
 import ./errors { Error }
 import ./pool { Pool }
 import ./release { Release }
-import ./space { Page }
+import ./space { Page, Space }
 import ./visits { Visits }
 
 pub data Holding {
@@ -52,7 +52,7 @@ pub fn own_pages<D: PageDisk>(
   root: Page,
   is_deleted: Bool,
 ) -> List<Page> fails Error {
-  unshared_pages(edit pool, edit seen, [root], is_deleted).sorted()
+  unshared_pages(edit pool, edit seen, Pointers { others: [root] }, is_deleted).sorted()
 }
 
 // The pages that a release has still to free.
@@ -61,7 +61,7 @@ pub fn pages_left<D: PageDisk>(
   edit seen: Visits,
   release: Release,
 ) -> List<Page> fails Error {
-  var left = List<Page>(), pointers = List<Page>()
+  var left = List<Page>(), pointers = Pointers {}
   for remnant in release.remnants {
     seen.add(remnant.page)
     if follow(edit pool, remnant.page, remnant.next_place, edit pointers, is_deleted: true) {
@@ -72,17 +72,39 @@ pub fn pages_left<D: PageDisk>(
   (left + unshared_pages(edit pool, edit seen, pointers, is_deleted: true)).sorted()
 }
 
+// The references that a tree's own pages hold, and that haven't been followed. Only those from its
+// leaves can lead to the same page, so the others are spared the cost of a tally.
+type Pointers {
+  from_leaves: List<Page> = [],
+  others: List<Page> = [],
+  tally: Map<Page, Int> = Map(),  // Of those that have led to each shared large value.
+}
+
+// Returns a page that has no references but the tree's own.
+fn Pointers.next_own_page(edit self, counts: Space) -> Page? {
+  while @from_leaves.pop() is some(page) {
+    if counts.count(page) <= 1 { return page }
+    @tally.increment(page)
+    if @tally[page] >= counts.count(page) { return page }
+  }
+
+  while @others.pop() is some(page) {
+    if counts.count(page) <= 1 { return page }
+  }
+
+  none
+}
+
 // A count of 1 doesn't make a page a tree's own, since counts are lazy and a page above it may be
-// shared. It has to be 1 all the way from the root. So this reads no shared page.
+// shared. Each page on the way from the root has to be its own too. So this reads no shared page.
 fn unshared_pages<D: PageDisk>(
   edit pool: Pool<D>,
   edit seen: Visits,
-  take pointers: List<Page>,
+  take pointers: Pointers,
   is_deleted: Bool,
 ) -> List<Page> fails Error {
   var owned = List<Page>()
-  while pointers.pop() is some(page) {
-    if pool.space.count(page) > 1 { continue }
+  while pointers.next_own_page(pool.space) is some(page) {
     seen.add(page)
     if follow(edit pool, page, 0, edit pointers, is_deleted) { owned.push(page) }
   }
@@ -96,10 +118,13 @@ fn follow<D: PageDisk>(
   edit pool: Pool<D>,
   page: Page,
   first_place: Size,
-  edit pointers: List<Page>,
+  edit pointers: Pointers,
   is_deleted: Bool,
 ) -> Bool fails Error {
-  pool.read(page, found => found.add_pointers(first_place, edit pointers)) catch :damaged(_) {
+  pool.read(page, found => {
+    edit out = if found.kind() is :leaf { pointers.from_leaves } else { pointers.others }
+    found.add_pointers(first_place, edit out)
+  }) catch :damaged(_) {
     // If it has no references, the fault is in the forged page that led here, which is already
     // listed.
     if is_deleted and pool.space.count(page) > 0 { return false }

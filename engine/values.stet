@@ -1,7 +1,8 @@
 // How a leaf holds a value. A small one is its cell's payload. A large one is in a chain of
 // overflow pages, and the payload is the first page's number (u32) and the value's size (u64).
 //
-// A chain is never changed, so clones share it by its first page's count, like any subtree.
+// A chain is never changed, so clones share it by its first page's count, like any subtree. So do
+// copied entries, which makes it the only thing that one table can have several pointers to.
 
 import ../disk { PageDisk }
 import ./errors { Error }
@@ -13,8 +14,12 @@ import ./visits { Visits }
 
 pub fn max_key_size(body_size: Size) -> Int { node.max_key_size(body_size) }
 
+fn is_small(body_size: Size, key: [u8], value_size: u64) -> Bool {
+  value_size <= node.max_cell_content(body_size) - key.size
+}
+
 pub fn overflow_pages(body_size: Size, key: [u8], value: [u8]) -> Int {
-  if key.size + value.size <= node.max_cell_content(body_size) { return 0 }
+  if is_small(body_size, key, u64(value.size)) { return 0 }
   value.size.ceil_div(node.capacity(body_size))
 }
 
@@ -38,14 +43,32 @@ pub fn store<D: PageDisk>(edit pool: Pool<D>, key: [u8], value: [u8]) -> List<u8
   node.new_cell(key, concat([first.le_bytes(), u64(value.size).le_bytes()]), true)
 }
 
+// Returns a cell that gives another key this cell's large value, and the first page of its chain.
+// It's none if the value is small beside either key.
+pub fn shared_cell(body_size: Size, cell: [u8], key: [u8]) -> (List<u8>, Page)? {
+  require key.size <= max_key_size(body_size)
+
+  first = try node.pointer_of(cell)
+  payload = node.payload_of(cell)
+  if is_small(body_size, key, payload.load_le64(4)) { return none }
+  (node.new_cell(key, payload, true), first)
+}
+
+pub fn value_of<D: PageDisk>(edit pool: Pool<D>, edit seen: Visits, cell: [u8]) -> List<u8>
+    fails Error {
+  payload = node.payload_of(cell)
+  if node.pointer_of(cell) is none { payload } else { load(edit pool, edit seen, payload) }
+}
+
 // Reads a large value, given its cell's payload.
 pub fn load<D: PageDisk>(edit pool: Pool<D>, edit seen: Visits, payload: [u8]) -> List<u8>
     fails Error {
   var page = payload.load_le32(0)
   size = Size.of(payload.load_le64(4)) else fail Error.damaged(page)
-  var value = List<u8>()
+  var value = List<u8>(), afresh = Visits()
+  edit visits = if seen.comes_back_to(page, pool.space.count(page)) { afresh } else { seen }
   while value.size < size {
-    seen.add(page)
+    visits.add(page)
     page = pool.read(page, found => {
       if found.kind() is not :overflow { fail Error.damaged(page) }
       value.extend(found.overflow_piece().first_items(size - value.size))
@@ -69,9 +92,10 @@ pub fn are_equal<D: PageDisk>(edit pool: Pool<D>, edit seen: Visits, a: [u8]?, b
   size = node.payload_of(a_cell).load_le64(4)
   if size != node.payload_of(b_cell).load_le64(4) { return false }
 
-  var left = Size.of(size) else fail Error.damaged(a_page)
+  var left = Size.of(size) else fail Error.damaged(a_page), afresh = Visits()
+  edit visits = if seen.comes_back_to(a_page, pool.space.count(a_page)) { afresh } else { seen }
   while left > 0 {
-    seen.add(a_page)
+    visits.add(a_page)
     piece = next_piece(edit pool, edit a_page, left)
     if piece != next_piece(edit pool, edit b_page, left) { return false }
     left -= piece.size

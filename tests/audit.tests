@@ -110,10 +110,12 @@ fn Image.pointers(edit self, page: u32, given_up: Map<u32, Int>) -> List<u32> {
   places[(given_up.get(page) else 0)..].filter(pointer => pointer != 0)
 }
 
+// Lists a large value's pages once, however many entries share it.
 fn Image.reach(edit self, take pending: List<u32>, given_up: Map<u32, Int>) -> List<u32> {
-  var reached = List<u32>()
+  var reached = List<u32>(), value_pages = Set<u32>()
   while pending.pop() is some(page) {
     expect page > 1 and not @ledger.has(page)
+    if @body(page)[0] == 2 and not value_pages.add(page) { continue }
     reached.push(page)
     pending.extend(@pointers(page, given_up))
   }

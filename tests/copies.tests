@@ -1,9 +1,9 @@
 // Copies one entry to another key or table.
 
-import ../clones { SimulatedDisk, Store }
+import ../clones { Merged, SimulatedDisk, Store }
 import ../disk { PageDisk }
-import ./helpers { TestStore, listed, restarted }
-import ./model { expect_sound, model_of }
+import ./helpers { TestStore, differences, entries, fill, listed, restarted, small_store }
+import ./model { expect_no_leak, expect_sound, model_of }
 
 fn two_tables() -> TestStore {
   var store = Store.format(SimulatedDisk(100))
@@ -46,6 +46,7 @@ test "a copy needs both of its tables, and a target key that's short enough" {
 
 test "a full disk refuses a copy, unless it's onto itself or from a missing key" {
   var store = two_tables(), refused = "00000"
+  store.put("catalog", "film", [1; 9000])
   loop {
     store.put("run", refused, [9; 100]) catch :disk_full { break }
     refused = store.size("run").zero_pad(5)
@@ -53,7 +54,8 @@ test "a full disk refuses a copy, unless it's onto itself or from a missing key"
 
   (model, report) = (model_of(edit store), store.report())
   expect store.copy_entry("run", "00000", "run", refused) fails :disk_full
-  expect store.copy_entry("catalog", "a", "catalog", "a")
+  expect store.copy_entry("catalog", "film", "run", refused) fails :disk_full
+  for key in ["a", "film"] { expect store.copy_entry("catalog", key, "catalog", key) }
   expect not store.copy_entry("catalog", "z", "run", refused)
   expect not store.copy_entry("catalog", "z", "catalog", "z")
   expect model_of(edit store) == model and store.report() == report
@@ -69,4 +71,123 @@ test "a copy is durable only after a commit" {
   if is_committed { store.commit() }
   store = restarted(store)
   expect listed(edit store, "run") == if is_committed { "b=1" } else { "" }
+}
+
+// No two of its pages are alike.
+fn footage(size: Size) -> List<u8> { List.filled_by(size, at => u8.wrap(at % 251 + at / 4001)) }
+
+// Two unrelated tables, a film of 981 pages, and just 100 pages to spare.
+fn crowded_disk() -> SimulatedDisk {
+  var store = Store.format(SimulatedDisk(1200))
+  for name in ["catalog", "run"] {
+    store.create(name)
+    for number in 0..1000 {
+      store.put(name, "key {number.zero_pad(4)}", [name.bytes[0]; 100])
+    }
+  }
+
+  store.put("catalog", "film", footage(4_000_000))
+  fill(edit store, free_pages: 100)
+  expect store.report().free_pages == 100
+  store.commit()
+  store.close()
+}
+
+test "a large value is copied with few reads and little room, and outlives its source" {
+  var store = Store.open(crowded_disk())
+  reads = store.disk().reads
+  expect store.copy_entry("catalog", "film", "run", "intro") and store.disk().reads - reads < 20
+  expect store.size("run") == 1001 and store.get("run", "intro") == footage(4_000_000)
+
+  store.delete("catalog")
+  expect store.reclaim(10_000)
+  store.commit()
+  expect store.get("run", "intro") == footage(4_000_000)
+  free_pages = store.report().free_pages
+  expect store.remove("run", "intro") and store.report().free_pages == free_pages + 981
+}
+
+// The table has a leaf, and a value of five pages that three keys share.
+fn store_with_stand_ins() -> TestStore {
+  var store = small_store()
+  store.create("t")
+  store.put("t", "a", footage(2000))
+  for key in ["b", "c"] { store.copy_entry("t", "a", "t", key) }
+  store
+}
+
+test "a table whose entries share a large value can be scanned, compared and merged" {
+  var store = store_with_stand_ins()
+  for name in ["empty", "twin"] { store.create(name) }
+  rows = ["a", "b", "c"].map(key => (copy key.bytes, footage(2000)))
+  for (key, value) in rows { store.put("twin", key, value) }
+  expect entries(edit store, "t") == rows
+  expect differences(edit store, "t", "twin").is_empty()
+  expect differences(edit store, "twin", "t").is_empty()
+
+  // Each of these has the shared value on the left of another of a merge's three comparisons.
+  expect store.merge("t", "twin", "empty") == Merged {}
+  expect store.merge("empty", "twin", "t") == Merged {}
+  expect store.merge("twin", "empty", "t") == Merged { removed: 3 }
+  expect_no_leak(edit store)
+}
+
+test "a large value that only one table's entries share is that table's own" {
+  var store = store_with_stand_ins()
+  pages = store.own_pages("t")
+  expect pages.size == 6 and store.report().shared_pages == 0
+
+  store.create("other")
+  store.copy_entry("t", "b", "other", "d")
+  expect store.own_pages("t").size == 1 and store.report().shared_pages == 5
+  store.remove("other", "d")
+
+  // At each step of its deletion, the report lists all that's left of it.
+  store.delete("t")
+  expect store.report().deleted[0].own_pages == pages
+  while not store.reclaim(1) { expect store.report().shared_pages == 0 }
+  expect_no_leak(edit store)
+}
+
+test "replacing or removing any entry that shares a large value leaves the others alone" {
+  var store = store_with_stand_ins()
+  if each(false, true) { store.clone("t", "run") }
+  if each(false, true) { store.commit() }
+  var model = model_of(edit store)
+  (first, change) = (each(0..3), each(0..3))
+  for step in 0..3 {
+    key = ["a", "b", "c"][(first + step) % 3]
+
+    // The key gets the value that it already shares, which mustn't be freed on the way.
+    store.copy_entry("t", "c", "t", key)
+    if change == 0 {
+      store.remove("t", key)
+      _ = model["t"].swap_remove(key.bytes)
+    } else {
+      model["t"][key.bytes] = if change == 1 { footage(10) } else { List.filled(2000, 7) }
+      store.put("t", key, model["t"][key.bytes])
+    }
+
+    store.commit()
+    expect_sound(edit store, model)
+  }
+}
+
+test "a value is stored as a put would store it, whichever key makes it large" {
+  var store = small_store()
+  for name in ["source", "copied", "put"] { store.create(name) }
+  (from, to) = ("f".repeat(each(0, 1, 50, 102)), "t".repeat(each(0, 1, 50, 102)))
+
+  // A leaf's cell holds up to 114 bytes of key and value.
+  value = footage(each(12, 13, 64, 65, 113, 114, 115))
+  store.put("source", from, value)
+  store.put("put", to, value)
+  expect store.copy_entry("source", from, "copied", to) and store.get("copied", to) == value
+  expect store.merge("copied", "put", "source") == Merged {}
+  expect store.report().shared_pages == Int(min(from.size, to.size) + value.size > 114)
+
+  store.delete("source")
+  expect store.reclaim(10) and store.own_pages("copied").size == store.own_pages("put").size
+  store.commit()
+  expect_sound(edit store, model_of(edit store))
 }

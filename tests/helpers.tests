@@ -50,6 +50,20 @@ pub fn add_catalog(edit store: TestStore, size: Int) {
   for number in 0..size { store.put("catalog", asset(number), "v{number}") }
 }
 
+// Adds entries to a new table until this many pages are free, or else until it's refused.
+pub fn fill(edit store: TestStore, free_pages: Int = 0) {
+  store.create("filler")
+  loop {
+    spare = store.report().free_pages - free_pages
+    if spare <= 0 { return }
+
+    // No entry takes more than a few pages, so most need no new report.
+    for _ in 0..max(spare / 4, 1) {
+      store.put("filler", store.size("filler").zero_pad(5), [9; 100]) catch :disk_full { return }
+    }
+  }
+}
+
 pub type Entries = List<(List<u8>, List<u8>)>
 
 pub fn entries(edit store: TestStore, name: Str, first: [u8] = []) -> Entries {

@@ -4,7 +4,7 @@ import ../clones { Conflicts, Merged, SimulatedDisk, Store, cut_power_after }
 import ../disk { DiskError, PageDisk, PageSize }
 import ./audit { Damage, audit }
 import ./helpers {
-  Outage, TestStore, add_catalog, asset, damaged, entries, restart, restarted, small_store,
+  Outage, TestStore, add_catalog, asset, damaged, entries, fill, restart, restarted, small_store,
 }
 import ./model { expect_no_leak, expect_one_of, expect_sound, model_of }
 
@@ -27,20 +27,6 @@ fn interleaved(page_count: u32, size: Size) -> TestStore {
 
   store.commit()
   store
-}
-
-// Adds entries to a fourth table until this many pages are free, or else until it's refused.
-fn fill(edit store: TestStore, free_pages: Int = 0) {
-  store.create("filler")
-  loop {
-    spare = store.report().free_pages - free_pages
-    if spare <= 0 { return }
-
-    // No entry takes more than a few pages, so most need no new report.
-    for _ in 0..max(spare / 4, 1) {
-      store.put("filler", key(store.size("filler")), [9; 100]) catch :disk_full { return }
-    }
-  }
 }
 
 test "a large value is shared, so it can be merged with little room, and outlives its source" {
