@@ -1,9 +1,13 @@
 // Copies one entry to another key or table.
 
-import ../clones { Merged, SimulatedDisk, Store }
+import ../clones { Merged, SimulatedDisk, Store, cut_power_after }
 import ../disk { PageDisk }
-import ./helpers { TestStore, differences, entries, fill, listed, restarted, small_store }
-import ./model { expect_no_leak, expect_sound, model_of }
+import ./audit { Damage, audit }
+import ./helpers {
+  Outage, TestStore, add_catalog, asset, damaged, differences, entries, fill, listed, restart,
+  restarted, small_store,
+}
+import ./model { contents, expect_no_leak, expect_one_of, expect_sound, model_of }
 
 fn two_tables() -> TestStore {
   var store = Store.format(SimulatedDisk(100))
@@ -190,4 +194,108 @@ test "a value is stored as a put would store it, whichever key makes it large" {
   expect store.reclaim(10) and store.own_pages("copied").size == store.own_pages("put").size
   store.commit()
   expect_sound(edit store, model_of(edit store))
+}
+
+test "wherever the power fails in a copy and its commit, all of it is left or none" {
+  set_time_limit(120s)
+  (start, outage) = (crowded_disk(), each(Outage.all))
+  var store = Store.open(start), operations = 0, copies = 0
+  before = model_of(edit store)
+  var after = copy before
+  after["run"]["intro".bytes] = footage(4_000_000)
+  loop {
+    store = Store.open(start, cache_pages: 4)
+    cut_power_after(edit store, operations)
+    {
+      store.copy_entry("catalog", "film", "run", "intro")
+      store.commit()
+      break
+    } catch :disk_failed(_) {
+      expect store.commit() fails :must_reopen
+    }
+
+    var disk = store.close()
+    restart(edit disk, outage, operations)
+    copies += Int(expect_one_of(disk, [before, after]) == after)
+    operations += 1
+  }
+
+  expect 0 < copies < operations and operations > 12
+  expect_one_of(restarted(store).close(), [after])
+}
+
+test "wherever the disk fills, a copy is refused just when a put would be, and changes nothing" {
+  set_time_limit(120s)
+
+  // Beside the longer key, the first value stays small, the second grows large, and the third is.
+  (size, key) = (each(10, 100, 2000), "{asset(20)}+")
+  var refusals = 0
+  for page_count in 40..60 {
+    var stores = List.filled_by(2, _ => {
+      var store = small_store(u32(page_count), cache_pages: 4)
+      store.create("source")
+      store.put("source", "a", footage(size))
+      add_catalog(edit store, 40) catch :disk_full {}
+      store.commit()
+      store
+    })
+
+    was_put = stores[1].put("catalog", key, footage(if size == 2000 { 10 } else { size })) succeeds
+    edit store = stores[0]
+    var (model, report) = (model_of(edit store), store.report())
+    if was_put {
+      expect store.copy_entry("source", "a", "catalog", key)
+      model["catalog"][key.bytes] = footage(size)
+    } else {
+      expect store.copy_entry("source", "a", "catalog", key) fails :disk_full
+      expect store.report() == report
+      refusals += 1
+    }
+
+    store.commit()
+    expect_sound(edit store, model)
+  }
+
+  expect 0 < refusals < 20
+}
+
+test "a copy fails for a damaged page that it needs, and the store goes on" {
+  var store = small_store()
+  for name in ["source", "target"] { store.create(name) }
+  leaves = store.own_pages("source") + store.own_pages("target")
+
+  // The value is large beside its own key and the long one, but small beside the short one.
+  (from, long) = ("f".repeat(100), "t".repeat(100))
+  store.put("source", from, footage(50))
+  (page, to) = (each(leaves + store.own_pages("source")), each("t", long))
+  model = model_of(edit store)
+  store = damaged(store, [page], at: 511)
+  if leaves.has(page) or to == "t" {
+    expect store.copy_entry("source", from, "target", to) fails :damaged(named) and named == page
+    store.commit()
+    expect audit(store.disk()).tables == contents(model)
+  } else {
+    expect store.copy_entry("source", from, "target", to)
+    expect store.get("target", to) fails :damaged(named) and named == page
+  }
+}
+
+test "a damaged value that entries share is kept back when a copy replaces the last of them" {
+  var store = store_with_stand_ins()
+  store.create("spare")
+  store.put("spare", "good", List.filled(each(1, 2000), 7))
+  value_pages = store.own_pages("t")[1..]
+  (at, good) = (each(0..5), store.get("spare", "good") else never)
+  damage: Damage = Map.of_pairs([(value_pages[at], 0)])
+  var model = model_of(edit store)
+  store = damaged(store, damage.keys(), at: 511)
+  for key in ["b", "a", "c"] {
+    expect store.report() fails :damaged(named) and named == value_pages[at]
+    store.copy_entry("spare", "good", "t", key)
+    model["t"][key.bytes] = good
+  }
+
+  store.commit()
+  expect store.report().damaged_pages == 1
+  expect_sound(edit store, model, damage)
 }

@@ -68,6 +68,7 @@ type Job =
   | empty_forward
   | empty_backward
   | clone
+  | copy_entries
   | reclaim
   | merge
 
@@ -88,6 +89,12 @@ fn do_job(edit store: TestStore, job: Job, name: Str) {
     :empty_forward => for number in 0..40 { store.remove(name, asset(number)) }
     :empty_backward => for number in reverse 0..40 { store.remove(name, asset(number)) }
     :clone => store.clone(name, "copy of {name}")
+    :copy_entries => for number in 0..14 {
+      // Some of these keys have large values, and each is copied to a longer key and a shorter one.
+      key = asset(number * 13 % 40 + 1)
+      store.copy_entry(name, key, name, "{asset(number * 3)}{"+".repeat(40)}")
+      store.copy_entry(name, key, "a", "{number}")
+    }
     :merge => {
       if not store.tables().has("empty") { store.create("empty") }
       for other in ["a", "b"] {
@@ -450,6 +457,40 @@ test "a scan doesn't read a large value again for each cell that leads to it" {
   for at in offsets { disk = forged(disk, leaf, at, first.le_bytes()) }
   store = Store.open(disk)
   expect entries(edit store, "t") fails :damaged(first)
+}
+
+test "nor more often than the value has references, or around a circle when it comes back" {
+  var store = small_store(200)
+  store.create("t")
+  store.put("t", "a", [1; 1000])
+  for key in ["b", "c"] { store.copy_entry("t", "a", "t", key) }
+  store.commit()
+  var disk = store.close()
+  leaf = body_of(disk, ledger_pages(disk)[4]).load_le32(2)
+  offsets = pointer_offsets(body_of(disk, leaf))
+  first = body_of(disk, leaf).load_le32(offsets[0])
+  if each(false, true) {
+    disk = forged(disk, ledger_pages(disk)[3], 4 * Int(first), [2])
+  } else {
+    // The value's last page leads to its first, and only the second entry is long enough to follow.
+    last = body_of(disk, body_of(disk, first).load_le32(6)).load_le32(6)
+    disk = forged(disk, last, 6, first.le_bytes())
+    disk = forged(disk, leaf, offsets[1] + 4, u64(1 << 36).le_bytes())
+  }
+
+  store = Store.open(disk)
+  expect entries(edit store, "t") fails :damaged(named) and named == first
+}
+
+test "a large value whose count is 0 or can't go higher isn't copied, and the store goes on" {
+  (genuine, root) = disk_with_value()
+  leaf = body_of(genuine, root).load_le32(6)
+  first = body_of(genuine, leaf).load_le32(pointer_offsets(body_of(genuine, leaf))[0])
+  count = each(0, u32.max_value() - 1)
+  var store =
+    Store.open(forged(genuine, ledger_pages(genuine)[3], 4 * Int(first), count.le_bytes()))
+  expect store.copy_entry("t", "", "t", "twin") fails :damaged(named) and named == first
+  expect store.size("t") == 13 and store.commit() succeeds
 }
 
 test "a scan or a diff is refused if any pointer in its table is a copy of another" {

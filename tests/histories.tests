@@ -139,6 +139,7 @@ test "so does one whose deleted tables are damaged, at any page and any stage" (
       :clone(Name.all[rng.below(4)], name),
       :create(name),
       :put(name, Run { first: u8(rng.below(200)), size: 60 }, u8(round)),
+      :copy_entries(name, Run { first: u8(rng.below(200)), size: 15 }, name, random_run(edit rng)),
       random_step(edit rng, Name.all),
       :delete(Name.all[rng.below(4)]),
       :reclaim(u8(rng.below(40))),

@@ -91,12 +91,16 @@ test "a merge agrees with the model, however the three tables have drifted apart
   var model = drifted_clones(edit store, [:ash, :birch, :cedar], seed)
   if is_committed { store.commit() }
 
-  // The later ones meet values that the first has shared between the tables.
+  // The later ones meet values that the first has shared between the tables, and the last meet some
+  // that are shared within a table.
   steps: List<Step<Name>> = [
     :merge(:ash, :birch, :cedar, on_conflict),
     :diff(:birch, :cedar, Run { first: 0, size: 0 }),
     :merge(:ash, :cedar, :birch, on_conflict),
     :merge(:ash, :birch, :ash, on_conflict),
+    :copy_entries(:birch, Run { first: 100, size: 20 }, :birch, Run { first: 90, size: 60 }),
+    :merge(:ash, :birch, :cedar, on_conflict),
+    :merge(:birch, :ash, :cedar, on_conflict),
   ]
 
   for step in steps {
