@@ -197,6 +197,9 @@ pub fn Store.scan<D: PageDisk, E>(
 
 // Adds an entry, or replaces its value.
 pub fn Store.put(edit self, name: Str, key: [u8], value: [u8]) fails Error {
+  claim if fails :no_such_table(_) | :key_too_long(_) | :disk_full { @is_untouched(old self) }
+  claim @roots.differs_only_in(old @roots, name)
+
   slot = @slot(name)
   @check_key(key)
   var changed = @roots.tree(slot)
@@ -221,6 +224,16 @@ pub fn Store.copy_entry(
   target: Str,
   target_key: [u8],
 ) -> ignorable Bool fails Error {
+  // One that's refused, or that has nothing to do, changes no root or count and takes no page.
+  spec is_onto_itself = source == target and source_key == target_key
+  spec is_refused = fails :no_such_table(_) | :key_too_long(_) | :disk_full
+  claim if is_refused or is_onto_itself or (succeeds and not result) { @is_untouched(old self) }
+  claim if is_onto_itself { never fails :disk_full }
+  claim if target_key.size > @max_key_size() { fails }
+
+  // It adds no table, and gives no table but the target another root.
+  claim @roots.differs_only_in(old @roots, target)
+
   (source_slot, slot) = (@slot(source), @slot(target))
   @check_key(target_key)
   original =
@@ -401,6 +414,13 @@ fn Store.removal_reserve(self) -> Int { tree.max_new_pages_on_disk(@pool.space.c
 // The terms of the claims above, and of those in proved.stet.
 
 internal spec fn Store.is_saved(self) -> Bool { ledger.is_saved(@pool, @roots) }
+
+// No root or count has changed, no page has been taken, and no change was left partway.
+spec fn Store.is_untouched(self, before: Store<D>) -> Bool {
+  identical(@roots, before.roots)
+    and identical(@pool.space, before.pool.space)
+    and @is_mid_change == before.is_mid_change
+}
 
 // The writes and syncs that the store has asked of its disk.
 internal spec fn Store.log(self) -> [Operation] { @pool.device.log }

@@ -63,6 +63,7 @@ pub inline fn Cache.touch(edit self, page: Page) -> Bool {
 // Reads in a page that isn't in the cache.
 pub fn Cache.fetch<D: PageDisk>(edit self, edit device: Device<D>, page: Page) fails Error {
   require @find(page) is none, device.body_size == @body_size
+  claim if fails { fails :damaged(_) | :disk_failed(_) }
   claim (@entry(page) is not none) == succeeds and not @is_unwritten(page) and @agrees(device, page)
   claim if device.is_faithful {
     old device.is_faithful
@@ -80,6 +81,7 @@ pub fn Cache.fetch<D: PageDisk>(edit self, edit device: Device<D>, page: Page) f
 
 fn Cache.read_into_vacant<D: PageDisk>(edit self, edit device: Device<D>, page: Page) fails Error {
   require not @vacant.is_empty(), device.body_size == @body_size
+  claim if fails { fails :damaged(_) | :disk_failed(_) }
   claim every other: Page { @entry(other) == (old self).entry(other) }
   claim if succeeds { device.bodies.get(page) == @body(@vacant[@vacant.size - 1]) }
   claim device.has_failed == (old device.has_failed or (fails and not fails :damaged(_)))
@@ -104,6 +106,7 @@ pub fn Cache.change(edit self, page: Page) -> edit [u8] {
 pub fn Cache.put<D: PageDisk>(edit self, edit device: Device<D>, page: Page, bytes: [u8])
     fails Error {
   require @find(page) is none, bytes.size <= @body_size
+  claim if fails { fails :damaged(_) | :disk_failed(_) }
   claim (@entry(page) is not none) == succeeds
   claim if @entry(page) is some(entry) { entry.is_unwritten and entry.body[..bytes.size] == bytes }
   claim device.is_faithful == old device.is_faithful
@@ -183,6 +186,7 @@ inline fn Cache.body(self, frame: Size) -> edit [u8] {
 
 // Does nothing if the disk has the frame's page already.
 fn Cache.write_out<D: PageDisk>(edit self, edit device: Device<D>, frame: Size) fails Error {
+  claim if fails { fails :damaged(_) | :disk_failed(_) }
   claim every other: Size {
     @unwritten.has(other) == ((old @unwritten).has(other) and (fails or other != frame))
   }
@@ -199,6 +203,7 @@ fn Cache.write_out<D: PageDisk>(edit self, edit device: Device<D>, frame: Size) 
 
 // Sees that a frame is vacant.
 fn Cache.make_room<D: PageDisk>(edit self, edit device: Device<D>) fails Error {
+  claim if fails { fails :damaged(_) | :disk_failed(_) }
   claim device.is_faithful == old device.is_faithful
   claim every page: Page { @keeps(device, old self, old device, page) }
   claim (old self).wrote_only_unwritten(old device, device)

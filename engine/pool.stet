@@ -57,6 +57,7 @@ pub inline fn Pool.read<D: PageDisk, R: Owned, E>(
 }
 
 inline fn Pool.load(edit self, page: Page) fails Error {
+  claim if fails { fails :damaged(_) | :disk_failed(_) }
   claim identical(@space, old @space)
   claim if succeeds { @cache.entry(page) is not none }
   claim @device.has_failed == (old @device.has_failed or (fails and not fails :damaged(_)))
@@ -75,6 +76,7 @@ fn Pool.fetch(edit self, page: Page) fails Error {
 }
 
 pub fn Pool.snapshot(edit self, page: Page) -> Snapshot fails Error {
+  claim if fails { fails :damaged(_) | :disk_failed(_) }
   claim identical(@space, old @space)
   claim if succeeds { @space.count(page) > 0 and @contents(page) == result.body }
 
@@ -90,6 +92,8 @@ pub fn Pool.change(edit self, page: Page) -> edit [u8] fails Error {
 
 // Returns a private page that's an empty leaf.
 pub fn Pool.allocate(edit self) -> Page fails Error {
+  claim if fails { fails :damaged(_) | :disk_failed(_) }
+
   page = @space.allocate()
   @cache.put(edit @device, page, [])
   page
@@ -100,6 +104,7 @@ pub fn Pool.allocate(edit self) -> Page fails Error {
 // This is where counts are pushed down. Copying a shared page gives each of its children a second
 // parent, so their counts go up now, and those further down wait until they're needed.
 pub fn Pool.make_private(edit self, page: Page) -> Page fails Error {
+  claim if fails { fails :damaged(_) | :disk_failed(_) }
   claim if (old @space).is_private(page) {
     succeeds and result == page and identical(self, old self)
   }
@@ -114,6 +119,7 @@ pub fn Pool.make_private(edit self, page: Page) -> Page fails Error {
 // Only the last commit needs the original, and it has that on the disk.
 fn Pool.move_out_of_commit(edit self, page: Page) -> Page fails Error {
   proved require @space.count(page) == 1 and @space.is_committed(page)
+  claim if fails { fails :damaged(_) | :disk_failed(_) }
   claim if succeeds { @is_shadow(result, page, old self) }
 
   @load(page)
@@ -125,6 +131,7 @@ fn Pool.move_out_of_commit(edit self, page: Page) -> Page fails Error {
 
 fn Pool.copy_shared(edit self, page: Page) -> Page fails Error {
   proved require @space.count(page) != 1
+  claim if fails { fails :damaged(_) | :disk_failed(_) }
   claim if succeeds { @is_shadow(result, page, old self) }
 
   snapshot = @snapshot(page)
@@ -137,6 +144,7 @@ fn Pool.copy_shared(edit self, page: Page) -> Page fails Error {
 }
 
 fn Pool.share_children(edit self, parent: Node) fails Error {
+  claim if fails { fails :damaged(_) | :disk_failed(_) }
   claim identical(@cache, old @cache) and identical(@device, old @device)
   claim every page: Page {
     @space.count(page) >= (old @space).count(page)

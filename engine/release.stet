@@ -25,6 +25,8 @@ pub fn Release.is_done(self) -> Bool { @remnants.is_empty() }
 
 // Gives up one reference to a tree or to a large value, and takes all the steps at once.
 pub fn release_now<D: PageDisk>(edit pool: Pool<D>, first: Page, is_value: Bool) fails Error {
+  claim if fails { fails :damaged(_) | :disk_failed(_) }
+
   var walk = Release {}, leads_to_value = is_value
   walk.add(edit pool, first)
   while walk.remnants.last() is some(last) {
@@ -47,6 +49,7 @@ pub fn release_now<D: PageDisk>(edit pool: Pool<D>, first: Page, is_value: Bool)
 
 // Takes over one reference to a page.
 pub fn Release.add<D: PageDisk>(edit self, edit pool: Pool<D>, page: Page) fails Error {
+  claim if fails { fails :damaged(_) | :disk_failed(_) }
   spec count = (old pool.space).count(page)
   claim fails == (count == 0)
   claim @remnants
@@ -65,6 +68,7 @@ pub fn Release.add<D: PageDisk>(edit self, edit pool: Pool<D>, page: Page) fails
 // Moves on in the walk's last page, or keeps that page back if it's damaged.
 pub fn Release.step<D: PageDisk>(edit self, edit pool: Pool<D>) fails Error {
   require not @is_done()
+  claim if fails { fails :damaged(_) | :disk_failed(_) }
   claim old pool.space.held_pages - 1 <= pool.space.held_pages <= old pool.space.held_pages
   claim pool.space.available() >= (old pool.space).available()
   claim pool.keeps_pages_in_use(old pool) and pool.spares_commit(old pool)
@@ -93,6 +97,7 @@ pub fn Release.keep_back<D: PageDisk>(edit self, edit pool: Pool<D>) {
 // fails, it has changed nothing.
 fn Release.pass_pointer<D: PageDisk>(edit self, edit pool: Pool<D>) fails Error {
   require not @is_done()
+  claim if fails { fails :damaged(_) | :disk_failed(_) }
   claim old pool.space.held_pages - 1 <= pool.space.held_pages <= old pool.space.held_pages
   claim pool.space.available() >= (old pool.space).available()
   claim if fails { self == old self and identical(pool.space, old pool.space) }

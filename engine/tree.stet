@@ -36,6 +36,8 @@ pub fn Tree.clone<D: PageDisk>(self, edit pool: Pool<D>) -> Tree fails Error {
 }
 
 pub fn Tree.find<D: PageDisk>(self, edit pool: Pool<D>, key: [u8]) -> Path fails Error {
+  claim if fails { fails :damaged(_) | :disk_failed(_) }
+
   var steps = [Step { page: 0, index: 0 }; max_height], page = @root, is_past_last_key = true
   for depth in 0..max_height {
     (position, child) = pool.read(page, found => {
@@ -90,6 +92,7 @@ pub fn Path.cell<D: PageDisk>(self, edit pool: Pool<D>) -> List<u8>? fails Error
 pub fn Tree.put<D: PageDisk>(edit self, edit pool: Pool<D>, edit path: Path, key: [u8], value: [u8])
     fails Error {
   require key.size <= values.max_key_size(pool.device.body_size)
+  claim if fails { fails :damaged(_) | :disk_failed(_) }
 
   cell = values.store(edit pool, key, value)
   @put_cell(edit pool, edit path, cell)
@@ -102,6 +105,8 @@ pub fn Tree.put_cell<D: PageDisk>(
   edit path: Path,
   take cell: List<u8>,
 ) fails Error {
+  claim if fails { fails :damaged(_) | :disk_failed(_) }
+
   @shadow(edit pool, edit path)
   leaf = path.steps[path.height - 1]
   if path.is_found { remove_entry(edit pool, leaf) } else { @size += 1 }
@@ -183,6 +188,8 @@ fn child_of<D: PageDisk>(edit pool: Pool<D>, parent: Page, index: Size) -> Page 
 
 // Makes each page on the path private.
 fn Tree.shadow<D: PageDisk>(edit self, edit pool: Pool<D>, edit path: Path) fails Error {
+  claim if fails { fails :damaged(_) | :disk_failed(_) }
+
   @root = pool.make_private(@root)
   path.steps[0].page = @root
   for depth in 1..path.height {
@@ -215,6 +222,8 @@ fn Tree.insert<D: PageDisk>(
   first_index: Size,
   take first_cell: List<u8>,
 ) fails Error {
+  claim if fails { fails :damaged(_) | :disk_failed(_) }
+
   var cell = first_cell
   for depth in reverse 0..first_depth + 1 {
     page = path.steps[depth].page
@@ -301,6 +310,7 @@ fn divide<D: PageDisk>(
   right: Page,
 ) -> List<u8> fails Error {
   require 1 <= cut <= cells.size - 2
+  claim if fails { fails :damaged(_) | :disk_failed(_) }
 
   node.build(edit pool.change(left), kind, first_child, cells[..cut])
   key = node.key_of(cells[cut])

@@ -26,6 +26,7 @@ pub fn overflow_pages(body_size: Size, key: [u8], value: [u8]) -> Int {
 // Returns the cell for an entry, after writing its overflow pages if it needs any.
 pub fn store<D: PageDisk>(edit pool: Pool<D>, key: [u8], value: [u8]) -> List<u8> fails Error {
   require key.size <= max_key_size(pool.device.body_size)
+  claim if fails { fails :damaged(_) | :disk_failed(_) }
 
   body_size = pool.device.body_size
   if overflow_pages(body_size, key, value) == 0 { return node.new_cell(key, value, false) }
