@@ -36,6 +36,7 @@ demo/main.stet goes further, and cuts the power in the middle of a deletion. Bui
 | `commit()`, `close()` | Make all changes durable as one, or drop them and give the disk back. |
 | `create(name)`, `clone(source, name)`, `tables()` | Make and list tables. A clone costs its commit six page writes. |
 | `get`, `put`, `remove`, `size` | Work on a table's entries, given its name. |
+| `copy_entry(source, source_key, target, target_key)` | Gives the target key the source key's value, and returns whether there was one. A large value is shared. |
 | `scan(name, first, visit)` | Visits entries in order from `first`, until `visit` returns false. |
 | `diff(old, new, first, visit)` | Visits the keys on which two tables differ, in order from `first`, until `visit` returns false. |
 | `merge(base, source, target, on_conflict)` | Makes the changes that lead from the base to the source in the target too, entirely or not at all. |
@@ -59,6 +60,29 @@ fn open_or_format<D: PageDisk>(take device: D) -> Store<D> {
 `:not_a_store` is also the answer for a store with another page size, or with both copies of its header damaged, so this would erase those.
 
 A value can have any size, and a table's name up to 240 bytes. The other limits come from the page size, which can be from 512 to 32,768 bytes. With the default of 4,096, a key can have 998 bytes, a disk about 2 TB, and a store nearly 8 million tables. Besides its cache, an open store takes about 24 bytes of memory for each page that has been used.
+
+## Copying one entry
+```stet
+import studio/clones { SimulatedDisk, Store }
+
+fn main() {
+  var store = Store.format(SimulatedDisk(page_count: 1200))
+  for name in ["catalog", "run"] { store.create(name) }
+  store.put("catalog", "film", List.filled(4_000_000, 7))  // This takes 981 pages.
+
+  // These share those pages.
+  store.copy_entry("catalog", "film", "run", "intro")
+  store.copy_entry("run", "intro", "run", "outro")
+  if not store.copy_entry("catalog", "trailer", "run", "intro") { Console.print("No trailer yet.") }
+
+  store.remove("catalog", "film")  // The run still has both of its copies.
+  store.commit()
+}
+```
+
+`copy_entry` adds or replaces the target's entry as a `put` would, and the two entries are independent afterward. The tables can be any live ones, or the same one. If the source key is missing, it returns false. That changes nothing and needs no room, and nor does copying an entry onto itself.
+
+However large the value is, a copy reads and takes only a few pages, apart from freeing a value that it replaces. It fails as a `put` does, and refuses a target key that's too long even if the source key is missing. One that's refused for a missing table, a long key or a full disk has changed nothing.
 
 ## Seeing a run's changes, and merging them back
 Keep a clone from the start of the run, as its **base**. The store doesn't remember who was cloned from whom.
@@ -101,7 +125,7 @@ fn main() {
 }
 ```
 
-`diff` compares any two live tables by their bytes, with their uncommitted changes. It reads only the pages that they don't share.
+`diff` compares any two live tables by their bytes, with their uncommitted changes. It reads only the pages that they don't share, and the large values of entries that may differ.
 
 `merge` looks at each key on which the base and the source differ, where a missing key counts as a value of its own. If the target agrees with the source, nothing is done. If it agrees with the base, it gets the source's value, or loses the key. Otherwise the key is a conflict:
 
@@ -118,7 +142,7 @@ A merge that fails for conflicts, a full disk, a missing table or a damaged page
 ## Damaged pages
 A call that needs a live table's damaged page fails with `:damaged` and the page's number, and so does `report` if that table alone holds the page.
 
-When the last reference to a damaged page is given up, the page is **kept back**, and the call goes on. So `reclaim` gets past it, and `put` or `remove` repairs a key whose large value is damaged. The page is never freed or used again, and the report counts it in `damaged_pages`. The next commit makes that durable. For a deleted table, the report lists just the pages that `reclaim` will free, and counts a damaged one as shared until it's kept back.
+When the last reference to a damaged page is given up, the page is **kept back**, and the call goes on. So `reclaim` gets past it, and `put`, `remove` or a copy onto it repairs a key whose large value is damaged. The page is never freed or used again, and the report counts it in `damaged_pages`. The next commit makes that durable. For a deleted table, the report lists just the pages that `reclaim` will free, and counts a damaged one as shared until it's kept back.
 
 A damaged page's pointers can't be read, so it keeps the references that it held. **The pages below it stay in use for good,** and the report counts them as shared, even when no table is left that reaches them. If a table's root is damaged, that's all the rest of its pages, including those that it shared with other tables.
 
@@ -126,6 +150,7 @@ A damaged page's pointers can't be read, so it keeps the references that it held
 - **Counts are lazy.** A page's count is the number of pointers straight to it. Cloning raises only the root's. A write copies each shared page on its path, and only then raises the counts of that page's children (engine/pool.stet).
 - **A commit overwrites nothing that the last one uses.** The counts and the list of roots are shadowed too, at a fixed depth, and one header points to both (engine/ledger.stet). So a clone's six writes are a block of counts, a block of roots, a directory for each, and the header's two copies.
 - **A deletion is a walk whose place is in the header.** It frees the pages that it holds the last reference to, and never enters a shared one (engine/release.stet). A page that it keeps back is saved with a mark in place of its count (engine/space.stet).
+- **A copied entry points to its original's large value,** whose count goes up by one. So one table can hold several references to a value, which is its own if it holds them all (engine/report.stet).
 - **A merge changes a clone of its target,** which takes the target's place at the end (engine/merge.stet). Meanwhile the allocator notes each count that changes, so a merge that fails can put them back without reading a page.
 
 ## Speed
@@ -143,6 +168,8 @@ test/large_merge.stet counts the pages that are read after a fresh `open`, with 
 | 1 million | 8 reads | 806 reads, 4 ms | 1,209 reads, 10 ms | 0.9 s |
 | 10 million | 8 reads | 836 reads, 3 ms | 1,254 reads, 7 ms | 7 s |
 
+test/large_copy.stet copies a film of 100 MB among a million assets, which reads 7 pages after a fresh `open`. Copying one large value to a million keys, in order, takes 0.4 µs for each.
+
 ## What's proved, and what isn't
 The proofs are about calls that return, on a store that uses `SimulatedDisk`. They don't show that a call succeeds, which is tested. What's said below about a page's bytes supposes that the disk gives back what it was given. Which pages "the last commit uses" is judged by the allocator's own records.
 
@@ -155,6 +182,7 @@ The proofs are about calls that return, on a store that uses `SimulatedDisk`. Th
 - **`clone`** doesn't touch the disk or the cache. If it succeeds, the new table has its source's root, whose count is one higher, and no other count has changed. If there was nothing else to commit, it and its commit write exactly six pages (proved.stet).
 - **`diff`** changes no table's root and no page's count.
 - **`merge`** adds and deletes no table, and gives no table but its target another root. If it fails and the store can still be used, every table's root and every page's count is as it was. One that's refused for conflicts, or that reports no entry added, changed or removed, takes no page and leaves the list of roots alone.
+- **`copy_entry`** and **`put`** add and delete no table, and give no table but their target another root. One that's refused for a missing table, a long key or a full disk changes no root or count, takes no page and doesn't stop partway. The same goes for a copy that returns false or is onto itself, and a full disk never refuses one that's onto itself. A copy to a key longer than `max_key_size()` always fails.
 - **A commit's order.** It first writes only pages that the last commit doesn't use. When no changed tree page is left, it syncs, writes the first header, syncs, writes the second and syncs. One that fails has done some of that, in the same order. Between commits, an open store writes nothing that the last commit uses.
 - **The disk's calls.** The proofs above count writes and syncs in a record that engine/device.stet keeps. Each write there is one real write, of those bytes to that page, and each sync there is a real one that succeeded (proved.stet).
 - **What's saved.** A header and a table's slot each decode to what was encoded, and a block of counts is written and read in full, with the marks of the pages that are kept back.
@@ -167,6 +195,7 @@ The proofs are about calls that return, on a store that uses `SimulatedDisk`. Th
 - That the trees put those steps together correctly. They have to copy a path from the root down, and keep each pointer through a split or a merge. So it's only tested that every count equals the number of pointers, and with that, that clones stay apart and no page is leaked or freed early.
 - The list of roots: that a call leaves the other tables' entries in it alone, and that `reclaim` starts its walk at a deleted table's root and carries it to the end.
 - Which keys `diff` lists, what a merge does with each key, and how many pages they read.
+- What a copy returns and stores, that it stays independent of its original, how many pages it reads and takes, and that a missing source key needs no room.
 - That a merge overwrites no page that was in use before it, that one which succeeds gives up just the target's old pages, and that the store can still be used after a full disk or a damaged page. So it's only tested that the tables' entries are as they were after a failed merge.
 - That just the damaged pages are kept back, that each is still counted once after a power failure, and that a damaged value can be replaced or removed.
 - That a commit saves each block that changed and a header that points to them, and gives up just the old blocks that those replace. So it's only tested that the allocator's records match the last commit on the disk.
@@ -174,4 +203,4 @@ The proofs are about calls that return, on a store that uses `SimulatedDisk`. Th
 - The report, the tables' contents and order, and that a full disk keeps enough room for a commit.
 - That a page which was forged with a good checksum, before the store was opened, makes no call panic or hang. It fails with `:damaged` or goes unnoticed, and then it can give wrong answers, even in other tables.
 
-Generated histories are compared with a model in which a clone is a full copy, and a separate reader recounts every reference from the disk's bytes. They use pages of 512 to 32,768 bytes, and up to 400 clones. The same checks run after a power failure at each read, write and sync of some writes, deletions and a merge, and of `open` and `format`, with unsynced pages kept, lost or torn. They also run with deleted tables' pages damaged, at any stage of a deletion. One merge is tried with the disk filling at each point, with each page damaged, and with each of its reads spoiled.
+Generated histories are compared with a model in which a clone is a full copy, and a separate reader recounts every reference from the disk's bytes. They use pages of 512 to 32,768 bytes, and up to 400 clones. The same checks run after a power failure at each read, write and sync of some writes, deletions, a merge and a copy, and of `open` and `format`, with unsynced pages kept, lost or torn. They also run with deleted tables' pages damaged, at any stage of a deletion. One merge is tried with the disk filling at each point, with each page damaged, and with each of its reads spoiled.

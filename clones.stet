@@ -277,7 +277,7 @@ pub fn Store.remove(edit self, name: Str, key: [u8]) -> ignorable Bool fails Err
 // Comparing and merging tables
 
 // Calls visit with each key on which two tables differ, in order from the first key that isn't
-// below `first`, until it returns false. It reads no page that the two share.
+// below `first`, until it returns false. It reads no leaf or branch that the two share.
 pub fn Store.diff<D: PageDisk, E>(
   edit self,
   old_name: Str,

@@ -14,7 +14,7 @@ pub type BlockSize = Int where 1 <= it <= 8192
 // with the reference that it replaces, and no page can have it twice.
 const kept_back_mark: u32 = 0xffff_ffff
 
-// No store has room for this many tables.
+// No store has room for this many tables, and this many copies of an entry would fill over 100 GB.
 pub const max_count: u32 = kept_back_mark - 1
 
 type Count = u32 where 1 <= it <= max_count
