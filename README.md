@@ -171,36 +171,52 @@ test/large_merge.stet counts the pages that are read after a fresh `open`, with 
 test/large_copy.stet copies a film of 100 MB among a million assets, which reads 7 pages after a fresh `open`. Copying one large value to a million keys, in order, takes 0.4 µs for each.
 
 ## What's proved, and what isn't
-The proofs are about calls that return, on a store that uses `SimulatedDisk`. They don't show that a call succeeds, which is tested. What's said below about a page's bytes supposes that the disk gives back what it was given. Which pages "the last commit uses" is judged by the allocator's own records.
+Making a clone is proved to write the same few pages, whatever the catalog's size. The other main promises are **only tested**: that writing to one clone never changes another, that a page is freed exactly when its last reference is gone, and that a power failure leaves one whole commit. What's proved is many of the steps that those rest on.
 
-**Proved:**
-- **Pages.** The allocator hands out only pages that have no references and aren't in the last commit. Adding or dropping a reference changes that page's count by one, changes no other, and marks it to be saved. A page that's freed becomes reusable at once, or, if the last commit uses it, when the next commit finishes. No free page is lost or listed twice. It never frees or hands out a page that's kept back, and its total of those counts each one once.
-- **Changing a page.** A tree can change a page only if its count is 1 and the last commit doesn't use it, and that changes no other page's bytes. Nothing else alters a page while it's in use, and that includes its leaving the cache.
-- **Copying a shared page** gives a private page with the same bytes. Each of its pointers raises that child's count by one, the original's falls by one, and no other count changes.
-- **A step of a deletion's walk** passes at most one pointer and skips none. It drops just that reference, or takes it over if it's the child's last. It frees the page that it's in when it reaches that page's end, and frees no other. Or else it leaves that page, keeps it back if it held the only reference, frees nothing and changes no other count. If it fails, no count has changed and nothing is kept back.
-- **`reclaim`** fails only if the disk has failed, or an earlier change stopped partway. Neither damage nor a full disk makes it fail.
+All the proofs have these limits:
+- They're about a store on a `SimulatedDisk` that gives back what it was given.
+- Except where it's said below, they don't show that a call succeeds, or that it can't panic or hang.
+- They go by the store's own records of each page's count of references, and of which pages the last commit uses. That those records are right is only tested.
+- A table's **root** is the number of its top page. Pages can change in place, so a proof that a table keeps its root doesn't show that it keeps its entries. That's only tested.
+
+**Proved about the calls:**
 - **`clone`** doesn't touch the disk or the cache. If it succeeds, the new table has its source's root, whose count is one higher, and no other count has changed. If there was nothing else to commit, it and its commit write exactly six pages (proved.stet).
-- **`diff`** changes no table's root and no page's count.
-- **`merge`** adds and deletes no table, and gives no table but its target another root. If it fails and the store can still be used, every table's root and every page's count is as it was. One that's refused for conflicts, or that reports no entry added, changed or removed, takes no page and leaves the list of roots alone.
-- **`copy_entry`** and **`put`** add and delete no table, and give no table but their target another root. One that's refused for a missing table, a long key or a full disk changes no root or count, takes no page and doesn't stop partway. The same goes for a copy that returns false or is onto itself, and a full disk never refuses one that's onto itself. A copy to a key longer than `max_key_size()` always fails.
-- **A commit's order.** It first writes only pages that the last commit doesn't use. When no changed tree page is left, it syncs, writes the first header, syncs, writes the second and syncs. One that fails has done some of that, in the same order. Between commits, an open store writes nothing that the last commit uses.
-- **The disk's calls.** The proofs above count writes and syncs in a record that engine/device.stet keeps. Each write there is one real write, of those bytes to that page, and each sync there is a real one that succeeded (proved.stet).
-- **What's saved.** A header and a table's slot each decode to what was encoded, and a block of counts is written and read in full, with the marks of the pages that are kept back.
-- **`open`** succeeds only if the headers' pages are set aside, and the number of pages that it has to keep track of is in proportion to the size of the store's records. It checks both on every call. That it accepts every genuine store is only tested.
-- **The check of a node's layout** never panics, whatever its bytes.
+- **`put`, `copy_entry` and `merge`** add and delete no table, and change no table's root but their target's.
+- **A `put` or a `copy_entry` that's refused** for a missing table, a long key or a full disk changes no root or count, takes no page and doesn't stop partway. The same goes for a copy that returns false or is onto itself. A full disk never refuses a copy onto itself, and a copy to a key longer than `max_key_size()` always fails.
+- **A `merge` that fails** has changed no root or count, unless it leaves the store needing to be reopened. One that's refused for conflicts, or that reports no entry added, changed or removed, also takes no page.
+- **`diff`** changes no root or count.
+- **`reclaim`** fails only if the disk has failed, or an earlier change stopped partway. Neither damage nor a full disk makes it fail.
+- **`commit`** first writes only pages that the last commit doesn't use, until no table has a changed page left to write. Then it syncs, writes the header's first copy, syncs, writes the second and syncs. One that fails has done some of that, in the same order. Between commits, an open store writes nothing that the last commit uses.
+- **`open`** never lets a table have the header's two pages, and keeps counts for no more pages than the size of the store's records allows. It checks both on every call.
 
-**Checked at run time:** that a page is private, on each change to it. Each page that's read is checked against its checksum, and a tree's page also for its layout and for having a reference. The compiler lets a tree change a page or a count only through engine/pool.stet, and lets only engine/device.stet write to the disk. test/read_only.sh tries some other ways. The types of `open` and `format` let them fail only with the disk that they were given.
+**Proved about the steps inside them:**
+- **Taking a page.** A page is handed out only if its count is 0, the last commit doesn't use it and it isn't kept back.
+- **Counting.** Adding or dropping a reference changes that page's count by one, changes no other, and marks the count to be saved.
+- **Freeing a page.** It can be used again at once, or, if the last commit uses it, when the next commit finishes. Each page that can be used is on offer just once. A page that's kept back is never freed, and is counted once in the total of those.
+- **Changing a page** is allowed only if its count is 1 and the last commit doesn't use it, which is checked on every change. No other page's bytes change. Nothing else alters a page that's in use, even when it leaves the cache.
+- **Copying a shared page** gives a new page with the same bytes, which can be changed. Each of its pointers raises that child's count by one, the original's falls by one, and no other count changes.
+- **A step of a deletion** does one of two things, and if it fails, it has changed no count and kept nothing back.
+  - It moves on in its page, past at most one pointer, and skips none. It drops that reference, or goes down to the child if that was the child's last. It frees its page on reaching the end, and frees no other.
+  - Or it gives up on its page, and keeps it back if it held the only reference. That frees nothing, and changes no other count.
+- **Saving.** The header, and a table's entry in the list of roots, each decode to what was encoded. A block of counts is written and read in full, with the marks of the pages that are kept back.
+- **Writing and syncing.** Each write that these proofs speak of is one real write to the disk, of those bytes to that page, and each sync is a real one that succeeded (proved.stet).
+- **Checking a page's layout** never panics, whatever its bytes.
+
+**Checked at run time:** each page that's read from the disk is checked against its checksum, and a table's page also for its layout and for having a reference.
+
+**Checked by the compiler:** a table's pages and counts can be changed only through engine/pool.stet, and only engine/device.stet can write to the disk. test/read_only.sh tries some other ways. `open` and `format` can fail only with the disk that they were given.
 
 **Only tested:**
-- That the trees put those steps together correctly. They have to copy a path from the root down, and keep each pointer through a split or a merge. So it's only tested that every count equals the number of pointers, and with that, that clones stay apart and no page is leaked or freed early.
-- The list of roots: that a call leaves the other tables' entries in it alone, and that `reclaim` starts its walk at a deleted table's root and carries it to the end.
+- That a write copies its path from the root down, and keeps each pointer when pages are split or joined. Clones stay apart only if it does, since a page with a count of 1 is still shared if a page above it is. The same goes for every count matching the number of pointers, so that no page is leaked or freed early.
+- The tables' entries and their order, and the report.
+- That `create`, `clone`, `remove`, `delete`, `reclaim` and `commit` leave the other tables' roots alone.
+- That `reclaim` starts at a deleted table's root, and goes on to the end.
 - Which keys `diff` lists, what a merge does with each key, and how many pages they read.
 - What a copy returns and stores, that it stays independent of its original, how many pages it reads and takes, and that a missing source key needs no room.
-- That a merge overwrites no page that was in use before it, that one which succeeds gives up just the target's old pages, and that the store can still be used after a full disk or a damaged page. So it's only tested that the tables' entries are as they were after a failed merge.
-- That just the damaged pages are kept back, that each is still counted once after a power failure, and that a damaged value can be replaced or removed.
-- That a commit saves each block that changed and a header that points to them, and gives up just the old blocks that those replace. So it's only tested that the allocator's records match the last commit on the disk.
-- The rest of `open`, and all of `format`, which is to say recovery.
-- The report, the tables' contents and order, and that a full disk keeps enough room for a commit.
+- That a merge overwrites no page that was in use before it, that one which succeeds gives up just the target's old pages, and that the store can still be used after a merge meets a full disk or a damaged page.
+- That only damaged pages are kept back, that each is still counted once after a power failure, and that a damaged value can be replaced or removed.
+- That a full disk keeps enough room for a commit, and that a commit saves all the counts and roots that changed, with a header that points to them, and frees just the old records that they replace.
+- Recovery, which is the rest of `open` and all of `format`. That includes `open` accepting every genuine store.
 - That a page which was forged with a good checksum, before the store was opened, makes no call panic or hang. It fails with `:damaged` or goes unnoticed, and then it can give wrong answers, even in other tables.
 
 Generated histories are compared with a model in which a clone is a full copy, and a separate reader recounts every reference from the disk's bytes. They use pages of 512 to 32,768 bytes, and up to 400 clones. The same checks run after a power failure at each read, write and sync of some writes, deletions, a merge and a copy, and of `open` and `format`, with unsynced pages kept, lost or torn. They also run with deleted tables' pages damaged, at any stage of a deletion. One merge is tried with the disk filling at each point, with each page damaged, and with each of its reads spoiled.
