@@ -1,5 +1,5 @@
 import ../clones { Difference, SimulatedDisk, Store }
-import ../disk { Fate, PageDisk }
+import ../disk { Fate, PageDisk, PageSize }
 
 pub type TestStore = Store<SimulatedDisk>
 
@@ -28,6 +28,19 @@ pub fn damaged(take store: TestStore, pages: [u32], at: Size = 100) -> TestStore
 
   disk.sync()
   Store.open(disk, 8)
+}
+
+// A disk with a file's bytes, which has page n at n times the page size.
+pub fn disk_over(file: [u8], page_size: PageSize) -> SimulatedDisk {
+  var disk = SimulatedDisk(u32(file.size / page_size), page_size)
+  for page in 0..disk.page_count() { disk.write(u32(page), file.chunk(page, page_size)) }
+  disk.sync()
+  disk
+}
+
+pub fn save_to(edit file: [u8], take disk: SimulatedDisk) {
+  size = disk.page_size()
+  for page in 0..disk.page_count() { disk.read(u32(page), edit file.chunk(page, size)) }
 }
 
 pub type Outage = all_kept | all_lost | all_torn | only_headers_kept | mixed
