@@ -1,8 +1,10 @@
 // Formats and opens one file with several sizes of page.
 
-import ../clones { OpenError, Store }
-import ../disk { PageSize }
+import random
+import ../clones { OpenError, SimulatedDisk, Store }
+import ../disk { Fate, PageDisk, PageSize }
 import ./helpers { disk_over, listed, save_to }
+import ./model { Model, model_of }
 
 // Formats a file, and commits a table with one entry.
 fn start_again(edit file: [u8], page_size: PageSize, name: Str, key: [u8], value: [u8]) {
@@ -27,4 +29,128 @@ test "a file's former page size opens nothing, and harms nothing" {
   expect_no_store(file, former)
   var store = Store.open(disk_over(file, current))
   expect store.tables() == ["new"] and listed(edit store, "new") == "b=2"
+}
+
+const sizes: List<PageSize> = [512, 700, 1023, 1024, 4096, 5001, 16_384, 32_768]
+
+// A store's page size, and all that's in it.
+type Found = (Int, Model)
+
+// Opens a file with each size of page. At most one may have a store, and the others write nothing.
+fn store_in(file: [u8]) -> Found? {
+  var found: Found? = none
+  for size in sizes {
+    disk = disk_over(file, size)
+    writes = disk.writes
+    var store = Store.open(disk) catch failure {
+      expect failure.error is :not_a_store and failure.disk.writes == writes
+      continue
+    }
+
+    expect found is none
+    found = (size, model_of(edit store))
+  }
+
+  found
+}
+
+// Returns the disks that a format leaves if the power fails just after each of its writes.
+fn interrupted_formats(start: SimulatedDisk) -> List<SimulatedDisk> {
+  var moments = List<SimulatedDisk>(), operations = 0
+  loop {
+    var disk = copy start
+    disk.cut_power_after(operations)
+    _ = Store.format(disk) catch failure {
+      expect failure.error is :disk_failed(_)
+      if failure.disk.writes > start.writes + moments.size { moments.push(failure.disk) }
+      operations += 1
+      continue
+    }
+
+    return moments
+  }
+}
+
+// Checks each file that an interrupted format can leave, and returns them.
+fn files_after_outages(file: [u8], size: PageSize) -> ignorable List<List<u8>> {
+  before = store_in(file)
+  var files = List<List<u8>>()
+  for moment in interrupted_formats(disk_over(file, size)) {
+    for fate in [Fate.kept, :lost, :torn(10), :torn(size / 2)] {
+      var disk = copy moment, left = copy file
+      disk.restart_with(_ => fate)
+      save_to(edit left, disk)
+      after = store_in(left)
+      expect after == before or after == (size, Map()) or (after is none and before?.0 != size)
+      files.push(left)
+    }
+  }
+
+  files
+}
+
+// An earlier version formatted this with pages of 4,096 bytes and saved `old`, with a=1. Then it
+// did so with 512, and saved `new`, with b=2.
+const reformatted: [u8] = embed "saved/reformatted.store"
+
+fn reformatted_file() -> List<u8> {
+  var file = copy reformatted
+  file.grow_to(40 * 4096, 0)
+  file
+}
+
+test "an interrupted format leaves the old store, an empty one, or none if the size changes" {
+  set_time_limit(120s)
+  var file = reformatted_file()
+  if each(false, true) { start_again(edit file, 4096, "old", "a", "1") }
+  files_after_outages(file, each(512, 4096, 16_384))
+}
+
+test "an earlier version's store is safe from its former page size, even with a damaged header" {
+  var file = reformatted_file()
+  file[each(0, 512, file.size - 1)] ^= 1
+  expect store_in(file) is some((512, model)) and model.keys() == ["new"]
+}
+
+test "after any formats, whole or interrupted, only the last store opens" (seed: u16) {
+  set_time_limit(120s)
+  var rng = random.new(seed), file = List.filled(200_000, u8(0))
+  for round in 0..4 {
+    size = sizes[rng.below(sizes.size)]
+    if rng.below(3) == 0 {
+      files = files_after_outages(file, size)
+      file = copy files[rng.below(files.size)]
+      continue
+    }
+
+    // With the largest pages, there's no room for a table.
+    var store = Store.format(disk_over(file, size))
+    if size < 16_384 { store.create("{round}") }
+    store.commit()
+    expected: Found = (size, model_of(edit store))
+    save_to(edit file, store.close())
+    expect store_in(file) == expected
+    for page in 0..2 {
+      var spoiled = copy file
+      spoiled[page * size + rng.below(size)] ^= 1
+      expect store_in(spoiled) == expected
+    }
+  }
+}
+
+test "a store is safe from a former header that's beyond the end of its own disk" {
+  var file = List.filled(40 * 32_768, u8(0))
+  start_again(edit file, 32_768, "old", "a", "1")
+  start_again(edit file[..40 * 512], 512, "new", "b", "2")
+  expect_no_store(file, 32_768)
+}
+
+test "a value that looks like a header, at any offset, is left alone" {
+  set_time_limit(120s)
+  var file = List.filled(100_000, u8(0)), store = Store.format(disk_over(file, 1024))
+  store.create("t")
+  store.put("t", "backup", "clones01".repeat(4000))
+  store.commit()
+  save_to(edit file, store.close())
+  files_after_outages(file, each(1024, 4096))
 }
