@@ -7,7 +7,7 @@ None.
 1. Writing to one clone never changes another.
 2. A page is freed exactly when its last reference is gone: never sooner, and none is leaked, even if the power fails partway through a deletion. The one exception is a damaged page, which is kept back then. It's never freed or used again, and it keeps the references that it still held.
 3. Making a clone writes the same few pages, whatever the catalog's size.
-4. After a power failure, I get back all of my last commit, or all of the one that was under way, and never a mixture. That goes for one during `open` too, and `format` counts as a commit.
+4. After a power failure, I get back all of my last commit, or all of the one that was under way, and never a mixture. That goes for one during `open` too, and `format` counts as a commit. The one exception is an interrupted `format` that changes the page size, which may also leave no store.
 5. A deletion's steps are small, and it can be finished even after a restart or on a full disk.
 6. The pages that the report lists for a clone are just the ones that deleting it would free.
 7. No bytes on the disk make a call panic or hang, even if their checksums are good.
@@ -19,6 +19,7 @@ None.
 13. A merge that fails for a missing table, a damaged page, conflicts or a full disk leaves the store usable, with my uncommitted work intact.
 14. A copied entry and its original are independent. Replacing or removing one never changes the other.
 15. A copy that's refused for a missing table, a long key or a full disk has changed nothing.
+16. Opening a disk with the wrong page size never harms its store. It fails with `:not_a_store`, and writes nothing.
 
 ## Other rules
 - A clone is a table like any other, so it can be cloned, and can outlive its source.
@@ -35,6 +36,7 @@ None.
 - A deletion keeps back a page whose layout or pointers can't be right, as it does one with a bad checksum. It finds damage only by reading, so a page that's still in the cache is freed as usual.
 - If a large value's pointer was forged to lead to a sound leaf or branch, `put` and `remove` of its key fail with `:damaged`, as does a merge or a copy that would free the value, and the store must be reopened. That page may be a table's, so it isn't kept back.
 - `format` forgets which pages were kept back.
+- `format` reads the disk's first 64 KB, to find and erase the headers of other page sizes. That supposes that page n is at n times the page size.
 - A store keeps the number of pages that its disk had when it was formatted. On a smaller disk, `open` fails with `:damaged`, or with `:not_a_store` if it has fewer than two pages.
 - The list of roots never shrinks. A new table reuses a reclaimed one's slot, so a deleted table counts toward `:too_many_tables` until it's reclaimed.
 - A merge keeps the target's old pages until it has made all its changes. So it needs room for a copy of each page that it changes, even one that's uncommitted, and can't use the pages that it's about to free.

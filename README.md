@@ -57,7 +57,9 @@ fn open_or_format<D: PageDisk>(take device: D) -> Store<D> {
 }
 ```
 
-`:not_a_store` is also the answer for a store with another page size, or with both copies of its header damaged, so this would erase those.
+`:not_a_store` is also the answer for a store with another page size, or with both copies of its header damaged, so this would erase those. Opening with the wrong page size writes nothing, even if the disk once had that size.
+
+If the power fails during `format`, the whole old store or the empty one is left. But **an interrupted format that changes the page size may leave the whole old store, the empty one, or none.**
 
 A value can have any size, and a table's name up to 240 bytes. The other limits come from the page size, which can be from 512 to 32,768 bytes. With the default of 4,096, a key can have 998 bytes, a disk about 2 TB, and a store nearly 8 million tables. Besides its cache, an open store takes about 24 bytes of memory for each page that has been used.
 

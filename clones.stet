@@ -56,7 +56,7 @@ pub unique type Store<D: PageDisk> {
 }
 
 // Makes an empty store, in place of whatever was on the disk. If that was a store, a power failure
-// leaves either all of it or the empty one.
+// leaves either all of it or the empty one, or perhaps neither if it had another page size.
 pub fn Store.format(take device: D, cache_pages: CacheSize = default_cache_pages) -> Store<D>
     fails OpenError<D> {
   Store.start(Device(device), cache_pages, ledger.format)

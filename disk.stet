@@ -5,7 +5,10 @@ pub module
 import random
 
 // A page's offsets have to fit in 15 bits, and the smallest page has to hold the store's header.
-pub type PageSize = Int where 512 <= it <= 32_768
+pub const min_page_size = 512
+pub const max_page_size = 32_768
+
+pub type PageSize = Int where min_page_size <= it <= max_page_size
 
 pub data DiskError { reason: Text }
 

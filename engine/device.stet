@@ -2,7 +2,7 @@
 // each page that's written and checked on each that's read.
 
 import crc
-import ../disk { DiskError, PageDisk, SimulatedDisk }
+import ../disk { DiskError, PageDisk, SimulatedDisk, max_page_size, min_page_size }
 import ./errors { Error }
 import ./space { Page }
 
@@ -36,6 +36,8 @@ pub fn Device.new(take disk: D) -> Device<D> {
 
 pub fn Device.close(take self) -> D { take @disk }
 
+pub fn Device.page_size(self) -> Int { @body_size + checksum_size }
+
 pub fn cut_power_after(edit device: Device<SimulatedDisk>, operations: Size) {
   device.disk.cut_power_after(operations)
 }
@@ -52,8 +54,8 @@ pub fn Device.read(edit self, page: Page) -> List<u8> fails Error {
 pub fn Device.read_into(edit self, page: Page, edit bytes: [u8]) fails Error {
   require bytes.size == @body_size + checksum_size
 
-  @disk.read(page, edit bytes) catch e { fail @note_failure(e) }
-  if bytes.load_le32(@body_size) != checksum(page, bytes[..@body_size]) { fail Error.damaged(page) }
+  @read_unchecked(page, edit bytes)
+  if not is_sound(page, bytes) { fail Error.damaged(page) }
 
   spec body = bytes[..@body_size]
   @is_faithful = proof_only(@is_faithful and (not @bodies.has(page) or @bodies.get(page) == body))
@@ -70,6 +72,21 @@ pub fn Device.write(edit self, page: Page, body: [u8]) fails Error {
   @disk.write(page, @buffer) catch e { fail @note_failure(e) }
 }
 
+// These two are also for bytes that were written with another size of page, and so have no checksum
+// at the end of this one.
+
+pub fn Device.read_unchecked(edit self, page: Page, edit bytes: [u8]) fails Error {
+  @disk.read(page, edit bytes) catch e { fail @note_failure(e) }
+}
+
+pub fn Device.write_unchecked(edit self, page: Page, bytes: [u8]) fails Error {
+  require bytes.size == @page_size()
+
+  @log = proof_only(@log + [:write(page)])
+  @bodies = proof_only(@bodies.with_entry(page, bytes[..@body_size]))
+  @disk.write(page, bytes) catch e { fail @note_failure(e) }
+}
+
 // Waits until all that has been written is durable.
 pub fn Device.sync(edit self) fails Error {
   @disk.sync() catch e { fail @note_failure(e) }
@@ -79,6 +96,28 @@ pub fn Device.sync(edit self) fails Error {
 fn Device.note_failure(edit self, error: DiskError) -> Error {
   @has_failed = true
   :disk_failed(error.reason)
+}
+
+// Whether a whole page has the right checksum.
+pub fn is_sound(page: Page, bytes: [u8]) -> Bool {
+  body_size = bytes.size - checksum_size
+  bytes.load_le32(body_size) == checksum(page, bytes[..body_size])
+}
+
+// Whether these bytes begin with a sound page 0, of any size.
+pub fn starts_with_sound_page(bytes: [u8]) -> Bool {
+  var sum = checksum(0, []), summed = 0
+  for size in min_page_size..=min(max_page_size, bytes.size) {
+    body_size = size - checksum_size
+
+    // Each size that's tried could match by chance, so a page's padding isn't taken for a checksum.
+    if bytes.load_le32(body_size) == 0 { continue }
+    sum = crc.crc32c(sum, bytes[summed..body_size])
+    summed = body_size
+    if bytes.load_le32(body_size) == sum { return true }
+  }
+
+  false
 }
 
 // The page's number is mixed in, to catch a page that was written to the wrong place.

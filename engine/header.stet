@@ -12,12 +12,13 @@ import cursor { Cursor }
 import ../disk { PageDisk }
 import ./device { Device, Operation }
 import ./errors { Error }
+import ./former_headers
 import ./release { Release, Remnant, max_remnants }
 import ./space { Page }
 
 pub const header_pages: [Page; 2] = [0, 1]
 
-const magic = "clones01"
+pub const magic = "clones01"
 const fixed_size = magic.size + 4 + 3 * 2 + max_remnants * 6
 
 pub data Header {
@@ -64,6 +65,12 @@ pub fn Header.recover<D: PageDisk>(edit device: Device<D>) -> Header fails Error
   copies = header_pages.map(page => read_copy(edit device, page))
   newest = copies[0] else copies[1] else fail Error.not_a_store
   header = decode(newest) catch _ { fail Error.not_a_store }
+
+  // A first page that seems damaged may hold the header of a later store, with smaller pages.
+  if copies[0] is none and not former_headers.find(edit device, page_count: 1).is_empty() {
+    fail Error.not_a_store
+  }
+
   for index, page in header_pages {
     if copies[index] != newest { write_copy(edit device, page, newest) }
   }

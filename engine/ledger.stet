@@ -7,6 +7,7 @@ import bitset { BitSet }
 import ../disk { PageDisk }
 import ./device { Device }
 import ./errors { Error }
+import ./former_headers
 import ./header { Header, header_pages, max_directories }
 import ./pool { Pool }
 import ./roots { Roots }
@@ -42,7 +43,15 @@ pub fn format<D: PageDisk>(edit device: Device<D>) -> Loaded fails Error {
   }
 
   // An old store may have just one good copy of its header, which a power failure could now tear.
-  _ = Header.recover(edit device) catch :not_a_store {}
+  var has_store = true
+  _ = Header.recover(edit device) catch :not_a_store { has_store = false }
+
+  // That header is replaced as a commit would replace it. Any other has to be erased.
+  for offset in former_headers.find(edit device, page_count) {
+    if has_store and offset < header_pages.size * device.page_size() { continue }
+    former_headers.erase(edit device, offset)
+    device.sync()
+  }
 
   Header { page_count }.write(edit device)
   load(edit device)

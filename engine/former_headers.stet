@@ -1,0 +1,49 @@
+// Finds and erases the headers that a disk got when it was formatted with other sizes of page.
+//
+// A header's second copy starts one page into the disk, so that of a store with larger pages can
+// outlast a format, and then pass for the one good copy of a store that's still there.
+
+import ../disk { PageDisk, max_page_size, min_page_size }
+import ./device { Device, is_sound, starts_with_sound_page }
+import ./errors { Error }
+import ./header { magic }
+import ./space { Page }
+
+// A header is erased by clearing this byte. Its first might end a page of the new size, where a
+// later checksum could put it back.
+const mark_at = magic.size - 1
+
+// Returns the offset of that byte in each header, of any page size, in the disk's first pages.
+//
+// The last comes first. A store overwrites the headers that start before its own second copy, so
+// erasing them in this order never uncovers an earlier store.
+pub fn find<D: PageDisk>(edit device: Device<D>, page_count: u32) -> List<Size> fails Error {
+  page_size = device.page_size()
+  pages = min((2 * max_page_size).ceil_div(page_size), page_count)
+  var bytes = List.filled(pages * page_size, u8(0))
+  for page in 0..pages {
+    device.read_unchecked(Page(page), edit bytes.chunk(page, page_size))
+  }
+
+  offsets_in(bytes)
+}
+
+fn offsets_in(bytes: [u8]) -> List<Size> {
+  var offsets = List<Size>()
+  for size in reverse min_page_size..min(max_page_size, bytes.size / 2) + 1 {
+    second_page = bytes[size..2 * size]
+    if second_page.starts_with(magic) and is_sound(1, second_page) { offsets.push(size + mark_at) }
+  }
+
+  if bytes.starts_with(magic) and starts_with_sound_page(bytes) { offsets.push(mark_at) }
+  offsets
+}
+
+// It changes just one byte, so even a torn write spares the rest of a store with smaller pages.
+pub fn erase<D: PageDisk>(edit device: Device<D>, offset: Size) fails Error {
+  page = Page(offset / device.page_size())
+  var bytes = List.filled(device.page_size(), u8(0))
+  device.read_unchecked(page, edit bytes)
+  bytes[offset % bytes.size] = 0
+  device.write_unchecked(page, bytes)
+}
