@@ -123,18 +123,33 @@ fn Image.reach(edit self, take pending: List<u32>, given_up: Map<u32, Int>) -> L
   reached
 }
 
-// Takes a disk that a store has just been opened on, or has just committed to.
-pub fn audit(disk: SimulatedDisk, damage: Damage = Map()) -> Audit {
-  var image = Image { disk }, found = Audit {}
-  header = image.body(0)
-  expect header.starts_with("clones01") and image.body(1) == header
-
+// The header's lists, without their sizes.
+fn header_lists(header: [u8]) -> List<[u8]> {
   var rest = header[12..], lists = List<[u8]>()
   for item_size in [4, 4, 6] {
     lists.push(rest[2..][..item_size * rest.load_le16(0)])
     rest = rest[2 + item_size * rest.load_le16(0)..]
   }
 
+  lists
+}
+
+// The pages of the store's own records, with the header's.
+pub fn record_pages(disk: SimulatedDisk) -> List<u32> {
+  var image = Image { disk }
+  header = image.body(0)
+  lists = header_lists(header)
+  for list in lists[..2] { _ = image.shelf(numbers(list)) }
+  [u32(0), 1].list() + image.ledger.keys()
+}
+
+// Takes a disk that a store has just been opened on, or has just committed to.
+pub fn audit(disk: SimulatedDisk, damage: Damage = Map()) -> Audit {
+  var image = Image { disk }, found = Audit {}
+  header = image.body(0)
+  expect header.starts_with("clones01") and image.body(1) == header
+
+  lists = header_lists(header)
   var saved_counts = Map<u32, Int>(), given_up = Map<u32, Int>()
   for (block, body) in image.shelf(numbers(lists[0])) {
     for index, count in numbers(body) {

@@ -18,7 +18,10 @@ pub fn restarted(take store: TestStore, seed: u64 = 0) -> TestStore {
 // Commits, and opens the store again with one bit flipped in each of these pages.
 pub fn damaged(take store: TestStore, pages: [u32], at: Size = 100) -> TestStore {
   store.commit()
-  var disk = store.close()
+  Store.open(flipped(store.close(), pages, at), 8)
+}
+
+pub fn flipped(take disk: SimulatedDisk, pages: [u32], at: Size = 100) -> SimulatedDisk {
   var bytes = List.filled(disk.page_size(), u8(0))
   for page in pages {
     disk.read(page, edit bytes)
@@ -27,7 +30,7 @@ pub fn damaged(take store: TestStore, pages: [u32], at: Size = 100) -> TestStore
   }
 
   disk.sync()
-  Store.open(disk, 8)
+  disk
 }
 
 // A disk with a file's bytes, which has page n at n times the page size.
@@ -61,6 +64,15 @@ pub fn asset(number: Int) -> Text { "{"textures/".repeat(6)}{number.zero_pad(6)}
 pub fn add_catalog(edit store: TestStore, size: Int) {
   store.create("catalog")
   for number in 0..size { store.put("catalog", asset(number), "v{number}") }
+}
+
+// A committed store of 1,000 pages, whose catalog has the keys 0000 to 0999 under one branch.
+pub fn store_with_catalog() -> TestStore {
+  var store = Store.format(SimulatedDisk(1000))
+  store.create("catalog")
+  for number in 0..1000 { store.put("catalog", number.zero_pad(4), [1; 100]) }
+  store.commit()
+  store
 }
 
 // Adds entries to a new table until this many pages are free, or else until it's refused.
