@@ -1,9 +1,11 @@
 // Damages the pages of the store's own records.
 
-import ../clones { Store }
-import ./audit { record_pages }
-import ./helpers { flipped, store_with_catalog }
-import ./model { expect_no_leak }
+import random
+import ../clones { OpenError, SimulatedDisk, Store, cut_power_after }
+import ../disk { PageDisk }
+import ./audit { audit, record_pages }
+import ./helpers { Outage, disk_over, flipped, restart, small_store, store_with_catalog }
+import ./model { Name, drifted_clones, expect_no_leak, expect_sound, model_of }
 
 test "a store outlasts damage to any page of its records, and then to another" {
   set_time_limit(120s)
@@ -25,4 +27,130 @@ test "a store outlasts damage to any page of its records, and then to another" {
       expect store.report().shared_pages == 0
     }
   }
+}
+
+// Whichever page of the records is damaged, the store opens as it would have, and is whole again.
+fn expect_protected(disk: SimulatedDisk) {
+  var sound = Store.open(disk)
+  (report, found) = (sound.report(), audit(sound.disk()))
+  for page in record_pages(disk) {
+    var store = Store.open(flipped(disk, [page], at: Int(page) * 37 % disk.page_size()))
+    expect store.report() == report and audit(store.disk()) == found
+
+    // If the repair is durable, the next open has nothing to write.
+    var repaired = store.close()
+    restart(edit repaired, :all_lost, 0)
+    store = Store.open(repaired)
+    expect store.disk().writes == repaired.writes
+    expect store.disk().reads == repaired.reads + report.ledger_pages
+  }
+}
+
+test "so does any store, at any stage of a deletion" (seed: u16) {
+  set_time_limit(120s)
+  var rng = random.new(seed)
+  var store = Store.format(SimulatedDisk(20_000, [512, 701, 4096][rng.below(3)]))
+  _ = drifted_clones(edit store, Name.all, seed)
+  for name in store.tables() {
+    store.delete(name)
+    store.reclaim(rng.below(100))
+    store.commit()
+    expect_protected(store.disk())
+    pages = record_pages(store.disk())
+    store = Store.open(flipped(store.close(), [pages[rng.below(pages.size)]]))
+  }
+}
+
+test "so does one whose counts and roots each need two directories" {
+  set_time_limit(120s)
+  var store = small_store()
+  store.create("0")
+  store.put("0", "film", List.filled(8_500_000, 1))
+  for number in 1..300 { store.clone("0", "{number}") }
+  store.commit()
+  report = store.report()
+  for page in record_pages(store.disk()) {
+    store = Store.open(flipped(store.close(), [page]))
+    expect store.report() == report
+  }
+}
+
+test "so does one whose power failed while it was being repaired" {
+  set_time_limit(120s)
+  var store = small_store(200)
+  _ = drifted_clones(edit store, Name.all, 1)
+  store.commit()
+  start = flipped(store.disk(), [each(record_pages(store.disk()))])
+  outage = each(Outage.all)
+  var operations = 0
+  loop {
+    var disk = copy start
+    disk.cut_power_after(operations)
+    _ = Store.open(disk) catch failure {
+      expect failure.error is :disk_failed(_)
+      var left = failure.disk
+      restart(edit left, outage, operations)
+      reopened = Store.open(left).close()
+      expect audit(reopened) == audit(store.disk())
+      if left.writes > start.writes { expect_protected(reopened) }
+      operations += 1
+      continue
+    }
+
+    break
+  }
+}
+
+test "a commit that's cut short leaves the records protected, with no open in between" {
+  set_time_limit(120s)
+  var store = small_store(200)
+  _ = drifted_clones(edit store, Name.all, 1)
+  store.commit()
+  (start, outage) = (store.close(), each(Outage.all))
+  var operations = 0, was_cut = true
+  while was_cut {
+    store = Store.open(start)
+    store.put("ash", "a", "1")
+    cut_power_after(edit store, operations)
+    was_cut = false
+    store.commit() catch :disk_failed(_) { was_cut = true }
+    var disk = store.close()
+    restart(edit disk, outage, operations)
+
+    // The outage may already have torn one copy of the header.
+    sound = Store.open(disk).close()
+    for page in record_pages(sound)[2..] {
+      expect audit(Store.open(flipped(disk, [page])).disk()) == audit(sound)
+    }
+
+    operations += 1
+  }
+}
+
+// An earlier version filled this disk, and then removed entries until that was refused too.
+const full_store: [u8] = embed "saved/full.store"
+
+test "an earlier version's full store can be emptied, and is protected once it has room" {
+  var store = Store.open(disk_over(full_store, 512))
+  expect store.size("catalog") == 45 and store.size("run") == 61
+  for name in store.tables() { store.delete(name) }
+  loop {
+    store.commit()
+    expect_sound(edit store, Map())
+    store = Store.open(store.close())
+    if store.reclaim(1) { break }
+  }
+
+  expect_protected(store.disk())
+  expect_no_leak(edit store)
+}
+
+const roomy_store: [u8] = embed "saved/reformatted.store"
+
+test "one that has room is protected by its first commit, even if that changes nothing" {
+  var file = copy roomy_store
+  file.grow_to(40 * 4096, 0)
+  var store = Store.open(disk_over(file, 512))
+  store.commit()
+  expect_protected(store.disk())
 }
