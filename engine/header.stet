@@ -19,7 +19,11 @@ import ./space { Page }
 pub const header_pages: [Page; 2] = [0, 1]
 
 pub const magic = "clones01"
-const fixed_size = magic.size + 4 + 3 * 2 + max_remnants * 6
+
+// The room for all but the directories. It can't grow, as a saved store may have filled the rest.
+const fixed_size = 216
+
+expect magic.size + 4 + 3 * 2 + max_remnants * 6 <= fixed_size
 
 pub data Header {
   page_count: u32,

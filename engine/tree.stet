@@ -10,8 +10,9 @@ import ./space { Page }
 import ./values
 import ./visits { Visits }
 
-// A branch has at least two children, and a disk has fewer than 2^32 pages.
-pub const max_height = 32
+// Each branch that's off a tree's right edge has at least three children, and a disk has fewer than
+// 2^32 pages. So only a forged tree comes near this.
+pub const max_height = 30
 
 pub data Tree { root: Page, size: Size }
 

@@ -66,6 +66,8 @@ fn cells(body: [u8]) -> List<Cell> {
   })
 }
 
+const past_every_key = [u8(0xff); 9000]
+
 // Adds the entries under a page, checks that their keys are in low..high, and returns its height.
 fn Image.collect(edit self, page: u32, low: [u8], high: [u8], edit out: Entries) -> Int {
   body = @body(page)
@@ -80,7 +82,7 @@ fn Image.collect(edit self, page: u32, low: [u8], high: [u8], edit out: Entries)
     return 1
   }
 
-  expect body[0] == 1 and not members.is_empty()
+  expect body[0] == 1 and members.size >= if high == past_every_key { 1 } else { 2 }
   height = @collect(body.load_le32(6), low, members[0].key, edit out)
   for index, cell in members {
     end = if index + 1 < members.size { members[index + 1].key[..] } else { high }
@@ -177,7 +179,7 @@ pub fn audit(disk: SimulatedDisk, damage: Damage = Map()) -> Audit {
 
       name = slot[14..][..slot[1]].utf8_lossy()
       var contents: Entries = []
-      _ = image.collect(root, [], [0xff; 9000], edit contents)
+      _ = image.collect(root, [], past_every_key, edit contents)
       expect contents.size == Int(slot.load_le64(6)) and not found.tables.has(name)
       found.tables[name] = contents
       holders.push((name, [root]))

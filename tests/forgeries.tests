@@ -287,7 +287,7 @@ test "a header that leaves no room for a commit, or whose lists are too long, is
     ..,
   }
 
-  expect Store.open(forged(disk, 0, 24, [34])) fails OpenError { error: :damaged(0), .. }
+  expect Store.open(forged(disk, 0, 24, [32])) fails OpenError { error: :damaged(0), .. }
 }
 
 test "so is an empty store's header that leaves no room for its own two copies" {
