@@ -20,6 +20,7 @@ None.
 14. A copied entry and its original are independent. Replacing or removing one never changes the other.
 15. A copy that's refused for a missing table, a long key or a full disk has changed nothing.
 16. Opening a disk with the wrong page size never harms its store. It fails with `:not_a_store`, and writes nothing.
+17. One damaged page of the store's own records never loses committed work. README.md says when a store that was saved before gains this.
 
 ## Other rules
 - A clone is a table like any other, so it can be cloned, and can outlive its source.
@@ -32,6 +33,7 @@ None.
 - Replacing or removing a large value frees its pages in that call, and not in steps, unless another entry shares it.
 - Putting the value that a key already has still copies its path. Removing a key that isn't there copies nothing.
 - `open` syncs the disk, and rewrites a copy of the header that's stale or damaged. So does `format`, to the store that it's about to replace.
+- `open` repairs a damaged page of the store's own records in place, so such a page isn't kept back or reported. Damage to them while the store is open is found by the next `open`.
 - A page with a good checksum is reported as `:damaged` if its layout or its pointers can't be right. That includes a page that one `get`, `scan`, `own_pages` or `report` reaches twice, or that a `diff` or a `merge` reaches twice as it goes through one table. But copied entries share a large value, so a call may come to one as often as it has references. The page that's named is where that showed, and may not be the one at fault. It's page 0 if the store's own records disagree with each other.
 - A deletion keeps back a page whose layout or pointers can't be right, as it does one with a bad checksum. It finds damage only by reading, so a page that's still in the cache is freed as usual.
 - If a large value's pointer was forged to lead to a sound leaf or branch, `put` and `remove` of its key fail with `:damaged`, as does a merge or a copy that would free the value, and the store must be reopened. That page may be a table's, so it isn't kept back.

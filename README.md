@@ -34,7 +34,7 @@ demo/main.stet goes further, and cuts the power in the middle of a deletion. Bui
 |-|-|
 | `Store.format(disk)`, `Store.open(disk)` | Start an empty store, or recover the last commit. Both take `cache_pages`, which is 16,384 by default. |
 | `commit()`, `close()` | Make all changes durable as one, or drop them and give the disk back. |
-| `create(name)`, `clone(source, name)`, `tables()` | Make and list tables. A clone costs its commit six page writes. |
+| `create(name)`, `clone(source, name)`, `tables()` | Make and list tables. A clone costs its commit eight page writes. |
 | `get`, `put`, `remove`, `size` | Work on a table's entries, given its name. |
 | `copy_entry(source, source_key, target, target_key)` | Gives the target key the source key's value, and returns whether there was one. A large value is shared. |
 | `scan(name, first, visit)` | Visits entries in order from `first`, until `visit` returns false. |
@@ -61,7 +61,7 @@ fn open_or_format<D: PageDisk>(take device: D) -> Store<D> {
 
 If the power fails during `format`, the whole old store or the empty one is left. But **an interrupted format that changes the page size may leave the whole old store, the empty one, or none.**
 
-A value can have any size, and a table's name up to 240 bytes. The other limits come from the page size, which can be from 512 to 32,768 bytes. With the default of 4,096, a key can have 998 bytes, a disk about 2 TB, and a store nearly 8 million tables. Besides its cache, an open store takes about 24 bytes of memory for each page that has been used.
+A value can have any size, and a table's name up to 240 bytes. The other limits come from the page size, which can be from 512 to 32,768 bytes. With the default of 4,096, a key can have 998 bytes, a disk about 2 TB, and a store nearly 8 million tables. Besides its cache, an open store takes about 28 bytes of memory for each page that has been used, and about 400 for each table.
 
 ## Copying one entry
 ```stet
@@ -148,9 +148,17 @@ When the last reference to a damaged page is given up, the page is **kept back**
 
 A damaged page's pointers can't be read, so it keeps the references that it held. **The pages below it stay in use for good,** and the report counts them as shared, even when no table is left that reaches them. If a table's root is damaged, that's all the rest of its pages, including those that it shared with other tables.
 
+**The store's own records outlast any one damaged page.** `open` gives the whole last commit, and repairs the page before it returns, so the store can then survive another. With two damaged at once, it may fail with `:damaged`.
+
+## Stores that an earlier version saved
+They open as they are, even full ones, and their tables can be deleted and reclaimed.
+- They're safe from a wrong page size at once.
+- Their records are protected from the first commit that has room, even one that changes nothing. That takes four pages from the tables' room, which a disk has unless removals have used up what was kept for them. If so, delete and reclaim a table and commit, and the commit after that has room.
+
 ## How it works
 - **Counts are lazy.** A page's count is the number of pointers straight to it. Cloning raises only the root's. A write copies each shared page on its path, and only then raises the counts of that page's children (engine/pool.stet).
-- **A commit overwrites nothing that the last one uses.** The counts and the list of roots are shadowed too, at a fixed depth, and one header points to both (engine/ledger.stet). So a clone's six writes are a block of counts, a block of roots, a directory for each, and the header's two copies.
+- **A commit overwrites nothing that the last one uses.** The counts and the list of roots are shadowed too, at a fixed depth, and one header points to both (engine/ledger.stet). So a clone's eight writes are a block of counts, a block of roots, a directory for each, two parity pages, and the header's two copies.
+- **Parity protects those records.** One page is the exclusive or of all the directories, and another of all the blocks, so any one of them can be worked out from the rest (engine/parity.stet).
 - **A deletion is a walk whose place is in the header.** It frees the pages that it holds the last reference to, and never enters a shared one (engine/release.stet). A page that it keeps back is saved with a mark in place of its count (engine/space.stet).
 - **A copied entry points to its original's large value,** whose count goes up by one. So one table can hold several references to a value, which is its own if it holds them all (engine/report.stet).
 - **A merge changes a clone of its target,** which takes the target's place at the end (engine/merge.stet). Meanwhile the allocator notes each count that changes, so a merge that fails can put them back without reading a page.
@@ -182,7 +190,7 @@ All the proofs have these limits:
 - A table's **root** is the number of its top page. Pages can change in place, so a proof that a table keeps its root doesn't show that it keeps its entries. That's only tested.
 
 **Proved about the calls:**
-- **`clone`** doesn't touch the disk or the cache. If it succeeds, the new table has its source's root, whose count is one higher, and no other count has changed. If there was nothing else to commit, it and its commit write exactly six pages (proved.stet).
+- **`clone`** doesn't touch the disk or the cache. If it succeeds, the new table has its source's root, whose count is one higher, and no other count has changed. If there was nothing else to commit, it and its commit write exactly eight pages (proved.stet).
 - **`put`, `copy_entry` and `merge`** add and delete no table, and change no table's root but their target's.
 - **A `put` or a `copy_entry` that's refused** for a missing table, a long key or a full disk changes no root or count, takes no page and doesn't stop partway. The same goes for a copy that returns false or is onto itself. A full disk never refuses a copy onto itself, and a copy to a key longer than `max_key_size()` always fails.
 - **A `merge` that fails** has changed no root or count, unless it leaves the store needing to be reopened. One that's refused for conflicts, or that reports no entry added, changed or removed, also takes no page.
@@ -218,7 +226,7 @@ All the proofs have these limits:
 - That a merge overwrites no page that was in use before it, that one which succeeds gives up just the target's old pages, and that the store can still be used after a merge meets a full disk or a damaged page.
 - That only damaged pages are kept back, that each is still counted once after a power failure, and that a damaged value can be replaced or removed.
 - That a full disk keeps enough room for a commit, and that a commit saves all the counts and roots that changed, with a header that points to them, and frees just the old records that they replace.
-- Recovery, which is the rest of `open` and all of `format`. That includes `open` accepting every genuine store.
+- Recovery, which is the rest of `open` and all of `format`. That includes `open` accepting every genuine store, refusing a wrong page size, and repairing a damaged page of the records.
 - That a page which was forged with a good checksum, before the store was opened, makes no call panic or hang. It fails with `:damaged` or goes unnoticed, and then it can give wrong answers, even in other tables.
 
 Generated histories are compared with a model in which a clone is a full copy, and a separate reader recounts every reference from the disk's bytes. They use pages of 512 to 32,768 bytes, and up to 400 clones. The same checks run after a power failure at each read, write and sync of some writes, deletions, a merge and a copy, and of `open` and `format`, with unsynced pages kept, lost or torn. They also run with deleted tables' pages damaged, at any stage of a deletion. One merge is tried with the disk filling at each point, with each page damaged, and with each of its reads spoiled.

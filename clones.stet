@@ -62,7 +62,8 @@ pub fn Store.format(take device: D, cache_pages: CacheSize = default_cache_pages
   Store.start(Device(device), cache_pages, ledger.format)
 }
 
-// Opens the store as of its last commit. This is all the recovery that a power failure needs.
+// Opens the store as of its last commit. This is all the recovery that a power failure needs. It
+// also repairs a damaged page of the store's own records.
 pub fn Store.open(take device: D, cache_pages: CacheSize = default_cache_pages) -> Store<D>
     fails OpenError<D> {
   Store.start(Device(device), cache_pages, ledger.load)
@@ -89,8 +90,8 @@ pub fn Store.commit(edit self) fails Error {
   claim @pool.keeps_pages_in_use(old @pool)
   claim every page: u32 { @pool.space.count(page) == (old @pool.space).count(page) }
   claim if succeeds { @is_saved() }
-  claim if succeeds and ledger.is_nearly_saved(old @pool, old @roots) {
-    @log().size == (old self).log().size + 9
+  claim if succeeds and (old @ledger).is_nearly_saved(old @pool, old @roots) {
+    @log().size == (old self).log().size + 11
   }
 
   @check_whole()
@@ -142,7 +143,7 @@ pub fn Store.clone(edit self, source: Str, name: Str) fails Error {
     }
   }
 
-  claim if succeeds and (old self).is_saved() { ledger.is_nearly_saved(@pool, @roots) }
+  claim if succeeds and (old self).is_saved() { @ledger.is_nearly_saved(@pool, @roots) }
 
   original = @roots.tree(@slot(source))
   @check_new_table(name, new_pages: 0)

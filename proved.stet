@@ -6,11 +6,13 @@ import ./engine/device { Device }
 import ./engine/errors { Error }
 import ./engine/pool { Pool }
 
-// From a store with nothing to commit, whatever is in it, a clone and its commit write six pages.
+// From a store with nothing to commit, whatever is in it, a clone and its commit write eight pages.
 pub fn commit_a_clone<D: PageDisk>(edit store: Store<D>, source: Str, name: Str) fails Error {
   claim if succeeds and (old store).is_saved() {
-    store.log()[(old store).log().size..]
-      is [:write(_), :write(_), :write(_), :write(_), :sync, :write(0), :sync, :write(1), :sync]
+    added = store.log()[(old store).log().size..]
+    added.size == 11
+      and (every at in 0..6 { added[at] is :write(_) })
+      and added[6..] is [:sync, :write(0), :sync, :write(1), :sync]
   }
 
   store.clone(source, name)

@@ -4,15 +4,17 @@
 // most one is ever torn, page 0 is never the older, and either can repair the other.
 //
 //   magic, the disk's page count u32, the counts' directories, the roots' directories,
-//   the remnants of the deletion that's under way (page u32, next place u16)
+//   the remnants of the deletion that's under way (page u32, next place u16), the parity pages
 //
-// A list is its size (u16) and then its items.
+// A list is its size (u16) and then its items. Earlier versions had zeros in place of the last
+// list, so it reads as empty.
 
 import cursor { Cursor }
 import ../disk { PageDisk }
 import ./device { Device, Operation }
 import ./errors { Error }
 import ./former_headers
+import ./parity { group_count }
 import ./release { Release, Remnant, max_remnants }
 import ./space { Page }
 
@@ -23,13 +25,14 @@ pub const magic = "clones01"
 // The room for all but the directories. It can't grow, as a saved store may have filled the rest.
 const fixed_size = 216
 
-expect magic.size + 4 + 3 * 2 + max_remnants * 6 <= fixed_size
+expect magic.size + 4 + 4 * 2 + max_remnants * 6 + group_count * 4 <= fixed_size
 
 pub data Header {
   page_count: u32,
   count_directories: List<Page> = [],
   root_directories: List<Page> = [],
   release: Release = Release {},
+  parity_pages: List<Page> = [],  // The directories' and then the blocks', or neither.
 }
 
 // How many directories each of the two lists has room for.
@@ -39,6 +42,7 @@ pub fn max_directories(body_size: Size) -> Int { (body_size - fixed_size) / 8 }
 pub fn Header.fits(self, body_size: Size) -> Bool {
   max(@count_directories.size, @root_directories.size) <= max_directories(body_size)
     and @release.remnants.size <= max_remnants
+    and (@parity_pages.is_empty() or @parity_pages.size == group_count)
 }
 
 // All that the header refers to has to be durable already.
@@ -103,6 +107,7 @@ fn Header.encode(self) -> List<u8> {
   put_pages(edit out, @count_directories)
   put_pages(edit out, @root_directories)
   put_remnants(edit out, @release.remnants)
+  put_pages(edit out, @parity_pages)
   out
 }
 
@@ -140,8 +145,9 @@ fn decode(body: [u8]) -> Header {
   page_count = input.le32()
   count_directories = read_pages(edit input)
   root_directories = read_pages(edit input)
-  remnants = read_remnants(edit input)
-  Header { page_count, count_directories, root_directories, release: Release { remnants } }
+  release = Release { remnants: read_remnants(edit input) }
+  parity_pages = read_pages(edit input)
+  Header { page_count, count_directories, root_directories, release, parity_pages }
 }
 
 fn read_pages(edit input: Cursor) -> List<Page> {
@@ -171,7 +177,7 @@ fn read_pages(edit input: Cursor) -> List<Page> {
 fn read_remnants(edit input: Cursor) -> List<Remnant> {
   claim every remnants: List<Remnant> {
     if remnants.size < 1 << 16 and (old input.rest).starts_with(remnants_bytes(remnants)) {
-      succeeds and result == remnants
+      succeeds and result == remnants and old input.rest == remnants_bytes(remnants) + input.rest
     }
   }
 
@@ -201,12 +207,14 @@ spec fn header_bytes(header: Header) -> List<u8> {
     + pages_bytes(header.count_directories)
     + pages_bytes(header.root_directories)
     + remnants_bytes(header.release.remnants)
+    + pages_bytes(header.parity_pages)
 }
 
 spec fn is_countable(header: Header) -> Bool {
   header.count_directories.size < 1 << 16
     and header.root_directories.size < 1 << 16
     and header.release.remnants.size < 1 << 16
+    and header.parity_pages.size < 1 << 16
 }
 
 spec fn size_bytes(size: Int) -> List<u8> {

@@ -8,6 +8,7 @@ fn sample(number: u32) -> Header {
     count_directories: List.filled(size, number + 1),
     root_directories: List.filled(size, number + 2),
     release: Release { remnants: List.filled(31, Remnant { page: number + 3, next_place: 4 }) },
+    parity_pages: [number + 5, number + 6],
   }
 }
 

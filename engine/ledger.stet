@@ -9,13 +9,17 @@ import ./device { Device }
 import ./errors { Error }
 import ./former_headers
 import ./header { Header, header_pages, max_directories }
+import ./parity { Group, Groups, Repair, group_count }
 import ./pool { Pool }
 import ./roots { Roots }
-import ./shelf { Shelf, blocks_per_directory, pages_for }
+import ./shelf { Shelf, blocks_per_directory, pages_for, written }
 import ./space { BlockSize, Page, Space }
 import ./visits { Visits }
 
-pub type Ledger { count_shelf: Shelf, root_shelf: Shelf }
+pub type Ledger { count_shelf: Shelf, root_shelf: Shelf, groups: Groups, parity_pages: List<Page> }
+
+// During a commit, the old parity pages and the new ones are both on the disk.
+const parity_reserve = 2 * group_count
 
 // What the last commit recorded.
 pub data Loaded { space: Space, roots: Roots, ledger: Ledger }
@@ -72,38 +76,69 @@ pub fn load<D: PageDisk>(edit device: Device<D>) -> Loaded fails Error {
   is_possible = header_pages.size <= saved.page_count <= max_page_count(device.body_size)
   if not is_possible or not saved.fits(device.body_size) { fail Error.damaged(0) }
 
+  var seen = Visits(), repairs = List<Repair>()
+  ledger = Ledger.read(edit device, saved, edit seen, edit repairs)
+
   block_size = counts_per_block(device.body_size)
   var count_blocks = List<(Size, List<u8>)>(), list = Roots(device.body_size, saved.release)
-  var seen = Visits()
-  seen.add(0)
-  seen.add(1)
-  count_shelf = Shelf.load(
-    edit device,
-    saved.count_directories,
-    saved.page_count,
-    edit seen,
-    (block, page, body) => {
-      if block * block_size >= saved.page_count { fail Error.damaged(page) }
-      count_blocks.push((block, copy body))
-    },
-  )
+  for (block, page) in ledger.count_shelf.written_blocks() {
+    if block * block_size >= saved.page_count { fail Error.damaged(page) }
+    count_blocks.push((block, copy ledger.groups.blocks.body(page)))
+  }
 
-  root_shelf = Shelf.load(
-    edit device,
-    saved.root_directories,
-    saved.page_count,
-    edit seen,
-    (block, page, body) => { list.read_block(block, page, body) },
-  )
+  for (block, page) in ledger.root_shelf.written_blocks() {
+    list.read_block(block, page, ledger.groups.blocks.body(page))
+  }
 
-  ledger = Ledger { count_shelf, root_shelf }
   pages = saved_space(saved.page_count, block_size, count_blocks, seen.pages.keys(), ledger)
+  least_room = if saved.parity_pages.is_empty() { -parity_reserve } else { 0 }
   if not list.agrees_with_release()
-      or ledger.room(pages, device.body_size, list.block_count(0)) < 0 {
+      or ledger.room(pages, device.body_size, list.block_count(0)) < least_room {
     fail Error.damaged(0)
   }
 
+  // These pages are no use as they are, so a power failure that tears one loses nothing.
+  for repair in repairs {
+    device.write(repair.page, repair.body)
+    device.sync()
+  }
+
   Loaded { space: pages, roots: list, ledger }
+}
+
+// Reads the pages that a header leads to, and adds them to `seen`, with the header's own.
+fn Ledger.read<D: PageDisk>(
+  edit device: Device<D>,
+  saved: Header,
+  edit seen: Visits,
+  edit repairs: List<Repair>,
+) -> Ledger fails Error {
+  claim if succeeds { seen.pages.has(0) and seen.pages.has(1) }
+
+  seen.add(0)
+  seen.add(1)
+  directories = Group.load(
+    edit device,
+    written(saved.count_directories + saved.root_directories),
+    saved.parity_pages.get(0),
+    saved.page_count,
+    edit seen,
+    edit repairs,
+  )
+
+  count_shelf = Shelf.of(saved.count_directories, directories, device.body_size)
+  root_shelf = Shelf.of(saved.root_directories, directories, device.body_size)
+  blocks = Group.load(
+    edit device,
+    written(count_shelf.blocks + root_shelf.blocks),
+    saved.parity_pages.get(1),
+    saved.page_count,
+    edit seen,
+    edit repairs,
+  )
+
+  groups = Groups { directories, blocks }
+  Ledger { count_shelf, root_shelf, groups, parity_pages: saved.parity_pages }
 }
 
 fn saved_space(
@@ -141,24 +176,42 @@ pub fn Ledger.commit<D: PageDisk>(edit self, edit pool: Pool<D>, edit list: Root
   claim pool.keeps_pages_in_use(old pool)
   claim every page: u32 { pool.space.count(page) == (old pool.space).count(page) }
   claim if succeeds { is_saved(pool, list) }
-  claim if succeeds and is_nearly_saved(old pool, old list) {
-    pool.device.log.size == old pool.device.log.size + 9
+  claim if succeeds and (old self).is_nearly_saved(old pool, old list) {
+    pool.device.log.size == old pool.device.log.size + 11
   }
 
-  @count_shelf.save(edit pool, in_order(pool.space.changed_blocks), write_counts)
-  @root_shelf.save(edit pool, in_order(list.changed_blocks), (_, block, edit body) => {
-    list.write_block(block, edit body)
-  })
+  has_changed = not (pool.space.changed_blocks.is_empty() and list.changed_blocks.is_empty())
+  has_room = @room(pool.space, pool.device.body_size, list.block_count(0)) >= 0
+  @count_shelf.save(edit pool, edit @groups, in_order(pool.space.changed_blocks), write_counts)
+  @root_shelf.save(
+    edit pool,
+    edit @groups,
+    in_order(list.changed_blocks),
+    (_, block, edit body) => { list.write_block(block, edit body) },
+  )
+
+  if has_changed or @parity_pages.is_empty() { @save_parity(edit pool, has_room) }
 
   next = Header {
     page_count: pool.space.capacity,
     count_directories: @count_shelf.directories,
     root_directories: @root_shelf.directories,
     release: list.release,
+    parity_pages: @parity_pages,
   }
 
   pool.commit(next)
   list.finish_commit()
+}
+
+fn Ledger.save_parity<D: PageDisk>(edit self, edit pool: Pool<D>, has_room: Bool) fails Error {
+  claim pool.only_saved_records(old pool)
+  claim if succeeds and has_room { pool.device.log.size == old pool.device.log.size + 2 }
+
+  while @parity_pages.pop() is some(page) { pool.retire_from_ledger(page) }
+  if not has_room { return }
+  @parity_pages.push(pool.add_to_ledger(@groups.directories.parity))
+  @parity_pages.push(pool.add_to_ledger(@groups.blocks.parity))
 }
 
 fn in_order(blocks: BitSet) -> List<Size> {
@@ -197,12 +250,14 @@ fn read_counts(edit counts: List<u32>, block: Size, body: [u8]) {
 }
 
 pub fn Ledger.page_count(self) -> Int {
-  header_pages.size + @count_shelf.page_count + @root_shelf.page_count
+  header_pages.size + @count_shelf.page_count + @root_shelf.page_count + @parity_pages.size
 }
 
-// The number of pages that trees can take, while leaving enough for any commit.
+// The number of pages that trees can take, while leaving enough for any commit. It's below zero
+// only if the disk is tiny or an earlier version filled it, and then a commit leaves out the
+// parity.
 pub fn Ledger.room(self, pages: Space, body_size: Size, root_blocks: Int) -> Int {
-  kept = header_pages.size + reserve(pages.capacity, root_blocks, body_size)
+  kept = header_pages.size + reserve(pages.capacity, root_blocks, body_size) + parity_reserve
   pages.available() + @page_count() - kept
 }
 
@@ -221,11 +276,12 @@ pub spec fn is_saved<D: PageDisk>(pool: Pool<D>, list: Roots) -> Bool {
   }
 }
 
-// Only one block of counts and one of roots are waiting.
-pub spec fn is_nearly_saved<D: PageDisk>(pool: Pool<D>, list: Roots) -> Bool {
+// Only one block of counts and one of roots are waiting, and there's room for the parity.
+pub spec fn Ledger.is_nearly_saved<D: PageDisk>(self, pool: Pool<D>, list: Roots) -> Bool {
   pool.is_all_written()
     and has_just_one(pool.space.changed_blocks)
     and has_just_one(list.changed_blocks)
+    and @room(pool.space, pool.device.body_size, list.block_count(0)) >= 0
 }
 
 spec fn has_just_one(blocks: BitSet) -> Bool {

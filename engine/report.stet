@@ -21,7 +21,7 @@ pub data Report {
   // With a deleted table's damaged page until it's kept back, and the pages below it for good.
   shared_pages: Int,
   damaged_pages: Int,  // Those that have been kept back, and will never be used again.
-  ledger_pages: Int,   // The header, the counts and the list of roots.
+  ledger_pages: Int,   // The header, the counts, the list of roots and their parity.
   free_pages: Int,     // With those that were freed since the last commit.
 }
 

@@ -75,7 +75,7 @@ fn main() {
     },
   )
 
-  insist(store.disk().writes == writes + 6 * runs, "the pages that a clone writes")
+  insist(store.disk().writes == writes + 8 * runs, "the pages that a clone writes")
   timed(
     "put in a clone, at random",
     runs * writes_per_run,

@@ -55,6 +55,15 @@ fn Image.shelf(edit self, directories: [u32]) -> List<(Int, List<u8>)> {
   blocks
 }
 
+fn Image.exclusive_or(edit self, pages: [u32]) -> List<u8> {
+  var sum = List.filled(@disk.page_size() - 4, u8(0))
+  for page in pages {
+    for at, byte in @body(page) { sum[at] ^= byte }
+  }
+
+  sum
+}
+
 data Cell { key: List<u8>, payload: List<u8>, pointer: u32 }
 
 fn cells(body: [u8]) -> List<Cell> {
@@ -128,7 +137,7 @@ fn Image.reach(edit self, take pending: List<u32>, given_up: Map<u32, Int>) -> L
 // The header's lists, without their sizes.
 fn header_lists(header: [u8]) -> List<[u8]> {
   var rest = header[12..], lists = List<[u8]>()
-  for item_size in [4, 4, 6] {
+  for item_size in [4, 4, 6, 4] {
     lists.push(rest[2..][..item_size * rest.load_le16(0)])
     rest = rest[2 + item_size * rest.load_le16(0)..]
   }
@@ -142,7 +151,7 @@ pub fn record_pages(disk: SimulatedDisk) -> List<u32> {
   header = image.body(0)
   lists = header_lists(header)
   for list in lists[..2] { _ = image.shelf(numbers(list)) }
-  [u32(0), 1].list() + image.ledger.keys()
+  [u32(0), 1].list() + image.ledger.keys() + numbers(lists[3])
 }
 
 // Takes a disk that a store has just been opened on, or has just committed to.
@@ -184,6 +193,13 @@ pub fn audit(disk: SimulatedDisk, damage: Damage = Map()) -> Audit {
       found.tables[name] = contents
       holders.push((name, [root]))
     }
+  }
+
+  directories = (numbers(lists[0]) + numbers(lists[1])).filter(page => page != 0)
+  groups = [directories, image.ledger.keys().filter(page => not directories.has(page))]
+  for index, parity_page in numbers(lists[3]) {
+    expect image.ledger.add(parity_page)
+    expect image.body(parity_page) == image.exclusive_or(groups[index])
   }
 
   // A page that's kept back has no references, but still holds its own.

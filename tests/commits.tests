@@ -19,7 +19,7 @@ test "a restart keeps what was committed, and nothing since" {
   expect [entries(edit store, "catalog"), entries(edit store, "run")] == committed
 }
 
-test "making a clone writes six pages and reads none, whatever the catalog's size" {
+test "making a clone writes eight pages and reads none, whatever the catalog's size" {
   var store = small_store(cache_pages: 10_000)
   add_catalog(edit store, each(0, 1, 100, 3000))
   store.commit()
@@ -31,7 +31,7 @@ test "making a clone writes six pages and reads none, whatever the catalog's siz
 
   // The list of roots grows into a second directory too.
   for run in 0..300 {
-    before = (store.disk().reads, store.disk().writes + 6)
+    before = (store.disk().reads, store.disk().writes + 8)
     store.clone("catalog", "run {run}")
     store.commit()
     expect (store.disk().reads, store.disk().writes) == before
@@ -152,7 +152,7 @@ test "pages that are freed before a commit are never written" {
   store.delete("catalog")
   expect store.reclaim(1000)
   store.commit()
-  expect store.disk().writes == writes + 6
+  expect store.disk().writes == writes + 8
 }
 
 test "a store that was copied to a smaller disk is refused" {

@@ -41,8 +41,8 @@ test "a deletion takes small steps, and resumes after a restart at each of them"
     is_done = store.reclaim(1)
     store.commit()
 
-    // At most two blocks of counts and one of roots, their directories, and the headers.
-    expect store.disk().reads <= reads + 1 and store.disk().writes <= writes + 8
+    // At most two blocks of counts and one of roots, their directories, the parity and the headers.
+    expect store.disk().reads <= reads + 1 and store.disk().writes <= writes + 10
     store = restarted(store)
     if is_done { break }
 

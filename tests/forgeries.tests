@@ -4,7 +4,8 @@
 import random
 import ../clones { OpenError, SimulatedDisk, Store }
 import ../engine/device { Device }
-import ./helpers { TestStore, asset, differences, entries, small_store }
+import ./audit { record_pages }
+import ./helpers { TestStore, asset, differences, entries, flipped, small_store }
 
 // It has three levels, shared and unshared pages, large values, and a deletion that's under way.
 fn genuine_disk() -> SimulatedDisk {
@@ -192,6 +193,16 @@ test "nor does a forged byte of the header, the counts or the list of roots" {
   }
 }
 
+test "nor does a damaged page that's worked out from a forged one" (seed: u16) {
+  set_time_limit(120s)
+  genuine = genuine_disk()
+  pages = record_pages(genuine)
+  var rng = random.new(seed)
+  for page in pages {
+    _ = is_noticed(flipped(forged_at_random(genuine, pages, edit rng), [page]), seed)
+  }
+}
+
 // Several forgeries can hide each other, as when a stray pointer is matched by a higher count.
 test "nor do several forged pointers and counts together" (seed: u16) {
   set_time_limit(120s)
@@ -280,8 +291,7 @@ test "a table that has more entries than it says can't go below none" {
 
 test "a header that leaves no room for a commit, or whose lists are too long, is refused" {
   disk = genuine_disk()
-  pages = ledger_pages(disk)
-  last_page = (pages + tree_pages(disk)).max() else never
+  last_page = (record_pages(disk) + tree_pages(disk)).max() else never
   expect Store.open(forged(disk, 0, 8, (last_page + 1).le_bytes())) fails OpenError {
     error: :damaged(0),
     ..,

@@ -49,7 +49,7 @@ fn film_of(call: Call, disk: SimulatedDisk) -> Film {
 }
 
 // Returns the disk, and the models of the commit before and of the one that was cut short. That one
-// is six writes and three syncs, and its last four operations are the header's.
+// is eight writes and three syncs, and its last four operations are the header's.
 fn interrupted_commit(operations: Size) -> (SimulatedDisk, List<Model>) {
   var store = small_store(100), model: Model = Map()
   steps: List<Step<Name>> = [:create(:ash), :put(:ash, Run { first: 0, size: 20 }, 0)]
@@ -78,7 +78,7 @@ fn outages_or_none() -> List<Outage?> {
 }
 
 test "a power failure while a store opens and repairs its header leaves one whole commit" {
-  (cut_short, allowed) = interrupted_commit(each(4..9))
+  (cut_short, allowed) = interrupted_commit(each(6..11))
   film = film_of(:open, recovered(cut_short, each(outages_or_none()), 0))
   outage = each(Outage.all)
   for operations, moment in film.moments {
@@ -95,14 +95,14 @@ test "a power failure while a store opens and repairs its header leaves one whol
 }
 
 test "some of those opens do repair each copy of the header" {
-  for operations in [6, 8] {
+  for operations in [8, 10] {
     disk = recovered(interrupted_commit(operations).0, :all_torn, 0)
     expect Store.open(disk).disk().writes == disk.writes + 1
   }
 }
 
 test "a power failure while a store is formatted leaves the old store whole, or an empty one" {
-  (cut_short, allowed) = interrupted_commit(each(4..9))
+  (cut_short, allowed) = interrupted_commit(each(6..11))
   film = film_of(:format, recovered(cut_short, each(outages_or_none()), 0))
   outage = each(Outage.all)
   for operations, moment in film.moments {

@@ -151,8 +151,7 @@ test "a damaged page is reported, and never gives a wrong answer" {
     expect found == contents(model)
   }
 
-  whole = audit(start)
-  expect refusals == whole.tree_pages + whole.ledger_pages - 2
+  expect refusals == audit(start).tree_pages
 }
 
 fn all_contents(take disk: SimulatedDisk) -> Map<Text, Entries> {

@@ -127,6 +127,28 @@ test "a commit that's cut short leaves the records protected, with no open in be
   }
 }
 
+test "two damaged pages are both repaired, or else reported with nothing written" {
+  start = store_with_catalog().close()
+  pages = record_pages(start)[2..]
+  var refusals = 0
+  for at, page in pages {
+    for other in pages[..at] {
+      disk = flipped(start, [page, other])
+      store = Store.open(disk) catch failure {
+        expect failure.error is :damaged(named) and (named == page or named == other)
+        expect failure.disk.writes == disk.writes
+        refusals += 1
+        continue
+      }
+
+      expect audit(store.disk()) == audit(start)
+    }
+  }
+
+  // Each of the two groups has three pages here, with its parity, and so three pairs.
+  expect refusals == 6
+}
+
 // An earlier version filled this disk, and then removed entries until that was refused too.
 const full_store: [u8] = embed "saved/full.store"
 

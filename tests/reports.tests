@@ -41,8 +41,8 @@ test "a report accounts for the whole disk, and reads only the pages that it lis
     catalog alone          0
     idle alone             0
     several tables        25
-    the store itself       7
-    nothing (free)    19,962
+    the store itself       9
+    nothing (free)    19,960
 
     """
 
