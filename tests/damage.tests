@@ -299,16 +299,25 @@ test "however a damaged value's last reference goes, just its first damaged page
   }
 }
 
-test "a removal that needs a damaged neighbor stops partway, and can't be committed" {
-  var store = store_with_table()
+test "a removal that needs a damaged neighbor changes nothing, and the rest can be committed" {
+  var store = store_with_table(), removed = 0
   second = root_and_leaves(edit store, "t").1[1]
   store = damaged(store, [second])
-  expect store.put("t", "small", "v") succeeds
-  expect remove_in_order(edit store) fails :damaged(second)
-  expect store.commit() fails :must_reopen
-  expect Store.open(store.close()).size("t") == 1000
-}
+  store.create("other")
+  store.put("other", "a", "1")
+  for number in 0..34 {
+    _ = store.remove("t", number.zero_pad(4)) catch :damaged(page) {
+      expect page == second
+      continue
+    }
 
-fn remove_in_order(edit store: TestStore) {
-  for number in 0..1000 { store.remove("t", number.zero_pad(4)) }
+    removed += 1
+  }
+
+  store.commit()
+  store = restarted(store)
+  expect store.get("other", "a") == "1".bytes and removed == 25 and store.size("t") == 975
+  for number in 0..34 {
+    expect (store.get("t", number.zero_pad(4)) is none) == (number < 25)
+  }
 }
