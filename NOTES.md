@@ -21,6 +21,7 @@ None.
 15. A copy that's refused for a missing table, a long key or a full disk has changed nothing.
 16. Opening a disk with the wrong page size never harms its store. It fails with `:not_a_store`, and writes nothing.
 17. One damaged page of the store's own records never loses committed work. README.md says when a store that was saved before gains this.
+18. A call that meets a damaged page never costs me my uncommitted work. Only a failed disk or a forged page may make me reopen.
 
 ## Other rules
 - A clone is a table like any other, so it can be cloned, and can outlive its source.
@@ -37,6 +38,7 @@ None.
 - A page with a good checksum is reported as `:damaged` if its layout or its pointers can't be right. That includes a page that one `get`, `scan`, `own_pages` or `report` reaches twice, or that a `diff` or a `merge` reaches twice as it goes through one table. But copied entries share a large value, so a call may come to one as often as it has references. The page that's named is where that showed, and may not be the one at fault. It's page 0 if the store's own records disagree with each other.
 - A deletion keeps back a page whose layout or pointers can't be right, as it does one with a bad checksum. It finds damage only by reading, so a page that's still in the cache is freed as usual.
 - If a large value's pointer was forged to lead to a sound leaf or branch, `put` and `remove` of its key fail with `:damaged`, as does a merge or a copy that would free the value, and the store must be reopened. That page may be a table's, so it isn't kept back.
+- A `put`, a `remove` or a copy keeps the nodes that it needs in memory. So a tiny cache can grow past `cache_pages`, to two pages for each level of a table and one more.
 - `format` forgets which pages were kept back.
 - `format` reads the disk's first 64 KB, to find and erase the headers of other page sizes. That supposes that page n is at n times the page size.
 - A store keeps the number of pages that its disk had when it was formatted. On a smaller disk, `open` fails with `:damaged`, or with `:not_a_store` if it has fewer than two pages.

@@ -142,7 +142,7 @@ It returns how many of the target's entries were `added`, `changed` and `removed
 A merge that fails for conflicts, a full disk, a missing table or a damaged page has changed nothing, and the store can still be used. Only a failed disk or a forged page can make you reopen it. A merge needs room for a copy of each page that it changes, and holds the keys and small values that it brings over in memory till it ends.
 
 ## Damaged pages
-A call that needs a live table's damaged page fails with `:damaged` and the page's number, and so does `report` if that table alone holds the page.
+A call that needs a live table's damaged page fails with `:damaged` and the page's number, and so does `report` if that table alone holds the page. The call has changed nothing, so you can go on and commit. Only a failed disk or a forged page can make you reopen the store. A removal that would leave its page less than a quarter full needs a neighboring page too, so it can fail though the key's own leaf is sound.
 
 When the last reference to a damaged page is given up, the page is **kept back**, and the call goes on. So `reclaim` gets past it, and `put`, `remove` or a copy onto it repairs a key whose large value is damaged. The page is never freed or used again, and the report counts it in `damaged_pages`. The next commit makes that durable. For a deleted table, the report lists just the pages that `reclaim` will free, and counts a damaged one as shared until it's kept back.
 
@@ -224,9 +224,10 @@ All the proofs have these limits:
 - Which keys `diff` lists, what a merge does with each key, and how many pages they read.
 - What a copy returns and stores, that it stays independent of its original, how many pages it reads and takes, and that a missing source key needs no room.
 - That a merge overwrites no page that was in use before it, that one which succeeds gives up just the target's old pages, and that the store can still be used after a merge meets a full disk or a damaged page.
+- That a `put`, a copy or a removal that fails for a damaged page has changed nothing, and leaves the store usable.
 - That only damaged pages are kept back, that each is still counted once after a power failure, and that a damaged value can be replaced or removed.
 - That a full disk keeps enough room for a commit, and that a commit saves all the counts and roots that changed, with a header that points to them, and frees just the old records that they replace.
 - Recovery, which is the rest of `open` and all of `format`. That includes `open` accepting every genuine store, refusing a wrong page size, and repairing a damaged page of the records.
 - That a page which was forged with a good checksum, before the store was opened, makes no call panic or hang. It fails with `:damaged` or goes unnoticed, and then it can give wrong answers, even in other tables.
 
-Generated histories are compared with a model in which a clone is a full copy, and a separate reader recounts every reference from the disk's bytes. They use pages of 512 to 32,768 bytes, and up to 400 clones. The same checks run after a power failure at each read, write and sync of some writes, deletions, a merge and a copy, and of `open` and `format`, with unsynced pages kept, lost or torn. They also run with deleted tables' pages damaged, at any stage of a deletion. One merge is tried with the disk filling at each point, with each page damaged, and with each of its reads spoiled.
+Generated histories are compared with a model in which a clone is a full copy, and a separate reader recounts every reference from the disk's bytes. They use pages of 512 to 32,768 bytes, and up to 400 clones. The same checks run after a power failure at each read, write and sync of some writes, deletions, a merge and a copy, and of `open` and `format`, with unsynced pages kept, lost or torn. They also run with deleted tables' pages damaged, at any stage of a deletion. One merge is tried with the disk filling at each point, with each page damaged, and with each of its reads spoiled. Drawn puts, copies and removals run on a disk where a page goes bad at a drawn read.

@@ -46,8 +46,8 @@ claim never uses Pool.commit except [Store.commit]
 
 // All the tables on one disk. Changes can be read at once, but only a commit makes them durable.
 //
-// A call that's refused changes nothing. But once the disk has failed, or a change has run into a
-// damaged page partway, later calls fail with :must_reopen.
+// A call that's refused, or that fails for a damaged page, changes nothing. But once the disk has
+// failed, or a change has run into a forged page partway, later calls fail with :must_reopen.
 pub unique type Store<D: PageDisk> {
   pool: Pool<D>,
   roots: Roots,
@@ -207,10 +207,12 @@ pub fn Store.put(edit self, name: Str, key: [u8], value: [u8]) fails Error {
   var path = changed.find(edit @pool, key)
   overflow_pages = values.overflow_pages(@pool.device.body_size, key, value)
   @check_room(path.max_new_pages() + overflow_pages + @removal_reserve())
+  path.pin(edit @pool)
 
   @is_mid_change = true
   changed.put(edit @pool, edit path, key, value)
   @roots.set_tree(slot, changed)
+  @pool.unpin_all()
   @is_mid_change = false
 }
 
@@ -251,26 +253,31 @@ pub fn Store.copy_entry(
   var changed = @roots.tree(slot)
   var path = changed.find(edit @pool, target_key)
   @check_room(path.max_new_pages() + @removal_reserve())
+  path.pin(edit @pool)
   @pool.add_reference(chain)
 
   @is_mid_change = true
   changed.put_cell(edit @pool, edit path, cell)
   @roots.set_tree(slot, changed)
+  @pool.unpin_all()
   @is_mid_change = false
   true
 }
 
-// Removes an entry, and returns whether there was one.
+// Removes an entry, and returns whether there was one. If that would leave its page nearly empty,
+// it needs a neighboring page too, and fails if that's damaged.
 pub fn Store.remove(edit self, name: Str, key: [u8]) -> ignorable Bool fails Error {
   slot = @slot(name)
   var changed = @roots.tree(slot)
   var path = changed.find(edit @pool, key)
   if not path.is_found { return false }
   @check_room(path.max_new_pages())
+  path.pin_for_removal(edit @pool)
 
   @is_mid_change = true
   changed.remove(edit @pool, edit path)
   @roots.set_tree(slot, changed)
+  @pool.unpin_all()
   @is_mid_change = false
   true
 }

@@ -23,6 +23,7 @@ pub type Cache {
   frame_of: List<u32?> = [],         // By page.
   unwritten: BitSet = BitSet.new(),  // The frames that are newer than the disk.
   vacant: List<Size> = [],           // The frames that have no page.
+  pinned: List<Page> = [],           // These stay, even if that takes more than max_frames.
   clock_hand: Size = 0,
 }
   claim @page_size == @body_size + checksum_size and @memory.size == @frames.size * @page_size
@@ -150,6 +151,16 @@ pub fn Cache.forget(edit self, page: Page) {
   if @find(page) is some(frame) { @empty(frame) }
 }
 
+pub inline fn Cache.pin(edit self, page: Page) { @pinned.push(page) }
+
+pub fn Cache.unpin_last(edit self) { _ = @pinned.pop() }
+
+pub inline fn Cache.unpin_all(edit self) { @pinned.clear() }
+
+pub fn Cache.move_pin(edit self, from: Page, to: Page) {
+  if @pinned.find(from) is some(at) { @pinned[at] = to }
+}
+
 // Writes each changed page, in the disk's order.
 pub fn Cache.flush<D: PageDisk>(edit self, edit device: Device<D>) fails Error {
   claim if succeeds {
@@ -210,7 +221,7 @@ fn Cache.make_room<D: PageDisk>(edit self, edit device: Device<D>) fails Error {
   claim device.has_failed == (old device.has_failed or fails) and not fails :damaged(_)
 
   if not @vacant.is_empty() { return }
-  if @frames.size < @max_frames { return @add_frame() }
+  if @frames.size < @max_frames or @frames.size <= @pinned.size { return @add_frame() }
 
   frame = @idle_frame()
   @write_out(edit device, frame)
@@ -225,14 +236,15 @@ fn Cache.add_frame(edit self) {
   @memory.grow_by(@page_size, 0)
 }
 
-// Returns a frame that hasn't been used since the clock's hand last passed it.
+// Returns an unpinned frame that hasn't been used since the clock's hand last passed it.
 fn Cache.idle_frame(edit self) -> Size {
   claim every page: Page { @entry(page) == (old self).entry(page) }
 
   loop {
     frame = @clock_hand
     @clock_hand = if frame + 1 < @frames.size { frame + 1 } else { 0 }
-    if not replace(edit @frames[frame].is_recent, false) { return frame }
+    if replace(edit @frames[frame].is_recent, false) { continue }
+    if not @pinned.has(@page_in(frame)) { return frame }
   }
 }
 

@@ -83,6 +83,17 @@ pub fn Pool.snapshot(edit self, page: Page) -> Snapshot fails Error {
   @read(page, found => found.snapshot())
 }
 
+// Reads a page, and keeps it in memory, or the private copy that takes its place. Any read from the
+// disk may find damage, so a change pins all that it needs before it begins.
+pub inline fn Pool.pin(edit self, page: Page) fails Error {
+  @load(page)
+  @cache.pin(page)
+}
+
+pub fn Pool.unpin_last(edit self) { @cache.unpin_last() }
+
+pub inline fn Pool.unpin_all(edit self) { @cache.unpin_all() }
+
 // Every change to a tree goes through here, so none can reach a page that's shared or committed.
 pub fn Pool.change(edit self, page: Page) -> edit [u8] fails Error {
   if not @space.is_private(page) { fail Error.damaged(page) }
@@ -113,7 +124,9 @@ pub fn Pool.make_private(edit self, page: Page) -> Page fails Error {
 
   if @space.is_private(page) { return page }
 
-  if @space.count(page) == 1 { @move_out_of_commit(page) } else { @copy_shared(page) }
+  shadow = if @space.count(page) == 1 { @move_out_of_commit(page) } else { @copy_shared(page) }
+  @cache.move_pin(page, shadow)
+  shadow
 }
 
 // Only the last commit needs the original, and it has that on the disk.

@@ -19,6 +19,14 @@ pub data Tree { root: Page, size: Size }
 // The index is of a child in a branch, and of a cell in a leaf.
 type Step { page: Page, index: u16 }
 
+// The child that this one is paired with if it becomes sparse.
+fn Step.neighbor_index(self) -> Size {
+  if @index == 0 { 1 } else { @index - 1 }
+}
+
+// The first of that pair, and the cell between them.
+fn Step.left_index(self) -> Size { min(@index, @neighbor_index()) }
+
 // The way from a tree's root to a key, or to where it would go. It's good until the tree changes.
 pub type Path {
   steps: [Step; max_height],
@@ -87,6 +95,45 @@ pub fn Path.cell<D: PageDisk>(self, edit pool: Pool<D>) -> List<u8>? fails Error
   if not @is_found { return none }
   leaf = @steps[@height - 1]
   pool.read(leaf.page, found => copy found.cell(leaf.index))
+}
+
+// Pins the nodes that a put at this path needs, and no others.
+pub fn Path.pin<D: PageDisk>(self, edit pool: Pool<D>) fails Error {
+  claim if fails { fails :damaged(_) | :disk_failed(_) }
+  claim identical(pool.space, old pool.space)
+
+  pool.unpin_all()
+  for step in @steps[..@height] { pool.pin(step.page) }
+}
+
+// The same for a removal, which also needs a neighbor of each node that it leaves sparse. This has
+// to foresee just what Tree.remove and Tree.rebalance will decide.
+pub fn Path.pin_for_removal<D: PageDisk>(self, edit pool: Pool<D>) fails Error {
+  require @is_found
+  claim identical(pool.space, old pool.space)
+
+  @pin(edit pool)
+  var lost_cell = Size(@steps[@height - 1].index)
+  for depth in reverse 1..@height {
+    size = pool.read(
+      @steps[depth].page,
+      found => found.used_size() - node.size_of([found.cell(lost_cell)]),
+    )
+    if size >= node.min_used_size(pool.device.body_size) { return }
+
+    parent = @steps[depth - 1]
+    neighbor = child_of(edit pool, parent.page, parent.neighbor_index())
+    pool.pin(neighbor)
+
+    // The parent loses the cell between the two, if they fit in one page.
+    lost_cell = parent.left_index()
+    var joined_size = size + pool.read(neighbor, found => found.used_size())
+    if depth < @height - 1 {
+      joined_size += pool.read(parent.page, found => node.size_of([found.cell(lost_cell)]))
+    }
+
+    if joined_size > node.capacity(pool.device.body_size) { return }
+  }
 }
 
 // Sets the value of the key that the path was found for.
@@ -253,12 +300,11 @@ fn Tree.insert<D: PageDisk>(
 // for one page, shares out their cells evenly.
 fn Tree.rebalance<D: PageDisk>(edit self, edit pool: Pool<D>, path: Path, depth: Size) -> Bool
     fails Error {
-  parent = path.steps[depth - 1].page
-  index = Int(path.steps[depth - 1].index)
-  left_index = max(index - 1, 0)
+  above = path.steps[depth - 1]
+  (parent, left_index) = (above.page, above.left_index())
   page = path.steps[depth].page
-  neighbor = shadow_child(edit pool, parent, if index == 0 { 1 } else { left_index })
-  (left, right) = if index == 0 { (page, neighbor) } else { (neighbor, page) }
+  neighbor = shadow_child(edit pool, parent, above.neighbor_index())
+  (left, right) = if above.index == 0 { (page, neighbor) } else { (neighbor, page) }
   snapshots = (pool.snapshot(left), pool.snapshot(right))
   (left_node, right_node) = (snapshots.0.node(), snapshots.1.node())
   kind = left_node.kind()

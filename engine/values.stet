@@ -36,8 +36,10 @@ pub fn store<D: PageDisk>(edit pool: Pool<D>, key: [u8], value: [u8]) -> List<u8
   while not rest.is_empty() {
     piece = rest.first_items(node.capacity(body_size))
     rest = rest[piece.size..]
+    pool.pin(page)
     next = if rest.is_empty() { 0 } else { pool.allocate() }
     node.build_overflow(edit pool.change(page), piece, next)
+    pool.unpin_last()
     page = next
   }
 

@@ -19,7 +19,7 @@ const setup: List<Step<Name>> = [
 const writing: List<List<Step<Name>>> = [
   [:clone(:ash, :elm)],
   [:put(:elm, Run { first: 100, size: 40 }, 2), :remove(:ash, Run { first: 0, size: 15 })],
-  [:put(:birch, Run { first: 20, size: 30 }, 3)],
+  [:put(:birch, Run { first: 20, size: 80 }, 3)],
 ]
 
 // The writes among these reuse the pages that the deletions have freed.
@@ -27,7 +27,7 @@ const deleting: List<List<Step<Name>>> = [
   [:delete(:ash), :reclaim(15)],
   [:reclaim(20), :delete(:birch)],
   [:reclaim(20), :put(:cedar, Run { first: 0, size: 12 }, 4)],
-  [:reclaim(255), :put(:cedar, Run { first: 100, size: 30 }, 5)],
+  [:reclaim(255), :put(:cedar, Run { first: 100, size: 45 }, 5)],
 ]
 
 fn committed_setup(page_size: PageSize = 512, stretch: Int = 1) -> (SimulatedDisk, Model) {
