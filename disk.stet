@@ -12,6 +12,15 @@ pub type PageSize = Int where min_page_size <= it <= max_page_size
 
 pub data DiskError { reason: Text }
 
+// A read fails with this to say that just its page can't be read, as at a bad sector. The store
+// then treats that page as damaged, and may write it again. Any other error is a failed disk, and
+// so is this one from a write or a sync.
+//
+// It's a value, since a new field or type would stop callers' disks and patterns from compiling.
+pub const unreadable_page: DiskError = DiskError {
+  reason: "the page is unreadable, but the disk still works",
+}
+
 DiskError is Shown {
   fn text(self) -> Text { "the disk failed: {@reason}" }
 }
@@ -38,6 +47,7 @@ pub type SimulatedDisk {
   durable: List<List<u8>> = [],
   unsynced: Map<u32, List<u8>> = Map(),
   operations_left: Size? = none,
+  unreadable: List<u32> = [],
   pub readonly reads: Size = 0,
   pub readonly writes: Size = 0,
   pub readonly syncs: Size = 0,
@@ -49,6 +59,9 @@ pub fn SimulatedDisk.new(page_count: u32, page_size: PageSize = 4096) -> Simulat
 
 // Lets this many more reads, writes and syncs succeed. The rest fail, until a restart.
 pub fn SimulatedDisk.cut_power_after(edit self, operations: Size) { @operations_left = operations }
+
+// Fails each read of a page with unreadable_page, until that page is next written.
+pub fn SimulatedDisk.make_unreadable(edit self, page: u32) { @unreadable.push(page) }
 
 // Turns the power off and on. The seed decides what becomes of each write that wasn't synced.
 pub fn SimulatedDisk.restart(edit self, seed: u64 = 0) {
@@ -96,6 +109,7 @@ pub SimulatedDisk is PageDisk {
     @check_request(page, bytes.size)
     @use_power()
     @reads += 1
+    if @unreadable.has(page) { fail unreadable_page }
     if @unsynced.get(page) is some(latest) {
       bytes.copy_from(latest)
     } else if @durable.get(page) is some(stored) and not stored.is_empty() {
@@ -109,6 +123,7 @@ pub SimulatedDisk is PageDisk {
     @check_request(page, bytes.size)
     @use_power()
     @writes += 1
+    @unreadable.retain(other => other != page)
     @durable.grow_to(Int(page) + 1, [])
     @unsynced[page] = copy bytes
   }
