@@ -15,8 +15,7 @@ fn start_again(edit file: [u8], page_size: PageSize, name: Str, key: [u8], value
   save_to(edit file, store.close())
 }
 
-fn expect_no_store(file: [u8], page_size: PageSize) {
-  disk = disk_over(file, page_size)
+fn expect_no_store(disk: SimulatedDisk) {
   expect Store.open(disk) fails OpenError { error: :not_a_store, disk: returned }
     and returned.writes == disk.writes
 }
@@ -26,7 +25,7 @@ test "a file's former page size opens nothing, and harms nothing" {
   var file = List.filled(4_096_000, u8(0))
   start_again(edit file, former, "old", "a", "1")
   start_again(edit file, current, "new", "b", "2")
-  expect_no_store(file, former)
+  expect_no_store(disk_over(file, former))
   var store = Store.open(disk_over(file, current))
   expect store.tables() == ["new"] and listed(edit store, "new") == "b=2"
 }
@@ -142,7 +141,7 @@ test "a store is safe from a former header that's beyond the end of its own disk
   var file = List.filled(40 * 32_768, u8(0))
   start_again(edit file, 32_768, "old", "a", "1")
   start_again(edit file[..40 * 512], 512, "new", "b", "2")
-  expect_no_store(file, 32_768)
+  expect_no_store(disk_over(file, 32_768))
 }
 
 test "a value that looks like a header, at any offset, is left alone" {
@@ -153,4 +152,23 @@ test "a value that looks like a header, at any offset, is left alone" {
   store.commit()
   save_to(edit file, store.close())
   files_after_outages(file, each(1024, 4096))
+}
+
+// The page that has this byte of the file is unreadable.
+fn disk_with_bad_byte(file: [u8], page_size: PageSize, offset: Size) -> SimulatedDisk {
+  var disk = disk_over(file, page_size)
+  disk.make_unreadable(u32(offset / page_size))
+  disk
+}
+
+test "no bad sector hides a former header from a format, for a later one to uncover" {
+  set_time_limit(120s)
+  (former, current) = each((4096, 512), (4096, 700), (5001, 1024))
+  var original = List.filled(200_000, u8(0))
+  start_again(edit original, former, "old", "a", "1")
+  for offset in 0..3 * former by 512 {
+    var file = copy original
+    save_to(edit file, Store.format(disk_with_bad_byte(file, current, offset)).close())
+    expect_no_store(disk_with_bad_byte(file, former, 0))
+  }
 }
