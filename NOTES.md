@@ -20,8 +20,8 @@ None.
 14. A copied entry and its original are independent. Replacing or removing one never changes the other.
 15. A copy that's refused for a missing table, a long key or a full disk has changed nothing.
 16. Opening a disk with the wrong page size never harms its store. It fails with `:not_a_store`, and writes nothing.
-17. One damaged page of the store's own records never loses committed work. README.md says when a store that was saved before gains this.
-18. A call that meets a damaged page never costs me my uncommitted work. Only a failed disk or a forged page may make me reopen.
+17. One damaged or unreadable page of the store's own records never loses committed work. README.md says when a store that was saved before gains this.
+18. A call that meets a damaged or unreadable page never costs me my uncommitted work. Only a failed disk or a forged page may make me reopen.
 
 ## Other rules
 - A clone is a table like any other, so it can be cloned, and can outlive its source.
@@ -40,7 +40,8 @@ None.
 - If a large value's pointer was forged to lead to a sound leaf or branch, `put` and `remove` of its key fail with `:damaged`, as does a merge or a copy that would free the value, and the store must be reopened. That page may be a table's, so it isn't kept back.
 - A `put`, a `remove` or a copy keeps the nodes that it needs in memory. So a tiny cache can grow past `cache_pages`, to two pages for each level of a table and one more.
 - `format` forgets which pages were kept back.
-- `format` reads the disk's first 64 KB, to find and erase the headers of other page sizes. That supposes that page n is at n times the page size.
+- `format` reads the disk's first 64 KB, to find and erase the headers of other page sizes, and blanks any page there that's unreadable. That supposes that page n is at n times the page size.
+- Writing an unreadable page is taken to cure it, as it does on a disk that remaps bad sectors. The store doesn't read it back to check.
 - A store keeps the number of pages that its disk had when it was formatted. On a smaller disk, `open` fails with `:damaged`, or with `:not_a_store` if it has fewer than two pages.
 - The list of roots never shrinks. A new table reuses a reclaimed one's slot, so a deleted table counts toward `:too_many_tables` until it's reclaimed.
 - A merge keeps the target's old pages until it has made all its changes. So it needs room for a copy of each page that it changes, even one that's uncommitted, and can't use the pages that it's about to free.

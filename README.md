@@ -150,6 +150,8 @@ A damaged page's pointers can't be read, so it keeps the references that it held
 
 **The store's own records outlast any one damaged page.** `open` gives the whole last commit, and repairs the page before it returns, so the store can then survive another. With two damaged at once, it may fail with `:damaged`.
 
+**A bad sector counts as damage, if your disk says so.** Have its `read` fail with `unreadable_page`, a `DiskError` from `studio/clones/disk`, as in `fail unreadable_page`. Every call then treats that page as damaged. Any other failure of a read, and any failure of a write or a sync, is `:disk_failed`, and never gets a page kept back. On a `SimulatedDisk`, `make_unreadable(page)` gives a page a bad sector until it's next written.
+
 ## Stores that an earlier version saved
 They open as they are, even full ones, and their tables can be deleted and reclaimed.
 - They're safe from a wrong page size at once.
@@ -210,6 +212,7 @@ All the proofs have these limits:
   - Or it gives up on its page, and keeps it back if it held the only reference. That frees nothing, and changes no other count.
 - **Saving.** The header, and a table's entry in the list of roots, each decode to what was encoded. A block of counts is written and read in full, with the marks of the pages that are kept back.
 - **Writing and syncing.** Each write that these proofs speak of is one real write to the disk, of those bytes to that page, and each sync is a real one that succeeded (proved.stet).
+- **Reading.** A read that fails with `unreadable_page` is reported as damage, and any other failed read marks the disk as failed (proved.stet).
 - **Checking a page's layout** never panics, whatever its bytes.
 
 **Checked at run time:** each page that's read from the disk is checked against its checksum, and a table's page also for its layout and for having a reference.

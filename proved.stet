@@ -1,7 +1,7 @@
 // Laws about several calls in a row, which are made here so that they can be proved.
 
 import ./clones { Store }
-import ./disk { PageDisk, SimulatedDisk }
+import ./disk { PageDisk, SimulatedDisk, unreadable_page }
 import ./engine/device { Device }
 import ./engine/errors { Error }
 import ./engine/pool { Pool }
@@ -57,7 +57,13 @@ pub fn sync_the_disk(edit device: Device<SimulatedDisk>) fails Error {
 pub fn read_a_page(edit device: Device<SimulatedDisk>, page: u32, edit bytes: [u8]) fails Error {
   claim before SimulatedDisk.read(_, wanted, _) { wanted == page }
   claim SimulatedDisk.write never called and device.log == old device.log
-  claim device.has_failed == (old device.has_failed or not SimulatedDisk.read returned _)
+  claim SimulatedDisk.read.calls.size == 1
+  claim if SimulatedDisk.read returned _ { device.has_failed == old device.has_failed }
+  claim every SimulatedDisk.read(_, _, _) failed problem {
+    device.has_failed == (old device.has_failed or problem != unreadable_page)
+      and (problem == unreadable_page) == (fails :damaged(_))
+  }
+
   claim if succeeds {
     SimulatedDisk.read returned _ and device.bodies.get(page) == bytes[..device.body_size]
   }

@@ -2,7 +2,7 @@
 // each page that's written and checked on each that's read.
 
 import crc
-import ../disk { DiskError, PageDisk, SimulatedDisk, max_page_size, min_page_size }
+import ../disk { DiskError, PageDisk, SimulatedDisk, max_page_size, min_page_size, unreadable_page }
 import ./errors { Error }
 import ./space { Page }
 
@@ -76,7 +76,10 @@ pub fn Device.write(edit self, page: Page, body: [u8]) fails Error {
 // at the end of this one.
 
 pub fn Device.read_unchecked(edit self, page: Page, edit bytes: [u8]) fails Error {
-  @disk.read(page, edit bytes) catch e { fail @note_failure(e) }
+  @disk.read(page, edit bytes) catch e {
+    if e == unreadable_page { fail Error.damaged(page) }
+    fail @note_failure(e)
+  }
 }
 
 pub fn Device.write_unchecked(edit self, page: Page, bytes: [u8]) fails Error {

@@ -16,16 +16,24 @@ const mark_at = magic.size - 1
 // Returns the offset of that byte in each header, of any page size, in the disk's first pages.
 //
 // The last comes first. A store overwrites the headers that start before its own second copy, so
-// erasing them in this order never uncovers an earlier store.
+// erasing them in this order never uncovers an earlier store. Then comes the start of each
+// unreadable page, since it may hide part of one.
 pub fn find<D: PageDisk>(edit device: Device<D>, page_count: u32) -> List<Size> fails Error {
   page_size = device.page_size()
   pages = min((2 * max_page_size).ceil_div(page_size), page_count)
-  var bytes = List.filled(pages * page_size, u8(0))
+  var bytes = List.filled(pages * page_size, u8(0)), unknown = List<Size>()
   for page in 0..pages {
-    device.read_unchecked(Page(page), edit bytes.chunk(page, page_size))
+    device.read_unchecked(Page(page), edit bytes.chunk(page, page_size)) catch :damaged(_) {
+      unknown.push(page * page_size)
+    }
   }
 
-  offsets_in(bytes)
+  offsets_in(bytes) + unknown
+}
+
+// Whether the first page holds a header. Nothing can be seen in one that's unreadable.
+pub fn is_in_first_page<D: PageDisk>(edit device: Device<D>) -> Bool fails Error {
+  not offsets_in(read_or_blank(edit device, 0)).is_empty()
 }
 
 fn offsets_in(bytes: [u8]) -> List<Size> {
@@ -42,8 +50,13 @@ fn offsets_in(bytes: [u8]) -> List<Size> {
 // It changes just one byte, so even a torn write spares the rest of a store with smaller pages.
 pub fn erase<D: PageDisk>(edit device: Device<D>, offset: Size) fails Error {
   page = Page(offset / device.page_size())
-  var bytes = List.filled(device.page_size(), u8(0))
-  device.read_unchecked(page, edit bytes)
+  var bytes = read_or_blank(edit device, page)
   bytes[offset % bytes.size] = 0
   device.write_unchecked(page, bytes)
+}
+
+fn read_or_blank<D: PageDisk>(edit device: Device<D>, page: Page) -> List<u8> fails Error {
+  var bytes = List.filled(device.page_size(), u8(0))
+  device.read_unchecked(page, edit bytes) catch :damaged(_) { bytes.fill(0) }
+  bytes
 }

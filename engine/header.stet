@@ -75,9 +75,7 @@ pub fn Header.recover<D: PageDisk>(edit device: Device<D>) -> Header fails Error
   header = decode(newest) catch _ { fail Error.not_a_store }
 
   // A first page that seems damaged may hold the header of a later store, with smaller pages.
-  if copies[0] is none and not former_headers.find(edit device, page_count: 1).is_empty() {
-    fail Error.not_a_store
-  }
+  if copies[0] is none and former_headers.is_in_first_page(edit device) { fail Error.not_a_store }
 
   for index, page in header_pages {
     if copies[index] != newest { write_copy(edit device, page, newest) }
