@@ -154,7 +154,7 @@ A damaged page's pointers can't be read, so it keeps the references that it held
 
 ## Stores that an earlier version saved
 They open as they are, even full ones, and their tables can be deleted and reclaimed.
-- They're safe from a wrong page size at once.
+- They're safe from a wrong page size at once, unless the first page of that size is unreadable. From their first commit, they're safe even then. That commit reads the free pages in the disk's first 64 KB, and writes one more page for each former header or bad sector that it finds there.
 - Their records are protected from the first commit that has room, even one that changes nothing. That takes four pages from the tables' room, which a disk has unless removals have used up what was kept for them. If so, delete and reclaim a table and commit, and the commit after that has room.
 
 ## How it works
@@ -192,7 +192,7 @@ All the proofs have these limits:
 - A table's **root** is the number of its top page. Pages can change in place, so a proof that a table keeps its root doesn't show that it keeps its entries. That's only tested.
 
 **Proved about the calls:**
-- **`clone`** doesn't touch the disk or the cache. If it succeeds, the new table has its source's root, whose count is one higher, and no other count has changed. If there was nothing else to commit, it and its commit write exactly eight pages (proved.stet).
+- **`clone`** doesn't touch the disk or the cache. If it succeeds, the new table has its source's root, whose count is one higher, and no other count has changed. If there was nothing else to commit, it and its commit write exactly eight pages (proved.stet). An earlier version's store has something to commit until its first commit.
 - **`put`, `copy_entry` and `merge`** add and delete no table, and change no table's root but their target's.
 - **A `put` or a `copy_entry` that's refused** for a missing table, a long key or a full disk changes no root or count, takes no page and doesn't stop partway. The same goes for a copy that returns false or is onto itself. A full disk never refuses a copy onto itself, and a copy to a key longer than `max_key_size()` always fails.
 - **A `merge` that fails** has changed no root or count, unless it leaves the store needing to be reopened. One that's refused for conflicts, or that reports no entry added, changed or removed, also takes no page.

@@ -421,7 +421,7 @@ fn Store.removal_reserve(self) -> Int { tree.max_new_pages_on_disk(@pool.space.c
 
 // The terms of the claims above, and of those in proved.stet.
 
-internal spec fn Store.is_saved(self) -> Bool { ledger.is_saved(@pool, @roots) }
+internal spec fn Store.is_saved(self) -> Bool { @ledger.is_saved(@pool, @roots) }
 
 // No root or count has changed, no page has been taken, and no change was left partway.
 spec fn Store.is_untouched(self, before: Store<D>) -> Bool {

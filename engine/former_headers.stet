@@ -13,16 +13,22 @@ import ./space { Page }
 // later checksum could put it back.
 const mark_at = magic.size - 1
 
-// Returns the offset of that byte in each header, of any page size, in the disk's first pages.
+// Returns the offset of that byte in each header, of any page size, in those of the disk's first
+// pages that should be read.
 //
 // The last comes first. A store overwrites the headers that start before its own second copy, so
 // erasing them in this order never uncovers an earlier store. Then comes the start of each
 // unreadable page, since it may hide part of one.
-pub fn find<D: PageDisk>(edit device: Device<D>, page_count: u32) -> List<Size> fails Error {
+pub fn find<D: PageDisk>(
+  edit device: Device<D>,
+  page_count: u32,
+  should_read: pure fn(Page) -> Bool,
+) -> List<Size> fails Error {
   page_size = device.page_size()
   pages = min((2 * max_page_size).ceil_div(page_size), page_count)
   var bytes = List.filled(pages * page_size, u8(0)), unknown = List<Size>()
   for page in 0..pages {
+    if not should_read(Page(page)) { continue }
     device.read_unchecked(Page(page), edit bytes.chunk(page, page_size)) catch :damaged(_) {
       unknown.push(page * page_size)
     }

@@ -16,7 +16,15 @@ import ./shelf { Shelf, blocks_per_directory, pages_for, written }
 import ./space { BlockSize, Page, Space }
 import ./visits { Visits }
 
-pub type Ledger { count_shelf: Shelf, root_shelf: Shelf, groups: Groups, parity_pages: List<Page> }
+pub type Ledger {
+  count_shelf: Shelf,
+  root_shelf: Shelf,
+  groups: Groups,
+  parity_pages: List<Page>,
+
+  // The versions that saved no parity didn't erase these either, so the next commit has to.
+  may_have_former_headers: Bool,
+}
 
 // During a commit, the old parity pages and the new ones are both on the disk.
 const parity_reserve = 2 * group_count
@@ -51,14 +59,16 @@ pub fn format<D: PageDisk>(edit device: Device<D>) -> Loaded fails Error {
   _ = Header.recover(edit device) catch :not_a_store { has_store = false }
 
   // That header is replaced as a commit would replace it. Any other has to be erased.
-  for offset in former_headers.find(edit device, page_count) {
-    if has_store and offset < header_pages.size * device.page_size() { continue }
+  first_page = if has_store { header_pages.size } else { 0 }
+  for offset in former_headers.find(edit device, page_count, page => page >= first_page) {
     former_headers.erase(edit device, offset)
     device.sync()
   }
 
   Header { page_count }.write(edit device)
-  load(edit device)
+  var empty = load(edit device)
+  empty.ledger.may_have_former_headers = false
+  empty
 }
 
 pub fn load<D: PageDisk>(edit device: Device<D>) -> Loaded fails Error {
@@ -137,8 +147,13 @@ fn Ledger.read<D: PageDisk>(
     edit repairs,
   )
 
-  groups = Groups { directories, blocks }
-  Ledger { count_shelf, root_shelf, groups, parity_pages: saved.parity_pages }
+  Ledger {
+    count_shelf,
+    root_shelf,
+    groups: Groups { directories, blocks },
+    parity_pages: saved.parity_pages,
+    may_have_former_headers: saved.parity_pages.is_empty(),
+  }
 }
 
 fn saved_space(
@@ -175,13 +190,15 @@ pub fn Ledger.commit<D: PageDisk>(edit self, edit pool: Pool<D>, edit list: Root
   claim pool.is_commit_from(old pool, succeeds)
   claim pool.keeps_pages_in_use(old pool)
   claim every page: u32 { pool.space.count(page) == (old pool.space).count(page) }
-  claim if succeeds { is_saved(pool, list) }
+  claim if succeeds { @is_saved(pool, list) }
   claim if succeeds and (old self).is_nearly_saved(old pool, old list) {
     pool.device.log.size == old pool.device.log.size + 11
   }
 
   has_changed = not (pool.space.changed_blocks.is_empty() and list.changed_blocks.is_empty())
   has_room = @room(pool.space, pool.device.body_size, list.block_count(0)) >= 0
+  if replace(edit @may_have_former_headers, false) { pool.erase_former_headers() }
+
   @count_shelf.save(edit pool, edit @groups, in_order(pool.space.changed_blocks), write_counts)
   @root_shelf.save(
     edit pool,
@@ -270,8 +287,8 @@ fn reserve(page_count: u32, root_blocks: Int, body_size: Size) -> Int {
 // The terms of the claims above.
 
 // No page is waiting for a commit to write it.
-pub spec fn is_saved<D: PageDisk>(pool: Pool<D>, list: Roots) -> Bool {
-  pool.is_all_written() and every block: Size {
+pub spec fn Ledger.is_saved<D: PageDisk>(self, pool: Pool<D>, list: Roots) -> Bool {
+  pool.is_all_written() and not @may_have_former_headers and every block: Size {
     not pool.space.changed_blocks.has(block) and not list.changed_blocks.has(block)
   }
 }
@@ -279,6 +296,7 @@ pub spec fn is_saved<D: PageDisk>(pool: Pool<D>, list: Roots) -> Bool {
 // Only one block of counts and one of roots are waiting, and there's room for the parity.
 pub spec fn Ledger.is_nearly_saved<D: PageDisk>(self, pool: Pool<D>, list: Roots) -> Bool {
   pool.is_all_written()
+    and not @may_have_former_headers
     and has_just_one(pool.space.changed_blocks)
     and has_just_one(list.changed_blocks)
     and @room(pool.space, pool.device.body_size, list.block_count(0)) >= 0

@@ -8,6 +8,7 @@ import ../disk { PageDisk, SimulatedDisk }
 import ./cache { Cache, CacheSize }
 import ./device as devices { Device }
 import ./errors { Error }
+import ./former_headers
 import ./header { Header, header_pages, write_steps }
 import ./node { Node, Snapshot, place_count, pointers_to }
 import ./space { Page, Space, max_count }
@@ -277,6 +278,17 @@ pub fn Pool.retire_from_ledger(edit self, page: Page) {
   require page >= header_pages.size
 
   @space.retire_from_ledger(page)
+}
+
+// A header of another page size can only have lasted in pages that this store has never written.
+pub fn Pool.erase_former_headers(edit self) fails Error {
+  claim @only_saved_records(old self)
+
+  for offset in former_headers.find(edit @device, @space.capacity, page => @space.is_free(page)) {
+    if @space.is_free(Page(offset / @device.page_size())) {
+      former_headers.erase(edit @device, offset)
+    }
+  }
 }
 
 // Makes all that has changed durable, and only then the header that points to it.

@@ -131,6 +131,8 @@ pub fn Space.is_private(self, page: Page) -> Bool {
   @state(page) is :held(count, round) and count == 1 and round == @round
 }
 
+pub fn Space.is_free(self, page: Page) -> Bool { @state(page) is :free }
+
 pub fn Space.is_in_ledger(self, page: Page) -> Bool { @state(page) is :ledger }
 
 // The number of pages that can be allocated before the next commit.

@@ -172,3 +172,17 @@ test "no bad sector hides a former header from a format, for a later one to unco
     expect_no_store(disk_with_bad_byte(file, former, 0))
   }
 }
+
+test "an earlier version's store loses its former headers at its first commit" {
+  // This adds one from still larger pages, which is beyond all that the commit itself writes.
+  var file = reformatted_file(), earlier = List.filled(200_000, u8(0))
+  former = each(16_384, 32_768)
+  save_to(edit earlier, Store.format(disk_over(earlier, former)).close())
+  file.chunk(1, former).copy_from(earlier.chunk(1, former))
+
+  var store = Store.open(disk_over(file, 512))
+  store.commit()
+  save_to(edit file, store.close())
+  for size in [4096, former] { expect_no_store(disk_with_bad_byte(file, size, 0)) }
+  expect store_in(file) == store_in(reformatted_file())
+}
