@@ -1,7 +1,8 @@
 // Merges tables that have damaged large values.
 
-import ../clones { Conflicts, Merged, SimulatedDisk, Store }
-import ./helpers { TestStore, damaged }
+import ../clones { Conflicts, Merged, OnConflict, SimulatedDisk, Store }
+import ./helpers { TestStore, damaged, small_store }
+import ./model { Rows, plain_merge }
 
 fn film(mark: Int) -> List<u8> {
   List.filled_by(40_000, at => u8.wrap(at / 30_000 * mark + at))
@@ -47,4 +48,82 @@ test "damage that's found in the source's value still fails the merge" {
   store = damaged(store, [first])
   expect store.merge("base", "run", "films") fails :damaged(page) and page == first
   expect store.get("films", "film") == film(0) and store.commit() succeeds
+}
+
+// Each is stored once, and tables that have the same one share it.
+table Version | byte: u8 | is_damaged: Bool {
+  missing     | 0        | false
+  first       | 1        | false
+  twin        | 1        | false
+  other       | 2        | false
+  spoiled     | 1        | true
+  spoiled_too | 1        | true
+}
+
+// To the model, a damaged value has bytes that no other has.
+fn rows_with(version: Version) -> Rows {
+  var rows: Rows = Map()
+  if version is not :missing {
+    rows["film".bytes] = if version.is_damaged { version.name.bytes } else { [version.byte] }
+  }
+
+  rows
+}
+
+// The table `shelf` has each version under its name. Each takes three pages.
+fn disk_with_versions(bad_page: Size) -> SimulatedDisk {
+  var store = small_store(200), spoiled = List<u32>()
+  for name in ["shelf", "base", "source", "target"] { store.create(name) }
+  for version in Version.all[1..] {
+    store.put("shelf", version.name, [version.byte; 1200])
+    if version.is_damaged {
+      spoiled.push(store.own_pages("shelf").last_items(3)[bad_page])
+    }
+  }
+
+  damaged(store, spoiled).close()
+}
+
+test "a damaged value of the base or the target differs from all that aren't shared with it" {
+  set_time_limit(120s)
+  start = disk_with_versions(each(0..3))
+  (base, on_conflict) = (each(Version.all), each(OnConflict.all))
+  for source in Version.all {
+    for target in Version.all { expect_merge(start, base, source, target, on_conflict) }
+  }
+}
+
+fn expect_merge(
+  start: SimulatedDisk,
+  base: Version,
+  source: Version,
+  target: Version,
+  on_conflict: OnConflict,
+) {
+  var store = Store.open(start)
+  for (name, version) in [("base", base), ("source", source), ("target", target)] {
+    store.copy_entry("shelf", version.name, name, "film")
+  }
+
+  // The source's value is read only to compare it with another that isn't shared with it.
+  is_read =
+    source != base and (base is not :missing or (target is not :missing and target != source))
+  (rows, expected) = plain_merge(rows_with(base), rows_with(source), rows_with(target), on_conflict)
+  var left = target
+  if source.is_damaged and is_read {
+    expect store.merge("base", "source", "target", on_conflict) fails :damaged(_)
+  } else if on_conflict is :refuse and not expected.conflicts.is_empty() {
+    expect store.merge("base", "source", "target") fails Conflicts { keys }
+      and keys == expected.conflicts
+  } else {
+    expect store.merge("base", "source", "target", on_conflict) == expected
+    if rows != rows_with(target) { left = source }
+  }
+
+  store.commit()
+  if left.is_damaged {
+    expect store.get("target", "film") fails :damaged(_)
+  } else {
+    expect store.get("target", "film") == store.get("shelf", left.name)
+  }
 }
