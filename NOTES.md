@@ -47,7 +47,8 @@ None.
 - A merge keeps the target's old pages until it has made all its changes. So it needs room for a copy of each page that it changes, even one that's uncommitted, and can't use the pages that it's about to free.
 - A merge that only removes entries may use the pages that are kept for a removal, as `remove` may. Any other merge leaves them.
 - A merge reads a large value only to compare it with another of the same size that isn't shared with it, or to free it. So it can bring over a damaged value without noticing, and can replace or remove one.
-- If a merge needs a damaged page to find its conflicts, it fails with `:damaged`, and lists none of them.
+- A merge compares two large values a page at a time, the source's first, and stops at the first difference or damage. So it doesn't find damage in the source's that's further on than that.
+- If damage fails a merge while it's finding its conflicts, it fails with `:damaged`, and lists none of them.
 - A merge that's stopped by a full disk or a damaged page may have written to free pages. The next commit saves their counts, which can add to the store's own pages.
 - A copy checks the source table, the target table and the target key's length, in that order, before it looks for the source key. A source key that's too long is just missing.
 - A value is large if it doesn't fit in a leaf beside its key: with pages of 4,096 bytes, if the two have more than 1,010 bytes. A copy shares a value that's large under both keys. It reads any other and stores it as `put` would, in at most one page of its own.

@@ -139,6 +139,8 @@ fn main() {
 
 It returns how many of the target's entries were `added`, `changed` and `removed`, and the sorted keys of the `conflicts`. One table can be named more than once, so naming the target as the base makes it equal to the source. Large values are shared with the source, not copied.
 
+**When a merge finds a large value of the base or the target damaged, it counts as different from every value that isn't shared with it.** So you can put a damaged value again in a run, and merge the repair back. Damage that it finds in the source's value, or in a leaf or branch that it needs, fails the merge. `diff` fails at any damaged value that it reads.
+
 A merge that fails for conflicts, a full disk, a missing table or a damaged page has changed nothing, and the store can still be used. Only a failed disk or a forged page can make you reopen it. A merge needs room for a copy of each page that it changes, and holds the keys and small values that it brings over in memory till it ends.
 
 ## Damaged pages

@@ -302,6 +302,9 @@ pub fn Store.diff<D: PageDisk, E>(
 // Makes each change that leads from the base to the source in the target too. A key that the target
 // has changed in another way is a conflict. Any of the three may be the same table.
 //
+// A large value of the base or the target that it finds damaged counts as different from every
+// value that isn't shared with it.
+//
 // If it fails for conflicts, a full disk or a damaged page, it has changed nothing.
 pub fn Store.merge(
   edit self,

@@ -56,15 +56,17 @@ pub fn plan<D: PageDisk>(
   // Each of the three comparisons may read a large value once.
   var seen = (Visits(), Visits(), Visits())
   while walk.next(edit pool) is some(found) {
-    if values.are_equal(edit pool, edit seen.0, found.old_cell, found.new_cell) { continue }
+    original = found.old_cell
+    wanted = found.new_cell
+    if values.are_equal(edit pool, edit seen.0, original, wanted, needs_b: true) { continue }
     current = target.find(edit pool, found.key).cell(edit pool)
-    if values.are_equal(edit pool, edit seen.1, current, found.new_cell) { continue }
-    if not values.are_equal(edit pool, edit seen.2, current, found.old_cell) {
+    if values.are_equal(edit pool, edit seen.1, current, wanted, needs_b: true) { continue }
+    if not values.are_equal(edit pool, edit seen.2, current, original, needs_b: false) {
       planned.outcome.conflicts.push(found.key)
       if on_conflict is not :take_source { continue }
     }
 
-    if found.new_cell is some(cell) {
+    if wanted is some(cell) {
       if current is none { planned.outcome.added += 1 } else { planned.outcome.changed += 1 }
       planned.changes.push(:put(cell))
     } else {

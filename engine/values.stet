@@ -84,8 +84,15 @@ pub fn load<D: PageDisk>(edit pool: Pool<D>, edit seen: Visits, payload: [u8]) -
 
 // Whether two cells with the same key have the same value, or are both missing. It reads large
 // values only if they have the same size and aren't shared, and then only until they differ.
-pub fn are_equal<D: PageDisk>(edit pool: Pool<D>, edit seen: Visits, a: [u8]?, b: [u8]?) -> Bool
-    fails Error {
+//
+// A value that it finds damaged counts as different, unless that's b and `needs_b`, when it fails.
+pub fn are_equal<D: PageDisk>(
+  edit pool: Pool<D>,
+  edit seen: Visits,
+  a: [u8]?,
+  b: [u8]?,
+  needs_b: Bool,
+) -> Bool fails Error {
   if a == b { return true }
 
   // A key's value is small or large by its size alone, so one of each can't be equal.
@@ -99,9 +106,14 @@ pub fn are_equal<D: PageDisk>(edit pool: Pool<D>, edit seen: Visits, a: [u8]?, b
   edit visits = if seen.comes_back_to(a_page, pool.space.count(a_page)) { afresh } else { seen }
   while left > 0 {
     visits.add(a_page)
-    piece = next_piece(edit pool, edit a_page, left)
-    if piece != next_piece(edit pool, edit b_page, left) { return false }
-    left -= piece.size
+    b_piece = next_piece(edit pool, edit b_page, left) catch :damaged(page) {
+      if needs_b { fail Error.damaged(page) }
+      return false
+    }
+
+    a_piece = next_piece(edit pool, edit a_page, left) catch :damaged(_) { return false }
+    if a_piece != b_piece { return false }
+    left -= a_piece.size
   }
 
   true

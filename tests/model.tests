@@ -128,7 +128,12 @@ pub fn plain_diff(before: Rows, after: Rows) -> Differences {
   })
 }
 
-pub fn plain_merge(base: Rows, source: Rows, target: Rows, on_conflict: OnConflict) -> (Rows, Merged) {
+pub fn plain_merge(
+  base: Rows,
+  source: Rows,
+  target: Rows,
+  on_conflict: OnConflict,
+) -> (Rows, Merged) {
   var rows = copy target, conflicts = List<List<u8>>()
   for (key, _) in plain_diff(base, source) {
     if target.get(key) == source.get(key) { continue }

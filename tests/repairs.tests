@@ -70,12 +70,13 @@ fn rows_with(version: Version) -> Rows {
   rows
 }
 
-// The table `shelf` has each version under its name. Each takes three pages.
+// The table `shelf` has each version under its name. Each takes three pages, and they differ only
+// in their last byte, so that a comparison gets as far as any damage.
 fn disk_with_versions(bad_page: Size) -> SimulatedDisk {
   var store = small_store(200), spoiled = List<u32>()
   for name in ["shelf", "base", "source", "target"] { store.create(name) }
   for version in Version.all[1..] {
-    store.put("shelf", version.name, [version.byte; 1200])
+    store.put("shelf", version.name, concat([[u8(7); 1200], [version.byte]]))
     if version.is_damaged {
       spoiled.push(store.own_pages("shelf").last_items(3)[bad_page])
     }
