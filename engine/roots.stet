@@ -40,6 +40,7 @@ pub type Roots {
   pub readonly release: Release,     // How far that one has got.
   pub readonly changed_blocks: BitSet = BitSet.new(),
 }
+  claim every slot in @vacant { slot < @slots.size }
 
 pub fn Roots.new(body_size: Size, take saved: Release) -> Roots {
   Roots { slots_per_block: body_size / slot_size, release: saved }
@@ -69,6 +70,7 @@ pub fn Roots.set_tree(edit self, slot: Slot, tree: Tree) {
 
 pub fn Roots.add(edit self, name: Str, tree: Tree) {
   require name.size <= max_name_size, @find(name) is none
+  claim @block_count(0) == (old self).block_count(1)
 
   slot = @vacant.pop() else @slots.size
   @slots.grow_to(slot + 1, none)

@@ -157,6 +157,7 @@ pub fn Space.allocate(edit self) -> Page {
 
 pub fn Space.add_reference(edit self, page: Page) {
   claim @count(page) == (old self).count(page) + 1 and not @is_private(page)
+  claim @available() == (old self).available()
   claim @changed_only(old self, page)
 
   :held(count, round) = @state(page) else panic("a free page can't gain a reference")
