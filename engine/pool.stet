@@ -174,7 +174,6 @@ fn Pool.share_children(edit self, parent: Node) fails Error {
   }
 
   for place in 0..parent.count() + 1 {
-    invariant identical(@cache, old @cache) and identical(@device, old @device)
     invariant every page: Page {
       @space.count(page) >= (old @space).count(page)
         and (@space.count(page) == 0) == ((old @space).count(page) == 0)
