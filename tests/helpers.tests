@@ -46,6 +46,16 @@ pub fn save_to(edit file: [u8], take disk: SimulatedDisk) {
   for page in 0..disk.page_count() { disk.read(u32(page), edit file.chunk(page, size)) }
 }
 
+// An earlier version formatted this with pages of 4,096 bytes and saved `old`, with a=1. Then it
+// did so with 512, and saved `new`, with b=2.
+const reformatted: [u8] = embed "saved/reformatted.store"
+
+pub fn reformatted_file() -> List<u8> {
+  var file = copy reformatted
+  file.grow_to(40 * 4096, 0)
+  file
+}
+
 pub type Outage = all_kept | all_lost | all_torn | only_headers_kept | mixed
 
 pub fn restart(edit disk: SimulatedDisk, outage: Outage, seed: Int) {

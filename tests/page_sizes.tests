@@ -3,7 +3,7 @@
 import random
 import ../clones { OpenError, SimulatedDisk, Store }
 import ../disk { Fate, PageDisk, PageSize }
-import ./helpers { disk_over, listed, save_to }
+import ./helpers { disk_over, listed, reformatted_file, save_to }
 import ./model { Model, model_of }
 
 // Formats a file, and commits a table with one entry.
@@ -86,16 +86,6 @@ fn files_after_outages(file: [u8], size: PageSize) -> ignorable List<List<u8>> {
   }
 
   files
-}
-
-// An earlier version formatted this with pages of 4,096 bytes and saved `old`, with a=1. Then it
-// did so with 512, and saved `new`, with b=2.
-const reformatted: [u8] = embed "saved/reformatted.store"
-
-fn reformatted_file() -> List<u8> {
-  var file = copy reformatted
-  file.grow_to(40 * 4096, 0)
-  file
 }
 
 test "an interrupted format leaves the old store, an empty one, or none if the size changes" {

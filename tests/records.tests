@@ -4,7 +4,9 @@ import random
 import ../clones { OpenError, SimulatedDisk, Store, cut_power_after }
 import ../disk { PageDisk }
 import ./audit { audit, record_pages }
-import ./helpers { Outage, disk_over, flipped, restart, small_store, store_with_catalog }
+import ./helpers {
+  Outage, disk_over, flipped, reformatted_file, restart, small_store, store_with_catalog,
+}
 import ./model { Name, drifted_clones, expect_no_leak, expect_sound, model_of }
 
 test "a store outlasts damage to any page of its records, and then to another" {
@@ -167,12 +169,8 @@ test "an earlier version's full store can be emptied, and is protected once it h
   expect_no_leak(edit store)
 }
 
-const roomy_store: [u8] = embed "saved/reformatted.store"
-
 test "one that has room is protected by its first commit, even if that changes nothing" {
-  var file = copy roomy_store
-  file.grow_to(40 * 4096, 0)
-  var store = Store.open(disk_over(file, 512))
+  var store = Store.open(disk_over(reformatted_file(), 512))
   store.commit()
   expect_protected(store.disk())
 }
