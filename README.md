@@ -61,7 +61,7 @@ fn open_or_format<D: PageDisk>(take device: D) -> Store<D> {
 
 If the power fails during `format`, the whole old store or the empty one is left. But **an interrupted format that changes the page size may leave the whole old store, the empty one, or none.**
 
-A value can have any size, and a table's name up to 240 bytes. The other limits come from the page size, which can be from 512 to 32,768 bytes. With the default of 4,096, a key can have 998 bytes, a disk about 2 TB, and a store nearly 8 million tables. Besides its cache, an open store takes about 28 bytes of memory for each page that has been used, and about 400 for each table.
+A value can have any size, and a table's name up to 240 bytes. The other limits come from the page size, which can be from 512 to 32,768 bytes. With the default of 4,096, a key can have 998 bytes, a disk about 2 TB, and a store nearly 8 million tables. Besides its cache, an open store takes about 28 bytes of memory for each page that has been used, and several hundred for each table.
 
 ## Copying one entry
 ```stet
@@ -157,7 +157,7 @@ A damaged page's pointers can't be read, so it keeps the references that it held
 ## Stores that an earlier version saved
 They open as they are, even full ones, and their tables can be deleted and reclaimed.
 - They're safe from a wrong page size at once, unless the first page of that size is unreadable. From their first commit, they're safe even then. That commit reads the free pages in the disk's first 64 KB, and writes one more page for each former header or bad sector that it finds there.
-- Their records are protected from the first commit that has room, even one that changes nothing. That takes four pages from the tables' room, which a disk has unless removals have used up what was kept for them. If so, delete and reclaim a table and commit, and the commit after that has room.
+- Their records are protected from the first commit that has room, even one that changes nothing. That takes four pages from the tables' room. Even a full disk has those, unless removals have used up what was kept for them. In that case, delete and reclaim a table and commit, and the commit after that has room.
 
 ## How it works
 - **Counts are lazy.** A page's count is the number of pointers straight to it. Cloning raises only the root's. A write copies each shared page on its path, and only then raises the counts of that page's children (engine/pool.stet).
@@ -172,8 +172,8 @@ test/large_catalog.stet times a catalog of a million assets, or as many as its a
 
 | Assets | Clone and commit | Put, in order | Get, at random | Put in a new clone | Delete, per page |
 |-|-|-|-|-|-|
-| 1 million | 3 µs | 0.4 µs | 0.8 µs | 6 µs | 1.3 µs |
-| 10 million | 3 µs | 0.4 µs | 1.3 µs | 11 µs | 3 µs |
+| 1 million | 4 µs | 0.4 µs | 0.8 µs | 6 µs | 1.3 µs |
+| 10 million | 4 µs | 0.4 µs | 1.3 µs | 11 µs | 3 µs |
 
 test/large_merge.stet counts the pages that are read after a fresh `open`, with values of 100 bytes.
 
@@ -231,7 +231,7 @@ All the proofs have these limits:
 - That a merge overwrites no page that was in use before it, that one which succeeds gives up just the target's old pages, and that the store can still be used after a merge meets a full disk or a damaged page.
 - That a `put`, a copy or a removal that fails for a damaged page has changed nothing, and leaves the store usable.
 - That only damaged pages are kept back, that each is still counted once after a power failure, and that a damaged value can be replaced or removed.
-- That a full disk keeps enough room for a commit, and that a commit saves all the counts and roots that changed, with a header that points to them, and frees just the old records that they replace.
+- That a full disk keeps enough room for a commit, and that a commit saves all the counts and roots that changed, and their parity, with a header that points to them, and frees just the old records that they replace.
 - Recovery, which is the rest of `open` and all of `format`. That includes `open` accepting every genuine store, refusing a wrong page size, and repairing a damaged page of the records.
 - That a page which was forged with a good checksum, before the store was opened, makes no call panic or hang. It fails with `:damaged` or goes unnoticed, and then it can give wrong answers, even in other tables.
 

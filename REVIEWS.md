@@ -1,4 +1,5 @@
 # Reviews
+The second review's bug, and gaps 1, 2, 4 and 9, have since been fixed. README.md now gives gap 11 as a limit.
 
 ## 2027-01-07, of commit 4ae1fc3
 **No bug was found.**
