@@ -107,8 +107,8 @@ pub fn is_sound(page: Page, bytes: [u8]) -> Bool {
   bytes.load_le32(body_size) == checksum(page, bytes[..body_size])
 }
 
-// Whether these bytes begin with a sound page 0, of any size.
-pub fn starts_with_sound_page(bytes: [u8]) -> Bool {
+// Returns the size at which these bytes begin with a sound page 0.
+pub fn first_page_size(bytes: [u8]) -> Size? {
   var sum = checksum(0, []), summed = 0
   for size in min_page_size..=min(max_page_size, bytes.size) {
     body_size = size - checksum_size
@@ -117,10 +117,10 @@ pub fn starts_with_sound_page(bytes: [u8]) -> Bool {
     if bytes.load_le32(body_size) == 0 { continue }
     sum = crc.crc32c(sum, bytes[summed..body_size])
     summed = body_size
-    if bytes.load_le32(body_size) == sum { return true }
+    if bytes.load_le32(body_size) == sum { return size }
   }
 
-  false
+  none
 }
 
 // The page's number is mixed in, to catch a page that was written to the wrong place.

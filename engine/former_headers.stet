@@ -4,14 +4,14 @@
 // outlast a format, and then pass for the one good copy of a store that's still there.
 
 import ../disk { PageDisk, max_page_size, min_page_size }
-import ./device { Device, is_sound, starts_with_sound_page }
+import ./device { Device, first_page_size, is_sound }
 import ./errors { Error }
 import ./header { magic }
 import ./space { Page }
 
-// A header is erased by clearing this byte. Its first might end a page of the new size, where a
-// later checksum could put it back.
-const mark_at = magic.size - 1
+// A header is erased by changing a byte inside its checksum. A later write could put back one at
+// either of its ends, as a new header that's torn would its magic.
+fn mark_of(page: Size, page_size: Size) -> Size { (page + 1) * page_size - 3 }
 
 // Returns the offset of that byte in each header, of any page size, in those of the disk's first
 // pages that should be read.
@@ -46,10 +46,15 @@ fn offsets_in(bytes: [u8]) -> List<Size> {
   var offsets = List<Size>()
   for size in reverse min_page_size..min(max_page_size, bytes.size / 2) + 1 {
     second_page = bytes[size..2 * size]
-    if second_page.starts_with(magic) and is_sound(1, second_page) { offsets.push(size + mark_at) }
+    if second_page.starts_with(magic) and is_sound(1, second_page) {
+      offsets.push(mark_of(1, size))
+    }
   }
 
-  if bytes.starts_with(magic) and starts_with_sound_page(bytes) { offsets.push(mark_at) }
+  if bytes.starts_with(magic) and first_page_size(bytes) is some(size) {
+    offsets.push(mark_of(0, size))
+  }
+
   offsets
 }
 
@@ -57,7 +62,7 @@ fn offsets_in(bytes: [u8]) -> List<Size> {
 pub fn erase<D: PageDisk>(edit device: Device<D>, offset: Size) fails Error {
   page = Page(offset / device.page_size())
   var bytes = read_or_blank(edit device, page)
-  bytes[offset % bytes.size] = 0
+  bytes[offset % bytes.size] ^= 0xff
   device.write_unchecked(page, bytes)
 }
 

@@ -103,6 +103,14 @@ test "an earlier version's store is safe from its former page size, even with a 
 
 test "after any formats, whole or interrupted, only the last store opens" (seed: u16) {
   set_time_limit(120s)
+  follow_drawn_formats(seed)
+}
+
+test "a torn header doesn't bring back one that an interrupted format erased" {
+  follow_drawn_formats(756)
+}
+
+fn follow_drawn_formats(seed: u16) {
   var rng = random.new(seed), file = List.filled(200_000, u8(0))
   for round in 0..4 {
     size = sizes[rng.below(sizes.size)]
