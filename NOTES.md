@@ -4,24 +4,19 @@
 None.
 
 ## Rules that must always hold
-1. Writing to one clone never changes another.
-2. A page is freed exactly when its last reference is gone: never sooner, and none is leaked, even if the power fails partway through a deletion. The one exception is a damaged page, which is kept back then. It's never freed or used again, and it keeps the references that it still held.
+1. Writing to one clone never changes another. Nor does replacing or removing a copied entry change its original, or the reverse.
+2. A page is freed exactly when its last reference is gone: never sooner, and none is leaked, even if the power fails partway through a deletion. The one exception is a damaged page, which is kept back then. It's never freed or used again, it keeps the references that it still held, and it's counted exactly once after any power failure.
 3. Making a clone writes the same few pages, whatever the catalog's size.
 4. After a power failure, I get back all of my last commit, or all of the one that was under way, and never a mixture. That goes for one during `open` too, and `format` counts as a commit. The one exception is an interrupted `format` that changes the page size, which may also leave no store.
-5. A deletion's steps are small, and it can be finished even after a restart or on a full disk.
+5. A deletion's steps are small. It can be finished after a restart, on a full disk or past a damaged page, and never frees a page that another table uses.
 6. The pages that the report lists for a clone are just the ones that deleting it would free.
 7. No bytes on the disk make a call panic or hang, even if their checksums are good.
-8. A damaged page never stops a deletion, and passing it never frees a page that another table uses, even on a full disk or if the power fails.
-9. After any power failure, each page that was kept back is counted exactly once.
-10. I always get my disk back from a failed `open` or `format`.
-11. A merge happens entirely or not at all, even if the disk fills or the power fails, and changes no table but its target.
-12. I'm shown exactly the keys on which two tables differ, however their pages are laid out.
-13. A merge that fails for a missing table, a damaged page, conflicts or a full disk leaves the store usable, with my uncommitted work intact.
-14. A copied entry and its original are independent. Replacing or removing one never changes the other.
-15. A copy that's refused for a missing table, a long key or a full disk has changed nothing.
-16. Opening a disk with the wrong page size never harms its store. It fails with `:not_a_store`, and writes nothing.
-17. One damaged or unreadable page of the store's own records never loses committed work. README.md says when a store that was saved before gains this.
-18. A call that meets a damaged or unreadable page never costs me my uncommitted work. Only a failed disk or a forged page may make me reopen.
+8. I always get my disk back from a failed `open` or `format`.
+9. A merge happens entirely or not at all, even if the disk fills or the power fails, and changes no table but its target.
+10. I'm shown exactly the keys on which two tables differ, however their pages are laid out.
+11. A call that fails for a missing table, a long key, conflicts, a full disk, or a damaged or unreadable page has changed nothing. None of those costs me my uncommitted work, and only a failed disk or a forged page may make me reopen the store.
+12. Opening a disk with the wrong page size never harms its store. It fails with `:not_a_store`, and writes nothing.
+13. One damaged or unreadable page of the store's own records never loses committed work. README.md says when a store that an earlier version saved gains this.
 
 ## Other rules
 - A clone is a table like any other, so it can be cloned, and can outlive its source.
