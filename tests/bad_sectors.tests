@@ -5,15 +5,13 @@ import ../clones { Error, OpenError, SimulatedDisk, Store }
 import ../disk { DiskError, PageDisk, PageSize, unreadable_page }
 import ./audit { record_pages }
 import ./helpers {
-  TestStore, asset, differences, entries, flipped, small_store, store_with_catalog,
+  TestStore, asset, differences, entries, flipped, second_leaf, small_store, store_with_catalog,
 }
 
 fn unreadable(take disk: SimulatedDisk, page: u32) -> SimulatedDisk {
   disk.make_unreadable(page)
   disk
 }
-
-const second_leaf: u32 = 3
 
 fn disk_with_two_tables() -> SimulatedDisk {
   var store = store_with_catalog()

@@ -1,7 +1,10 @@
 import codec
 import ../clones { OpenError, SimulatedDisk, Store }
 import ../disk { PageDisk }
-import ./helpers { add_catalog, asset, entries, restarted, small_store }
+import ./helpers {
+  TestStore, add_catalog, asset, disk_over, entries, restarted, save_to, small_store,
+  store_with_catalog,
+}
 
 test "a restart keeps what was committed, and nothing since" {
   var store = small_store()
@@ -58,13 +61,39 @@ test "a disk has to have a store on it, and a size that the format can use" {
   expect Store.format(SimulatedDisk(580_644, 512)) succeeds
 }
 
-test "the list of roots holds as many tables as the header can point to" {
+fn store_with_most_tables() -> TestStore {
   var store = small_store(40_000)
   store.create("0")
   for number in 1..9144 { store.clone("0", "{number}") }
+  store
+}
+
+test "the list of roots holds as many tables as the header can point to" {
+  var store = store_with_most_tables()
   expect store.clone("0", "one more") fails :too_many_tables
   store.commit()
   expect restarted(store).tables().size == 9144
+}
+
+test "a deleted table counts toward the limit on tables until it's reclaimed" {
+  var store = store_with_most_tables()
+  store.delete("1")
+  store.commit()
+  expect store.clone("0", "one more") fails :too_many_tables
+  expect store.reclaim(1)
+  expect store.clone("0", "one more") succeeds
+}
+
+test "pages that the last commit uses count as free once removed, but need a commit to be reused" {
+  var store = Store.format(SimulatedDisk(200))
+  film = List.filled(408_000, u8(1))
+  store.create("t")
+  store.put("t", "film", film)
+  store.commit()
+  expect store.remove("t", "film") and store.report().free_pages == 191
+  expect store.put("t", "film", film) fails :disk_full
+  store.commit()
+  expect store.put("t", "film", film) succeeds
 }
 
 test "a full disk refuses a write, but can still commit it all and be emptied" {
@@ -160,6 +189,16 @@ test "a store that was copied to a smaller disk is refused" {
   original.read(0, edit bytes)
   smaller.write(0, bytes)
   expect Store.open(smaller) fails OpenError { error: :damaged(99), .. }
+}
+
+test "a store that was copied to a larger disk keeps its number of pages" {
+  var store = store_with_catalog(), file = List.filled(2000 * 4096, u8(0))
+  (original, report) = (entries(edit store, "catalog"), store.report())
+  save_to(edit file, store.close())
+  store = Store.open(disk_over(file, 4096))
+  expect original.size == 1000 and entries(edit store, "catalog") == original
+  expect report.free_pages == 961 and store.report() == report
+  expect store.put("catalog", "film", List.filled(4_000_000, 1)) fails :disk_full
 }
 
 test "a disk that's too small for the header has no store on it" {

@@ -5,7 +5,7 @@ import ../disk { PageDisk }
 import ./audit { Damage, audit }
 import ./helpers {
   Outage, TestStore, add_catalog, asset, damaged, differences, entries, fill, listed, restart,
-  restarted, small_store,
+  restarted, small_store, store_with_catalog,
 }
 import ./model { contents, expect_no_leak, expect_one_of, expect_sound, model_of }
 
@@ -46,6 +46,12 @@ test "a copy needs both of its tables, and a target key that's short enough" {
 
   expect store.copy_entry("catalog", "a", "run", "k".repeat(998))
   expect listed(edit store, "run") == "{"k".repeat(998)}=1"
+}
+
+test "a copy checks its source table, then its target table, and then its target key" {
+  var store = store_with_catalog()
+  expect store.copy_entry("x", "0000", "y", "k".repeat(999)) fails :no_such_table("x")
+  expect store.copy_entry("catalog", "0000", "y", "k".repeat(999)) fails :no_such_table("y")
 }
 
 test "a full disk refuses a copy, unless it's onto itself or from a missing key" {

@@ -3,7 +3,9 @@
 import ../clones { SimulatedDisk, Store, cut_power_after }
 import ../disk { PageDisk }
 import ./audit { Damage, audit }
-import ./helpers { Outage, TestStore, damaged, entries, restart, restarted }
+import ./helpers {
+  Outage, TestStore, damaged, entries, restart, restarted, second_leaf, store_with_catalog,
+}
 import ./model { Model, expect_sound }
 
 fn new_store() -> TestStore { Store.format(SimulatedDisk(200)) }
@@ -320,4 +322,25 @@ test "a removal that needs a damaged neighbor changes nothing, and the rest can 
   for number in 0..34 {
     expect (store.get("t", number.zero_pad(4)) is none) == (number < 25)
   }
+}
+
+test "a removal needs a neighbor only once its leaf would be under a quarter full" {
+  // With 93 bytes, removing 0024 would leave the leaf one byte short of a quarter.
+  (value_size, removable) = each((93, 24), (94, 25))
+  var store = store_with_catalog()
+  store.put("catalog", "0033", List.filled(value_size, 1))
+  store = damaged(store, [second_leaf])
+  for number in 0..removable { expect store.remove("catalog", number.zero_pad(4)) }
+  expect store.remove("catalog", removable.zero_pad(4)) fails :damaged(page) and page == second_leaf
+  expect store.commit() succeeds
+  expect restarted(store).size("catalog") == 1000 - removable
+}
+
+test "formatting forgets the pages that were kept back" {
+  var store = damaged(store_with_catalog(), [second_leaf])
+  finish_deletion(edit store, "catalog")
+  expect store.report().damaged_pages == 1
+  store = Store.format(store.close())
+  report = store.report()
+  expect (report.damaged_pages, report.ledger_pages, report.free_pages) == (0, 2, 998)
 }

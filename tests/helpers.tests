@@ -85,6 +85,9 @@ pub fn store_with_catalog() -> TestStore {
   store
 }
 
+// That catalog's leaf with the keys 0034 to 0067.
+pub const second_leaf: u32 = 3
+
 // Adds entries to a new table until this many pages are free, or else until it's refused.
 pub fn fill(edit store: TestStore, free_pages: Int = 0) {
   store.create("filler")

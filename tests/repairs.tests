@@ -50,6 +50,17 @@ test "damage that's found in the source's value still fails the merge" {
   expect store.get("films", "film") == film(0) and store.commit() succeeds
 }
 
+test "a merge brings over damage that lies past the first difference, and a copy can undo that" {
+  var store = store_with_film().0, edited = film(0)
+  edited[0] ^= 1
+  store.put("run", "film", edited)
+  fifth = store.own_pages("run")[4]
+  store = damaged(store, [fifth])
+  expect store.merge("base", "run", "films") == Merged { changed: 1 }
+  expect store.get("films", "film") fails :damaged(page) and page == fifth
+  expect store.copy_entry("base", "film", "films", "film") and store.get("films", "film") == film(0)
+}
+
 // Each is stored once, and tables that have the same one share it.
 table Version | byte: u8 | is_damaged: Bool {
   missing     | 0        | false

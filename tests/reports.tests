@@ -1,5 +1,5 @@
 import ../clones { Report }
-import ./helpers { add_catalog, asset, restarted, small_store }
+import ./helpers { add_catalog, asset, differences, restarted, small_store, store_with_catalog }
 
 test "a new clone holds nothing alone, and then just the path that it wrote to" {
   var store = small_store()
@@ -14,6 +14,16 @@ test "a new clone holds nothing alone, and then just the path that it wrote to" 
   expect store.own_pages("run").size == 3 and store.own_pages("catalog").size == 3
   expect store.own_pages("catalog").all(page => pages.has(page))
   expect not store.own_pages("run").any(page => pages.has(page))
+}
+
+test "putting the value that a key already has still copies its path" {
+  var store = store_with_catalog()
+  store.clone("catalog", "run")
+  store.put("run", "0500", [1; 100])
+  expect differences(edit store, "catalog", "run").is_empty()
+  report = store.report()
+  expect report.tables.map(holding => holding.own_pages.size) == [2, 2]
+    and report.shared_pages == 29
 }
 
 test "removing a key that isn't there copies nothing" {
