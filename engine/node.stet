@@ -71,9 +71,6 @@ internal fn size_of(cells: [[u8]]) -> Int { cells.sum(cell => cell.size + slot_s
 // How much a node of this size can hold.
 internal fn capacity(body_size: Size) -> Int { body_size - header_size }
 
-// A node that holds less than this is joined with a neighbor, or takes some of its cells.
-internal fn min_used_size(body_size: Size) -> Int { capacity(body_size) / 4 }
-
 // The most that a cell's key and payload can add up to. Four such cells fit in a node, so both
 // halves of a split always fit, and neither is empty.
 internal fn max_cell_content(body_size: Size) -> Int {
@@ -178,7 +175,7 @@ inline fn Node.key_at(self, index: Int) -> [u8] { key_of(@body[@offset(index)..]
 
 internal fn Node.used_size(self) -> Int { @count() * slot_size + @cells_size() }
 
-internal fn Node.is_sparse(self) -> Bool { @used_size() < min_used_size(@body.size) }
+internal fn Node.size_of_cell(self, index: Int) -> Int { size_of([@cell(index)]) }
 
 internal inline fn Node.cell(self, index: Int) -> [u8] {
   rest = @body[@offset(index)..]

@@ -106,8 +106,7 @@ pub fn Path.pin<D: PageDisk>(self, edit pool: Pool<D>) fails Error {
   for step in @steps[..@height] { pool.pin(step.page) }
 }
 
-// The same for a removal, which also needs a neighbor of each node that it leaves sparse. This has
-// to foresee just what Tree.remove and Tree.rebalance will decide.
+// The same for a removal, which also needs a neighbor of each node that it leaves sparse.
 pub fn Path.pin_for_removal<D: PageDisk>(self, edit pool: Pool<D>) fails Error {
   require @is_found
   claim identical(pool.space, old pool.space)
@@ -115,25 +114,35 @@ pub fn Path.pin_for_removal<D: PageDisk>(self, edit pool: Pool<D>) fails Error {
   @pin(edit pool)
   var lost_cell = Size(@steps[@height - 1].index)
   for depth in reverse 1..@height {
-    size = pool.read(
-      @steps[depth].page,
-      found => found.used_size() - node.size_of([found.cell(lost_cell)]),
-    )
-    if size >= node.min_used_size(pool.device.body_size) { return }
+    size = pool.read(@steps[depth].page, found => found.used_size() - found.size_of_cell(lost_cell))
+    if not is_sparse(size, pool.device.body_size) { return }
 
     parent = @steps[depth - 1]
     neighbor = child_of(edit pool, parent.page, parent.neighbor_index())
     pool.pin(neighbor)
-
-    // The parent loses the cell between the two, if they fit in one page.
+    neighbor_size = pool.read(neighbor, found => found.used_size())
+    if not @can_join(edit pool, depth, size + neighbor_size) { return }
     lost_cell = parent.left_index()
-    var joined_size = size + pool.read(neighbor, found => found.used_size())
-    if depth < @height - 1 {
-      joined_size += pool.read(parent.page, found => node.size_of([found.cell(lost_cell)]))
-    }
-
-    if joined_size > node.capacity(pool.device.body_size) { return }
   }
+}
+
+// A removal has the next two rules. It asks them once to pin its pages, and again as it changes
+// them, so it mustn't decide anything by other means.
+
+// Whether a node that holds this much has to join a neighbor, or take some of its cells.
+fn is_sparse(used_size: Int, body_size: Size) -> Bool { used_size < node.capacity(body_size) / 4 }
+
+// Whether the node at this depth and its neighbor, which hold this much in all, fit in one page.
+// Two branches would also take in their parent's cell between them.
+fn Path.can_join<D: PageDisk>(self, edit pool: Pool<D>, depth: Size, used_size: Int) -> Bool
+    fails Error {
+  var joined_size = used_size
+  if depth < @height - 1 {
+    parent = @steps[depth - 1]
+    joined_size += pool.read(parent.page, found => found.size_of_cell(parent.left_index()))
+  }
+
+  joined_size <= node.capacity(pool.device.body_size)
 }
 
 // Sets the value of the key that the path was found for.
@@ -171,7 +180,8 @@ pub fn Tree.remove<D: PageDisk>(edit self, edit pool: Pool<D>, edit path: Path) 
   remove_entry(edit pool, leaf)
   @size -= 1
   for depth in reverse 1..path.height {
-    if not pool.read(path.steps[depth].page, found => found.is_sparse()) { return }
+    size = pool.read(path.steps[depth].page, found => found.used_size())
+    if not is_sparse(size, pool.device.body_size) { return }
     if not @rebalance(edit pool, path, depth) { return }
   }
 
@@ -296,7 +306,7 @@ fn Tree.insert<D: PageDisk>(
   @root = new_root
 }
 
-// Merges a node on a private path with a neighbor and returns true, or, if that would be too much
+// Joins a node on a private path with a neighbor and returns true, or, if that would be too much
 // for one page, shares out their cells evenly.
 fn Tree.rebalance<D: PageDisk>(edit self, edit pool: Pool<D>, path: Path, depth: Size) -> Bool
     fails Error {
@@ -320,9 +330,10 @@ fn Tree.rebalance<D: PageDisk>(edit self, edit pool: Pool<D>, path: Path, depth:
   var cells = left_node.cells()
   if kind is :branch { cells.push(bridge) }
   cells.append(right_node.cells())
-  node.remove(edit pool.change(parent), left_index)
 
-  if node.size_of(cells) <= node.capacity(pool.device.body_size) {
+  can_join = path.can_join(edit pool, depth, left_node.used_size() + right_node.used_size())
+  node.remove(edit pool.change(parent), left_index)
+  if can_join {
     node.build(edit pool.change(left), kind, left_node.link(), cells)
     pool.free(right)
     return true

@@ -1,4 +1,5 @@
 import bitset { BitSet }
+import random
 import ../disk { SimulatedDisk }
 import ./device { Device }
 import ./header { Header }
@@ -8,8 +9,8 @@ import ./space { Space }
 type TestPool = Pool<SimulatedDisk>
 
 // Small pages make a tall tree out of few keys.
-fn small_pool() -> TestPool {
-  Pool(Device(SimulatedDisk(9999, 512)), Space(9999, 127, [0, 0], BitSet.of([0, 1])), 16)
+fn small_pool(cache_pages: Int = 16) -> TestPool {
+  Pool(Device(SimulatedDisk(9999, 512)), Space(9999, 127, [0, 0], BitSet.of([0, 1])), cache_pages)
 }
 
 fn commit(edit pool: TestPool) { pool.commit(Header { page_count: 9999 }) }
@@ -138,6 +139,38 @@ test "removing every key, in any order, shrinks a tree to one page" {
   }
 
   expect tree.size == 0 and tree.values(edit pool).is_empty() and pool.space.held_pages == 1
+}
+
+test "a sparse leaf joins its neighbor only if the two fit in one page" {
+  var pool = small_pool()
+  var tree = Tree(edit pool)
+
+  // An entry takes 84 bytes and its value, and a leaf holds 496. The second leaf starts at 4.
+  for number in 0..8 { tree.set(edit pool, number, "") }
+  (excess, pages) = each((0, 1), (1, 3))
+  tree.set(edit pool, 6, "v".repeat(38))
+  tree.set(edit pool, 7, "v".repeat(38 + excess))
+  for number in 0..3 { tree.unset(edit pool, number) }
+  expect pool.space.held_pages == pages
+}
+
+test "a removal reads nothing once its pages are pinned" (seed: u16) {
+  var rng = random.new(seed), pool = small_pool(cache_pages: 1)
+  var tree = Tree(edit pool)
+  var keys = List.filled_by(300, number => "{"k".repeat(rng.below(90))}{number}")
+  for name in keys {
+    var path = tree.find(edit pool, name)
+    tree.put(edit pool, edit path, name, "")
+  }
+
+  rng.shuffle(edit keys)
+  for name in keys {
+    var path = tree.find(edit pool, name)
+    path.pin_for_removal(edit pool)
+    reads = pool.device.disk.reads
+    tree.remove(edit pool, edit path)
+    expect pool.device.disk.reads == reads
+  }
 }
 
 test "emptying a clone leaves its source whole, and the only holder of its pages" {
