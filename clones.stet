@@ -16,7 +16,7 @@ import ./engine/pool { Pool }
 import ./engine/release
 import ./engine/report
 import ./engine/roots { Roots, Slot }
-import ./engine/tree { Tree }
+import ./engine/tree { Path, Tree }
 import ./engine/values
 import ./engine/visits { Visits }
 
@@ -203,17 +203,9 @@ pub fn Store.put(edit self, name: Str, key: [u8], value: [u8]) fails Error {
 
   slot = @slot(name)
   @check_key(key)
-  var changed = @roots.tree(slot)
-  var path = changed.find(edit @pool, key)
+  var path = @roots.tree(slot).find(edit @pool, key)
   overflow_pages = values.overflow_pages(@pool.device.body_size, key, value)
-  @check_room(path.max_new_pages() + overflow_pages + @removal_reserve())
-  path.pin(edit @pool)
-
-  @is_mid_change = true
-  changed.put(edit @pool, edit path, key, value)
-  @roots.set_tree(slot, changed)
-  @pool.unpin_all()
-  @is_mid_change = false
+  @change_entry(slot, edit path, :put(key, value), extra_room: overflow_pages + @removal_reserve())
 }
 
 // Gives the target key the source key's value, as a put would, and returns true. If the source key
@@ -250,17 +242,8 @@ pub fn Store.copy_entry(
     return true
   }
 
-  var changed = @roots.tree(slot)
-  var path = changed.find(edit @pool, target_key)
-  @check_room(path.max_new_pages() + @removal_reserve())
-  path.pin(edit @pool)
-  @pool.add_reference(chain)
-
-  @is_mid_change = true
-  changed.put_cell(edit @pool, edit path, cell)
-  @roots.set_tree(slot, changed)
-  @pool.unpin_all()
-  @is_mid_change = false
+  var path = @roots.tree(slot).find(edit @pool, target_key)
+  @change_entry(slot, edit path, :share(cell, chain), extra_room: @removal_reserve())
   true
 }
 
@@ -268,18 +251,44 @@ pub fn Store.copy_entry(
 // it needs a neighboring page too, and fails if that's damaged.
 pub fn Store.remove(edit self, name: Str, key: [u8]) -> ignorable Bool fails Error {
   slot = @slot(name)
-  var changed = @roots.tree(slot)
-  var path = changed.find(edit @pool, key)
+  var path = @roots.tree(slot).find(edit @pool, key)
   if not path.is_found { return false }
-  @check_room(path.max_new_pages())
-  path.pin_for_removal(edit @pool)
+  @change_entry(slot, edit path, :remove, extra_room: 0)
+  true
+}
+
+type EntryChange =
+  | put([u8], [u8])       // With the key and the value.
+  | share(List<u8>, u32)  // With a cell, and the first page of the large value that it points to.
+  | remove
+
+// Changes the entry that a path was found for, if there's room for the path's new pages and
+// `extra_room` more.
+//
+// A tree that's half changed can't be put back, so whatever may refuse the change or find damage
+// has to come before is_mid_change is set.
+inline fn Store.change_entry(
+  edit self,
+  slot: Slot,
+  edit path: Path,
+  take change: EntryChange,
+  extra_room: Int,
+) fails Error {
+  @check_room(path.max_new_pages() + extra_room)
+  if change is :remove { path.pin_for_removal(edit @pool) } else { path.pin(edit @pool) }
+  if change is :share(_, chain) { @pool.add_reference(chain) }
 
   @is_mid_change = true
-  changed.remove(edit @pool, edit path)
+  var changed = @roots.tree(slot)
+  match take change {
+    :put(key, value) => changed.put(edit @pool, edit path, key, value)
+    :share(cell, _) => changed.put_cell(edit @pool, edit path, cell)
+    :remove => changed.remove(edit @pool, edit path)
+  }
+
   @roots.set_tree(slot, changed)
   @pool.unpin_all()
   @is_mid_change = false
-  true
 }
 
 // Comparing and merging tables

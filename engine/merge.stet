@@ -84,6 +84,9 @@ pub fn plan<D: PageDisk>(
 
 // Returns a clone of the target with these changes, which can take up to `room` more pages. If it
 // fails, it leaves references behind, so it has to be called in a trial.
+//
+// Unlike a put, it pins nothing. Damage may stop it halfway through a split, since undoing the
+// trial throws the whole clone away.
 pub fn changed_clone<D: PageDisk>(
   edit pool: Pool<D>,
   target: Tree,

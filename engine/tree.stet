@@ -102,6 +102,7 @@ pub fn Path.pin<D: PageDisk>(self, edit pool: Pool<D>) fails Error {
   claim if fails { fails :damaged(_) | :disk_failed(_) }
   claim identical(pool.space, old pool.space)
 
+  // An earlier change that found damage before it began has left its pins behind.
   pool.unpin_all()
   for step in @steps[..@height] { pool.pin(step.page) }
 }

@@ -36,6 +36,8 @@ pub fn store<D: PageDisk>(edit pool: Pool<D>, key: [u8], value: [u8]) -> List<u8
   while not rest.is_empty() {
     piece = rest.first_items(node.capacity(body_size))
     rest = rest[piece.size..]
+
+    // The next page could push this one out of the cache, and reading it back could find damage.
     pool.pin(page)
     next = if rest.is_empty() { 0 } else { pool.allocate() }
     node.build_overflow(edit pool.change(page), piece, next)
