@@ -238,7 +238,7 @@ pub fn Store.copy_entry(
   // The two keys may differ in size, so the value may be large beside just one of them.
   (cell, chain) = values.shared_cell(@pool.device.body_size, original, target_key) else {
     var seen = Visits()
-    @put(target, target_key, values.value_of(edit @pool, edit seen, original))
+    @put(target, target_key, values.stored_in(original).load(edit @pool, edit seen))
     return true
   }
 

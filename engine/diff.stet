@@ -47,7 +47,7 @@ pub fn list<D: PageDisk, E>(
 
 fn value_of<D: PageDisk>(edit pool: Pool<D>, edit seen: Visits, cell: [u8]?) -> List<u8>?
     fails Error {
-  values.value_of(edit pool, edit seen, try cell)
+  values.stored_in(try cell).load(edit pool, edit seen)
 }
 
 // It's good until either tree changes.

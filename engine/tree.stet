@@ -81,14 +81,9 @@ pub fn max_new_pages_on_disk(page_count: u32) -> Int { 2 * Int(page_count.bit_wi
 pub fn Path.value<D: PageDisk>(self, edit pool: Pool<D>) -> List<u8>? fails Error {
   if not @is_found { return none }
   leaf = @steps[@height - 1]
-  (payload, is_large) = pool.read(leaf.page, found => {
-    cell = found.cell(leaf.index)
-    (copy node.payload_of(cell), node.pointer_of(cell) is not none)
-  })
-
-  if not is_large { return payload }
+  stored = pool.read(leaf.page, found => values.stored_in(found.cell(leaf.index)))
   var seen = Visits()
-  values.load(edit pool, edit seen, payload)
+  stored.load(edit pool, edit seen)
 }
 
 pub fn Path.cell<D: PageDisk>(self, edit pool: Pool<D>) -> List<u8>? fails Error {
@@ -212,7 +207,7 @@ pub fn Path.scan<D: PageDisk, E>(
       wants_more = if node.pointer_of(cell) is none {
         visit(node.key_of(cell), node.payload_of(cell))
       } else {
-        visit(node.key_of(cell), values.load(edit pool, edit seen, node.payload_of(cell)))
+        visit(node.key_of(cell), values.stored_in(cell).load(edit pool, edit seen))
       }
 
       if not wants_more { return }

@@ -12,6 +12,14 @@ import ./release { release_now }
 import ./space { Page }
 import ./visits { Visits }
 
+// Where a large value is. Its size comes from the disk, so it may be absurd.
+type Chain { first: Page, size: u64 }
+
+// Returns none if the cell's value is small.
+inline fn chain_of(cell: [u8]) -> Chain? {
+  Chain { first: try node.pointer_of(cell), size: node.payload_of(cell).load_le64(4) }
+}
+
 pub fn max_key_size(body_size: Size) -> Int { node.max_key_size(body_size) }
 
 fn is_small(body_size: Size, key: [u8], value_size: u64) -> Bool {
@@ -53,32 +61,34 @@ pub fn store<D: PageDisk>(edit pool: Pool<D>, key: [u8], value: [u8]) -> List<u8
 pub fn shared_cell(body_size: Size, cell: [u8], key: [u8]) -> (List<u8>, Page)? {
   require key.size <= max_key_size(body_size)
 
-  first = try node.pointer_of(cell)
-  payload = node.payload_of(cell)
-  if is_small(body_size, key, payload.load_le64(4)) { return none }
-  (node.new_cell(key, payload, true), first)
+  chain = try chain_of(cell)
+  if is_small(body_size, key, chain.size) { return none }
+  (node.new_cell(key, node.payload_of(cell), true), chain.first)
 }
 
-pub fn value_of<D: PageDisk>(edit pool: Pool<D>, edit seen: Visits, cell: [u8]) -> List<u8>
-    fails Error {
-  payload = node.payload_of(cell)
-  if node.pointer_of(cell) is none { payload } else { load(edit pool, edit seen, payload) }
+// What a leaf has of a value. It stays good after the leaf has left the cache.
+pub type Stored = small(List<u8>) | large(Chain)
+
+pub inline fn stored_in(cell: [u8]) -> Stored {
+  if chain_of(cell) is some(chain) { :large(chain) } else { :small(node.payload_of(cell)) }
 }
 
-// Reads a large value, given its cell's payload.
-pub fn load<D: PageDisk>(edit pool: Pool<D>, edit seen: Visits, payload: [u8]) -> List<u8>
+// Returns the whole value.
+pub inline fn Stored.load<D: PageDisk>(take self, edit pool: Pool<D>, edit seen: Visits) -> List<u8>
     fails Error {
-  var page = payload.load_le32(0)
-  size = Size.of(payload.load_le64(4)) else fail Error.damaged(page)
-  var value = List<u8>(), afresh = Visits()
+  match take self {
+    :small(value) => value
+    :large(chain) => chain.load(edit pool, edit seen)
+  }
+}
+
+fn Chain.load<D: PageDisk>(self, edit pool: Pool<D>, edit seen: Visits) -> List<u8> fails Error {
+  size = Size.of(@size) else fail Error.damaged(@first)
+  var value = List<u8>(), page = @first, afresh = Visits()
   edit visits = if seen.comes_back_to(page, pool.space.count(page)) { afresh } else { seen }
   while value.size < size {
     visits.add(page)
-    page = pool.read(page, found => {
-      if found.kind() is not :overflow { fail Error.damaged(page) }
-      value.extend(found.overflow_piece().first_items(size - value.size))
-      found.link()
-    })
+    page = read_piece(edit pool, page, size - value.size, edit value)
   }
 
   value
@@ -108,12 +118,13 @@ pub fn are_equal<D: PageDisk>(
   edit visits = if seen.comes_back_to(a_page, pool.space.count(a_page)) { afresh } else { seen }
   while left > 0 {
     visits.add(a_page)
-    b_piece = next_piece(edit pool, edit b_page, left) catch :damaged(page) {
+    var a_piece = List<u8>(), b_piece = List<u8>()
+    b_page = read_piece(edit pool, b_page, left, edit b_piece) catch :damaged(page) {
       if needs_b { fail Error.damaged(page) }
       return false
     }
 
-    a_piece = next_piece(edit pool, edit a_page, left) catch :damaged(_) { return false }
+    a_page = read_piece(edit pool, a_page, left, edit a_piece) catch :damaged(_) { return false }
     if a_piece != b_piece { return false }
     left -= a_piece.size
   }
@@ -121,16 +132,18 @@ pub fn are_equal<D: PageDisk>(
   true
 }
 
-// Returns up to `limit` bytes from a chain's page, and moves on to the next page.
-fn next_piece<D: PageDisk>(edit pool: Pool<D>, edit page: Page, limit: Size) -> List<u8>
-    fails Error {
-  (piece, next) = pool.read(page, found => {
+// Adds up to `limit` bytes from a chain's page to `out`, and returns the next page.
+inline fn read_piece<D: PageDisk>(
+  edit pool: Pool<D>,
+  page: Page,
+  limit: Size,
+  edit out: List<u8>,
+) -> Page fails Error {
+  pool.read(page, found => {
     if found.kind() is not :overflow { fail Error.damaged(page) }
-    (copy found.overflow_piece().first_items(limit), found.link())
+    out.extend(found.overflow_piece().first_items(limit))
+    found.link()
   })
-
-  page = next
-  piece
 }
 
 // Gives up a reference to a chain, and frees all of it at once if that was the last, or as much
