@@ -53,21 +53,23 @@ pub fn plan<D: PageDisk>(
 
   var walk = Walk(base, source, first: []), planned = Plan {}
 
-  // Each of the three comparisons may read a large value once.
-  var seen = (Visits(), Visits(), Visits())
+  // Each of the three comparisons may read a large value once, so each has its own visits.
+  var source_and_base = Visits(), source_and_target = Visits(), base_and_target = Visits()
   while walk.next(edit pool) is some(found) {
-    original = found.old_cell
-    wanted = found.new_cell
-    if values.are_equal(edit pool, edit seen.0, original, wanted, needs_b: true) { continue }
-    current = target.find(edit pool, found.key).cell(edit pool)
-    if values.are_equal(edit pool, edit seen.1, current, wanted, needs_b: true) { continue }
-    if not values.are_equal(edit pool, edit seen.2, current, original, needs_b: false) {
+    in_base = found.old_cell
+    in_source = found.new_cell
+    if source_agrees(edit pool, edit source_and_base, in_source, in_base) { continue }
+    in_target = target.find(edit pool, found.key).cell(edit pool)
+    if source_agrees(edit pool, edit source_and_target, in_source, in_target) { continue }
+
+    // Damage to either of these two values makes a conflict, and doesn't fail the merge.
+    if values.compare(edit pool, edit base_and_target, in_base, in_target) is not :equal {
       planned.outcome.conflicts.push(found.key)
       if on_conflict is not :take_source { continue }
     }
 
-    if wanted is some(cell) {
-      if current is none { planned.outcome.added += 1 } else { planned.outcome.changed += 1 }
+    if in_source is some(cell) {
+      if in_target is none { planned.outcome.added += 1 } else { planned.outcome.changed += 1 }
       planned.changes.push(:put(cell))
     } else {
       planned.outcome.removed += 1
@@ -80,6 +82,21 @@ pub fn plan<D: PageDisk>(
   }
 
   planned
+}
+
+// Whether the source has the same value as the base or the target. Damage to the source's fails the
+// merge. Damage to the other's counts as a difference, so that a repair can be merged over it.
+fn source_agrees<D: PageDisk>(
+  edit pool: Pool<D>,
+  edit seen: Visits,
+  in_source: [u8]?,
+  in_other: [u8]?,
+) -> Bool fails Error {
+  match values.compare(edit pool, edit seen, first: in_source, second: in_other) {
+    :equal => true
+    :first_damaged(page) => fail Error.damaged(page)
+    :different | :second_damaged => false
+  }
 }
 
 // Returns a clone of the target with these changes, which can take up to `room` more pages. If it

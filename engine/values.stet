@@ -13,11 +13,11 @@ import ./space { Page }
 import ./visits { Visits }
 
 // Where a large value is. Its size comes from the disk, so it may be absurd.
-type Chain { first: Page, size: u64 }
+type Chain { start: Page, size: u64 }
 
 // Returns none if the cell's value is small.
 inline fn chain_of(cell: [u8]) -> Chain? {
-  Chain { first: try node.pointer_of(cell), size: node.payload_of(cell).load_le64(4) }
+  Chain { start: try node.pointer_of(cell), size: node.payload_of(cell).load_le64(4) }
 }
 
 pub fn max_key_size(body_size: Size) -> Int { node.max_key_size(body_size) }
@@ -63,7 +63,7 @@ pub fn shared_cell(body_size: Size, cell: [u8], key: [u8]) -> (List<u8>, Page)? 
 
   chain = try chain_of(cell)
   if is_small(body_size, key, chain.size) { return none }
-  (node.new_cell(key, node.payload_of(cell), true), chain.first)
+  (node.new_cell(key, node.payload_of(cell), true), chain.start)
 }
 
 // What a leaf has of a value. It stays good after the leaf has left the cache.
@@ -83,8 +83,8 @@ pub inline fn Stored.load<D: PageDisk>(take self, edit pool: Pool<D>, edit seen:
 }
 
 fn Chain.load<D: PageDisk>(self, edit pool: Pool<D>, edit seen: Visits) -> List<u8> fails Error {
-  size = Size.of(@size) else fail Error.damaged(@first)
-  var value = List<u8>(), page = @first, afresh = Visits()
+  size = Size.of(@size) else fail Error.damaged(@start)
+  var value = List<u8>(), page = @start, afresh = Visits()
   edit visits = if seen.comes_back_to(page, pool.space.count(page)) { afresh } else { seen }
   while value.size < size {
     visits.add(page)
@@ -94,42 +94,50 @@ fn Chain.load<D: PageDisk>(self, edit pool: Pool<D>, edit seen: Visits) -> List<
   value
 }
 
-// Whether two cells with the same key have the same value, or are both missing. It reads large
-// values only if they have the same size and aren't shared, and then only until they differ.
+pub type Comparison = equal | different | first_damaged(Page) | second_damaged
+
+// Compares the values of two cells with the same key, where two that are missing are equal.
 //
-// A value that it finds damaged counts as different, unless that's b and `needs_b`, when it fails.
-pub fn are_equal<D: PageDisk>(
+// It reads large values only if they have the same size and aren't shared. It then reads a page of
+// the first and a page of the second in turn, and stops at any difference or damage. Noting the
+// second's pages in `seen` is enough to end both walks.
+pub fn compare<D: PageDisk>(
   edit pool: Pool<D>,
   edit seen: Visits,
-  a: [u8]?,
-  b: [u8]?,
-  needs_b: Bool,
-) -> Bool fails Error {
-  if a == b { return true }
+  first: [u8]?,
+  second: [u8]?,
+) -> Comparison fails Error {
+  if first == second { return :equal }
 
   // A key's value is small or large by its size alone, so one of each can't be equal.
-  (a_cell, b_cell) = (a else return false, b else return false)
-  var a_page = node.pointer_of(a_cell) else return false
-  var b_page = node.pointer_of(b_cell) else return false
-  size = node.payload_of(a_cell).load_le64(4)
-  if size != node.payload_of(b_cell).load_le64(4) { return false }
+  first_chain = chain_of(first else return :different) else return :different
+  second_chain = chain_of(second else return :different) else return :different
+  if first_chain.size != second_chain.size { return :different }
 
-  var left = Size.of(size) else fail Error.damaged(a_page), afresh = Visits()
-  edit visits = if seen.comes_back_to(a_page, pool.space.count(a_page)) { afresh } else { seen }
-  while left > 0 {
-    visits.add(a_page)
-    var a_piece = List<u8>(), b_piece = List<u8>()
-    b_page = read_piece(edit pool, b_page, left, edit b_piece) catch :damaged(page) {
-      if needs_b { fail Error.damaged(page) }
-      return false
-    }
-
-    a_page = read_piece(edit pool, a_page, left, edit a_piece) catch :damaged(_) { return false }
-    if a_piece != b_piece { return false }
-    left -= a_piece.size
+  var first_at = first_chain.start, second_at = second_chain.start
+  var left = Size.of(second_chain.size) else fail Error.damaged(second_at), afresh = Visits()
+  edit visits = if seen.comes_back_to(second_at, pool.space.count(second_at)) {
+    afresh
+  } else {
+    seen
   }
 
-  true
+  while left > 0 {
+    visits.add(second_at)
+    var first_piece = List<u8>(), second_piece = List<u8>()
+    first_at = read_piece(edit pool, first_at, left, edit first_piece) catch :damaged(page) {
+      return :first_damaged(page)
+    }
+
+    second_at = read_piece(edit pool, second_at, left, edit second_piece) catch :damaged(_) {
+      return :second_damaged
+    }
+
+    if first_piece != second_piece { return :different }
+    left -= first_piece.size
+  }
+
+  :equal
 }
 
 // Adds up to `limit` bytes from a chain's page to `out`, and returns the next page.

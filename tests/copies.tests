@@ -135,7 +135,7 @@ test "a table whose entries share a large value can be scanned, compared and mer
   expect differences(edit store, "t", "twin").is_empty()
   expect differences(edit store, "twin", "t").is_empty()
 
-  // Each of these has the shared value on the left of another of a merge's three comparisons.
+  // Each of these has the shared value second in another of a merge's three comparisons.
   expect store.merge("t", "twin", "empty") == Merged {}
   expect store.merge("empty", "twin", "t") == Merged {}
   expect store.merge("twin", "empty", "t") == Merged { removed: 3 }
