@@ -60,10 +60,7 @@ pub fn format<D: PageDisk>(edit device: Device<D>) -> Loaded fails Error {
 
   // That header is replaced as a commit would replace it. Any other has to be erased.
   first_page = if has_store { header_pages.size } else { 0 }
-  for offset in former_headers.find(edit device, page_count, page => page >= first_page) {
-    former_headers.erase(edit device, offset)
-    device.sync()
-  }
+  former_headers.erase_all(edit device, page_count, page => page >= first_page, syncs_each: true)
 
   Header { page_count }.write(edit device)
   var empty = load(edit device)

@@ -280,14 +280,16 @@ pub fn Pool.retire_from_ledger(edit self, page: Page) {
 }
 
 // A header of another page size can only have lasted in pages that this store has never written.
+// The store's own header hides them all meanwhile, so they can wait for the commit's sync.
 pub fn Pool.erase_former_headers(edit self) fails Error {
   claim @only_saved_records(old self)
 
-  for offset in former_headers.find(edit @device, @space.capacity, page => @space.is_free(page)) {
-    if @space.is_free(Page(offset / @device.page_size())) {
-      former_headers.erase(edit @device, offset)
-    }
-  }
+  former_headers.erase_all(
+    edit @device,
+    @space.capacity,
+    page => @space.is_free(page),
+    syncs_each: false,
+  )
 }
 
 // Makes all that has changed durable, and only then the header that points to it.
