@@ -6,6 +6,7 @@
 pub module
 
 import ./disk { PageDisk }
+import ./engine/budget
 import ./engine/cache
 import ./engine/device { Device, Operation }
 import ./engine/diff
@@ -415,7 +416,7 @@ fn Store.check_new_table(self, name: Str, new_pages: Int) fails Error {
   @check_whole()
   if name.size > max_name_size { fail :name_too_long(max_name_size) }
   if @roots.find(name) is not none { fail :name_taken(name) }
-  if @roots.block_count(1) > ledger.max_blocks(@pool.device.body_size) { fail :too_many_tables }
+  if @roots.block_count(1) > budget.max_blocks(@pool.device.body_size) { fail :too_many_tables }
   @check_room(new_pages + @removal_reserve(), new_tables: 1)
 }
 

@@ -5,6 +5,8 @@
 
 import bitset { BitSet }
 import ../disk { PageDisk }
+import ./budget { max_page_count, parity_reserve, records_reserve }
+import ./counts { counts_per_block, read_counts, write_counts }
 import ./device { Device }
 import ./errors { Error }
 import ./former_headers
@@ -26,20 +28,8 @@ pub type Ledger {
   may_have_former_headers: Bool,
 }
 
-// During a commit, the old parity pages and the new ones are both on the disk.
-const parity_reserve = 2 * group_count
-
 // What the last commit recorded.
 pub data Loaded { space: Space, roots: Roots, ledger: Ledger }
-
-fn counts_per_block(body_size: Size) -> Int { body_size / 4 }
-
-// The most blocks that a shelf can have, which is all that the header can point to.
-pub fn max_blocks(body_size: Size) -> Int {
-  max_directories(body_size) * blocks_per_directory(body_size)
-}
-
-fn max_page_count(body_size: Size) -> Int { max_blocks(body_size) * counts_per_block(body_size) }
 
 // Commits an empty store.
 pub fn format<D: PageDisk>(edit device: Device<D>) -> Loaded fails Error {
@@ -50,9 +40,10 @@ pub fn format<D: PageDisk>(edit device: Device<D>) -> Loaded fails Error {
   page_count = device.disk.page_count()
   limit = max_page_count(device.body_size)
   if page_count > limit { fail Error.disk_too_large(limit) }
-  if page_count < header_pages.size + reserve(page_count, 0, device.body_size) {
-    fail Error.disk_full
-  }
+
+  // This leaves out parity_reserve, since an empty store can commit without parity. A disk that has
+  // no room for that refuses every table, and so never has anything to protect.
+  if page_count < records_reserve(page_count, 0, device.body_size) { fail Error.disk_full }
 
   // An old store may have just one good copy of its header, which a power failure could now tear.
   var has_store = true
@@ -234,35 +225,6 @@ fn in_order(blocks: BitSet) -> List<Size> {
   blocks.list()
 }
 
-fn write_counts(pages: Space, block: Size, edit body: [u8]) {
-  require 4 * pages.block_size <= body.size, block <= pages.capacity
-  claim never panics
-  claim every index in 0..pages.block_size {
-    page = block * pages.block_size + index
-    number = body.load_le32(4 * index)
-    if page <= u32.max_value() { pages.is_saved_as(u32(page), number) } else { number == 0 }
-  }
-
-  // The last block of the largest disk runs past the highest page number.
-  for index in 0..pages.block_size {
-    page = Page.of(block * pages.block_size + index)
-    body.store_le32(4 * index, page.map(number => pages.saved_count(number)) else 0)
-  }
-}
-
-// Blocks come in order, and one that's missing is all zeros.
-fn read_counts(edit counts: List<u32>, block: Size, body: [u8]) {
-  require counts.size <= block * counts_per_block(body.size)
-  spec first = block * (body.size / 4)
-  claim counts.size == first + body.size / 4 and (old counts).is_prefix_of(counts)
-  claim every page in old counts.size..first { counts[page] == 0 }
-  claim every index in 0..body.size / 4 { counts[first + index] == body.load_le32(4 * index) }
-
-  block_size = counts_per_block(body.size)
-  counts.grow_to(block * block_size, 0)
-  for index in 0..block_size { counts.push(body.load_le32(4 * index)) }
-}
-
 pub fn Ledger.page_count(self) -> Int {
   header_pages.size + @count_shelf.page_count + @root_shelf.page_count + @parity_pages.size
 }
@@ -271,14 +233,8 @@ pub fn Ledger.page_count(self) -> Int {
 // only if the disk is tiny or an earlier version filled it, and then a commit leaves out the
 // parity.
 pub fn Ledger.room(self, pages: Space, body_size: Size, root_blocks: Int) -> Int {
-  kept = header_pages.size + reserve(pages.capacity, root_blocks, body_size) + parity_reserve
+  kept = records_reserve(pages.capacity, root_blocks, body_size) + parity_reserve
   pages.available() + @page_count() - kept
-}
-
-// During a commit, both shelves may be on the disk twice.
-fn reserve(page_count: u32, root_blocks: Int, body_size: Size) -> Int {
-  count_blocks = Int(page_count).ceil_div(counts_per_block(body_size))
-  2 * (pages_for(count_blocks, body_size) + pages_for(root_blocks, body_size))
 }
 
 // The terms of the claims above.
