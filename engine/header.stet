@@ -14,7 +14,7 @@ import ../disk { PageDisk }
 import ./device { Device, Operation }
 import ./errors { Error }
 import ./former_headers
-import ./parity { group_count }
+import ./parity { ParityPages, group_count }
 import ./release { Release, Remnant, max_remnants }
 import ./space { Page }
 
@@ -32,7 +32,7 @@ pub data Header {
   count_directories: List<Page> = [],
   root_directories: List<Page> = [],
   release: Release = Release {},
-  parity_pages: List<Page> = [],  // The directories' and then the blocks', or neither.
+  parity_pages: List<Page> = [],  // As they're saved, so a forged list may have any size.
 }
 
 // How many directories each of the two lists has room for.
@@ -43,6 +43,20 @@ pub fn Header.fits(self, body_size: Size) -> Bool {
   max(@count_directories.size, @root_directories.size) <= max_directories(body_size)
     and @release.remnants.size <= max_remnants
     and (@parity_pages.is_empty() or @parity_pages.size == group_count)
+}
+
+// A header has no parity in three cases, and doesn't say which:
+// - An earlier version saved it.
+// - The store has had no commit since it was formatted.
+// - The last commit had no room for parity.
+pub fn Header.parity(self) -> ParityPages? {
+  [directories, blocks] = @parity_pages else return none
+  ParityPages { directories, blocks }
+}
+
+// The list that a header saves, and that Header.parity reads.
+pub fn parity_list(pages: ParityPages?) -> List<Page> {
+  if pages is some(saved) { [saved.directories, saved.blocks] } else { [] }
 }
 
 // All that the header refers to has to be durable already.

@@ -10,8 +10,8 @@ import ./counts { counts_per_block, read_counts, write_counts }
 import ./device { Device }
 import ./errors { Error }
 import ./former_headers
-import ./header { Header, header_pages, max_directories }
-import ./parity { Group, Groups, Repair, group_count }
+import ./header { Header, header_pages, parity_list, max_directories }
+import ./parity { Group, Groups, ParityPages, Repair, group_count }
 import ./pool { Pool }
 import ./roots { Roots }
 import ./shelf { Shelf, blocks_per_directory, pages_for, written }
@@ -22,7 +22,7 @@ pub type Ledger {
   count_shelf: Shelf,
   root_shelf: Shelf,
   groups: Groups,
-  parity_pages: List<Page>,
+  parity_pages: ParityPages?,  // Header.parity says when there are none.
 
   // The versions that saved no parity didn't erase these either, so the next commit has to.
   may_have_former_headers: Bool,
@@ -89,7 +89,7 @@ pub fn load<D: PageDisk>(edit device: Device<D>) -> Loaded fails Error {
   }
 
   pages = saved_space(saved.page_count, block_size, count_blocks, seen.pages.keys(), ledger)
-  least_room = if saved.parity_pages.is_empty() { -parity_reserve } else { 0 }
+  least_room = if saved.parity() is none { -parity_reserve } else { 0 }
   if not list.agrees_with_release()
       or ledger.room(pages, device.body_size, list.block_count(0)) < least_room {
     fail Error.damaged(0)
@@ -118,7 +118,7 @@ fn Ledger.read<D: PageDisk>(
   directories = Group.load(
     edit device,
     written(saved.count_directories + saved.root_directories),
-    saved.parity_pages.get(0),
+    saved.parity()?.directories,
     saved.page_count,
     edit seen,
     edit repairs,
@@ -129,7 +129,7 @@ fn Ledger.read<D: PageDisk>(
   blocks = Group.load(
     edit device,
     written(count_shelf.blocks + root_shelf.blocks),
-    saved.parity_pages.get(1),
+    saved.parity()?.blocks,
     saved.page_count,
     edit seen,
     edit repairs,
@@ -139,8 +139,8 @@ fn Ledger.read<D: PageDisk>(
     count_shelf,
     root_shelf,
     groups: Groups { directories, blocks },
-    parity_pages: saved.parity_pages,
-    may_have_former_headers: saved.parity_pages.is_empty(),
+    parity_pages: saved.parity(),
+    may_have_former_headers: saved.parity() is none,
   }
 }
 
@@ -195,14 +195,14 @@ pub fn Ledger.commit<D: PageDisk>(edit self, edit pool: Pool<D>, edit list: Root
     (_, block, edit body) => { list.write_block(block, edit body) },
   )
 
-  if has_changed or @parity_pages.is_empty() { @save_parity(edit pool, has_room) }
+  if has_changed or @parity_pages is none { @save_parity(edit pool, has_room) }
 
   next = Header {
     page_count: pool.space.capacity,
     count_directories: @count_shelf.directories,
     root_directories: @root_shelf.directories,
     release: list.release,
-    parity_pages: @parity_pages,
+    parity_pages: parity_list(@parity_pages),
   }
 
   pool.commit(next)
@@ -213,10 +213,16 @@ fn Ledger.save_parity<D: PageDisk>(edit self, edit pool: Pool<D>, has_room: Bool
   claim pool.only_saved_records(old pool)
   claim if succeeds and has_room { pool.device.log.size == old pool.device.log.size + 2 }
 
-  while @parity_pages.pop() is some(page) { pool.retire_from_ledger(page) }
+  if @parity_pages.take() is some(stale) {
+    pool.retire_from_ledger(stale.blocks)
+    pool.retire_from_ledger(stale.directories)
+  }
+
   if not has_room { return }
-  @parity_pages.push(pool.add_to_ledger(@groups.directories.parity))
-  @parity_pages.push(pool.add_to_ledger(@groups.blocks.parity))
+  @parity_pages = ParityPages {
+    directories: pool.add_to_ledger(@groups.directories.parity),
+    blocks: pool.add_to_ledger(@groups.blocks.parity),
+  }
 }
 
 fn in_order(blocks: BitSet) -> List<Size> {
@@ -226,7 +232,8 @@ fn in_order(blocks: BitSet) -> List<Size> {
 }
 
 pub fn Ledger.page_count(self) -> Int {
-  header_pages.size + @count_shelf.page_count + @root_shelf.page_count + @parity_pages.size
+  parity_count = if @parity_pages is none { 0 } else { group_count }
+  header_pages.size + @count_shelf.page_count + @root_shelf.page_count + parity_count
 }
 
 // The number of pages that trees can take, while leaving enough for any commit. It's below zero

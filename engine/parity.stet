@@ -12,6 +12,9 @@ import ./visits { Visits }
 // One group wouldn't do, since a directory has to be mended before its blocks can be found.
 pub data Groups { directories: Group, blocks: Group }
 
+// Where each group's parity is saved.
+pub data ParityPages { directories: Page, blocks: Page }
+
 pub const group_count = 2
 
 // It keeps its members' bodies, so that a commit needn't read the pages that it replaces.
@@ -42,8 +45,8 @@ fn xor_into(edit sum: [u8], bytes: [u8]) {
 // What a page should hold, and doesn't.
 pub data Repair { page: Page, body: List<u8> }
 
-// Reads a group, whose pages are added to `seen`, and mustn't be there already. A store that an
-// earlier version saved has no parity page.
+// Reads a group, whose pages are added to `seen`, and mustn't be there already. Without a parity
+// page (see Header.parity), it fails if any member is damaged.
 pub fn Group.load<D: PageDisk>(
   edit device: Device<D>,
   members: [Page],
