@@ -11,12 +11,13 @@ import ./engine/cache
 import ./engine/device { Device, Operation }
 import ./engine/diff
 import ./engine/errors
-import ./engine/ledger { Ledger, Loaded }
+import ./engine/ledger { Ledger }
 import ./engine/merge
 import ./engine/pool { Pool }
 import ./engine/release
 import ./engine/report
 import ./engine/roots { Roots, Slot }
+import ./engine/startup { Loaded }
 import ./engine/tree { Path, Tree }
 import ./engine/values
 import ./engine/visits { Visits }
@@ -60,14 +61,14 @@ pub unique type Store<D: PageDisk> {
 // leaves either all of it or the empty one, or perhaps neither if it had another page size.
 pub fn Store.format(take device: D, cache_pages: CacheSize = default_cache_pages) -> Store<D>
     fails OpenError<D> {
-  Store.start(Device(device), cache_pages, ledger.format)
+  Store.start(Device(device), cache_pages, startup.format)
 }
 
 // Opens the store as of its last commit. This is all the recovery that a power failure needs. It
 // also repairs a damaged page of the store's own records.
 pub fn Store.open(take device: D, cache_pages: CacheSize = default_cache_pages) -> Store<D>
     fails OpenError<D> {
-  Store.start(Device(device), cache_pages, ledger.load)
+  Store.start(Device(device), cache_pages, startup.open)
 }
 
 fn Store.start(

@@ -1,113 +1,35 @@
-// Saves the reference counts and the list of roots together, and loads them again.
+// Saves the reference counts and the list of roots together, and reads their pages back.
 //
 // A commit writes only to pages that the last one doesn't use, and then replaces the header. So a
 // power failure leaves one whole commit or the other, and the counts always match the roots.
 
 import bitset { BitSet }
 import ../disk { PageDisk }
-import ./budget { max_page_count, parity_reserve, records_reserve }
-import ./counts { counts_per_block, read_counts, write_counts }
+import ./budget { parity_reserve, records_reserve }
+import ./counts { write_counts }
 import ./device { Device }
 import ./errors { Error }
-import ./former_headers
-import ./header { Header, header_pages, parity_list, max_directories }
+import ./header { Header, header_pages, parity_list }
 import ./parity { Group, Groups, ParityPages, Repair, group_count }
 import ./pool { Pool }
 import ./roots { Roots }
-import ./shelf { Shelf, blocks_per_directory, pages_for, written }
-import ./space { BlockSize, Page, Space }
+import ./shelf { Shelf, written }
+import ./space { Page, Space }
 import ./visits { Visits }
 
 pub type Ledger {
-  count_shelf: Shelf,
-  root_shelf: Shelf,
+  pub readonly count_shelf: Shelf,
+  pub readonly root_shelf: Shelf,
   groups: Groups,
-  parity_pages: ParityPages?,  // Header.parity says when there are none.
-
-  // The versions that saved no parity didn't erase these either, so the next commit has to.
-  may_have_former_headers: Bool,
-}
-
-// What the last commit recorded.
-pub data Loaded { space: Space, roots: Roots, ledger: Ledger }
-
-// Commits an empty store.
-pub fn format<D: PageDisk>(edit device: Device<D>) -> Loaded fails Error {
-  claim if succeeds {
-    result.space.is_in_ledger(0) and result.space.is_in_ledger(1)
-  }
-
-  page_count = device.disk.page_count()
-  limit = max_page_count(device.body_size)
-  if page_count > limit { fail Error.disk_too_large(limit) }
-
-  // This leaves out parity_reserve, since an empty store can commit without parity. A disk that has
-  // no room for that refuses every table, and so never has anything to protect.
-  if page_count < records_reserve(page_count, 0, device.body_size) { fail Error.disk_full }
-
-  // An old store may have just one good copy of its header, which a power failure could now tear.
-  var has_store = true
-  _ = Header.recover(edit device) catch :not_a_store { has_store = false }
-
-  // That header is replaced as a commit would replace it. Any other has to be erased.
-  first_page = if has_store { header_pages.size } else { 0 }
-  former_headers.erase_all(edit device, page_count, page => page >= first_page, syncs_each: true)
-
-  Header { page_count }.write(edit device)
-  var empty = load(edit device)
-  empty.ledger.may_have_former_headers = false
-  empty
-}
-
-pub fn load<D: PageDisk>(edit device: Device<D>) -> Loaded fails Error {
-  claim if succeeds {
-    result.space.is_in_ledger(0) and result.space.is_in_ledger(1)
-  }
-
-  // Whatever the records say, the memory for the pages' counts is in proportion to their own size.
-  claim if succeeds {
-    result.space.tracked_pages() <= result.ledger.page_count() * (result.space.block_size + 2)
-  }
-
-  saved = Header.recover(edit device)
-  if device.disk.page_count() < saved.page_count { fail Error.damaged(device.disk.page_count()) }
-  is_possible = header_pages.size <= saved.page_count <= max_page_count(device.body_size)
-  if not is_possible or not saved.fits(device.body_size) { fail Error.damaged(0) }
-
-  var seen = Visits(), repairs = List<Repair>()
-  ledger = Ledger.read(edit device, saved, edit seen, edit repairs)
-
-  block_size = counts_per_block(device.body_size)
-  var count_blocks = List<(Size, List<u8>)>(), list = Roots(device.body_size, saved.release)
-  for (block, page) in ledger.count_shelf.written_blocks() {
-    if block * block_size >= saved.page_count { fail Error.damaged(page) }
-    count_blocks.push((block, copy ledger.groups.blocks.body(page)))
-  }
-
-  for (block, page) in ledger.root_shelf.written_blocks() {
-    list.read_block(block, page, ledger.groups.blocks.body(page))
-  }
-
-  pages = saved_space(saved.page_count, block_size, count_blocks, seen.pages.keys(), ledger)
-  least_room = if saved.parity() is none { -parity_reserve } else { 0 }
-  if not list.agrees_with_release()
-      or ledger.room(pages, device.body_size, list.block_count(0)) < least_room {
-    fail Error.damaged(0)
-  }
-
-  // These pages are no use as they are, so a power failure that tears one loses nothing.
-  for repair in repairs {
-    device.write(repair.page, repair.body)
-    device.sync()
-  }
-
-  Loaded { space: pages, roots: list, ledger }
+  parity_pages: ParityPages?,     // Header.parity says when there are none.
+  may_have_former_headers: Bool,  // If so, the next commit erases them.
 }
 
 // Reads the pages that a header leads to, and adds them to `seen`, with the header's own.
-fn Ledger.read<D: PageDisk>(
+pub fn Ledger.read<D: PageDisk>(
   edit device: Device<D>,
   saved: Header,
+  may_have_former_headers: Bool,
   edit seen: Visits,
   edit repairs: List<Repair>,
 ) -> Ledger fails Error {
@@ -140,39 +62,11 @@ fn Ledger.read<D: PageDisk>(
     root_shelf,
     groups: Groups { directories, blocks },
     parity_pages: saved.parity(),
-    may_have_former_headers: saved.parity() is none,
+    may_have_former_headers,
   }
 }
 
-fn saved_space(
-  capacity: u32,
-  block_size: BlockSize,
-  take count_blocks: List<(Size, List<u8>)>,
-  own_pages: [Page],
-  ledger: Ledger,
-) -> Space fails Error {
-  proved require capacity >= 2 and own_pages.has(0) and own_pages.has(1)
-  claim if succeeds {
-    result.is_in_ledger(0)
-      and result.is_in_ledger(1)
-      and result.block_size == block_size
-      and result.tracked_pages() <= ledger.page_count() * (block_size + 2)
-  }
-
-  last_own_page = own_pages.max() else panic("the headers are among them")
-  counted_pages = if count_blocks.last() is some((last, _)) { (last + 1) * block_size } else { 0 }
-  used_pages = min(max(Int(last_own_page) + 1, counted_pages), capacity)
-
-  // A store goes further up its disk only when no lower page is free. So each page that it has used
-  // is in a saved block of counts, or was one of the ledger's two copies during some commit.
-  if used_pages > ledger.page_count() * (block_size + 2) { fail Error.damaged(0) }
-
-  var counts = List<u32>()
-  for (block, body) in take count_blocks { read_counts(edit counts, block, body) }
-  counts.grow_to(used_pages, 0)
-  counts.truncate(used_pages)
-  Space(capacity, block_size, counts, BitSet.of(own_pages.map(page => Size(page))))
-}
+pub fn Ledger.block_in(self, page: Page) -> [u8] { @groups.blocks.body(page) }
 
 pub fn Ledger.commit<D: PageDisk>(edit self, edit pool: Pool<D>, edit list: Roots) fails Error {
   claim pool.is_commit_from(old pool, succeeds)
@@ -195,6 +89,7 @@ pub fn Ledger.commit<D: PageDisk>(edit self, edit pool: Pool<D>, edit list: Root
     (_, block, edit body) => { list.write_block(block, edit body) },
   )
 
+  // A store that has no parity gets it from the first commit with room, even if nothing changed.
   if has_changed or @parity_pages is none { @save_parity(edit pool, has_room) }
 
   next = Header {
@@ -240,8 +135,18 @@ pub fn Ledger.page_count(self) -> Int {
 // only if the disk is tiny or an earlier version filled it, and then a commit leaves out the
 // parity.
 pub fn Ledger.room(self, pages: Space, body_size: Size, root_blocks: Int) -> Int {
-  kept = records_reserve(pages.capacity, root_blocks, body_size) + parity_reserve
-  pages.available() + @page_count() - kept
+  @spare_pages(pages, body_size, root_blocks) - parity_reserve
+}
+
+// Every genuine commit leaves room to save as much again, with its parity if it saved that.
+pub fn Ledger.can_be_saved_again(self, pages: Space, body_size: Size, root_blocks: Int) -> Bool {
+  @spare_pages(pages, body_size, root_blocks)
+    >= if @parity_pages is none { 0 } else { parity_reserve }
+}
+
+// What's left for trees and parity.
+fn Ledger.spare_pages(self, pages: Space, body_size: Size, root_blocks: Int) -> Int {
+  pages.available() + @page_count() - records_reserve(pages.capacity, root_blocks, body_size)
 }
 
 // The terms of the claims above.
