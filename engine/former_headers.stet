@@ -25,6 +25,10 @@ pub fn erase_all<D: PageDisk>(
 ) fails Error {
   page_size = device.page_size()
   for suspect in find(edit device, page_count, is_spare) {
+    invariant every other: Page {
+      is_spare(other) or device.bodies.get(other) == (old device).bodies.get(other)
+    }
+
     (page, at) = match suspect {
       :header(offset) => (Page(offset / page_size), offset % page_size)
       :unreadable(bad_page) => (bad_page, 0)  // All of it is overwritten, so any byte will do.
