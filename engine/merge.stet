@@ -86,7 +86,7 @@ pub fn plan<D: PageDisk>(
 
 // Whether the source has the same value as the base or the target. Damage to the source's fails the
 // merge. Damage to the other's counts as a difference, so that a repair can be merged over it.
-fn source_agrees<D: PageDisk>(
+inline fn source_agrees<D: PageDisk>(
   edit pool: Pool<D>,
   edit seen: Visits,
   in_source: [u8]?,

@@ -173,9 +173,9 @@ inline fn head_of(key: [u8], prefix: Size) -> u32 {
 
 inline fn Node.key_at(self, index: Int) -> [u8] { key_of(@body[@offset(index)..]) }
 
-internal fn Node.used_size(self) -> Int { @count() * slot_size + @cells_size() }
+internal inline fn Node.used_size(self) -> Int { @count() * slot_size + @cells_size() }
 
-internal fn Node.size_of_cell(self, index: Int) -> Int { size_of([@cell(index)]) }
+internal inline fn Node.size_of_cell(self, index: Int) -> Int { @cell(index).size + slot_size }
 
 internal inline fn Node.cell(self, index: Int) -> [u8] {
   rest = @body[@offset(index)..]
