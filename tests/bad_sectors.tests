@@ -2,11 +2,11 @@
 
 import random
 import ../clones { Error, OpenError, SimulatedDisk, Store }
-import ../disk { DiskError, PageDisk, PageSize, unreadable_page }
 import ./audit { record_pages }
 import ./helpers {
   TestStore, asset, differences, entries, flipped, second_leaf, small_store, store_with_catalog,
 }
+import ./own_disk { OwnDisk }
 
 fn unreadable(take disk: SimulatedDisk, page: u32) -> SimulatedDisk {
   disk.make_unreadable(page)
@@ -86,34 +86,8 @@ test "every call treats an unreadable page just as it does a damaged one" (seed:
   }
 }
 
-type Fault = reading(u32) | writing | syncing
-
-// It fails in ways that don't mean a bad sector.
-type FailingDisk { inner: SimulatedDisk, fault: Fault }
-
-FailingDisk is PageDisk {
-  fn page_size(self) -> PageSize { @inner.page_size() }
-  fn page_count(self) -> u32 { @inner.page_count() }
-
-  fn read(edit self, page: u32, edit bytes: [u8]) fails DiskError {
-    if @fault == :reading(page) { fail DiskError { reason: "unreadable" } }
-    @inner.read(page, edit bytes)
-  }
-
-  fn write(edit self, page: u32, bytes: [u8]) fails DiskError {
-    if @fault is :writing { fail unreadable_page }
-    @inner.write(page, bytes)
-  }
-
-  fn sync(edit self) fails DiskError {
-    if @fault is :syncing { fail unreadable_page }
-    @inner.sync()
-  }
-}
-
 test "any other failure of a read is a failed disk, and keeps no page back" {
-  var store =
-    Store.open(FailingDisk { inner: disk_with_two_tables(), fault: :reading(second_leaf) })
+  var store = Store.open(OwnDisk(disk_with_two_tables(), :failing_reads(second_leaf)))
   for name in ["catalog", "other"] { store.delete(name) }
   store.commit()
   expect store.reclaim(1000) fails :disk_failed("unreadable")
@@ -126,12 +100,9 @@ test "any other failure of a read is a failed disk, and keeps no page back" {
 
 test "so is any failure of a write or a sync" {
   inner = disk_with_two_tables()
-  expect Store.open(FailingDisk { inner, fault: :syncing }) fails OpenError {
-    error: :disk_failed(_),
-    ..,
-  }
+  expect Store.open(OwnDisk(inner, :failing_syncs)) fails OpenError { error: :disk_failed(_), .. }
 
-  var store = Store.open(FailingDisk { inner, fault: :writing })
+  var store = Store.open(OwnDisk(inner, :failing_writes))
   expect store.commit() fails :disk_failed(_)
   expect store.tables() fails :must_reopen
 }

@@ -2,33 +2,15 @@
 
 import random
 import ../clones { SimulatedDisk, Store }
-import ../disk { DiskError, PageDisk, PageSize }
-import ./audit { Damage, audit }
+import ./audit { audit }
 import ./helpers { asset, small_store }
 import ./model { Model, contents, model_of }
-
-// One read finds its page damaged for good, even if that was sound a moment ago, or is brand new.
-type DecayingDisk { inner: SimulatedDisk, bad_read: Int, damage: Damage = Map() }
-
-DecayingDisk is PageDisk {
-  fn page_size(self) -> PageSize { @inner.page_size() }
-  fn page_count(self) -> u32 { @inner.page_count() }
-  fn write(edit self, page: u32, bytes: [u8]) fails DiskError { @inner.write(page, bytes) }
-  fn sync(edit self) fails DiskError { @inner.sync() }
-
-  fn read(edit self, page: u32, edit bytes: [u8]) fails DiskError {
-    @inner.read(page, edit bytes)
-    if @inner.reads != @bad_read { return }
-    bytes[511] ^= 1
-    @inner.write(page, bytes)
-    @damage[page] = 0
-  }
-}
+import ./own_disk { OwnDisk }
 
 // Each number stands for a key.
 type Change = put(Int, Size) | copy_entry(Int, Int) | remove(Int)
 
-fn apply(edit store: Store<DecayingDisk>, edit model: Model, change: Change) {
+fn apply(edit store: Store<OwnDisk>, edit model: Model, change: Change) {
   edit rows = model["t"]
   match change {
     :put(key, size) => {
@@ -89,7 +71,7 @@ test "whichever read finds damage, each call happens entirely or not at all" (se
   var bad_read = Store.open(start).disk().reads
   loop {
     bad_read += 1 + rng.below(20)
-    var store = Store.open(DecayingDisk { inner: start, bad_read }, cache_pages)
+    var store = Store.open(OwnDisk(start, :decaying_read(bad_read)), cache_pages)
     var model = copy before
     for change in changes {
       apply(edit store, edit model, change) catch :damaged(page) {

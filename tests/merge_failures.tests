@@ -1,12 +1,12 @@
 // Merges on a disk that's nearly full, that has a damaged page, or whose power fails.
 
 import ../clones { Conflicts, Merged, SimulatedDisk, Store, cut_power_after }
-import ../disk { DiskError, PageDisk, PageSize }
 import ./audit { Damage, audit }
 import ./helpers {
   Outage, TestStore, add_catalog, asset, damaged, entries, fill, restart, restarted, small_store,
 }
 import ./model { expect_no_leak, expect_one_of, expect_sound, model_of }
+import ./own_disk { OwnDisk }
 
 fn key(number: Int) -> Text { number.zero_pad(5) }
 
@@ -224,21 +224,7 @@ fn tree_pages(disk: SimulatedDisk) -> List<u32> {
   pages
 }
 
-// It spoils one read, which may be of a page that the merge itself has just written.
-type FlakyDisk { inner: SimulatedDisk, bad_read: Int }
-
-FlakyDisk is PageDisk {
-  fn page_size(self) -> PageSize { @inner.page_size() }
-  fn page_count(self) -> u32 { @inner.page_count() }
-  fn write(edit self, page: u32, bytes: [u8]) fails DiskError { @inner.write(page, bytes) }
-  fn sync(edit self) fails DiskError { @inner.sync() }
-
-  fn read(edit self, page: u32, edit bytes: [u8]) fails DiskError {
-    @inner.read(page, edit bytes)
-    if @inner.reads == @bad_read { bytes[100] ^= 1 }
-  }
-}
-
+// The spoiled read may be of a page that the merge itself has just written.
 test "damage that shows in the middle of a split or a copy is undone too" {
   set_time_limit(120s)
   var genuine = busy_store(1000), failures = 0
@@ -248,7 +234,7 @@ test "damage that shows in the middle of a split or a copy is undone too" {
   first_read = genuine.disk().reads + 1
   genuine.merge("base", "run", "catalog", :take_source)
   for bad_read in first_read..=genuine.disk().reads {
-    var store = Store.open(FlakyDisk { inner: start, bad_read }, cache_pages: 1)
+    var store = Store.open(OwnDisk(start, :flaky_read(bad_read)), cache_pages: 1)
     _ = store.merge("base", "run", "catalog", :take_source) catch :damaged(_) {
       store.commit()
       expect audit(store.disk().inner) == before

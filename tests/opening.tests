@@ -1,27 +1,17 @@
 // Cuts the power while a store is being opened or formatted.
 
 import ../clones { Error, OpenError, SimulatedDisk, Store, cut_power_after }
-import ../disk { DiskError, PageDisk, PageSize }
+import ../disk { PageDisk }
 import ./helpers { Outage, restart, small_store }
 import ./model { Model, Name, Run, Step, expect_one_of, take_step }
-
-// A caller's own disk, which can't be copied.
-unique type OwnDisk { inner: SimulatedDisk }
-
-OwnDisk is PageDisk {
-  fn page_size(self) -> PageSize { @inner.page_size() }
-  fn page_count(self) -> u32 { @inner.page_count() }
-  fn read(edit self, page: u32, edit bytes: [u8]) fails DiskError { @inner.read(page, edit bytes) }
-  fn write(edit self, page: u32, bytes: [u8]) fails DiskError { @inner.write(page, bytes) }
-  fn sync(edit self) fails DiskError { @inner.sync() }
-}
+import ./own_disk { OwnDisk }
 
 type Call = open | format
 
 fn start(call: Call, take disk: SimulatedDisk) -> Store<OwnDisk> {
   match call {
-    :open => Store.open(OwnDisk { inner: disk })
-    :format => Store.format(OwnDisk { inner: disk })
+    :open => Store.open(OwnDisk(disk))
+    :format => Store.format(OwnDisk(disk))
   }
 }
 
@@ -125,7 +115,7 @@ test "on a blank disk, it leaves no store or an empty one" {
 }
 
 test "a disk that holds no store comes back from open, and can be formatted" {
-  var store = Store.open(OwnDisk { inner: SimulatedDisk(100) }) catch failure {
+  var store = Store.open(OwnDisk(SimulatedDisk(100))) catch failure {
     expect failure.error is :not_a_store
     Store.format(failure.disk)
   }
