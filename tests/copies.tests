@@ -1,13 +1,14 @@
 // Copies one entry to another key or table.
 
-import ../clones { Merged, SimulatedDisk, Store, cut_power_after }
+import ../clones { Merged, SimulatedDisk, Store }
 import ../disk { PageDisk }
 import ./audit { Damage, audit }
 import ./helpers {
-  Outage, TestStore, add_catalog, asset, damaged, differences, entries, fill, listed, restart,
-  restarted, small_store, store_with_catalog,
+  TestStore, add_catalog, asset, damaged, differences, entries, fill, listed, restarted,
+  small_store, store_with_catalog,
 }
 import ./model { contents, expect_no_leak, expect_one_of, expect_sound, model_of }
+import ./outages { Outage, cuts_in_work, expect_all_or_none }
 
 fn two_tables() -> TestStore {
   var store = Store.format(SimulatedDisk(100))
@@ -204,30 +205,18 @@ test "a value is stored as a put would store it, whichever key makes it large" {
 
 test "wherever the power fails in a copy and its commit, all of it is left or none" {
   set_time_limit(120s)
-  (start, outage) = (crowded_disk(), each(Outage.all))
-  var store = Store.open(start), operations = 0, copies = 0
+  start = crowded_disk()
+  var store = Store.open(start)
   before = model_of(edit store)
   var after = copy before
   after["run"]["intro".bytes] = footage(4_000_000)
-  loop {
-    store = Store.open(start, cache_pages: 4)
-    cut_power_after(edit store, operations)
-    {
-      store.copy_entry("catalog", "film", "run", "intro")
-      store.commit()
-      break
-    } catch :disk_failed(_) {
-      expect store.commit() fails :must_reopen
-    }
+  cuts = cuts_in_work(start, cache_pages: 4, work: (edit opened) => {
+    opened.copy_entry("catalog", "film", "run", "intro")
+    opened.commit()
+  })
 
-    var disk = store.close()
-    restart(edit disk, outage, operations)
-    copies += Int(expect_one_of(disk, [before, after]) == after)
-    operations += 1
-  }
-
-  expect 0 < copies < operations and operations > 12
-  expect_one_of(restarted(store).close(), [after])
+  expect cuts.interrupted.size > 12
+  expect_all_or_none(cuts, each(Outage.all), before, after)
 }
 
 test "wherever the disk fills, a copy is refused just when a put would be, and changes nothing" {

@@ -1,12 +1,11 @@
 // Flips a bit in some pages, and then gives up the references to them.
 
-import ../clones { SimulatedDisk, Store, cut_power_after }
+import ../clones { SimulatedDisk, Store, cut_power_after, default_cache_pages }
 import ../disk { PageDisk }
 import ./audit { Damage, audit }
-import ./helpers {
-  Outage, TestStore, damaged, entries, restart, restarted, second_leaf, store_with_catalog,
-}
+import ./helpers { TestStore, damaged, entries, restarted, second_leaf, store_with_catalog }
 import ./model { Model, expect_sound }
+import ./outages { Outage, after_outage, cuts_in_work }
 
 fn new_store() -> TestStore { Store.format(SimulatedDisk(200)) }
 
@@ -121,24 +120,14 @@ fn store_with_damaged_leaf() -> TestStore {
 test "a damaged leaf is counted once, wherever the power fails in its table's deletion" {
   set_time_limit(120s)
   start = store_with_damaged_leaf().close()
+  cuts = cuts_in_work(start, default_cache_pages, (edit store) => finish_deletion(edit store, "t"))
+  expect cuts.interrupted.size > 200
   outage = each(Outage.all)
-  var operations = 0
-  loop {
-    var store = Store.open(start)
-    cut_power_after(edit store, operations)
-    var was_cut = false
-    finish_deletion(edit store, "t") catch :disk_failed(_) { was_cut = true }
-    if not was_cut { break }
-
-    var disk = store.close()
-    restart(edit disk, outage, operations)
-    store = Store.open(disk)
+  for operations, disk in cuts.interrupted {
+    var store = Store.open(after_outage(disk, outage, operations))
     finish_deletion(edit store, "t")
     expect unused_pages(edit store) == 199 and shared_and_damaged(edit store) == (0, 1)
-    operations += 1
   }
-
-  expect operations > 200
 }
 
 fn fill(edit store: TestStore, name: Str) {
@@ -280,24 +269,16 @@ test "however a damaged value's last reference goes, just its first damaged page
     expect audit(store.disk(), damage).kept_back.is_empty()
   }
 
-  var operations = 0, was_cut = true
-  while was_cut {
-    store = Store.open(start, 2)
-    cut_power_after(edit store, operations)
-    was_cut = false
-    for name in store.tables() {
-      end_value(edit store, name, ending) catch :disk_failed(_) {
-        was_cut = true
-        break
-      }
-    }
+  cuts = cuts_in_work(start, cache_pages: 2, work: (edit opened) => {
+    for name in opened.tables() { end_value(edit opened, name, ending) }
+  })
 
-    store = restarted(store, u64(operations))
+  for operations, disk in cuts.all() {
+    store = Store.open(after_outage(disk, :mixed, operations), 8)
     for name in store.tables() { end_value(edit store, name, ending) }
     expect store.reclaim(100) and store.commit() succeeds
     expect_sound(edit store, model, damage)
     expect shared_and_damaged(edit store) == (pages.size - first - 1, 1)
-    operations += 1
   }
 }
 

@@ -1,5 +1,5 @@
 import ../clones { Difference, SimulatedDisk, Store }
-import ../disk { Fate, PageDisk, PageSize }
+import ../disk { PageDisk, PageSize }
 
 pub type TestStore = Store<SimulatedDisk>
 
@@ -54,18 +54,6 @@ pub fn reformatted_file() -> List<u8> {
   var file = copy reformatted
   file.grow_to(40 * 4096, 0)
   file
-}
-
-pub type Outage = all_kept | all_lost | all_torn | only_headers_kept | mixed
-
-pub fn restart(edit disk: SimulatedDisk, outage: Outage, seed: Int) {
-  match outage {
-    :all_kept => disk.restart_with(_ => :kept)
-    :all_lost => disk.restart_with(_ => :lost)
-    :all_torn => disk.restart_with(_ => :torn(24))
-    :only_headers_kept => disk.restart_with(page => if page < 2 { Fate.kept } else { :lost })
-    :mixed => disk.restart(u64(seed))
-  }
 }
 
 // The long prefix keeps the branches narrow.

@@ -1,11 +1,10 @@
 // Merges on a disk that's nearly full, that has a damaged page, or whose power fails.
 
-import ../clones { Conflicts, Merged, SimulatedDisk, Store, cut_power_after }
+import ../clones { Conflicts, Merged, SimulatedDisk, Store }
 import ./audit { Damage, audit }
-import ./helpers {
-  Outage, TestStore, add_catalog, asset, damaged, entries, fill, restart, restarted, small_store,
-}
+import ./helpers { TestStore, add_catalog, asset, damaged, entries, fill, restarted, small_store }
 import ./model { expect_no_leak, expect_one_of, expect_sound, model_of }
+import ./outages { Outage, cuts_in_work, expect_all_or_none }
 import ./own_disk { OwnDisk }
 
 fn key(number: Int) -> Text { number.zero_pad(5) }
@@ -133,30 +132,17 @@ test "wherever the power fails in a merge and its commit, all of it is left or n
   set_time_limit(120s)
   var store = interleaved(1000, 300)
   before = model_of(edit store)
-  var after = copy before, operations = 0, merges = 0
+  var after = copy before
   after["catalog"] =
     Map.of(List.filled_by(300, key), each => (copy each.bytes, List.filled(100, u8(1))))
-  (start, outage) = (store.close(), each(Outage.all))
-  loop {
-    store = Store.open(start, cache_pages: 4)
-    cut_power_after(edit store, operations)
-    {
-      merged = store.merge("base", "run", "catalog")
-      expect merged == Merged { changed: 150 }
-      store.commit()
-      break
-    } catch :disk_failed(_) {
-      expect store.commit() fails :must_reopen
-    }
+  cuts = cuts_in_work(store.close(), cache_pages: 4, work: (edit opened) => {
+    merged = opened.merge("base", "run", "catalog")
+    expect merged == Merged { changed: 150 }
+    opened.commit()
+  })
 
-    var disk = store.close()
-    restart(edit disk, outage, operations)
-    merges += Int(expect_one_of(disk, [before, after]) == after)
-    operations += 1
-  }
-
-  expect 0 < merges < operations and operations > 50
-  expect_one_of(restarted(store).close(), [after])
+  expect cuts.interrupted.size > 50
+  expect_all_or_none(cuts, each(Outage.all), before, after)
 }
 
 // Returns the leaf that has a key, among those that a committed table alone holds.

@@ -2,41 +2,10 @@
 
 import ../clones { Error, OpenError, SimulatedDisk, Store, cut_power_after }
 import ../disk { PageDisk }
-import ./helpers { Outage, restart, small_store }
+import ./helpers { small_store }
 import ./model { Model, Name, Run, Step, expect_one_of, take_step }
+import ./outages { Call, Outage, after_outage, cuts_in_call }
 import ./own_disk { OwnDisk }
-
-type Call = open | format
-
-fn start(call: Call, take disk: SimulatedDisk) -> Store<OwnDisk> {
-  match call {
-    :open => Store.open(OwnDisk(disk))
-    :format => Store.format(OwnDisk(disk))
-  }
-}
-
-fn operations_on(disk: SimulatedDisk) -> Int { disk.reads + disk.writes + disk.syncs }
-
-// Has the disk that a call gives back after a power failure at each of its operations, and then
-// `last`, which is the one that it leaves when it succeeds.
-data Film { moments: List<SimulatedDisk>, last: SimulatedDisk }
-
-fn film_of(call: Call, disk: SimulatedDisk) -> Film {
-  last = start(call, disk).close().inner
-  moments = List.filled_by(operations_on(last) - operations_on(disk), operations => {
-    var failing = copy disk
-    failing.cut_power_after(operations)
-    _ = start(call, failing) catch failure {
-      expect failure.error is :disk_failed(_)
-      expect operations_on(failure.disk.inner) == operations_on(disk) + operations
-      return failure.disk.inner
-    }
-
-    panic("the power failure wasn't reported")
-  })
-
-  Film { moments: moments + [last], last }
-}
 
 // Returns the disk, and the models of the commit before and of the one that was cut short. That one
 // is eight writes and three syncs, and its last four operations are the header's.
@@ -54,12 +23,8 @@ fn interrupted_commit(operations: Size) -> (SimulatedDisk, List<Model>) {
 
 // With no outage, the disk has come back by itself, and still has its unsynced writes.
 fn recovered(take disk: SimulatedDisk, outage: Outage?, seed: Int) -> SimulatedDisk {
-  if outage is some(kind) {
-    restart(edit disk, kind, seed)
-  } else {
-    disk.cut_power_after(1_000_000)
-  }
-
+  if outage is some(kind) { return after_outage(disk, kind, seed) }
+  disk.cut_power_after(1_000_000)
   disk
 }
 
@@ -69,16 +34,16 @@ fn outages_or_none() -> List<Outage?> {
 
 test "a power failure while a store opens and repairs its header leaves one whole commit" {
   (cut_short, allowed) = interrupted_commit(each(6..11))
-  film = film_of(:open, recovered(cut_short, each(outages_or_none()), 0))
+  cuts = cuts_in_call(:open, recovered(cut_short, each(outages_or_none()), 0))
   outage = each(Outage.all)
-  for operations, moment in film.moments {
+  for operations, moment in cuts.all() {
     expect_one_of(recovered(moment, outage, operations), allowed)
   }
 
   // What it has shown is then safe, even if either copy of the header is lost.
-  shown = expect_one_of(film.last, allowed)
+  shown = expect_one_of(recovered(cuts.finished, none, 0), allowed)
   for page in 0..2 {
-    var disk = recovered(film.last, outage, page)
+    var disk = recovered(cuts.finished, outage, page)
     disk.write(u32(page), [0xff; 512])
     expect_one_of(disk, [shown])
   }
@@ -93,19 +58,19 @@ test "some of those opens do repair each copy of the header" {
 
 test "a power failure while a store is formatted leaves the old store whole, or an empty one" {
   (cut_short, allowed) = interrupted_commit(each(6..11))
-  film = film_of(:format, recovered(cut_short, each(outages_or_none()), 0))
+  cuts = cuts_in_call(:format, recovered(cut_short, each(outages_or_none()), 0))
   outage = each(Outage.all)
-  for operations, moment in film.moments {
+  for operations, moment in cuts.all() {
     expect_one_of(recovered(moment, outage, operations), allowed + [Map()])
   }
 
-  expect_one_of(recovered(film.last, outage, 0), [Map()])
+  expect_one_of(recovered(cuts.finished, outage, 0), [Map()])
 }
 
 test "on a blank disk, it leaves no store or an empty one" {
-  film = film_of(:format, SimulatedDisk(100, 512))
+  cuts = cuts_in_call(:format, SimulatedDisk(100, 512))
   outage = each(Outage.all)
-  for operations, moment in film.moments {
+  for operations, moment in cuts.all() {
     expect_one_of(recovered(moment, outage, operations), [
       Map(),
     ]) catch OpenError { error: :not_a_store, .. } {
@@ -148,7 +113,7 @@ test "each refusal gives back the caller's disk, and prints as its error" {
     (Call.format, marked_disk(580_645), Error.disk_too_large(580_644)),
   )
 
-  _ = start(call, disk) catch failure {
+  _ = call.run(disk) catch failure {
     expect failure.error == expected and "{failure}" == "{expected}"
     var returned = failure.disk, bytes = [u8(0); 512]
     returned.read(2, edit bytes)

@@ -5,6 +5,7 @@ import ../clones { OpenError, SimulatedDisk, Store }
 import ../disk { Fate, PageDisk, PageSize }
 import ./helpers { disk_over, listed, reformatted_file, save_to }
 import ./model { Model, model_of }
+import ./outages { cuts_in_call }
 
 // Formats a file, and commits a table with one entry.
 fn start_again(edit file: [u8], page_size: PageSize, name: Str, key: [u8], value: [u8]) {
@@ -55,19 +56,12 @@ fn store_in(file: [u8]) -> Found? {
 
 // Returns the disks that a format leaves if the power fails just after each of its writes.
 fn interrupted_formats(start: SimulatedDisk) -> List<SimulatedDisk> {
-  var moments = List<SimulatedDisk>(), operations = 0
-  loop {
-    var disk = copy start
-    disk.cut_power_after(operations)
-    _ = Store.format(disk) catch failure {
-      expect failure.error is :disk_failed(_)
-      if failure.disk.writes > start.writes + moments.size { moments.push(failure.disk) }
-      operations += 1
-      continue
-    }
-
-    return moments
+  var moments = List<SimulatedDisk>()
+  for disk in cuts_in_call(:format, start).interrupted {
+    if disk.writes > start.writes + moments.size { moments.push(disk) }
   }
+
+  moments
 }
 
 // Checks each file that an interrupted format can leave, and returns them.

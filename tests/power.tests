@@ -1,10 +1,11 @@
 // Cuts the power at every read, write and sync of some work, and checks what's left.
 
-import ../clones { OpenError, SimulatedDisk, Store, cut_power_after }
+import ../clones { OpenError, SimulatedDisk, Store }
 import ../disk { PageDisk, PageSize }
 import ./audit { Damage, audit }
-import ./helpers { Entries, Outage, TestStore, damaged, entries, restart, small_store }
+import ./helpers { Entries, TestStore, damaged, entries }
 import ./model { Model, Name, Run, Step, contents, expect_one_of, take_step }
+import ./outages { Outage, after_outage, cuts_in_work }
 
 const setup: List<Step<Name>> = [
   :create(:ash),
@@ -37,27 +38,24 @@ fn committed_setup(page_size: PageSize = 512, stretch: Int = 1) -> (SimulatedDis
   (store.close(), model)
 }
 
-// Returns the states that a restart may show, or none if the work ended before the power did.
-fn work_until_cut<Id: Shown>(
+// As it goes, it keeps in `allowed` the states that a restart may show.
+fn do_batches<Id: Shown>(
   edit store: TestStore,
   take model: Model,
   batches: [List<Step<Id>>],
-  stretch: Int = 1,
-) -> List<Model>? {
+  stretch: Int,
+  edit allowed: List<Model>,
+) {
   for batch in batches {
-    committed = copy model
-    for step in batch {
-      take_step(edit store, edit model, step, stretch) catch :disk_failed(_) { return [committed] }
-    }
-
-    store.commit() catch :disk_failed(_) { return [committed, model] }
+    allowed = [model]
+    for step in batch { take_step(edit store, edit model, step, stretch) }
+    allowed.push(model)
+    store.commit()
   }
-
-  none
 }
 
 // Returns the number of operations that the work takes, each of which it has cut the power at.
-fn cut_at_each_operation<Id: Shown>(
+fn check_each_cut<Id: Shown>(
   start: SimulatedDisk,
   model: Model,
   batches: [List<Step<Id>>],
@@ -65,16 +63,26 @@ fn cut_at_each_operation<Id: Shown>(
   stretch: Int = 1,
   damage: Damage = Map(),
 ) -> Int {
-  var operations = 0
-  loop {
-    var store = Store.open(start, 4)
-    cut_power_after(edit store, operations)
-    allowed = work_until_cut(edit store, model, batches, stretch) else return operations
-    var disk = store.close()
-    restart(edit disk, outage, operations)
-    expect_one_of(disk, allowed, damage)
-    operations += 1
+  var allowed = List<List<Model>>()  // For each cut.
+  cuts = cuts_in_work(start, cache_pages: 4, work: (edit store) => {
+    allowed.push([])
+    do_batches(edit store, model, batches, stretch, edit allowed[allowed.size - 1])
+  })
+
+  for operations, disk in cuts.interrupted {
+    expect_one_of(after_outage(disk, outage, operations), allowed[operations], damage)
   }
+
+  cuts.interrupted.size
+}
+
+// Commits the first batch of `deleting`.
+fn store_in_mid_deletion() -> (TestStore, Model) {
+  var (start, model) = committed_setup()
+  var store = Store.open(start)
+  for step in deleting[0] { take_step(edit store, edit model, step) }
+  store.commit()
+  (store, model)
 }
 
 test "after a power failure at any moment, one whole commit is left, and no page is leaked" {
@@ -83,15 +91,12 @@ test "after a power failure at any moment, one whole commit is left, and no page
   outage = each(Outage.all)
   (page_size, stretch) = each((512, 1), (4096, 9))
   (start, model) = committed_setup(page_size, stretch)
-  expect cut_at_each_operation(start, model, batches, outage, stretch) > 100
+  expect check_each_cut(start, model, batches, outage, stretch) > 100
 }
 
 test "the same holds if the deletions pass damaged pages, each of which is counted once" {
   set_time_limit(120s)
-  var (start, model) = committed_setup()
-  var store = Store.open(start)
-  expect work_until_cut(edit store, model, deleting[..1]) is none
-  _ = model.swap_remove("ash")
+  (store, model) = store_in_mid_deletion()
 
   // Between them, the choices damage each page that only the deleted table has left.
   (doomed, first) = (audit(store.disk()).doomed, each(0..4))
@@ -99,7 +104,7 @@ test "the same holds if the deletions pass damaged pages, each of which is count
   for at in first..doomed.size by 4 { damage[doomed[at].0] = doomed[at].1 }
   start = damaged(store, damage.keys(), at: 511).close()
   expect not damage.is_empty()
-  expect cut_at_each_operation(start, model, deleting[1..], each(Outage.all), 1, damage) > 100
+  expect check_each_cut(start, model, deleting[1..], each(Outage.all), 1, damage) > 100
 }
 
 // Table 0 is a root and a few leaves. Of its 300 clones, 280 have copied the root and one leaf.
@@ -121,15 +126,13 @@ const crowd_work: List<List<Step<Int>>> = [
 test "the same holds among hundreds of clones" {
   set_time_limit(120s)
   (start, model) = committed_crowd()
-  expect cut_at_each_operation(start, model, crowd_work, each(Outage.all_torn, :mixed), 9) > 30
+  expect check_each_cut(start, model, crowd_work, each(Outage.all_torn, :mixed), 9) > 30
 }
 
 test "the batches above do commit a deletion that's partly done" {
-  (start, model) = committed_setup()
-  var store = Store.open(start)
+  var store = Store.open(committed_setup().0)
   before = store.own_pages("ash").size
-  expect work_until_cut(edit store, model, deleting[..1]) is none
-  store = Store.open(store.close())
+  store = Store.open(store_in_mid_deletion().0.close())
   expect 0 < store.report().deleted[0].own_pages.size < before
 }
 

@@ -1,13 +1,12 @@
 // Damages the pages of the store's own records.
 
 import random
-import ../clones { OpenError, SimulatedDisk, Store, cut_power_after }
+import ../clones { OpenError, SimulatedDisk, Store, default_cache_pages }
 import ../disk { PageDisk }
 import ./audit { audit, record_pages }
-import ./helpers {
-  Outage, disk_over, flipped, reformatted_file, restart, small_store, store_with_catalog,
-}
+import ./helpers { disk_over, flipped, reformatted_file, small_store, store_with_catalog }
 import ./model { Name, drifted_clones, expect_no_leak, expect_sound, model_of }
+import ./outages { Outage, after_outage, cuts_in_call, cuts_in_work }
 
 test "a store outlasts damage to any page of its records, and then to another" {
   set_time_limit(120s)
@@ -40,8 +39,7 @@ fn expect_protected(disk: SimulatedDisk) {
     expect store.report() == report and audit(store.disk()) == found
 
     // If the repair is durable, the next open has nothing to write.
-    var repaired = store.close()
-    restart(edit repaired, :all_lost, 0)
+    repaired = after_outage(store.close(), :all_lost)
     store = Store.open(repaired)
     expect store.disk().writes == repaired.writes
     expect store.disk().reads == repaired.reads + report.ledger_pages
@@ -84,22 +82,10 @@ test "so does one whose power failed while it was being repaired" {
   store.commit()
   start = flipped(store.disk(), [each(record_pages(store.disk()))])
   outage = each(Outage.all)
-  var operations = 0
-  loop {
-    var disk = copy start
-    disk.cut_power_after(operations)
-    _ = Store.open(disk) catch failure {
-      expect failure.error is :disk_failed(_)
-      var left = failure.disk
-      restart(edit left, outage, operations)
-      reopened = Store.open(left).close()
-      expect audit(reopened) == audit(store.disk())
-      if left.writes > start.writes { expect_protected(reopened) }
-      operations += 1
-      continue
-    }
-
-    break
+  for operations, disk in cuts_in_call(:open, start).interrupted {
+    reopened = Store.open(after_outage(disk, outage, operations)).close()
+    expect audit(reopened) == audit(store.disk())
+    if disk.writes > start.writes { expect_protected(reopened) }
   }
 }
 
@@ -108,24 +94,20 @@ test "a commit that's cut short leaves the records protected, with no open in be
   var store = small_store(200)
   _ = drifted_clones(edit store, Name.all, 1)
   store.commit()
-  (start, outage) = (store.close(), each(Outage.all))
-  var operations = 0, was_cut = true
-  while was_cut {
-    store = Store.open(start)
-    store.put("ash", "a", "1")
-    cut_power_after(edit store, operations)
-    was_cut = false
-    store.commit() catch :disk_failed(_) { was_cut = true }
-    var disk = store.close()
-    restart(edit disk, outage, operations)
+  cuts = cuts_in_work(store.close(), default_cache_pages, (edit opened) => {
+    opened.put("ash", "a", "1")
+    opened.commit()
+  })
+
+  outage = each(Outage.all)
+  for operations, left in cuts.all() {
+    disk = after_outage(left, outage, operations)
 
     // The outage may already have torn one copy of the header.
     sound = Store.open(disk).close()
     for page in record_pages(sound)[2..] {
       expect audit(Store.open(flipped(disk, [page])).disk()) == audit(sound)
     }
-
-    operations += 1
   }
 }
 
