@@ -15,7 +15,7 @@ pub data Audit {
   // and leave out the damaged pages and those below them.
   own_pages: Map<Text, List<u32>> = Map(),
   deleted_own_pages: List<List<u32>> = [],
-  tree_pages: Int = 0,
+  tree_pages: List<u32> = [],  // All that have a reference, in ascending order.
   ledger_pages: Int = 0,
   kept_back: List<u32> = [],
   stranded_pages: Int = 0,  // The tree pages that are damaged, or below a page that is.
@@ -242,5 +242,5 @@ pub fn audit(disk: SimulatedDisk, damage: Damage = Map()) -> Audit {
   }
 
   found.stranded_pages = lost.size - found.kept_back.size
-  Audit { ..found, tree_pages: counts.size, ledger_pages: image.ledger.size + 2 }
+  Audit { ..found, tree_pages: counts.keys().sorted(), ledger_pages: image.ledger.size + 2 }
 }

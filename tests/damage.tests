@@ -3,11 +3,13 @@
 import ../clones { SimulatedDisk, Store, cut_power_after, default_cache_pages }
 import ../disk { PageDisk }
 import ./audit { Damage, audit }
-import ./helpers { TestStore, damaged, entries, restarted, second_leaf, store_with_catalog }
+import ./helpers { TestStore, damaged, entries, fill, restarted, second_leaf, store_with_catalog }
 import ./model { Model, expect_sound }
 import ./outages { Outage, after_outage, cuts_in_work }
 
-fn new_store() -> TestStore { Store.format(SimulatedDisk(200)) }
+const disk_pages = 200
+
+fn new_store() -> TestStore { Store.format(SimulatedDisk(disk_pages)) }
 
 fn shared_and_damaged(edit store: TestStore) -> (Int, Int) {
   report = store.report()
@@ -32,15 +34,6 @@ test "a damaged page stops neither its own table's deletion nor the next" {
   store = restarted(store)
   expect store.tables().is_empty() and store.report().deleted.is_empty()
   expect shared_and_damaged(edit store) == (0, 1)
-}
-
-// The table has a root and its leaves.
-fn store_with_table() -> TestStore {
-  var store = new_store()
-  store.create("t")
-  for number in 0..1000 { store.put("t", number.zero_pad(4), [1; 100]) }
-  store.commit()
-  store
 }
 
 // Returns the table's root, and the leaves that it alone holds. The store has to be committed.
@@ -76,79 +69,73 @@ fn unused_pages(edit store: TestStore) -> Int {
 }
 
 test "a deletion frees all of a table but a damaged leaf" {
-  var store = store_with_table()
-  (_, leaves) = root_and_leaves(edit store, "t")
+  var store = store_with_catalog(disk_pages)
+  (_, leaves) = root_and_leaves(edit store, "catalog")
   unused = unused_pages(edit store)
   store = damaged(store, [each(leaves)])
-  finish_deletion(edit store, "t")
+  finish_deletion(edit store, "catalog")
   expect unused_pages(edit store) == unused + leaves.size
   expect shared_and_damaged(edit store) == (0, 1)
 }
 
 test "the pages below a damaged root stay in use, and count as shared" {
-  var store = store_with_table()
-  (root, leaves) = root_and_leaves(edit store, "t")
+  var store = store_with_catalog(disk_pages)
+  (root, leaves) = root_and_leaves(edit store, "catalog")
   unused = unused_pages(edit store)
   store = damaged(store, [root])
-  finish_deletion(edit store, "t")
+  finish_deletion(edit store, "catalog")
   expect unused_pages(edit store) == unused and shared_and_damaged(edit store) == (leaves.size, 1)
 }
 
 test "passing a clone's damaged root leaves its source whole" {
-  var store = store_with_table()
-  original = entries(edit store, "t")
-  store.clone("t", "run")
+  var store = store_with_catalog(disk_pages)
+  original = entries(edit store, "catalog")
+  store.clone("catalog", "run")
   store.put("run", "0500", [2; 100])
   store.commit()
   root = root_and_leaves(edit store, "run").0
   store = damaged(store, [root])
   finish_deletion(edit store, "run")
-  expect original.size == 1000 and entries(edit store, "t") == original
-  expect store.own_pages("t").size == 2
+  expect original.size == 1000 and entries(edit store, "catalog") == original
+  expect store.own_pages("catalog").size == 2
 
   unused = unused_pages(edit store)
-  finish_deletion(edit store, "t")
+  finish_deletion(edit store, "catalog")
   expect unused_pages(edit store) == unused + 2 and store.report().damaged_pages == 1
 }
 
 fn store_with_damaged_leaf() -> TestStore {
-  var store = store_with_table()
-  leaves = root_and_leaves(edit store, "t").1
+  var store = store_with_catalog(disk_pages)
+  leaves = root_and_leaves(edit store, "catalog").1
   damaged(store, [leaves[leaves.size / 2]])
 }
 
 test "a damaged leaf is counted once, wherever the power fails in its table's deletion" {
   set_time_limit(120s)
   start = store_with_damaged_leaf().close()
-  cuts = cuts_in_work(start, default_cache_pages, (edit store) => finish_deletion(edit store, "t"))
+  cuts =
+    cuts_in_work(start, default_cache_pages, (edit store) => finish_deletion(edit store, "catalog"))
   expect cuts.interrupted.size > 200
   outage = each(Outage.all)
   for operations, disk in cuts.interrupted {
     var store = Store.open(after_outage(disk, outage, operations))
-    finish_deletion(edit store, "t")
-    expect unused_pages(edit store) == 199 and shared_and_damaged(edit store) == (0, 1)
-  }
-}
-
-fn fill(edit store: TestStore, name: Str) {
-  store.create(name)
-  loop {
-    store.put(name, store.size(name).zero_pad(4), [3; 900]) catch :disk_full { return }
+    finish_deletion(edit store, "catalog")
+    expect unused_pages(edit store) == disk_pages - 1 and shared_and_damaged(edit store) == (0, 1)
   }
 }
 
 test "a full disk gets past a damaged page, and doesn't use it again when it's refilled" {
   var store = store_with_damaged_leaf()
-  fill(edit store, "first")
+  fill(edit store, "first", value_size: 900)
   first = entries(edit store, "first")
-  finish_deletion(edit store, "t")
+  finish_deletion(edit store, "catalog")
   expect shared_and_damaged(edit store) == (0, 1) and entries(edit store, "first") == first
 
   if each(false, true) { store = restarted(store) }
-  fill(edit store, "second")
+  fill(edit store, "second", value_size: 900)
   store.commit()
   for name in store.tables() { finish_deletion(edit store, name) }
-  expect unused_pages(edit store) == 199 and shared_and_damaged(edit store) == (0, 1)
+  expect unused_pages(edit store) == disk_pages - 1 and shared_and_damaged(edit store) == (0, 1)
 }
 
 // The table's only page is damaged.
@@ -179,8 +166,8 @@ test "keeping a page back is durable only once it's committed" {
 }
 
 test "a failed disk isn't taken for damage by a report or a deletion" {
-  var store = restarted(store_with_table())
-  store.delete("t")
+  var store = restarted(store_with_catalog(disk_pages))
+  store.delete("catalog")
   store.commit()
   cut_power_after(edit store, each(0..3))
   if each(false, true) {
@@ -283,14 +270,12 @@ test "however a damaged value's last reference goes, just its first damaged page
 }
 
 test "a removal that needs a damaged neighbor changes nothing, and the rest can be committed" {
-  var store = store_with_table(), removed = 0
-  second = root_and_leaves(edit store, "t").1[1]
-  store = damaged(store, [second])
+  var store = damaged(store_with_catalog(disk_pages), [second_leaf]), removed = 0
   store.create("other")
   store.put("other", "a", "1")
   for number in 0..34 {
-    _ = store.remove("t", number.zero_pad(4)) catch :damaged(page) {
-      expect page == second
+    _ = store.remove("catalog", number.zero_pad(4)) catch :damaged(page) {
+      expect page == second_leaf
       continue
     }
 
@@ -299,9 +284,9 @@ test "a removal that needs a damaged neighbor changes nothing, and the rest can 
 
   store.commit()
   store = restarted(store)
-  expect store.get("other", "a") == "1".bytes and removed == 25 and store.size("t") == 975
+  expect store.get("other", "a") == "1".bytes and removed == 25 and store.size("catalog") == 975
   for number in 0..34 {
-    expect (store.get("t", number.zero_pad(4)) is none) == (number < 25)
+    expect (store.get("catalog", number.zero_pad(4)) is none) == (number < 25)
   }
 }
 

@@ -1,6 +1,6 @@
 import ./helpers { TestStore, add_catalog, asset, entries, restarted, small_store }
 
-fn tree_pages(edit store: TestStore) -> Int {
+fn held_page_count(edit store: TestStore) -> Int {
   report = store.report()
   report.shared_pages + (report.tables + report.deleted).sum(holding => holding.own_pages.size)
 }
@@ -22,19 +22,19 @@ test "deleting a table frees just the pages that it alone held" {
   var store = store_with_run()
   (doomed, survivor) = each(("run", "catalog"), ("catalog", "run"))
   kept = entries(edit store, survivor)
-  expected = tree_pages(edit store) - store.own_pages(doomed).size
+  expected = held_page_count(edit store) - store.own_pages(doomed).size
   store.delete(doomed)
   expect store.tables() == [survivor] and not store.reclaim(0)
   expect store.reclaim(10_000)
-  expect tree_pages(edit store) == expected and entries(edit store, survivor) == kept
+  expect held_page_count(edit store) == expected and entries(edit store, survivor) == kept
 
   store.delete(survivor)
-  expect store.reclaim(10_000) and tree_pages(edit store) == 0
+  expect store.reclaim(10_000) and held_page_count(edit store) == 0
 }
 
 test "a deletion takes small steps, and resumes after a restart at each of them" {
   var store = store_with_run(), left = store.own_pages("run")
-  expected = tree_pages(edit store) - left.size
+  expected = held_page_count(edit store) - left.size
   store.delete("run")
   loop {
     (reads, writes) = (store.disk().reads, store.disk().writes)
@@ -51,7 +51,7 @@ test "a deletion takes small steps, and resumes after a restart at each of them"
     left = now
   }
 
-  expect left.size == 1 and tree_pages(edit store) == expected
+  expect left.size == 1 and held_page_count(edit store) == expected
 }
 
 test "deleting a clone that never wrote takes one step, and reads nothing" {
@@ -97,7 +97,7 @@ test "a full disk can be reclaimed, and then holds as much again" {
       store.put("t", asset(store.size("t")), "v".repeat(100)) catch :disk_full { break }
     }
 
-    expect tree_pages(edit store) > 250
+    expect held_page_count(edit store) > 250
     sizes.push(store.size("t"))
     store.commit()
     store.delete("t")

@@ -4,7 +4,7 @@
 import random
 import ../clones { OpenError, SimulatedDisk, Store }
 import ../engine/device { Device }
-import ./audit { record_pages }
+import ./audit { audit, record_pages }
 import ./helpers { TestStore, asset, differences, entries, flipped, small_store }
 
 // It has three levels, shared and unshared pages, large values, and a deletion that's under way.
@@ -39,15 +39,6 @@ fn forged(disk: SimulatedDisk, page: u32, at: Size, bytes: [u8]) -> SimulatedDis
   device.write(page, body)
   device.sync()
   device.disk
-}
-
-// The pages that trees use.
-fn tree_pages(disk: SimulatedDisk) -> List<u32> {
-  var store = Store.open(disk)
-  store.delete("b")
-  pages = store.report().deleted.flat_map(holding => holding.own_pages)
-  store.reclaim(1000)
-  Set.of(pages + store.own_pages("a")).keys().sorted()
 }
 
 // Where a node has its pointers.
@@ -142,7 +133,7 @@ test "a genuine disk is never taken for a damaged one" {
 test "a pointer that's forged to lead anywhere causes no panic" {
   set_time_limit(120s)
   disk = genuine_disk()
-  pages = tree_pages(disk)
+  pages = audit(disk).tree_pages
   var seed = 0, noticed = 0
   for page in pages {
     for at in pointer_offsets(body_of(disk, page)) {
@@ -160,7 +151,7 @@ test "a pointer that's forged to lead anywhere causes no panic" {
 test "nor does any other forged byte of a tree's page" {
   set_time_limit(120s)
   disk = genuine_disk()
-  for page in tree_pages(disk) {
+  for page in audit(disk).tree_pages {
     body = body_of(disk, page)
     for at in 0..508 {
       // Most bytes of a key or a value are like their neighbors.
@@ -207,7 +198,7 @@ test "nor does a damaged page that's worked out from a forged one" (seed: u16) {
 test "nor do several forged pointers and counts together" (seed: u16) {
   set_time_limit(120s)
   genuine = genuine_disk()
-  (pages, ledger) = (tree_pages(genuine), ledger_pages(genuine))
+  (pages, ledger) = (audit(genuine).tree_pages, ledger_pages(genuine))
   var pointers =
     pages.flat_map(page => pointer_offsets(body_of(genuine, page)).map(at => (page, at)))
   pointers.extend([(ledger[4], 2), (ledger[4], 256), (ledger[5], 256), (0, 26)])
@@ -291,7 +282,7 @@ test "a table that has more entries than it says can't go below none" {
 
 test "a header that leaves no room for a commit, or whose lists are too long, is refused" {
   disk = genuine_disk()
-  last_page = (record_pages(disk) + tree_pages(disk)).max() else never
+  last_page = (record_pages(disk) + audit(disk).tree_pages).max() else never
   expect Store.open(forged(disk, 0, 8, (last_page + 1).le_bytes())) fails OpenError {
     error: :damaged(0),
     ..,

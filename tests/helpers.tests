@@ -64,9 +64,9 @@ pub fn add_catalog(edit store: TestStore, size: Int) {
   for number in 0..size { store.put("catalog", asset(number), "v{number}") }
 }
 
-// A committed store of 1,000 pages, whose catalog has the keys 0000 to 0999 under one branch.
-pub fn store_with_catalog() -> TestStore {
-  var store = Store.format(SimulatedDisk(1000))
+// A committed store, whose catalog has the keys 0000 to 0999 under one branch.
+pub fn store_with_catalog(page_count: u32 = 1000) -> TestStore {
+  var store = Store.format(SimulatedDisk(page_count))
   store.create("catalog")
   for number in 0..1000 { store.put("catalog", number.zero_pad(4), [1; 100]) }
   store.commit()
@@ -76,16 +76,27 @@ pub fn store_with_catalog() -> TestStore {
 // That catalog's leaf with the keys 0034 to 0067.
 pub const second_leaf: u32 = 3
 
-// Adds entries to a new table until this many pages are free, or else until it's refused.
-pub fn fill(edit store: TestStore, free_pages: Int = 0) {
-  store.create("filler")
+// Adds entries to a new table until it's refused, or until just this many pages are free.
+pub fn fill(
+  edit store: TestStore,
+  name: Str = "filler",
+  value_size: Size = 100,
+  free_pages: Int? = none,
+) {
+  store.create(name)
+  value = List.filled(value_size, u8(9))
   loop {
-    spare = store.report().free_pages - free_pages
-    if spare <= 0 { return }
+    var batch = 1
+    if free_pages is some(wanted) {
+      spare = store.report().free_pages - wanted
+      if spare <= 0 { return }
 
-    // No entry takes more than a few pages, so most need no new report.
-    for _ in 0..max(spare / 4, 1) {
-      store.put("filler", store.size("filler").zero_pad(5), [9; 100]) catch :disk_full { return }
+      // No entry takes more than a few pages, so most need no new report.
+      batch = max(spare / 4, 1)
+    }
+
+    for _ in 0..batch {
+      store.put(name, store.size(name).zero_pad(5), value) catch :disk_full { return }
     }
   }
 }

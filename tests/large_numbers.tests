@@ -42,7 +42,7 @@ test "a deletion resumes at the right place in a page with hundreds of pointers"
   expect store.report().deleted[0].own_pages.size == 1
   expect not store.reclaim(300 - steps) and store.reclaim(1)
   store.commit()
-  expect audit(store.disk()).tree_pages == 301 and store.own_pages("catalog").size == 301
+  expect audit(store.disk()).tree_pages.size == 301 and store.own_pages("catalog").size == 301
 }
 
 test "a branch with hundreds of children is searched, copied and released at each of them" {

@@ -181,7 +181,7 @@ test "whichever page is damaged, a merge happens entirely or not at all, and the
   genuine.commit()
   after = audit(genuine.disk())
 
-  for page in tree_pages(start) {
+  for page in before.tree_pages {
     var store = damaged(Store.open(start), [page], at: 511), expected = copy after.tables
     _ = store.merge("base", "run", "catalog", :take_source) catch :damaged(named) {
       expect named == page
@@ -197,17 +197,6 @@ test "whichever page is damaged, a merge happens entirely or not at all, and the
 
   // The catalog gives up two values, of two pages each.
   expect failures > 15 and kept_back == 4
-}
-
-fn tree_pages(disk: SimulatedDisk) -> List<u32> {
-  var store = Store.open(disk), pages = List<u32>()
-  for name in store.tables() {
-    pages.extend(store.own_pages(name))
-    store.delete(name)
-    store.reclaim(1000)
-  }
-
-  pages
 }
 
 // The spoiled read may be of a page that the merge itself has just written.

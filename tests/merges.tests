@@ -30,7 +30,7 @@ fn expect_tables(edit store: TestStore, catalog: Str) {
   expect listed(edit store, "run") == "a=2 c=2 d=2 f=1 g=2 h=2"
   expect store.tables() == ["base", "catalog", "run"] and store.report().deleted.is_empty()
   store.commit()
-  expect audit(store.disk()).tree_pages == 3
+  expect audit(store.disk()).tree_pages.size == 3
 }
 
 test "by default, conflicts refuse a merge, which lists them all" {

@@ -172,9 +172,9 @@ pub fn expect_sound(edit store: TestStore, model: Model, damage: Damage = Map())
   expect Map.of(report.tables, holding => (holding.name, holding.own_pages)) == found.own_pages
   expect report.deleted.map(each => each.own_pages).sorted() == found.deleted_own_pages.sorted()
   listed = (report.tables + report.deleted).sum(holding => holding.own_pages.size)
-  expect report.shared_pages == found.tree_pages - listed
+  expect report.shared_pages == found.tree_pages.size - listed
   expect report.damaged_pages == found.kept_back.size and report.ledger_pages == found.ledger_pages
-  used = found.tree_pages + found.kept_back.size + found.ledger_pages
+  used = found.tree_pages.size + found.kept_back.size + found.ledger_pages
   expect report.free_pages == store.disk().page_count() - used
 }
 
@@ -184,7 +184,7 @@ pub fn expect_no_leak(edit store: TestStore, damage: Damage = Map()) {
   store.commit()
   expect_sound(edit store, Map(), damage)
   found = audit(store.disk(), damage)
-  expect found.tree_pages == found.stranded_pages
+  expect found.tree_pages.size == found.stranded_pages
 }
 
 // Opens a disk, checks that it has the whole of one of these states and leaks nothing, and returns

@@ -154,7 +154,7 @@ test "a damaged page is reported, and never gives a wrong answer" {
     expect found == contents(model)
   }
 
-  expect refusals == audit(start).tree_pages
+  expect refusals == audit(start).tree_pages.size
 }
 
 fn all_contents(take disk: SimulatedDisk) -> Map<Text, Entries> {
