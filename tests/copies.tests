@@ -4,8 +4,8 @@ import ../clones { Merged, SimulatedDisk, Store }
 import ../disk { PageDisk }
 import ./audit { Damage, audit }
 import ./helpers {
-  TestStore, add_catalog, asset, damaged, differences, entries, fill, listed, restarted,
-  small_store, store_with_catalog,
+  TestStore, add_catalog, asset, differences, entries, fill, listed, restarted, small_store,
+  store_with_catalog, with_bad_checksums,
 }
 import ./model { contents, expect_no_leak, expect_one_of, expect_sound, model_of }
 import ./outages { Outage, cuts_in_work, expect_all_or_none }
@@ -264,7 +264,7 @@ test "a copy fails for a damaged page that it needs, and the store goes on" {
   store.put("source", from, footage(50))
   (page, to) = (each(leaves + store.own_pages("source")), each("t", long))
   model = model_of(edit store)
-  store = damaged(store, [page], at: 511)
+  store = with_bad_checksums(store, [page])
   if leaves.has(page) or to == "t" {
     expect store.copy_entry("source", from, "target", to) fails :damaged(named) and named == page
     store.commit()
@@ -283,7 +283,7 @@ test "a damaged value that entries share is kept back when a copy replaces the l
   (at, good) = (each(0..5), store.get("spare", "good") else never)
   damage: Damage = Map.of_pairs([(value_pages[at], 0)])
   var model = model_of(edit store)
-  store = damaged(store, damage.keys(), at: 511)
+  store = with_bad_checksums(store, damage.keys())
   for key in ["b", "a", "c"] {
     expect store.report() fails :damaged(named) and named == value_pages[at]
     store.copy_entry("spare", "good", "t", key)

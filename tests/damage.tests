@@ -3,7 +3,9 @@
 import ../clones { SimulatedDisk, Store, cut_power_after, default_cache_pages }
 import ../disk { PageDisk }
 import ./audit { Damage, audit }
-import ./helpers { TestStore, damaged, entries, fill, restarted, second_leaf, store_with_catalog }
+import ./helpers {
+  TestStore, damaged, entries, fill, restarted, second_leaf, store_with_catalog, with_bad_checksums,
+}
 import ./model { Model, expect_sound }
 import ./outages { Outage, after_outage, cuts_in_work }
 
@@ -247,7 +249,7 @@ test "however a damaged value's last reference goes, just its first damaged page
 
   ending = each(Ending.replace(1), :replace(9000), :remove, :delete)
   model = model_after(store.tables(), ending)
-  start = damaged(store, damage.keys(), at: 4095).close()
+  start = with_bad_checksums(store, damage.keys()).close()
 
   // While another table has the value, nothing is kept back.
   if sharing is not :not_shared {

@@ -161,18 +161,41 @@ test "nor does any other forged byte of a tree's page" {
   }
 }
 
-// The header's first copy, and then the directories and blocks of the counts and the roots.
-fn ledger_pages(disk: SimulatedDisk) -> List<u32> {
-  header = body_of(disk, 0)
-  directories = [header.load_le32(14), header.load_le32(20)].list()
-  blocks = directories.flat_map(page => body_of(disk, page).load_le32s(block => block))
-  [u32(0)].list() + directories + blocks.filter(block => block != 0)
+// The header's first copy, which is the one that open goes by.
+const header_page: u32 = 0
+
+// Where a store with one directory of each kind has its records.
+data Records {
+  count_directory: u32,
+  root_directory: u32,
+  counts: u32,  // The block for the first 127 pages.
+  root_blocks: List<u32>,
+}
+
+fn records_of(disk: SimulatedDisk) -> Records {
+  header = body_of(disk, header_page)
+  (count_directory, root_directory) = (header.load_le32(14), header.load_le32(20))
+  counts = blocks_in(disk, count_directory)[0]
+  Records { count_directory, root_directory, counts, root_blocks: blocks_in(disk, root_directory) }
+}
+
+fn blocks_in(disk: SimulatedDisk, directory: u32) -> List<u32> {
+  body_of(disk, directory).load_le32s(block => block).filter(block => block != 0)
+}
+
+fn root_of_first_table(disk: SimulatedDisk) -> u32 {
+  body_of(disk, records_of(disk).root_blocks[0]).load_le32(2)
+}
+
+fn with_count(disk: SimulatedDisk, page: u32, count: u32) -> SimulatedDisk {
+  forged(disk, records_of(disk).counts, 4 * Int(page), count.le_bytes())
 }
 
 test "nor does a forged byte of the header, the counts or the list of roots" {
   set_time_limit(120s)
   disk = genuine_disk()
-  pages = ledger_pages(disk)
+  Records { count_directory, root_directory, counts, root_blocks } = records_of(disk)
+  pages = [header_page, count_directory, root_directory, counts].list() + root_blocks
   expect pages.size == 6
   page = each(pages)
   body = body_of(disk, page)
@@ -198,10 +221,13 @@ test "nor does a damaged page that's worked out from a forged one" (seed: u16) {
 test "nor do several forged pointers and counts together" (seed: u16) {
   set_time_limit(120s)
   genuine = genuine_disk()
-  (pages, ledger) = (audit(genuine).tree_pages, ledger_pages(genuine))
+  pages = audit(genuine).tree_pages
   var pointers =
     pages.flat_map(page => pointer_offsets(body_of(genuine, page)).map(at => (page, at)))
-  pointers.extend([(ledger[4], 2), (ledger[4], 256), (ledger[5], 256), (0, 26)])
+
+  // These are the roots of a, b and d, and the page that the deletion of c is in.
+  [a_and_b, c_and_d] = records_of(genuine).root_blocks else never
+  pointers.extend([(a_and_b, 2), (a_and_b, 256), (c_and_d, 256), (header_page, 26)])
   var rng = random.new(seed)
   for _ in 0..30 {
     var disk = copy genuine
@@ -209,9 +235,7 @@ test "nor do several forged pointers and counts together" (seed: u16) {
       (page, at) = pointers[rng.below(pointers.size)]
       target = pages[rng.below(pages.size)]
       disk = forged(disk, page, at, target.le_bytes())
-      if rng.below(3) > 0 {
-        disk = forged(disk, ledger[3], 4 * Int(target), [u8(1 + rng.below(3))])
-      }
+      if rng.below(3) > 0 { disk = with_count(disk, target, u32(1 + rng.below(3))) }
     }
 
     _ = is_noticed(disk, rng.below(1_000_000))
@@ -266,39 +290,39 @@ test "nor do forgeries of any pages, in a store at any stage of its life" (seed:
 
 test "a page whose count is 0, can't go higher or marks it as kept back can't be shared" {
   disk = genuine_disk()
-  pages = ledger_pages(disk)
-  root = body_of(disk, pages[4]).load_le32(2)
+  root = root_of_first_table(disk)
   count = each(0, u32.max_value() - 1, u32.max_value())
-  var store = Store.open(forged(disk, pages[3], 4 * Int(root), count.le_bytes()))
+  var store = Store.open(with_count(disk, root, count))
   expect store.clone("a", "e") fails :damaged(root)
   expect store.tables() == ["a", "b"] and store.commit() succeeds
 }
 
 test "a table that has more entries than it says can't go below none" {
   disk = genuine_disk()
-  var store = Store.open(forged(disk, ledger_pages(disk)[4], 6, [0]))
+  var store = Store.open(forged(disk, records_of(disk).root_blocks[0], 6, [0]))
   expect store.remove("a", asset(0)) fails :damaged(_)
 }
 
 test "a header that leaves no room for a commit, or whose lists are too long, is refused" {
   disk = genuine_disk()
   last_page = (record_pages(disk) + audit(disk).tree_pages).max() else never
-  expect Store.open(forged(disk, 0, 8, (last_page + 1).le_bytes())) fails OpenError {
+  expect Store.open(forged(disk, header_page, 8, (last_page + 1).le_bytes())) fails OpenError {
     error: :damaged(0),
     ..,
   }
 
-  expect Store.open(forged(disk, 0, 24, [32])) fails OpenError { error: :damaged(0), .. }
+  expect Store.open(forged(disk, header_page, 24, [32])) fails OpenError { error: :damaged(0), .. }
 }
 
 test "so is an empty store's header that leaves no room for its own two copies" {
-  disk = forged(small_store(200).close(), 0, 8, u32(each(0, 1)).le_bytes())
+  disk = forged(small_store(200).close(), header_page, 8, u32(each(0, 1)).le_bytes())
   expect Store.open(disk) fails OpenError { error: :damaged(0), .. }
 }
 
 test "so are records that contradict each other" {
   disk = genuine_disk()
-  [_, count_directory, root_directory, counts, roots, _] = ledger_pages(disk) else never
+  Records { count_directory, root_directory, counts, root_blocks } = records_of(disk)
+  roots = root_blocks[0]
   (page, at, number, blamed) = each(
     (count_directory, 0, 0, count_directory),  // A directory has no blocks.
     (count_directory, 4, counts, counts),      // Two blocks have one page.
@@ -321,7 +345,7 @@ test "so are records that contradict each other" {
 test "so is a header with more pages than it could list the counts of" {
   disk = Store.format(SimulatedDisk(580_644, 512)).close()
   var larger = Device(SimulatedDisk(600_000, 512))
-  larger.write(0, body_of(forged(disk, 0, 8, u32(600_000).le_bytes()), 0))
+  larger.write(0, body_of(forged(disk, header_page, 8, u32(600_000).le_bytes()), 0))
   expect Store.open(larger.disk) fails OpenError { error: :damaged(0), .. }
 }
 
@@ -330,7 +354,7 @@ test "so is a block of counts that's far beyond all that the store has used" {
   store.create("t")
   store.commit()
   disk = store.close()
-  [_, count_directory, _, counts, _] = ledger_pages(disk) else never
+  Records { count_directory, counts, .. } = records_of(disk)
   moved = forged(forged(disk, count_directory, 0, [0; 4]), count_directory, 400, counts.le_bytes())
   expect Store.open(moved) fails OpenError { error: :damaged(0), .. }
 }
@@ -343,7 +367,7 @@ fn disk_with_value() -> (SimulatedDisk, u32) {
   for number in 0..12 { store.put("t", asset(number), value_for(0)) }
   store.commit()
   disk = store.close()
-  (disk, body_of(disk, ledger_pages(disk)[4]).load_le32(2))
+  (disk, root_of_first_table(disk))
 }
 
 test "a large value can't go around in a circle" {
@@ -403,7 +427,7 @@ test "a leaf isn't merged with itself" {
   for number in 0..8 { store.put("t", asset(number), value_for(0)) }
   store.commit()
   genuine = store.close()
-  root = body_of(genuine, ledger_pages(genuine)[4]).load_le32(2)
+  root = root_of_first_table(genuine)
 
   // The root's second child is a free page, which is where the first one will be copied to.
   store = Store.open(genuine)
@@ -422,7 +446,7 @@ test "a scan ends, even if each branch leads to the next by all of its pointers"
   store.commit()
   pages = store.own_pages("t")
   var disk = store.close()
-  root = body_of(disk, body_of(disk, body_of(disk, 0).load_le32(20)).load_le32(0)).load_le32(2)
+  root = root_of_first_table(disk)
   branches = pages.filter(page => page != root and body_of(disk, page)[0] == 1)
   leaf = pages.first_where(page => body_of(disk, page)[0] == 0) else never
   chain = [root].list() + branches[..25] + [leaf]
@@ -442,7 +466,7 @@ test "a report doesn't list a table's pages again for each clone, if their root'
   for run in 0..20 { store.clone("t", "{run}") }
   store.commit()
   disk = store.close()
-  store = Store.open(forged(disk, ledger_pages(disk)[3], 4 * Int(root), [1]))
+  store = Store.open(with_count(disk, root, 1))
   expect store.report() fails :damaged(root)
 }
 
@@ -452,7 +476,7 @@ test "a scan doesn't read a large value again for each cell that leads to it" {
   for number in 0..10 { store.put("t", "{number}", [1; 5000]) }
   store.commit()
   var disk = store.close()
-  leaf = body_of(disk, ledger_pages(disk)[4]).load_le32(2)
+  leaf = root_of_first_table(disk)
   offsets = pointer_offsets(body_of(disk, leaf))
   first = body_of(disk, leaf).load_le32(offsets[0])
   for at in offsets { disk = forged(disk, leaf, at, first.le_bytes()) }
@@ -467,11 +491,11 @@ test "nor more often than the value has references, or around a circle when it c
   for key in ["b", "c"] { store.copy_entry("t", "a", "t", key) }
   store.commit()
   var disk = store.close()
-  leaf = body_of(disk, ledger_pages(disk)[4]).load_le32(2)
+  leaf = root_of_first_table(disk)
   offsets = pointer_offsets(body_of(disk, leaf))
   first = body_of(disk, leaf).load_le32(offsets[0])
   if each(false, true) {
-    disk = forged(disk, ledger_pages(disk)[3], 4 * Int(first), [2])
+    disk = with_count(disk, first, 2)
   } else {
     // The value's last page leads to its first, and only the second entry is long enough to follow.
     last = body_of(disk, body_of(disk, first).load_le32(6)).load_le32(6)
@@ -488,8 +512,7 @@ test "a large value whose count is 0 or can't go higher isn't copied, and the st
   leaf = body_of(genuine, root).load_le32(6)
   first = body_of(genuine, leaf).load_le32(pointer_offsets(body_of(genuine, leaf))[0])
   count = each(0, u32.max_value() - 1)
-  var store =
-    Store.open(forged(genuine, ledger_pages(genuine)[3], 4 * Int(first), count.le_bytes()))
+  var store = Store.open(with_count(genuine, first, count))
   expect store.copy_entry("t", "", "t", "twin") fails :damaged(named) and named == first
   expect store.size("t") == 13 and store.commit() succeeds
 }
@@ -529,7 +552,7 @@ test "a merge doesn't compare a large value again for each cell that leads to it
   store.create("empty")
   store.commit()
   var disk = store.close()
-  leaf = body_of(disk, ledger_pages(disk)[4]).load_le32(2)
+  leaf = root_of_first_table(disk)
   offsets = pointer_offsets(body_of(disk, leaf))
   first = body_of(disk, leaf).load_le32(offsets[0])
   for at in offsets { disk = forged(disk, leaf, at, first.le_bytes()) }
@@ -546,8 +569,8 @@ test "a merge that a forged pointer stops in the middle of a copy puts the count
   for name in ["base", "run"] { store.create(name) }
   store.put("run", "a", "1")
   store.commit()
-  counts = body_of(store.disk(), ledger_pages(store.disk())[3])
+  counts = body_of(store.disk(), records_of(store.disk()).counts)
   expect store.merge("base", "run", "t") fails :damaged(199)
   store.commit()
-  expect body_of(store.disk(), ledger_pages(store.disk())[3]) == counts
+  expect body_of(store.disk(), records_of(store.disk()).counts) == counts
 }

@@ -21,6 +21,12 @@ pub fn damaged(take store: TestStore, pages: [u32], at: Size = 100) -> TestStore
   Store.open(flipped(store.close(), pages, at), 8)
 }
 
+// The same, but it spoils only the pages' checksums, so that the audit can still read their bodies.
+pub fn with_bad_checksums(take store: TestStore, pages: [u32]) -> TestStore {
+  last_byte = store.disk().page_size() - 1
+  damaged(store, pages, at: last_byte)
+}
+
 pub fn flipped(take disk: SimulatedDisk, pages: [u32], at: Size = 100) -> SimulatedDisk {
   var bytes = List.filled(disk.page_size(), u8(0))
   for page in pages {

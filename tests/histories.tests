@@ -2,7 +2,7 @@ import random
 import ../clones { OnConflict, SimulatedDisk, Store }
 import ../disk { PageDisk }
 import ./audit { Damage, audit }
-import ./helpers { TestStore, damaged, restarted, small_store }
+import ./helpers { TestStore, restarted, small_store, with_bad_checksums }
 import ./model { Model, Name, Run, Step, expect_no_leak, expect_sound, take_step }
 
 type Action<Id> = step(Step<Id>) | commit | restart(u8)
@@ -153,7 +153,7 @@ test "so does one whose deleted tables are damaged, at any page and any stage" (
     for (page, passed) in audit(store.disk(), damage).doomed {
       if damage.has(page) or rng.below(if passed > 0 { 3 } else { 12 }) > 0 { continue }
       damage[page] = passed
-      store = damaged(store, [page], at: 511)
+      store = with_bad_checksums(store, [page])
     }
 
     expect_sound(edit store, model, damage)

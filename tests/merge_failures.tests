@@ -2,7 +2,9 @@
 
 import ../clones { Conflicts, Merged, SimulatedDisk, Store }
 import ./audit { Damage, audit }
-import ./helpers { TestStore, add_catalog, asset, damaged, entries, fill, restarted, small_store }
+import ./helpers {
+  TestStore, add_catalog, asset, damaged, entries, fill, restarted, small_store, with_bad_checksums,
+}
 import ./model { expect_no_leak, expect_one_of, expect_sound, model_of }
 import ./outages { Outage, cuts_in_work, expect_all_or_none }
 import ./own_disk { OwnDisk }
@@ -182,7 +184,7 @@ test "whichever page is damaged, a merge happens entirely or not at all, and the
   after = audit(genuine.disk())
 
   for page in before.tree_pages {
-    var store = damaged(Store.open(start), [page], at: 511), expected = copy after.tables
+    var store = with_bad_checksums(Store.open(start), [page]), expected = copy after.tables
     _ = store.merge("base", "run", "catalog", :take_source) catch :damaged(named) {
       expect named == page
       expected = before.tables

@@ -3,7 +3,7 @@
 import ../clones { OpenError, SimulatedDisk, Store }
 import ../disk { PageDisk, PageSize }
 import ./audit { Damage, audit }
-import ./helpers { Entries, TestStore, damaged, entries }
+import ./helpers { Entries, TestStore, entries, with_bad_checksums }
 import ./model { Model, Name, Run, Step, contents, expect_one_of, take_step }
 import ./outages { Outage, after_outage, cuts_in_work }
 
@@ -102,7 +102,7 @@ test "the same holds if the deletions pass damaged pages, each of which is count
   (doomed, first) = (audit(store.disk()).doomed, each(0..4))
   var damage: Damage = Map()
   for at in first..doomed.size by 4 { damage[doomed[at].0] = doomed[at].1 }
-  start = damaged(store, damage.keys(), at: 511).close()
+  start = with_bad_checksums(store, damage.keys()).close()
   expect not damage.is_empty()
   expect check_each_cut(start, model, deleting[1..], each(Outage.all), 1, damage) > 100
 }
