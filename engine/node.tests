@@ -53,7 +53,7 @@ test "a key belongs under the last child whose lowest key isn't above it" {
   expect [0, 1, 2].map(place => checked(body).pointer(place)) == [17, 8, 19]
 }
 
-test "that holds for any key" (sought: List<u8>) {
+test "a branch finds the right child for any key" (sought: List<u8>) {
   expected = if sought.less("g") { 7 } else if sought.less("p") { 8 } else { 9 }
   expect checked(small_branch()).child_for(sought) == expected
 }
@@ -72,7 +72,9 @@ test "four of the largest cells fit in a node, and none of them is a pointer" {
 
 type BodySize = Int where 508 <= it <= 32_764
 
-test "that holds for any size of page" (body_size: BodySize) { expect_four_cells_fit(body_size) }
+test "four of the largest cells fit in a node of any size" (body_size: BodySize) {
+  expect_four_cells_fit(body_size)
+}
 
 const tied_keys: List<Text> = [
   "ab", "ab\0", "ab\0\0\0\0", "ab\0\0\0\0\0", "abcdef", "abcdef1", "abcdef2", "abz",
@@ -95,7 +97,9 @@ test "keys whose heads tie, or that lack the prefix, are still placed in order" 
   for key in tied_keys + absent { expect_placed_in_order(key) }
 }
 
-test "so is any other key" (key: Text) { expect_placed_in_order(key) }
+test "any key is placed in order among keys whose heads tie" (key: Text) {
+  expect_placed_in_order(key)
+}
 
 // Its three cells take 10 bytes each, and start at 498, 488 and 478.
 fn small_leaf() -> [u8; 508] {
@@ -133,7 +137,7 @@ test "a node whose layout is wrong is refused" {
   expect Node.of(body) is none
 }
 
-test "so is one that has a cell three times over" {
+test "a node that has a cell three times over is refused" {
   var body = small_leaf()
   body.store_le16(count_at, 5)
   for index in 3..5 { body.store_le16(slot_at(index), 478) }

@@ -86,7 +86,7 @@ test "every call treats an unreadable page just as it does a damaged one" (seed:
   }
 }
 
-test "any other failure of a read is a failed disk, and keeps no page back" {
+test "a failed read that isn't a bad sector is a failed disk, and keeps no page back" {
   var store = Store.open(OwnDisk(disk_with_two_tables(), :failing_reads(second_leaf)))
   for name in ["catalog", "other"] { store.delete(name) }
   store.commit()
@@ -98,7 +98,7 @@ test "any other failure of a read is a failed disk, and keeps no page back" {
   expect mended.report().damaged_pages == 0 and mended.report().shared_pages == 0
 }
 
-test "so is any failure of a write or a sync" {
+test "any failure of a write or a sync is a failed disk" {
   inner = disk_with_two_tables()
   expect Store.open(OwnDisk(inner, :failing_syncs)) fails OpenError { error: :disk_failed(_), .. }
 

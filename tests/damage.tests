@@ -148,7 +148,7 @@ fn store_with_damaged_table() -> (TestStore, u32) {
   (damaged(store, [page]), page)
 }
 
-test "a live table's damaged page still fails the calls that need it" {
+test "a live table's damaged page fails the calls that need it" {
   var (store, page) = store_with_damaged_table()
   expect store.get("t", "key") fails :damaged(page)
   expect store.put("t", "key", "value") fails :damaged(page)

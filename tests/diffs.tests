@@ -37,7 +37,7 @@ test "each key that was added, removed or changed is listed, in order" {
   expect differences(edit store, "run", "run").is_empty()
 }
 
-test "a list starts at the first key, and stops when it's told to" {
+test "a diff starts at the first key, and stops when it's told to" {
   var store = store_with_run(), keys = List<Text>()
   expect described(differences(edit store, "catalog", "run", each("bb", "c")))
     == ["c removed (3)", "d added (4)", "e removed ()"]
@@ -80,7 +80,7 @@ test "a tall table is compared with an empty one, and the empty key counts" {
 
 data Enough {}
 
-test "a list fails for a missing table, and passes on its closure's failure" {
+test "a diff fails for a missing table, and passes on its closure's failure" {
   var store = store_with_run()
   expect store.diff("catalog", "run", "", (_, _) => fail Enough {}) fails Enough {}
   store.delete("run")
@@ -88,7 +88,7 @@ test "a list fails for a missing table, and passes on its closure's failure" {
   expect differences(edit store, "run", each("catalog", "run")) fails :no_such_table("run")
 }
 
-test "a list reads each page that the two don't share once, and no other, and changes nothing" (
+test "a diff reads each page that the two don't share once, and no other, and changes nothing" (
   seed: u16,
 ) {
   set_time_limit(120s)
@@ -108,7 +108,7 @@ test "a list reads each page that the two don't share once, and no other, and ch
   expect store.disk().writes == writes + 2
 }
 
-test "a list fails for just the damaged pages that the two don't share, and the store goes on" {
+test "a diff fails for just the damaged pages that the two don't share, and the store goes on" {
   var store = small_store()
   add_catalog(edit store, 40)
   for number in [3, 4] { store.put("catalog", asset(number), [1; 1000]) }
@@ -127,7 +127,7 @@ test "a list fails for just the damaged pages that the two don't share, and the 
   expect store.commit() succeeds
 }
 
-test "a list that the disk interrupts stops all further use" {
+test "a diff that the disk interrupts stops all further use" {
   var store = store_with_run()
   store.commit()
   store = restarted(store)

@@ -148,7 +148,7 @@ test "a pointer that's forged to lead anywhere causes no panic" {
   expect seed > 1500 and noticed > seed / 2
 }
 
-test "nor does any other forged byte of a tree's page" {
+test "a forged byte of a tree's page causes no panic" {
   set_time_limit(120s)
   disk = genuine_disk()
   for page in audit(disk).tree_pages {
@@ -191,7 +191,7 @@ fn with_count(disk: SimulatedDisk, page: u32, count: u32) -> SimulatedDisk {
   forged(disk, records_of(disk).counts, 4 * Int(page), count.le_bytes())
 }
 
-test "nor does a forged byte of the header, the counts or the list of roots" {
+test "a forged byte of the header, the counts or the list of roots causes no panic" {
   set_time_limit(120s)
   disk = genuine_disk()
   Records { count_directory, root_directory, counts, root_blocks } = records_of(disk)
@@ -207,7 +207,7 @@ test "nor does a forged byte of the header, the counts or the list of roots" {
   }
 }
 
-test "nor does a damaged page that's worked out from a forged one" (seed: u16) {
+test "a damaged page that's worked out from a forged one causes no panic" (seed: u16) {
   set_time_limit(120s)
   genuine = genuine_disk()
   pages = record_pages(genuine)
@@ -218,7 +218,7 @@ test "nor does a damaged page that's worked out from a forged one" (seed: u16) {
 }
 
 // Several forgeries can hide each other, as when a stray pointer is matched by a higher count.
-test "nor do several forged pointers and counts together" (seed: u16) {
+test "several forged pointers and counts together cause no panic" (seed: u16) {
   set_time_limit(120s)
   genuine = genuine_disk()
   pages = audit(genuine).tree_pages
@@ -276,7 +276,7 @@ fn forged_at_random(disk: SimulatedDisk, pages: [u32], edit rng: random.Rng) -> 
   forged(disk, page, at, [[0, 1, 2, body[at] -% 1, body[at] +% 1, 0xff][rng.below(6)]])
 }
 
-test "nor do forgeries of any pages, in a store at any stage of its life" (seed: u16) {
+test "forgeries of any pages cause no panic, at any stage of a store's life" (seed: u16) {
   set_time_limit(120s)
   var rng = random.new(seed)
   genuine = drawn_disk(edit rng)
@@ -314,12 +314,12 @@ test "a header that leaves no room for a commit, or whose lists are too long, is
   expect Store.open(forged(disk, header_page, 24, [32])) fails OpenError { error: :damaged(0), .. }
 }
 
-test "so is an empty store's header that leaves no room for its own two copies" {
+test "an empty store's header that leaves no room for its own two copies is refused" {
   disk = forged(small_store(200).close(), header_page, 8, u32(each(0, 1)).le_bytes())
   expect Store.open(disk) fails OpenError { error: :damaged(0), .. }
 }
 
-test "so are records that contradict each other" {
+test "records that contradict each other are refused" {
   disk = genuine_disk()
   Records { count_directory, root_directory, counts, root_blocks } = records_of(disk)
   roots = root_blocks[0]
@@ -342,14 +342,14 @@ test "so are records that contradict each other" {
   }
 }
 
-test "so is a header with more pages than it could list the counts of" {
+test "a header with more pages than it could list the counts of is refused" {
   disk = Store.format(SimulatedDisk(580_644, 512)).close()
   var larger = Device(SimulatedDisk(600_000, 512))
   larger.write(0, body_of(forged(disk, header_page, 8, u32(600_000).le_bytes()), 0))
   expect Store.open(larger.disk) fails OpenError { error: :damaged(0), .. }
 }
 
-test "so is a block of counts that's far beyond all that the store has used" {
+test "a block of counts that's far beyond all that the store has used is refused" {
   var store = small_store(580_644)
   store.create("t")
   store.commit()
@@ -395,7 +395,7 @@ test "removing or replacing a large value can't free a node in its place, or be 
   expect store.commit() fails :must_reopen
 }
 
-test "nor can a merge that gives the value up" {
+test "a merge that gives up a large value can't free a node in its place, or be committed halfway" {
   (genuine, root) = disk_with_value()
   leaf = body_of(genuine, root).load_le32(6)
   at = pointer_offsets(body_of(genuine, leaf))[0]
@@ -484,7 +484,7 @@ test "a scan doesn't read a large value again for each cell that leads to it" {
   expect entries(edit store, "t") fails :damaged(first)
 }
 
-test "nor more often than the value has references, or around a circle when it comes back" {
+test "a scan reads a shared value no more often than it has references, and never in a circle" {
   var store = small_store(200)
   store.create("t")
   store.put("t", "a", [1; 1000])

@@ -45,7 +45,10 @@ test "a store agrees with the model after any steps" (actions: Actions, is_cramp
   follow(small_store(if is_cramped { 150 } else { 20_000 }), opening + actions)
 }
 
-test "so does one with the default size of page" (actions: Actions, is_tall: Bool) {
+test "a store with the default size of page agrees with the model after any steps" (
+  actions: Actions,
+  is_tall: Bool,
+) {
   set_time_limit(120s)
   follow(Store.format(SimulatedDisk(20_000), 8), opening + actions, if is_tall { 9 } else { 1 })
 }
@@ -96,7 +99,7 @@ test "a store agrees with the model over a long history" {
   follow(small_store(u32(page_count), cache_pages), opening + actions)
 }
 
-test "so does one with large pages, in trees that are wide or tall" {
+test "a store with large pages agrees with the model, in trees that are wide or tall" {
   set_time_limit(120s)
   (page_size, stretch) = each((4096, 1), (4096, 9), (5001, 3), (32_768, 1), (32_768, 81))
   var rng = random.new(page_size + stretch)
@@ -104,7 +107,7 @@ test "so does one with large pages, in trees that are wide or tall" {
   follow(Store.format(SimulatedDisk(20_000, page_size), 8), opening + actions, stretch)
 }
 
-test "so does one with hundreds of clones" {
+test "a store with hundreds of clones agrees with the model" {
   set_time_limit(120s)
   (page_size, stretch) = each((4096, 1), (4096, 9), (16_384, 1))
   var rng = random.new(page_size + stretch)
@@ -126,7 +129,7 @@ test "so does one with hundreds of clones" {
   follow(Store.format(SimulatedDisk(20_000, page_size), 64), actions, stretch)
 }
 
-test "so does one whose deleted tables are damaged, at any page and any stage" (
+test "a store agrees with the model when its deleted tables are damaged, at any page and stage" (
   seed: u16,
   is_cramped: Bool,
 ) {

@@ -84,7 +84,7 @@ test "a table's size outlasts a restart" {
   expect store.size("t") == 66_000 and audit(store.disk()).tables.get("t")?.size == 66_000
 }
 
-test "so do a root, a deletion's place and the store's own records, high up on the disk" {
+test "a root, a deletion's place and the store's own records outlast a restart, high up on the disk" {
   var store = Store.format(SimulatedDisk(100_000, 512))
   store.create("filler")
   store.put("filler", "film", List.filled(66_000 * 496, 1))

@@ -202,7 +202,7 @@ test "whichever page is damaged, a merge happens entirely or not at all, and the
 }
 
 // The spoiled read may be of a page that the merge itself has just written.
-test "damage that shows in the middle of a split or a copy is undone too" {
+test "a merge that meets damage in the middle of a split or a copy is undone" {
   set_time_limit(120s)
   var genuine = busy_store(1000), failures = 0
   genuine.commit()

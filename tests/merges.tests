@@ -51,7 +51,7 @@ test "a merge can keep the target's side of each conflict" {
   expect_tables(edit store, "a=2 c=2 d=3 e=3 f=3 g=2 h=3")
 }
 
-test "or take the source's" {
+test "a merge can take the source's side of each conflict" {
   var store = three_tables()
   expect store.merge("base", "run", "catalog", :take_source)
     == Merged { added: 1, changed: 3, removed: 2, conflicts: keys("deh") }

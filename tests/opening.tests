@@ -49,7 +49,7 @@ test "a power failure while a store opens and repairs its header leaves one whol
   }
 }
 
-test "some of those opens do repair each copy of the header" {
+test "open repairs whichever copy of the header an interrupted commit tore" {
   for operations in [8, 10] {
     disk = recovered(interrupted_commit(operations).0, :all_torn, 0)
     expect Store.open(disk).disk().writes == disk.writes + 1
@@ -67,7 +67,7 @@ test "a power failure while a store is formatted leaves the old store whole, or 
   expect_one_of(recovered(cuts.finished, outage, 0), [Map()])
 }
 
-test "on a blank disk, it leaves no store or an empty one" {
+test "a power failure while a blank disk is formatted leaves no store or an empty one" {
   cuts = cuts_in_call(:format, SimulatedDisk(100, 512))
   outage = each(Outage.all)
   for operations, moment in cuts.all() {
@@ -105,7 +105,7 @@ fn with_header(take disk: SimulatedDisk) -> SimulatedDisk {
   disk
 }
 
-test "each refusal gives back the caller's disk, and prints as its error" {
+test "each refusal by open or format gives back the caller's disk, and prints as its error" {
   (call, disk, expected) = each(
     (Call.open, marked_disk(100), Error.not_a_store),
     (Call.open, with_header(marked_disk(99)), Error.damaged(99)),

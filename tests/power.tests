@@ -94,7 +94,7 @@ test "after a power failure at any moment, one whole commit is left, and no page
   expect check_each_cut(start, model, batches, outage, stretch) > 100
 }
 
-test "the same holds if the deletions pass damaged pages, each of which is counted once" {
+test "a power failure in deletions that pass damaged pages leaves one commit, and counts each once" {
   set_time_limit(120s)
   (store, model) = store_in_mid_deletion()
 
@@ -123,13 +123,13 @@ const crowd_work: List<List<Step<Int>>> = [
   [:delete(290), :reclaim(255), :put(200, Run { first: 23, size: 1 }, 3)],
 ]
 
-test "the same holds among hundreds of clones" {
+test "a power failure among hundreds of clones leaves one whole commit, and leaks no page" {
   set_time_limit(120s)
   (start, model) = committed_crowd()
   expect check_each_cut(start, model, crowd_work, each(Outage.all_torn, :mixed), 9) > 30
 }
 
-test "the batches above do commit a deletion that's partly done" {
+test "the power tests' first batch of deletions commits one that's partly done" {
   var store = Store.open(committed_setup().0)
   before = store.own_pages("ash").size
   store = Store.open(store_in_mid_deletion().0.close())

@@ -46,7 +46,7 @@ fn expect_protected(disk: SimulatedDisk) {
   }
 }
 
-test "so does any store, at any stage of a deletion" (seed: u16) {
+test "any store outlasts a damaged page of its records, at any stage of a deletion" (seed: u16) {
   set_time_limit(120s)
   var rng = random.new(seed)
   var store = Store.format(SimulatedDisk(20_000, [512, 701, 4096][rng.below(3)]))
@@ -61,7 +61,7 @@ test "so does any store, at any stage of a deletion" (seed: u16) {
   }
 }
 
-test "so does one whose counts and roots each need two directories" {
+test "a store whose counts and roots each need two directories outlasts damage to any page of them" {
   set_time_limit(120s)
   var store = small_store()
   store.create("0")
@@ -75,7 +75,7 @@ test "so does one whose counts and roots each need two directories" {
   }
 }
 
-test "so does one whose power failed while it was being repaired" {
+test "a store's records stay whole and protected if the power fails while they're being repaired" {
   set_time_limit(120s)
   var store = small_store(200)
   _ = drifted_clones(edit store, Name.all, 1)
@@ -151,7 +151,7 @@ test "an earlier version's full store can be emptied, and is protected once it h
   expect_no_leak(edit store)
 }
 
-test "one that has room is protected by its first commit, even if that changes nothing" {
+test "an earlier version's store with room is protected by its first commit, even an empty one" {
   var store = Store.open(disk_over(reformatted_file(), 512))
   store.commit()
   expect_protected(store.disk())

@@ -33,7 +33,7 @@ test "a value that was repaired in the run is merged back" {
   expect store.diff("base", "run", "", (_, _) => true) fails :damaged(_)
 }
 
-test "it's no change if the target made the same repair, and a conflict if it made another" {
+test "merging a repair is no change if the target made the same, and a conflict if it made another" {
   var store = store_with_repaired_run()
   store.put("films", "film", film(1))
   expect store.merge("base", "run", "films") fails Conflicts { keys } and keys == ["film".bytes]
@@ -41,7 +41,7 @@ test "it's no change if the target made the same repair, and a conflict if it ma
   expect store.merge("base", "run", "films") == Merged { added: 1 }
 }
 
-test "damage that's found in the source's value still fails the merge" {
+test "damage that's found in the source's value fails the merge" {
   var store = store_with_film().0
   store.put("run", "film", film(0))
   first = store.own_pages("run")[0]

@@ -80,7 +80,7 @@ test "a change that the disk interrupts stops all further use" {
   expect store.tables() fails :must_reopen
 }
 
-test "so does a read that fails, since the disk may have lost earlier writes" {
+test "a read that fails stops all further use, since the disk may have lost earlier writes" {
   var store = small_store()
   add_catalog(edit store, 300)
   cut_power_after(edit store, 0)
