@@ -196,7 +196,7 @@ test "a forged byte of the header, the counts or the list of roots causes no pan
   disk = genuine_disk()
   Records { count_directory, root_directory, counts, root_blocks } = records_of(disk)
   pages = [header_page, count_directory, root_directory, counts].list() + root_blocks
-  expect pages.size == 6
+  expect pages.size == 6 and blocks_in(disk, count_directory) == [counts]
   page = each(pages)
   body = body_of(disk, page)
   for at in 0..300 {
