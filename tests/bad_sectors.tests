@@ -1,7 +1,7 @@
 // Has the disk say that one page is unreadable.
 
 import random
-import ../clones { Error, OpenError, SimulatedDisk, Store }
+import ../clones { OpenError, SimulatedDisk, Store }
 import ./audit { record_pages }
 import ./helpers {
   TestStore, asset, differences, entries, flipped, second_leaf, small_store, store_with_catalog,

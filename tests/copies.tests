@@ -7,7 +7,7 @@ import ./helpers {
   TestStore, add_catalog, asset, differences, entries, fill, listed, restarted, small_store,
   store_with_catalog, with_bad_checksums,
 }
-import ./model { contents, expect_no_leak, expect_one_of, expect_sound, model_of }
+import ./model { contents, expect_no_leak, expect_sound, model_of }
 import ./outages { Outage, cuts_in_work, expect_all_or_none }
 
 fn two_tables() -> TestStore {

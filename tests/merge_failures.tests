@@ -1,11 +1,11 @@
 // Merges on a disk that's nearly full, that has a damaged page, or whose power fails.
 
 import ../clones { Conflicts, Merged, SimulatedDisk, Store }
-import ./audit { Damage, audit }
+import ./audit { audit }
 import ./helpers {
   TestStore, add_catalog, asset, damaged, entries, fill, restarted, small_store, with_bad_checksums,
 }
-import ./model { expect_no_leak, expect_one_of, expect_sound, model_of }
+import ./model { expect_no_leak, expect_sound, model_of }
 import ./outages { Outage, cuts_in_work, expect_all_or_none }
 import ./own_disk { OwnDisk }
 

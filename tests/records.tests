@@ -1,11 +1,11 @@
 // Damages the pages of the store's own records.
 
 import random
-import ../clones { OpenError, SimulatedDisk, Store, default_cache_pages }
+import ../clones { SimulatedDisk, Store, default_cache_pages }
 import ../disk { PageDisk }
 import ./audit { audit, record_pages }
 import ./helpers { disk_over, flipped, reformatted_file, small_store, store_with_catalog }
-import ./model { Name, drifted_clones, expect_no_leak, expect_sound, model_of }
+import ./model { Name, drifted_clones, expect_no_leak, expect_sound }
 import ./outages { Outage, after_outage, cuts_in_call, cuts_in_work }
 
 test "a store outlasts damage to any page of its records, and then to another" {
